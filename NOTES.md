@@ -34,3 +34,7 @@ A visitor who hasn't signed in sees nothing.
 
 ## Other rules
 - Whoever creates an account is a developer. A registrar invites dispatchers and other registrars, or changes someone's role.
+- A name has up to 60 Latin letters, digits, spaces and the marks `- . ' &`.
+- Case, spacing, punctuation, accents, abbreviations and numerals don't make a name different: `N. 5th St` duplicates `North Fifth Street`.
+- Two names resemble each other if, without their endings, they're the same, one letter apart (changed, added or dropped), or have the same Soundex code. src/names/vocabulary.stet lists the endings.
+- The check errs toward asking a dispatcher. It also tries a name without a direction or a leading The, and compares the spelling of whole names, so Oak Hill resembles Oak Mill.

@@ -1,0 +1,47 @@
+// Whether two street names could be mistaken for each other, and why.
+import ./letters { are_one_apart }
+import ./reading { Name, Stem }
+
+// The strongest reason comes first.
+pub type Reason = duplicate | same_stem | one_letter | same_sound
+
+// The part of a name that was compared, and its Soundex code.
+pub data Evidence { letters: Text, code: Text? }
+
+pub data Likeness { reason: Reason, ours: Evidence, theirs: Evidence }
+
+pub fn is_duplicate(a: Name, b: Name) -> Bool { a.key == b.key }
+
+pub fn resembles(a: Name, b: Name) -> Bool {
+  a.stems.any(ours => b.stems.any(theirs => reason_for(ours, theirs) is not none))
+}
+
+// Returns the strongest likeness between two names, or none if they don't resemble each other.
+pub fn explain(a: Name, b: Name) -> Likeness? {
+  var best: Likeness? = none
+  for ours in a.stems {
+    for theirs in b.stems {
+      reason = reason_for(ours, theirs) else continue
+      if best is some(found) and Int(found.reason) <= Int(reason) { continue }
+      best = Likeness(reason, ours, theirs)
+    }
+  }
+
+  if is_duplicate(a, b) and edit best is some(found) { found.reason = :duplicate }
+  best
+}
+
+fn reason_for(a: Stem, b: Stem) -> Reason? {
+  if a.spoken == b.spoken { return :same_stem }
+  if are_one_apart(a.written, b.written) or are_one_apart(a.spoken, b.spoken) { return :one_letter }
+  if a.code is not none and a.code == b.code { :same_sound } else { none }
+}
+
+fn Likeness.new(reason: Reason, ours: Stem, theirs: Stem) -> Likeness {
+  as_written = reason is :one_letter and are_one_apart(ours.written, theirs.written)
+  Likeness { reason, ours: Evidence(ours, as_written), theirs: Evidence(theirs, as_written) }
+}
+
+fn Evidence.new(stem: Stem, as_written: Bool) -> Evidence {
+  Evidence { letters: if as_written { stem.written } else { stem.spoken }, code: stem.code }
+}

@@ -1,0 +1,105 @@
+import ./soundex
+
+// Compares the names both ways round, and by both functions, which all have to agree.
+fn reason(a: Str, b: Str) -> Reason? {
+  found = explain(Name(a), Name(b))?.reason
+  expect explain(Name(b), Name(a))?.reason == found
+  expect resembles(Name(a), Name(b)) == (found is not none)
+  found
+}
+
+test "case, spacing, punctuation, accents and abbreviations don't hide a duplicate" {
+  (a, b) = each(
+    ("Oak Road", "  OAK   road "),
+    ("Oak Road", "Oak Rd."),
+    ("Oakwood Lane", "Oak-Wood Ln"),
+    ("St. Mary’s Street", "Saint Marys St"),
+    ("Peña Drive", "Pena Dr"),
+    ("5th Avenue", "Fifth Ave"),
+    ("21st Street", "Twenty-First Street"),
+    ("N. Main St", "North Main Street"),
+    ("Main St N.W.", "Main Street Northwest"),
+    ("Park Way", "Parkway"),
+  )
+  expect reason(a, b) == :duplicate
+}
+
+test "endings, directions and a leading The are ignored" {
+  (a, b) = each(
+    ("Oak Road", "Oak Lane"),
+    ("Oak Road", "Oak"),
+    ("Park Lane", "Park Avenue"),
+    ("Oak Hill Road", "Oak Hill"),
+    ("Oak Grove", "Oakgrove Road"),
+    ("North Main Street", "Main Road"),
+    ("Main Street East", "West Main"),
+    ("North Gate Road", "Northgate Lane"),
+    ("The Crescent", "Crescent Road"),
+  )
+  expect reason(a, b) == :same_stem
+}
+
+test "one changed, added or dropped letter is a clash, even if the codes differ" {
+  (a, b) = each(
+    ("Pine Road", "Vine Street"),
+    ("Carver Lane", "Karver Court"),
+    ("Elm Street", "Helm Way"),
+    ("Oak Road", "Oaks Road"),
+    ("Oak Hill", "Oak Mill"),
+    ("14th Street", "15th Avenue"),
+    ("1st Street", "Fist Lane"),
+  )
+  expect reason(a, b) == :one_letter
+}
+
+test "the same Soundex code is a clash, however different the spelling" {
+  (a, b) = each(
+    ("Beach Road", "Bush Lane"),
+    ("Stewart Street", "Stuart Court"),
+    ("Leigh Road", "Lacey Hill Avenue"),
+    ("1st Street", "Forest Lane"),
+  )
+  expect reason(a, b) == :same_sound
+}
+
+test "sharing only an ending, or nothing, isn't a clash" {
+  (a, b) = each(
+    ("Oak Road", "Elm Road"),
+    ("North Road", "South Road"),
+    ("The Willows", "The Crescent"),
+    ("Park Lane", "Court Lane"),
+    ("4th Street", "10th Street"),
+    ("Lee Road", "Lard Street"),  // These would share L630 if the ending counted.
+    ("E Street", "East Street"),
+  )
+  expect reason(a, b) is none
+}
+
+test "the evidence is the part that was compared" {
+  found = explain(Name("North Stuart Ct"), Name("Stewart Street")) else panic("they clash")
+  expect found.ours == Evidence { letters: "stuart", code: "S363" }
+  expect found.theirs == Evidence { letters: "stewart", code: "S363" }
+  expect explain(Name("14th St"), Name("15th St"))?.ours.letters == "14th"
+  expect Name("North Main Street").code() == "M500"
+}
+
+fn word_from(seed: [u8]) -> Text { seed.map(n => "{Char('a' + n % 26)}").join("") }
+
+test "any word clashes with itself and its one-letter slips, whatever the endings" (
+  start: List<u8>,
+  rest: List<u8>,
+  ours: u8,
+  theirs: u8,
+) {
+  (head, tail) = ("Q" + word_from(start), word_from(rest))
+  name = "{head}{word_from([ours])}{tail} Road"
+  expect reason(name, name) == :duplicate
+  expect reason(name, "{head}{word_from([theirs])}{tail} Lane") is not none
+  expect reason(name, "{head}{tail} Court") == :one_letter
+}
+
+test "plain names clash just when the brief says so" (a: List<u8>, b: List<u8>) {
+  (ours, theirs) = ("q" + word_from(a), "q" + word_from(b))
+  is_alike = soundex.code(ours) == soundex.code(theirs) or are_one_apart(ours, theirs)
+  expect (reason("{ours} Boulevard", "{theirs} Terrace") is not none) == is_alike
+}
