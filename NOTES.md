@@ -38,3 +38,5 @@ A visitor who hasn't signed in sees nothing.
 - Case, spacing, punctuation, accents, abbreviations and numerals don't make a name different: `N. 5th St` duplicates `North Fifth Street`.
 - Two names resemble each other if, without their endings, they're the same, one letter apart (changed, added or dropped), or have the same Soundex code. src/names/vocabulary.stet lists the endings.
 - The check errs toward asking a dispatcher. It also tries a name without a direction or a leading The, and compares the spelling of whole names, so Oak Hill resembles Oak Mill.
+- A misspelled street is retired and recorded again. Consents that were given against the old entry don't carry over.
+- An area can be renamed, but not removed, and no two have the same name.

@@ -5,6 +5,7 @@ import ./account { joined, signed_in }
 import ./main { play }
 import ./people { invited }
 import ./areas
+import ./streets
 
 // This fails if a user can see or change what's another's, or use what's only for staff. It finds
 // each export by itself. What's meant for everyone is listed here.
@@ -14,6 +15,7 @@ test "each route keeps users apart" with scenarios {
     :shared("/_calls/account/join"),
     :shared("/_calls/reset/*"),
     :shared("/_calls/areas/list"),
+    :shared("/_calls/streets/register"),
   ])
 }
 
@@ -36,7 +38,7 @@ test "only a registrar can tell what a member's email address is" with scenarios
 // What a dispatcher may use is listed after `except`, so a route that's added later is refused too.
 const not_for_dispatchers = """
   /_calls/* except /_calls/account/* /_calls/reset/* /_calls/session /_calls/sign_out
-  /_calls/areas/list
+  /_calls/areas/list /_calls/streets/register
   """
 
 // This is called for each of two users, on one server. If the test can't make an export work, it
@@ -46,11 +48,15 @@ fn set_up_users(name: Str) -> Customer {
   expect signed_out.post("/_calls/sign_out", "").status() == 204
   (dispatcher, _) = invited("dispatcher-{name}", :dispatcher)
   (leaver, leaver_id) = invited("left-{name}", :dispatcher)
-  _ = registrar.send(Server.areas.add("Area {name.size}"))
+  area_id = registrar.send(Server.areas.add("Area {name.size}"))
+  registrar.send(Server.streets.record(area_id, ["Oak Road"]))
   Customer {
     people: [user],
     staff: [copy registrar, copy dispatcher],  // They may see every developer's proposals.
-    staff_only: ["/_calls/people/*", "/_calls/areas/add", "/_calls/areas/rename"],
+    staff_only: [
+      "/_calls/people/*", "/_calls/areas/add", "/_calls/areas/rename", "/_calls/streets/record",
+      "/_calls/streets/retire",
+    ],
     refused: [(signed_out, "/_calls/account/me"), (dispatcher, not_for_dispatchers)],
     leavers: [(leaver, registrar.new_call(Server.people.set_disabled(leaver_id, true)))],
   }

@@ -7,10 +7,14 @@ import ./state { Area, State }
 
 pub type AreaName = state.AreaName
 
-pub data ListedArea { key id: Text, name: AreaName }
+pub data ListedArea { key id: Text, name: AreaName, street_count: Int }
 
 export query list(_: User, db: State) -> List<ListedArea> {
-  db.areas.all_by(it => it.name).map(row => ListedArea { id: row.key(), name: row.value().name })
+  db.areas.all_by(it => it.name).map(row => ListedArea {
+    id: row.key(),
+    name: row.value().name,
+    street_count: db.streets.count_under(row.key()),
+  })
 }
 
 export mutation add(edit db: State, edit tx: Tx, name: AreaName) -> Text {

@@ -4,6 +4,8 @@ import unicode
 import server/members
 import server/saved_state
 import server/store
+import /share/sign_text
+import ./names/reading { Name }
 import ./roles { Role }
 
 // A form shows the message that follows each `where`.
@@ -13,6 +15,13 @@ pub type UserName = Text
 pub type AreaName = Text
   where not it.is_blank() and it.char_count() <= 60, "Enter a name of up to 60 characters."
 
+pub type StreetName = Text
+  where sign_text.is_well_formed(it), "Enter a name of up to 60 Latin letters, digits and spaces."
+
+pub type Remark = Text
+  where not it.is_blank() and it.char_count() <= 1_000,
+    "Write something, in up to 1,000 characters."
+
 pub data Area { name: AreaName }
 pub data AreaIndexes { name: store.Index<Text> }
 
@@ -20,13 +29,38 @@ pub AreaIndexes is store.Indexes<Text, Area> {
   fn add_keys(edit self, _id: Text, area: Area) { @name.add_unique(unicode.name_key(area.name)) }
 }
 
+// A street either existed already and was recorded by the registrar, or began as a proposal.
+pub type Origin = recorded | approved
+
+pub data Street { name: StreetName, origin: Origin, added_by: Text, added_at: Moment }
+pub data StreetIndexes { name: store.Index<(Text, Text)> }
+
+// The store refuses any change that would give an area two streets with the same name.
+pub StreetIndexes is store.Indexes<(Text, Text), Street> {
+  fn add_keys(edit self, key: (Text, Text), street: Street) {
+    @name.add_unique((key.0, Name(street.name).key))
+  }
+}
+
+pub data Retirement { name: StreetName, reason: Remark, by: Text, at: Moment }
+
 pub type State {
   // By user id. Show these to others, and not email addresses.
   pub names: store.Table<Text, UserName> = store.Table(),
   pub areas: store.Table<Text, Area, store.InMemory, AreaIndexes> = store.Table(),
+
+  // By the area's id and the street's.
+  pub streets: store.Table<(Text, Text), Street, store.InMemory, StreetIndexes> = store.Table(),
+  pub retirements: store.Table<(Text, Text), Retirement> = store.Table(),
 }
 
 pub State is store.Tables
+
+// If this exact name is taken in the area, returns a sentence that says so.
+pub fn State.duplicate_of(self, area_id: Str, name: Name) -> Text? {
+  (_, street) = try @streets.find(it => it.name, (area_id, name.key))
+  "{street.name} is already a street in this area."
+}
 
 pub const database = saved_state.Database<State>.new()
 
@@ -49,14 +83,30 @@ pub State is saved_state.Stored {
   // nothing is saved. Each `proved require` has `stet prove` show that no mutation breaks it.
   fn rules(before: State, after: State, edit tx: saved_state.Tx) {
     // A new table won't compile until it's listed here.
-    State { names, areas } = after
+    State { names, areas, streets, retirements } = after
     is_registrar = tx.role >= Role.registrar.rank()
 
     only_own_name = names.all_changes(before.names, (member_id, _, _) => member_id == tx.user_id)
     tx.guard_rule("only a registrar can set someone else's name", only_own_name or is_registrar)
 
     only_registrar = areas.all_changes(before.areas, (_, _, _) => is_registrar)
+      and streets.all_changes(before.streets, (_, _, _) => is_registrar)
+      and retirements.all_changes(before.retirements, (_, _, _) => is_registrar)
     kept_lists = tx.keeps_rule("only a registrar keeps the lists", only_registrar)
     proved require kept_lists
+
+    is_fixed = streets.all_changes(before.streets, (_, was, now) => was is none or now is none)
+    kept_streets = tx.keeps_rule("a listed street never changes", is_fixed)
+    proved require kept_streets
+
+    leaves_record = streets.all_changes(before.streets, (key, was, now) => {
+      now is not none
+        or (retirements.get(key) is some(record)
+          and record.name == was?.name
+          and record.by == tx.user_id)
+    }) and retirements.all_old_rows(before.retirements, _ => false)
+
+    kept_records = tx.keeps_rule("a retired street leaves a lasting record", leaves_record)
+    proved require kept_records
   }
 }

@@ -5,7 +5,12 @@ fn sample_state() -> State {
   var sample = State {}
   sample.areas.insert("north", Area { name: "North" })
   sample.areas.insert("south", Area { name: "South" })
+  sample.streets.insert(("north", "oak"), recorded("Oak Road"))
   sample
+}
+
+fn recorded(name: StreetName) -> Street {
+  Street { name, origin: :recorded, added_by: "reg", added_at: Moment.epoch() }
 }
 
 // Returns the name of the first rule that this edit of the sample breaks, or "" if it's allowed.
@@ -30,4 +35,24 @@ test "only a registrar keeps the lists" {
   role: Role = each(:developer, :dispatcher)
   rule = "only a registrar keeps the lists"
   expect broken_rule("bo", role, db => db.areas.put("east", Area { name: "East" })) == rule
+  expect broken_rule("bo", role, db => db.streets.put(("north", "elm"), recorded("Elm Way")))
+    == rule
+}
+
+test "a listed street never changes" {
+  expect broken_rule("reg", :registrar, db => db.streets.put(("north", "oak"), recorded("Elm Way")))
+    == "a listed street never changes"
+}
+
+fn retire_oak(edit db: State, by: Str) {
+  db.streets.remove(("north", "oak"))
+  record = Retirement { name: "Oak Road", reason: "Gone", by, at: Moment.epoch() }
+  db.retirements.put(("north", "oak"), record)
+}
+
+test "a retired street leaves a lasting record" {
+  rule = "a retired street leaves a lasting record"
+  expect broken_rule("reg", :registrar, db => retire_oak(edit db, "reg")) == ""
+  expect broken_rule("reg", :registrar, db => retire_oak(edit db, "someone else")) == rule
+  expect broken_rule("reg", :registrar, db => db.streets.remove(("north", "oak"))) == rule
 }

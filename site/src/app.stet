@@ -6,6 +6,7 @@ import ./layout { Layout }
 import ./account_screen
 import ./areas_screen
 import ./people_screen
+import ./register_screen
 import ./reset_screens
 import ./sign_in { SignInForm }
 

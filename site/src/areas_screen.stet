@@ -16,7 +16,12 @@ view AreasScreen() at "/" in Shell {
   </header>
   if @listed.is_empty() { <p class="empty">"There are no dispatch areas yet."</p> }
   <div class="areas">
-    for area in @listed { <div class="card area"><h2>{area.name}</h2></div> }
+    for area in @listed {
+      <a class="card area" href="/streets/{area.id}" aria-label={area.name}>
+        <h2>{area.name}</h2>
+        <p class="muted">{area.street_count.with_noun("street", "streets")}</p>
+      </a>
+    }
   </div>
   if @me.role is :registrar { <NewAreaForm/> }
 }

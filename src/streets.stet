@@ -1,0 +1,106 @@
+// Each area's list of streets, which the registrar keeps.
+import calls
+import server/backend { Tx, User }
+import ./access
+import ./account
+import ./names/likeness
+import ./names/reading { Name }
+import ./state { Retirement, State, Street }
+
+pub type StreetName = state.StreetName
+pub type Origin = state.Origin
+pub type Remark = state.Remark
+
+pub data ListedStreet {
+  key id: Text,
+  name: Text,
+  code: Text,
+  origin: Origin,
+  added_by: Text,
+  added_at: Moment,
+  look_alikes: List<Text>,  // the first few
+  look_alike_count: Int,
+}
+
+pub data RetiredStreet { key id: Text, name: Text, reason: Text, by: Text, at: Moment }
+
+pub data Register {
+  area: state.AreaName,
+  streets: List<ListedStreet>,
+  retired: List<RetiredStreet>,
+}
+
+const look_alikes_shown = 3
+
+export query register(_: User, db: State, area_id: Text) -> Register {
+  Register {
+    area: access.area(db, area_id).name,
+    streets: listed_streets(db, area_id),
+    retired: retired_streets(db, area_id),
+  }
+}
+
+fn listed_streets(db: State, area_id: Str) -> List<ListedStreet> {
+  rows = db.streets.all().under(area_id).map(row => (row.key().1, row.value()))
+  names = rows.map(((_, street)) => Name(street.name))
+
+  var listed = List<ListedStreet>()
+  for at, (id, street) in rows {
+    var look_alikes = List<Text>()
+    for other_at, other in names {
+      if other_at != at and likeness.resembles(names[at], other) {
+        look_alikes.push(rows[other_at].1.name)
+      }
+    }
+
+    look_alike_count = look_alikes.size
+    look_alikes.truncate(look_alikes_shown)
+    listed.push(ListedStreet {
+      id,
+      name: street.name,
+      code: names[at].code(),
+      origin: street.origin,
+      added_by: account.name_of(db, street.added_by),
+      added_at: street.added_at,
+      look_alikes,
+      look_alike_count,
+    })
+  }
+
+  listed
+}
+
+fn retired_streets(db: State, area_id: Str) -> List<RetiredStreet> {
+  retired = db.retirements.all().under(area_id).map(row => {
+    Retirement { name, reason, by, at } = row.value()
+    RetiredStreet { id: row.key().1, name, reason, by: account.name_of(db, by), at }
+  })
+
+  retired.sorted_by(street => street.at).reversed()
+}
+
+// Lists streets that already exist. They need no consent, since leaving one off would hide it from
+// every later check. If any of them is refused, none is saved.
+export mutation record(edit db: State, edit tx: Tx, area_id: Text, names: List<StreetName>) {
+  access.permit(tx.role, :keep_lists)
+  _ = access.area(db, area_id)
+  for name in names {
+    if db.duplicate_of(area_id, Name(name)) is some(refusal) { fail calls.invalid(refusal) }
+    street = Street { name, origin: :recorded, added_by: tx.user_id, added_at: tx.now }
+    db.streets.insert((area_id, tx.new_id()), street)
+  }
+}
+
+// A street never changes, so its id is enough to say what the registrar saw.
+export mutation retire(edit db: State, edit tx: Tx, area_id: Text, id: Text, reason: Remark) {
+  access.permit(tx.role, :keep_lists)
+  street =
+    db.streets.get((area_id, id)) else fail calls.not_found("That street is no longer on the list.")
+  db.streets.remove((area_id, id))
+  db.retirements.insert((area_id, id), Retirement {
+    name: street.name,
+    reason,
+    by: tx.user_id,
+    at: tx.now,
+  })
+}

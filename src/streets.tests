@@ -1,0 +1,69 @@
+import test_tabs { css }
+import server/scenarios { anonymous }
+import ./main { play }
+import ./town { Town }
+import ./areas
+
+with scenarios
+
+test "the list shows each street's code and look-alikes, by name" with test_tabs {
+  play(() => {
+    town = Town(["Vine Street", "Elm Road", "Pine Road", "Pine Court"])
+    hilltop = town.registrar.send(Server.areas.add("Hilltop"))
+    town.registrar.send(Server.streets.record(hilltop, ["Elm Road"]))
+
+    tab = town.ann.open_tab("/")
+    expect tab.texts(css(".area p")) == ["1 street", "4 streets"]
+    tab.click("Riverside")
+    expect tab.texts(css("td.name")) == ["Elm Road", "Pine Court", "Pine Road", "Vine Street"]
+    expect tab.texts(css("td code")) == ["E450", "P500", "P500", "V500"]
+    expect tab.texts(css(".look-alikes"))
+      == ["Vine Street, Pine Road", "Vine Street, Pine Court", "Pine Road, Pine Court"]
+    expect not tab.is_visible("Retire Elm Road") and not tab.is_visible("Rename area")
+  })
+}
+
+test "the registrar retires a street with a reason, and renames its area" with test_tabs {
+  play(() => {
+    town = Town(["Oak Road", "Elm Road"])
+    tab = town.registrar.open_tab("/streets/{town.area_id}")
+    tab.click("Retire Oak Road")
+    tab.type("Why is it leaving the list?", "Built over")
+    tab.click("Retire street")
+    expect town.street_names() == ["Elm Road"]
+    expect tab.has_text(css(".retired"), "Oak Road") and tab.has_text(css(".retired"), "Built over")
+
+    tab.click("Rename area")
+    tab.type("Name", "Harbor")
+    tab.click("Save")
+    expect tab.texts(css("h1")) == ["Harbor"]
+  })
+}
+
+test "a duplicate can't be recorded, and the streets that came with it aren't saved" {
+  play(() => {
+    town = Town(["Oak Road"])
+    expect town.registrar.send(Server.streets.record(town.area_id, ["Elm Way", "OAK RD."])) fails e
+      and e.message == "Oak Road is already a street in this area."
+    expect town.registrar.send(Server.streets.record(town.area_id, ["Elm Way", "Elm Wy"])) fails e
+      and e.message == "Elm Way is already a street in this area."
+    expect town.street_names() == ["Oak Road"]
+  })
+}
+
+test "only a registrar records or retires a street, and a visitor can't read the list" {
+  play(() => {
+    town = Town(["Oak Road"])
+    retiring = Server.streets.retire(town.area_id, town.street_id("Oak Road"), "Gone")
+    for other in [copy town.ann, copy town.dee] {
+      expect other.send(retiring) fails e and e.kind is :forbidden
+      expect other.send(Server.streets.record(town.area_id, ["Elm Way"])) fails e
+        and e.kind is :forbidden
+    }
+
+    expect anonymous().send(Server.streets.register(town.area_id)) fails e and e.kind is :signed_out
+    town.registrar.send(retiring)
+    expect town.registrar.send(retiring) fails e
+      and e.message == "That street is no longer on the list."
+  })
+}
