@@ -3,6 +3,7 @@ import avatar { Avatar }
 import icons { Icon }
 import router
 import widgets/menus
+import widgets/toasts
 import ../../src/account
 import ./sign_in { SignInAgain }
 
@@ -40,6 +41,7 @@ pub view Shell(children: view()) in Layout {
     </header>
     <main class="flow">children()</main>
   </div>
+  <toasts.ToastList/>
 }
 
 fn current(section: Str) -> Literal? {

@@ -6,6 +6,7 @@ import extra/data_table { DataTable }
 import ../../src/account
 import ../../src/streets { ListedStreet, RetiredStreet }
 import ./layout { Shell }
+import ./record_dialog { RecordDialog }
 import ./register_dialogs { RenameAreaDialog, RetireButton }
 
 view RegisterScreen(area_id: Text) at "/streets/{area_id}" in Shell {
@@ -13,6 +14,7 @@ view RegisterScreen(area_id: Text) at "/streets/{area_id}" in Shell {
   live register = await Server.streets.register(area_id)
   live is_registrar = @me.role is :registrar
   var is_renaming = false
+  var is_recording = false
 
   <title>{@register.area}</title>
   <header>
@@ -24,10 +26,16 @@ view RegisterScreen(area_id: Text) at "/streets/{area_id}" in Shell {
       <button class="ghost" on.click={@is_renaming = true}>
         <Icon name={icons.pencil}/>"Rename area"
       </button>
+      <button class="primary" on.click={@is_recording = true}>
+        <Icon name={icons.list_plus}/>"Record streets"
+      </button>
     }
   </header>
   <StreetTable area_id={area_id} listed={@register.streets} may_retire={@is_registrar}/>
   if not @register.retired.is_empty() { <RetiredStreets retired={@register.retired}/> }
+  if @is_recording {
+    <RecordDialog area_id={area_id} on.close={@is_recording = false}/>
+  }
   if @is_renaming {
     <RenameAreaDialog area_id={area_id} name={@register.area} on.close={@is_renaming = false}/>
   }
@@ -36,7 +44,7 @@ view RegisterScreen(area_id: Text) at "/streets/{area_id}" in Shell {
 fn summary(listed: [ListedStreet]) -> Text {
   alike = listed.count(street => street.look_alike_count > 0)
   total = listed.size.with_noun("street", "streets")
-  if alike == 0 { total } else { "{total}, of which {alike} resemble another" }
+  if alike == 0 { total } else { "{total}, {alike} with a look-alike" }
 }
 
 data Row {
