@@ -3,8 +3,78 @@
 /* The green of a street sign. */
 @palette { color: #0b6b43; gray: warm }
 
+:root {
+  --sign-green: #0b6b43;
+  --sign-yellow: #f9cf47;
+  --font-sign: Overpass, "Highway Gothic", Bahnschrift, "DIN Alternate", var(--font-sans);
+}
+
 .role { text-transform: capitalize }
+dialog.roomy { width: 38rem }
+dialog { white-space: normal; text-align: start }
+.preview { max-height: 15rem; overflow: auto }
+.roomy textarea { min-height: 7rem; max-height: 12rem }
+
+/* Street signs */
+.sign {
+  display: inline-block;
+  max-width: 100%;
+  padding: 0.36em 0.85em;
+  border-radius: 0.36em;
+  background: var(--plate);
+  color: var(--lettering);
+  outline: 0.09em solid var(--lettering);
+  outline-offset: -0.22em;
+  font: 700 1em/1.3 var(--font-sign);
+  letter-spacing: 0.02em;
+  overflow-wrap: anywhere;
+  print-color-adjust: exact;
+}
+.sign-listed { --plate: var(--sign-green); --lettering: #fff }
+.sign-proposed { --plate: var(--sign-yellow); --lettering: #231d08 }
+.sign-dropped { --plate: #68645e; --lettering: #fff }
+
+.roadside {
+  display: grid;
+  justify-items: center;
+  padding: 1.75rem 1rem 0;
+  border-radius: var(--radius);
+  background: linear-gradient(light-dark(#d9ecf7, #16252e), light-dark(#f1f8f1, #1a2620));
+  font-size: 1.75rem;
+  text-align: center;
+}
+.roadside::after { content: ""; width: 0.55rem; height: 2.25rem; background: #8b9196 }
+
+/* Two names, one above the other, so that their letters line up */
+.comparison {
+  display: grid;
+  grid-template-columns: minmax(0, 5fr) minmax(0, 4fr) auto;
+  gap: 0.5rem 1rem;
+  place-items: center start;
+}
+.letters {
+  font: 600 1.05rem ui-monospace, monospace;
+  letter-spacing: 0.14em;
+  text-transform: uppercase;
+  overflow-wrap: anywhere;
+}
+.letters mark, code.shared { background: light-dark(#fde9a8, #5c4a10); color: inherit }
+.letters mark { padding: 0; border-radius: 2px }
+.soundex { font-size: 0.85rem; white-space: nowrap }
+
+.verdict, .aside { display: flex; align-items: start; gap: 0.65rem }
+.verdict > svg, .aside > svg { flex: none; margin-top: 0.2em }
+.aside { color: var(--muted-foreground) }
+
+/* Screens */
+.workbench { display: grid; gap: 1.5rem; align-items: start }
 .areas { display: grid; gap: 1rem; grid-template-columns: repeat(auto-fill, minmax(16rem, 1fr)) }
+.area { color: inherit; text-decoration: none; border-top: 4px solid var(--sign-green) }
+.area:hover { background: var(--muted) }
+
+@media (min-width: 56rem) {
+  .workbench { grid-template-columns: 22rem minmax(0, 1fr) }
+}
 
 /* Signing in */
 .sign-in { width: 100%; max-width: 24rem; margin-inline: auto }

@@ -15,6 +15,7 @@ test "each route keeps users apart" with scenarios {
     :shared("/_calls/account/join"),
     :shared("/_calls/reset/*"),
     :shared("/_calls/areas/list"),
+    :shared("/_calls/name_check/check"),
     :shared("/_calls/streets/register"),
   ])
 }
@@ -38,7 +39,7 @@ test "only a registrar can tell what a member's email address is" with scenarios
 // What a dispatcher may use is listed after `except`, so a route that's added later is refused too.
 const not_for_dispatchers = """
   /_calls/* except /_calls/account/* /_calls/reset/* /_calls/session /_calls/sign_out
-  /_calls/areas/list /_calls/streets/register
+  /_calls/areas/list /_calls/streets/register /_calls/name_check/check
   """
 
 // This is called for each of two users, on one server. If the test can't make an export work, it

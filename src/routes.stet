@@ -4,6 +4,7 @@ import server/http
 import ./account
 import ./account_mail
 import ./areas
+import ./name_check
 import ./pasted_lists
 import ./people
 import ./reset
@@ -21,6 +22,7 @@ pub fn config() -> http.Config {
 pub fn add(edit router: backend.Router) {
   account.add_routes(edit router)
   areas.add_routes(edit router)
+  name_check.add_routes(edit router)
   pasted_lists.add_routes(edit router)
   people.add_routes(edit router)
   reset.add_routes(edit router)

@@ -33,6 +33,9 @@ pub view Shell(children: view()) in Layout {
       <a class="brand" href="/"><Icon name={icons.signpost}/>"Street Names"</a>
       <nav>
         <a href="/" aria-current={current("")}><Icon name={icons.map}/>"Streets"</a>
+        <a href="/check" aria-current={current("check")}>
+          <Icon name={icons.search_check}/>"Check"
+        </a>
         if @me.role is :registrar {
           <a href="/people" aria-current={current("people")}><Icon name={icons.users}/>"People"</a>
         }

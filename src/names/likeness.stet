@@ -1,5 +1,5 @@
 // Whether two street names could be mistaken for each other, and why.
-import ./letters { are_one_apart }
+import /share/letters { are_one_apart }
 import ./reading { Name, Stem }
 
 // The strongest reason comes first.

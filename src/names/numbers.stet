@@ -24,6 +24,7 @@ pub fn spell_out(word: Str) -> Text {
 
 fn cardinal(number: Int) -> Text {
   require 0 <= number <= 999
+  claim terminates
 
   if number < 20 { return below_twenty[number] }
   (start, rest) = if number < 100 {

@@ -1,0 +1,27 @@
+// The notices that say how a name stands.
+import icons { Icon }
+
+pub type Tone = success | warning | danger | neutral
+
+pub view Verdict(tone: Tone, title: Str, children: view()) {
+  <div class="alert verdict {tone.name}" role="status">
+    match tone {
+      :success => <Icon name={icons.circle_check}/>
+      :warning => <Icon name={icons.triangle_alert}/>
+      :danger => <Icon name={icons.octagon_x}/>
+      :neutral => <Icon name={icons.archive}/>
+    }
+    <div><strong>{title}</strong><p>children()</p></div>
+  </div>
+}
+
+pub view Elsewhere(areas: List<Text>) {
+  if not areas.is_empty() {
+    <p class="aside elsewhere">
+      <Icon name={icons.map}/>
+      <span>
+        "There's a street with this very name in {areas.join(" and ")}. That isn't a clash, since calls there are dispatched separately."
+      </span>
+    </p>
+  }
+}

@@ -1,0 +1,44 @@
+// Anyone who is signed in can try a name against an area, without saving anything.
+import server/backend { User }
+import ./access
+import ./names/likeness { Likeness }
+import ./names/reading { Name }
+import ./state { State, StreetName }
+
+pub data Match { key name: Text, likeness: Likeness }
+
+pub data Report {
+  refusal: Text?,  // why the name can't be used at all
+  clashes: List<Match>,
+  other_areas: List<Text>,  // those that have this very name
+}
+
+export query check(_: User, db: State, area_id: Text, text: StreetName) -> Report {
+  _ = access.area(db, area_id)
+  name = Name(text)
+  Report {
+    refusal: db.duplicate_of(area_id, name),
+    clashes: matches(name, db.streets.all().under(area_id).map(row => row.value().name)),
+    other_areas: other_areas(db, area_id, name),
+  }
+}
+
+// Returns those of `others` that resemble the name, with the closest first.
+fn matches(name: Name, others: [StreetName]) -> List<Match> {
+  found = others.filter_map(other => Match {
+    name: other,
+    likeness: try likeness.explain(name, Name(other)),
+  })
+
+  found.sorted_by(it => (Int(it.likeness.reason), it.name[..]))
+}
+
+pub fn other_areas(db: State, area_id: Str, name: Name) -> List<Text> {
+  var found = List<Text>()
+  for area in db.areas.all_by(it => it.name) {
+    has_name = db.streets.find(it => it.name, (area.key(), name.key)) is not none
+    if has_name and area.key() != area_id { found.push(area.value().name) }
+  }
+
+  found
+}

@@ -1,0 +1,50 @@
+import test_tabs { BrowserTab, css }
+import server/scenarios { wait }
+import ./account { joined }
+import ./main { play }
+import ./town { Town }
+import ./areas
+
+with scenarios
+
+fn try_name(tab: BrowserTab, name: Str) {
+  tab.type("Street name", name)
+  wait(1s)
+}
+
+test "a name's clashes are listed closest first, each with its evidence" with test_tabs {
+  play(() => {
+    tab = Town(["Penny Lane", "Elm Road", "Vine Street", "Pine Court"]).dee.open_tab("/check")
+    try_name(tab, "Pine Road")
+    expect tab.has_text(css(".verdict"), "It resembles 3 streets")
+    expect tab.texts(css(".clash h3"))
+      == ["Same name as Pine Court", "One letter from Vine Street", "Sounds like Penny Lane"]
+    expect tab.texts(css(".clash code")) == ["P500", "P500", "P500", "V500", "P500", "P500"]
+    expect tab.texts(css(".clash mark")) == ["p", "v", "ine", "enny"]
+  })
+}
+
+test "a name is checked against the chosen area alone" with test_tabs {
+  play(() => {
+    town = Town(["Oak Road"])
+    _ = town.registrar.send(Server.areas.add("Uplands"))
+    tab = town.ann.open_tab("/check")
+    tab.type("Dispatch area", "Riverside")
+    try_name(tab, "Oak Rd.")
+    expect tab.has_text(css(".verdict"), "Oak Road is already a street in this area.")
+
+    tab.type("Dispatch area", "Uplands")
+    expect tab.has_text(css(".verdict"), "No street in this area resembles it")
+    expect tab.has_text(css(".elsewhere"), "Riverside")
+
+    try_name(tab, "Oak?")
+    expect tab.has_text(css(".verdict"), "That can't go on a sign")
+  })
+}
+
+test "there's nothing to check against until there's an area" with test_tabs {
+  play(() => {
+    tab = joined("ann").open_tab("/check")
+    expect tab.is_visible("The registrar hasn't set up any dispatch areas yet.")
+  })
+}
