@@ -40,3 +40,5 @@ A visitor who hasn't signed in sees nothing.
 - The check errs toward asking a dispatcher. It also tries a name without a direction or a leading The, and compares the spelling of whole names, so Oak Hill resembles Oak Mill.
 - A misspelled street is retired and recorded again. Consents that were given against the old entry don't carry over.
 - An area can be renamed, but not removed, and no two have the same name.
+- An open proposal holds its exact name in its area. Until it closes, nobody else can propose that name, and the registrar can't record it as an existing street.
+- Two similar open proposals don't block each other. Each is shown the other's name, and nothing else about it.

@@ -39,7 +39,7 @@ dialog { white-space: normal; text-align: start }
   justify-items: center;
   padding: 1.75rem 1rem 0;
   border-radius: var(--radius);
-  background: linear-gradient(light-dark(#d9ecf7, #16252e), light-dark(#f1f8f1, #1a2620));
+  background: linear-gradient(#5aa9dd38, #6fbf7318);
   font-size: 1.75rem;
   text-align: center;
 }
@@ -58,7 +58,7 @@ dialog { white-space: normal; text-align: start }
   text-transform: uppercase;
   overflow-wrap: anywhere;
 }
-.letters mark, code.shared { background: light-dark(#fde9a8, #5c4a10); color: inherit }
+.letters mark, code.shared { background: #f9cf4766; color: inherit }
 .letters mark { padding: 0; border-radius: 2px }
 .soundex { font-size: 0.85rem; white-space: nowrap }
 

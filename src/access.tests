@@ -4,6 +4,7 @@ import server/two_worlds
 import ./account { joined, signed_in }
 import ./main { play }
 import ./people { invited }
+import ./proposals { Plans }
 import ./areas
 import ./streets
 
@@ -17,6 +18,7 @@ test "each route keeps users apart" with scenarios {
     :shared("/_calls/areas/list"),
     :shared("/_calls/name_check/check"),
     :shared("/_calls/streets/register"),
+    :shared_input("POST /_calls/proposals/propose", "area_id"),  // The areas are the town's.
   ])
 }
 
@@ -40,6 +42,7 @@ test "only a registrar can tell what a member's email address is" with scenarios
 const not_for_dispatchers = """
   /_calls/* except /_calls/account/* /_calls/reset/* /_calls/session /_calls/sign_out
   /_calls/areas/list /_calls/streets/register /_calls/name_check/check
+  /_calls/proposals/list
   """
 
 // This is called for each of two users, on one server. If the test can't make an export work, it
@@ -51,6 +54,8 @@ fn set_up_users(name: Str) -> Customer {
   (leaver, leaver_id) = invited("left-{name}", :dispatcher)
   area_id = registrar.send(Server.areas.add("Area {name.size}"))
   registrar.send(Server.streets.record(area_id, ["Oak Road"]))
+  plans = Plans { development: "{name} estate", location: "Behind {name}'s", meaning: "" }
+  _ = user.send(Server.proposals.propose(area_id, "Oaks Lane", plans))
   Customer {
     people: [user],
     staff: [copy registrar, copy dispatcher],  // They may see every developer's proposals.

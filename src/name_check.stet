@@ -10,6 +10,7 @@ pub data Match { key name: Text, likeness: Likeness }
 pub data Report {
   refusal: Text?,  // why the name can't be used at all
   clashes: List<Match>,
+  rivals: List<Match>,      // open proposals, which become clashes if they're approved first
   other_areas: List<Text>,  // those that have this very name
 }
 
@@ -19,6 +20,7 @@ export query check(_: User, db: State, area_id: Text, text: StreetName) -> Repor
   Report {
     refusal: db.duplicate_of(area_id, name),
     clashes: matches(name, db.streets.all().under(area_id).map(row => row.value().name)),
+    rivals: rivals(db, area_id, name),
     other_areas: other_areas(db, area_id, name),
   }
 }
@@ -31,6 +33,13 @@ fn matches(name: Name, others: [StreetName]) -> List<Match> {
   })
 
   found.sorted_by(it => (Int(it.likeness.reason), it.name[..]))
+}
+
+// Only a rival's name is given out. No two open proposals are duplicates, so leaving those out
+// keeps a proposal from being its own rival.
+pub fn rivals(db: State, area_id: Str, name: Name) -> List<Match> {
+  open = db.proposals.all_with_key(it => it.open_in, area_id).map(row => row.value().name)
+  matches(name, open).filter(rival => rival.likeness.reason is not :duplicate)
 }
 
 pub fn other_areas(db: State, area_id: Str, name: Name) -> List<Text> {

@@ -7,6 +7,7 @@ import ./areas
 import ./name_check
 import ./pasted_lists
 import ./people
+import ./proposals
 import ./reset
 import ./state { database }
 import ./streets
@@ -25,6 +26,7 @@ pub fn add(edit router: backend.Router) {
   name_check.add_routes(edit router)
   pasted_lists.add_routes(edit router)
   people.add_routes(edit router)
+  proposals.add_routes(edit router)
   reset.add_routes(edit router)
   streets.add_routes(edit router)
   backend.add_sign_out(edit router, database)

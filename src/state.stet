@@ -2,6 +2,7 @@
 // synced to a log on disk before the reply is sent.
 import unicode
 import server/members
+import server/private_rows { Private }
 import server/saved_state
 import server/store
 import /share/sign_text
@@ -21,6 +22,11 @@ pub type StreetName = Text
 pub type Remark = Text
   where not it.is_blank() and it.char_count() <= 1_000,
     "Write something, in up to 1,000 characters."
+
+pub type Note = Text where it.char_count() <= 1_000, "Keep it to 1,000 characters."
+
+pub type Label = Text
+  where not it.is_blank() and it.char_count() <= 200, "Fill this in, with up to 200 characters."
 
 pub data Area { name: AreaName }
 pub data AreaIndexes { name: store.Index<Text> }
@@ -44,6 +50,35 @@ pub StreetIndexes is store.Indexes<(Text, Text), Street> {
 
 pub data Retirement { name: StreetName, reason: Remark, by: Text, at: Moment }
 
+pub type Status = open | approved | rejected | withdrawn
+
+// The part of a proposal that other names are checked against.
+pub data Proposal {
+  area_id: Text,
+  name: StreetName,
+  developer_id: Text,
+  proposed_at: Moment,
+  status: Status = :open,
+}
+
+pub data ProposalIndexes {
+  developer: store.Index<Text>,
+  open_in: store.Index<Text>,
+  open_name: store.Index<(Text, Text)>,
+}
+
+pub ProposalIndexes is store.Indexes<Text, Proposal> {
+  fn add_keys(edit self, _id: Text, proposal: Proposal) {
+    @developer.add(proposal.developer_id)
+    if proposal.status is not :open { return }
+    @open_in.add(proposal.area_id)
+    @open_name.add_unique((proposal.area_id, Name(proposal.name).key))
+  }
+}
+
+// A developer's plans, which their competitors mustn't see.
+pub data Application { development: Label, location: Label, meaning: Note }
+
 pub type State {
   // By user id. Show these to others, and not email addresses.
   pub names: store.Table<Text, UserName> = store.Table(),
@@ -52,14 +87,22 @@ pub type State {
   // By the area's id and the street's.
   pub streets: store.Table<(Text, Text), Street, store.InMemory, StreetIndexes> = store.Table(),
   pub retirements: store.Table<(Text, Text), Retirement> = store.Table(),
+
+  // By the proposal's id. A private row's owner is the proposal's developer.
+  pub proposals: store.Table<Text, Proposal, store.InMemory, ProposalIndexes> = store.Table(),
+  pub applications: store.Table<Text, Private<Application>> = store.Table(),
 }
 
 pub State is store.Tables
 
 // If this exact name is taken in the area, returns a sentence that says so.
 pub fn State.duplicate_of(self, area_id: Str, name: Name) -> Text? {
-  (_, street) = try @streets.find(it => it.name, (area_id, name.key))
-  "{street.name} is already a street in this area."
+  if @streets.find(it => it.name, (area_id, name.key)) is some((_, street)) {
+    return "{street.name} is already a street in this area."
+  }
+
+  (_, proposal) = try @proposals.find(it => it.open_name, (area_id, name.key))
+  "{proposal.name} has been proposed in this area, and is waiting for a decision."
 }
 
 pub const database = saved_state.Database<State>.new()
@@ -83,7 +126,7 @@ pub State is saved_state.Stored {
   // nothing is saved. Each `proved require` has `stet prove` show that no mutation breaks it.
   fn rules(before: State, after: State, edit tx: saved_state.Tx) {
     // A new table won't compile until it's listed here.
-    State { names, areas, streets, retirements } = after
+    State { names, areas, streets, retirements, proposals, applications } = after
     is_registrar = tx.role >= Role.registrar.rank()
 
     only_own_name = names.all_changes(before.names, (member_id, _, _) => member_id == tx.user_id)
@@ -108,5 +151,25 @@ pub State is saved_state.Stored {
 
     kept_records = tx.keeps_rule("a retired street leaves a lasting record", leaves_record)
     proved require kept_records
+
+    is_own = proposals.all_changes(before.proposals, (_, was, now) => {
+      was is not none
+        or (now?.developer_id == tx.user_id
+          and now?.status == :open
+          and roles.with_rank(tx.role) is :developer)
+    })
+      and applications.all_new_values(before.applications, row => row.owner, id => id == tx.user_id)
+    kept_proposers = tx.keeps_rule("only a developer proposes, in their own name", is_own)
+    proved require kept_proposers
+
+    only_closes = proposals.all_changes(before.proposals, (_, was, now) => {
+      previous = was else return true
+      previous.status is :open
+        and now is some(next)
+        and Proposal { ..next, status: :open } == previous
+    }) and applications.all_old_rows(before.applications, _ => false)
+
+    kept_proposals = tx.keeps_rule("a proposal never changes, except to close once", only_closes)
+    proved require kept_proposals
   }
 }

@@ -6,7 +6,13 @@ fn sample_state() -> State {
   sample.areas.insert("north", Area { name: "North" })
   sample.areas.insert("south", Area { name: "South" })
   sample.streets.insert(("north", "oak"), recorded("Oak Road"))
+  sample.proposals.insert("oaks", anns("Oaks Lane"))
+  sample.proposals.insert("closed", Proposal { ..anns("Ash Way"), status: :rejected })
   sample
+}
+
+fn anns(name: StreetName) -> Proposal {
+  Proposal { area_id: "north", name, developer_id: "ann", proposed_at: Moment.epoch() }
 }
 
 fn recorded(name: StreetName) -> Street {
@@ -55,4 +61,23 @@ test "a retired street leaves a lasting record" {
   expect broken_rule("reg", :registrar, db => retire_oak(edit db, "reg")) == ""
   expect broken_rule("reg", :registrar, db => retire_oak(edit db, "someone else")) == rule
   expect broken_rule("reg", :registrar, db => db.streets.remove(("north", "oak"))) == rule
+}
+
+test "only a developer proposes, in their own name" {
+  rule = "only a developer proposes, in their own name"
+  expect broken_rule("ann", :developer, db => db.proposals.put("elm", anns("Elm Way"))) == ""
+  expect broken_rule("bo", :developer, db => db.proposals.put("elm", anns("Elm Way"))) == rule
+  expect broken_rule("ann", :dispatcher, db => db.proposals.put("elm", anns("Elm Way"))) == rule
+
+  approved = Proposal { ..anns("Elm Way"), status: :approved }
+  expect broken_rule("ann", :developer, db => db.proposals.put("elm", approved)) == rule
+}
+
+test "a proposal never changes, except to close once" {
+  rule = "a proposal never changes, except to close once"
+  moved = Proposal { ..anns("Oaks Lane"), area_id: "south" }
+  expect broken_rule("ann", :developer, db => db.proposals.put("oaks", moved)) == rule
+  expect broken_rule("ann", :developer, db => db.proposals.put("oaks", anns("Oak Lane"))) == rule
+  expect broken_rule("ann", :developer, db => db.proposals.remove("oaks")) == rule
+  expect broken_rule("reg", :registrar, db => db.proposals.put("closed", anns("Ash Way"))) == rule
 }

@@ -1,8 +1,10 @@
 // The town that most scenes begin from.
+import calls { ExportCall }
 import server/scenarios { TestClient }
 import ./account { joined, signed_in }
 import ./areas
 import ./people { invited }
+import ./proposals { Plans }
 import ./streets { StreetName }
 
 // Ann is a developer and Dee is a dispatcher. The area is called Riverside.
@@ -23,3 +25,11 @@ pub fn Town.street_id(self, name: Str) -> Text {
   listed = @ann.send(Server.streets.register(@area_id)).streets
   listed.first_where(street => street.name == name)?.id else panic("it isn't listed")
 }
+
+pub fn proposing(area_id: Str, name: StreetName) -> ExportCall<Text> {
+  plans = Plans { development: "Mill Quarter", location: "By the weir", meaning: "" }
+  Server.proposals.propose(area_id, name, plans)
+}
+
+// Has Ann propose a name, and returns the proposal's id.
+pub fn Town.propose(self, name: StreetName) -> Text { @ann.send(proposing(@area_id, name)) }

@@ -1,22 +1,36 @@
-// Checks a name against an area as it's typed.
+// Checks a name against an area as it's typed. A developer can go on to propose it.
+import calls
+import router
+import ../../src/account
 import ../../src/areas
-import ../../src/name_check { Report }
+import ../../src/proposals { Plans }
 import ../../src/streets { StreetName }
+import ./findings { Findings }
 import ./layout { Field, Shell }
-import ./notices { Elsewhere, Verdict }
-import ./signs { Comparison, Sign }
 
 view CheckScreen() at "/check" in Shell {
+  live me = await Server.account.me()
   live listed = await Server.areas.list()
+  live may_propose = @me.role is :developer
+  live title = if @may_propose { "Propose a name" } else { "Check a name" }
 
   // With several areas, nothing is chosen at first, since a check against the wrong one looks fine.
   var area_id = if @listed is [only] { only.id } else { "" }
   var text = ""
 
-  <title>"Check a name"</title>
+  action propose(plans: Plans) {
+    skip if running
+
+    name = StreetName.of(@text.trim()) else fail calls.invalid("That name can't go on a sign.")
+    _ = await Server.proposals.propose(@area_id, name, plans)
+    @text = ""
+    router.push("/")
+  }
+
+  <title>{@title}</title>
   <header>
     <hgroup>
-      <h1>"Check a name"</h1>
+      <h1>{@title}</h1>
       <p>"See whether a caller in a hurry could confuse it with another street."</p>
     </hgroup>
   </header>
@@ -25,77 +39,45 @@ view CheckScreen() at "/check" in Shell {
     return
   }
   <div class="workbench">
-    <div class="card stack">
-      <label>
-        "Dispatch area"
-        <select value={edit @area_id} required>
-          <option value="">"Choose an area"</option>
-          for area in @listed { <option value={area.id}>{area.name}</option> }
-        </select>
-      </label>
-      <Field
-        label="Street name"
-        value={edit @text}
-        placeholder="Larkspur Lane"
-        autocomplete="off"
-        required
-      />
-    </div>
+    if @may_propose {
+      <form class="card" on.submit={propose(form)}>
+        <NameFields choices={@listed} area_id={edit @area_id} text={edit @text}/>
+        <PlanFields/>
+        <button class="primary">"Propose this name"</button>
+      </form>
+    } else {
+      <div class="card stack">
+        <NameFields choices={@listed} area_id={edit @area_id} text={edit @text}/>
+      </div>
+    }
     <div class="stack"><Findings area_id={@area_id} text={@text.trim()}/></div>
   </div>
 }
 
-view Findings(area_id: Text, text: Text) {
-  <div class="roadside">
-    <Sign name={if text.is_empty() { "Your street" } else { text }} finish={:proposed}/>
+view NameFields(choices: List<areas.ListedArea>, edit area_id: Text, edit text: Text) {
+  <label>
+    "Dispatch area"
+    <select value={edit @area_id} required>
+      <option value="">"Choose an area"</option>
+      for area in choices { <option value={area.id}>{area.name}</option> }
+    </select>
+  </label>
+  <Field
+    label="Street name"
+    value={edit @text}
+    placeholder="Larkspur Lane"
+    autocomplete="off"
+    required
+  />
+}
+
+view PlanFields() {
+  <Field label="Development" name="development" required/>
+  <Field label="Where will it run?" name="location" autocomplete="off" required/>
+  <div>
+    <label>"Why this name? (optional)" <textarea name="meaning" rows="2"></textarea></label>
   </div>
-  if area_id.is_empty() or text.is_empty() {
-    <p class="muted">
-      "Choose an area and type a name. Endings such as Road and Lane are ignored, and what's left is compared with every street there, by its spelling and by its Soundex code."
-    </p>
-  } else if StreetName.of(text) is some(name) {
-    <LiveReport area_id={area_id} name={name}/>
-  } else {
-    <Verdict tone={:danger} title="That can't go on a sign">
-      "Use up to 60 Latin letters, digits and spaces."
-    </Verdict>
-  }
-}
-
-view LiveReport(area_id: Text, name: StreetName) {
-  live report = Server.name_check.check(area_id, name)
-
-  if @report is some(report) {
-    <ReportDetails name={name} report={report}/>
-  } else {
-    <p class="muted">"Checking…"</p>
-  }
-}
-
-view ReportDetails(name: Str, report: Report) {
-  if report.refusal is some(refusal) {
-    <Verdict tone={:danger} title="That name is taken">
-      "{refusal} An exact duplicate is always refused."
-    </Verdict>
-    return
-  }
-  if report.clashes.is_empty() {
-    <Verdict tone={:success} title="No street in this area resembles it">
-      "As things stand, it would go straight to the registrar."
-    </Verdict>
-  } else {
-    <Verdict
-      tone={:warning}
-      title="It resembles {report.clashes.size.with_noun("street", "streets")}"
-    >
-      "It can only pass if a dispatcher consents to each clash."
-    </Verdict>
-  }
-  for clash in report.clashes {
-    <article class="card stack clash">
-      <h3>"{signs.headline(clash.likeness.reason)} {clash.name}"</h3>
-      <Comparison proposed={name} listed={clash.name} likeness={clash.likeness}/>
-    </article>
-  }
-  <Elsewhere areas={report.other_areas}/>
+  <small class="muted">
+    "Other developers can see that the name is proposed, and nothing more."
+  </small>
 }

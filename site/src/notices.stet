@@ -1,5 +1,7 @@
 // The notices that say how a name stands.
 import icons { Icon }
+import ../../src/name_check { Match }
+import ./signs { Sign }
 
 pub type Tone = success | warning | danger | neutral
 
@@ -24,4 +26,17 @@ pub view Elsewhere(areas: List<Text>) {
       </span>
     </p>
   }
+}
+
+pub view Rivals(rivals: List<Match>) {
+  if rivals.is_empty() { return }
+  <div class="card stack rivals">
+    <h3>"Similar names that are also waiting"</h3>
+    <div class="row">
+      for rival in rivals { <Sign name={rival.name} finish={:proposed}/> }
+    </div>
+    <p class="muted">
+      "If one of these is approved first, it becomes a clash that needs a dispatcher's consent."
+    </p>
+  </div>
 }

@@ -1,0 +1,59 @@
+// Proposing a name, and listing the proposals that someone may read.
+import calls
+import server/backend { Tx, User }
+import server/private_rows { Private }
+import ./access
+import ./account
+import ./names/reading { Name }
+import ./state { Application, Proposal, State, StreetName }
+
+pub type Status = state.Status
+
+pub data Plans { development: state.Label, location: state.Label, meaning: state.Note }
+
+export mutation propose(
+  edit db: State,
+  edit tx: Tx,
+  area_id: Text,
+  name: StreetName,
+  plans: Plans,
+) -> Text {
+  access.permit(tx.role, :propose)
+  _ = access.area(db, area_id)
+  if db.duplicate_of(area_id, Name(name)) is some(refusal) { fail calls.invalid(refusal) }
+
+  id = tx.new_id()
+  db.proposals.insert(id, Proposal { area_id, name, developer_id: tx.user_id, proposed_at: tx.now })
+  Plans { development, location, meaning } = plans
+  db.applications.insert(id, Private(tx.user_id, Application { development, location, meaning }))
+  id
+}
+
+pub data Summary {
+  key id: Text,
+  name: Text,
+  area_id: Text,
+  area: Text,
+  developer: Text,
+  development: Text,
+  proposed_at: Moment,
+  status: Status,
+}
+
+pub fn Summary.new(db: State, user: User, id: Str, proposal: Proposal) -> Summary {
+  Summary {
+    id,
+    name: proposal.name,
+    area_id: proposal.area_id,
+    area: access.area(db, proposal.area_id).name,
+    developer: account.name_of(db, proposal.developer_id),
+    development: access.application(db, user, id).development,
+    proposed_at: proposal.proposed_at,
+    status: proposal.status,
+  }
+}
+
+// The oldest comes first.
+export query list(user: User, db: State) -> List<Summary> {
+  access.proposals(db, user).map(((id, proposal)) => Summary(db, user, id, proposal))
+}
