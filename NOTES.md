@@ -42,3 +42,4 @@ A visitor who hasn't signed in sees nothing.
 - An area can be renamed, but not removed, and no two have the same name.
 - An open proposal holds its exact name in its area. Until it closes, nobody else can propose that name, and the registrar can't record it as an existing street.
 - Two similar open proposals don't block each other. Each is shown the other's name, and nothing else about it.
+- A proposal can't be edited. Its developer corrects a detail in a comment, or withdraws it and proposes again. Comments close with the proposal.

@@ -66,14 +66,45 @@ dialog { white-space: normal; text-align: start }
 .verdict > svg, .aside > svg { flex: none; margin-top: 0.2em }
 .aside { color: var(--muted-foreground) }
 
+/* A proposal's facts and history */
+.facts { display: grid; grid-template-columns: minmax(0, 1fr); gap: 0.6rem; overflow-wrap: anywhere }
+.facts > div { display: block }
+.facts dt { color: var(--muted-foreground); font-size: 0.8rem }
+.timeline { list-style: none; padding: 0; margin-inline-start: 0.3rem }
+.timeline li {
+  position: relative;
+  margin: 0;
+  padding: 0 0 1rem 1.1rem;
+  border-left: 2px solid var(--border);
+}
+.timeline li:last-child { border-color: transparent; padding-bottom: 0 }
+.timeline li::before {
+  content: "";
+  position: absolute;
+  inset: 0.35rem auto auto -6px;
+  width: 10px;
+  height: 10px;
+  border-radius: 50%;
+  background: var(--muted-foreground);
+}
+.note {
+  margin-top: 0.25rem;
+  padding: 0.45rem 0.7rem;
+  border-radius: var(--radius);
+  background: var(--muted);
+  white-space: pre-line;
+  overflow-wrap: anywhere;
+}
+
 /* Screens */
-.workbench { display: grid; gap: 1.5rem; align-items: start }
+.workbench, .case { display: grid; gap: 1.5rem; align-items: start }
 .areas { display: grid; gap: 1rem; grid-template-columns: repeat(auto-fill, minmax(16rem, 1fr)) }
 .area { color: inherit; text-decoration: none; border-top: 4px solid var(--sign-green) }
 .area:hover { background: var(--muted) }
 
 @media (min-width: 56rem) {
   .workbench { grid-template-columns: 22rem minmax(0, 1fr) }
+  .case { grid-template-columns: minmax(0, 1fr) 21rem; gap: 2rem }
 }
 
 /* Signing in */

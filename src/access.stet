@@ -1,10 +1,10 @@
 // Who may see and do what. Queries and mutations ask these functions, and don't test the user
 // themselves.
 import calls
-import server/backend { User }
+import server/backend { Tx, User }
 import server/private_rows { Private }
 import ./roles { Role }
-import ./state { Application, Area, Proposal, State }
+import ./state { Application, Area, Event, Proposal, State }
 
 pub table Action | role: Role | refusal: Str {
   keep_lists     | :registrar | "Only a registrar can change the areas and their streets."
@@ -13,10 +13,8 @@ pub table Action | role: Role | refusal: Str {
 
 // A mutation passes `tx.role` as the rank, since that's the one that `State.rules` goes by.
 pub fn permit(rank: Int, action: Action) {
-  if not may(rank, action) { fail calls.forbidden(action.refusal) }
+  if roles.with_rank(rank) != action.role { fail calls.forbidden(action.refusal) }
 }
-
-pub fn may(rank: Int, action: Action) -> Bool { roles.with_rank(rank) == action.role }
 
 // Everyone who is signed in may read the areas.
 pub fn area(db: State, id: Str) -> Area {
@@ -45,9 +43,52 @@ pub fn proposals(db: State, user: User) -> List<(Text, Proposal)> {
   db.proposals.all_with_key(it => it.developer, user.id).to_list()
 }
 
+pub fn proposal(db: State, user: User, id: Str) -> Proposal { readable(db, user.id, user.role, id) }
+
+fn readable(db: State, user_id: Str, rank: Int, id: Str) -> Proposal {
+  saved = db.proposals.get(id) else fail no_such_proposal()
+  if saved.developer_id != user_id and not is_official(rank) { fail no_such_proposal() }
+  saved
+}
+
+pub fn events(db: State, user: User, id: Str) -> List<Event> {
+  db.history.all().under(id).values().filter_map(stored => copy unseal(user, stored))
+}
+
 pub fn application(db: State, user: User, id: Str) -> Application {
   stored = db.applications.get(id) else fail no_such_proposal()
   unseal(user, stored) else fail no_such_proposal()
 }
 
 fn no_such_proposal() -> calls.CallError { calls.not_found("There's no such proposal.") }
+
+// ## Acting on a proposal
+
+pub type Step = comment | withdraw
+
+// Says why someone who can read a proposal may not take a step. The first row that matches wins.
+table refusal(step: Step, role: Role, is_own: Bool) -> Str? {
+  :comment  | _ | _     => none
+  :withdraw | _ | true  => none
+  :withdraw | _ | false => "Only its developer can withdraw a proposal."
+}
+
+// The page offers just these, so it has no button that the server would forbid.
+pub fn allowed_steps(user: User, saved: Proposal) -> List<Step> {
+  if saved.status is not :open { return [] }
+  Step.all.filter(
+    step => refusal(step, roles.with_rank(user.role), saved.developer_id == user.id) is none
+  )
+}
+
+// Returns the proposal if it's open, and the caller may take this step.
+pub fn proposal_to(db: State, tx: Tx, id: Str, step: Step) -> Proposal {
+  saved = readable(db, tx.user_id, tx.role, id)
+  is_own = saved.developer_id == tx.user_id
+  if refusal(step, roles.with_rank(tx.role), is_own) is some(why) { fail calls.forbidden(why) }
+  if saved.status is not :open {
+    fail calls.invalid("{saved.name} has already been {saved.status.name}.")
+  }
+
+  saved
+}

@@ -42,7 +42,7 @@ test "only a registrar can tell what a member's email address is" with scenarios
 const not_for_dispatchers = """
   /_calls/* except /_calls/account/* /_calls/reset/* /_calls/session /_calls/sign_out
   /_calls/areas/list /_calls/streets/register /_calls/name_check/check
-  /_calls/proposals/list
+  /_calls/proposals/list /_calls/case_files/open /_calls/history/comment
   """
 
 // This is called for each of two users, on one server. If the test can't make an export work, it

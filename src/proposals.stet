@@ -4,6 +4,7 @@ import server/backend { Tx, User }
 import server/private_rows { Private }
 import ./access
 import ./account
+import ./history
 import ./names/reading { Name }
 import ./state { Application, Proposal, State, StreetName }
 
@@ -23,9 +24,11 @@ export mutation propose(
   if db.duplicate_of(area_id, Name(name)) is some(refusal) { fail calls.invalid(refusal) }
 
   id = tx.new_id()
-  db.proposals.insert(id, Proposal { area_id, name, developer_id: tx.user_id, proposed_at: tx.now })
+  proposal = Proposal { area_id, name, developer_id: tx.user_id, proposed_at: tx.now }
+  db.proposals.insert(id, proposal)
   Plans { development, location, meaning } = plans
   db.applications.insert(id, Private(tx.user_id, Application { development, location, meaning }))
+  history.add(edit db, edit tx, id, proposal, :set_status(:open), "")
   id
 }
 

@@ -4,6 +4,9 @@ import server/http
 import ./account
 import ./account_mail
 import ./areas
+import ./case_files
+import ./decisions
+import ./history
 import ./name_check
 import ./pasted_lists
 import ./people
@@ -23,6 +26,9 @@ pub fn config() -> http.Config {
 pub fn add(edit router: backend.Router) {
   account.add_routes(edit router)
   areas.add_routes(edit router)
+  case_files.add_routes(edit router)
+  decisions.add_routes(edit router)
+  history.add_routes(edit router)
   name_check.add_routes(edit router)
   pasted_lists.add_routes(edit router)
   people.add_routes(edit router)

@@ -79,6 +79,9 @@ pub ProposalIndexes is store.Indexes<Text, Proposal> {
 // A developer's plans, which their competitors mustn't see.
 pub data Application { development: Label, location: Label, meaning: Note }
 
+pub type Deed = set_status(Status) | commented
+pub data Event { deed: Deed, note: Note, by: Text, at: Moment }
+
 pub type State {
   // By user id. Show these to others, and not email addresses.
   pub names: store.Table<Text, UserName> = store.Table(),
@@ -91,6 +94,7 @@ pub type State {
   // By the proposal's id. A private row's owner is the proposal's developer.
   pub proposals: store.Table<Text, Proposal, store.InMemory, ProposalIndexes> = store.Table(),
   pub applications: store.Table<Text, Private<Application>> = store.Table(),
+  pub history: store.Table<(Text, Text), Private<Event>> = store.Table(),  // and the event's
 }
 
 pub State is store.Tables
@@ -126,7 +130,7 @@ pub State is saved_state.Stored {
   // nothing is saved. Each `proved require` has `stet prove` show that no mutation breaks it.
   fn rules(before: State, after: State, edit tx: saved_state.Tx) {
     // A new table won't compile until it's listed here.
-    State { names, areas, streets, retirements, proposals, applications } = after
+    State { names, areas, streets, retirements, proposals, applications, history } = after
     is_registrar = tx.role >= Role.registrar.rank()
 
     only_own_name = names.all_changes(before.names, (member_id, _, _) => member_id == tx.user_id)
@@ -171,5 +175,16 @@ pub State is saved_state.Stored {
 
     kept_proposals = tx.keeps_rule("a proposal never changes, except to close once", only_closes)
     proved require kept_proposals
+
+    own_withdrawal = proposals.all_changes(before.proposals, (_, _, now) => {
+      now?.status != :withdrawn or now?.developer_id == tx.user_id
+    })
+
+    kept_withdrawals = tx.keeps_rule("only its developer withdraws a proposal", own_withdrawal)
+    proved require kept_withdrawals
+
+    only_grows = history.all_old_rows(before.history, _ => false)
+    kept_history = tx.keeps_rule("history is never rewritten", only_grows)
+    proved require kept_history
   }
 }

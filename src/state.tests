@@ -8,7 +8,16 @@ fn sample_state() -> State {
   sample.streets.insert(("north", "oak"), recorded("Oak Road"))
   sample.proposals.insert("oaks", anns("Oaks Lane"))
   sample.proposals.insert("closed", Proposal { ..anns("Ash Way"), status: :rejected })
+  sample.history.insert(("oaks", "1"), comment("Hello"))
   sample
+}
+
+fn comment(note: Note) -> Private<Event> {
+  Private("ann", Event { deed: :commented, note, by: "ann", at: Moment.epoch() })
+}
+
+fn set_status(edit db: State, id: Str, status: Status) {
+  _ = db.proposals.update(id, proposal => { proposal.status = status })
 }
 
 fn anns(name: StreetName) -> Proposal {
@@ -80,4 +89,20 @@ test "a proposal never changes, except to close once" {
   expect broken_rule("ann", :developer, db => db.proposals.put("oaks", anns("Oak Lane"))) == rule
   expect broken_rule("ann", :developer, db => db.proposals.remove("oaks")) == rule
   expect broken_rule("reg", :registrar, db => db.proposals.put("closed", anns("Ash Way"))) == rule
+}
+
+test "only its developer withdraws a proposal" {
+  expect broken_rule("ann", :developer, db => set_status(edit db, "oaks", :withdrawn)) == ""
+  expect broken_rule(
+    "bo",
+    each(:developer, :registrar),
+    db => set_status(edit db, "oaks", :withdrawn),
+  ) == "only its developer withdraws a proposal"
+}
+
+test "history is never rewritten" {
+  rule = "history is never rewritten"
+  expect broken_rule("ann", :developer, db => db.history.put(("oaks", "2"), comment("Bye"))) == ""
+  expect broken_rule("ann", :developer, db => db.history.put(("oaks", "1"), comment("Bye"))) == rule
+  expect broken_rule("reg", :registrar, db => db.history.remove(("oaks", "1"))) == rule
 }

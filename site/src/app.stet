@@ -5,6 +5,7 @@ import site
 import ./layout { Layout }
 import ./account_screen
 import ./areas_screen
+import ./case_screen
 import ./check_screen
 import ./people_screen
 import ./register_screen

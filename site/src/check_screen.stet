@@ -22,9 +22,9 @@ view CheckScreen() at "/check" in Shell {
     skip if running
 
     name = StreetName.of(@text.trim()) else fail calls.invalid("That name can't go on a sign.")
-    _ = await Server.proposals.propose(@area_id, name, plans)
+    id = await Server.proposals.propose(@area_id, name, plans)
     @text = ""
-    router.push("/")
+    router.push("/proposals/{id}")
   }
 
   <title>{@title}</title>

@@ -1,0 +1,45 @@
+// A proposal's history, and the form that adds a comment to it.
+import widgets/relative_time { RelativeTime }
+import ../../src/history { Deed, Entry }
+
+pub view Timeline(entries: List<Entry>) {
+  <ol class="timeline">
+    for at, entry in entries key at {
+      <li>
+        <p class="deed"><strong>{entry.by}</strong>" {describe(entry.deed)}"</p>
+        <small class="muted"><RelativeTime at={entry.at} is_past={true}/></small>
+        if not entry.note.is_blank() { <p class="note">{entry.note}</p> }
+      </li>
+    }
+  </ol>
+}
+
+fn describe(deed: Deed) -> Text {
+  match deed {
+    :set_status(:open) => "proposed the name"
+    :set_status(:approved) => "approved the name"
+    :set_status(:rejected) => "rejected the name"
+    :set_status(:withdrawn) => "withdrew the name"
+    :commented => "commented"
+  }
+}
+
+pub view CommentForm(id: Text) {
+  <form
+    on.submit={
+      await Server.history.comment(id, form)
+      form.reset()
+    }
+  >
+    <div>
+      <textarea
+        name="text"
+        aria-label="Comment"
+        rows="2"
+        placeholder="The developer, the dispatchers and the registrar can all read this."
+        required
+      ></textarea>
+    </div>
+    <footer><button>"Add comment"</button></footer>
+  </form>
+}

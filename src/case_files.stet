@@ -1,0 +1,33 @@
+// Everything about one proposal, for those who may read it.
+import server/backend { User }
+import ./access { Step }
+import ./history
+import ./name_check { Match }
+import ./names/reading { Name }
+import ./proposals { Summary }
+import ./state { State }
+
+pub data CaseFile {
+  summary: Summary,
+  location: Text,
+  meaning: Text,
+  rivals: List<Match>,
+  other_areas: List<Text>,
+  history: List<history.Entry>,
+  allowed: List<Step>,
+}
+
+export query open(user: User, db: State, id: Text) -> CaseFile {
+  proposal = access.proposal(db, user, id)
+  application = access.application(db, user, id)
+  (name, is_open) = (Name(proposal.name), proposal.status is :open)
+  CaseFile {
+    summary: Summary(db, user, id, proposal),
+    location: application.location,
+    meaning: application.meaning,
+    rivals: if is_open { name_check.rivals(db, proposal.area_id, name) } else { [] },
+    other_areas: name_check.other_areas(db, proposal.area_id, name),
+    history: history.entries(db, user, id),
+    allowed: access.allowed_steps(user, proposal),
+  }
+}

@@ -1,0 +1,52 @@
+import test_tabs { css }
+import server/scenarios { becomes_true }
+import ./account { joined }
+import ./decisions
+import ./main { play }
+import ./town { Town }
+
+with scenarios
+
+test "a dispatcher's comment reaches the developer, who withdraws the name" with test_tabs {
+  play(() => {
+    town = Town([])
+    address = "/proposals/{town.propose("Elm Way")}"
+    (ann, dee) = (town.ann.open_tab(address), town.dee.open_tab(address))
+    expect ann.texts(css(".facts dd")) == ["Riverside", "ann", "Mill Quarter", "By the weir"]
+    expect not dee.is_visible("Withdraw")
+
+    dee.type("Comment", "Is it a through road?")
+    dee.click("Add comment")
+    expect becomes_true(15s, () => ann.is_visible("Is it a through road?"))
+
+    ann.click("Withdraw")
+    ann.click("Withdraw it")
+    expect ann.texts(css(".timeline .deed"))
+      == ["ann proposed the name", "dee commented", "ann withdrew the name"]
+    expect not ann.is_visible("Withdraw") and not ann.is_visible("Add comment")
+    _ = town.propose("Elm Way")  // The name is free again.
+  })
+}
+
+test "another developer can't open, comment on or withdraw a proposal" {
+  play(() => {
+    (id, bo) = (Town([]).propose("Elm Way"), joined("bo"))
+    expect bo.send(Server.case_files.open(id)) fails e and e.kind is :not_found
+    expect bo.send(Server.history.comment(id, "Hello")) fails e and e.kind is :not_found
+    expect bo.send(Server.decisions.withdraw(id)) fails e and e.kind is :not_found
+  })
+}
+
+test "officials can't withdraw a proposal, and nothing is added to a closed one" {
+  play(() => {
+    town = Town([])
+    id = town.propose("Elm Way")
+    for official in [copy town.dee, copy town.registrar] {
+      expect official.send(Server.decisions.withdraw(id)) fails e and e.kind is :forbidden
+    }
+
+    town.ann.send(Server.decisions.withdraw(id))
+    expect town.dee.send(Server.history.comment(id, "Wait!")) fails e
+      and e.message == "Elm Way has already been withdrawn."
+  })
+}

@@ -1,0 +1,30 @@
+// What has been done and said about each proposal.
+import server/backend { Tx, User }
+import server/private_rows { Private }
+import ./access
+import ./account
+import ./state { Event, Note, Proposal, Remark, State }
+
+pub type Deed = state.Deed
+
+pub data Entry { deed: Deed, note: Text, by: Text, at: Moment }
+
+// The oldest comes first.
+pub fn entries(db: State, user: User, id: Str) -> List<Entry> {
+  access.events(db, user, id).map(event => Entry {
+    deed: event.deed,
+    note: event.note,
+    by: account.name_of(db, event.by),
+    at: event.at,
+  })
+}
+
+pub fn add(edit db: State, edit tx: Tx, id: Str, proposal: Proposal, deed: Deed, note: Note) {
+  event = Event { deed, note, by: tx.user_id, at: tx.now }
+  db.history.insert((id, tx.new_id()), Private(proposal.developer_id, event))
+}
+
+export mutation comment(edit db: State, edit tx: Tx, id: Text, text: Remark) {
+  proposal = access.proposal_to(db, tx, id, :comment)
+  add(edit db, edit tx, id, proposal, :commented, text)
+}
