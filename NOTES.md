@@ -43,3 +43,4 @@ A visitor who hasn't signed in sees nothing.
 - An open proposal holds its exact name in its area. Until it closes, nobody else can propose that name, and the registrar can't record it as an existing street.
 - Two similar open proposals don't block each other. Each is shown the other's name, and nothing else about it.
 - A proposal can't be edited. Its developer corrects a detail in a comment, or withdraws it and proposes again. Comments close with the proposal.
+- An objection needs a reason, which the developer sees. A dispatcher can change their own answer until the proposal closes.

@@ -64,13 +64,16 @@ fn no_such_proposal() -> calls.CallError { calls.not_found("There's no such prop
 
 // ## Acting on a proposal
 
-pub type Step = comment | withdraw
+pub type Step = comment | withdraw | answer
 
 // Says why someone who can read a proposal may not take a step. The first row that matches wins.
 table refusal(step: Step, role: Role, is_own: Bool) -> Str? {
-  :comment  | _ | _     => none
-  :withdraw | _ | true  => none
-  :withdraw | _ | false => "Only its developer can withdraw a proposal."
+  :comment  | _                        | _     => none
+  :withdraw | _                        | true  => none
+  :withdraw | _                        | false => "Only its developer can withdraw a proposal."
+  :answer   | :developer or :registrar | _     => "Only a dispatcher can answer a clash."
+  _         | _                        | true  => "This is your own proposal, so a colleague has to do that."
+  _         | _                        | false => none
 }
 
 // The page offers just these, so it has no button that the server would forbid.

@@ -42,7 +42,7 @@ test "only a registrar can tell what a member's email address is" with scenarios
 const not_for_dispatchers = """
   /_calls/* except /_calls/account/* /_calls/reset/* /_calls/session /_calls/sign_out
   /_calls/areas/list /_calls/streets/register /_calls/name_check/check
-  /_calls/proposals/list /_calls/case_files/open /_calls/history/comment
+  /_calls/proposals/list /_calls/case_files/open /_calls/history/comment /_calls/clashes/answer
   """
 
 // This is called for each of two users, on one server. If the test can't make an export work, it
@@ -61,7 +61,7 @@ fn set_up_users(name: Str) -> Customer {
     staff: [copy registrar, copy dispatcher],  // They may see every developer's proposals.
     staff_only: [
       "/_calls/people/*", "/_calls/areas/add", "/_calls/areas/rename", "/_calls/streets/record",
-      "/_calls/streets/retire", "/_calls/pasted_lists/*",
+      "/_calls/streets/retire", "/_calls/pasted_lists/*", "/_calls/clashes/answer",
     ],
     refused: [(signed_out, "/_calls/account/me"), (dispatcher, not_for_dispatchers)],
     leavers: [(leaver, registrar.new_call(Server.people.set_disabled(leaver_id, true)))],

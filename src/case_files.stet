@@ -1,6 +1,7 @@
 // Everything about one proposal, for those who may read it.
 import server/backend { User }
 import ./access { Step }
+import ./clashes { Clash, Finder }
 import ./history
 import ./name_check { Match }
 import ./names/reading { Name }
@@ -11,6 +12,7 @@ pub data CaseFile {
   summary: Summary,
   location: Text,
   meaning: Text,
+  clashes: List<Clash>,
   rivals: List<Match>,
   other_areas: List<Text>,
   history: List<history.Entry>,
@@ -21,10 +23,13 @@ export query open(user: User, db: State, id: Text) -> CaseFile {
   proposal = access.proposal(db, user, id)
   application = access.application(db, user, id)
   (name, is_open) = (Name(proposal.name), proposal.status is :open)
+  var finder = Finder()
+  found = finder.clashes(db, user, id, proposal)
   CaseFile {
     summary: Summary(db, user, id, proposal),
     location: application.location,
     meaning: application.meaning,
+    clashes: found,
     rivals: if is_open { name_check.rivals(db, proposal.area_id, name) } else { [] },
     other_areas: name_check.other_areas(db, proposal.area_id, name),
     history: history.entries(db, user, id),

@@ -5,6 +5,7 @@ import ./account
 import ./account_mail
 import ./areas
 import ./case_files
+import ./clashes
 import ./decisions
 import ./history
 import ./name_check
@@ -27,6 +28,7 @@ pub fn add(edit router: backend.Router) {
   account.add_routes(edit router)
   areas.add_routes(edit router)
   case_files.add_routes(edit router)
+  clashes.add_routes(edit router)
   decisions.add_routes(edit router)
   history.add_routes(edit router)
   name_check.add_routes(edit router)

@@ -79,7 +79,19 @@ pub ProposalIndexes is store.Indexes<Text, Proposal> {
 // A developer's plans, which their competitors mustn't see.
 pub data Application { development: Label, location: Label, meaning: Note }
 
-pub type Deed = set_status(Status) | commented
+pub type Verdict = consent | object
+
+// What the dispatchers have said about one clash, by their ids. Their reasons are in the history.
+pub data Answers { verdicts: Map<Text, Verdict> = Map() }
+
+// What those answers come to.
+pub type Ruling = unanswered | objected | consented
+
+pub type Deed =
+  | set_status(Status)
+  | answered(street_id: Text, street: Text, verdict: Verdict)
+  | commented
+
 pub data Event { deed: Deed, note: Note, by: Text, at: Moment }
 
 pub type State {
@@ -95,6 +107,7 @@ pub type State {
   pub proposals: store.Table<Text, Proposal, store.InMemory, ProposalIndexes> = store.Table(),
   pub applications: store.Table<Text, Private<Application>> = store.Table(),
   pub history: store.Table<(Text, Text), Private<Event>> = store.Table(),  // and the event's
+  pub answers: store.Table<(Text, Text), Answers> = store.Table(),         // and the street's
 }
 
 pub State is store.Tables
@@ -107,6 +120,12 @@ pub fn State.duplicate_of(self, area_id: Str, name: Name) -> Text? {
 
   (_, proposal) = try @proposals.find(it => it.open_name, (area_id, name.key))
   "{proposal.name} has been proposed in this area, and is waiting for a decision."
+}
+
+pub fn State.ruling(self, proposal_id: Str, street_id: Str) -> Ruling {
+  answers = @answers.get((proposal_id, street_id)) else return :unanswered
+  if answers.verdicts.any((_, verdict) => verdict is :object) { return :objected }
+  if answers.verdicts.any((_, verdict) => verdict is :consent) { :consented } else { :unanswered }
 }
 
 pub const database = saved_state.Database<State>.new()
@@ -130,7 +149,7 @@ pub State is saved_state.Stored {
   // nothing is saved. Each `proved require` has `stet prove` show that no mutation breaks it.
   fn rules(before: State, after: State, edit tx: saved_state.Tx) {
     // A new table won't compile until it's listed here.
-    State { names, areas, streets, retirements, proposals, applications, history } = after
+    State { names, areas, streets, retirements, proposals, applications, history, answers } = after
     is_registrar = tx.role >= Role.registrar.rank()
 
     only_own_name = names.all_changes(before.names, (member_id, _, _) => member_id == tx.user_id)
@@ -186,5 +205,25 @@ pub State is saved_state.Stored {
     only_grows = history.all_old_rows(before.history, _ => false)
     kept_history = tx.keeps_rule("history is never rewritten", only_grows)
     proved require kept_history
+
+    by_dispatcher = answers.all_changes(before.answers, (key, _, _) => {
+      roles.with_rank(tx.role) is :dispatcher
+        and before.proposals.get(key.0) is some(proposal)
+        and proposal.status is :open
+        and proposal.developer_id != tx.user_id
+    })
+
+    kept_dispatchers =
+      tx.keeps_rule("only a dispatcher answers, on another's open proposal", by_dispatcher)
+    proved require kept_dispatchers
+
+    own_answer = answers.all_changes(before.answers, (_, was, now) => {
+      (earlier, later) = ((was else Answers {}).verdicts, (now else Answers {}).verdicts)
+      earlier.all((id, verdict) => id == tx.user_id or later.get(id) == verdict)
+        and later.all((id, verdict) => id == tx.user_id or earlier.get(id) == verdict)
+    })
+
+    kept_answers = tx.keeps_rule("a dispatcher changes only their own answer", own_answer)
+    proved require kept_answers
   }
 }

@@ -9,7 +9,14 @@ fn sample_state() -> State {
   sample.proposals.insert("oaks", anns("Oaks Lane"))
   sample.proposals.insert("closed", Proposal { ..anns("Ash Way"), status: :rejected })
   sample.history.insert(("oaks", "1"), comment("Hello"))
+  answer(edit sample, "oaks", "oak", "dee", :consent)
   sample
+}
+
+fn answer(edit db: State, id: Str, street_id: Str, dispatcher: Str, verdict: Verdict) {
+  var answers = db.answers.get((id, street_id)) else Answers {}
+  answers.verdicts[dispatcher] = verdict
+  db.answers.put((id, street_id), answers)
 }
 
 fn comment(note: Note) -> Private<Event> {
@@ -105,4 +112,23 @@ test "history is never rewritten" {
   expect broken_rule("ann", :developer, db => db.history.put(("oaks", "2"), comment("Bye"))) == ""
   expect broken_rule("ann", :developer, db => db.history.put(("oaks", "1"), comment("Bye"))) == rule
   expect broken_rule("reg", :registrar, db => db.history.remove(("oaks", "1"))) == rule
+}
+
+test "only a dispatcher answers, on another's open proposal" {
+  rule = "only a dispatcher answers, on another's open proposal"
+  expect broken_rule("eli", :dispatcher, db => answer(edit db, "oaks", "oak", "eli", :object)) == ""
+  expect broken_rule("reg", :registrar, db => answer(edit db, "oaks", "oak", "reg", :consent))
+    == rule
+  expect broken_rule("ann", :dispatcher, db => answer(edit db, "oaks", "oak", "ann", :consent))
+    == rule
+  expect broken_rule("eli", :dispatcher, db => answer(edit db, "closed", "oak", "eli", :consent))
+    == rule
+}
+
+test "a dispatcher changes only their own answer" {
+  rule = "a dispatcher changes only their own answer"
+  colleague = each("dee", "flo")
+  expect broken_rule("eli", :dispatcher, db => answer(edit db, "oaks", "oak", colleague, :object))
+    == rule
+  expect broken_rule("eli", :dispatcher, db => db.answers.remove(("oaks", "oak"))) == rule
 }

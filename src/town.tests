@@ -1,8 +1,10 @@
 // The town that most scenes begin from.
-import calls { ExportCall }
+import calls { ExportCall, Seen }
 import server/scenarios { TestClient }
 import ./account { joined, signed_in }
 import ./areas
+import ./case_files
+import ./clashes { Clash, Verdict }
 import ./people { invited }
 import ./proposals { Plans }
 import ./streets { StreetName }
@@ -33,3 +35,18 @@ pub fn proposing(area_id: Str, name: StreetName) -> ExportCall<Text> {
 
 // Has Ann propose a name, and returns the proposal's id.
 pub fn Town.propose(self, name: StreetName) -> Text { @ann.send(proposing(@area_id, name)) }
+
+pub fn clashes_of(reader: TestClient, id: Str) -> List<Clash> {
+  reader.send(Server.case_files.open(id)).clashes
+}
+
+// Returns the call that this dispatcher's page would make, given what it shows now.
+pub fn answering(dispatcher: TestClient, id: Str, street: Str, verdict: Verdict) -> ExportCall<()> {
+  shown = clashes_of(dispatcher, id)
+  clash = shown.first_where(it => it.street == street) else panic("there's no such clash")
+  note = if verdict is :object { "They sound the same on a radio." } else { "" }
+  Server.clashes.answer(Seen.of(clash.question), verdict, note)
+}
+
+pub fn Town.consent(self, id: Str, street: Str) { @dee.send(answering(@dee, id, street, :consent)) }
+pub fn Town.object(self, id: Str, street: Str) { @dee.send(answering(@dee, id, street, :object)) }

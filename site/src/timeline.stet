@@ -20,6 +20,8 @@ fn describe(deed: Deed) -> Text {
     :set_status(:approved) => "approved the name"
     :set_status(:rejected) => "rejected the name"
     :set_status(:withdrawn) => "withdrew the name"
+    :answered(_, street, :consent) => "consented to the clash with {street}"
+    :answered(_, street, :object) => "objected to the clash with {street}"
     :commented => "commented"
   }
 }

@@ -1,0 +1,141 @@
+// A clash is a proposal and a street in its area that resemble each other. Clashes aren't saved,
+// but found afresh from the list each time, so they can't be out of date. Only the answers are
+// saved.
+import calls { Seen }
+import server/backend { Tx, User }
+import ./access
+import ./account
+import ./history
+import ./names/likeness { Likeness }
+import ./names/reading { Name }
+import ./state { Answers, Event, Proposal, State }
+
+pub type Note = state.Note
+pub type Ruling = state.Ruling
+pub type Verdict = state.Verdict
+
+// A clash as a dispatcher saw it. If they've answered it since, as on another device, the count
+// differs, so a consent that arrives late can't undo a newer objection.
+pub data Question { proposal_id: Text, street_id: Text, my_verdict: Verdict?, times_answered: Int }
+
+pub data Answer { by: Text, verdict: Verdict, note: Text, at: Moment }
+
+pub data Clash {
+  question: Question,
+  street: Text,
+  is_retired: Bool,
+  likeness: Likeness,
+  ruling: Ruling,
+  answers: List<Answer>,  // each dispatcher's latest
+}
+
+data Candidate { id: Text, text: Text, name: Name }
+
+fn Candidate.new(id: Str, text: Str) -> Candidate { Candidate { id, text, name: Name(text) } }
+
+// Finds clashes for one query, and reads each area's names only once.
+pub type Finder { by_area: Map<Text, List<Candidate>> = Map() }
+
+pub fn Finder.new() -> Finder { Finder {} }
+
+// The closest comes first. A closed proposal has just the clashes that were answered.
+pub fn Finder.clashes(
+  edit self,
+  db: State,
+  user: User,
+  id: Str,
+  proposal: Proposal,
+) -> List<Clash> {
+  if proposal.status is not :open {
+    return among(db, user, id, proposal, answered_streets(db, id, proposal))
+  }
+
+  area_id = proposal.area_id
+  if not @by_area.has(area_id) {
+    @by_area[area_id] =
+      db.streets.all().under(area_id).map(row => Candidate(row.key().1, row.value().name))
+  }
+
+  among(db, user, id, proposal, @by_area.get_or_insert(area_id, []))
+}
+
+fn answered_streets(db: State, id: Str, proposal: Proposal) -> List<Candidate> {
+  db.answers.all().under(id).keys().filter_map(((_, street_id)) => {
+    key = (proposal.area_id, street_id)
+    if db.streets.get(key) is some(street) { return Candidate(street_id, street.name) }
+    Candidate(street_id, (try db.retirements.get(key)).name)
+  })
+}
+
+fn among(db: State, user: User, id: Str, proposal: Proposal, streets: [Candidate]) -> List<Clash> {
+  (name, events) = (Name(proposal.name), access.events(db, user, id))
+  found = streets.filter_map(street => {
+    evidence = try likeness.explain(name, street.name)
+    Clash {
+      question: Question(user, id, street.id, events),
+      street: street.text,
+      is_retired: not db.streets.has((proposal.area_id, street.id)),
+      likeness: evidence,
+      ruling: db.ruling(id, street.id),
+      answers: latest_answers(db, street.id, events),
+    }
+  })
+
+  found.sorted_by(clash => (Int(clash.likeness.reason), clash.street[..]))
+}
+
+fn verdict_on(street_id: Str, event: Event) -> Verdict? {
+  if event.deed is :answered(id, _, verdict) and id == street_id { verdict } else { none }
+}
+
+fn Question.new(user: User, proposal_id: Str, street_id: Str, events: [Event]) -> Question {
+  mine =
+    events.filter(event => event.by == user.id).filter_map(event => verdict_on(street_id, event))
+  Question { proposal_id, street_id, my_verdict: mine.last(), times_answered: mine.size }
+}
+
+fn latest_answers(db: State, street_id: Str, events: [Event]) -> List<Answer> {
+  var by_dispatcher = Map<Text, Answer>()
+  for event in events {
+    verdict = verdict_on(street_id, event) else continue
+    by_dispatcher[event.by] = Answer {
+      by: account.name_of(db, event.by),
+      verdict,
+      note: event.note,
+      at: event.at,
+    }
+  }
+
+  by_dispatcher.values()
+}
+
+export mutation answer(
+  user: User,
+  edit db: State,
+  edit tx: Tx,
+  seen: Seen<Question>,
+  verdict: Verdict,
+  note: Note,
+) {
+  Question { proposal_id: id, street_id, .. } = seen.value
+  proposal = access.proposal_to(db, tx, id, :answer)
+  street = db.streets.get((proposal.area_id, street_id))
+    else fail calls.invalid("That street is no longer on this area's list.")
+  if not likeness.resembles(Name(proposal.name), Name(street.name)) {
+    fail calls.invalid("{proposal.name} doesn't clash with {street.name}.")
+  }
+
+  if verdict is :object and note.is_blank() {
+    fail calls.invalid(
+      "Say why you object, so that the developer can choose a better name.",
+      field: "note",
+    )
+  }
+
+  seen.check_unchanged(Question(user, id, street_id, access.events(db, user, id)))
+
+  var answers = db.answers.get((id, street_id)) else Answers {}
+  answers.verdicts[tx.user_id] = verdict
+  db.answers.put((id, street_id), answers)
+  history.add(edit db, edit tx, id, proposal, :answered(street_id, street.name, verdict), note)
+}
