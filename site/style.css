@@ -66,6 +66,13 @@ dialog { white-space: normal; text-align: start }
 .verdict > svg, .aside > svg { flex: none; margin-top: 0.2em }
 .aside { color: var(--muted-foreground) }
 
+/* Neither answer is the main button, since the page shouldn't lean a dispatcher either way. */
+.answer-form { display: flex; flex-flow: row wrap; align-items: start; gap: 0.5rem }
+.answer-form > div { flex: 1 1 16rem }
+.answer-form textarea { width: 100%; min-height: 0 }
+.consent svg { color: var(--success) }
+.object svg { color: var(--destructive) }
+
 /* A proposal's facts and history */
 .facts { display: grid; grid-template-columns: minmax(0, 1fr); gap: 0.6rem; overflow-wrap: anywhere }
 .facts > div { display: block }

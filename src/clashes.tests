@@ -1,4 +1,5 @@
 import tasks
+import test_tabs { css }
 import server/scenarios
 import ./decisions
 import ./main { play }
@@ -100,5 +101,44 @@ test "a developer who becomes a dispatcher can't consent to their own proposal" 
     town.registrar.send(Server.people.set_role(bo_id, :dispatcher))
     expect bo.send(answering(bo, id, "Vine Street", :consent)) fails e
       and e.message == "This is your own proposal, so a colleague has to do that."
+  })
+}
+
+// ## Through the page
+
+test "a dispatcher consents to one clash, objects to another, and thinks again" with test_tabs {
+  play(() => {
+    town = Town(["Vine Street", "Pine Court"])
+    tab = town.dee.open_tab("/proposals/{town.propose("Pine Road")}")
+    tab.click("Consent to Pine Road beside Vine Street")
+    tab.click("Object to Pine Road beside Pine Court")
+    expect tab.is_visible("Say why you object, so that the developer can choose a better name.")
+    expect tab.texts(css(".ruling")) == ["Needs a dispatcher", "Consent given"]
+
+    tab.type("Reason for Pine Road beside Pine Court", "Callers drop the ending.")
+    tab.click("Object to Pine Road beside Pine Court")
+    expect tab.texts(css(".ruling")) == ["Objection", "Consent given"]
+    expect tab.texts(css(".answer .note")) == ["Callers drop the ending."]
+
+    tab.click("Change my answer on Pine Court")
+    tab.click("Consent to Pine Road beside Pine Court")
+    expect tab.texts(css(".ruling")) == ["Consent given", "Consent given"]
+    expect tab.count(css(".answer .note")) == 0
+    expect tab.texts(css(".timeline .deed"))[1..] == [
+      "dee consented to the clash with Vine Street",
+      "dee objected to the clash with Pine Court",
+      "dee consented to the clash with Pine Court",
+    ]
+  })
+}
+
+test "the developer and the registrar see a clash, with no way to answer it" with test_tabs {
+  play(() => {
+    town = Town(["Vine Street"])
+    address = "/proposals/{town.propose("Pine Road")}"
+    for tab in [town.ann.open_tab(address), town.registrar.open_tab(address)] {
+      expect tab.texts(css(".clash h3")) == ["One letter from Vine Street"]
+      expect tab.count(css(".answer-form")) == 0
+    }
   })
 }

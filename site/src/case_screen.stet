@@ -3,6 +3,7 @@ import widgets/dialog
 import ../../src/case_files { CaseFile }
 import ../../src/decisions
 import ../../src/proposals { Summary }
+import ./clash_card { ClashCard }
 import ./layout { Shell }
 import ./notices { Elsewhere, Rivals }
 import ./signs { Sign }
@@ -19,6 +20,9 @@ view CaseScreen(id: Text) at "/proposals/{id}" in Shell {
   </header>
   <div class="case">
     <div class="stack">
+      for clash in @file.clashes key clash.question.street_id {
+        <ClashCard name={@summary.name} clash={clash} may_answer={@file.allowed.has(:answer)}/>
+      }
       <Rivals rivals={@file.rivals}/>
       <Elsewhere areas={@file.other_areas}/>
     </div>

@@ -1,0 +1,90 @@
+// One clash, with what the dispatchers have said about it and the form in which they say it.
+import calls
+import icons { Icon }
+import widgets/relative_time { RelativeTime }
+import widgets/toasts
+import ../../src/clashes { Answer, Clash, Note, Ruling, Verdict }
+import ./signs { Comparison }
+
+pub view ClashCard(name: Text, clash: Clash, may_answer: Bool) {
+  var is_changing = false
+
+  <article class="card stack clash">
+    <div class="row">
+      <h3>"{signs.headline(clash.likeness.reason)} {clash.street}"</h3>
+      if clash.is_retired { <span class="badge">"Since retired"</span> }
+      <RulingBadge ruling={clash.ruling}/>
+    </div>
+    <Comparison proposed={name} listed={clash.street} likeness={clash.likeness}/>
+    for at, answer in clash.answers key at { <AnswerLine answer={answer}/> }
+    if may_answer and (clash.question.my_verdict is none or @is_changing) {
+      <AnswerForm name={name} clash={clash} on.done={@is_changing = false}/>
+    } else if may_answer {
+      <div>
+        <button
+          class="link"
+          aria-label="Change my answer on {clash.street}"
+          on.click={@is_changing = true}
+        >
+          "Change my answer"
+        </button>
+      </div>
+    }
+  </article>
+}
+
+view RulingBadge(ruling: Ruling) {
+  match ruling {
+    :unanswered => <span class="badge ruling warning end">"Needs a dispatcher"</span>
+    :objected => <span class="badge ruling danger end">"Objection"</span>
+    :consented => <span class="badge ruling success end">"Consent given"</span>
+  }
+}
+
+view AnswerLine(answer: Answer) {
+  <div class="answer">
+    <p>
+      <strong>{answer.by}</strong>
+      if answer.verdict is :consent { " consented " } else { " objected " }
+      <small class="muted"><RelativeTime at={answer.at} is_past={true}/></small>
+    </p>
+    if not answer.note.is_blank() { <p class="note">{answer.note}</p> }
+  </div>
+}
+
+// The reason is a textarea, so that pressing Enter in it can't give consent.
+view AnswerForm(name: Text, clash: Clash, on.done) {
+  live decision = calls.deciding_on(clash.question)
+  live pair = "{name} beside {clash.street}"
+
+  action send(verdict: Verdict, note: Note) {
+    skip if running
+
+    done = if verdict is :consent {
+      "You consented to {@pair}."
+    } else {
+      "You objected to {@pair}."
+    }
+
+    await Server.clashes.answer(@decision.seen, verdict, note)
+    toasts.show(done)
+    await on.done()
+  }
+
+  <form class="answer-form" on.submit={send(form)}>
+    <div>
+      <textarea
+        name="note"
+        rows="1"
+        aria-label="Reason for {@pair}"
+        placeholder="Your reason, which an objection needs"
+      ></textarea>
+    </div>
+    <button class="consent" name="verdict" value="consent" aria-label="Consent to {@pair}">
+      <Icon name={icons.check}/>"Consent"
+    </button>
+    <button class="object" name="verdict" value="object" aria-label="Object to {@pair}">
+      <Icon name={icons.x}/>"Object"
+    </button>
+  </form>
+}
