@@ -7,6 +7,7 @@ import ./people { invited }
 import ./proposals { Plans }
 import ./areas
 import ./streets
+import ./town { answering }
 
 // This fails if a user can see or change what's another's, or use what's only for staff. It finds
 // each export by itself. What's meant for everyone is listed here.
@@ -55,7 +56,9 @@ fn set_up_users(name: Str) -> Customer {
   area_id = registrar.send(Server.areas.add("Area {name.size}"))
   registrar.send(Server.streets.record(area_id, ["Oak Road"]))
   plans = Plans { development: "{name} estate", location: "Behind {name}'s", meaning: "" }
-  _ = user.send(Server.proposals.propose(area_id, "Oaks Lane", plans))
+  id = user.send(Server.proposals.propose(area_id, "Oaks Lane", plans))
+  dispatcher.send(answering(dispatcher, id, "Oak Road", :object))
+  dispatcher.send(answering(dispatcher, id, "Oak Road", :consent))
   Customer {
     people: [user],
     staff: [copy registrar, copy dispatcher],  // They may see every developer's proposals.

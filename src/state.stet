@@ -8,6 +8,7 @@ import server/store
 import /share/sign_text
 import ./names/reading { Name }
 import ./roles { Role }
+import ./rules
 
 // A form shows the message that follows each `where`.
 pub type UserName = Text
@@ -148,82 +149,59 @@ pub State is saved_state.Stored {
   // This runs after every change, whichever mutation, job or sign-up made it. If a rule is broken,
   // nothing is saved. Each `proved require` has `stet prove` show that no mutation breaks it.
   fn rules(before: State, after: State, edit tx: saved_state.Tx) {
-    // A new table won't compile until it's listed here.
-    State { names, areas, streets, retirements, proposals, applications, history, answers } = after
-    is_registrar = tx.role >= Role.registrar.rank()
+    tx.guard_rule(
+      "only a registrar can set someone else's name",
+      rules.names_are_own(before, after, tx),
+    )
 
-    only_own_name = names.all_changes(before.names, (member_id, _, _) => member_id == tx.user_id)
-    tx.guard_rule("only a registrar can set someone else's name", only_own_name or is_registrar)
-
-    only_registrar = areas.all_changes(before.areas, (_, _, _) => is_registrar)
-      and streets.all_changes(before.streets, (_, _, _) => is_registrar)
-      and retirements.all_changes(before.retirements, (_, _, _) => is_registrar)
-    kept_lists = tx.keeps_rule("only a registrar keeps the lists", only_registrar)
+    kept_lists = tx.keeps_rule(
+      "only a registrar keeps the lists",
+      rules.lists_are_registrars(before, after, tx),
+    )
     proved require kept_lists
 
-    is_fixed = streets.all_changes(before.streets, (_, was, now) => was is none or now is none)
-    kept_streets = tx.keeps_rule("a listed street never changes", is_fixed)
+    kept_streets =
+      tx.keeps_rule("a listed street never changes", rules.streets_are_fixed(before, after))
     proved require kept_streets
 
-    leaves_record = streets.all_changes(before.streets, (key, was, now) => {
-      now is not none
-        or (retirements.get(key) is some(record)
-          and record.name == was?.name
-          and record.by == tx.user_id)
-    }) and retirements.all_old_rows(before.retirements, _ => false)
-
-    kept_records = tx.keeps_rule("a retired street leaves a lasting record", leaves_record)
+    kept_records = tx.keeps_rule(
+      "a retired street leaves a lasting record",
+      rules.retirements_are_recorded(before, after, tx),
+    )
     proved require kept_records
 
-    is_own = proposals.all_changes(before.proposals, (_, was, now) => {
-      was is not none
-        or (now?.developer_id == tx.user_id
-          and now?.status == :open
-          and roles.with_rank(tx.role) is :developer)
-    })
-      and applications.all_new_values(before.applications, row => row.owner, id => id == tx.user_id)
-    kept_proposers = tx.keeps_rule("only a developer proposes, in their own name", is_own)
+    kept_proposers = tx.keeps_rule(
+      "only a developer proposes, in their own name",
+      rules.proposals_are_developers(before, after, tx),
+    )
     proved require kept_proposers
 
-    only_closes = proposals.all_changes(before.proposals, (_, was, now) => {
-      previous = was else return true
-      previous.status is :open
-        and now is some(next)
-        and Proposal { ..next, status: :open } == previous
-    }) and applications.all_old_rows(before.applications, _ => false)
-
-    kept_proposals = tx.keeps_rule("a proposal never changes, except to close once", only_closes)
+    kept_proposals = tx.keeps_rule(
+      "a proposal never changes, except to close once",
+      rules.proposals_only_close(before, after),
+    )
     proved require kept_proposals
 
-    own_withdrawal = proposals.all_changes(before.proposals, (_, _, now) => {
-      now?.status != :withdrawn or now?.developer_id == tx.user_id
-    })
-
-    kept_withdrawals = tx.keeps_rule("only its developer withdraws a proposal", own_withdrawal)
+    kept_withdrawals = tx.keeps_rule(
+      "only its developer withdraws a proposal",
+      rules.withdrawals_are_own(before, after, tx),
+    )
     proved require kept_withdrawals
 
-    only_grows = history.all_old_rows(before.history, _ => false)
-    kept_history = tx.keeps_rule("history is never rewritten", only_grows)
+    kept_history =
+      tx.keeps_rule("history is never rewritten", rules.history_only_grows(before, after))
     proved require kept_history
 
-    by_dispatcher = answers.all_changes(before.answers, (key, _, _) => {
-      roles.with_rank(tx.role) is :dispatcher
-        and before.proposals.get(key.0) is some(proposal)
-        and proposal.status is :open
-        and proposal.developer_id != tx.user_id
-    })
-
-    kept_dispatchers =
-      tx.keeps_rule("only a dispatcher answers, on another's open proposal", by_dispatcher)
+    kept_dispatchers = tx.keeps_rule(
+      "only a dispatcher answers, on another's open proposal",
+      rules.answers_are_dispatchers(before, after, tx),
+    )
     proved require kept_dispatchers
 
-    own_answer = answers.all_changes(before.answers, (_, was, now) => {
-      (earlier, later) = ((was else Answers {}).verdicts, (now else Answers {}).verdicts)
-      earlier.all((id, verdict) => id == tx.user_id or later.get(id) == verdict)
-        and later.all((id, verdict) => id == tx.user_id or earlier.get(id) == verdict)
-    })
-
-    kept_answers = tx.keeps_rule("a dispatcher changes only their own answer", own_answer)
+    kept_answers = tx.keeps_rule(
+      "a dispatcher changes only their own answer",
+      rules.answers_are_own(before, after, tx),
+    )
     proved require kept_answers
   }
 }

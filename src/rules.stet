@@ -1,0 +1,85 @@
+// The tests behind `State.rules`. Each compares the State before a change with the State after it.
+import server/saved_state { Tx }
+import ./roles { Role }
+import ./state { Answers, Proposal, State }
+
+fn has_role(tx: Tx, role: Role) -> Bool { roles.with_rank(tx.role) == role }
+
+pub fn names_are_own(before: State, after: State, tx: Tx) -> Bool {
+  has_role(tx, :registrar) or after.names.all_changes(before.names, (id, _, _) => id == tx.user_id)
+}
+
+// ## The lists
+
+pub fn lists_are_registrars(before: State, after: State, tx: Tx) -> Bool {
+  is_registrar = has_role(tx, :registrar)
+  after.areas.all_changes(before.areas, (_, _, _) => is_registrar)
+    and after.streets.all_changes(before.streets, (_, _, _) => is_registrar)
+    and after.retirements.all_changes(before.retirements, (_, _, _) => is_registrar)
+}
+
+pub fn streets_are_fixed(before: State, after: State) -> Bool {
+  after.streets.all_changes(before.streets, (_, was, now) => was is none or now is none)
+}
+
+pub fn retirements_are_recorded(before: State, after: State, tx: Tx) -> Bool {
+  is_recorded = after.streets.all_changes(before.streets, (key, was, now) => {
+    if now is not none { return true }
+    after.retirements.get(key) is some(record)
+      and record.name == was?.name
+      and record.by == tx.user_id
+  })
+
+  is_recorded and after.retirements.all_old_rows(before.retirements, _ => false)
+}
+
+// ## Proposals
+
+pub fn proposals_are_developers(before: State, after: State, tx: Tx) -> Bool {
+  is_own = after.proposals.all_changes(before.proposals, (_, was, now) => {
+    if was is not none { return true }
+    has_role(tx, :developer) and now?.developer_id == tx.user_id and now?.status == :open
+  })
+
+  is_own
+    and after.applications.all_new_values(
+      before.applications,
+      it => it.owner,
+      id => id == tx.user_id,
+    )
+}
+
+pub fn proposals_only_close(before: State, after: State) -> Bool {
+  only_closes = after.proposals.all_changes(before.proposals, (_, was, now) => {
+    was is none or (now is some(next) and was == Proposal { ..next, status: :open })
+  })
+
+  only_closes and after.applications.all_old_rows(before.applications, _ => false)
+}
+
+pub fn withdrawals_are_own(before: State, after: State, tx: Tx) -> Bool {
+  after.proposals.all_changes(before.proposals, (_, _, now) => {
+    now?.status != :withdrawn or now?.developer_id == tx.user_id
+  })
+}
+
+pub fn history_only_grows(before: State, after: State) -> Bool {
+  after.history.all_old_rows(before.history, _ => false)
+}
+
+// ## Dispatchers' answers
+
+pub fn answers_are_dispatchers(before: State, after: State, tx: Tx) -> Bool {
+  after.answers.all_changes(before.answers, (key, _, _) => {
+    proposal = before.proposals.get(key.0) else return false
+    has_role(tx, :dispatcher) and proposal.status is :open and proposal.developer_id != tx.user_id
+  })
+}
+
+pub fn answers_are_own(before: State, after: State, tx: Tx) -> Bool {
+  after.answers.all_changes(before.answers, (_, was, now) => {
+    (earlier, later) = ((was else Answers {}).verdicts, (now else Answers {}).verdicts)
+    earlier.all((id, verdict) => id == tx.user_id or later.get(id) == verdict)
+      and later.all((id, verdict) => id == tx.user_id or earlier.get(id) == verdict)
+  })
+}
