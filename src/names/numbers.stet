@@ -24,16 +24,17 @@ pub fn spell_out(word: Str) -> Text {
 
 fn cardinal(number: Int) -> Text {
   require 0 <= number <= 999
-  claim terminates
+
+  if number < 100 { return below_hundred(number) }
+  hundreds = below_twenty[number / 100] + "hundred"
+  if number % 100 == 0 { hundreds } else { hundreds + below_hundred(number % 100) }
+}
+
+fn below_hundred(number: Int) -> Text {
+  require 0 <= number <= 99
 
   if number < 20 { return below_twenty[number] }
-  (start, rest) = if number < 100 {
-    (Text(tens[number / 10 - 2]), number % 10)
-  } else {
-    (below_twenty[number / 100] + "hundred", number % 100)
-  }
-
-  if rest == 0 { start } else { start + cardinal(rest) }
+  tens[number / 10 - 2] + (if number % 10 == 0 { "" } else { below_twenty[number % 10] })
 }
 
 const irregular_ordinals: [(Str, Str)] = [
