@@ -64,16 +64,17 @@ fn no_such_proposal() -> calls.CallError { calls.not_found("There's no such prop
 
 // ## Acting on a proposal
 
-pub type Step = comment | withdraw | answer
+pub type Step = comment | withdraw | answer | decide
 
 // Says why someone who can read a proposal may not take a step. The first row that matches wins.
 table refusal(step: Step, role: Role, is_own: Bool) -> Str? {
-  :comment  | _                        | _     => none
-  :withdraw | _                        | true  => none
-  :withdraw | _                        | false => "Only its developer can withdraw a proposal."
-  :answer   | :developer or :registrar | _     => "Only a dispatcher can answer a clash."
-  _         | _                        | true  => "This is your own proposal, so a colleague has to do that."
-  _         | _                        | false => none
+  :comment  | _                         | _     => none
+  :withdraw | _                         | true  => none
+  :withdraw | _                         | false => "Only its developer can withdraw a proposal."
+  :answer   | :developer or :registrar  | _     => "Only a dispatcher can answer a clash."
+  :decide   | :developer or :dispatcher | _     => "Only a registrar can approve or reject a name."
+  _         | _                         | true  => "This is your own proposal, so a colleague has to do that."
+  _         | _                         | false => none
 }
 
 // The page offers just these, so it has no button that the server would forbid.

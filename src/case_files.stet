@@ -2,6 +2,7 @@
 import server/backend { User }
 import ./access { Step }
 import ./clashes { Clash, Finder }
+import ./decisions { Docket }
 import ./history
 import ./name_check { Match }
 import ./names/reading { Name }
@@ -10,6 +11,7 @@ import ./state { State }
 
 pub data CaseFile {
   summary: Summary,
+  docket: Docket,
   location: Text,
   meaning: Text,
   clashes: List<Clash>,
@@ -26,7 +28,8 @@ export query open(user: User, db: State, id: Text) -> CaseFile {
   var finder = Finder()
   found = finder.clashes(db, user, id, proposal)
   CaseFile {
-    summary: Summary(db, user, id, proposal),
+    summary: Summary(db, user, id, proposal, found),
+    docket: Docket(id, found),
     location: application.location,
     meaning: application.meaning,
     clashes: found,

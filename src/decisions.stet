@@ -1,12 +1,74 @@
 // The ways in which a proposal closes.
-import server/backend { Tx }
+import calls { Seen }
+import server/backend { Tx, User }
 import ./access
+import ./clashes { Clash, Finder, Ruling }
 import ./history
-import ./state { Note, Proposal, State, Status }
+import ./names/likeness
+import ./names/reading { Name }
+import ./state { Note, Proposal, State, Status, Street }
+
+// A proposal as the registrar saw it, with the ruling on each clash by the street's id.
+pub data Docket { id: Text, rulings: List<(Text, Ruling)> }
+
+pub fn Docket.new(id: Str, found: [Clash]) -> Docket {
+  Docket { id, rulings: found.map(clash => (clash.question.street_id, clash.ruling)) }
+}
+
+// Changes are made one at a time, so the list can't change between this check and the new street.
+export mutation approve(user: User, edit db: State, edit tx: Tx, seen: Seen<Docket>, note: Note) {
+  id = seen.value.id
+  proposal = access.proposal_to(db, tx, id, :decide)
+  check_against_list(db, id, proposal)
+  check_unchanged(db, user, seen, proposal)
+
+  // The street takes its proposal's id.
+  street = Street { name: proposal.name, origin: :approved, added_by: tx.user_id, added_at: tx.now }
+  db.streets.insert((proposal.area_id, id), street)
+  close(edit db, edit tx, id, proposal, :approved, note)
+}
+
+export mutation reject(user: User, edit db: State, edit tx: Tx, seen: Seen<Docket>, note: Note) {
+  id = seen.value.id
+  proposal = access.proposal_to(db, tx, id, :decide)
+  if note.is_blank() {
+    fail calls.invalid("Tell the developer why it's rejected.", field: "note")
+  }
+
+  check_unchanged(db, user, seen, proposal)
+  close(edit db, edit tx, id, proposal, :rejected, note)
+}
 
 export mutation withdraw(edit db: State, edit tx: Tx, id: Text) {
   proposal = access.proposal_to(db, tx, id, :withdraw)
   close(edit db, edit tx, id, proposal, :withdrawn, "")
+}
+
+fn check_against_list(db: State, id: Str, proposal: Proposal) {
+  name = Name(proposal.name)
+  for row in db.streets.all().under(proposal.area_id) {
+    street = row.value()
+    listed = Name(street.name)
+    if likeness.is_duplicate(name, listed) {
+      fail calls.invalid("{street.name} is already a street in this area.")
+    }
+
+    if not likeness.resembles(name, listed) { continue }
+    match db.ruling(id, row.key().1) {
+      :consented => {}
+      :objected =>
+        fail calls.invalid("A dispatcher objects to {proposal.name} beside {street.name}.")
+      :unanswered => fail calls.invalid(
+        "{proposal.name} resembles {street.name}, and no dispatcher has consented to that yet."
+      )
+    }
+  }
+}
+
+fn check_unchanged(db: State, user: User, seen: Seen<Docket>, proposal: Proposal) {
+  var finder = Finder()
+  id = seen.value.id
+  seen.check_unchanged(Docket(id, finder.clashes(db, user, id, proposal)))
 }
 
 fn close(edit db: State, edit tx: Tx, id: Str, proposal: Proposal, status: Status, note: Note) {

@@ -4,11 +4,11 @@ import server/backend { Tx, User }
 import server/private_rows { Private }
 import ./access
 import ./account
+import ./clashes { Clash, Finder }
 import ./history
 import ./names/reading { Name }
+import ./stages { Stage }
 import ./state { Application, Proposal, State, StreetName }
-
-pub type Status = state.Status
 
 pub data Plans { development: state.Label, location: state.Label, meaning: state.Note }
 
@@ -40,10 +40,12 @@ pub data Summary {
   developer: Text,
   development: Text,
   proposed_at: Moment,
-  status: Status,
+  stage: Stage,
+  clash_count: Int,
+  consent_count: Int,
 }
 
-pub fn Summary.new(db: State, user: User, id: Str, proposal: Proposal) -> Summary {
+pub fn Summary.new(db: State, user: User, id: Str, proposal: Proposal, found: [Clash]) -> Summary {
   Summary {
     id,
     name: proposal.name,
@@ -52,11 +54,16 @@ pub fn Summary.new(db: State, user: User, id: Str, proposal: Proposal) -> Summar
     developer: account.name_of(db, proposal.developer_id),
     development: access.application(db, user, id).development,
     proposed_at: proposal.proposed_at,
-    status: proposal.status,
+    stage: stages.stage_of(proposal.status, found.map(clash => clash.ruling)),
+    clash_count: found.size,
+    consent_count: found.count(clash => clash.ruling is :consented),
   }
 }
 
 // The oldest comes first.
 export query list(user: User, db: State) -> List<Summary> {
-  access.proposals(db, user).map(((id, proposal)) => Summary(db, user, id, proposal))
+  var finder = Finder()
+  access.proposals(db, user).map(((id, proposal)) => {
+    Summary(db, user, id, proposal, finder.clashes(db, user, id, proposal))
+  })
 }

@@ -1,5 +1,7 @@
 // The tests behind `State.rules`. Each compares the State before a change with the State after it.
 import server/saved_state { Tx }
+import ./names/likeness
+import ./names/reading { Name }
 import ./roles { Role }
 import ./state { Answers, Proposal, State }
 
@@ -82,4 +84,54 @@ pub fn answers_are_own(before: State, after: State, tx: Tx) -> Bool {
     earlier.all((id, verdict) => id == tx.user_id or later.get(id) == verdict)
       and later.all((id, verdict) => id == tx.user_id or earlier.get(id) == verdict)
   })
+}
+
+// ## Decisions
+
+pub fn decisions_are_registrars(before: State, after: State, tx: Tx) -> Bool {
+  after.proposals.all_changes(before.proposals, (_, _, now) => {
+    is_decided = now?.status == :approved or now?.status == :rejected
+    not is_decided or (has_role(tx, :registrar) and now?.developer_id != tx.user_id)
+  })
+}
+
+// This goes by the list as it is after the change, so it would also stop one change from approving
+// two similar names together.
+pub fn approvals_have_consent(before: State, after: State) -> Bool {
+  after.proposals.all_changes(before.proposals, (id, _, now) => {
+    proposal = now else return true
+    proposal.status is not :approved or may_stand(after, id, proposal)
+  })
+}
+
+fn may_stand(db: State, id: Str, proposal: Proposal) -> Bool {
+  name = Name(proposal.name)
+  for row in db.streets.all().under(proposal.area_id) {
+    (street_id, listed) = (row.key().1, Name(row.value().name))
+    if street_id == id { continue }
+    if likeness.is_duplicate(name, listed) { return false }
+    if likeness.resembles(name, listed) and db.ruling(id, street_id) is not :consented {
+      return false
+    }
+  }
+
+  true
+}
+
+pub fn approvals_are_listed(before: State, after: State) -> Bool {
+  has_street = after.proposals.all_changes(before.proposals, (id, _, now) => {
+    proposal = now else return true
+    proposal.status is not :approved
+      or after.streets.get((proposal.area_id, id))?.name == proposal.name
+  })
+
+  has_approval = after.streets.all_changes(before.streets, (key, _, now) => {
+    if now?.origin != :approved { return true }
+    proposal = after.proposals.get(key.1) else return false
+    proposal.status is :approved
+      and proposal.area_id == key.0
+      and before.proposals.get(key.1)?.status == :open
+  })
+
+  has_street and has_approval
 }

@@ -203,5 +203,21 @@ pub State is saved_state.Stored {
       rules.answers_are_own(before, after, tx),
     )
     proved require kept_answers
+
+    kept_deciders = tx.keeps_rule(
+      "only a registrar decides, on another's proposal",
+      rules.decisions_are_registrars(before, after, tx),
+    )
+    proved require kept_deciders
+
+    kept_consents = tx.keeps_rule(
+      "no name passes without consent to each clash",
+      rules.approvals_have_consent(before, after),
+    )
+    proved require kept_consents
+
+    kept_listings =
+      tx.keeps_rule("an approved name joins the list", rules.approvals_are_listed(before, after))
+    proved require kept_listings
   }
 }

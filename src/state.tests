@@ -10,6 +10,15 @@ fn sample_state() -> State {
   sample.proposals.insert("closed", Proposal { ..anns("Ash Way"), status: :rejected })
   sample.history.insert(("oaks", "1"), comment("Hello"))
   answer(edit sample, "oaks", "oak", "dee", :consent)
+
+  sample.proposals.insert("pine", anns("Pine Road"))
+  sample.proposals.insert("vine", anns("Vine Street"))
+  sample.proposals.insert("unanswered", anns("Oak Lane"))
+  sample.proposals.insert("disputed", anns("Oak Court"))
+  answer(edit sample, "disputed", "oak", "dee", :consent)
+  answer(edit sample, "disputed", "oak", "eli", :object)
+  sample.proposals.insert("duplicate", anns("Oak Rd"))
+  answer(edit sample, "duplicate", "oak", "dee", :consent)
   sample
 }
 
@@ -131,4 +140,37 @@ test "a dispatcher changes only their own answer" {
   expect broken_rule("eli", :dispatcher, db => answer(edit db, "oaks", "oak", colleague, :object))
     == rule
   expect broken_rule("eli", :dispatcher, db => db.answers.remove(("oaks", "oak"))) == rule
+}
+
+test "only a registrar decides, on another's proposal" {
+  rule = "only a registrar decides, on another's proposal"
+  expect broken_rule("reg", :registrar, db => set_status(edit db, "oaks", :rejected)) == ""
+  expect broken_rule("dee", :dispatcher, db => set_status(edit db, "oaks", :rejected)) == rule
+  expect broken_rule("ann", :registrar, db => approve(edit db, ["oaks"])) == rule
+}
+
+// Approves proposals without any of the mutation's checks.
+fn approve(edit db: State, ids: [Str]) {
+  for id in ids {
+    proposal = db.proposals.get(id) else panic("it's in the sample")
+    db.streets.put(("north", id), Street { ..recorded(proposal.name), origin: :approved })
+    set_status(edit db, id, :approved)
+  }
+}
+
+test "no name passes without consent to each clash" {
+  rule = "no name passes without consent to each clash"
+  expect broken_rule("reg", :registrar, db => approve(edit db, ["oaks", "pine"])) == ""
+  expect broken_rule("reg", :registrar, db => approve(edit db, ["pine", "vine"])) == rule
+
+  id = each("unanswered", "disputed", "duplicate")
+  expect broken_rule("reg", :registrar, db => approve(edit db, [id])) == rule
+}
+
+test "an approved name joins the list" {
+  rule = "an approved name joins the list"
+  expect broken_rule("reg", :registrar, db => set_status(edit db, "oaks", :approved)) == rule
+
+  street = Street { ..recorded("Pine Road"), origin: :approved }
+  expect broken_rule("reg", :registrar, db => db.streets.put(("north", "pine"), street)) == rule
 }

@@ -5,6 +5,7 @@ import ./account { joined, signed_in }
 import ./areas
 import ./case_files
 import ./clashes { Clash, Verdict }
+import ./decisions
 import ./people { invited }
 import ./proposals { Plans }
 import ./streets { StreetName }
@@ -50,3 +51,13 @@ pub fn answering(dispatcher: TestClient, id: Str, street: Str, verdict: Verdict)
 
 pub fn Town.consent(self, id: Str, street: Str) { @dee.send(answering(@dee, id, street, :consent)) }
 pub fn Town.object(self, id: Str, street: Str) { @dee.send(answering(@dee, id, street, :object)) }
+
+pub fn approving(registrar: TestClient, id: Str) -> ExportCall<()> {
+  Server.decisions.approve(Seen.of(registrar.send(Server.case_files.open(id)).docket), "")
+}
+
+pub fn rejecting(registrar: TestClient, id: Str, reason: Str) -> ExportCall<()> {
+  Server.decisions.reject(Seen.of(registrar.send(Server.case_files.open(id)).docket), reason)
+}
+
+pub fn Town.approve(self, id: Str) { @registrar.send(approving(@registrar, id)) }

@@ -1,0 +1,120 @@
+import tasks
+import server/scenarios
+import ./main { play }
+import ./people { invited }
+import ./streets
+import ./town { Town, approving, proposing, rejecting }
+import ./areas
+
+with scenarios
+
+test "a name that clashes only in another area needs no dispatcher, and joins the list" {
+  play(() => {
+    town = Town(["Oak Road"])
+    hilltop = town.registrar.send(Server.areas.add("Hilltop"))
+    town.registrar.send(Server.streets.record(hilltop, ["Elm Way", "Helm Lane"]))
+    town.approve(town.propose("Elm Way"))
+    expect town.street_names() == ["Elm Way", "Oak Road"]
+    expect town.propose("Elm Wy") fails e
+      and e.message == "Elm Way is already a street in this area."
+  })
+}
+
+test "a name passes only once each of its clashes has consent" {
+  play(() => {
+    town = Town(["Vine Street", "Pine Court"])
+    id = town.propose("Pine Road")
+    town.consent(id, "Vine Street")
+    expect town.approve(id) fails e
+      and e.message
+        == "Pine Road resembles Pine Court, and no dispatcher has consented to that yet."
+    town.object(id, "Pine Court")
+    expect town.approve(id) fails e
+      and e.message == "A dispatcher objects to Pine Road beside Pine Court."
+    town.consent(id, "Pine Court")
+    town.approve(id)
+    expect town.street_names().has("Pine Road")
+  })
+}
+
+test "if two registrars approve two similar proposals at once, only one gets through" {
+  play(() => {
+    (town, (deputy, _)) = (Town([]), invited("deputy", :registrar))
+    (pine, vine) = (town.propose("Pine Road"), town.propose("Vine Street"))
+    registrars = [copy town.registrar, copy deputy]
+    sent = [approving(town.registrar, pine), approving(deputy, vine)]
+    replies = simulate(only: [], () => tasks.map_index(2, i => registrars[i].post_call(sent[i])))
+    expect replies.count(reply => reply.status() == 200) == 1
+
+    [winner] = town.street_names() else panic("just one is listed")
+    loser = if winner == "Pine Road" { vine } else { pine }
+    town.consent(loser, winner)
+    town.approve(loser)
+  })
+}
+
+test "an approval from an old screen is checked against what has happened since" {
+  play(() => {
+    town = Town(["Vine Street"])
+    id = town.propose("Pine Road")
+    town.consent(id, "Vine Street")
+    stale = approving(town.registrar, id)
+
+    town.object(id, "Vine Street")
+    expect town.registrar.send(stale) fails e and e.message.contains("A dispatcher objects")
+    town.consent(id, "Vine Street")
+
+    town.registrar.send(Server.streets.record(town.area_id, ["Penny Lane"]))
+    expect town.registrar.send(stale) fails e and e.message.contains("resembles Penny Lane")
+    town.consent(id, "Penny Lane")
+    expect town.registrar.send(stale) fails e and e.code == "changed_elsewhere"
+  })
+}
+
+test "a rejection needs a reason, isn't made over a lifted objection unseen, and is final" {
+  play(() => {
+    town = Town(["Vine Street"])
+    (id, registrar) = (town.propose("Pine Road"), copy town.registrar)
+    town.object(id, "Vine Street")
+    expect registrar.send(rejecting(registrar, id, " ")) fails e
+      and e.message == "Tell the developer why it's rejected."
+
+    stale = rejecting(registrar, id, "Dispatch objects.")
+    town.consent(id, "Vine Street")
+    expect registrar.send(stale) fails e and e.code == "changed_elsewhere"
+
+    registrar.send(rejecting(registrar, id, "We have enough trees."))
+    expect town.approve(id) fails e and e.message == "Pine Road has already been rejected."
+    expect town.street_names() == ["Vine Street"]
+  })
+}
+
+test "only a registrar decides, and not on their own proposal" {
+  play(() => {
+    (town, (bo, bo_id)) = (Town([]), invited("bo"))
+    id = bo.send(proposing(town.area_id, "Elm Way"))
+    deciding = if each(true, false) { approving(bo, id) } else { rejecting(bo, id, "No.") }
+    expect town.ann.send(deciding) fails e and e.kind is :not_found
+    for other in [copy bo, copy town.dee] {
+      expect other.send(deciding) fails e
+        and e.message == "Only a registrar can approve or reject a name."
+    }
+
+    town.registrar.send(Server.people.set_role(bo_id, :registrar))
+    expect bo.send(deciding) fails e and e.message.contains("your own proposal")
+  })
+}
+
+test "an approval is saved whole and once, even if the server crashes or its disk fails" {
+  set_time_limit(5m)
+  play(() => {
+    town = Town([])
+    (pine, vine) = (town.propose("Pine Road"), town.propose("Vine Street"))
+    (registrar, call) =
+      (town.registrar.with_header("idempotency-key", "k1"), approving(town.registrar, pine))
+    _ = simulate(() => registrar.post_call(call))
+    registrar.send(call)
+    expect town.street_names() == ["Pine Road"]
+    expect town.approve(vine) fails e and e.message.contains("resembles Pine Road")
+  })
+}
