@@ -1,5 +1,6 @@
 import tasks
-import server/scenarios
+import test_tabs { css }
+import server/scenarios { becomes_true }
 import ./main { play }
 import ./people { invited }
 import ./streets
@@ -116,5 +117,61 @@ test "an approval is saved whole and once, even if the server crashes or its dis
     registrar.send(call)
     expect town.street_names() == ["Pine Road"]
     expect town.approve(vine) fails e and e.message.contains("resembles Pine Road")
+  })
+}
+
+// ## Through the page
+
+test "Approve appears with the last consent, and the clashes stay on the record" with test_tabs {
+  play(() => {
+    town = Town(["Vine Street", "Pine Court", "Penny Lane"])
+    id = town.propose("Pine Road")
+    town.consent(id, "Vine Street")
+    tab = town.registrar.open_tab("/proposals/{id}")
+    expect tab.is_visible("Dispatch has consented to 1 of 3 clashes.")
+      and not tab.is_visible("Approve")
+    expect not town.dee.open_tab("/proposals/{id}").is_visible("Reject")
+
+    town.consent(id, "Pine Court")
+    town.consent(id, "Penny Lane")
+    expect becomes_true(15s, () => tab.is_visible("Approve"))
+    tab.click("Approve")
+    tab.click("Approve it")
+    expect tab.is_visible("It was added to the list for Riverside.")
+    expect tab.texts(css("h1 .sign-listed")) == ["Pine Road"]
+
+    town.registrar.send(Server.streets.retire(town.area_id, town.street_id("Penny Lane"), "Gone"))
+    town.registrar.send(Server.streets.record(town.area_id, ["Pines Way"]))
+    tab.reload()
+    expect tab.texts(css(".clash .sign-listed")).has("Penny Lane") and tab.count(css(".clash")) == 3
+    expect tab.count(css(".badge", text: "Since retired")) == 1
+  })
+}
+
+test "a registrar whose approval is overtaken by a rival's is shown the new clash" with test_tabs {
+  play(() => {
+    town = Town([])
+    (pine, vine) = (town.propose("Pine Road"), town.propose("Vine Street"))
+    tab = town.registrar.open_tab("/proposals/{pine}")
+    expect tab.texts(css(".rivals .sign")) == ["Vine Street"]
+    tab.click("Approve")
+    tab.set_network(:late_request(2s))
+    tab.click("Approve it")
+    town.approve(vine)
+
+    refusal = "Pine Road resembles Vine Street, and no dispatcher has consented to that yet."
+    expect becomes_true(15s, () => tab.is_visible(refusal))
+    expect tab.texts(css(".clash h3")) == ["One letter from Vine Street"]
+
+    // The clashes changed under them, so the page stops their next decision once.
+    tab.type("Note to the developer", "Too close to Vine Street.")
+    tab.click("Reject")
+    tab.click("Reject it")
+    expect tab.has_text(css(".decision"), "has changed since")
+
+    tab.click("Reject")
+    tab.click("Reject it")
+    expect becomes_true(15s, () => tab.is_visible("Rejected"))
+    expect tab.texts(css(".timeline .note")) == ["Too close to Vine Street."]
   })
 }

@@ -4,9 +4,10 @@ import ../../src/case_files { CaseFile }
 import ../../src/decisions
 import ../../src/proposals { Summary }
 import ./clash_card { ClashCard }
+import ./decision_form { DecisionForm }
 import ./layout { Shell }
 import ./notices { Elsewhere, Rivals }
-import ./signs { Sign }
+import ./standing { ProposalSign, Standing }
 import ./timeline { CommentForm, Timeline }
 
 view CaseScreen(id: Text) at "/proposals/{id}" in Shell {
@@ -15,16 +16,18 @@ view CaseScreen(id: Text) at "/proposals/{id}" in Shell {
 
   <title>{@summary.name}</title>
   <header>
-    <h1><Sign name={@summary.name} finish={:proposed}/></h1>
+    <h1><ProposalSign summary={@summary}/></h1>
     if @file.allowed.has(:withdraw) { <WithdrawButton summary={@summary}/> }
   </header>
   <div class="case">
     <div class="stack">
+      <Standing summary={@summary}/>
       for clash in @file.clashes key clash.question.street_id {
         <ClashCard name={@summary.name} clash={clash} may_answer={@file.allowed.has(:answer)}/>
       }
       <Rivals rivals={@file.rivals}/>
       <Elsewhere areas={@file.other_areas}/>
+      if @file.allowed.has(:decide) { <DecisionForm summary={@summary} docket={@file.docket}/> }
     </div>
     <aside class="stack">
       <Facts file={@file}/>

@@ -1,0 +1,48 @@
+// How a proposal's stage is put into words and colors.
+import ../../src/proposals { Summary }
+import ../../src/stages { Stage }
+import ./notices { Tone, Verdict }
+import ./signs { Finish, Sign }
+
+pub table label(stage: Stage) -> Str {
+  :with_dispatch => "With dispatch"
+  :objected      => "Dispatch objects"
+  :ready         => "Ready for a decision"
+  :approved      => "Approved"
+  :rejected      => "Rejected"
+  :withdrawn     => "Withdrawn"
+}
+
+table tone(stage: Stage) -> Tone {
+  :with_dispatch          => :warning
+  :objected               => :danger
+  :ready or :approved     => :success
+  :rejected or :withdrawn => :neutral
+}
+
+table finish(stage: Stage) -> Finish {
+  :approved               => :listed
+  :rejected or :withdrawn => :dropped
+  _                       => :proposed
+}
+
+pub view ProposalSign(summary: Summary) {
+  <Sign name={summary.name} finish={finish(summary.stage)}/>
+}
+
+pub view Standing(summary: Summary) {
+  <Verdict tone={tone(summary.stage)} title={label(summary.stage)}>{explanation(summary)}</Verdict>
+}
+
+pub fn explanation(summary: Summary) -> Text {
+  clashes = summary.clash_count.with_noun("clash", "clashes")
+  match summary.stage {
+    :ready if summary.clash_count == 0 => "No street in {summary.area} resembles it."
+    :ready => "Dispatch has consented to every clash."
+    :with_dispatch => "Dispatch has consented to {summary.consent_count} of {clashes}."
+    :objected => "It can't be approved while an objection stands."
+    :approved => "It was added to the list for {summary.area}."
+    :rejected => "The registrar's reason is in its history."
+    :withdrawn => "Its developer took it back."
+  }
+}
