@@ -105,12 +105,19 @@ dialog { white-space: normal; text-align: start }
 
 /* Screens */
 .workbench, .case { display: grid; gap: 1.5rem; align-items: start }
-.areas { display: grid; gap: 1rem; grid-template-columns: repeat(auto-fill, minmax(16rem, 1fr)) }
-.area { color: inherit; text-decoration: none; border-top: 4px solid var(--sign-green) }
-.area:hover { background: var(--muted) }
+.queued { display: grid; gap: 0.5rem 1.5rem }
+.tiles { display: grid; gap: 1rem; grid-template-columns: repeat(auto-fill, minmax(18rem, 1fr)) }
+.tile { display: grid; gap: 0.5rem; place-content: start; justify-items: start }
+.tile { color: inherit; text-decoration: none }
+.tile:hover { border-color: var(--primary) }
+.tile .sign { font-size: 1.1rem }
+.area { border-top: 4px solid var(--sign-green) }
+.area-filter { width: auto }
+.byline { display: grid; overflow-wrap: anywhere }
 
 @media (min-width: 56rem) {
   .workbench { grid-template-columns: 22rem minmax(0, 1fr) }
+  .queued { grid-template-columns: 16rem minmax(0, 1fr) }
   .case { grid-template-columns: minmax(0, 1fr) 21rem; gap: 2rem }
 }
 

@@ -42,7 +42,7 @@ test "only a registrar can tell what a member's email address is" with scenarios
 // What a dispatcher may use is listed after `except`, so a route that's added later is refused too.
 const not_for_dispatchers = """
   /_calls/* except /_calls/account/* /_calls/reset/* /_calls/session /_calls/sign_out
-  /_calls/areas/list /_calls/streets/register /_calls/name_check/check
+  /_calls/areas/list /_calls/streets/register /_calls/name_check/check /_calls/desk/load
   /_calls/proposals/list /_calls/case_files/open /_calls/history/comment /_calls/clashes/answer
   """
 

@@ -6,7 +6,7 @@ import ./people { invited }
 
 test "the registrar adds areas, which everyone sees in order" with scenarios, test_tabs {
   play(() => {
-    office = signed_in("registrar").open_tab("/")
+    office = signed_in("registrar").open_tab("/streets")
     expect office.is_visible("There are no dispatch areas yet.")
     for name in ["Riverside", "hilltop", "RIVERSIDE"] {
       office.type("New area", name)
@@ -15,7 +15,7 @@ test "the registrar adds areas, which everyone sees in order" with scenarios, te
 
     expect office.is_visible("There's already an area called Riverside.")
 
-    tab = open_tab("/", browser: "developer")
+    tab = open_tab("/streets", browser: "developer")
     join_by_form(tab, "ann")
     expect tab.texts(css(".area h2")) == ["hilltop", "Riverside"]
     expect not tab.is_visible("Add area")

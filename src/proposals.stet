@@ -40,6 +40,7 @@ pub data Summary {
   developer: Text,
   development: Text,
   proposed_at: Moment,
+  updated_at: Moment,
   stage: Stage,
   clash_count: Int,
   consent_count: Int,
@@ -54,6 +55,7 @@ pub fn Summary.new(db: State, user: User, id: Str, proposal: Proposal, found: [C
     developer: account.name_of(db, proposal.developer_id),
     development: access.application(db, user, id).development,
     proposed_at: proposal.proposed_at,
+    updated_at: access.events(db, user, id).last()?.at else proposal.proposed_at,
     stage: stages.stage_of(proposal.status, found.map(clash => clash.ruling)),
     clash_count: found.size,
     consent_count: found.count(clash => clash.ruling is :consented),

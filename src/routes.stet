@@ -7,6 +7,7 @@ import ./areas
 import ./case_files
 import ./clashes
 import ./decisions
+import ./desk
 import ./history
 import ./name_check
 import ./pasted_lists
@@ -30,6 +31,7 @@ pub fn add(edit router: backend.Router) {
   case_files.add_routes(edit router)
   clashes.add_routes(edit router)
   decisions.add_routes(edit router)
+  desk.add_routes(edit router)
   history.add_routes(edit router)
   name_check.add_routes(edit router)
   pasted_lists.add_routes(edit router)

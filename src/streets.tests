@@ -12,7 +12,7 @@ test "the list shows each street's code and look-alikes, by name" with test_tabs
     hilltop = town.registrar.send(Server.areas.add("Hilltop"))
     town.registrar.send(Server.streets.record(hilltop, ["Elm Road"]))
 
-    tab = town.ann.open_tab("/")
+    tab = town.ann.open_tab("/streets")
     expect tab.texts(css(".area p")) == ["1 street", "4 streets"]
     tab.click("Riverside")
     expect tab.texts(css("td.name")) == ["Elm Road", "Pine Court", "Pine Road", "Vine Street"]

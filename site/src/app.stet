@@ -7,6 +7,7 @@ import ./account_screen
 import ./areas_screen
 import ./case_screen
 import ./check_screen
+import ./desk_screen
 import ./people_screen
 import ./register_screen
 import ./reset_screens
@@ -24,7 +25,7 @@ view ErrorPage(error: CallError) at else in Layout {
   } else {
     <main class="flow narrow">
       <h1>{error.message}</h1>
-      <a href="/">"Go to the first screen"</a>
+      <a href="/">"Go to your desk"</a>
     </main>
   }
 }

@@ -3,7 +3,7 @@ import ../../src/account
 import ../../src/areas
 import ./layout { Shell }
 
-view AreasScreen() at "/" in Shell {
+view AreasScreen() at "/streets" in Shell {
   live me = await Server.account.me()
   live listed = await Server.areas.list()
 
@@ -15,9 +15,9 @@ view AreasScreen() at "/" in Shell {
     </hgroup>
   </header>
   if @listed.is_empty() { <p class="empty">"There are no dispatch areas yet."</p> }
-  <div class="areas">
+  <div class="tiles">
     for area in @listed {
-      <a class="card area" href="/streets/{area.id}" aria-label={area.name}>
+      <a class="card tile area" href="/streets/{area.id}" aria-label={area.name}>
         <h2>{area.name}</h2>
         <p class="muted">{area.street_count.with_noun("street", "streets")}</p>
       </a>

@@ -33,9 +33,11 @@ pub view Shell(children: view()) in Layout {
     <header>
       <a class="brand" href="/"><Icon name={icons.signpost}/>"Street Names"</a>
       <nav>
-        <a href="/" aria-current={current("")}><Icon name={icons.map}/>"Streets"</a>
+        <a href="/" aria-current={current("")}><Icon name={icons.inbox}/>"Desk"</a>
+        <a href="/streets" aria-current={current("streets")}><Icon name={icons.map}/>"Streets"</a>
         <a href="/check" aria-current={current("check")}>
-          <Icon name={icons.search_check}/>"Check"
+          <Icon name={icons.search_check}/>
+          if @me.role is :developer { "Propose" } else { "Check" }
         </a>
         if @me.role is :registrar {
           <a href="/people" aria-current={current("people")}><Icon name={icons.users}/>"People"</a>

@@ -1,0 +1,62 @@
+import test_tabs { css }
+import server/scenarios
+import ./account { joined }
+import ./areas
+import ./main { play }
+import ./town { Town, proposing }
+
+with scenarios
+
+// Three names are ready, two are with dispatch, one has an objection, and two have closed. Bo has
+// proposed Zinc Way in Hilltop, and the rest are Ann's.
+fn busy_town() -> Town {
+  town = Town(["Vine Street", "Pine Court", "Oak Road", "Elm Way"])
+  (closed_last, closed_first) = (town.propose("Quarry Road"), town.propose("Harbor Way"))
+  town.approve(closed_first)
+  town.approve(closed_last)
+  town.consent(town.propose("Pine Road"), "Vine Street")
+  _ = town.propose("Helm Lane")
+  town.object(town.propose("Oak Lane"), "Oak Road")
+  town.consent(town.propose("Soak Way"), "Oak Road")
+  _ = town.propose("Larkspur Lane")
+  hilltop = town.registrar.send(Server.areas.add("Hilltop"))
+  _ = joined("bo").send(proposing(hilltop, "Zinc Way"))
+  town
+}
+
+test "the registrar's desk sorts the proposals by stage, oldest first" with test_tabs {
+  play(() => {
+    tab = busy_town().registrar.open_tab("/")
+    expect tab.texts(css(".stats dd")) == ["3", "2", "1"]
+    expect tab.texts(css(".ready .sign")) == ["Soak Way", "Larkspur Lane", "Zinc Way"]
+    expect tab.texts(css(".with_dispatch .sign")) == ["Pine Road", "Helm Lane"]
+    expect tab.texts(css(".objected .sign")) == ["Oak Lane"]
+    expect tab.texts(css(".closed .sign")) == ["Quarry Road", "Harbor Way"]
+
+    tab.type("Area", "Hilltop")
+    expect tab.texts(css(".stats dd")) == ["1", "0", "0"]
+    tab.click("Zinc Way")
+    expect tab.texts(css("h1")) == ["Zinc Way"]
+  })
+}
+
+test "a dispatcher works through the unanswered clashes" with test_tabs {
+  play(() => {
+    tab = busy_town().dee.open_tab("/")
+    expect tab.is_visible("2 clashes to answer")
+    expect tab.texts(css(".clash h3")) == ["Same name as Pine Court", "One letter from Elm Way"]
+    tab.click("Consent to Pine Road beside Pine Court")
+    tab.click("Consent to Helm Lane beside Elm Way")
+    expect tab.is_visible("No clash is waiting for an answer.")
+    expect tab.texts(css(".stats dd")) == ["5", "0", "1"]
+  })
+}
+
+test "a developer's desk has only their own proposals" with test_tabs {
+  play(() => {
+    tab = busy_town().ann.open_tab("/")
+    expect tab.texts(css(".stats dd")) == ["2", "2", "1"]
+    expect tab.count(css(".clash")) == 0
+    expect joined("cy").open_tab("/").is_visible("You haven't proposed a name yet.")
+  })
+}
