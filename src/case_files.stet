@@ -5,9 +5,13 @@ import ./clashes { Clash, Finder }
 import ./decisions { Docket }
 import ./history
 import ./name_check { Match }
+import ./names/likeness
 import ./names/reading { Name }
 import ./proposals { Summary }
-import ./state { State }
+import ./state { Proposal, State }
+
+// An earlier proposal of the same name in the same area.
+pub data Attempt { key id: Text, proposed_at: Moment, status: state.Status, had_objection: Bool }
 
 pub data CaseFile {
   summary: Summary,
@@ -17,6 +21,7 @@ pub data CaseFile {
   clashes: List<Clash>,
   rivals: List<Match>,
   other_areas: List<Text>,
+  earlier: List<Attempt>,
   history: List<history.Entry>,
   allowed: List<Step>,
 }
@@ -35,7 +40,31 @@ export query open(user: User, db: State, id: Text) -> CaseFile {
     clashes: found,
     rivals: if is_open { name_check.rivals(db, proposal.area_id, name) } else { [] },
     other_areas: name_check.other_areas(db, proposal.area_id, name),
+    earlier: earlier_attempts(db, user, id, proposal),
     history: history.entries(db, user, id),
     allowed: access.allowed_steps(user, proposal),
   }
+}
+
+// Proposing a name again clears its answers, so this keeps an old objection from being forgotten.
+pub fn earlier_attempts(db: State, user: User, id: Str, proposal: Proposal) -> List<Attempt> {
+  name = Name(proposal.name)
+  var attempts = List<Attempt>()
+  for (other_id, other) in access.proposals(db, user) {
+    if other_id == id { break }
+    if other.area_id != proposal.area_id or not likeness.is_duplicate(name, Name(other.name)) {
+      continue
+    }
+
+    answered = db.answers.all().under(other_id).keys()
+    had_objection = answered.any(((_, street_id)) => db.ruling(other_id, street_id) is :objected)
+    attempts.push(Attempt {
+      id: other_id,
+      proposed_at: other.proposed_at,
+      status: other.status,
+      had_objection,
+    })
+  }
+
+  attempts
 }

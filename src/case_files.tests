@@ -3,7 +3,7 @@ import server/scenarios { becomes_true }
 import ./account { joined }
 import ./decisions
 import ./main { play }
-import ./town { Town }
+import ./town { Town, proposing }
 
 with scenarios
 
@@ -48,5 +48,19 @@ test "officials can't withdraw a proposal, and nothing is added to a closed one"
     town.ann.send(Server.decisions.withdraw(id))
     expect town.dee.send(Server.history.comment(id, "Wait!")) fails e
       and e.message == "Elm Way has already been withdrawn."
+  })
+}
+
+test "proposing a name again doesn't hide an old objection from the officials" with test_tabs {
+  play(() => {
+    (town, bo) = (Town(["Vine Street"]), joined("bo"))
+    (first, _) = (town.propose("Pine Road"), town.propose("Pine Court"))
+    town.object(first, "Vine Street")
+    town.ann.send(Server.decisions.withdraw(first))
+
+    again = bo.send(proposing(town.area_id, "Pine Rd"))
+    expect town.dee.open_tab(each("/proposals/{again}", "/")).texts(css(".earlier"))
+      == ["This name was proposed on Mar 1, 2027 and withdrawn. A dispatcher objected then."]
+    expect bo.send(Server.case_files.open(again)).earlier.is_empty()
   })
 }

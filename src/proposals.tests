@@ -81,3 +81,17 @@ test "only a developer proposes, and only in an area that exists" with test_tabs
     expect town.ann.send(proposing("nowhere", "Elm Way")) fails e and e.kind is :not_found
   })
 }
+
+test "the table has every proposal and its stage, newest first" with test_tabs {
+  play(() => {
+    town = Town(["Vine Street"])
+    expect town.dee.open_tab("/proposals").has_text(css("main"), "There are no proposals yet.")
+    town.approve(town.propose("Elm Way"))
+    town.object(town.propose("Pine Road"), "Vine Street")
+    _ = town.propose("Helm Lane")
+
+    tab = town.dee.open_tab("/proposals")
+    expect tab.texts(css(".row-link")) == ["Helm Lane", "Pine Road", "Elm Way"]
+    expect tab.texts(css("td .badge")) == ["With dispatch", "Dispatch objects", "Approved"]
+  })
+}

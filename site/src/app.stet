@@ -9,6 +9,7 @@ import ./case_screen
 import ./check_screen
 import ./desk_screen
 import ./people_screen
+import ./proposals_screen
 import ./register_screen
 import ./reset_screens
 import ./sign_in { SignInForm }

@@ -6,7 +6,7 @@ import ../../src/proposals { Summary }
 import ./clash_card { ClashCard }
 import ./decision_form { DecisionForm }
 import ./layout { Shell }
-import ./notices { Elsewhere, Rivals }
+import ./notices { EarlierAttempt, Elsewhere, Rivals }
 import ./standing { ProposalSign, Standing }
 import ./timeline { CommentForm, Timeline }
 
@@ -22,6 +22,7 @@ view CaseScreen(id: Text) at "/proposals/{id}" in Shell {
   <div class="case">
     <div class="stack">
       <Standing summary={@summary}/>
+      for attempt in @file.earlier { <EarlierAttempt attempt={attempt}/> }
       for clash in @file.clashes key clash.question.street_id {
         <ClashCard name={@summary.name} clash={clash} may_answer={@file.allowed.has(:answer)}/>
       }

@@ -9,6 +9,7 @@ import ../../src/roles { Role }
 import ../../src/stages { Stage }
 import ./clash_card { ClashCard }
 import ./layout { Shell }
+import ./notices { EarlierAttempt }
 import ./standing { ProposalSign }
 
 const open_stages: [Stage] = [:ready, :with_dispatch, :objected]
@@ -93,6 +94,7 @@ view Queue(cases: List<OpenCase>) {
           <Byline summary={case.summary}/>
         </div>
         <div class="stack">
+          for attempt in case.earlier { <EarlierAttempt attempt={attempt}/> }
           for clash in case.to_answer key clash.question.street_id {
             <ClashCard name={case.summary.name} clash={clash} may_answer={true}/>
           }

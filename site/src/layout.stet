@@ -1,6 +1,7 @@
 // What the screens share.
 import avatar { Avatar }
 import icons { Icon }
+import locale
 import router
 import widgets/dialog
 import widgets/menus
@@ -34,6 +35,9 @@ pub view Shell(children: view()) in Layout {
       <a class="brand" href="/"><Icon name={icons.signpost}/>"Street Names"</a>
       <nav>
         <a href="/" aria-current={current("")}><Icon name={icons.inbox}/>"Desk"</a>
+        <a href="/proposals" aria-current={current("proposals")}>
+          <Icon name={icons.files}/>"Proposals"
+        </a>
         <a href="/streets" aria-current={current("streets")}><Icon name={icons.map}/>"Streets"</a>
         <a href="/check" aria-current={current("check")}>
           <Icon name={icons.search_check}/>
@@ -70,3 +74,7 @@ view AccountMenu(me: account.Me) {
 // An input and its label. If what's typed is refused, Stet puts the reason after the label, inside
 // the div.
 pub view Field(label: Str, ...input) {<div><label>{label} <input .../></label></div>}
+
+pub view Day(at: Moment) {
+  if locale.local_date(at) is some(day) { "{locale.date(day)}" }
+}

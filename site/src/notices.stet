@@ -1,6 +1,8 @@
 // The notices that say how a name stands.
 import icons { Icon }
+import ../../src/case_files { Attempt }
 import ../../src/name_check { Match }
+import ./layout { Day }
 import ./signs { Sign }
 
 pub type Tone = success | warning | danger | neutral
@@ -39,4 +41,18 @@ pub view Rivals(rivals: List<Match>) {
       "If one of these is approved first, it becomes a clash that needs a dispatcher's consent."
     </p>
   </div>
+}
+
+pub view EarlierAttempt(attempt: Attempt) {
+  <p class="aside earlier">
+    <Icon name={icons.history}/>
+    <span>
+      "This name was "
+      <a href="/proposals/{attempt.id}">"proposed on "<Day at={attempt.proposed_at}/></a>
+      " and {attempt.status.name}."
+      if attempt.had_objection {
+        <strong class="danger">" A dispatcher objected then."</strong>
+      }
+    </span>
+  </p>
 }

@@ -1,11 +1,10 @@
 // One area's list of streets.
 import fields
 import icons { Icon }
-import locale
 import extra/data_table { DataTable }
 import ../../src/account
 import ../../src/streets { ListedStreet, RetiredStreet }
-import ./layout { Shell }
+import ./layout { Day, Shell }
 import ./record_dialog { RecordDialog }
 import ./register_dialogs { RenameAreaDialog, RetireButton }
 
@@ -117,8 +116,4 @@ view RetiredStreets(retired: List<RetiredStreet>) {
       }
     </ul>
   </section>
-}
-
-view Day(at: Moment) {
-  if locale.local_date(at) is some(day) { "{locale.date(day)}" }
 }

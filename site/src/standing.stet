@@ -30,6 +30,10 @@ pub view ProposalSign(summary: Summary) {
   <Sign name={summary.name} finish={finish(summary.stage)}/>
 }
 
+pub view StageBadge(stage: Stage) {
+  <span class="badge {tone(stage).name}">{label(stage)}</span>
+}
+
 pub view Standing(summary: Summary) {
   <Verdict tone={tone(summary.stage)} title={label(summary.stage)}>{explanation(summary)}</Verdict>
 }
