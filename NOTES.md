@@ -45,3 +45,4 @@ A visitor who hasn't signed in sees nothing.
 - A proposal can't be edited. Its developer corrects a detail in a comment, or withdraws it and proposes again. Comments close with the proposal.
 - An objection needs a reason, which the developer sees. A dispatcher can change their own answer until the proposal closes.
 - The registrar may reject any open proposal, even one that has every consent, and has to give a reason. A rejected or withdrawn name can be proposed again, and starts with no answers.
+- A developer gets an email when a dispatcher objects and when the registrar decides. Officials get none, and work from their desk.

@@ -3,6 +3,7 @@ import server/backend { Tx, User }
 import server/private_rows { Private }
 import ./access
 import ./account
+import ./news_mail
 import ./state { Event, Note, Proposal, Remark, State }
 
 pub type Deed = state.Deed
@@ -22,6 +23,7 @@ pub fn entries(db: State, user: User, id: Str) -> List<Entry> {
 pub fn add(edit db: State, edit tx: Tx, id: Str, proposal: Proposal, deed: Deed, note: Note) {
   event = Event { deed, note, by: tx.user_id, at: tx.now }
   db.history.insert((id, tx.new_id()), Private(proposal.developer_id, event))
+  news_mail.queue(edit tx, id, proposal, deed)
 }
 
 export mutation comment(edit db: State, edit tx: Tx, id: Text, text: Remark) {

@@ -10,6 +10,7 @@ import ./decisions
 import ./desk
 import ./history
 import ./name_check
+import ./news_mail
 import ./pasted_lists
 import ./people
 import ./proposals
@@ -42,6 +43,7 @@ pub fn add(edit router: backend.Router) {
   backend.add_sign_out(edit router, database)
   router.background(() => account_mail.send_codes(database))
   router.background(() => account_mail.send_links(database))
+  router.background(() => news_mail.send_queued())
 }
 
 // Says who sent each request.
