@@ -43,6 +43,7 @@ dialog { white-space: normal; text-align: start }
   font-size: 1.75rem;
   text-align: center;
 }
+.roadside .sign + .sign { margin-top: 0.2rem }
 .roadside::after { content: ""; width: 0.55rem; height: 2.25rem; background: #8b9196 }
 
 /* Two names, one above the other, so that their letters line up */
@@ -122,6 +123,17 @@ dialog { white-space: normal; text-align: start }
 }
 
 /* Signing in */
+.welcome {
+  display: grid;
+  grid-template-columns: repeat(auto-fit, minmax(min(20rem, 100%), 1fr));
+  gap: 2rem 3rem;
+  place-content: center;
+  align-items: center;
+  max-width: 58rem;
+  min-height: 100dvh;
+  margin-inline: auto;
+  padding: 1.5rem;
+}
 .sign-in { width: 100%; max-width: 24rem; margin-inline: auto }
 .signed-out { visibility: hidden }
 .sign-in-again { width: 26rem; border: 0; background: none; box-shadow: none }

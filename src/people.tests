@@ -24,6 +24,7 @@ test "a registrar invites a dispatcher, changes their role, and disables them"
   play(() => {
     (office, since) = (signed_in("registrar").open_tab("/account"), checkpoint())
     office.click("People")
+    office.click("Invite someone")
     office.type("Their name", "ann")
     office.type("Their email", "ann@example.com")
     office.type("Their role", "dispatcher")
@@ -32,9 +33,11 @@ test "a registrar invites a dispatcher, changes their role, and disables them"
 
     ann = signed_in("ann")
     expect ann.send(Server.account.me()).role == :dispatcher
-    office.click("Make ann@example.com developer")
+    office.click("Change ann@example.com")
+    office.click("Make developer")
     expect ann.send(Server.account.me()).role == :developer
-    office.click("Disable ann@example.com")
+    office.click("Change ann@example.com")
+    office.click("Disable")
     expect ann.send(Server.account.me()) fails e and e.kind is :signed_out
   })
 }

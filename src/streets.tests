@@ -1,3 +1,4 @@
+import csv
 import test_tabs { css }
 import server/scenarios { anonymous }
 import ./main { play }
@@ -65,5 +66,19 @@ test "only a registrar records or retires a street, and a visitor can't read the
     town.registrar.send(retiring)
     expect town.registrar.send(retiring) fails e
       and e.message == "That street is no longer on the list."
+  })
+}
+
+data SheetRow { name: Text, area: Text, code: Text }
+SheetRow is csv.Csv { name as "Street", area as "Dispatch area", code as "Soundex" }
+
+test "the list can be downloaded as a spreadsheet" with test_tabs {
+  play(() => {
+    town = Town(["Peña Way", "Elm Road"])
+    tab = town.dee.open_tab("/streets/{town.area_id}")
+    tab.click("Download")
+    rows = csv.decode<SheetRow>(tab.downloads()[0].text(), ',')
+    expect rows.map(row => "{row.name}, {row.area}, {row.code}")
+      == ["Elm Road, Riverside, E450", "Peña Way, Riverside, P500"]
   })
 }

@@ -4,7 +4,7 @@ import icons { Icon }
 import widgets/relative_time { RelativeTime }
 import widgets/toasts
 import ../../src/clashes { Answer, Clash, Note, Ruling, Verdict }
-import ./signs { Comparison }
+import ./signs { Comparison, ListenButton }
 
 pub view ClashCard(name: Text, clash: Clash, may_answer: Bool) {
   var is_changing = false
@@ -12,6 +12,7 @@ pub view ClashCard(name: Text, clash: Clash, may_answer: Bool) {
   <article class="card stack clash">
     <div class="row">
       <h3>"{signs.headline(clash.likeness.reason)} {clash.street}"</h3>
+      <ListenButton proposed={name} listed={clash.street}/>
       if clash.is_retired { <span class="badge">"Since retired"</span> }
       <RulingBadge ruling={clash.ruling}/>
     </div>

@@ -2,7 +2,7 @@
 import ../../src/name_check { Report }
 import ../../src/streets { StreetName }
 import ./notices { Elsewhere, Rivals, Verdict }
-import ./signs { Comparison, Sign }
+import ./signs { Comparison, ListenButton, Sign }
 
 pub view Findings(area_id: Text, text: Text) {
   <div class="roadside">
@@ -52,7 +52,10 @@ view ReportDetails(name: Str, report: Report) {
   }
   for clash in report.clashes {
     <article class="card stack clash">
-      <h3>"{signs.headline(clash.likeness.reason)} {clash.name}"</h3>
+      <div class="row">
+        <h3>"{signs.headline(clash.likeness.reason)} {clash.name}"</h3>
+        <ListenButton proposed={name} listed={clash.name}/>
+      </div>
       <Comparison proposed={name} listed={clash.name} likeness={clash.likeness}/>
     </article>
   }

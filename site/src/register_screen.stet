@@ -1,4 +1,6 @@
 // One area's list of streets.
+import browser
+import csv
 import fields
 import icons { Icon }
 import extra/data_table { DataTable }
@@ -21,6 +23,9 @@ view RegisterScreen(area_id: Text) at "/streets/{area_id}" in Shell {
       <h1>{@register.area}</h1>
       <p>{summary(@register.streets)}</p>
     </hgroup>
+    <button class="ghost" on.click={download(@register)}>
+      <Icon name={icons.download}/>"Download"
+    </button>
     if @is_registrar {
       <button class="ghost" on.click={@is_renaming = true}>
         <Icon name={icons.pencil}/>"Rename area"
@@ -44,6 +49,18 @@ fn summary(listed: [ListedStreet]) -> Text {
   alike = listed.count(street => street.look_alike_count > 0)
   total = listed.size.with_noun("street", "streets")
   if alike == 0 { total } else { "{total}, {alike} with a look-alike" }
+}
+
+// Saves the list as a spreadsheet, which a dispatch system can import.
+fn download(register: streets.Register) {
+  var sheet = csv.Writer.for_people(',', [:words, :words, :general])
+  sheet.write_row(["Street", "Dispatch area", "Soundex"])
+  for street in register.streets.sorted_by(it => it.name.lower_ascii()) {
+    sheet.write_row([street.name, register.area, street.code])
+  }
+
+  // Excel needs the byte-order mark to read accents.
+  Files.download(File(["\u{feff}{sheet.take_text()}"], "{register.area} streets.csv"))
 }
 
 data Row {

@@ -1,4 +1,6 @@
 // Names drawn as street signs, and two of them side by side with what makes them alike.
+import browser
+import icons { Icon }
 import ../../share/letters { first_difference }
 import ../../src/names/likeness { Evidence, Likeness, Reason }
 
@@ -21,6 +23,24 @@ pub view Comparison(proposed: Str, listed: Str, likeness: Likeness) {
     <Sign name={listed} finish={:listed}/>
     <Spelling evidence={likeness.theirs} other={likeness.ours}/>
   </div>
+}
+
+// Soundex is rough, so this lets someone judge by ear.
+pub view ListenButton(proposed: Text, listed: Text) {
+  <button
+    type="button"
+    class="ghost small"
+    aria-label="Hear {proposed} and {listed}"
+    on.click={read_aloud("{proposed}. {listed}.")}
+  >
+    <Icon name={icons.volume_2}/>"Hear both"
+  </button>
+}
+
+fn read_aloud(text: Str) {
+  voice = browser.window.speech_synthesis
+  voice.cancel()
+  voice.speak(browser.SpeechSynthesisUtterance(text))
 }
 
 view Spelling(evidence: Evidence, other: Evidence) {
