@@ -47,8 +47,13 @@ test "a dispatcher works through the unanswered clashes" with test_tabs {
     expect tab.texts(css(".clash h3")) == ["Same name as Pine Court", "One letter from Elm Way"]
     tab.click("Consent to Pine Road beside Pine Court")
     tab.click("Consent to Helm Lane beside Elm Way")
-    expect tab.is_visible("No clash is waiting for an answer.")
+    expect tab.is_visible("No clash is waiting for an answer")
     expect tab.texts(css(".stats dd")) == ["5", "0", "1"]
+
+    // They stay where they were, so nothing moves under the pointer.
+    expect tab.texts(css(".ruling")) == ["Consent given", "Consent given"]
+    tab.reload()
+    expect tab.count(css(".clash")) == 0
   })
 }
 

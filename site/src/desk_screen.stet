@@ -1,16 +1,14 @@
 // The first screen, which begins with whatever is waiting for this person.
 import icons { Icon }
-import widgets/relative_time { RelativeTime }
 import ../../src/account
 import ../../src/areas
-import ../../src/desk { OpenCase }
+import ../../src/desk
 import ../../src/proposals { Summary }
 import ../../src/roles { Role }
 import ../../src/stages { Stage }
-import ./clash_card { ClashCard }
 import ./layout { Shell }
-import ./notices { EarlierAttempt }
-import ./standing { ProposalSign }
+import ./queue { Queue }
+import ./standing { Byline, ProposalSign }
 
 const open_stages: [Stage] = [:ready, :with_dispatch, :objected]
 
@@ -30,8 +28,9 @@ table purpose(role: Role) -> Str {
 view DeskScreen(edit area: Text = "") at "/" in Shell {
   live me = await Server.account.me()
   live choices = await Server.areas.list()
-  live work = await Server.desk.load(if @area.is_empty() { none } else { @area })
-  live open = @work.open.map(case => case.summary)
+  live work = await Server.desk.load()
+  live open = @work.open.map(case => case.summary).filter(it => standing.is_in(it, @area))
+  live closed = @work.closed.filter(it => standing.is_in(it, @area))
 
   <title>"Your desk"</title>
   <header>
@@ -45,7 +44,7 @@ view DeskScreen(edit area: Text = "") at "/" in Shell {
       </select>
     }
   </header>
-  if @open.is_empty() and @work.closed.is_empty() {
+  if @work.open.is_empty() and @work.closed.is_empty() {
     <EmptyDesk role={@me.role} has_areas={not @choices.is_empty()}/>
     return
   }
@@ -54,9 +53,7 @@ view DeskScreen(edit area: Text = "") at "/" in Shell {
       <div><dt>{standing.label(stage)}</dt><dd>{@open.count(it => it.stage == stage)}</dd></div>
     }
   </dl>
-  if @me.role is :dispatcher {
-    <Queue cases={@work.open.filter(case => not case.to_answer.is_empty())}/>
-  }
+  if @me.role is :dispatcher { <Queue cases={@work.open} area_id={@area}/> }
   for stage in trays(@me.role) {
     <Tray
       class="{stage.name}"
@@ -64,7 +61,7 @@ view DeskScreen(edit area: Text = "") at "/" in Shell {
       summaries={@open.filter(it => it.stage == stage)}
     />
   }
-  <Tray class="closed" title="Recently closed" summaries={@work.closed}/>
+  <Tray class="closed" title="Recently closed" summaries={@closed}/>
 }
 
 view EmptyDesk(role: Role, has_areas: Bool) {
@@ -81,29 +78,6 @@ view EmptyDesk(role: Role, has_areas: Bool) {
   </div>
 }
 
-view Queue(cases: List<OpenCase>) {
-  live count = cases.sum(case => case.to_answer.size)
-
-  <section>
-    <h2>"{@count.with_noun("clash", "clashes")} to answer"</h2>
-    if cases.is_empty() { <p class="empty">"No clash is waiting for an answer."</p> }
-    for case in cases key case.summary.id {
-      <div class="queued">
-        <div>
-          <a href="/proposals/{case.summary.id}"><strong>{case.summary.name}</strong></a>
-          <Byline summary={case.summary}/>
-        </div>
-        <div class="stack">
-          for attempt in case.earlier { <EarlierAttempt attempt={attempt}/> }
-          for clash in case.to_answer key clash.question.street_id {
-            <ClashCard name={case.summary.name} clash={clash} may_answer={true}/>
-          }
-        </div>
-      </div>
-    }
-  </section>
-}
-
 view Tray(title: Str, summaries: List<Summary>, ...section) {
   if summaries.is_empty() { return }
   <section ...>
@@ -118,13 +92,4 @@ view Tray(title: Str, summaries: List<Summary>, ...section) {
       }
     </div>
   </section>
-}
-
-view Byline(summary: Summary) {
-  <small class="muted byline">
-    <span>"{summary.area} · {summary.development}"</span>
-    <span>
-      "Proposed by {summary.developer}, "<RelativeTime at={summary.proposed_at} is_past={true}/>
-    </span>
-  </small>
 }

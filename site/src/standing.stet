@@ -1,4 +1,5 @@
 // How a proposal's stage is put into words and colors.
+import widgets/relative_time { RelativeTime }
 import ../../src/proposals { Summary }
 import ../../src/stages { Stage }
 import ./notices { Tone, Verdict }
@@ -49,4 +50,18 @@ pub fn explanation(summary: Summary) -> Text {
     :rejected => "The registrar's reason is in its history."
     :withdrawn => "Its developer took it back."
   }
+}
+
+pub view Byline(summary: Summary) {
+  <small class="muted byline">
+    <span>"{summary.area} · {summary.development}"</span>
+    <span>
+      "Proposed by {summary.developer}, "<RelativeTime at={summary.proposed_at} is_past={true}/>
+    </span>
+  </small>
+}
+
+// An empty id stands for every area.
+pub fn is_in(summary: Summary, area_id: Str) -> Bool {
+  area_id.is_empty() or summary.area_id == area_id
 }
