@@ -12,6 +12,7 @@
 .role { text-transform: capitalize }
 dialog.roomy { width: 38rem }
 dialog { white-space: normal; text-align: start }
+.short { max-width: 26rem }
 .preview { max-height: 15rem; overflow: auto }
 .roomy textarea { min-height: 7rem; max-height: 12rem }
 
@@ -69,7 +70,10 @@ dialog { white-space: normal; text-align: start }
 
 /* Neither answer is the main button, since the page shouldn't lean a dispatcher either way. */
 .answer-form { display: flex; flex-flow: row wrap; align-items: start; gap: 0.5rem }
+.answer-form, .workbench { max-width: none }
 .answer-form > div { flex: 1 1 16rem }
+.answer > p:first-child, .deed, .tile > * { margin: 0 }
+.answer > p + .note { margin-top: 0.25rem }
 .answer-form textarea { width: 100%; min-height: 0 }
 .consent svg { color: var(--success) }
 .object svg { color: var(--destructive) }
@@ -106,10 +110,31 @@ dialog { white-space: normal; text-align: start }
 
 /* Screens */
 .workbench, .case { display: grid; gap: 1.5rem; align-items: start }
-.queued { display: grid; gap: 0.5rem 1.5rem }
+.queued { display: grid; gap: 0.5rem 1.5rem; margin-top: 1rem }
+.board { display: grid; gap: 1rem; margin-top: 0.5rem }
+section + .board { margin-top: 2.5rem }
+.tray {
+  display: grid;
+  gap: 0.75rem;
+  align-content: start;
+  padding: 0.75rem;
+  border-top: 4px solid;
+  border-radius: 0 0 var(--radius) var(--radius);
+  background: var(--muted);
+}
+.tray.ready { border-color: var(--success-mark) }
+.tray.with_dispatch { border-color: var(--warning-mark) }
+.tray.objected { border-color: var(--destructive) }
+.tray > h2 { display: flex; justify-content: space-between; margin: 0 }
 .tiles { display: grid; gap: 1rem; grid-template-columns: repeat(auto-fill, minmax(18rem, 1fr)) }
-.tile { display: grid; gap: 0.5rem; place-content: start; justify-items: start }
-.tile { color: inherit; text-decoration: none }
+.tile {
+  display: grid;
+  gap: 0.5rem;
+  place-content: start;
+  justify-items: start;
+  color: inherit;
+  text-decoration: none;
+}
 .tile:hover { border-color: var(--primary) }
 .tile .sign { font-size: 1.1rem }
 .area { border-top: 4px solid var(--sign-green) }
@@ -117,9 +142,15 @@ dialog { white-space: normal; text-align: start }
 .byline { display: grid; overflow-wrap: anywhere }
 
 @media (min-width: 56rem) {
-  .workbench { grid-template-columns: 22rem minmax(0, 1fr) }
+  .workbench { grid-template: auto 1fr / 22rem minmax(0, 1fr) }
+  .findings { grid-area: 1 / 2 / span 2 }
+  .board { grid-template-columns: repeat(3, minmax(0, 1fr)) }
   .queued { grid-template-columns: 16rem minmax(0, 1fr) }
   .case { grid-template-columns: minmax(0, 1fr) 21rem; gap: 2rem }
+}
+
+@media (max-width: 36rem) {
+  .clash h3 { flex-basis: 100% }
 }
 
 /* Signing in */

@@ -27,14 +27,14 @@ fn busy_town() -> Town {
 test "the registrar's desk sorts the proposals by stage, oldest first" with test_tabs {
   play(() => {
     tab = busy_town().registrar.open_tab("/")
-    expect tab.texts(css(".stats dd")) == ["3", "2", "1"]
+    expect tab.texts(css(".count")) == ["3", "2", "1"]
     expect tab.texts(css(".ready .sign")) == ["Soak Way", "Larkspur Lane", "Zinc Way"]
     expect tab.texts(css(".with_dispatch .sign")) == ["Pine Road", "Helm Lane"]
     expect tab.texts(css(".objected .sign")) == ["Oak Lane"]
     expect tab.texts(css(".closed .sign")) == ["Quarry Road", "Harbor Way"]
 
     tab.type("Area", "Hilltop")
-    expect tab.texts(css(".stats dd")) == ["1", "0", "0"]
+    expect tab.texts(css(".count")) == ["1", "0", "0"]
     tab.click("Zinc Way")
     expect tab.texts(css("h1")) == ["Zinc Way"]
   })
@@ -48,7 +48,7 @@ test "a dispatcher works through the unanswered clashes" with test_tabs {
     tab.click("Consent to Pine Road beside Pine Court")
     tab.click("Consent to Helm Lane beside Elm Way")
     expect tab.is_visible("No clash is waiting for an answer")
-    expect tab.texts(css(".stats dd")) == ["5", "0", "1"]
+    expect tab.texts(css(".count")) == ["5", "0", "1"]
 
     // They stay where they were, so nothing moves under the pointer.
     expect tab.texts(css(".ruling")) == ["Consent given", "Consent given"]
@@ -60,7 +60,7 @@ test "a dispatcher works through the unanswered clashes" with test_tabs {
 test "a developer's desk has only their own proposals" with test_tabs {
   play(() => {
     tab = busy_town().ann.open_tab("/")
-    expect tab.texts(css(".stats dd")) == ["2", "2", "1"]
+    expect tab.texts(css(".count")) == ["2", "2", "1"]
     expect tab.count(css(".clash")) == 0
     expect joined("cy").open_tab("/").is_visible("You haven't proposed a name yet.")
   })

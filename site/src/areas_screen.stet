@@ -28,7 +28,7 @@ view AreasScreen() at "/streets" in Shell {
 
 view NewAreaForm() {
   <form
-    class="row"
+    class="row short"
     on.submit={
       _ = await Server.areas.add(form)
       form.reset()

@@ -38,46 +38,38 @@ view CheckScreen() at "/check" in Shell {
     <p class="empty">"The registrar hasn't set up any dispatch areas yet."</p>
     return
   }
-  <div class="workbench">
-    if @may_propose {
-      <form class="card" on.submit={propose(form)}>
-        <NameFields choices={@listed} area_id={edit @area_id} text={edit @text}/>
-        <PlanFields/>
-        <button class="primary">"Propose this name"</button>
-      </form>
-    } else {
-      <div class="card stack">
-        <NameFields choices={@listed} area_id={edit @area_id} text={edit @text}/>
-      </div>
-    }
-    <div class="stack"><Findings area_id={@area_id} text={@text.trim()}/></div>
-  </div>
-}
-
-view NameFields(choices: List<areas.ListedArea>, edit area_id: Text, edit text: Text) {
-  <label>
-    "Dispatch area"
-    <select value={edit @area_id} required>
-      <option value="">"Choose an area"</option>
-      for area in choices { <option value={area.id}>{area.name}</option> }
-    </select>
-  </label>
-  <Field
-    label="Street name"
-    value={edit @text}
-    placeholder="Larkspur Lane"
-    autocomplete="off"
-    required
-  />
+  <form class="workbench" on.submit={if @may_propose { propose(form) }}>
+    <div class="card stack">
+      <label>
+        "Dispatch area"
+        <select value={edit @area_id} required>
+          <option value="">"Choose an area"</option>
+          for area in @listed { <option value={area.id}>{area.name}</option> }
+        </select>
+      </label>
+      <Field
+        label="Street name"
+        value={edit @text}
+        placeholder="Larkspur Lane"
+        autocomplete="off"
+        required
+      />
+    </div>
+    <div class="stack findings"><Findings area_id={@area_id} text={@text.trim()}/></div>
+    if @may_propose { <PlanFields/> }
+  </form>
 }
 
 view PlanFields() {
-  <Field label="Development" name="development" required/>
-  <Field label="Where will it run?" name="location" autocomplete="off" required/>
-  <div>
-    <label>"Why this name? (optional)" <textarea name="meaning" rows="2"></textarea></label>
+  <div class="card stack">
+    <Field label="Development" name="development" required/>
+    <Field label="Where will it run?" name="location" autocomplete="off" required/>
+    <div>
+      <label>"Why this name? (optional)" <textarea name="meaning" rows="2"></textarea></label>
+    </div>
+    <small class="muted">
+      "Other developers can see that the name is proposed, and nothing more."
+    </small>
+    <button class="primary">"Propose this name"</button>
   </div>
-  <small class="muted">
-    "Other developers can see that the name is proposed, and nothing more."
-  </small>
 }

@@ -12,13 +12,6 @@ import ./standing { Byline, ProposalSign }
 
 const open_stages: [Stage] = [:ready, :with_dispatch, :objected]
 
-// A dispatcher gets the clashes themselves, in place of a list of what's with dispatch.
-table trays(role: Role) -> List<Stage> {
-  :developer  => [:objected, :with_dispatch, :ready]
-  :dispatcher => [:objected, :ready]
-  :registrar  => [:ready, :objected, :with_dispatch]
-}
-
 table purpose(role: Role) -> Str {
   :developer  => "Follow your names from proposal to street sign."
   :dispatcher => "Could a caller send you to the wrong street? You decide, one clash at a time."
@@ -48,20 +41,20 @@ view DeskScreen(edit area: Text = "") at "/" in Shell {
     <EmptyDesk role={@me.role} has_areas={not @choices.is_empty()}/>
     return
   }
-  <dl class="stats">
-    for stage in open_stages {
-      <div><dt>{standing.label(stage)}</dt><dd>{@open.count(it => it.stage == stage)}</dd></div>
-    }
-  </dl>
   if @me.role is :dispatcher { <Queue cases={@work.open} area_id={@area}/> }
-  for stage in trays(@me.role) {
-    <Tray
-      class="{stage.name}"
-      title={standing.label(stage)}
-      summaries={@open.filter(it => it.stage == stage)}
-    />
+  <div class="board">
+    for stage in open_stages {
+      <Tray stage={stage} summaries={@open.filter(it => it.stage == stage)}/>
+    }
+  </div>
+  if not @closed.is_empty() {
+    <section class="closed">
+      <h2>"Recently closed"</h2>
+      <div class="tiles">
+        for summary in @closed { <Tile summary={summary}/> }
+      </div>
+    </section>
   }
-  <Tray class="closed" title="Recently closed" summaries={@closed}/>
 }
 
 view EmptyDesk(role: Role, has_areas: Bool) {
@@ -78,18 +71,18 @@ view EmptyDesk(role: Role, has_areas: Bool) {
   </div>
 }
 
-view Tray(title: Str, summaries: List<Summary>, ...section) {
-  if summaries.is_empty() { return }
-  <section ...>
-    <h2>{title}</h2>
-    <div class="tiles">
-      for summary in summaries {
-        <a class="card tile" href="/proposals/{summary.id}" aria-label={summary.name}>
-          <ProposalSign summary={summary}/>
-          <p>{standing.explanation(summary)}</p>
-          <Byline summary={summary}/>
-        </a>
-      }
-    </div>
-  </section>
+view Tray(stage: Stage, summaries: List<Summary>) {
+  <div class="tray {stage.name}">
+    <h2>{standing.label(stage)} <span class="count">{summaries.size}</span></h2>
+    if summaries.is_empty() { <p class="muted">"None right now."</p> }
+    for summary in summaries { <Tile summary={summary}/> }
+  </div>
+}
+
+view Tile(summary: Summary) {
+  <a class="card tile" href="/proposals/{summary.id}" aria-label={summary.name}>
+    <ProposalSign summary={summary}/>
+    <p>{standing.explanation(summary)}</p>
+    <Byline summary={summary}/>
+  </a>
 }

@@ -92,9 +92,9 @@ fn Row.new(street: ListedStreet) -> Row {
 fn columns(may_retire: Bool) -> List<data_table.Column> {
   var all: List<data_table.Column> = [
     data_table.column("name", "Street", cell_class: "name"),
-    data_table.column("code", "Soundex"),
+    data_table.column("code", "Soundex", cell_class: "card-top"),
     data_table.column("resembles", "Resembles", cell_class: "wrap"),
-    data_table.column("source", "Source", filter: true),
+    data_table.column("source", "Source", filter: true, cell_class: "wide-only"),
     data_table.column("added", "Listed", cell_class: "wide-only"),
   ]
   if may_retire { all.push(data_table.actions_column("Actions", 88)) }

@@ -44,11 +44,12 @@ pub fn explanation(summary: Summary) -> Text {
   match summary.stage {
     :ready if summary.clash_count == 0 => "No street in {summary.area} resembles it."
     :ready => "Dispatch has consented to every clash."
+    :with_dispatch if summary.consent_count == 0 => "Dispatch has {clashes} to answer."
     :with_dispatch => "Dispatch has consented to {summary.consent_count} of {clashes}."
     :objected => "It can't be approved while an objection stands."
     :approved => "It was added to the list for {summary.area}."
-    :rejected => "The registrar's reason is in its history."
-    :withdrawn => "Its developer took it back."
+    :rejected => "The registrar rejected it. Its history says why."
+    :withdrawn => "Its developer withdrew it."
   }
 }
 

@@ -42,6 +42,6 @@ pub view CommentForm(id: Text) {
         required
       ></textarea>
     </div>
-    <footer><button>"Add comment"</button></footer>
+    <button>"Add comment"</button>
   </form>
 }
