@@ -3,7 +3,7 @@ import calls
 import server/backend { Tx, User }
 import ./access
 import ./account
-import ./names/likeness
+import ./names/pairing
 import ./names/reading { Name }
 import ./state { Retirement, State, Street }
 
@@ -43,18 +43,11 @@ export query register(_: User, db: State, area_id: Text) -> Register {
 fn listed_streets(db: State, area_id: Str) -> List<ListedStreet> {
   rows = db.streets.all().under(area_id).map(row => (row.key().1, row.value()))
   names = rows.map(((_, street)) => Name(street.name))
+  look_alikes = pairing.look_alikes(names)
 
   var listed = List<ListedStreet>()
   for at, (id, street) in rows {
-    var look_alikes = List<Text>()
-    for other_at, other in names {
-      if other_at != at and likeness.resembles(names[at], other) {
-        look_alikes.push(rows[other_at].1.name)
-      }
-    }
-
-    look_alike_count = look_alikes.size
-    look_alikes.truncate(look_alikes_shown)
+    alike = look_alikes[at]
     listed.push(ListedStreet {
       id,
       name: street.name,
@@ -62,8 +55,8 @@ fn listed_streets(db: State, area_id: Str) -> List<ListedStreet> {
       origin: street.origin,
       added_by: account.name_of(db, street.added_by),
       added_at: street.added_at,
-      look_alikes,
-      look_alike_count,
+      look_alikes: alike[..min(alike.size, look_alikes_shown)].map(other => rows[other].1.name),
+      look_alike_count: alike.size,
     })
   }
 

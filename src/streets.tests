@@ -82,3 +82,11 @@ test "the list can be downloaded as a spreadsheet" with test_tabs {
       == ["Elm Road, Riverside, E450", "Peña Way, Riverside, P500"]
   })
 }
+
+test "a street with many look-alikes names three, and counts the rest" with test_tabs {
+  play(() => {
+    town = Town(["Oak Avenue", "Oak Court", "Oak Lane", "Oak Road", "Oak Street", "Oak Way"])
+    expect town.ann.open_tab("/streets/{town.area_id}").texts(css(".look-alikes"))[0]
+      == "Oak Court, Oak Lane, Oak Road and 2 more"
+  })
+}

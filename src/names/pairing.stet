@@ -1,0 +1,60 @@
+// Finds the look-alikes within a whole list, without comparing every pair. This only marks the list
+// that's shown. A proposal is always compared with each street.
+import ./likeness
+import ./reading { Name }
+
+// Returns, for each name, the positions of the others that it resembles, in order.
+pub fn look_alikes(names: [Name]) -> List<List<Int>> {
+  var holders = Map<Text, List<Int>>()
+  for at, name in names {
+    for clue in clues(name) { holders.get_or_insert(clue, []).push(at) }
+  }
+
+  var found = List<List<Int>>()
+  for at, name in names {
+    var tried = Set.of([at]), alike = List<Int>()
+    for clue in clues(name) {
+      for other in holders.get(clue) else [] {
+        if tried.add(other) and likeness.resembles(name, names[other]) { alike.push(other) }
+      }
+    }
+
+    found.push(alike.sorted())
+  }
+
+  found
+}
+
+// Two names can only resemble each other if they share one of these: a Soundex code, a spelling, or
+// a spelling with one letter left out.
+fn clues(name: Name) -> Set<Text> {
+  var all = Set<Text>()
+  for stem in name.stems {
+    if stem.code is some(code) { all.add(code) }
+    add_spellings(edit all, stem.written)
+    if stem.spoken != stem.written { add_spellings(edit all, stem.spoken) }
+  }
+
+  all
+}
+
+fn add_spellings(edit all: Set<Text>, word: Str) {
+  all.add(word)
+  for at in 0..word.size { all.add(word[..at] + word[at + 1..]) }
+}
+
+test "it finds just what comparing every pair would" {
+  words = ["Oak", "Oaks", "Soak", "Pine", "Vine", "Penny", "1st", "Fist", "14th", "15th", "A", "B"]
+  var names = List<Name>()
+  for word in words {
+    for form in ["_ Road", "_ Hill", "_ Mill", "North _ Lane", "_"] {
+      names.push(Name(form.replace("_", word)))
+    }
+  }
+
+  everyone = List.filled_by(names.size, at => Int(at))
+  for at, found in look_alikes(names) {
+    expect found
+      == everyone.filter(other => other != at and likeness.resembles(names[at], names[other]))
+  }
+}
