@@ -6,6 +6,7 @@ import ./clashes { Clash, Finder, Ruling }
 import ./history
 import ./names/likeness
 import ./names/reading { Name }
+import ./rules
 import ./state { Note, Proposal, State, Status, Street }
 
 // A proposal as the registrar saw it, with the ruling on each clash by the street's id.
@@ -45,16 +46,26 @@ export mutation withdraw(edit db: State, edit tx: Tx, id: Text) {
 }
 
 fn check_against_list(db: State, id: Str, proposal: Proposal) {
+  claim if succeeds { rules.is_cleared(db, id, proposal) }
+
+  // It doesn't hold up a name that's cleared, unless that's on the list already.
+  claim if rules.is_cleared(db, id, proposal) and db.streets.row((proposal.area_id, id)) is none {
+    succeeds
+  }
+
   name = Name(proposal.name)
-  for row in db.streets.all().under(proposal.area_id) {
-    street = row.value()
+  keys = db.streets.keys_in(:under(proposal.area_id))
+  for done, key in keys {
+    invariant every i in 0..done { rules.is_cleared_beside(db, id, proposal, keys[i]) }
+
+    street = db.streets.get(key) else continue
     listed = Name(street.name)
     if likeness.is_duplicate(name, listed) {
       fail calls.invalid("{street.name} is already a street in this area.")
     }
 
     if not likeness.resembles(name, listed) { continue }
-    match db.ruling(id, row.key().1) {
+    match db.ruling(id, key.1) {
       :consented => {}
       :objected =>
         fail calls.invalid("A dispatcher objects to {proposal.name} beside {street.name}.")

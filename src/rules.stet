@@ -104,10 +104,31 @@ pub fn approvals_have_consent(before: State, after: State) -> Bool {
   })
 }
 
+// The brief's rule: among the area's other streets there's no duplicate, and each look-alike has
+// consent for this very proposal.
+pub spec fn is_cleared(db: State, id: Str, proposal: Proposal) -> Bool {
+  every key: (Text, Text) {
+    if key.0 == proposal.area_id { is_cleared_beside(db, id, proposal, key) }
+  }
+}
+
+pub spec fn is_cleared_beside(db: State, id: Str, proposal: Proposal, key: (Text, Text)) -> Bool {
+  street = db.streets.row(key) else return true
+  (name, listed) = (Name(proposal.name), Name(street.name))
+  has_consent = db.ruling(id, key.1) is :consented
+  key.1 == id or (name.key != listed.key and (has_consent or not likeness.resembles(name, listed)))
+}
+
 fn may_stand(db: State, id: Str, proposal: Proposal) -> Bool {
+  claim result == is_cleared(db, id, proposal)
+
   name = Name(proposal.name)
-  for row in db.streets.all().under(proposal.area_id) {
-    (street_id, listed) = (row.key().1, Name(row.value().name))
+  keys = db.streets.keys_in(:under(proposal.area_id))
+  for done, key in keys {
+    invariant every i in 0..done { is_cleared_beside(db, id, proposal, keys[i]) }
+
+    street = db.streets.get(key) else continue
+    (street_id, listed) = (key.1, Name(street.name))
     if street_id == id { continue }
     if likeness.is_duplicate(name, listed) { return false }
     if likeness.resembles(name, listed) and db.ruling(id, street_id) is not :consented {

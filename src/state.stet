@@ -124,6 +124,12 @@ pub fn State.duplicate_of(self, area_id: Str, name: Name) -> Text? {
 }
 
 pub fn State.ruling(self, proposal_id: Str, street_id: Str) -> Ruling {
+  // Silence is never consent, and no number of consents outweighs an objection.
+  claim (result is :consented)
+    == (@answers.row((proposal_id, street_id)) is some(given)
+      and given.verdicts.size > 0
+      and every _, verdict in given.verdicts { verdict is :consent })
+
   answers = @answers.get((proposal_id, street_id)) else return :unanswered
   if answers.verdicts.any((_, verdict) => verdict is :object) { return :objected }
   if answers.verdicts.any((_, verdict) => verdict is :consent) { :consented } else { :unanswered }

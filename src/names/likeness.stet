@@ -18,6 +18,9 @@ pub fn resembles(a: Name, b: Name) -> Bool {
 
 // Returns the strongest likeness between two names, or none if they don't resemble each other.
 pub fn explain(a: Name, b: Name) -> Likeness? {
+  // The clashes that people are shown are just those that can stop an approval.
+  claim (result is not none) == resembles(a, b)
+
   var best: Likeness? = none
   for ours in a.stems {
     for theirs in b.stems {
