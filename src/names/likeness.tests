@@ -19,6 +19,7 @@ test "case, spacing, punctuation, accents and abbreviations don't hide a duplica
     ("21st Street", "Twenty-First Street"),
     ("N. Main St", "North Main Street"),
     ("Main St N.W.", "Main Street Northwest"),
+    ("N Park Rd", "North Park Road"),
     ("Park Way", "Parkway"),
   )
   expect reason(a, b) == :duplicate

@@ -39,7 +39,7 @@ fn full_words(text: Str) -> List<Text> {
   (ending_start, ending_end) = ending_bounds(words)
 
   // The E in E Street is a name, and not a direction.
-  is_one_word = ending_start == 1
+  is_one_word = (ending_start, ending_end) == (1, 2)
   for at, edit word in words {
     full = if ending_start <= at < ending_end {
       vocabulary.ending(word)
