@@ -1,13 +1,19 @@
+import calls { Seen }
 import server/access_test { Customer }
-import server/scenarios { anonymous }
+import server/scenarios { Reply, anonymous }
 import server/two_worlds
 import ./account { joined, signed_in }
+import ./clashes { Verdict }
 import ./main { play }
 import ./people { invited }
 import ./proposals { Plans }
 import ./areas
 import ./streets
-import ./town { answering }
+import ./town { Town, answering, proposing }
+import ./name_check
+import ./case_files
+import ./decisions { Docket }
+import ./history
 
 // This fails if a user can see or change what's another's, or use what's only for staff. It finds
 // each export by itself. What's meant for everyone is listed here.
@@ -24,8 +30,7 @@ test "each route keeps users apart" with scenarios {
 }
 
 // The test above lets a `:shared` route send anything. This one plays a scene twice, changing only
-// a secret, and fails if any route then sends an outsider something different. Copy it for each
-// thing that your app hides, such as a private title or a bid.
+// a secret, and fails if any route then sends an outsider something different.
 test "only a registrar can tell what a member's email address is" with scenarios {
   set_time_limit(5m)
   two_worlds.run(play, worlds => {
@@ -37,6 +42,34 @@ test "only a registrar can tell what a member's email address is" with scenarios
       () => registrar.post_call(Server.people.invite("Ann", "amy@example.com", :developer)),
     )
   })
+}
+
+test "another developer can't tell what a proposal is for, or what was said about it"
+    with scenarios {
+  set_time_limit(5m)
+  two_worlds.run(play, worlds => {
+    (town, bo) = (Town(["Oak Road"]), joined("bo"))
+    _ = worlds.secretly_either(
+      owner: town.ann,
+      outsiders: [bo, anonymous()],
+      () => propose_and_discuss(town, "A marina", :consent),
+      () => propose_and_discuss(town, "A casino", :object),
+    )
+
+    id = copy town.ann.send(Server.proposals.list())[0].id
+    guess = Seen.of(Docket { id, rulings: [(town.street_id("Oak Road"), :consented)] })
+    _ = bo.post_call(Server.decisions.approve(guess, ""))
+    _ = bo.post_call(Server.decisions.reject(guess, "No."))
+    _ = bo.send(Server.name_check.check(town.area_id, "Oaks Way"))
+    _ = bo.send(Server.case_files.open(bo.send(proposing(town.area_id, "Oaks Way"))))
+  })
+}
+
+fn propose_and_discuss(town: Town, secret: Str, verdict: Verdict) -> Reply {
+  plans = Plans { development: secret, location: secret, meaning: secret }
+  id = town.ann.send(Server.proposals.propose(town.area_id, "Oaks Lane", plans))
+  town.dee.send(answering(town.dee, id, "Oak Road", verdict))
+  town.ann.post_call(Server.history.comment(id, secret))
 }
 
 // What a dispatcher may use is listed after `except`, so a route that's added later is refused too.

@@ -15,6 +15,7 @@ import server/saved_state
 import ./access
 import ./people
 import ./routes
+import ./safety  // so that its claim is proved
 import ./state { database }
 
 // Only access.unseal can look inside a developer's private rows.
