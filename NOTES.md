@@ -44,5 +44,7 @@ A visitor who hasn't signed in sees nothing.
 - Two similar open proposals don't block each other. Each is shown the other's name, and nothing else about it.
 - A proposal can't be edited. Its developer corrects a detail in a comment, or withdraws it and proposes again. Comments close with the proposal.
 - An objection needs a reason, which the developer sees. A dispatcher can change their own answer until the proposal closes.
-- The registrar may reject any open proposal, even one that has every consent, and has to give a reason. A rejected or withdrawn name can be proposed again, and starts with no answers.
+- The registrar may reject any open proposal, even one that has every consent, and has to give a reason. A rejected or withdrawn name can be proposed again, and starts with no answers, but officials are shown the earlier attempt and whether a dispatcher objected.
 - A developer gets an email when a dispatcher objects and when the registrar decides. Officials get none, and work from their desk.
+- The registrar can paste up to 1,000 streets at a time. Duplicates and lines that aren't names are pointed out and skipped.
+- A closed proposal shows the clashes that were answered, even if those streets have since been retired.
