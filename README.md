@@ -33,7 +33,7 @@ These are proved of particular functions:
 - Two similar proposals in an area can't be approved one after the other with no answer from a dispatcher (src/safety.stet).
 - The check at approval never holds up a new name that has every consent it needs.
 - Two spellings count as one letter apart exactly when a letter is changed, added or dropped.
-- A proposal's plans and history can only be opened for its developer, a dispatcher or a registrar. That each query asks for the real caller is only tested.
+- A proposal's plans and history can only be opened for its developer, a dispatcher or a registrar. That they're saved under the right developer, and that each query asks for the real caller, is only tested.
 
 The store's unique indexes refuse any change that would give an area two streets, or two open proposals, with the same name.
 

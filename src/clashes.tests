@@ -118,6 +118,7 @@ test "a dispatcher consents to one clash, objects to another, and thinks again" 
     tab.type("Reason for Pine Road beside Pine Court", "Callers drop the ending.")
     tab.click("Object to Pine Road beside Pine Court")
     expect tab.texts(css(".ruling")) == ["Objection", "Consent given"]
+    expect tab.texts(css(".answer > p:first-child")) == ["dee objected now", "dee consented now"]
     expect tab.texts(css(".answer .note")) == ["Callers drop the ending."]
 
     tab.click("Change my answer on Pine Court")

@@ -30,6 +30,14 @@ test "the registrar's desk sorts the proposals by stage, oldest first" with test
     expect tab.texts(css(".count")) == ["3", "2", "1"]
     expect tab.texts(css(".ready .sign")) == ["Soak Way", "Larkspur Lane", "Zinc Way"]
     expect tab.texts(css(".with_dispatch .sign")) == ["Pine Road", "Helm Lane"]
+    expect tab.texts(css(".tray .tile > p")) == [
+      "Dispatch has consented to every clash.",
+      "No street in Riverside resembles it.",
+      "No street in Hilltop resembles it.",
+      "Dispatch has consented to 1 of 2 clashes.",
+      "Dispatch has 1 clash to answer.",
+      "It can't be approved while an objection stands.",
+    ]
     expect tab.texts(css(".objected .sign")) == ["Oak Lane"]
     expect tab.texts(css(".closed .sign")) == ["Quarry Road", "Harbor Way"]
 
@@ -43,6 +51,9 @@ test "the registrar's desk sorts the proposals by stage, oldest first" with test
 test "a dispatcher works through the unanswered clashes" with test_tabs {
   play(() => {
     tab = busy_town().dee.open_tab("/")
+    tab.type("Area", "Hilltop")
+    expect tab.count(css(".clash")) == 0
+    tab.type("Area", "All areas")
     expect tab.is_visible("2 clashes to answer")
     expect tab.texts(css(".clash h3")) == ["Same name as Pine Court", "One letter from Elm Way"]
     tab.click("Consent to Pine Road beside Pine Court")

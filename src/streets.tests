@@ -17,6 +17,7 @@ test "the list shows each street's code and look-alikes, by name" with test_tabs
     expect tab.texts(css(".area p")) == ["1 street", "4 streets"]
     tab.click("Riverside")
     expect tab.texts(css("td.name")) == ["Elm Road", "Pine Court", "Pine Road", "Vine Street"]
+    expect tab.is_visible("4 streets, 3 with a look-alike")
     expect tab.texts(css("td code")) == ["E450", "P500", "P500", "V500"]
     expect tab.texts(css(".look-alikes"))
       == ["Vine Street, Pine Road", "Vine Street, Pine Court", "Pine Road, Pine Court"]
@@ -88,5 +89,14 @@ test "a street with many look-alikes names three, and counts the rest" with test
     town = Town(["Oak Avenue", "Oak Court", "Oak Lane", "Oak Road", "Oak Street", "Oak Way"])
     expect town.ann.open_tab("/streets/{town.area_id}").texts(css(".look-alikes"))[0]
       == "Oak Court, Oak Lane, Oak Road and 2 more"
+  })
+}
+
+test "the list tells an approved street from a recorded one" with test_tabs {
+  play(() => {
+    town = Town(["Oak Road"])
+    town.approve(town.propose("Elm Way"))
+    expect town.dee.open_tab("/streets/{town.area_id}").texts(css(".source"))
+      == ["Approved by Town Registrar", "Recorded by Town Registrar"]
   })
 }

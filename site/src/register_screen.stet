@@ -112,7 +112,9 @@ view StreetTable(area_id: Text, listed: List<ListedStreet>, may_retire: Bool) {
         "resembles" => if not row.resembles.is_empty() {
           <span class="look-alikes warning">{row.resembles}</span>
         }
-        "source" => <span>{row.source} <span class="muted">" by {row.by}"</span></span>
+        "source" => <span class="source">
+          {row.source} <span class="muted">" by {row.by}"</span>
+        </span>
         "added" => <Day at={row.added}/>
         "actions" => <RetireButton area_id={area_id} id={row.id} name={row.name}/>
         else => "{@table.cell_text(row, field)}"
