@@ -35,3 +35,12 @@ test "only a registrar previews a list, and one that's too long says so" {
       == [Line { name: "1,001 lines", outcome: :skipped("Paste up to 1,000 at a time.") }]
   })
 }
+
+test "a line that abbreviates an earlier one is a repeat" {
+  play(() => {
+    town = Town([])
+    lines = town.registrar.send(Server.pasted_lists.preview(town.area_id, "Avenue A\nAve A\nAve B"))
+    expect lines.map(line => line.outcome)
+      == [:clear, :skipped("It repeats an earlier line."), :resembles("Avenue A")]
+  })
+}

@@ -4,6 +4,7 @@ import server/scenarios { anonymous }
 import ./main { play }
 import ./town { Town }
 import ./areas
+import ./name_check
 
 with scenarios
 
@@ -50,6 +51,17 @@ test "a duplicate can't be recorded, and the streets that came with it aren't sa
     expect town.registrar.send(Server.streets.record(town.area_id, ["Elm Way", "Elm Wy"])) fails e
       and e.message == "Elm Way is already a street in this area."
     expect town.street_names() == ["Oak Road"]
+  })
+}
+
+test "an abbreviated duplicate is refused when it's checked, proposed or recorded" {
+  (listed, other) = each(("Avenue A", "Ave. A"), ("Ctr St", "Center Street"))
+  play(() => {
+    (town, refusal) = (Town([listed]), "{listed} is already a street in this area.")
+    expect town.ann.send(Server.name_check.check(town.area_id, other)).refusal == refusal
+    expect town.propose(other) fails e and e.message == refusal
+    expect town.registrar.send(Server.streets.record(town.area_id, [other])) fails e
+      and e.message == refusal
   })
 }
 

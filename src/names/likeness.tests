@@ -25,6 +25,26 @@ test "case, spacing, punctuation, accents and abbreviations don't hide a duplica
   expect reason(a, b) == :duplicate
 }
 
+test "an abbreviation doesn't hide a duplicate at the start of a name, or in its middle" {
+  (a, b) = each(
+    ("Avenue A", "Ave. A"),
+    ("Highway 9", "Hwy 9"),
+    ("Old Highway 9", "Old Hwy 9"),
+    ("County Road 12", "County Rd 12"),
+    ("Point Reyes Road", "Pt. Reyes Rd"),
+    ("Boulevard of the Allies", "Blvd of the Allies"),
+    ("Route 66", "Rte 66"),
+    ("Mountain View Road", "Mtn View Rd"),
+    ("Center Street", "Ctr St"),
+    ("Mill Creek Road", "Mill Crk Rd"),
+    ("King Junior Drive", "King Jr Dr"),
+    ("Saint Marys Street", "St. Mary's St"),
+    ("Main Street Bridge", "Main St Bridge"),
+    ("Northwest Highway", "NW Hwy"),
+  )
+  expect reason(a, b) == :duplicate
+}
+
 test "endings, directions and a leading The are ignored" {
   (a, b) = each(
     ("Oak Road", "Oak Lane"),
