@@ -45,7 +45,7 @@ pub fn rivals(db: State, area_id: Str, name: Name) -> List<Match> {
 pub fn other_areas(db: State, area_id: Str, name: Name) -> List<Text> {
   var found = List<Text>()
   for area in db.areas.all_by(it => it.name) {
-    has_name = db.streets.find(it => it.name, (area.key(), name.key)) is not none
+    has_name = not db.streets_called(area.key(), name).is_empty()
     if has_name and area.key() != area_id { found.push(area.value().name) }
   }
 

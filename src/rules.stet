@@ -24,6 +24,13 @@ pub fn streets_are_fixed(before: State, after: State) -> Bool {
   after.streets.all_changes(before.streets, (_, was, now) => was is none or now is none)
 }
 
+pub fn new_streets_are_distinct(before: State, after: State) -> Bool {
+  after.streets.all_changes(before.streets, (key, _, now) => {
+    street = now else return true
+    after.streets_called(key.0, Name(street.name)).all(((other, _)) => other == key)
+  })
+}
+
 pub fn retirements_are_recorded(before: State, after: State, tx: Tx) -> Bool {
   is_recorded = after.streets.all_changes(before.streets, (key, was, now) => {
     if now is not none { return true }
@@ -49,6 +56,13 @@ pub fn proposals_are_developers(before: State, after: State, tx: Tx) -> Bool {
       it => it.owner,
       id => id == tx.user_id,
     )
+}
+
+pub fn new_proposals_are_distinct(before: State, after: State) -> Bool {
+  after.proposals.all_changes(before.proposals, (id, was, now) => {
+    (none, some(proposal)) = (was, now) else return true
+    after.open_proposals_of(proposal.area_id, Name(proposal.name)).all(((other, _)) => other == id)
+  })
 }
 
 pub fn proposals_only_close(before: State, after: State) -> Bool {

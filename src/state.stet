@@ -42,10 +42,11 @@ pub type Origin = recorded | approved
 pub data Street { name: StreetName, origin: Origin, added_by: Text, added_at: Moment }
 pub data StreetIndexes { name: store.Index<(Text, Text)> }
 
-// The store refuses any change that would give an area two streets with the same name.
+// A name's key isn't unique in an index, since names that were saved as different may now be read
+// as the same, and the server still has to start. `State.rules` keeps out any new duplicate.
 pub StreetIndexes is store.Indexes<(Text, Text), Street> {
   fn add_keys(edit self, key: (Text, Text), street: Street) {
-    @name.add_unique((key.0, Name(street.name).key))
+    @name.add((key.0, Name(street.name).key))
   }
 }
 
@@ -73,7 +74,7 @@ pub ProposalIndexes is store.Indexes<Text, Proposal> {
     @developer.add(proposal.developer_id)
     if proposal.status is not :open { return }
     @open_in.add(proposal.area_id)
-    @open_name.add_unique((proposal.area_id, Name(proposal.name).key))
+    @open_name.add((proposal.area_id, Name(proposal.name).key))
   }
 }
 
@@ -113,13 +114,21 @@ pub type State {
 
 pub State is store.Tables
 
+pub fn State.streets_called(self, area_id: Str, name: Name) -> List<((Text, Text), Street)> {
+  @streets.all_with_key(it => it.name, (area_id, name.key)).to_list()
+}
+
+pub fn State.open_proposals_of(self, area_id: Str, name: Name) -> List<(Text, Proposal)> {
+  @proposals.all_with_key(it => it.open_name, (area_id, name.key)).to_list()
+}
+
 // If this exact name is taken in the area, returns a sentence that says so.
 pub fn State.duplicate_of(self, area_id: Str, name: Name) -> Text? {
-  if @streets.find(it => it.name, (area_id, name.key)) is some((_, street)) {
+  if @streets_called(area_id, name) is [(_, street), ..] {
     return "{street.name} is already a street in this area."
   }
 
-  (_, proposal) = try @proposals.find(it => it.open_name, (area_id, name.key))
+  [(_, proposal), ..] = @open_proposals_of(area_id, name) else return none
   "{proposal.name} has been proposed in this area, and is waiting for a decision."
 }
 
@@ -182,6 +191,12 @@ pub State is saved_state.Stored {
     )
     proved require kept_proposers
 
+    kept_proposed_names = tx.keeps_rule(
+      "an open proposal holds its name",
+      rules.new_proposals_are_distinct(before, after),
+    )
+    proved require kept_proposed_names
+
     kept_proposals = tx.keeps_rule(
       "a proposal never changes, except to close once",
       rules.proposals_only_close(before, after),
@@ -221,6 +236,8 @@ pub State is saved_state.Stored {
       rules.approvals_have_consent(before, after),
     )
     proved require kept_consents
+
+    tx.guard_rule("no duplicate joins a list", rules.new_streets_are_distinct(before, after))
 
     kept_listings =
       tx.keeps_rule("an approved name joins the list", rules.approvals_are_listed(before, after))

@@ -75,6 +75,13 @@ test "a listed street never changes" {
     == "a listed street never changes"
 }
 
+test "no duplicate joins a list" {
+  twin = recorded("Oak Rd")
+  expect broken_rule("reg", :registrar, db => db.streets.put(("south", "twin"), twin)) == ""
+  expect broken_rule("reg", :registrar, db => db.streets.put(("north", "twin"), twin))
+    == "no duplicate joins a list"
+}
+
 fn retire_oak(edit db: State, by: Str) {
   db.streets.remove(("north", "oak"))
   record = Retirement { name: "Oak Road", reason: "Gone", by, at: Moment.epoch() }
@@ -96,6 +103,12 @@ test "only a developer proposes, in their own name" {
 
   approved = Proposal { ..anns("Elm Way"), status: :approved }
   expect broken_rule("ann", :developer, db => db.proposals.put("elm", approved)) == rule
+}
+
+test "an open proposal holds its name" {
+  expect broken_rule("ann", :developer, db => db.proposals.put("twin", anns("Ash Wy"))) == ""
+  expect broken_rule("ann", :developer, db => db.proposals.put("twin", anns("Pine Rd")))
+    == "an open proposal holds its name"
 }
 
 test "a proposal never changes, except to close once" {
