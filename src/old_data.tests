@@ -6,13 +6,16 @@
 //   Hilltop    Route 66, Main Street             Highway 9, Hwy 9, Rte 66, N.W. Main St
 //   Uplands    North Cedar Street                North Oak Street (objection),
 //                                                North Kestrel Lane (consent, and approved)
+import tasks
 import server/scenarios { TestClient, anonymous, checkpoint }
 import ./account { mailed_code, signed_in }
 import ./areas
+import ./decisions
 import ./main { play_from }
-import ./proposals
+import ./proposals { Summary }
 import ./reset
-import ./town { Town }
+import ./streets
+import ./town { Town, approving, rejecting }
 
 with scenarios
 
@@ -36,6 +39,11 @@ fn play_in(area: Str, scene: fn(Town)) {
   })
 }
 
+fn proposal(town: Town, name: Str) -> Summary {
+  town.ann.send(Server.proposals.list()).first_where(it => it.name == name)
+    else panic("it wasn't proposed")
+}
+
 test "the server starts on old data, and loses nothing" {
   play_in("Riverside", town => {
     expect town.street_names() == ["Ave A", "Avenue A", "County Road 12"]
@@ -43,5 +51,49 @@ test "the server starts on old data, and loses nothing" {
       "County Rd 12", "Highway 9", "Hwy 9", "Rte 66", "N.W. Main St", "North Oak Street",
       "North Kestrel Lane",
     ]
+  })
+}
+
+test "two streets that are now duplicates are marked, until the registrar retires one" {
+  play_in("Riverside", town => {
+    listing = Server.streets.register(town.area_id)
+    expect town.ann.send(listing).streets.map(it => "{it.name}: {it.look_alikes.join(", ")}")
+      == ["Avenue A: Ave A", "Ave A: Avenue A", "County Road 12: "]
+
+    // They hold up no other name.
+    town.registrar.send(Server.streets.record(town.area_id, ["Oak Road"]))
+    town.approve(town.propose("Elm Way"))
+
+    refusal = "Avenue A is already a street in this area."
+    expect town.propose("Av A") fails e and e.message == refusal
+    town.registrar.send(Server.streets.retire(town.area_id, town.street_id("Ave A"), "A repeat"))
+    expect town.ann.send(listing).streets.all(it => it.look_alike_count == 0)
+    expect town.propose("Ave A") fails e and e.message == refusal
+  })
+}
+
+test "a proposal that's now a duplicate can be rejected or withdrawn, but not approved" {
+  play_in("Riverside", town => {
+    id = proposal(town, "County Rd 12").id
+    expect town.approve(id) fails e
+      and e.message == "County Road 12 is already a street in this area."
+
+    if each(true, false) {
+      town.registrar.send(rejecting(town.registrar, id, "It's taken."))
+      expect proposal(town, "County Rd 12").stage == :rejected
+    } else {
+      town.ann.send(Server.decisions.withdraw(id))
+      expect proposal(town, "County Rd 12").stage == :withdrawn
+    }
+  })
+}
+
+test "if two proposals that are now duplicates are approved at once, only one gets through" {
+  play_in("Hilltop", town => {
+    sent = ["Highway 9", "Hwy 9"].map(name => approving(town.registrar, proposal(town, name).id))
+    replies = simulate(only: [], () => tasks.map_index(2, i => town.registrar.post_call(sent[i])))
+    expect replies.count(reply => reply.status() == 200) == 1
+    expect replies.count(reply => reply.contains("is already a street in this area.")) == 1
+    expect town.street_names().count(name => name.ends_with(" 9")) == 1
   })
 }

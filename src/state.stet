@@ -46,7 +46,9 @@ pub data StreetIndexes { name: store.Index<(Text, Text)> }
 // as the same, and the server still has to start. `State.rules` keeps out any new duplicate.
 pub StreetIndexes is store.Indexes<(Text, Text), Street> {
   fn add_keys(edit self, key: (Text, Text), street: Street) {
-    @name.add((key.0, Name(street.name).key))
+    name = Name(street.name)
+    @name.add((key.0, name.key))
+    if name.literal_key != name.key { @name.add((key.0, name.literal_key)) }
   }
 }
 
@@ -74,7 +76,9 @@ pub ProposalIndexes is store.Indexes<Text, Proposal> {
     @developer.add(proposal.developer_id)
     if proposal.status is not :open { return }
     @open_in.add(proposal.area_id)
-    @open_name.add((proposal.area_id, Name(proposal.name).key))
+    name = Name(proposal.name)
+    @open_name.add((proposal.area_id, name.key))
+    if name.literal_key != name.key { @open_name.add((proposal.area_id, name.literal_key)) }
   }
 }
 
@@ -114,12 +118,15 @@ pub type State {
 
 pub State is store.Tables
 
+// In this list and the next, a row comes once for each of the name's keys that it has.
 pub fn State.streets_called(self, area_id: Str, name: Name) -> List<((Text, Text), Street)> {
   @streets.all_with_key(it => it.name, (area_id, name.key)).to_list()
+    + @streets.all_with_key(it => it.name, (area_id, name.literal_key)).to_list()
 }
 
 pub fn State.open_proposals_of(self, area_id: Str, name: Name) -> List<(Text, Proposal)> {
   @proposals.all_with_key(it => it.open_name, (area_id, name.key)).to_list()
+    + @proposals.all_with_key(it => it.open_name, (area_id, name.literal_key)).to_list()
 }
 
 // If this exact name is taken in the area, returns a sentence that says so.

@@ -55,7 +55,12 @@ test "a duplicate can't be recorded, and the streets that came with it aren't sa
 }
 
 test "an abbreviated duplicate is refused when it's checked, proposed or recorded" {
-  (listed, other) = each(("Avenue A", "Ave. A"), ("Ctr St", "Center Street"))
+  (listed, other) = each(
+    ("Avenue A", "Ave. A"),
+    ("Ctr St", "Center Street"),
+    ("J.R. Oak Rd", "JR Oak Rd"),
+    ("JR Oak Rd", "J.R. Oak Rd"),
+  )
   play(() => {
     (town, refusal) = (Town([listed]), "{listed} is already a street in this area.")
     expect town.ann.send(Server.name_check.check(town.area_id, other)).refusal == refusal

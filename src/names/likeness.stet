@@ -10,10 +10,11 @@ pub data Evidence { letters: Text, code: Text? }
 
 pub data Likeness { reason: Reason, ours: Evidence, theirs: Evidence }
 
-pub fn is_duplicate(a: Name, b: Name) -> Bool { a.key == b.key }
+pub fn is_duplicate(a: Name, b: Name) -> Bool { a.has_key(b.key) or a.has_key(b.literal_key) }
 
 pub fn resembles(a: Name, b: Name) -> Bool {
-  a.stems.any(ours => b.stems.any(theirs => reason_for(ours, theirs) is not none))
+  is_duplicate(a, b)
+    or a.stems.any(ours => b.stems.any(theirs => reason_for(ours, theirs) is not none))
 }
 
 // Returns the strongest likeness between two names, or none if they don't resemble each other.
@@ -30,12 +31,15 @@ pub fn explain(a: Name, b: Name) -> Likeness? {
     }
   }
 
-  if is_duplicate(a, b) and edit best is some(found) { found.reason = :duplicate }
-  best
+  if not is_duplicate(a, b) { return best }
+
+  // Duplicates may have no stems that are alike, since St A is said as Saint A and not Street A.
+  key = Evidence { letters: a.key, code: none }
+  Likeness { reason: :duplicate, ours: best?.ours else key, theirs: best?.theirs else key }
 }
 
 fn reason_for(a: Stem, b: Stem) -> Reason? {
-  if a.spoken == b.spoken { return :same_stem }
+  if a.spoken == b.spoken or a.literal == b.literal { return :same_stem }
   if are_one_apart(a.written, b.written) or are_one_apart(a.spoken, b.spoken) { return :one_letter }
   if a.code is not none and a.code == b.code { :same_sound } else { none }
 }

@@ -45,6 +45,19 @@ test "an abbreviation doesn't hide a duplicate at the start of a name, or in its
   expect reason(a, b) == :duplicate
 }
 
+test "letters that only look like an abbreviation don't hide a duplicate or a clash" {
+  (a, b) = each(("JR Smith", "J.R. Smith"), ("Ave Maria", "AveMaria"), ("Wy East", "Wy'east"))
+  expect reason("{a} Road", "{b} Rd") == :duplicate
+  expect reason("{a} Road", "{b} Lane") == :same_stem
+}
+
+test "an abbreviation is spelled and sounded as its whole word" {
+  expect reason("Hwy 9", "Highway 8") == :one_letter
+  expect reason("Ctr St", "Cantor Lane") == :same_sound
+  expect reason("St Marys Road", "Saint Marys Lane") == :same_stem
+  expect reason("Ctr St", "Cutter Lane") is none
+}
+
 test "endings, directions and a leading The are ignored" {
   (a, b) = each(
     ("Oak Road", "Oak Lane"),

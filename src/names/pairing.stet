@@ -25,11 +25,13 @@ pub fn look_alikes(names: [Name]) -> List<List<Int>> {
   found
 }
 
-// Two names can only resemble each other if they share one of these: a Soundex code, a spelling, or
-// a spelling with one letter left out.
+// Two names can only resemble each other if they share one of these: a key, a Soundex code, a
+// spelling, or a spelling with one letter left out.
 fn clues(name: Name) -> Set<Text> {
   var all = Set<Text>()
+  all.add(name.key)
   for stem in name.stems {
+    all.add(stem.literal)
     if stem.code is some(code) { all.add(code) }
     add_spellings(edit all, stem.written)
     if stem.spoken != stem.written { add_spellings(edit all, stem.spoken) }
@@ -44,7 +46,10 @@ fn add_spellings(edit all: Set<Text>, word: Str) {
 }
 
 test "it finds just what comparing every pair would" {
-  words = ["Oak", "Oaks", "Soak", "Pine", "Vine", "Penny", "1st", "Fist", "14th", "15th", "A", "B"]
+  words = [
+    "Oak", "Oaks", "Soak", "Pine", "Vine", "Penny", "1st", "Fist", "14th", "15th", "A", "B",
+    "Ave A", "Avenue A", "St A", "Street A", "JR Oak", "J.R. Oak",
+  ]
   var names = List<Name>()
   for word in words {
     for form in ["_ Road", "_ Hill", "_ Mill", "North _ Lane", "_"] {

@@ -5,15 +5,18 @@ import ./soundex
 import ./vocabulary
 
 // A part of a name that a caller might give for the whole, in lower case and without spaces.
-// `spoken` has its numbers spelled out. A stem that includes the name's ending has no code, since
-// the ending mustn't count toward its sound.
-pub data Stem { written: Text, spoken: Text, code: Text? }
+pub data Stem {
+  written: Text,  // with its abbreviations written out
+  spoken: Text,   // and its numbers too
+  literal: Text,  // as it's spoken if the JR in JR Smith Road is just letters
+  code: Text?,    // none if it includes the name's ending, which mustn't count toward its sound
+}
 
-// Two names are exact duplicates if they have the same `key`. The likeliest stem comes first.
-pub data Name { key: Text, stems: List<Stem> }
+// Two names are exact duplicates if they have a key in common. The likeliest stem comes first.
+pub data Name { key: Text, literal_key: Text, stems: List<Stem> }
 
 pub fn Name.new(text: Str) -> Name {
-  words = full_words(text)
+  words = read_words(text)
   (ending_start, ending_end) = ending_bounds(words)
   whole = Stem(words, has_ending: ending_start < ending_end)
 
@@ -21,20 +24,27 @@ pub fn Name.new(text: Str) -> Name {
   if has_lead_word(words) { stems.append(stems_before_endings(words[1..])) }
   if words.first() != "the" { stems.append(stems_before_endings(words)) }
   if not stems.has(whole) { stems.push(whole) }
-  Name { key: whole.spoken, stems }
+
+  key = said(words.map(word => vocabulary.either_meaning(vocabulary.in_full(word))))
+  Name { key, literal_key: whole.literal, stems }
 }
+
+pub fn Name.has_key(self, key: Str) -> Bool { key == @key or key == @literal_key }
 
 // The Soundex code that's shown for the name.
 pub fn Name.code(self) -> Text { @stems.first()?.code else "" }
 
 fn Stem.new(words: [Text], has_ending: Bool = false) -> Stem {
-  spoken = words.map(word => numbers.spell_out(word)).join("")
+  full_words = words.map(word => vocabulary.in_full(word))
+  spoken = said(full_words)
   code: Text? = if has_ending { none } else { soundex.code(spoken) }
-  Stem { written: words.join(""), spoken, code }
+  Stem { written: full_words.join(""), spoken, literal: said(words), code }
 }
 
-// Splits a name into words, and writes out its abbreviations.
-fn full_words(text: Str) -> List<Text> {
+fn said(words: [Text]) -> Text { words.map(word => numbers.spell_out(word)).join("") }
+
+// Splits a name into words, and writes out its endings, titles and directions.
+fn read_words(text: Str) -> List<Text> {
   var words = sign_text.plain_form(text).words().list().map(word => Text(word))
   (ending_start, ending_end) = ending_bounds(words)
 

@@ -57,11 +57,35 @@ pub table direction(word: Str) -> Str? {
   _                   => none
 }
 
-// St and Dr mean these unless they end the name.
+// St and Dr are said like this unless they're among the name's endings.
 pub table title(word: Str) -> Str? {
   "st" => "saint"
   "dr" => "doctor"
   "mt" => "mount"
   "ft" => "fort"
   _    => none
+}
+
+table other_word(word: Str) -> Str? {
+  "crk" => "creek"
+  "ctr" => "center"
+  "jr"  => "junior"
+  "mtn" => "mountain"
+  "rte" => "route"
+  _     => none
+}
+
+// Writes out an abbreviation, wherever it stands. A single letter may be a name, as in E Street.
+pub fn in_full(word: Str) -> Text {
+  if word.size == 1 { return word }
+  ending(word) else other_word(word) else direction(word) else word
+}
+
+// Gives one word for both meanings of St, and one for both meanings of Dr.
+pub fn either_meaning(word: Str) -> Text {
+  match word {
+    "saint" => "street"
+    "doctor" => "drive"
+    else => word
+  }
 }
