@@ -6,7 +6,8 @@ import ./clashes { Clash, Finder }
 import ./proposals { Summary }
 import ./state { State }
 
-// `to_answer` and `earlier` are empty unless this user may answer the proposal's clashes.
+// `to_answer` and `earlier` are empty unless this user may answer the proposal's clashes, and that
+// could let it pass.
 pub data OpenCase { summary: Summary, to_answer: List<Clash> = [], earlier: List<Attempt> = [] }
 
 // The case that has waited longest comes first, and so does the one that closed last.
@@ -19,9 +20,10 @@ export query load(user: User, db: State) -> Desk {
   for (id, proposal) in access.proposals(db, user) {
     found = finder.clashes(db, user, id, proposal)
     summary = Summary(db, user, id, proposal, found)
+    needs_answers = not found.is_empty() and summary.stage is not :duplicate
     if proposal.status is not :open {
       desk.closed.push(summary)
-    } else if not found.is_empty() and access.allowed_steps(user, proposal).has(:answer) {
+    } else if needs_answers and access.allowed_steps(user, proposal).has(:answer) {
       earlier = case_files.earlier_attempts(db, user, id, proposal)
       desk.open.push(OpenCase { summary, to_answer: found, earlier })
     } else {

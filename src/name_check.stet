@@ -20,7 +20,7 @@ export query check(_: User, db: State, area_id: Text, text: StreetName) -> Repor
   Report {
     refusal: db.duplicate_of(area_id, name),
     clashes: matches(name, db.streets.all().under(area_id).map(row => row.value().name)),
-    rivals: rivals(db, area_id, name),
+    rivals: rivals(db, area_id, text),
     other_areas: other_areas(db, area_id, name),
   }
 }
@@ -35,11 +35,11 @@ fn matches(name: Name, others: [StreetName]) -> List<Match> {
   found.sorted_by(it => (Int(it.likeness.reason), it.name[..]))
 }
 
-// Only a rival's name is given out. No two open proposals are duplicates, so leaving those out
-// keeps a proposal from being its own rival.
-pub fn rivals(db: State, area_id: Str, name: Name) -> List<Match> {
+// Only a rival's name is given out. No two open proposals in an area are written just the same, so
+// leaving out this text keeps a proposal from being its own rival.
+pub fn rivals(db: State, area_id: Str, text: Str) -> List<Match> {
   open = db.proposals.all_with_key(it => it.open_in, area_id).map(row => row.value().name)
-  matches(name, open).filter(rival => rival.likeness.reason is not :duplicate)
+  matches(Name(text), open).filter(rival => rival.name != text)
 }
 
 pub fn other_areas(db: State, area_id: Str, name: Name) -> List<Text> {

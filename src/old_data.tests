@@ -7,6 +7,7 @@
 //   Uplands    North Cedar Street                North Oak Street (objection),
 //                                                North Kestrel Lane (consent, and approved)
 import tasks
+import test_tabs { css }
 import server/scenarios { TestClient, anonymous, checkpoint }
 import ./account { mailed_code, signed_in }
 import ./areas
@@ -95,5 +96,46 @@ test "if two proposals that are now duplicates are approved at once, only one ge
     expect replies.count(reply => reply.status() == 200) == 1
     expect replies.count(reply => reply.contains("is already a street in this area.")) == 1
     expect town.street_names().count(name => name.ends_with(" 9")) == 1
+  })
+}
+
+test "a duplicate isn't shown as ready, until its street is retired" with test_tabs {
+  play_in("Riverside", town => {
+    tab = town.registrar.open_tab("/")
+    expect tab.texts(css(".duplicates .sign")) == ["County Rd 12", "Rte 66"]
+    expect not tab.texts(css(".tray .sign")).has("County Rd 12")
+
+    tab.click("County Rd 12")
+    expect tab.texts(css(".verdict p"))
+      == ["Riverside already has this name, so it can only be rejected or withdrawn."]
+    expect tab.texts(css(".clash h3")) == ["Duplicate of County Road 12"]
+    expect tab.texts(css(".ruling")) == ["Exact duplicate"]
+    expect tab.texts(css(".decision .row")) == ["Reject"]
+
+    street_id = town.street_id("County Road 12")
+    town.registrar.send(Server.streets.retire(town.area_id, street_id, "Gone"))
+    expect proposal(town, "County Rd 12").stage == :ready
+  })
+}
+
+test "a dispatcher isn't asked to consent to a duplicate" with test_tabs {
+  play_in("Hilltop", town => {
+    tab = town.dee.open_tab("/")
+    expect not tab.texts(css(".queued a")).has("Rte 66")
+    tab.click("Rte 66")
+    expect tab.texts(css(".clash h3")) == ["Duplicate of Route 66"]
+    expect tab.count(css(".answer-form")) == 0
+  })
+}
+
+test "two open proposals that are now duplicates are each told of the other" with test_tabs {
+  play_in("Hilltop", town => {
+    tab = town.registrar.open_tab("/proposals/{proposal(town, "Highway 9").id}")
+    expect tab.texts(css(".rivals .sign")) == ["Hwy 9"]
+    expect tab.has_text(css(".rivals"), "Hwy 9 is the same name as this one")
+
+    tab.visit("/proposals/{proposal(town, "Hwy 9").id}")
+    expect tab.texts(css(".rivals .sign")) == ["Highway 9"]
+    expect tab.has_text(css(".earlier"), "and is still open.")
   })
 }

@@ -47,6 +47,7 @@ pub data Summary {
 }
 
 pub fn Summary.new(db: State, user: User, id: Str, proposal: Proposal, found: [Clash]) -> Summary {
+  is_duplicate = found.any(clash => clash.likeness.reason is :duplicate)
   Summary {
     id,
     name: proposal.name,
@@ -56,7 +57,7 @@ pub fn Summary.new(db: State, user: User, id: Str, proposal: Proposal, found: [C
     development: access.application(db, user, id).development,
     proposed_at: proposal.proposed_at,
     updated_at: access.events(db, user, id).last()?.at else proposal.proposed_at,
-    stage: stages.stage_of(proposal.status, found.map(clash => clash.ruling)),
+    stage: stages.stage_of(proposal.status, found.map(clash => clash.ruling), is_duplicate),
     clash_count: found.size,
     consent_count: found.count(clash => clash.ruling is :consented),
   }

@@ -13,6 +13,7 @@ import ./timeline { CommentForm, Timeline }
 view CaseScreen(id: Text) at "/proposals/{id}" in Shell {
   live file = await Server.case_files.open(id)
   live summary = @file.summary
+  live may_answer = @file.allowed.has(:answer) and @summary.stage is not :duplicate
 
   <title>{@summary.name}</title>
   <header>
@@ -24,7 +25,7 @@ view CaseScreen(id: Text) at "/proposals/{id}" in Shell {
       <Standing summary={@summary}/>
       for attempt in @file.earlier { <EarlierAttempt attempt={attempt}/> }
       for clash in @file.clashes key clash.question.street_id {
-        <ClashCard name={@summary.name} clash={clash} may_answer={@file.allowed.has(:answer)}/>
+        <ClashCard name={@summary.name} clash={clash} may_answer={@may_answer}/>
       }
       <Rivals rivals={@file.rivals}/>
       <Elsewhere areas={@file.other_areas}/>

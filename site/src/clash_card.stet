@@ -14,7 +14,11 @@ pub view ClashCard(name: Text, clash: Clash, may_answer: Bool) {
       <h3>"{signs.headline(clash.likeness.reason)} {clash.street}"</h3>
       <ListenButton proposed={name} listed={clash.street}/>
       if clash.is_retired { <span class="badge">"Since retired"</span> }
-      <RulingBadge ruling={clash.ruling}/>
+      if clash.likeness.reason is :duplicate {
+        <span class="badge ruling danger end">"Exact duplicate"</span>
+      } else {
+        <RulingBadge ruling={clash.ruling}/>
+      }
     </div>
     <Comparison proposed={name} listed={clash.street} likeness={clash.likeness}/>
     for at, answer in clash.answers key at { <AnswerLine answer={answer}/> }

@@ -46,7 +46,7 @@ pub view DecisionForm(summary: Summary, docket: Docket) {
         </button>
       }
       <button name="outcome" value="reject">"Reject"</button>
-      if summary.stage is not :ready {
+      if summary.stage is :with_dispatch | :objected {
         <small class="muted">"You can approve it once each clash has consent."</small>
       }
     </div>

@@ -47,14 +47,12 @@ view DeskScreen(edit area: Text = "") at "/" in Shell {
       <Tray stage={stage} summaries={@open.filter(it => it.stage == stage)}/>
     }
   </div>
-  if not @closed.is_empty() {
-    <section class="closed">
-      <h2>"Recently closed"</h2>
-      <div class="tiles">
-        for summary in @closed { <Tile summary={summary}/> }
-      </div>
-    </section>
-  }
+  <Shelf
+    class="duplicates"
+    heading="Duplicates that can't be approved"
+    summaries={@open.filter(it => it.stage is :duplicate)}
+  />
+  <Shelf class="closed" heading="Recently closed" summaries={@closed}/>
 }
 
 view EmptyDesk(role: Role, has_areas: Bool) {
@@ -77,6 +75,16 @@ view Tray(stage: Stage, summaries: List<Summary>) {
     if summaries.is_empty() { <p class="muted">"None right now."</p> }
     for summary in summaries { <Tile summary={summary}/> }
   </div>
+}
+
+view Shelf(heading: Str, summaries: List<Summary>, ...section) {
+  if summaries.is_empty() { return }
+  <section ...>
+    <h2>{heading}</h2>
+    <div class="tiles">
+      for summary in summaries { <Tile summary={summary}/> }
+    </div>
+  </section>
 }
 
 view Tile(summary: Summary) {

@@ -39,6 +39,9 @@ pub view Rivals(rivals: List<Match>) {
     </div>
     <p class="muted">
       "If one of these is approved first, it becomes a clash that needs a dispatcher's consent."
+      for rival in rivals if rival.likeness.reason is :duplicate {
+        " But {rival.name} is the same name as this one, so only one of the two can be approved."
+      }
     </p>
   </div>
 }
@@ -49,7 +52,7 @@ pub view EarlierAttempt(attempt: Attempt) {
     <span>
       "This name was "
       <a href="/proposals/{attempt.id}">"proposed on "<Day at={attempt.proposed_at}/></a>
-      " and {attempt.status.name}."
+      if attempt.status is :open { " and is still open." } else { " and {attempt.status.name}." }
       if attempt.had_objection {
         <strong class="danger">" A dispatcher objected then."</strong>
       }

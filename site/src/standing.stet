@@ -9,6 +9,7 @@ pub table label(stage: Stage) -> Str {
   :with_dispatch => "With dispatch"
   :objected      => "Dispatch objects"
   :ready         => "Ready for a decision"
+  :duplicate     => "Duplicates a street"
   :approved      => "Approved"
   :rejected      => "Rejected"
   :withdrawn     => "Withdrawn"
@@ -16,7 +17,7 @@ pub table label(stage: Stage) -> Str {
 
 table tone(stage: Stage) -> Tone {
   :with_dispatch          => :warning
-  :objected               => :danger
+  :objected or :duplicate => :danger
   :ready or :approved     => :success
   :rejected or :withdrawn => :neutral
 }
@@ -47,6 +48,7 @@ pub fn explanation(summary: Summary) -> Text {
     :with_dispatch if summary.consent_count == 0 => "Dispatch has {clashes} to answer."
     :with_dispatch => "Dispatch has consented to {summary.consent_count} of {clashes}."
     :objected => "It can't be approved while an objection stands."
+    :duplicate => "{summary.area} already has this name, so it can only be rejected or withdrawn."
     :approved => "It was added to the list for {summary.area}."
     :rejected => "The registrar rejected it. Its history says why."
     :withdrawn => "Its developer withdrew it."
