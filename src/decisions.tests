@@ -4,7 +4,7 @@ import server/scenarios { becomes_true }
 import ./main { play }
 import ./people { invited }
 import ./streets
-import ./town { Town, approving, proposing, rejecting }
+import ./town { Town, approving, clashes_of, proposing, rejecting }
 import ./areas
 
 with scenarios
@@ -35,6 +35,26 @@ test "a name passes only once each of its clashes has consent" {
     town.consent(id, "Pine Court")
     town.approve(id)
     expect town.street_names().has("Pine Road")
+  })
+}
+
+test "a name needs the same consent however its direction is written" {
+  play(() => {
+    town = Town(["Main Street"])
+    for name in [
+      "NW Main St",
+      "N.W. Main St",
+      "N W Main St",
+      "North West Main Street",
+      "North-West Main Street",
+    ] {
+      id = town.propose(name)
+      expect clashes_of(town.ann, id).map(clash => clash.street) == ["Main Street"]
+      expect town.approve(id) fails e and e.message.contains("no dispatcher has consented")
+      town.consent(id, "Main Street")
+      town.approve(id)
+      town.registrar.send(Server.streets.retire(town.area_id, id, "To try the next"))
+    }
   })
 }
 

@@ -73,6 +73,20 @@ test "endings, directions and a leading The are ignored" {
   expect reason(a, b) == :same_stem
 }
 
+test "a name is tried without its direction, however that's written" {
+  (a, b) = each(
+    ("N.W. Main St", "Main Street"),
+    ("S.E. Oak Street", "Oak Lane"),
+    ("S.E. Oak Street", "N.W. Oak Street"),
+    ("The North Oaks", "Oaks Road"),
+    ("North Oak Hill", "Oakhill Road"),
+    ("N. E Street", "E Street"),
+    ("N Ave E", "North Avenue E"),
+    ("N St of Dreams", "Street of Dreams"),
+  )
+  expect reason(a, b) == :same_stem
+}
+
 test "one changed, added or dropped letter is a clash, even if the codes differ" {
   (a, b) = each(
     ("Pine Road", "Vine Street"),
