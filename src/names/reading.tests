@@ -45,3 +45,74 @@ test "a name duplicates itself, whichever of its words are abbreviated" (
     }
   }
 }
+
+// ## Directions
+
+// Each line has the ways to write one direction.
+const directions: [Str] = [
+  "North,N,N.",
+  "South,S,S.",
+  "East,E,E.",
+  "West,W,W.",
+  "Northwest,NW,N.W.,N W,North West,North-West,N. West",
+  "Northeast,NE,N.E.,N E,North East,North-East,N. East",
+  "Southwest,SW,S.W.,S W,South West,South-West,South W",
+  "Southeast,SE,S.E.,S E,South East,South-East,South E",
+]
+
+// Some of these are alike, and some sound like a direction and another of them.
+const proper_words: [Str] = [
+  "oak", "oaks", "gate", "gait", "main", "northgate", "westgate", "weston", "a", "9",
+]
+
+// A name that has at least one word which isn't an ending or a direction.
+data ProperSeed { before: WordSeed?, word: u8, after: NameSeed }
+
+fn ProperSeed.text(self) -> Text {
+  first = if @before is some(seed) { as_drawn([seed]) } else { "" }
+  "{first} {pick(proper_words, @word)} {as_drawn(@after)}"
+}
+
+// Names whose own words could be taken for endings or directions.
+const awkward_names: [Str] = [
+  "E Street", "West Street", "Avenue E", "Park Road", "The Crescent", "St Hill Road", "Oak Hill",
+  "Oak Mill",
+]
+
+fn clash(a: Str, b: Str) -> Bool { likeness.resembles(Name(a), Name(b)) }
+
+// Tries two drawn names, and one of them against each awkward name.
+fn for_pairs(a: ProperSeed, b: ProperSeed, check: fn(Str, Str)) {
+  check(a.text(), b.text())
+  for name in awkward_names {
+    check(name, b.text())
+    check(a.text(), name)
+  }
+}
+
+test "a direction hides none of a name's clashes" (a: ProperSeed, b: ProperSeed, direction: u8) {
+  for_pairs(a, b, (name, other) => {
+    for written in pick(directions, direction).split(',') {
+      expect clash("{written} {name}", name)
+      if clash(name, other) { expect clash("{written} {name}", other) }
+    }
+  })
+}
+
+test "every way to write a direction gives the same clashes" (
+  a: ProperSeed,
+  b: ProperSeed,
+  direction: u8,
+) {
+  ways = pick(directions, direction).split(',').list().map(way => Text(way))
+  for_pairs(a, b, (name, other) => {
+    plain = Name("{ways[0]} {name}")
+    for way in ways {
+      written = Name("{way} {name}")
+      expect likeness.is_duplicate(written, plain)
+      for listed in [Name(other), Name("South {other}")] {
+        expect likeness.explain(written, listed) == likeness.explain(plain, listed)
+      }
+    }
+  })
+}
