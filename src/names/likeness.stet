@@ -33,13 +33,13 @@ pub fn explain(a: Name, b: Name) -> Likeness? {
 
   if not is_duplicate(a, b) { return best }
 
-  // Duplicates may have no stems that are alike, since St A is said as Saint A and not Street A.
+  // A duplicate is reported whether or not any of its stems are alike.
   key = Evidence { letters: a.key, code: none }
   Likeness { reason: :duplicate, ours: best?.ours else key, theirs: best?.theirs else key }
 }
 
 fn reason_for(a: Stem, b: Stem) -> Reason? {
-  if a.spoken == b.spoken or a.literal == b.literal { return :same_stem }
+  if a.spoken == b.spoken or a.key == b.key or a.literal == b.literal { return :same_stem }
   if are_one_apart(a.written, b.written) or are_one_apart(a.spoken, b.spoken) { return :one_letter }
   if a.code is not none and a.code == b.code { :same_sound } else { none }
 }

@@ -41,6 +41,9 @@ test "an abbreviation doesn't hide a duplicate at the start of a name, or in its
     ("Saint Marys Street", "St. Mary's St"),
     ("Main Street Bridge", "Main St Bridge"),
     ("Northwest Highway", "NW Hwy"),
+    ("N.W. Highway", "NW Hwy"),
+    ("E Saint", "E St"),
+    ("North Avenue E", "N Ave E"),
   )
   expect reason(a, b) == :duplicate
 }
@@ -81,7 +84,7 @@ test "a name is tried without its direction, however that's written" {
     ("The North Oaks", "Oaks Road"),
     ("North Oak Hill", "Oakhill Road"),
     ("N. E Street", "E Street"),
-    ("N Ave E", "North Avenue E"),
+    ("N Ave E", "Avenue E"),
     ("N St of Dreams", "Street of Dreams"),
   )
   expect reason(a, b) == :same_stem

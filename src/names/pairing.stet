@@ -31,6 +31,7 @@ fn clues(name: Name) -> Set<Text> {
   var all = Set<Text>()
   all.add(name.key)
   for stem in name.stems {
+    all.add(stem.key)
     all.add(stem.literal)
     if stem.code is some(code) { all.add(code) }
     add_spellings(edit all, stem.written)
@@ -52,7 +53,7 @@ test "it finds just what comparing every pair would" {
   ]
   var names = List<Name>()
   for word in words {
-    for form in ["_ Road", "_ Hill", "_ Mill", "North _ Lane", "_"] {
+    for form in ["_ Road", "_ Hill", "_ Mill", "North _ Lane", "S.E. _ Way", "_"] {
       names.push(Name(form.replace("_", word)))
     }
   }

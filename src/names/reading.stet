@@ -8,6 +8,7 @@ import ./vocabulary
 pub data Stem {
   written: Text,  // with its abbreviations written out
   spoken: Text,   // and its numbers too
+  key: Text,      // as it's spoken, but the same for both meanings of St or Dr
   literal: Text,  // as it's spoken if the JR in JR Smith Road is just letters
   code: Text?,    // none if it includes the name's ending, which mustn't count toward its sound
 }
@@ -16,17 +17,16 @@ pub data Stem {
 pub data Name { key: Text, literal_key: Text, stems: List<Stem> }
 
 pub fn Name.new(text: Str) -> Name {
-  words = read_words(text)
-  (ending_start, ending_end) = ending_bounds(words)
-  whole = Stem(words, has_ending: ending_start < ending_end)
+  written = split_words(text)
+  lead = lead_size(written)
 
-  var stems = List<Stem>()
-  if has_lead_word(words) { stems.append(stems_before_endings(words[1..])) }
-  if words.first() != "the" { stems.append(stems_before_endings(words)) }
-  if not stems.has(whole) { stems.push(whole) }
+  // These seldom differ, but N E Street may be Northeast Street or North E Street.
+  (as_whole, in_parts) = (read_words(written), read_in_parts(written))
+  var stems = stems_of(as_whole, lead)
+  if in_parts != as_whole { stems.append(stems_of(in_parts, lead)) }
 
-  key = said(words.map(word => vocabulary.either_meaning(vocabulary.in_full(word))))
-  Name { key, literal_key: whole.literal, stems }
+  key = key_of(read_in_parts(written.map(word => vocabulary.either_meaning(word))))
+  Name { key, literal_key: said(as_whole), stems }
 }
 
 pub fn Name.has_key(self, key: Str) -> Bool { key == @key or key == @literal_key }
@@ -38,14 +38,36 @@ fn Stem.new(words: [Text], has_ending: Bool = false) -> Stem {
   full_words = words.map(word => vocabulary.in_full(word))
   spoken = said(full_words)
   code: Text? = if has_ending { none } else { soundex.code(spoken) }
-  Stem { written: full_words.join(""), spoken, literal: said(words), code }
+  Stem { written: full_words.join(""), spoken, key: key_of(words), literal: said(words), code }
 }
 
 fn said(words: [Text]) -> Text { words.map(word => numbers.spell_out(word)).join("") }
 
-// Splits a name into words, and writes out its endings, titles and directions.
-fn read_words(text: Str) -> List<Text> {
+fn key_of(words: [Text]) -> Text {
+  said(words.map(word => vocabulary.either_meaning(vocabulary.in_full(word))))
+}
+
+// Before the name proper, NW and Northwest become two words, as N.W. and North-West already are.
+fn split_words(text: Str) -> List<Text> {
   var words = sign_text.plain_form(text).words().list().map(word => Text(word))
+  for at in reverse 0..lead_size(words) {
+    (first, second) = vocabulary.halves(vocabulary.in_full(words[at])) else continue
+    words[at] = first
+    words.insert(at + 1, second)
+  }
+
+  words
+}
+
+// Reads the name proper as it would be read with nothing before it.
+fn read_in_parts(written: [Text]) -> List<Text> {
+  lead = lead_size(written)
+  written[..lead].map(word => Text(vocabulary.direction(word) else word))
+    + read_words(written[lead..])
+}
+
+// Writes out a name's endings, titles and directions.
+fn read_words(take words: List<Text>) -> List<Text> {
   (ending_start, ending_end) = ending_bounds(words)
 
   // The E in E Street is a name, and not a direction.
@@ -78,10 +100,36 @@ fn ending_bounds(words: [Text]) -> (Int, Int) {
 }
 
 // Whether a caller might leave out the first word, as in The Willows or North Main Street. North
-// Road would have nothing left but its ending.
+// Road would have nothing left but its ending, though North Avenue E would have Avenue E.
 fn has_lead_word(words: [Text]) -> Bool {
-  [first, _, ..] = words else return false
-  first == "the" or (vocabulary.direction(first) is not none and ending_bounds(words) != (1, 2))
+  [first, second, ..] = words else return false
+  if vocabulary.direction(first) is none { return first == "the" }
+  is_lettered =
+    words is [_, _, letter] and letter.size == 1 and vocabulary.ending(second) == "avenue"
+  is_lettered or ending_bounds(words) != (1, 2)
+}
+
+// Returns how many words come before the name proper.
+fn lead_size(words: [Text]) -> Int {
+  var size = 0
+  while has_lead_word(words[size..]) { size += 1 }
+
+  size
+}
+
+// Begins with the name proper, and puts the `lead` words before it back one at a time. So North
+// West Gate Road gives Gate, West Gate and North West Gate.
+fn stems_of(words: [Text], lead: Int) -> List<Stem> {
+  var stems = List<Stem>()
+  for start in reverse 0..=lead {
+    rest = words[start..]
+    (ending_start, ending_end) = ending_bounds(rest)
+    if start > 0 or rest.first() != "the" { stems.append(stems_before_endings(rest)) }
+    whole = Stem(rest, has_ending: ending_start < ending_end)
+    if not stems.has(whole) { stems.push(whole) }
+  }
+
+  stems
 }
 
 // Drops the endings one at a time, so Oak Hill Road gives Oak Hill and then Oak.

@@ -111,7 +111,12 @@ test "every way to write a direction gives the same clashes" (
       written = Name("{way} {name}")
       expect likeness.is_duplicate(written, plain)
       for listed in [Name(other), Name("South {other}")] {
-        expect likeness.explain(written, listed) == likeness.explain(plain, listed)
+        if name == "Avenue E" and way.replace(".", "").size == 1 {
+          // N Avenue E may also be N Avenue East, so it has the letter's clashes as well.
+          expect likeness.resembles(written, listed) or not likeness.resembles(plain, listed)
+        } else {
+          expect likeness.explain(written, listed) == likeness.explain(plain, listed)
+        }
       }
     }
   })

@@ -57,6 +57,14 @@ pub table direction(word: Str) -> Str? {
   _                   => none
 }
 
+pub table halves(word: Str) -> (Literal, Literal)? {
+  "northeast" => ("north", "east")
+  "northwest" => ("north", "west")
+  "southeast" => ("south", "east")
+  "southwest" => ("south", "west")
+  _           => none
+}
+
 // St and Dr are said like this unless they're among the name's endings.
 pub table title(word: Str) -> Str? {
   "st" => "saint"
