@@ -42,6 +42,22 @@ test "a name is checked against the chosen area alone" with test_tabs {
   })
 }
 
+test "streets that share only a direction aren't shown as clashes or look-alikes" with test_tabs {
+  play(() => {
+    town =
+      Town(["North Cedar Street", "North Oak Street", "North Washington Street", "NE Grant Street"])
+    tab = town.ann.open_tab("/check")
+    for name in ["North Kestrel Lane", "N.W. Kestrel Lane"] {
+      try_name(tab, name)
+      expect tab.has_text(css(".verdict"), "No street in this area resembles it")
+    }
+
+    town.approve(town.propose("North Kestrel Lane"))
+    tab.visit("/streets/{town.area_id}")
+    expect tab.is_visible("5 streets")
+  })
+}
+
 test "there's nothing to check against until there's an area" with test_tabs {
   play(() => {
     tab = joined("ann").open_tab("/check")

@@ -126,6 +126,34 @@ test "sharing only an ending, or nothing, isn't a clash" {
   expect reason(a, b) is none
 }
 
+test "two names don't clash because each has a direction" {
+  listed =
+    each("North Cedar Street", "North Oak Street", "North Washington Street", "NE Grant Street")
+  expect reason(each("North Kestrel Lane", "N.W. Kestrel Lane"), listed) is none
+}
+
+test "nor because their directions have a half in common" {
+  expect reason(each("NW Park Road", "N.W. Park Road"), each("SW Hill St", "S.W. Hill St")) is none
+}
+
+test "a direction still counts toward spelling, and toward sound if the other name has none" {
+  expect reason("North Stuart Court", "North Stewart Street") == :same_sound
+  expect reason("North Pine Road", "South Vine Street") == :one_letter
+  expect reason("North Oak Hill", "North Oak Mill") == :one_letter
+  expect reason("North Gate Road", "South Northgate Lane") == :same_stem
+  expect reason("North Street Extension", "North Road Extension") == :same_stem
+  expect reason("North Gait Road", "Northgate Lane") == :same_sound
+  expect reason("North West Gait Road", "Westgate Lane") == :same_sound
+  expect reason("North West Street Extension", "West Road") == :same_stem
+}
+
+test "a direction with only an ending after it is the name itself" {
+  expect reason("North West Street", "West Street") == :same_stem
+  expect reason("N.W. Highway", "Northwest Lane") == :same_stem
+  expect reason(each("N.W. Highway", "Northwest Highway"), "North Oak Street") == :same_sound
+  expect reason("Northwest Road", "Southwest Road") is none
+}
+
 test "the evidence is the part that was compared" {
   found = explain(Name("North Stuart Ct"), Name("Stewart Street")) else panic("they clash")
   expect found.ours == Evidence { letters: "stuart", code: "S363" }
