@@ -182,3 +182,16 @@ test "plain names clash just when the brief says so" (a: List<u8>, b: List<u8>) 
   is_alike = soundex.code(ours) == soundex.code(theirs) or are_one_apart(ours, theirs)
   expect (reason("{ours} Boulevard", "{theirs} Terrace") is not none) == is_alike
 }
+
+test "names that both have a direction clash just when they would without" (
+  a: List<u8>,
+  b: List<u8>,
+) {
+  (ours, theirs) = ("q{word_from(a)} Boulevard", "q{word_from(b)} Terrace")
+  directions: [Str] = ["North", "S", "East", "W.", "N.E.", "Northwest", "SE", "South West"]
+  for first in directions {
+    for second in directions {
+      expect reason("{first} {ours}", "{second} {theirs}") == reason(ours, theirs)
+    }
+  }
+}

@@ -121,3 +121,11 @@ test "every way to write a direction gives the same clashes" (
     }
   })
 }
+
+test "names that sound alike with some directions clash with any" (a: ProperSeed, b: ProperSeed) {
+  leads = directions.map(ways => Text(ways.cut(',').0))
+  (ours, theirs) =
+    (leads.map(it => Name("{it} {a.text()}")), leads.map(it => Name("{it} {b.text()}")))
+  reasons = ours.flat_map(name => theirs.map(other => likeness.explain(name, other)?.reason))
+  if reasons.any(it => it == :same_sound) { expect reasons.all(it => it is not none) }
+}
