@@ -13,8 +13,11 @@ pub data Likeness { reason: Reason, ours: Evidence, theirs: Evidence }
 pub fn is_duplicate(a: Name, b: Name) -> Bool { a.has_key(b.key) or a.has_key(b.literal_key) }
 
 pub fn resembles(a: Name, b: Name) -> Bool {
+  both_directed = a.has_direction and b.has_direction
   is_duplicate(a, b)
-    or a.stems.any(ours => b.stems.any(theirs => reason_for(ours, theirs) is not none))
+    or a.stems.any(
+      ours => b.stems.any(theirs => reason_for(ours, theirs, both_directed) is not none)
+    )
 }
 
 // Returns the strongest likeness between two names, or none if they don't resemble each other.
@@ -22,10 +25,11 @@ pub fn explain(a: Name, b: Name) -> Likeness? {
   // The clashes that people are shown are just those that can stop an approval.
   claim (result is not none) == resembles(a, b)
 
+  both_directed = a.has_direction and b.has_direction
   var best: Likeness? = none
   for ours in a.stems {
     for theirs in b.stems {
-      reason = reason_for(ours, theirs) else continue
+      reason = reason_for(ours, theirs, both_directed) else continue
       if best is some(found) and Int(found.reason) <= Int(reason) { continue }
       best = Likeness(reason, ours, theirs)
     }
@@ -38,9 +42,13 @@ pub fn explain(a: Name, b: Name) -> Likeness? {
   Likeness { reason: :duplicate, ours: best?.ours else key, theirs: best?.theirs else key }
 }
 
-fn reason_for(a: Stem, b: Stem) -> Reason? {
+// `both_directed` says that each stem's name has a direction before its name proper. A direction
+// takes up most of a Soundex code, so then it doesn't count toward sound.
+fn reason_for(a: Stem, b: Stem, both_directed: Bool) -> Reason? {
+  if both_directed and (a.direction is :lone_half or b.direction is :lone_half) { return none }
   if a.spoken == b.spoken or a.key == b.key or a.literal == b.literal { return :same_stem }
   if are_one_apart(a.written, b.written) or are_one_apart(a.spoken, b.spoken) { return :one_letter }
+  if both_directed and (a.direction is :leading or b.direction is :leading) { return none }
   if a.code is not none and a.code == b.code { :same_sound } else { none }
 }
 

@@ -4,6 +4,10 @@ import ./numbers
 import ./soundex
 import ./vocabulary
 
+// How much a stem has of the direction that stands before the name proper. The West of North West
+// Park Road is a `lone_half`.
+pub type DirectionPart = absent | leading | lone_half
+
 // A part of a name that a caller might give for the whole, in lower case and without spaces.
 pub data Stem {
   written: Text,  // with its abbreviations written out
@@ -11,10 +15,11 @@ pub data Stem {
   key: Text,      // as it's spoken, but the same for both meanings of St or Dr
   literal: Text,  // as it's spoken if the JR in JR Smith Road is just letters
   code: Text?,    // none if it includes the name's ending, which mustn't count toward its sound
+  direction: DirectionPart = :absent,
 }
 
 // Two names are exact duplicates if they have a key in common. The likeliest stem comes first.
-pub data Name { key: Text, literal_key: Text, stems: List<Stem> }
+pub data Name { key: Text, literal_key: Text, has_direction: Bool, stems: List<Stem> }
 
 pub fn Name.new(text: Str) -> Name {
   written = split_words(text)
@@ -23,10 +28,11 @@ pub fn Name.new(text: Str) -> Name {
   // These seldom differ, but N E Street may be Northeast Street or North E Street.
   (as_whole, in_parts) = (read_words(written), read_in_parts(written))
   var stems = stems_of(as_whole, lead)
+  has_direction = stems.any(stem => stem.direction is not :absent)
   if in_parts != as_whole { stems.append(stems_of(in_parts, lead)) }
 
   key = key_of(read_in_parts(written.map(word => vocabulary.either_meaning(word))))
-  Name { key, literal_key: said(as_whole), stems }
+  Name { key, literal_key: said(as_whole), has_direction, stems }
 }
 
 pub fn Name.has_key(self, key: Str) -> Bool { key == @key or key == @literal_key }
@@ -120,25 +126,41 @@ fn lead_size(words: [Text]) -> Int {
 // Begins with the name proper, and puts the `lead` words before it back one at a time. So North
 // West Gate Road gives Gate, West Gate and North West Gate.
 fn stems_of(words: [Text], lead: Int) -> List<Stem> {
+  // In North West Road, both words may be the name proper.
+  proper_start = if is_second_half(words, lead) { lead - 1 } else { lead }
+  last_direction = words[..proper_start].find_last_where(word => word != "the")
+
   var stems = List<Stem>()
   for start in reverse 0..=lead {
-    rest = words[start..]
-    (ending_start, ending_end) = ending_bounds(rest)
-    if start > 0 or rest.first() != "the" { stems.append(stems_before_endings(rest)) }
-    whole = Stem(rest, has_ending: ending_start < ending_end)
-    if not stems.has(whole) { stems.push(whole) }
+    var found = stems_by_endings(words[start..])
+    if last_direction is some(last) and start <= last {
+      for edit stem in found {
+        is_lone_half = is_second_half(words, start) and stem.written == words[start]
+        stem.direction = if is_lone_half { :lone_half } else { :leading }
+      }
+    }
+
+    // A name that begins with The keeps it only as a whole.
+    stems.extend(
+      if start == 0 and words.first() == "the" { found[found.size - 1..] } else { found[..] }
+    )
   }
 
   stems
 }
 
-// Drops the endings one at a time, so Oak Hill Road gives Oak Hill and then Oak.
-fn stems_before_endings(words: [Text]) -> List<Stem> {
-  (start, end) = ending_bounds(words)
-  if start == end { return [Stem(words[..end])] }
+fn is_second_half(words: [Text], at: Int) -> Bool {
+  at > 0 and vocabulary.halves(words[at - 1] + words[at]) is not none
+}
 
+// Drops the endings one at a time, so Oak Hill Road gives Oak Hill and then Oak. All the words
+// together come last.
+fn stems_by_endings(words: [Text]) -> List<Stem> {
+  (start, end) = ending_bounds(words)
   var stems = List<Stem>()
   for size in reverse start..end { stems.push(Stem(words[..size])) }
 
+  if start == end and end < words.size { stems.push(Stem(words[..end])) }
+  stems.push(Stem(words, has_ending: start < end))
   stems
 }
