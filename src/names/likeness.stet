@@ -45,10 +45,13 @@ pub fn explain(a: Name, b: Name) -> Likeness? {
 // `both_directed` says that each stem's name has a direction before its name proper. A direction
 // takes up most of a Soundex code, so then it doesn't count toward sound.
 fn reason_for(a: Stem, b: Stem, both_directed: Bool) -> Reason? {
-  if both_directed and (a.direction is :lone_half or b.direction is :lone_half) { return none }
+  // Half of a direction isn't compared with another direction, or NW would resemble SW.
+  parts = [a.direction, b.direction]
+  if parts.has(:lone_half) and not parts.has(:absent) { return none }
+
   if a.spoken == b.spoken or a.key == b.key or a.literal == b.literal { return :same_stem }
   if are_one_apart(a.written, b.written) or are_one_apart(a.spoken, b.spoken) { return :one_letter }
-  if both_directed and (a.direction is :leading or b.direction is :leading) { return none }
+  if both_directed and parts != [:absent, :absent] { return none }
   if a.code is not none and a.code == b.code { :same_sound } else { none }
 }
 

@@ -144,7 +144,7 @@ test "a direction still counts toward spelling, and toward sound if the other na
   expect reason("North Street Extension", "North Road Extension") == :same_stem
   expect reason("North Gait Road", "Northgate Lane") == :same_sound
   expect reason("North West Gait Road", "Westgate Lane") == :same_sound
-  expect reason("North West Street Extension", "West Road") == :same_stem
+  expect reason("North West Street Extension", each("West Road", "E West Road")) == :same_stem
 }
 
 test "a direction with only an ending after it is the name itself" {
