@@ -24,7 +24,7 @@ pub data Clash {
   question: Question,
   street: Text,
   is_retired: Bool,
-  likeness: Likeness,
+  likeness: Likeness?,  // none if only an earlier release found this clash
   ruling: Ruling,
   answers: List<Answer>,  // each dispatcher's latest
 }
@@ -70,7 +70,8 @@ fn answered_streets(db: State, id: Str, proposal: Proposal) -> List<Candidate> {
 fn among(db: State, user: User, id: Str, proposal: Proposal, streets: [Candidate]) -> List<Clash> {
   (name, events) = (Name(proposal.name), access.events(db, user, id))
   found = streets.filter_map(street => {
-    evidence = try likeness.explain(name, street.name)
+    evidence = likeness.explain(name, street.name)
+    if evidence is none and proposal.status is :open { return none }
     Clash {
       question: Question(user, id, street.id, events),
       street: street.text,
@@ -81,7 +82,11 @@ fn among(db: State, user: User, id: Str, proposal: Proposal, streets: [Candidate
     }
   })
 
-  found.sorted_by(clash => (Int(clash.likeness.reason), clash.street[..]))
+  found.sorted_by(clash => (distance(clash), clash.street[..]))
+}
+
+fn distance(clash: Clash) -> Int {
+  if clash.likeness is some(found) { Int(found.reason) } else { likeness.Reason.all.size }
 }
 
 fn verdict_on(street_id: Str, event: Event) -> Verdict? {

@@ -11,6 +11,7 @@ import test_tabs { css }
 import server/scenarios { TestClient, anonymous, checkpoint }
 import ./account { mailed_code, signed_in }
 import ./areas
+import ./case_files
 import ./decisions
 import ./main { play_from }
 import ./proposals { Summary }
@@ -137,5 +138,26 @@ test "two open proposals that are now duplicates are each told of the other" wit
     tab.visit("/proposals/{proposal(town, "Hwy 9").id}")
     expect tab.texts(css(".rivals .sign")) == ["Highway 9"]
     expect tab.has_text(css(".earlier"), "and is still open.")
+  })
+}
+
+test "open proposals go by the clashes that are found today" {
+  play_in("Hilltop", town => {
+    expect town.approve(proposal(town, "N.W. Main St").id) fails e
+      and e.message.contains("resembles Main Street")
+
+    // The objection was to a pair that no longer clashes, and the registrar can still read it.
+    file = town.registrar.send(Server.case_files.open(proposal(town, "North Oak Street").id))
+    expect file.summary.stage == :ready
+    expect file.history.any(entry => entry.note == "They sound the same on a radio.")
+  })
+}
+
+test "a closed proposal keeps an answered clash that's no longer found" with test_tabs {
+  play_in("Uplands", town => {
+    tab = town.ann.open_tab("/proposals/{proposal(town, "North Kestrel Lane").id}")
+    expect tab.texts(css(".clash h3")) == ["No longer clashes with North Cedar Street"]
+    expect tab.texts(css(".ruling")) == ["Consent given"]
+    expect tab.has_text(css(".answer"), "dee consented")
   })
 }

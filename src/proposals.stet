@@ -47,7 +47,7 @@ pub data Summary {
 }
 
 pub fn Summary.new(db: State, user: User, id: Str, proposal: Proposal, found: [Clash]) -> Summary {
-  is_duplicate = found.any(clash => clash.likeness.reason is :duplicate)
+  is_duplicate = found.any(clash => clash.likeness?.reason == :duplicate)
   Summary {
     id,
     name: proposal.name,

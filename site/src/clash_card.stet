@@ -8,19 +8,23 @@ import ./signs { Comparison, ListenButton }
 
 pub view ClashCard(name: Text, clash: Clash, may_answer: Bool) {
   var is_changing = false
+  live headline =
+    clash.likeness.map(it => Text(signs.headline(it.reason))) else "No longer clashes with"
 
   <article class="card stack clash">
     <div class="row">
-      <h3>"{signs.headline(clash.likeness.reason)} {clash.street}"</h3>
+      <h3>"{@headline} {clash.street}"</h3>
       <ListenButton proposed={name} listed={clash.street}/>
       if clash.is_retired { <span class="badge">"Since retired"</span> }
-      if clash.likeness.reason is :duplicate {
+      if clash.likeness?.reason == :duplicate {
         <span class="badge ruling danger end">"Exact duplicate"</span>
       } else {
         <RulingBadge ruling={clash.ruling}/>
       }
     </div>
-    <Comparison proposed={name} listed={clash.street} likeness={clash.likeness}/>
+    if clash.likeness is some(likeness) {
+      <Comparison proposed={name} listed={clash.street} likeness={likeness}/>
+    }
     for at, answer in clash.answers key at { <AnswerLine answer={answer}/> }
     if may_answer and (clash.question.my_verdict is none or @is_changing) {
       <AnswerForm name={name} clash={clash} on.done={@is_changing = false}/>
