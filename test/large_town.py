@@ -36,7 +36,9 @@ def made_up_names(count):
     rng, names = random.Random(1), {}
     while len(names) < count:
         word = "".join(rng.choice("bcdfghklmnprstvw") + rng.choice("aeiou") for _ in range(4))
-        names[f"{word.title()} {rng.choice(['Road', 'Lane', 'Street', 'Hill Court'])}"] = True
+        direction = rng.choice(["", "North ", "S ", "N.W. "])
+        ending = rng.choice(["Road", "Lane", "Street", "Hill Court"])
+        names[f"{direction}{word.title()} {ending}"] = True
     return list(names)
 
 

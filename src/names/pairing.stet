@@ -7,33 +7,38 @@ import ./reading { Name }
 pub fn look_alikes(names: [Name]) -> List<List<Int>> {
   var holders = Map<Text, List<Int>>()
   for at, name in names {
-    for clue in clues(name) { holders.get_or_insert(clue, []).push(at) }
+    // A name isn't filed under its direction's sound, or every North street would try the rest.
+    for clue in clues(name, with_every_code: not name.has_direction) {
+      holders.get_or_insert(clue, []).push(at)
+    }
   }
 
-  var found = List<List<Int>>()
+  var found = List.filled(names.size, Set<Int>())
   for at, name in names {
-    var tried = Set.of([at]), alike = List<Int>()
-    for clue in clues(name) {
+    var tried = Set.of([at])
+    for clue in clues(name, with_every_code: true) {
       for other in holders.get(clue) else [] {
-        if tried.add(other) and likeness.resembles(name, names[other]) { alike.push(other) }
+        if not tried.add(other) or found[at].has(other) { continue }
+        if likeness.resembles(name, names[other]) {
+          found[at].add(other)
+          found[other].add(at)
+        }
       }
     }
-
-    found.push(alike.sorted())
   }
 
-  found
+  found.map(alike => alike.keys().sorted())
 }
 
 // Two names can only resemble each other if they share one of these: a key, a Soundex code, a
 // spelling, or a spelling with one letter left out.
-fn clues(name: Name) -> Set<Text> {
+fn clues(name: Name, with_every_code: Bool) -> Set<Text> {
   var all = Set<Text>()
   all.add(name.key)
   for stem in name.stems {
     all.add(stem.key)
     all.add(stem.literal)
-    if stem.code is some(code) { all.add(code) }
+    if stem.code is some(code) and (with_every_code or stem.direction is :absent) { all.add(code) }
     add_spellings(edit all, stem.written)
     if stem.spoken != stem.written { add_spellings(edit all, stem.spoken) }
   }
@@ -48,8 +53,8 @@ fn add_spellings(edit all: Set<Text>, word: Str) {
 
 test "it finds just what comparing every pair would" {
   words = [
-    "Oak", "Oaks", "Soak", "Pine", "Vine", "Penny", "1st", "Fist", "14th", "15th", "A", "B",
-    "Ave A", "Avenue A", "St A", "Street A", "JR Oak", "J.R. Oak",
+    "Northgate", "Easton", "Oak", "Oaks", "Soak", "Pine", "Vine", "Penny", "1st", "Fist", "14th",
+    "15th", "A", "B", "Ave A", "Avenue A", "St A", "Street A", "JR Oak", "J.R. Oak",
   ]
   var names = List<Name>()
   for word in words {

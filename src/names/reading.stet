@@ -31,7 +31,7 @@ pub fn Name.new(text: Str) -> Name {
   has_direction = stems.any(stem => stem.direction is not :absent)
   if in_parts != as_whole { stems.append(stems_of(in_parts, lead)) }
 
-  key = key_of(read_in_parts(written.map(word => vocabulary.either_meaning(word))))
+  key = Stem(read_in_parts(written.map(word => vocabulary.either_meaning(word)))).key
   Name { key, literal_key: said(as_whole), has_direction, stems }
 }
 
@@ -44,14 +44,12 @@ fn Stem.new(words: [Text], has_ending: Bool = false) -> Stem {
   full_words = words.map(word => vocabulary.in_full(word))
   spoken = said(full_words)
   code: Text? = if has_ending { none } else { soundex.code(spoken) }
-  Stem { written: full_words.join(""), spoken, key: key_of(words), literal: said(words), code }
+  key = said(full_words.map(word => vocabulary.either_meaning(word)))
+  literal = if words == full_words { spoken } else { said(words) }
+  Stem { written: full_words.join(""), spoken, key, literal, code }
 }
 
 fn said(words: [Text]) -> Text { words.map(word => numbers.spell_out(word)).join("") }
-
-fn key_of(words: [Text]) -> Text {
-  said(words.map(word => vocabulary.either_meaning(vocabulary.in_full(word))))
-}
 
 // Before the name proper, NW and Northwest become two words, as N.W. and North-West already are.
 fn split_words(text: Str) -> List<Text> {
