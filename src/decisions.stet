@@ -26,6 +26,7 @@ export mutation approve(user: User, edit db: State, edit tx: Tx, seen: Seen<Dock
   // The street takes its proposal's id.
   street = Street { name: proposal.name, origin: :approved, added_by: tx.user_id, added_at: tx.now }
   db.streets.insert((proposal.area_id, id), street)
+  prove rules.is_distinct(db, (proposal.area_id, id))
   close(edit db, edit tx, id, proposal, :approved, note)
 }
 

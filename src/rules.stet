@@ -25,10 +25,27 @@ pub fn streets_are_fixed(before: State, after: State) -> Bool {
 }
 
 pub fn new_streets_are_distinct(before: State, after: State) -> Bool {
-  after.streets.all_changes(before.streets, (key, _, now) => {
-    street = now else return true
-    after.streets_called(key.0, Name(street.name)).all(((other, _)) => other == key)
-  })
+  after.streets.all_changes(
+    before.streets,
+    (key, was, _) => was is not none or has_own_name(after, key),
+  )
+}
+
+// No other street in its area duplicates this one.
+pub spec fn is_distinct(db: State, key: (Text, Text)) -> Bool {
+  opaque
+
+  street = db.streets.row(key) else return true
+  every other: (Text, Text) {
+    other == key or not db.is_called(other, key.0, Name(street.name))
+  }
+}
+
+fn has_own_name(db: State, key: (Text, Text)) -> Bool {
+  claim result == is_distinct(db, key)
+
+  street = db.streets.get(key) else return true
+  db.streets_called(key.0, Name(street.name)).all(((other, _)) => other == key)
 }
 
 pub fn retirements_are_recorded(before: State, after: State, tx: Tx) -> Bool {
@@ -130,7 +147,8 @@ pub spec fn is_cleared_beside(db: State, id: Str, proposal: Proposal, key: (Text
   street = db.streets.row(key) else return true
   (name, listed) = (Name(proposal.name), Name(street.name))
   has_consent = db.ruling(id, key.1) is :consented
-  key.1 == id or (name.key != listed.key and (has_consent or not likeness.resembles(name, listed)))
+  is_new = not likeness.is_duplicate(name, listed)
+  key.1 == id or (is_new and (has_consent or not likeness.resembles(name, listed)))
 }
 
 fn may_stand(db: State, id: Str, proposal: Proposal) -> Bool {

@@ -6,6 +6,7 @@ import server/private_rows { Private }
 import server/saved_state
 import server/store
 import /share/sign_text
+import ./names/likeness
 import ./names/reading { Name }
 import ./roles { Role }
 import ./rules
@@ -118,19 +119,57 @@ pub type State {
 
 pub State is store.Tables
 
+// Whether the street with this key is in the area, and has the name.
+pub spec fn State.is_called(self, key: (Text, Text), area_id: Str, name: Name) -> Bool {
+  street = @streets.row(key) else return false
+  key.0 == area_id and likeness.is_duplicate(name, Name(street.name))
+}
+
+spec fn State.is_proposing(self, id: Str, area_id: Str, name: Name) -> Bool {
+  proposal = @proposals.row(id) else return false
+  proposal.status is :open
+    and proposal.area_id == area_id
+    and likeness.is_duplicate(name, Name(proposal.name))
+}
+
 // In this list and the next, a row comes once for each of the name's keys that it has.
 pub fn State.streets_called(self, area_id: Str, name: Name) -> List<((Text, Text), Street)> {
+  // The index finds every duplicate in the area, and nothing else.
+  claim every key: (Text, Text) {
+    if @is_called(key, area_id, name) {
+      any found in result { found.0 == key }
+    }
+  }
+
+  claim every found in result { @is_called(found.0, area_id, name) }
+
   @streets.all_with_key(it => it.name, (area_id, name.key)).to_list()
     + @streets.all_with_key(it => it.name, (area_id, name.literal_key)).to_list()
 }
 
 pub fn State.open_proposals_of(self, area_id: Str, name: Name) -> List<(Text, Proposal)> {
+  claim every id: Text {
+    if @is_proposing(id, area_id, name) {
+      any found in result { found.0 == id }
+    }
+  }
+
+  claim every found in result { @is_proposing(found.0, area_id, name) }
+
   @proposals.all_with_key(it => it.open_name, (area_id, name.key)).to_list()
     + @proposals.all_with_key(it => it.open_name, (area_id, name.literal_key)).to_list()
 }
 
 // If this exact name is taken in the area, returns a sentence that says so.
 pub fn State.duplicate_of(self, area_id: Str, name: Name) -> Text? {
+  claim every key: (Text, Text) {
+    if @is_called(key, area_id, name) { result is not none }
+  }
+
+  claim every id: Text {
+    if @is_proposing(id, area_id, name) { result is not none }
+  }
+
   if @streets_called(area_id, name) is [(_, street), ..] {
     return "{street.name} is already a street in this area."
   }
@@ -244,7 +283,9 @@ pub State is saved_state.Stored {
     )
     proved require kept_consents
 
-    tx.guard_rule("no duplicate joins a list", rules.new_streets_are_distinct(before, after))
+    kept_street_names =
+      tx.keeps_rule("no duplicate joins a list", rules.new_streets_are_distinct(before, after))
+    proved require kept_street_names
 
     kept_listings =
       tx.keeps_rule("an approved name joins the list", rules.approvals_are_listed(before, after))

@@ -5,6 +5,7 @@ import ./access
 import ./account
 import ./names/pairing
 import ./names/reading { Name }
+import ./rules
 import ./state { Retirement, State, Street }
 
 pub type StreetName = state.StreetName
@@ -75,9 +76,17 @@ fn retired_streets(db: State, area_id: Str) -> List<RetiredStreet> {
 // Lists streets that already exist. They need no consent, since leaving one off would hide it from
 // every later check. If any of them is refused, none is saved.
 export mutation record(edit db: State, edit tx: Tx, area_id: Text, names: List<StreetName>) {
+  claim every key: (Text, Text) {
+    (old db).streets.row(key) is not none or rules.is_distinct(db, key)
+  }
+
   access.permit(tx.role, :keep_lists)
   _ = access.area(db, area_id)
   for name in names {
+    invariant every key: (Text, Text) {
+      (old db).streets.row(key) is not none or rules.is_distinct(db, key)
+    }
+
     if db.duplicate_of(area_id, Name(name)) is some(refusal) { fail calls.invalid(refusal) }
     street = Street { name, origin: :recorded, added_by: tx.user_id, added_at: tx.now }
     db.streets.insert((area_id, tx.new_id()), street)

@@ -10,7 +10,11 @@ pub data Evidence { letters: Text, code: Text? }
 
 pub data Likeness { reason: Reason, ours: Evidence, theirs: Evidence }
 
-pub fn is_duplicate(a: Name, b: Name) -> Bool { a.has_key(b.key) or a.has_key(b.literal_key) }
+pub fn is_duplicate(a: Name, b: Name) -> Bool {
+  claim if a.key == b.key or a.literal_key == b.literal_key { result }
+
+  a.has_key(b.key) or a.has_key(b.literal_key)
+}
 
 pub fn resembles(a: Name, b: Name) -> Bool {
   both_directed = a.has_direction and b.has_direction
