@@ -1,17 +1,14 @@
 # Notes
 
 ## Open questions
-- **Is a duplicate refused across the whole town, or within a dispatch area?** Within an area, like every other check in the brief. The same name in another area is pointed out, and doesn't stop a proposal.
-- **Is Oak Lane an exact duplicate of Oak Road?** No. It's a clash, so it needs a dispatcher's consent. Oak Rd. is a duplicate.
-- **What if dispatchers disagree?** The objection wins, and only its author can lift it. If they've left, the name has to be proposed again.
-- **Do streets that already exist need consent?** No. Towns have old look-alikes, and leaving one off the list would hide it from every later check. So the registrar is trusted to record only real streets, and to retire only those that are gone. The list shows who did either, and which streets resemble each other.
-- **Does a dispatcher belong to an area?** No. Any dispatcher may answer a clash in any area.
+- **Should North Park Road still clash with North Hill Road?** It does. Park and Hill are endings, so each may be a street called North, just as North Street Extension is. That's a match of spelling and not of sound, so it was kept.
+- **Does an objection still stand if its two names no longer clash?** No, as when the street is retired. It stays in the proposal's history, where the registrar can read it before deciding.
 
 ## Rules that always hold
 1. A proposed name that resembles a street in its area is never approved without a dispatcher's consent to that very pair of names. Consent to one clash counts for no other.
 2. No name is approved while a dispatcher objects to one of its clashes.
 3. A name is checked against the list as it is at the moment of approval. Of two similar proposals, the second to be approved needs consent to its clash with the first.
-4. No area ever has two streets with the same name, whoever consents.
+4. No duplicate ever joins an area's list, whichever known abbreviations it's written with, and whoever consents.
 5. A name never changes or moves to another area once it's proposed or listed, so a consent can't come to mean something else.
 6. Only a dispatcher answers a clash, only in their own name, and only while the proposal is open.
 7. Only a registrar approves or rejects a name, or changes the areas and their lists.
@@ -20,6 +17,7 @@
 10. A decision is final, and an approved name goes on its area's list at that moment.
 11. A proposal's history is never rewritten, and no street leaves a list without a record of who retired it and why.
 12. A developer never sees who made another's proposal, what it's for, or what was said about it.
+13. A name never escapes a dispatcher by the way that its direction is written.
 
 | | Developer | Dispatcher | Registrar |
 |-|-|-|-|
@@ -36,8 +34,17 @@ A visitor who hasn't signed in sees nothing.
 - Whoever creates an account is a developer. A registrar invites dispatchers and other registrars, or changes someone's role.
 - A name has up to 60 Latin letters, digits, spaces and the marks `- . ' &`.
 - Case, spacing, punctuation, accents, abbreviations and numerals don't make a name different: `N. 5th St` duplicates `North Fifth Street`.
+- Duplicates are refused within a dispatch area. The same name in another area is pointed out, and doesn't stop a proposal.
+- Oak Lane isn't a duplicate of Oak Road. It's a clash, so it needs consent.
+- Letters that happen to spell an abbreviation also count as they're written, so JR Smith Road duplicates J.R. Smith Road.
 - Two names resemble each other if, without their endings, they're the same, one letter apart (changed, added or dropped), or have the same Soundex code. src/names/vocabulary.stet lists the endings.
 - The check errs toward asking a dispatcher. It also tries a name without a direction or a leading The, and compares the spelling of whole names, so Oak Hill resembles Oak Mill.
+- A two-part direction is also tried without its first half, however it's written, so NW Gate Road resembles Westgate Lane. Sharing a half isn't a clash.
+- A direction with only an ending after it is the name itself, so North Road doesn't resemble South Road, and NW Highway duplicates Northwest Highway. A single letter there is a letter, so E Street isn't East Street. N E Street is tried both as Northeast Street and as E Street.
+- Any dispatcher may answer a clash in any area. If dispatchers disagree, the objection wins, and only its author can lift it. If they've left, the name has to be proposed again.
+- A street that already exists is recorded without consent. The list shows who recorded or retired each street, and which resemble each other.
+- Two saved streets that are now duplicates stay listed, marked as look-alikes, until the registrar retires one.
+- An open proposal that now duplicates a street can only be rejected or withdrawn while that street is listed. The desk shows it apart, and doesn't ask dispatchers about it. Of two open proposals that are now duplicates, only one can be approved.
 - A misspelled street is retired and recorded again. Consents that were given against the old entry don't carry over.
 - An area can be renamed, but not removed, and no two have the same name.
 - An open proposal holds its exact name in its area. Until it closes, nobody else can propose that name, and the registrar can't record it as an existing street.
@@ -47,4 +54,4 @@ A visitor who hasn't signed in sees nothing.
 - The registrar may reject any open proposal, even one that has every consent, and has to give a reason. A rejected or withdrawn name can be proposed again, and starts with no answers, but officials are shown the earlier attempt and whether a dispatcher objected.
 - A developer gets an email when a dispatcher objects and when the registrar decides. Officials get none, and work from their desk.
 - The registrar can paste up to 1,000 streets at a time. Duplicates and lines that aren't names are pointed out and skipped.
-- A closed proposal shows the clashes that were answered, even if those streets have since been retired.
+- A closed proposal shows the clashes that were answered, even if those streets have since been retired, or no longer clash with it.

@@ -8,6 +8,14 @@ A town's street name registry. It catches new names that look or sound like exis
 
 NOTES.md has the rules, and the choices that were made where SPEC.md is silent.
 
+## How names are read
+
+Only the abbreviations listed in src/names/vocabulary.stet are known. Each means the same at the start, in the middle or at the end of a name, so Ave A duplicates Avenue A. Any other is read as an ordinary word.
+
+**St matches both Street and Saint, and Dr both Drive and Doctor,** wherever they stand. So names that differ only in those words are duplicates. (For a Soundex code or a one-letter difference, they're said as Street and Drive among a name's endings, and as Saint and Doctor elsewhere.)
+
+Before a name, NW, N.W., N W, Northwest, North West and North-West are one direction, and the name is also tried without it. If both names have a direction there, the directions don't count toward how they sound.
+
 ## Starting it
 
     ADMIN_EMAIL=you@example.com ADMIN_PASSWORD=a-long-password stet run --watch
@@ -20,6 +28,7 @@ To check a change, run `stet prove --thorough` and `stet test --thorough --scrip
 
 These hold for every mutation, and `State.rules` also checks them at each change. "Resembles" and "duplicate" mean what src/names/ says they do, which is only tested.
 
+- No street joins a list that has a duplicate of it, whether it's recorded or approved, and no new proposal duplicates an open one in its area. Duplicates that an earlier release saved are kept.
 - A proposal is never approved if it duplicates a street in its area, or resembles one without consent to that very pair. That goes by the list at the moment of approval.
 - Consent means that at least one dispatcher has answered, and none objects.
 - Only a dispatcher answers, in their own name, on someone else's open proposal.
@@ -35,11 +44,10 @@ These are proved of particular functions:
 - Two spellings count as one letter apart exactly when a letter is changed, added or dropped.
 - A proposal's plans and history can only be opened for its developer, a dispatcher or a registrar. That they're saved under the right developer, and that each query asks for the real caller, is only tested.
 
-The store's unique indexes refuse any change that would give an area two streets, or two open proposals, with the same name.
-
 ## What's only tested
 
-- Soundex codes, endings, abbreviations and numerals, and so which names resemble each other.
+- Soundex codes, endings, abbreviations, directions and numerals, and so which names duplicate or resemble each other.
+- That the server starts on data that the first release saved (src/old_data/), and how it shows the duplicates there.
 - That one developer's replies reveal nothing of another's plans, answers or comments.
 - Two people acting at once, old screens, lost replies, crashes, the mail, and an area of 5,000 streets.
 - What the page shows. Nothing about it is proved, and reading aloud, which uses the browser's own voices, isn't tested either.
