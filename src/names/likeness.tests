@@ -130,6 +130,7 @@ test "two names don't clash because each has a direction" {
   listed =
     each("North Cedar Street", "North Oak Street", "North Washington Street", "NE Grant Street")
   expect reason(each("North Kestrel Lane", "N.W. Kestrel Lane"), listed) is none
+  expect reason("South Northgate Lane", listed) is none
 }
 
 test "nor because their directions have a half in common" {

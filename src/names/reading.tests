@@ -81,6 +81,14 @@ const awkward_names: [Str] = [
 
 fn clash(a: Str, b: Str) -> Bool { likeness.resembles(Name(a), Name(b)) }
 
+// Whether a name only sounds like the other with its direction, as Northgate does North Oak. That
+// stops counting once the name has a direction too.
+fn sounds_like_direction(name: Name, other: Name) -> Bool {
+  found = likeness.explain(name, other) else return false
+  stem = other.stems.first_where(it => it.spoken == found.theirs.letters) else return false
+  found.reason is :same_sound and stem.direction is not :absent
+}
+
 // Tries two drawn names, and one of them against each awkward name.
 fn for_pairs(a: ProperSeed, b: ProperSeed, check: fn(Str, Str)) {
   check(a.text(), b.text())
@@ -94,7 +102,9 @@ test "a direction hides none of a name's clashes" (a: ProperSeed, b: ProperSeed,
   for_pairs(a, b, (name, other) => {
     for written in pick(directions, direction).split(',') {
       expect clash("{written} {name}", name)
-      if clash(name, other) { expect clash("{written} {name}", other) }
+      if clash(name, other) and not sounds_like_direction(Name(name), Name(other)) {
+        expect clash("{written} {name}", other)
+      }
     }
   })
 }
