@@ -47,9 +47,7 @@ pub data StreetIndexes { name: store.Index<(Text, Text)> }
 // as the same, and the server still has to start. `State.rules` keeps out any new duplicate.
 pub StreetIndexes is store.Indexes<(Text, Text), Street> {
   fn add_keys(edit self, key: (Text, Text), street: Street) {
-    name = Name(street.name)
-    @name.add((key.0, name.key))
-    if name.literal_key != name.key { @name.add((key.0, name.literal_key)) }
+    for name_key in Name(street.name).keys { @name.add((key.0, name_key)) }
   }
 }
 
@@ -77,9 +75,7 @@ pub ProposalIndexes is store.Indexes<Text, Proposal> {
     @developer.add(proposal.developer_id)
     if proposal.status is not :open { return }
     @open_in.add(proposal.area_id)
-    name = Name(proposal.name)
-    @open_name.add((proposal.area_id, name.key))
-    if name.literal_key != name.key { @open_name.add((proposal.area_id, name.literal_key)) }
+    for name_key in Name(proposal.name).keys { @open_name.add((proposal.area_id, name_key)) }
   }
 }
 
@@ -143,8 +139,7 @@ pub fn State.streets_called(self, area_id: Str, name: Name) -> List<((Text, Text
 
   claim every found in result { @is_called(found.0, area_id, name) }
 
-  @streets.all_with_key(it => it.name, (area_id, name.key)).to_list()
-    + @streets.all_with_key(it => it.name, (area_id, name.literal_key)).to_list()
+  name.keys.flat_map(key => @streets.all_with_key(it => it.name, (area_id, key)).to_list())
 }
 
 pub fn State.open_proposals_of(self, area_id: Str, name: Name) -> List<(Text, Proposal)> {
@@ -156,8 +151,7 @@ pub fn State.open_proposals_of(self, area_id: Str, name: Name) -> List<(Text, Pr
 
   claim every found in result { @is_proposing(found.0, area_id, name) }
 
-  @proposals.all_with_key(it => it.open_name, (area_id, name.key)).to_list()
-    + @proposals.all_with_key(it => it.open_name, (area_id, name.literal_key)).to_list()
+  name.keys.flat_map(key => @proposals.all_with_key(it => it.open_name, (area_id, key)).to_list())
 }
 
 // If this exact name is taken in the area, returns a sentence that says so.

@@ -11,9 +11,9 @@ pub data Evidence { letters: Text, code: Text? }
 pub data Likeness { reason: Reason, ours: Evidence, theirs: Evidence }
 
 pub fn is_duplicate(a: Name, b: Name) -> Bool {
-  claim if a.key == b.key or a.literal_key == b.literal_key { result }
+  claim result == any key in a.keys { b.keys.has(key) }
 
-  a.has_key(b.key) or a.has_key(b.literal_key)
+  a.keys.any(key => b.keys.has(key))
 }
 
 pub fn resembles(a: Name, b: Name) -> Bool {
@@ -39,10 +39,9 @@ pub fn explain(a: Name, b: Name) -> Likeness? {
     }
   }
 
-  if not is_duplicate(a, b) { return best }
-
   // A duplicate is reported whether or not any of its stems are alike.
-  key = Evidence { letters: a.key, code: none }
+  letters = a.keys.first_where(it => b.keys.has(it)) else return best
+  key = Evidence { letters, code: none }
   Likeness { reason: :duplicate, ours: best?.ours else key, theirs: best?.theirs else key }
 }
 

@@ -54,6 +54,21 @@ test "letters that only look like an abbreviation don't hide a duplicate or a cl
   expect reason("{a} Road", "{b} Lane") == :same_stem
 }
 
+test "the same letters are a duplicate, even if the gaps between them change how they're read" {
+  (a, b) = each(
+    ("US Highway 1", "U.S. Highway 1"),
+    ("DR Horton Way", "D.R. Horton Way"),
+    ("WEB Du Bois Ave", "W. E. B. Du Bois Ave"),
+    ("A1 Road", "A-1 Road"),
+    ("Route66", "Route 66"),
+    ("5 th Avenue", "5th Avenue"),
+    ("Mary's Lane", "Mary s Lane"),
+    ("StJohn Road", "St John Road"),
+    ("OakRd", "Oak Rd"),
+  )
+  expect reason(a, b) == :duplicate
+}
+
 test "an abbreviation is spelled and sounded as its whole word" {
   expect reason("Hwy 9", "Highway 8") == :one_letter
   expect reason("Ctr St", "Cantor Lane") == :same_sound

@@ -33,8 +33,7 @@ pub fn look_alikes(names: [Name]) -> List<List<Int>> {
 // Two names can only resemble each other if they share one of these: a key, a Soundex code, a
 // spelling, or a spelling with one letter left out.
 fn clues(name: Name, with_every_code: Bool) -> Set<Text> {
-  var all = Set<Text>()
-  all.add(name.key)
+  var all = Set.of(name.keys)
   for stem in name.stems {
     all.add(stem.key)
     all.add(stem.literal)

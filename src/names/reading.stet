@@ -19,10 +19,11 @@ pub data Stem {
 }
 
 // Two names are exact duplicates if they have a key in common. The likeliest stem comes first.
-pub data Name { key: Text, literal_key: Text, has_direction: Bool, stems: List<Stem> }
+pub data Name { keys: List<Text>, has_direction: Bool, stems: List<Stem> }
 
 pub fn Name.new(text: Str) -> Name {
-  written = split_words(text)
+  plain = sign_text.plain_form(text)
+  written = split_words(plain)
   lead = lead_size(written)
 
   // These seldom differ, but N E Street may be Northeast Street or North E Street.
@@ -31,11 +32,22 @@ pub fn Name.new(text: Str) -> Name {
   has_direction = stems.any(stem => stem.direction is not :absent)
   if in_parts != as_whole { stems.append(stems_of(in_parts, lead)) }
 
-  key = Stem(read_in_parts(written.map(word => vocabulary.either_meaning(word)))).key
-  Name { key, literal_key: said(as_whole), has_direction, stems }
+  full_key = Stem(read_in_parts(written.map(word => vocabulary.either_meaning(word)))).key
+
+  // The bare letters are a key too, so no way of reading the gaps between them can hide a
+  // duplicate.
+  keys = without_repeats([full_key, said(as_whole), plain.replace(" ", "")])
+  Name { keys, has_direction, stems }
 }
 
-pub fn Name.has_key(self, key: Str) -> Bool { key == @key or key == @literal_key }
+fn without_repeats(keys: [Text]) -> List<Text> {
+  var kept = List<Text>()
+  for key in keys {
+    if not kept.has(key) { kept.push(key) }
+  }
+
+  kept
+}
 
 // The Soundex code that's shown for the name.
 pub fn Name.code(self) -> Text { @stems.first()?.code else "" }
@@ -52,8 +64,8 @@ fn Stem.new(words: [Text], has_ending: Bool = false) -> Stem {
 fn said(words: [Text]) -> Text { words.map(word => numbers.spell_out(word)).join("") }
 
 // Before the name proper, NW and Northwest become two words, as N.W. and North-West already are.
-fn split_words(text: Str) -> List<Text> {
-  var words = sign_text.plain_form(text).words().list().map(word => Text(word))
+fn split_words(plain: Str) -> List<Text> {
+  var words = plain.words().list().map(word => Text(word))
   for at in reverse 0..lead_size(words) {
     (first, second) = vocabulary.halves(vocabulary.in_full(words[at])) else continue
     words[at] = first

@@ -46,6 +46,19 @@ test "a name duplicates itself, whichever of its words are abbreviated" (
   }
 }
 
+test "a name duplicates itself, wherever its spaces and punctuation are" (
+  seed: ProperSeed,
+  gaps: List<u8>,
+) {
+  letters = seed.text().replace(" ", "")
+  var respaced = ""
+  for at in 0..letters.size {
+    respaced += letters[at..at + 1] + pick(["", "", " ", ".", ". ", "-", "'"], gaps.get(at) else 0)
+  }
+
+  expect likeness.is_duplicate(Name(seed.text()), Name(respaced))
+}
+
 // ## Directions
 
 // Each line has the ways to write one direction.
