@@ -52,7 +52,8 @@ fn reason_for(a: Stem, b: Stem, both_directed: Bool) -> Reason? {
   parts = [a.direction, b.direction]
   if parts.has(:lone_half) and not parts.has(:absent) { return none }
 
-  if a.spoken == b.spoken or a.key == b.key or a.literal == b.literal { return :same_stem }
+  if a.written == b.written or a.spoken == b.spoken { return :same_stem }
+  if a.key == b.key or a.literal == b.literal { return :same_stem }
   if are_one_apart(a.written, b.written) or are_one_apart(a.spoken, b.spoken) { return :one_letter }
   if both_directed and parts != [:absent, :absent] { return none }
   if a.code is not none and a.code == b.code { :same_sound } else { none }

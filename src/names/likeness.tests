@@ -69,6 +69,29 @@ test "the same letters are a duplicate, even if the gaps between them change how
   expect reason(a, b) == :duplicate
 }
 
+test "gaps in initials or before a number hide no duplicate, and no clash" {
+  (a, b) = each(
+    ("JE Smith", "J.E. Smith"),
+    ("CS Lewis", "C. S. Lewis"),
+    ("DR Horton", "D R Horton"),
+    ("WEB Du Bois", "W.E.B. Du Bois"),
+    ("North US 1", "N U.S. One"),
+    ("A1", "A-1"),
+    ("Route66", "Rte Sixty-Six"),
+  )
+  expect reason("{a} Road", "{b} Rd") == :duplicate
+  expect reason("{a} Road", "{b} Lane") == :same_stem
+}
+
+test "initials are spelled and sounded as letters" {
+  expect reason("J.E. Smith Road", "JE Smyth Lane") == :one_letter
+  expect reason("C.S. Lewis Road", "CS Louis Lane") == :same_sound
+}
+
+test "the same spelling is a clash, even if its numbers are said differently" {
+  expect reason("1 2 Road", "12 Lane") == :same_stem
+}
+
 test "an abbreviation is spelled and sounded as its whole word" {
   expect reason("Hwy 9", "Highway 8") == :one_letter
   expect reason("Ctr St", "Cantor Lane") == :same_sound

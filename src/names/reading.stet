@@ -1,5 +1,6 @@
 // Reads a street's name into the forms in which it's compared.
 import /share/sign_text
+import ./grouping
 import ./numbers
 import ./soundex
 import ./vocabulary
@@ -23,30 +24,34 @@ pub data Name { keys: List<Text>, has_direction: Bool, stems: List<Stem> }
 
 pub fn Name.new(text: Str) -> Name {
   plain = sign_text.plain_form(text)
-  written = split_words(plain)
+  var name = Name { keys: [], has_direction: false, stems: [] }
+  (written, regrouped) = (split_words(plain), regrouped_words(text))
+  name.add_reading(written)
+  if regrouped != written { name.add_reading(regrouped) }
+
+  // The bare letters are a key too, so that no reading of the gaps can hide a duplicate.
+  add_new(edit name.keys, [plain.replace(" ", "")])
+  name
+}
+
+fn Name.add_reading(edit self, written: [Text]) {
   lead = lead_size(written)
 
   // These seldom differ, but N E Street may be Northeast Street or North E Street.
   (as_whole, in_parts) = (read_words(written), read_in_parts(written))
-  var stems = stems_of(as_whole, lead)
-  has_direction = stems.any(stem => stem.direction is not :absent)
-  if in_parts != as_whole { stems.append(stems_of(in_parts, lead)) }
+  stems = stems_of(as_whole, lead)
+  if stems.any(stem => stem.direction is not :absent) { @has_direction = true }
+  add_new(edit @stems, stems)
+  if in_parts != as_whole { add_new(edit @stems, stems_of(in_parts, lead)) }
 
   full_key = Stem(read_in_parts(written.map(word => vocabulary.either_meaning(word)))).key
-
-  // The bare letters are a key too, so no way of reading the gaps between them can hide a
-  // duplicate.
-  keys = without_repeats([full_key, said(as_whole), plain.replace(" ", "")])
-  Name { keys, has_direction, stems }
+  add_new(edit @keys, [full_key, said(as_whole)])
 }
 
-fn without_repeats(keys: [Text]) -> List<Text> {
-  var kept = List<Text>()
-  for key in keys {
-    if not kept.has(key) { kept.push(key) }
+fn add_new<T: Equal>(edit known: List<T>, take items: List<T>) {
+  for item in take items {
+    if not known.has(item) { known.push(item) }
   }
-
-  kept
 }
 
 // The Soundex code that's shown for the name.
@@ -73,6 +78,14 @@ fn split_words(plain: Str) -> List<Text> {
   }
 
   words
+}
+
+// The words as someone else might write them, so U.S. Route66 gives US Route 66. Letters that stand
+// apart before the name proper are directions, and stay as they are.
+fn regrouped_words(text: Str) -> List<Text> {
+  words = split_words(grouping.part_numbers(sign_text.plain_form(grouping.undot_initials(text))))
+  lead = lead_size(words)
+  words[..lead] + grouping.join_initials(words[lead..])
 }
 
 // Reads the name proper as it would be read with nothing before it.

@@ -59,6 +59,19 @@ test "a name duplicates itself, wherever its spaces and punctuation are" (
   expect likeness.is_duplicate(Name(seed.text()), Name(respaced))
 }
 
+test "any two initials make the same name, with their dots or without" {
+  letters = List.filled_by(26, n => Char('A' + u8(n)))
+  form = each("_ Oak", "Oak _ Gate", "North _ Oak")
+  for first in letters {
+    for second in letters {
+      dotted = Name(form.replace("_", "{first}.{second}.") + " Road")
+      plain = form.replace("_", "{first}{second}")
+      expect likeness.explain(dotted, Name("{plain} Rd"))?.reason == :duplicate
+      expect likeness.explain(dotted, Name("{plain} Lane"))?.reason == :same_stem
+    }
+  }
+}
+
 // ## Directions
 
 // Each line has the ways to write one direction.
