@@ -13,6 +13,7 @@ import server/http
 import server/private_rows
 import server/saved_state
 import ./access
+import ./names/promises  // so that its claims are proved
 import ./people
 import ./routes
 import ./safety  // so that its claim is proved

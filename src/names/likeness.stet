@@ -10,8 +10,19 @@ pub data Evidence { letters: Text, code: Text? }
 
 pub data Likeness { reason: Reason, ours: Evidence, theirs: Evidence }
 
+pub spec fn share_key(a: Name, b: Name) -> Bool {
+  opaque
+
+  any key in a.keys { b.keys.has(key) }
+}
+
+pub proof fn sharing_is_mutual(a: Name, b: Name) {
+  about share_key(a, b)
+  claim share_key(a, b) == share_key(b, a)
+}
+
 pub fn is_duplicate(a: Name, b: Name) -> Bool {
-  claim result == any key in a.keys { b.keys.has(key) }
+  claim result == share_key(a, b)
 
   a.keys.any(key => b.keys.has(key))
 }
@@ -28,6 +39,7 @@ pub fn resembles(a: Name, b: Name) -> Bool {
 pub fn explain(a: Name, b: Name) -> Likeness? {
   // The clashes that people are shown are just those that can stop an approval.
   claim (result is not none) == resembles(a, b)
+  claim (result?.reason == :duplicate) == is_duplicate(a, b)
 
   both_directed = a.has_direction and b.has_direction
   var best: Likeness? = none

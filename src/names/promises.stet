@@ -1,0 +1,54 @@
+// What the rest of the app takes "duplicate" and "resemble" to mean, stated apart from the code
+// that decides. Nothing calls these, but `stet prove` proves them for all names.
+import /share/letters { are_one_apart }
+import ./likeness { explain, is_duplicate, resembles }
+import ./reading { Name, Stem }
+
+// It makes no difference which of two names is the street, and which is the proposal.
+pub proof fn order_is_ignored(a: Name, b: Name) {
+  claim is_duplicate(a, b) == is_duplicate(b, a)
+  claim resembles(a, b) == resembles(b, a)
+}
+
+pub proof fn duplicates_resemble(a: Name, b: Name) {
+  claim if is_duplicate(a, b) { resembles(a, b) }
+}
+
+spec fn share_code(a: Stem, b: Stem) -> Bool { a.code is some(code) and b.code == code }
+
+spec fn are_spelled_alike(a: Stem, b: Stem) -> Bool {
+  is_same =
+    a.written == b.written or a.spoken == b.spoken or a.key == b.key or a.literal == b.literal
+  is_same or are_one_apart(a.written, b.written) or are_one_apart(a.spoken, b.spoken)
+}
+
+// A shared Soundex code is a clash, unless both names have a direction and the code includes one.
+pub proof fn same_sound_clashes(a: Name, b: Name, ours: Stem, theirs: Stem) {
+  require a.stems.has(ours) and b.stems.has(theirs) and share_code(ours, theirs)
+
+  claim if ours.direction is :absent and theirs.direction is :absent { resembles(a, b) }
+  claim if ours.direction is :absent and not a.has_direction { resembles(a, b) }
+}
+
+// So is a spelling that's the same or one letter off, unless that sets half a direction beside
+// another direction.
+pub proof fn close_spelling_clashes(a: Name, b: Name, ours: Stem, theirs: Stem) {
+  require a.stems.has(ours) and b.stems.has(theirs) and are_spelled_alike(ours, theirs)
+
+  claim if ours.direction is :absent { resembles(a, b) }
+  claim if ours.direction is :leading and theirs.direction is :leading { resembles(a, b) }
+}
+
+// Dispatchers who get false alarms stop reading them. So there's no other kind of clash, and two
+// names that each have a direction never clash by its sound.
+pub proof fn nothing_else_clashes(a: Name, b: Name) {
+  require resembles(a, b) and not is_duplicate(a, b)
+
+  claim any ours in a.stems {
+    any theirs in b.stems {
+      is_bare = ours.direction is :absent and theirs.direction is :absent
+      sound_counts = is_bare or not a.has_direction or not b.has_direction
+      are_spelled_alike(ours, theirs) or (share_code(ours, theirs) and sound_counts)
+    }
+  }
+}
