@@ -57,6 +57,17 @@ test "numbers are spelled as they're said" {
     == "twentieth twentyfirst sixtysix onehundredth onehundredtwentyfifth ninea zero"
 }
 
+test "each word that a number can end with has its ordinal" {
+  numbers = List.filled_by(20, n => Int(n)) + List.filled_by(8, n => 20 + 10 * n)
+  expect numbers.map(n => spell_out("{n}th")).join(" ")
+    == """
+      zeroth first second third fourth fifth sixth seventh eighth ninth tenth eleventh twelfth
+      thirteenth fourteenth fifteenth sixteenth seventeenth eighteenth nineteenth twentieth thirtieth
+      fortieth fiftieth sixtieth seventieth eightieth ninetieth
+      """.replace("\n", " ")
+  expect spell_out("999") == "ninehundredninetynine" and spell_out("1000") == "1000"
+}
+
 test "other words are left alone" {
   word = each("oak", "a1", "1776", "99999999999999999999", "")
   expect spell_out(word) == word

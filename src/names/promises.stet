@@ -1,8 +1,10 @@
 // What the rest of the app takes "duplicate" and "resemble" to mean, stated apart from the code
 // that decides. Nothing calls these, but `stet prove` proves them for all names.
 import /share/letters { are_one_apart }
+import /share/sign_text { plain_form }
 import ./likeness { explain, is_duplicate, resembles }
-import ./reading { Name, Stem }
+import ./reading { Name, Stem, is_name_proper, split_words }
+import ./soundex
 
 // It makes no difference which of two names is the street, and which is the proposal.
 pub proof fn order_is_ignored(a: Name, b: Name) {
@@ -52,3 +54,44 @@ pub proof fn nothing_else_clashes(a: Name, b: Name) {
     }
   }
 }
+
+// ## From the text that was typed
+// The claims above would hold if names had no keys or stems at all, and these wouldn't.
+
+// A name duplicates itself, and any other with the same letters.
+pub fn same_letters_duplicate(a: Str, b: Str) -> Bool {
+  claim result
+
+  if plain_form(a).replace(" ", "") != plain_form(b).replace(" ", "") { return true }
+  is_duplicate(Name(a), Name(b))
+}
+
+// A name, and which of its words are left without its leading directions and its endings.
+pub data Marked { text: Text, start: Size, end: Size }
+
+// The brief's rule. No direction or ending hides that two names sound alike, or are a letter apart.
+pub fn directions_and_endings_hide_nothing(a: Marked, b: Marked) -> Bool {
+  claim result
+
+  ours = proper_stem(a) else return true
+  theirs = proper_stem(b) else return true
+  are_alike = soundex.code(ours.spoken) == soundex.code(theirs.spoken)
+    or are_one_apart(ours.written, theirs.written)
+    or are_one_apart(ours.spoken, theirs.spoken)
+  (our_name, their_name) = (Name(a.text), Name(b.text))
+  prove our_name.stems.has(ours) and their_name.stems.has(theirs)
+  resembles(our_name, their_name) or not are_alike
+}
+
+// Returns none if the name is marked wrongly.
+fn proper_stem(name: Marked) -> Stem? {
+  words = split_words(plain_form(name.text))
+  if not is_name_proper(words, name.start, name.end) { return none }
+  Stem(words[name.start..name.end])
+}
+
+// That proof is about real names.
+expect proper_stem(Marked { text: "NW King Jr. Pkwy Ext", start: 2, end: 4 })?.spoken
+  == "kingjunior"
+
+expect proper_stem(Marked { text: "The 5th", start: 1, end: 2 })?.spoken == "fifth"

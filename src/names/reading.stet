@@ -22,7 +22,34 @@ pub data Stem {
 // Two names are exact duplicates if they have a key in common. The likeliest stem comes first.
 pub data Name { keys: List<Text>, has_direction: Bool, stems: List<Stem> }
 
+// A word that isn't an ending, a direction, a title or The.
+fn is_ordinary(word: Text) -> Bool {
+  vocabulary.ending(word) is none and not is_lead_word(word) and vocabulary.title(word) is none
+}
+
+fn is_lead_word(word: Text) -> Bool { word == "the" or vocabulary.direction(word) is not none }
+
+// Whether the words from `start` to `end` are ordinary, with only directions or The before them,
+// and only endings after.
+pub fn is_name_proper(words: [Text], start: Int, end: Int) -> Bool {
+  0 <= start < end <= words.size
+    and every at in 0..start { is_lead_word(words[at]) }
+    and every at in start..end { is_ordinary(words[at]) }
+    and every at in end..words.size { vocabulary.ending(words[at]) is not none }
+}
+
+spec fn has_name_proper(stems: [Stem], words: [Text]) -> Bool {
+  every start in 0..words.size {
+    every end in 0..=words.size {
+      if is_name_proper(words, start, end) { stems.has(Stem(words[start..end])) }
+    }
+  }
+}
+
 pub fn Name.new(text: Str) -> Name {
+  claim result.keys.has(sign_text.plain_form(text).replace(" ", ""))
+  claim has_name_proper(result.stems, split_words(sign_text.plain_form(text)))
+
   plain = sign_text.plain_form(text)
   var name = Name { keys: [], has_direction: false, stems: [] }
   (written, regrouped) = (split_words(plain), regrouped_words(text))
@@ -35,6 +62,9 @@ pub fn Name.new(text: Str) -> Name {
 }
 
 fn Name.add_reading(edit self, written: [Text]) {
+  claim has_name_proper(@stems, written)
+  claim every stem in old @stems { @stems.has(stem) }
+
   lead = lead_size(written)
 
   // These seldom differ, but N E Street may be Northeast Street or North E Street.
@@ -49,6 +79,9 @@ fn Name.add_reading(edit self, written: [Text]) {
 }
 
 fn add_new<T: Equal>(edit known: List<T>, take items: List<T>) {
+  claim every item in old known { known.has(item) }
+  claim every item in old items { known.has(item) }
+
   for item in take items {
     if not known.has(item) { known.push(item) }
   }
@@ -57,7 +90,12 @@ fn add_new<T: Equal>(edit known: List<T>, take items: List<T>) {
 // The Soundex code that's shown for the name.
 pub fn Name.code(self) -> Text { @stems.first()?.code else "" }
 
-fn Stem.new(words: [Text], has_ending: Bool = false) -> Stem {
+pub fn Stem.new(words: [Text], has_ending: Bool = false) -> Stem {
+  claim result.direction is :absent
+  claim result.written == words.map(word => vocabulary.in_full(word)).join("")
+  claim result.spoken == said(words.map(word => vocabulary.in_full(word)))
+  claim has_ending or result.code == soundex.code(result.spoken)
+
   full_words = words.map(word => vocabulary.in_full(word))
   spoken = said(full_words)
   code: Text? = if has_ending { none } else { soundex.code(spoken) }
@@ -69,7 +107,7 @@ fn Stem.new(words: [Text], has_ending: Bool = false) -> Stem {
 fn said(words: [Text]) -> Text { words.map(word => numbers.spell_out(word)).join("") }
 
 // Before the name proper, NW and Northwest become two words, as N.W. and North-West already are.
-fn split_words(plain: Str) -> List<Text> {
+pub fn split_words(plain: Str) -> List<Text> {
   var words = plain.words().list().map(word => Text(word))
   for at in reverse 0..lead_size(words) {
     (first, second) = vocabulary.halves(vocabulary.in_full(words[at])) else continue
@@ -97,6 +135,15 @@ fn read_in_parts(written: [Text]) -> List<Text> {
 
 // Writes out a name's endings, titles and directions.
 fn read_words(take words: List<Text>) -> List<Text> {
+  claim result.size == old words.size
+  claim every start in 0..result.size {
+    every end in 0..=result.size {
+      if is_name_proper(old words, start, end) {
+        is_name_proper(result, start, end) and result[start..end] == (old words)[start..end]
+      }
+    }
+  }
+
   (ending_start, ending_end) = ending_bounds(words)
 
   // The E in E Street is a name, and not a direction.
@@ -119,6 +166,13 @@ fn read_words(take words: List<Text>) -> List<Text> {
 // Returns where a name's endings start and stop. Oak Hill Road has two, and a direction may follow
 // them. The first word is never an ending, so Park Lane keeps its Park.
 fn ending_bounds(words: [Text]) -> (Int, Int) {
+  claim 0 <= result.0 <= result.1 <= words.size
+  claim every first in 0..words.size {
+    every last in 0..=words.size {
+      if is_name_proper(words, first, last) { result == (last, words.size) }
+    }
+  }
+
   var end = words.size
   while end > 1 and vocabulary.direction(words[end - 1]) is not none { end -= 1 }
 
@@ -140,6 +194,13 @@ fn has_lead_word(words: [Text]) -> Bool {
 
 // Returns how many words come before the name proper.
 fn lead_size(words: [Text]) -> Int {
+  claim 0 <= result <= words.size
+  claim every start in 0..words.size {
+    every end in 0..=words.size {
+      if is_name_proper(words, start, end) { result == start }
+    }
+  }
+
   var size = 0
   while has_lead_word(words[size..]) { size += 1 }
 
@@ -149,13 +210,28 @@ fn lead_size(words: [Text]) -> Int {
 // Begins with the name proper, and puts the `lead` words before it back one at a time. So North
 // West Gate Road gives Gate, West Gate and North West Gate.
 fn stems_of(words: [Text], lead: Int) -> List<Stem> {
+  claim every end in 0..=words.size {
+    if is_name_proper(words, lead, end) { result.has(Stem(words[lead..end])) }
+  }
+
   // In North West Road, both words may be the name proper.
   proper_start = if is_second_half(words, lead) { lead - 1 } else { lead }
   last_direction = words[..proper_start].find_last_where(word => word != "the")
 
   var stems = List<Stem>()
   for start in reverse 0..=lead {
+    invariant every end in 0..=words.size {
+      if start < lead and is_name_proper(words, lead, end) { stems.has(Stem(words[lead..end])) }
+    }
+
     var found = stems_by_endings(words[start..])
+    prove every end in 0..=words.size {
+      if is_name_proper(words, start, end) { found.has(Stem(words[start..end])) }
+    } by {
+      prove is_name_proper(words[start..], 0, end - start)
+      prove words[start..][..end - start] == words[start..end]
+    }
+
     if last_direction is some(last) and start <= last {
       for edit stem in found {
         is_lone_half = is_second_half(words, start) and stem.written == words[start]
@@ -179,6 +255,10 @@ fn is_second_half(words: [Text], at: Int) -> Bool {
 // Drops the endings one at a time, so Oak Hill Road gives Oak Hill and then Oak. All the words
 // together come last.
 fn stems_by_endings(words: [Text]) -> List<Stem> {
+  claim every last in 0..=words.size {
+    if is_name_proper(words, 0, last) { result.has(Stem(words[..last])) }
+  }
+
   (start, end) = ending_bounds(words)
   var stems = List<Stem>()
   for size in reverse start..end { stems.push(Stem(words[..size])) }

@@ -72,6 +72,23 @@ test "any two initials make the same name, with their dots or without" {
   }
 }
 
+// The proofs take the vocabulary's word for what an ending is, so this list is kept apart from it.
+const endings = """
+  alley avenue bend boulevard bypass causeway circle close commons court cove crescent crossing
+  drive expressway extension freeway gardens green grove heights highway hill hollow landing lane
+  loop mews parade park parkway pass path pike place plaza point quay ridge rise road row run
+  square street terrace trace trail turnpike view walk way
+  """
+
+test "every ending is ignored, with a direction after it or without" {
+  for ending in endings.words() {
+    for direction in ["", "N", "South", "N.W."] {
+      expect Name("Lee {ending} {direction}").code() == "L000"
+      expect clash("Lee {ending} {direction}", "Lea Road")
+    }
+  }
+}
+
 // ## Directions
 
 // Each line has the ways to write one direction.
