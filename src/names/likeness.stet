@@ -59,7 +59,7 @@ pub fn explain(a: Name, b: Name) -> Likeness? {
 
 // `both_directed` says that each stem's name has a direction before its name proper. A direction
 // takes up most of a Soundex code, so then it doesn't count toward sound.
-fn reason_for(a: Stem, b: Stem, both_directed: Bool) -> Reason? {
+pub fn reason_for(a: Stem, b: Stem, both_directed: Bool) -> Reason? {
   // Half of a direction isn't compared with another direction, or NW would resemble SW.
   parts = [a.direction, b.direction]
   if parts.has(:lone_half) and not parts.has(:absent) { return none }

@@ -1,70 +1,142 @@
 // Finds the look-alikes within a whole list, without comparing every pair. This only marks the list
 // that's shown. A proposal is always compared with each street.
+part pairing_proof
+
+import /share/letters { are_one_apart }
 import ./likeness
-import ./reading { Name }
+import ./reading { Name, Stem }
 
 // Returns, for each name, the positions of the others that it resembles, in order.
 pub fn look_alikes(names: [Name]) -> List<List<Int>> {
-  var holders = Map<Text, List<Int>>()
+  // It finds just what comparing every pair would.
+  claim result.size == names.size
+  claim every at, alike in result {
+    every other: Int { alike.has(other) == are_alike(names, at, other) }
+  }
+
+  claim every alike in result {
+    every i in 1..alike.size { alike[i - 1] < alike[i] }
+  }
+
+  holders = holders_by_clue(names)
+  var found = List.filled(names.size, Set<Int>())
   for at, name in names {
-    // A name isn't filed under its direction's sound, or every North street would try the rest.
-    for clue in clues(name, with_every_code: not name.has_direction) {
-      holders.get_or_insert(clue, []).push(at)
+    invariant found.size == names.size and has_only_alike(found, names)
+    invariant every i in 0..at {
+      every j in 0..names.size { is_marked_if_led(found, names, i, j) }
+    }
+
+    others = suspects(holders, name)
+    for other in others {
+      invariant found.size == names.size and has_only_alike(found, names)
+      invariant every i in 0..at {
+        every j in 0..names.size { is_marked_if_led(found, names, i, j) }
+      }
+
+      invariant every j in 0..names.size { _rest.has(j) or is_marked_if_led(found, names, at, j) }
+
+      if other != at and not found[at].has(other) and likeness.resembles(name, names[other]) {
+        found[at].add(other)
+        found[other].add(at)
+      }
     }
   }
 
-  var found = List.filled(names.size, Set<Int>())
-  for at, name in names {
-    var tried = Set.of([at])
-    for clue in clues(name, with_every_code: true) {
-      for other in holders.get(clue) else [] {
-        if not tried.add(other) or found[at].has(other) { continue }
-        if likeness.resembles(name, names[other]) {
-          found[at].add(other)
-          found[other].add(at)
-        }
-      }
-    }
+  proof every_pair_is_tried(names)
+  prove every i in 0..names.size {
+    every j: Int { found[i].has(j) == are_alike(names, i, j) }
   }
 
   found.map(alike => alike.keys().sorted())
 }
 
+// ## Clues
 // Two names can only resemble each other if they share one of these: a key, a Soundex code, a
 // spelling, or a spelling with one letter left out.
-fn clues(name: Name, with_every_code: Bool) -> Set<Text> {
-  var all = Set.of(name.keys)
-  for stem in name.stems {
-    all.add(stem.key)
-    all.add(stem.literal)
-    if stem.code is some(code) and (with_every_code or stem.direction is :absent) { all.add(code) }
-    add_spellings(edit all, stem.written)
-    if stem.spoken != stem.written { add_spellings(edit all, stem.spoken) }
+
+type Clue = List<u8>
+
+fn holders_by_clue(names: [Name]) -> Map<Clue, List<Int>> {
+  claim every at, name in names {
+    every clue: Clue {
+      if is_filed_under(name, clue) { holds(result, clue, at) }
+    }
   }
+
+  var holders = Map<Clue, List<Int>>()
+  for at, name in names {
+    invariant every i in 0..at {
+      every clue: Clue {
+        if is_filed_under(names[i], clue) { holds(holders, clue, i) }
+      }
+    }
+
+    // A name isn't filed under its direction's sound, or every North street would try the rest.
+    all = clues(name, with_every_code: not name.has_direction)
+    for clue in all {
+      invariant every i in 0..at {
+        every c: Clue {
+          if is_filed_under(names[i], c) { holds(holders, c, i) }
+        }
+      }
+
+      invariant every c in all { _rest.has(c) or holds(holders, c, at) }
+
+      holders.get_or_insert(clue, []).push(at)
+    }
+  }
+
+  holders
+}
+
+// The positions of the names that are filed under any of this one's clues.
+fn suspects(holders: Map<Clue, List<Int>>, name: Name) -> Set<Int> {
+  claim every clue: Clue {
+    every at: Int {
+      if is_clue(clue, name, true) and holds(holders, clue, at) { result.has(at) }
+    }
+  }
+
+  var positions = Set<Int>()
+  for clue in clues(name, with_every_code: true) {
+    for at in holders.get(clue) else [] { positions.add(at) }
+  }
+
+  positions
+}
+
+fn clues(name: Name, with_every_code: Bool) -> Set<Clue> {
+  claim every clue: Clue {
+    if is_clue(clue, name, with_every_code) { result.has(clue) }
+  }
+
+  var all = Set<Clue>()
+  for key in name.keys { all.add(key.bytes) }
+  for stem in name.stems { add_stem(edit all, stem, with_every_code) }
 
   all
 }
 
-fn add_spellings(edit all: Set<Text>, word: Str) {
-  all.add(word)
-  for at in 0..word.size { all.add(word[..at] + word[at + 1..]) }
+fn add_stem(edit all: Set<Clue>, stem: Stem, with_every_code: Bool) {
+  claim every clue: Clue {
+    if (old all).has(clue) or is_stem_clue(clue, stem, with_every_code) { all.has(clue) }
+  }
+
+  all.add(stem.key.bytes)
+  all.add(stem.literal.bytes)
+  if stem.code is some(code) and (with_every_code or stem.direction is :absent) {
+    all.add(code.bytes)
+  }
+
+  add_spellings(edit all, stem.written)
+  if stem.spoken != stem.written { add_spellings(edit all, stem.spoken) }
 }
 
-test "it finds just what comparing every pair would" {
-  words = [
-    "Northgate", "Easton", "Oak", "Oaks", "Soak", "Pine", "Vine", "Penny", "1st", "Fist", "14th",
-    "15th", "A", "B", "Ave A", "Avenue A", "St A", "Street A", "JR Oak", "J.R. Oak",
-  ]
-  var names = List<Name>()
-  for word in words {
-    for form in ["_ Road", "_ Hill", "_ Mill", "North _ Lane", "S.E. _ Way", "_"] {
-      names.push(Name(form.replace("_", word)))
-    }
+fn add_spellings(edit all: Set<Clue>, word: [u8]) {
+  claim every clue: Clue {
+    if (old all).has(clue) or is_spelling(clue, word) { all.has(clue) }
   }
 
-  everyone = List.filled_by(names.size, at => Int(at))
-  for at, found in look_alikes(names) {
-    expect found
-      == everyone.filter(other => other != at and likeness.resembles(names[at], names[other]))
-  }
+  all.add(word)
+  for at in 0..word.size { all.add(word[..at] + word[at + 1..]) }
 }

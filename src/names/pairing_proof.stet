@@ -1,0 +1,133 @@
+// Why pairing.stet misses no pair. Of two names that resemble each other, at least one has a clue
+// that the other is filed under.
+part of pairing
+
+spec fn are_alike(names: [Name], i: Int, j: Int) -> Bool {
+  opaque
+
+  0 <= i < names.size and 0 <= j < names.size and i != j and likeness.resembles(names[i], names[j])
+}
+
+spec fn has_only_alike(found: [Set<Int>], names: [Name]) -> Bool {
+  every i, alike in found {
+    every j in alike {
+      are_alike(names, i, j) and 0 <= j < found.size and found[j].has(i)
+    }
+  }
+}
+
+spec fn is_marked_if_led(found: [Set<Int>], names: [Name], i: Int, j: Int) -> Bool {
+  require 0 <= i < names.size and 0 <= j < names.size and found.size == names.size
+
+  if are_alike(names, i, j) and leads_to(names[i], names[j]) { found[i].has(j) } else { true }
+}
+
+spec fn is_filed_under(name: Name, clue: Clue) -> Bool {
+  is_clue(clue, name, not name.has_direction)
+}
+
+spec fn leads_to(name: Name, other: Name) -> Bool {
+  opaque
+
+  any clue: Clue { is_clue(clue, name, true) and is_filed_under(other, clue) }
+}
+
+spec fn holds(holders: Map<Clue, List<Int>>, clue: Clue, at: Int) -> Bool {
+  holders.get(clue) is some(positions) and positions.has(at)
+}
+
+spec fn is_clue(clue: Clue, name: Name, with_every_code: Bool) -> Bool {
+  opaque
+
+  (any key in name.keys { clue == key.bytes })
+    or any stem in name.stems { is_stem_clue(clue, stem, with_every_code) }
+}
+
+spec fn is_stem_clue(clue: Clue, stem: Stem, with_every_code: Bool) -> Bool {
+  is_code = stem.code is some(code)
+    and clue == code.bytes
+    and (with_every_code or stem.direction is :absent)
+  is_code
+    or clue == stem.key.bytes
+    or clue == stem.literal.bytes
+    or is_spelling(clue, stem.written)
+    or is_spelling(clue, stem.spoken)
+}
+
+spec fn is_spelling(clue: Clue, word: [u8]) -> Bool {
+  clue == word or any at in 0..word.size { clue == word[..at] + word[at + 1..] }
+}
+
+proof fn every_pair_is_tried(names: [Name]) {
+  claim every i in 0..names.size {
+    every j in 0..names.size {
+      if are_alike(names, i, j) {
+        are_alike(names, j, i) and (leads_to(names[i], names[j]) or leads_to(names[j], names[i]))
+      }
+    }
+  } by {
+    look_alikes_lead(names[i], names[j])
+  }
+}
+
+proof fn look_alikes_lead(a: Name, b: Name) {
+  claim if likeness.resembles(a, b) { likeness.resembles(b, a) }
+  claim if likeness.resembles(a, b) { leads_to(a, b) or leads_to(b, a) }
+
+  prove every key in a.keys {
+    if b.keys.has(key) { leads_to(a, b) }
+  } by {
+    clue_leads(a, b, key.bytes)
+  }
+
+  prove every ours in a.stems {
+    every theirs in b.stems {
+      if likeness.reason_for(ours, theirs, a.has_direction and b.has_direction) is not none {
+        leads_to(a, b) or leads_to(b, a)
+      }
+    }
+  } by {
+    stems_lead(a, b, ours, theirs)
+  }
+}
+
+proof fn stems_lead(a: Name, b: Name, ours: Stem, theirs: Stem) {
+  require a.stems.has(ours) and b.stems.has(theirs)
+  require likeness.reason_for(ours, theirs, a.has_direction and b.has_direction) is not none
+  claim leads_to(a, b) or leads_to(b, a)
+
+  clue = shared_clue(ours, theirs)
+  prove is_stem_clue(clue, ours, true) and is_stem_clue(clue, theirs, true)
+  if is_stem_clue(clue, theirs, not b.has_direction) {
+    clue_leads(a, b, clue)
+  } else {
+    prove is_stem_clue(clue, ours, not a.has_direction)
+    clue_leads(b, a, clue)
+  }
+}
+
+spec fn shared_clue(a: Stem, b: Stem) -> Clue {
+  if a.key == b.key { return a.key.bytes }
+  if a.literal == b.literal { return a.literal.bytes }
+  shared_spelling(a.written, b.written)
+    else shared_spelling(a.spoken, b.spoken)
+    else (a.code else "").bytes
+}
+
+spec fn shared_spelling(a: [u8], b: [u8]) -> Clue? {
+  claim if result is some(clue) { is_spelling(clue, a) and is_spelling(clue, b) }
+
+  if a == b { return a }
+  if not are_one_apart(a, b) { return none }
+  if a.size != b.size {
+    return if a.size < b.size { a } else { b }
+  }
+
+  at = letters.first_difference(a, b)
+  a[..at] + a[at + 1..]
+}
+
+proof fn clue_leads(a: Name, b: Name, clue: Clue) {
+  require is_clue(clue, a, true) and is_filed_under(b, clue)
+  claim leads_to(a, b)
+}
