@@ -47,7 +47,30 @@ pub data StreetIndexes { name: store.Index<(Text, Text)> }
 // as the same, and the server still has to start. `State.rules` keeps out any new duplicate.
 pub StreetIndexes is store.Indexes<(Text, Text), Street> {
   fn add_keys(edit self, key: (Text, Text), street: Street) {
-    for name_key in Name(street.name).keys { @name.add((key.0, name_key)) }
+    claim every entry: (Text, Text) {
+      @name.has(entry) == ((old @name).has(entry) or is_entry_for(entry, key.0, Name(street.name)))
+    }
+
+    file_under_keys(edit @name, key.0, Name(street.name))
+  }
+}
+
+spec fn is_entry_for(entry: (Text, Text), area_id: Str, name: Name) -> Bool {
+  entry.0 == area_id and name.keys.has(entry.1)
+}
+
+fn file_under_keys(edit index: store.Index<(Text, Text)>, area_id: Text, name: Name) {
+  claim every entry: (Text, Text) {
+    index.has(entry) == ((old index).has(entry) or is_entry_for(entry, area_id, name))
+  }
+
+  for done, key in name.keys {
+    invariant every entry: (Text, Text) {
+      is_added = entry.0 == area_id and name.keys[..done].has(entry.1)
+      index.has(entry) == ((old index).has(entry) or is_added)
+    }
+
+    index.add((area_id, key))
   }
 }
 
@@ -72,10 +95,20 @@ pub data ProposalIndexes {
 
 pub ProposalIndexes is store.Indexes<Text, Proposal> {
   fn add_keys(edit self, _id: Text, proposal: Proposal) {
+    claim every id: Text {
+      @developer.has(id) == ((old @developer).has(id) or id == proposal.developer_id)
+    }
+
+    claim every entry: (Text, Text) {
+      is_added =
+        proposal.status is :open and is_entry_for(entry, proposal.area_id, Name(proposal.name))
+      @open_name.has(entry) == ((old @open_name).has(entry) or is_added)
+    }
+
     @developer.add(proposal.developer_id)
     if proposal.status is not :open { return }
     @open_in.add(proposal.area_id)
-    for name_key in Name(proposal.name).keys { @open_name.add((proposal.area_id, name_key)) }
+    file_under_keys(edit @open_name, proposal.area_id, Name(proposal.name))
   }
 }
 
@@ -118,14 +151,14 @@ pub State is store.Tables
 // Whether the street with this key is in the area, and has the name.
 pub spec fn State.is_called(self, key: (Text, Text), area_id: Str, name: Name) -> Bool {
   street = @streets.row(key) else return false
-  key.0 == area_id and likeness.is_duplicate(name, Name(street.name))
+  key.0 == area_id and likeness.share_key(name, Name(street.name))
 }
 
 spec fn State.is_proposing(self, id: Str, area_id: Str, name: Name) -> Bool {
   proposal = @proposals.row(id) else return false
   proposal.status is :open
     and proposal.area_id == area_id
-    and likeness.is_duplicate(name, Name(proposal.name))
+    and likeness.share_key(name, Name(proposal.name))
 }
 
 // In this list and the next, a row comes once for each of the name's keys that it has.
@@ -139,7 +172,37 @@ pub fn State.streets_called(self, area_id: Str, name: Name) -> List<((Text, Text
 
   claim every found in result { @is_called(found.0, area_id, name) }
 
-  name.keys.flat_map(key => @streets.all_with_key(it => it.name, (area_id, key)).to_list())
+  var rows = List<((Text, Text), Street)>()
+  for done, name_key in name.keys {
+    invariant every found in rows { @is_called(found.0, area_id, name) }
+    invariant every i in 0..done {
+      every key: (Text, Text) {
+        if @has_name_key(key, area_id, name.keys[i]) {
+          any found in rows { found.0 == key }
+        }
+      }
+    }
+
+    rows.append(@streets_filed_under(area_id, name_key))
+  }
+
+  rows
+}
+
+spec fn State.has_name_key(self, key: (Text, Text), area_id: Str, name_key: Text) -> Bool {
+  @streets.row(key) is some(street) and key.0 == area_id and Name(street.name).keys.has(name_key)
+}
+
+fn State.streets_filed_under(self, area_id: Str, name_key: Text) -> List<((Text, Text), Street)> {
+  claim every key: (Text, Text) {
+    if @has_name_key(key, area_id, name_key) {
+      any found in result { found.0 == key }
+    }
+  }
+
+  claim every found in result { @has_name_key(found.0, area_id, name_key) }
+
+  @streets.all_with_key(it => it.name, (area_id, name_key)).to_list()
 }
 
 pub fn State.open_proposals_of(self, area_id: Str, name: Name) -> List<(Text, Proposal)> {
@@ -151,7 +214,40 @@ pub fn State.open_proposals_of(self, area_id: Str, name: Name) -> List<(Text, Pr
 
   claim every found in result { @is_proposing(found.0, area_id, name) }
 
-  name.keys.flat_map(key => @proposals.all_with_key(it => it.open_name, (area_id, key)).to_list())
+  var rows = List<(Text, Proposal)>()
+  for done, name_key in name.keys {
+    invariant every found in rows { @is_proposing(found.0, area_id, name) }
+    invariant every i in 0..done {
+      every id: Text {
+        if @holds_name_key(id, area_id, name.keys[i]) {
+          any found in rows { found.0 == id }
+        }
+      }
+    }
+
+    rows.append(@proposals_filed_under(area_id, name_key))
+  }
+
+  rows
+}
+
+spec fn State.holds_name_key(self, id: Str, area_id: Str, name_key: Text) -> Bool {
+  proposal = @proposals.row(id) else return false
+  proposal.status is :open
+    and proposal.area_id == area_id
+    and Name(proposal.name).keys.has(name_key)
+}
+
+fn State.proposals_filed_under(self, area_id: Str, name_key: Text) -> List<(Text, Proposal)> {
+  claim every id: Text {
+    if @holds_name_key(id, area_id, name_key) {
+      any found in result { found.0 == id }
+    }
+  }
+
+  claim every found in result { @holds_name_key(found.0, area_id, name_key) }
+
+  @proposals.all_with_key(it => it.open_name, (area_id, name_key)).to_list()
 }
 
 // If this exact name is taken in the area, returns a sentence that says so.
