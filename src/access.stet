@@ -8,6 +8,7 @@ import ./state { Application, Area, Event, Proposal, State }
 
 pub table Action | role: Role | refusal: Str {
   keep_lists     | :registrar | "Only a registrar can change the areas and their streets."
+  keep_accounts  | :registrar | "Only a registrar can change someone else's account."
   propose        | :developer | "Only a developer can propose a name."
 }
 

@@ -122,6 +122,14 @@ export mutation answer(
   verdict: Verdict,
   note: Note,
 ) {
+  // What's saved is what the dispatcher said, about the pair that they saw and no other.
+  spec pair = (seen.value.proposal_id, seen.value.street_id)
+  claim if succeeds {
+    db.answers.row(pair) is some(given) and given.verdicts.get(tx.user_id) == verdict
+  }
+
+  claim db.answers.differs_only_at((old db).answers, pair)
+
   Question { proposal_id: id, street_id, .. } = seen.value
   proposal = access.proposal_to(db, tx, id, :answer)
   street = db.streets.get((proposal.area_id, street_id))

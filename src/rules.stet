@@ -20,6 +20,10 @@ pub fn lists_are_registrars(before: State, after: State, tx: Tx) -> Bool {
     and after.retirements.all_changes(before.retirements, (_, _, _) => is_registrar)
 }
 
+pub fn areas_stay(before: State, after: State) -> Bool {
+  after.areas.all_changes(before.areas, (_, _, now) => now is not none)
+}
+
 pub fn streets_are_fixed(before: State, after: State) -> Bool {
   after.streets.all_changes(before.streets, (_, was, now) => was is none or now is none)
 }
@@ -59,6 +63,14 @@ pub fn retirements_are_recorded(before: State, after: State, tx: Tx) -> Bool {
   is_recorded and after.retirements.all_old_rows(before.retirements, _ => false)
 }
 
+// Answers are saved by a street's id, so a street that took a retired one's would get its consents.
+pub fn retired_streets_stay_retired(before: State, after: State) -> Bool {
+  after.streets.all_changes(
+    before.streets,
+    (key, _, now) => now is none or not after.retirements.has(key),
+  )
+}
+
 // ## Proposals
 
 pub fn proposals_are_developers(before: State, after: State, tx: Tx) -> Bool {
@@ -82,6 +94,35 @@ pub fn new_proposals_are_distinct(before: State, after: State) -> Bool {
   })
 }
 
+pub fn new_proposals_are_unlisted(before: State, after: State) -> Bool {
+  after.proposals.all_changes(before.proposals, (_, was, now) => {
+    (none, some(proposal)) = (was, now) else return true
+    after.streets_called(proposal.area_id, Name(proposal.name)).is_empty()
+  })
+}
+
+// Otherwise the registrar could skip the dispatchers, by saying that a proposed street exists.
+pub fn recorded_streets_are_unproposed(before: State, after: State) -> Bool {
+  after.streets.all_changes(before.streets, (key, was, now) => {
+    was is not none or now?.origin != :recorded or has_no_proposal(after, key)
+  })
+}
+
+// No open proposal in its area duplicates this street.
+pub spec fn is_unproposed(db: State, key: (Text, Text)) -> Bool {
+  opaque
+
+  street = db.streets.row(key) else return true
+  every id: Text { not db.is_proposing(id, key.0, Name(street.name)) }
+}
+
+fn has_no_proposal(db: State, key: (Text, Text)) -> Bool {
+  claim result == is_unproposed(db, key)
+
+  street = db.streets.get(key) else return true
+  db.open_proposals_of(key.0, Name(street.name)).is_empty()
+}
+
 pub fn proposals_only_close(before: State, after: State) -> Bool {
   only_closes = after.proposals.all_changes(before.proposals, (_, was, now) => {
     was is none or (now is some(next) and was == Proposal { ..next, status: :open })
@@ -100,6 +141,18 @@ pub fn history_only_grows(before: State, after: State) -> Bool {
   after.history.all_old_rows(before.history, _ => false)
 }
 
+pub fn steps_are_in_history(before: State, after: State) -> Bool {
+  after.proposals.all_changes(before.proposals, (id, _, _) => has_new_event(before, after, id))
+    and after.answers.all_changes(
+      before.answers,
+      (key, _, _) => has_new_event(before, after, key.0),
+    )
+}
+
+fn has_new_event(before: State, after: State, id: Text) -> Bool {
+  after.history.count_under(id) > before.history.count_under(id)
+}
+
 // ## Dispatchers' answers
 
 pub fn answers_are_dispatchers(before: State, after: State, tx: Tx) -> Bool {
@@ -114,6 +167,15 @@ pub fn answers_are_own(before: State, after: State, tx: Tx) -> Bool {
     (earlier, later) = ((was else Answers {}).verdicts, (now else Answers {}).verdicts)
     earlier.all((id, verdict) => id == tx.user_id or later.get(id) == verdict)
       and later.all((id, verdict) => id == tx.user_id or earlier.get(id) == verdict)
+  })
+}
+
+// So no consent can be given in advance, to a street that the dispatcher hasn't seen.
+pub fn answers_are_to_clashes(before: State, after: State) -> Bool {
+  after.answers.all_changes(before.answers, (key, _, _) => {
+    proposal = before.proposals.get(key.0) else return false
+    street = before.streets.get((proposal.area_id, key.1)) else return false
+    likeness.resembles(Name(proposal.name), Name(street.name))
   })
 }
 

@@ -154,7 +154,7 @@ pub spec fn State.is_called(self, key: (Text, Text), area_id: Str, name: Name) -
   key.0 == area_id and likeness.share_key(name, Name(street.name))
 }
 
-spec fn State.is_proposing(self, id: Str, area_id: Str, name: Name) -> Bool {
+pub spec fn State.is_proposing(self, id: Str, area_id: Str, name: Name) -> Bool {
   proposal = @proposals.row(id) else return false
   proposal.status is :open
     and proposal.area_id == area_id
@@ -300,10 +300,11 @@ pub State is saved_state.Stored {
   // This runs after every change, whichever mutation, job or sign-up made it. If a rule is broken,
   // nothing is saved. Each `proved require` has `stet prove` show that no mutation breaks it.
   fn rules(before: State, after: State, edit tx: saved_state.Tx) {
-    tx.guard_rule(
+    kept_names = tx.keeps_rule(
       "only a registrar can set someone else's name",
       rules.names_are_own(before, after, tx),
     )
+    proved require kept_names
 
     kept_lists = tx.keeps_rule(
       "only a registrar keeps the lists",
@@ -380,5 +381,34 @@ pub State is saved_state.Stored {
     kept_listings =
       tx.keeps_rule("an approved name joins the list", rules.approvals_are_listed(before, after))
     proved require kept_listings
+
+    kept_areas = tx.keeps_rule("an area is never removed", rules.areas_stay(before, after))
+    proved require kept_areas
+
+    kept_listed_names =
+      tx.keeps_rule("no listed name is proposed", rules.new_proposals_are_unlisted(before, after))
+    proved require kept_listed_names
+
+    kept_held_names = tx.keeps_rule(
+      "no proposed name is recorded",
+      rules.recorded_streets_are_unproposed(before, after),
+    )
+    proved require kept_held_names
+
+    kept_clashes =
+      tx.keeps_rule("an answer is to a real clash", rules.answers_are_to_clashes(before, after))
+    proved require kept_clashes
+
+    kept_steps = tx.keeps_rule(
+      "each answer and decision is in the history",
+      rules.steps_are_in_history(before, after),
+    )
+    proved require kept_steps
+
+    // This is only checked, since a proof can't tell that a new id has never been used.
+    tx.guard_rule(
+      "a retired street never returns",
+      rules.retired_streets_stay_retired(before, after),
+    )
   }
 }

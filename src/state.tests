@@ -6,6 +6,7 @@ fn sample_state() -> State {
   sample.areas.insert("north", Area { name: "North" })
   sample.areas.insert("south", Area { name: "South" })
   sample.streets.insert(("north", "oak"), recorded("Oak Road"))
+  sample.retirements.insert(("north", "yew"), retired("Yew Walk", "reg"))
   sample.proposals.insert("oaks", anns("Oaks Lane"))
   sample.proposals.insert("closed", Proposal { ..anns("Ash Way"), status: :rejected })
   sample.history.insert(("oaks", "1"), comment("Hello"))
@@ -26,6 +27,17 @@ fn answer(edit db: State, id: Str, street_id: Str, dispatcher: Str, verdict: Ver
   var answers = db.answers.get((id, street_id)) else Answers {}
   answers.verdicts[dispatcher] = verdict
   db.answers.put((id, street_id), answers)
+  add_event(edit db, id)
+}
+
+fn propose(edit db: State, id: Str, name: StreetName) {
+  db.proposals.put(id, anns(name))
+  add_event(edit db, id)
+}
+
+// The rules can't read an event, so any will do.
+fn add_event(edit db: State, id: Str) {
+  db.history.insert((id, "event {db.history.size()}"), comment(""))
 }
 
 fn comment(note: Note) -> Private<Event> {
@@ -34,6 +46,7 @@ fn comment(note: Note) -> Private<Event> {
 
 fn set_status(edit db: State, id: Str, status: Status) {
   _ = db.proposals.update(id, proposal => { proposal.status = status })
+  add_event(edit db, id)
 }
 
 fn anns(name: StreetName) -> Proposal {
@@ -46,7 +59,10 @@ fn recorded(name: StreetName) -> Street {
 
 // Returns the name of the first rule that this edit of the sample breaks, or "" if it's allowed.
 fn broken_rule(user_id: Str, role: Role, make_edit: fn(edit State)) -> Text {
-  before = sample_state()
+  broken_from(sample_state(), user_id, role, make_edit)
+}
+
+fn broken_from(before: State, user_id: Str, role: Role, make_edit: fn(edit State)) -> Text {
   var after = copy before, tx = saved_state.fake_tx(user_id, Moment.epoch(), role.rank())
   make_edit(edit after)
   saved_state.run_rules(before, after, edit tx)
@@ -84,8 +100,11 @@ test "no duplicate joins a list" {
 
 fn retire_oak(edit db: State, by: Str) {
   db.streets.remove(("north", "oak"))
-  record = Retirement { name: "Oak Road", reason: "Gone", by, at: Moment.epoch() }
-  db.retirements.put(("north", "oak"), record)
+  db.retirements.put(("north", "oak"), retired("Oak Road", by))
+}
+
+fn retired(name: StreetName, by: Str) -> Retirement {
+  Retirement { name, reason: "Gone", by, at: Moment.epoch() }
 }
 
 test "a retired street leaves a lasting record" {
@@ -93,11 +112,12 @@ test "a retired street leaves a lasting record" {
   expect broken_rule("reg", :registrar, db => retire_oak(edit db, "reg")) == ""
   expect broken_rule("reg", :registrar, db => retire_oak(edit db, "someone else")) == rule
   expect broken_rule("reg", :registrar, db => db.streets.remove(("north", "oak"))) == rule
+  expect broken_rule("reg", :registrar, db => db.retirements.remove(("north", "yew"))) == rule
 }
 
 test "only a developer proposes, in their own name" {
   rule = "only a developer proposes, in their own name"
-  expect broken_rule("ann", :developer, db => db.proposals.put("elm", anns("Elm Way"))) == ""
+  expect broken_rule("ann", :developer, db => propose(edit db, "elm", "Elm Way")) == ""
   expect broken_rule("bo", :developer, db => db.proposals.put("elm", anns("Elm Way"))) == rule
   expect broken_rule("ann", :dispatcher, db => db.proposals.put("elm", anns("Elm Way"))) == rule
 
@@ -106,7 +126,7 @@ test "only a developer proposes, in their own name" {
 }
 
 test "an open proposal holds its name" {
-  expect broken_rule("ann", :developer, db => db.proposals.put("twin", anns("Ash Wy"))) == ""
+  expect broken_rule("ann", :developer, db => propose(edit db, "twin", "Ash Wy")) == ""
   expect broken_rule("ann", :developer, db => db.proposals.put("twin", anns("Pine Rd")))
     == "an open proposal holds its name"
 }
@@ -186,4 +206,52 @@ test "an approved name joins the list" {
 
   street = Street { ..recorded("Pine Road"), origin: :approved }
   expect broken_rule("reg", :registrar, db => db.streets.put(("north", "pine"), street)) == rule
+}
+
+test "an area is never removed" {
+  expect broken_rule("reg", :registrar, db => db.areas.put("south", Area { name: "Bay" })) == ""
+  expect broken_rule("reg", :registrar, db => db.areas.remove("south"))
+    == "an area is never removed"
+}
+
+test "no listed name is proposed" {
+  var before = sample_state()
+  before.streets.insert(("north", "elm"), recorded("Elm Way"))
+  before.streets.insert(("south", "fir"), recorded("Fir Way"))
+  expect broken_from(before, "ann", :developer, db => propose(edit db, "twin", "Fir Wy")) == ""
+  expect broken_from(before, "ann", :developer, db => propose(edit db, "twin", "Elm Wy"))
+    == "no listed name is proposed"
+}
+
+test "no proposed name is recorded" {
+  (open, closed) = (recorded("Pine Rd"), recorded("Ash Way"))
+  expect broken_rule("reg", :registrar, db => db.streets.put(("north", "new"), closed)) == ""
+  expect broken_rule("reg", :registrar, db => db.streets.put(("south", "new"), open)) == ""
+  expect broken_rule("reg", :registrar, db => db.streets.put(("north", "new"), open))
+    == "no proposed name is recorded"
+}
+
+test "an answer is to a real clash" {
+  // Pine Road is nothing like Oak Road, and Vine Street isn't a street yet.
+  street_id = each("oak", "vine")
+  expect broken_rule("eli", :dispatcher, db => answer(edit db, "pine", street_id, "eli", :consent))
+    == "an answer is to a real clash"
+}
+
+test "each answer and decision is in the history" {
+  rule = "each answer and decision is in the history"
+  rejected = Proposal { ..anns("Oaks Lane"), status: :rejected }
+  expect broken_rule("reg", :registrar, db => db.proposals.put("oaks", rejected)) == rule
+
+  var answers = Answers {}
+  answers.verdicts["eli"] = :consent
+  expect broken_rule("eli", :dispatcher, db => db.answers.put(("unanswered", "oak"), answers))
+    == rule
+}
+
+test "a retired street never returns" {
+  yew = recorded("Yew Walk")
+  expect broken_rule("reg", :registrar, db => db.streets.put(("north", "new"), yew)) == ""
+  expect broken_rule("reg", :registrar, db => db.streets.put(("north", "yew"), yew))
+    == "a retired street never returns"
 }

@@ -77,14 +77,16 @@ fn retired_streets(db: State, area_id: Str) -> List<RetiredStreet> {
 // every later check. If any of them is refused, none is saved.
 export mutation record(edit db: State, edit tx: Tx, area_id: Text, names: List<StreetName>) {
   claim every key: (Text, Text) {
-    (old db).streets.row(key) is not none or rules.is_distinct(db, key)
+    (old db).streets.row(key) is not none
+      or (rules.is_distinct(db, key) and rules.is_unproposed(db, key))
   }
 
   access.permit(tx.role, :keep_lists)
   _ = access.area(db, area_id)
   for name in names {
     invariant every key: (Text, Text) {
-      (old db).streets.row(key) is not none or rules.is_distinct(db, key)
+      (old db).streets.row(key) is not none
+        or (rules.is_distinct(db, key) and rules.is_unproposed(db, key))
     }
 
     if db.duplicate_of(area_id, Name(name)) is some(refusal) { fail calls.invalid(refusal) }
