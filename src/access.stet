@@ -26,20 +26,30 @@ pub fn area(db: State, id: Str) -> Area {
 
 fn is_official(rank: Int) -> Bool { roles.with_rank(rank) is not :developer }
 
+// Whether the user may know about this developer's proposals.
+pub spec fn may_read(user: User, developer_id: Str) -> Bool {
+  developer_id == user.id
+    or user.role == Role.dispatcher.rank()
+    or user.role == Role.registrar.rank()
+}
+
+pub spec fn may_read_proposal(db: State, user: User, id: Str) -> Bool {
+  db.proposals.row(id) is some(saved) and may_read(user, saved.developer_id)
+}
+
 // Returns none if the row is another developer's.
 pub fn unseal<T>(user: User, stored: Private<T>) -> read T? {
   from stored
 
-  claim (result is not none)
-    == (stored.owner == user.id
-      or user.role == Role.dispatcher.rank()
-      or user.role == Role.registrar.rank())
+  claim (result is not none) == may_read(user, stored.owner)
 
   stored.read(private_rows.read_as(if is_official(user.role) { stored.owner } else { user.id }))
 }
 
 // Returns the proposals that the user may read, with their ids, oldest first.
 pub fn proposals(db: State, user: User) -> List<(Text, Proposal)> {
+  claim every found in result { may_read_proposal(db, user, found.0) }
+
   if is_official(user.role) { return db.proposals.all().to_list() }
   db.proposals.all_with_key(it => it.developer, user.id).to_list()
 }

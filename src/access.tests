@@ -1,6 +1,6 @@
 import calls { Seen }
 import server/access_test { Customer }
-import server/scenarios { Reply, anonymous }
+import server/scenarios { Reply, TestClient, anonymous }
 import server/two_worlds
 import ./account { joined, signed_in }
 import ./clashes { Verdict }
@@ -14,6 +14,7 @@ import ./name_check
 import ./case_files
 import ./decisions { Docket }
 import ./history
+import ./pasted_lists
 
 // This fails if a user can see or change what's another's, or use what's only for staff. It finds
 // each export by itself. What's meant for everyone is listed here.
@@ -70,6 +71,34 @@ fn propose_and_discuss(town: Town, secret: Str, verdict: Verdict) -> Reply {
   id = town.ann.send(Server.proposals.propose(town.area_id, "Oaks Lane", plans))
   town.dee.send(answering(town.dee, id, "Oak Road", verdict))
   town.ann.post_call(Server.history.comment(id, secret))
+}
+
+test "another developer can't tell who made a proposal, even once it's a street" with scenarios {
+  set_time_limit(5m)
+  two_worlds.run(play, worlds => {
+    (town, bo, cy) = (Town([]), joined("bo"), joined("cy"))
+    _ = worlds.secretly_either(
+      owner: town.registrar,
+      outsiders: [bo, anonymous()],
+      () => propose_three(town, town.ann),
+      () => propose_three(town, cy),
+    )
+
+    // Bo runs into each of those names. The withdrawn one is free, and resembles the others.
+    for name in ["Oak Road", "Oak Way", "Oak Lane"] {
+      _ = bo.send(Server.name_check.check(town.area_id, name))
+      _ = bo.post_call(Server.pasted_lists.preview(town.area_id, name))
+      id = bo.send(proposing(town.area_id, name)) catch _ { continue }
+      _ = bo.send(Server.case_files.open(id))
+    }
+  })
+}
+
+// One is approved, one is withdrawn, and one stays open.
+fn propose_three(town: Town, developer: TestClient) -> Reply {
+  town.approve(developer.send(proposing(town.area_id, "Oak Road")))
+  developer.send(Server.decisions.withdraw(developer.send(proposing(town.area_id, "Oak Way"))))
+  developer.post_call(proposing(town.area_id, "Oak Lane"))
 }
 
 // What a dispatcher may use is listed after `except`, so a route that's added later is refused too.

@@ -1,5 +1,6 @@
 // Everything about one proposal, for those who may read it.
 import server/backend { User }
+import server/private_rows
 import ./access { Step }
 import ./clashes { Clash, Finder }
 import ./decisions { Docket }
@@ -27,6 +28,12 @@ pub data CaseFile {
 }
 
 export query open(user: User, db: State, id: Text) -> CaseFile {
+  claim before private_rows.read_as(owner) { access.may_read(user, owner) }
+  claim if succeeds { access.may_read_proposal(db, user, id) }
+  claim if succeeds {
+    every attempt in result.earlier { access.may_read_proposal(db, user, attempt.id) }
+  }
+
   proposal = access.proposal(db, user, id)
   application = access.application(db, user, id)
   (name, is_open) = (Name(proposal.name), proposal.status is :open)
@@ -48,6 +55,8 @@ export query open(user: User, db: State, id: Text) -> CaseFile {
 
 // Proposing a name again clears its answers, so this keeps an old objection from being forgotten.
 pub fn earlier_attempts(db: State, user: User, id: Str, proposal: Proposal) -> List<Attempt> {
+  claim every attempt in result { access.may_read_proposal(db, user, attempt.id) }
+
   name = Name(proposal.name)
   var attempts = List<Attempt>()
   for (other_id, other) in access.proposals(db, user) {

@@ -3,6 +3,7 @@
 // saved.
 import calls { Seen }
 import server/backend { Tx, User }
+import server/private_rows
 import ./access
 import ./account
 import ./history
@@ -122,6 +123,8 @@ export mutation answer(
   verdict: Verdict,
   note: Note,
 ) {
+  claim before private_rows.read_as(owner) { access.may_read(user, owner) }
+
   // What's saved is what the dispatcher said, about the pair that they saw and no other.
   spec pair = (seen.value.proposal_id, seen.value.street_id)
   claim if succeeds {

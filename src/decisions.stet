@@ -1,6 +1,7 @@
 // The ways in which a proposal closes.
 import calls { Seen }
 import server/backend { Tx, User }
+import server/private_rows
 import ./access
 import ./clashes { Clash, Finder, Ruling }
 import ./history
@@ -18,6 +19,8 @@ pub fn Docket.new(id: Str, found: [Clash]) -> Docket {
 
 // Changes are made one at a time, so the list can't change between this check and the new street.
 export mutation approve(user: User, edit db: State, edit tx: Tx, seen: Seen<Docket>, note: Note) {
+  claim before private_rows.read_as(owner) { access.may_read(user, owner) }
+
   id = seen.value.id
   proposal = access.proposal_to(db, tx, id, :decide)
   check_against_list(db, id, proposal)
@@ -31,6 +34,8 @@ export mutation approve(user: User, edit db: State, edit tx: Tx, seen: Seen<Dock
 }
 
 export mutation reject(user: User, edit db: State, edit tx: Tx, seen: Seen<Docket>, note: Note) {
+  claim before private_rows.read_as(owner) { access.may_read(user, owner) }
+
   id = seen.value.id
   proposal = access.proposal_to(db, tx, id, :decide)
   if note.is_blank() {

@@ -1,5 +1,6 @@
 // The work that's waiting, for each person's first screen.
 import server/backend { User }
+import server/private_rows
 import ./access
 import ./case_files { Attempt }
 import ./clashes { Clash, Finder }
@@ -13,9 +14,17 @@ pub data OpenCase { summary: Summary, to_answer: List<Clash> = [], earlier: List
 // The case that has waited longest comes first, and so does the one that closed last.
 pub data Desk { open: List<OpenCase> = [], closed: List<Summary> = [] }
 
+spec fn Desk.is_for(self, db: State, user: User) -> Bool {
+  every case in @open { access.may_read_proposal(db, user, case.summary.id) }
+    and every summary in @closed { access.may_read_proposal(db, user, summary.id) }
+}
+
 const closed_shown = 6
 
 export query load(user: User, db: State) -> Desk {
+  claim before private_rows.read_as(owner) { access.may_read(user, owner) }
+  claim if succeeds { result.is_for(db, user) }
+
   var desk = Desk {}, finder = Finder()
   for (id, proposal) in access.proposals(db, user) {
     found = finder.clashes(db, user, id, proposal)

@@ -13,14 +13,30 @@ import server/http
 import server/private_rows
 import server/saved_state
 import ./access
+import ./case_files
+import ./clashes
+import ./decisions
+import ./desk
 import ./names/promises  // so that its claims are proved
 import ./people
+import ./proposals
 import ./routes
 import ./safety  // so that its claim is proved
 import ./state { database }
 
 // Only access.unseal can look inside a developer's private rows.
 claim never uses private_rows.read_as except [access.unseal]
+
+// Each of these claims to open only the rows that its own caller may read. So must any that's
+// added.
+claim never uses access.unseal except [
+  case_files.open,
+  clashes.answer,
+  decisions.approve,
+  decisions.reject,
+  desk.load,
+  proposals.list,
+]
 
 fn main() {
   system.private_file_modes()  // so that this machine's other users can't read what it saves

@@ -65,6 +65,11 @@ pub fn Summary.new(db: State, user: User, id: Str, proposal: Proposal, found: [C
 
 // The oldest comes first.
 export query list(user: User, db: State) -> List<Summary> {
+  claim before private_rows.read_as(owner) { access.may_read(user, owner) }
+  claim if succeeds {
+    every summary in result { access.may_read_proposal(db, user, summary.id) }
+  }
+
   var finder = Finder()
   access.proposals(db, user).map(((id, proposal)) => {
     Summary(db, user, id, proposal, finder.clashes(db, user, id, proposal))

@@ -153,6 +153,19 @@ fn has_new_event(before: State, after: State, id: Text) -> Bool {
   after.history.count_under(id) > before.history.count_under(id)
 }
 
+// A private row can be opened for its owner, so this is what keeps it from other developers.
+pub fn private_rows_are_developers(before: State, after: State) -> Bool {
+  has_own_plans = after.applications.all_changes(before.applications, (id, _, now) => {
+    now is none or now?.owner == after.proposals.get(id)?.developer_id
+  })
+
+  has_own_history = after.history.all_changes(before.history, (key, _, now) => {
+    now is none or now?.owner == after.proposals.get(key.0)?.developer_id
+  })
+
+  has_own_plans and has_own_history
+}
+
 // ## Dispatchers' answers
 
 pub fn answers_are_dispatchers(before: State, after: State, tx: Tx) -> Bool {

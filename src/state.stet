@@ -297,6 +297,15 @@ pub State is saved_state.Stored {
   keeps_jobs = true
   staff_role = Role.registrar.rank()  // The lowest rank for an export that takes `Staff`.
 
+  // This runs after every change. When a new release starts, it also tests every saved row.
+  fn invariants(before: State, after: State, edit checks: saved_state.Checks) {
+    kept_owners = checks.keeps_rule(
+      "a proposal's plans and history are its developer's",
+      rules.private_rows_are_developers(before, after),
+    )
+    proved require kept_owners
+  }
+
   // This runs after every change, whichever mutation, job or sign-up made it. If a rule is broken,
   // nothing is saved. Each `proved require` has `stet prove` show that no mutation breaks it.
   fn rules(before: State, after: State, edit tx: saved_state.Tx) {

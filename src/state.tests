@@ -255,3 +255,16 @@ test "a retired street never returns" {
   expect broken_rule("reg", :registrar, db => db.streets.put(("north", "yew"), yew))
     == "a retired street never returns"
 }
+
+test "a proposal's plans and history are its developer's" {
+  rule = "a proposal's plans and history are its developer's"
+  plans = Application { development: "Mill Quarter", location: "By the weir", meaning: "" }
+  expect broken_rule("ann", :developer, db => db.applications.put("oaks", Private("ann", plans)))
+    == ""
+  expect broken_rule("bo", :developer, db => db.applications.put("oaks", Private("bo", plans)))
+    == rule
+
+  event = Private("dee", Event { deed: :commented, note: "Hello", by: "dee", at: Moment.epoch() })
+  expect broken_rule("dee", :dispatcher, db => db.history.put(("oaks", "2"), event)) == rule
+  expect broken_rule("ann", :developer, db => add_event(edit db, "no such proposal")) == rule
+}
