@@ -1,0 +1,158 @@
+// A plain model of the town, written from NOTES.md. It calls none of the server's code.
+import ./roles { Role }
+import ./stages { Stage }
+import ./state { Ruling, Status, Verdict }
+
+// A name is a position in this list, which has two ways to write each.
+pub const spellings: [[Str; 2]] = [
+  ["Pine Road", "PINE RD."], ["Vine Street", "Vine St"], ["Penny Lane", "Penny Ln"],
+  ["Wine Court", "Wine Ct"], ["N.W. Pine Way", "Northwest Pine Wy"], ["US Route 1", "U.S. Rte One"],
+]
+
+// These were worked out by hand.
+const alike: [(Int, Int)] = [(0, 1), (0, 2), (0, 3), (0, 4), (1, 3), (1, 4), (2, 4), (3, 4)]
+
+// People, areas, streets and proposals are all known by their positions too.
+pub type Action =
+  | record(area: Int, name: Int)
+  | retire(street: Int)
+  | propose(area: Int, name: Int)
+  | answer(proposal: Int, street: Int, verdict: Verdict)
+  | approve(proposal: Int)
+  | reject(proposal: Int)
+  | withdraw(proposal: Int)
+  | comment(proposal: Int)
+
+pub type Refusal = forbidden | not_found | closed | taken | no_clash | no_consent
+
+pub data Street { area: Int, name: Int, is_listed: Bool = true }
+pub data Answer { street: Int, by: Int, verdict: Verdict }
+
+pub data Proposal {
+  area: Int,
+  name: Int,
+  developer: Int,
+  status: Status = :open,
+  answers: List<Answer> = [],  // all that were ever given
+  actors: List<Int>,           // who took each step in its history
+}
+
+pub data Model { roles: List<Role>, streets: List<Street> = [], proposals: List<Proposal> = [] }
+
+pub fn positions(size: Int) -> List<Int> { List.filled_by(size, at => Int(at)) }
+
+pub fn Model.listed(self, area: Int) -> List<Int> {
+  positions(@streets.size).filter(at => @streets[at].is_listed and @streets[at].area == area)
+}
+
+pub fn Model.look_alikes(self, area: Int, name: Int) -> List<Int> {
+  @listed(area)
+    .filter(at => alike.has((name, @streets[at].name)) or alike.has((@streets[at].name, name)))
+}
+
+pub fn Model.clashes(self, proposal: Proposal) -> List<Int> {
+  if proposal.status is :open { return @look_alikes(proposal.area, proposal.name) }
+  positions(@streets.size).filter(at => proposal.answers.any(it => it.street == at))
+}
+
+pub fn Proposal.verdicts(self, street: Int, by: Int) -> List<Verdict> {
+  @answers.filter(it => it.street == street and it.by == by).map(it => it.verdict)
+}
+
+pub fn Proposal.ruling(self, street: Int) -> Ruling {
+  latest = @answers.filter_map(it => @verdicts(street, it.by).last())
+  if latest.is_empty() { return :unanswered }
+  if latest.has(:object) { :objected } else { :consented }
+}
+
+pub fn Model.stage(self, proposal: Proposal) -> Stage {
+  rulings = @clashes(proposal).map(street => proposal.ruling(street))
+  match proposal.status {
+    :approved => :approved
+    :rejected => :rejected
+    :withdrawn => :withdrawn
+    :open if rulings.all(it => it is :consented) => :ready
+    :open => if rulings.has(:objected) { :objected } else { :with_dispatch }
+  }
+}
+
+pub fn Model.may_read(self, person: Int, proposal: Int) -> Bool {
+  @roles[person] is not :developer or @proposals[proposal].developer == person
+}
+
+// If this fails, it has changed nothing.
+pub fn Model.apply(edit self, person: Int, action: Action) fails Refusal {
+  match action {
+    :record(area, name) => {
+      @check_role(person, :registrar)
+      if not @is_free(area, name) { fail :taken }
+      @streets.push(Street { area, name })
+    }
+    :retire(street) => {
+      @check_role(person, :registrar)
+      if not @streets[street].is_listed { fail :not_found }
+      @streets[street].is_listed = false
+    }
+    :propose(area, name) => {
+      @check_role(person, :developer)
+      if not @is_free(area, name) { fail :taken }
+      @proposals.push(Proposal { area, name, developer: person, actors: [person] })
+    }
+    :answer(at, street, verdict) => {
+      @check_step(person, at, @is_colleague(person, at, :dispatcher))
+      if not @clashes(@proposals[at]).has(street) { fail :no_clash }
+      @proposals[at].answers.push(Answer { street, by: person, verdict })
+      @proposals[at].actors.push(person)
+    }
+    :approve(at) => {
+      @check_step(person, at, @is_colleague(person, at, :registrar))
+      if @stage(@proposals[at]) is not :ready { fail :no_consent }
+      @streets.push(Street { area: @proposals[at].area, name: @proposals[at].name })
+      @close(person, at, :approved)
+    }
+    :reject(at) => {
+      @check_step(person, at, @is_colleague(person, at, :registrar))
+      @close(person, at, :rejected)
+    }
+    :withdraw(at) => {
+      @check_step(person, at, @proposals[at].developer == person)
+      @close(person, at, :withdrawn)
+    }
+    :comment(at) => {
+      @check_step(person, at, true)
+      @proposals[at].actors.push(person)
+    }
+  }
+}
+
+fn Model.check_role(self, person: Int, role: Role) fails Refusal {
+  if @roles[person] != role { fail :forbidden }
+}
+
+pub fn Model.is_free(self, area: Int, name: Int) -> Bool {
+  is_held = @proposals.any(it => it.status is :open and it.area == area and it.name == name)
+  not is_held and @listed(area).all(at => @streets[at].name != name)
+}
+
+// Whether they have this role, and the proposal is someone else's.
+fn Model.is_colleague(self, person: Int, proposal: Int, role: Role) -> Bool {
+  @roles[person] == role and @proposals[proposal].developer != person
+}
+
+fn Model.check_step(self, person: Int, proposal: Int, is_allowed: Bool) fails Refusal {
+  if not @may_read(person, proposal) { fail :not_found }
+  if not is_allowed { fail :forbidden }
+  if @proposals[proposal].status is not :open { fail :closed }
+}
+
+fn Model.close(edit self, person: Int, proposal: Int, status: Status) {
+  @proposals[proposal].status = status
+  @proposals[proposal].actors.push(person)
+}
+
+// One for each objection to their proposals, and one for each decision.
+pub fn Model.mail_count(self, person: Int) -> Int {
+  own = @proposals.filter(it => it.developer == person)
+  own.sum(it => it.answers.count(answer => answer.verdict is :object))
+    + own.count(it => it.status is :approved | :rejected)
+}
