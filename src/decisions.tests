@@ -4,7 +4,7 @@ import server/scenarios { becomes_true }
 import ./main { play }
 import ./people { invited }
 import ./streets
-import ./town { Town, approving, clashes_of, proposing, rejecting }
+import ./town { Town, answering, approving, clashes_of, proposing, rejecting }
 import ./areas
 
 with scenarios
@@ -71,6 +71,21 @@ test "if two registrars approve two similar proposals at once, only one gets thr
     loser = if winner == "Pine Road" { vine } else { pine }
     town.consent(loser, winner)
     town.approve(loser)
+  })
+}
+
+test "if an objection and an approval arrive at once, only one of them is saved" {
+  play(() => {
+    town = Town(["Vine Street"])
+    id = town.propose("Pine Road")
+    town.consent(id, "Vine Street")
+    officials = [copy town.dee, copy town.registrar]
+    sent = [answering(town.dee, id, "Vine Street", :object), approving(town.registrar, id)]
+    replies = simulate(only: [], () => tasks.map_index(2, i => officials[i].post_call(sent[i])))
+
+    is_listed = town.street_names().has("Pine Road")
+    expect replies.map(reply => reply.status()) == if is_listed { [400, 200] } else { [200, 400] }
+    expect clashes_of(town.ann, id)[0].ruling == if is_listed { :consented } else { :objected }
   })
 }
 

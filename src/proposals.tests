@@ -1,3 +1,4 @@
+import tasks
 import test_tabs { BrowserTab, css }
 import server/scenarios { kill, start, wait }
 import ./account { joined }
@@ -53,6 +54,20 @@ test "a duplicate of a street or of an open proposal is refused" {
     // Nor can the registrar skip the dispatchers by recording it as an existing street.
     expect town.registrar.send(Server.streets.record(town.area_id, ["Elm Way"])) fails e
       and e.message == taken
+  })
+}
+
+test "if a name is proposed twice and recorded at once, only one of them is saved" {
+  play(() => {
+    (town, bo) = (Town([]), joined("bo"))
+    replies = simulate(only: [], () => tasks.map_index(3, i => match i {
+      0 => town.ann.post_call(proposing(town.area_id, "US Highway 1"))
+      1 => bo.post_call(proposing(town.area_id, "U.S. Hwy 1"))
+      else => town.registrar.post_call(Server.streets.record(town.area_id, ["U S Highway One"]))
+    }))
+
+    expect replies.map(reply => reply.status()).sorted() == [200, 400, 400]
+    expect town.dee.send(Server.proposals.list()).size + town.street_names().size == 1
   })
 }
 
