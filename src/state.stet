@@ -173,18 +173,7 @@ pub fn State.streets_called(self, area_id: Str, name: Name) -> List<((Text, Text
   claim every found in result { @is_called(found.0, area_id, name) }
 
   var rows = List<((Text, Text), Street)>()
-  for done, name_key in name.keys {
-    invariant every found in rows { @is_called(found.0, area_id, name) }
-    invariant every i in 0..done {
-      every key: (Text, Text) {
-        if @has_name_key(key, area_id, name.keys[i]) {
-          any found in rows { found.0 == key }
-        }
-      }
-    }
-
-    rows.append(@streets_filed_under(area_id, name_key))
-  }
+  for name_key in name.keys { rows.append(@streets_filed_under(area_id, name_key)) }
 
   rows
 }
@@ -215,18 +204,7 @@ pub fn State.open_proposals_of(self, area_id: Str, name: Name) -> List<(Text, Pr
   claim every found in result { @is_proposing(found.0, area_id, name) }
 
   var rows = List<(Text, Proposal)>()
-  for done, name_key in name.keys {
-    invariant every found in rows { @is_proposing(found.0, area_id, name) }
-    invariant every i in 0..done {
-      every id: Text {
-        if @holds_name_key(id, area_id, name.keys[i]) {
-          any found in rows { found.0 == id }
-        }
-      }
-    }
-
-    rows.append(@proposals_filed_under(area_id, name_key))
-  }
+  for name_key in name.keys { rows.append(@proposals_filed_under(area_id, name_key)) }
 
   rows
 }

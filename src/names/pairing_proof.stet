@@ -74,12 +74,6 @@ proof fn look_alikes_lead(a: Name, b: Name) {
   claim if likeness.resembles(a, b) { likeness.resembles(b, a) }
   claim if likeness.resembles(a, b) { leads_to(a, b) or leads_to(b, a) }
 
-  prove every key in a.keys {
-    if b.keys.has(key) { leads_to(a, b) }
-  } by {
-    clue_leads(a, b, key.bytes)
-  }
-
   prove every ours in a.stems {
     every theirs in b.stems {
       if likeness.reason_for(ours, theirs, a.has_direction and b.has_direction) is not none {

@@ -202,7 +202,23 @@ fn lead_size(words: [Text]) -> Int {
   }
 
   var size = 0
-  while has_lead_word(words[size..]) { size += 1 }
+  while has_lead_word(words[size..]) {
+    invariant 0 <= size <= words.size
+    invariant every start in 0..size {
+      every end in 0..=words.size { not is_name_proper(words, start, end) }
+    }
+
+    size += 1
+  }
+
+  // Had it stopped short of the name proper, the rest would still begin with a lead word.
+  prove every start in size..words.size {
+    every end in 0..=words.size {
+      if is_name_proper(words, start, end) {
+        is_name_proper(words[size..], start - size, end - size)
+      }
+    }
+  }
 
   size
 }
@@ -229,7 +245,6 @@ fn stems_of(words: [Text], lead: Int) -> List<Stem> {
       if is_name_proper(words, start, end) { found.has(Stem(words[start..end])) }
     } by {
       prove is_name_proper(words[start..], 0, end - start)
-      prove words[start..][..end - start] == words[start..end]
     }
 
     if last_direction is some(last) and start <= last {
