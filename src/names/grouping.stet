@@ -1,5 +1,11 @@
 // People write initials and route numbers with gaps or without, as in U.S. 1, US-1 and US1.
 
+// Most names have nothing to regroup, and this saves reading those twice.
+pub fn may_regroup(words: [Text]) -> Bool {
+  has_initials = any at in 1..words.size { is_initial(words[at - 1]) and is_initial(words[at]) }
+  has_initials or words.any(word => any at in 1..word.size { starts_number(word, at) })
+}
+
 // W.E.B. Du Bois gives WEB Du Bois.
 pub fn undot_initials(text: Str) -> Text {
   words = text.words().list()
@@ -31,7 +37,7 @@ pub fn join_initials(words: [Text]) -> List<Text> {
 pub fn part_numbers(text: Str) -> Text {
   var parted = "", start = 0
   for at in 1..text.size {
-    if is_letter(text[at - 1]) and text[at].is_digit() {
+    if starts_number(text, at) {
       parted += "{text[start..at]} "
       start = at
     }
@@ -39,6 +45,8 @@ pub fn part_numbers(text: Str) -> Text {
 
   parted + text[start..]
 }
+
+fn starts_number(text: Str, at: Int) -> Bool { is_letter(text[at - 1]) and text[at].is_digit() }
 
 expect undot_initials("W.E.B. Du Bois St. 1.5 N.Oak") == "WEB Du Bois St. 1.5 N.Oak"
 expect join_initials(["j", "r", "r", "tolkien", "a", "1", "2"]).join(" ") == "jrr tolkien a 1 2"

@@ -52,9 +52,9 @@ pub fn Name.new(text: Str) -> Name {
 
   plain = sign_text.plain_form(text)
   var name = Name { keys: [], has_direction: false, stems: [] }
-  (written, regrouped) = (split_words(plain), regrouped_words(text))
+  written = split_words(plain)
   name.add_reading(written)
-  if regrouped != written { name.add_reading(regrouped) }
+  if grouping.may_regroup(written) { name.add_reading(regrouped_words(text)) }
 
   // The bare letters are a key too, so that no reading of the gaps can hide a duplicate.
   add_new(edit name.keys, [plain.replace(" ", "")])
