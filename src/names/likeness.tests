@@ -69,6 +69,15 @@ test "the same letters are a duplicate, even if the gaps between them change how
   expect reason(a, b) == :duplicate
 }
 
+test "they're still a duplicate if another word is abbreviated" {
+  (a, b) = each(
+    ("WEB Du Bois Avenue", "W. E. B. Du Bois Ave"),
+    ("Rte 9W", "Route 9-W"),
+    ("Mary's Lane", "Mary s Ln"),
+  )
+  expect reason(a, b) == :duplicate
+}
+
 test "gaps in initials or before a number hide no duplicate, and no clash" {
   (a, b) = each(
     ("JE Smith", "J.E. Smith"),

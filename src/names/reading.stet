@@ -56,8 +56,10 @@ pub fn Name.new(text: Str) -> Name {
   name.add_reading(written)
   if grouping.may_regroup(written) { name.add_reading(regrouped_words(text)) }
 
-  // The bare letters are a key too, so that no reading of the gaps can hide a duplicate.
-  add_new(edit name.keys, [plain.replace(" ", "")])
+  // The bare letters are a key too, as typed and with abbreviations written out, so that no reading
+  // of the gaps can hide a duplicate.
+  in_full = written.map(word => vocabulary.in_full(word)).join("")
+  add_new(edit name.keys, [plain.replace(" ", ""), in_full])
   name
 }
 
