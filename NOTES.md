@@ -1,6 +1,8 @@
 # Notes
 
 ## Open questions
+- **Should names that differ only in their gaps always be duplicates?** They are, even where the gap changes the meaning. So Road 1.5 is refused beside Road 15, and S Park Road beside Spark Road. South Park Road can still be proposed.
+- **Should a direction in the middle of a name be ignored?** It isn't, so Oak North Road clashes with neither Oak Lane nor Oak Road North.
 - **Should North Park Road still clash with North Hill Road?** It does. Park and Hill are endings, so each may be a street called North, just as North Street Extension is. That's a match of spelling and not of sound, so it was kept.
 - **Does an objection still stand if its two names no longer clash?** No, as when the street is retired. It stays in the proposal's history, where the registrar can read it before deciding.
 
@@ -34,6 +36,8 @@ A visitor who hasn't signed in sees nothing.
 - Whoever creates an account is a developer. A registrar invites dispatchers and other registrars, or changes someone's role.
 - A name has up to 60 Latin letters, digits, spaces and the marks `- . ' &`.
 - Case, spacing, punctuation, accents, abbreviations and numerals don't make a name different: `N. 5th St` duplicates `North Fifth Street`.
+- A number over 999 is compared by its digits, since people say it in several ways. An abbreviation that's run into another word isn't known, so StJohn Road duplicates St John Road, but doesn't clash with Saint John Road.
+- Spaced initials that begin a name are read as directions if they can be. So W. E. B. Du Bois Ave duplicates WEB Du Bois Avenue, but doesn't clash with WEB Du Bois Lane, as W.E.B. Du Bois Ave does.
 - Duplicates are refused within a dispatch area. The same name in another area is pointed out, and doesn't stop a proposal.
 - Oak Lane isn't a duplicate of Oak Road. It's a clash, so it needs consent.
 - Letters that happen to spell an abbreviation also count as they're written, so JR Smith Road duplicates J.R. Smith Road.

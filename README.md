@@ -16,6 +16,8 @@ Only the abbreviations listed in src/names/vocabulary.stet are known. Each means
 
 Before a name, NW, N.W., N W, Northwest, North West and North-West are one direction, and the name is also tried without it. If both names have a direction there, the directions don't count toward how they sound.
 
+Initials and route numbers are read both with their gaps and without, so U.S. Hwy 1 duplicates US Highway 1, and Route66 duplicates Rte 66.
+
 ## Starting it
 
     ADMIN_EMAIL=you@example.com ADMIN_PASSWORD=a-long-password stet run --watch
@@ -26,30 +28,55 @@ To check a change, run `stet prove --thorough` and `stet test --thorough --scrip
 
 ## What's proved
 
-These hold for every mutation, and `State.rules` also checks them at each change. "Resembles" and "duplicate" mean what src/names/ says they do, which is only tested.
+Each proof is about calls that return, and takes Stet's store and sign-in at their word.
 
-- No street joins a list that has a duplicate of it, whether it's recorded or approved, and no new proposal duplicates an open one in its area. Duplicates that an earlier release saved are kept.
+### About names
+
+These are in src/names/, mostly in promises.stet. A *stem* is a form in which a name is compared, such as the name without its ending.
+
+- Whether two names duplicate or resemble each other is the same with the names swapped.
+- A name duplicates itself, and any other that has the same letters and digits once case, accents, punctuation and spaces are taken out.
+- Two names resemble each other if, without their leading directions and their endings, they share a Soundex code or are one letter apart. This is proved from the typed text, for a name that's any directions or The, then ordinary words, then any endings. It leaves out names such as Park Lane, St John Road and Oak Road North, which have an ending, a title or a direction somewhere else.
+- For every name, those too, two stems that have no leading direction make a clash if they share a code, are spelled the same or are one letter apart.
+- Nothing but a duplicate, a shared code or a close spelling is a clash. If both names have a leading direction, a code that includes one doesn't count.
+- A word's Soundex code follows the US National Archives' rules. Two spellings are one letter apart exactly when a letter is changed, added or dropped.
+- The shortcut that finds a list's look-alikes finds just those that trying every pair would, each once.
+
+These proofs take as given the word lists, the splitting of text into plain words, and the spelling of numbers. They don't say which other stems a name has, which of those count as having a direction, or that unrelated names are told apart.
+
+### About every change
+
+These are proved for every mutation, and src/state.stet also checks them at each change.
+
+- No street joins a list that has a duplicate of it, whether it's recorded or approved. No new proposal duplicates a street or an open proposal in its area, and no street is recorded that duplicates an open proposal there. Duplicates that an earlier release saved are kept.
 - A proposal is never approved if it duplicates a street in its area, or resembles one without consent to that very pair. That goes by the list at the moment of approval.
 - Consent means that at least one dispatcher has answered, and none objects.
-- Only a dispatcher answers, in their own name, on someone else's open proposal.
-- Only a registrar changes the areas and the lists, or decides on a proposal, and never on their own.
+- Only a dispatcher answers, in their own name, on someone else's open proposal, and only about a listed street that it clashes with.
+- Only a registrar changes the areas, the lists or someone else's name, or decides on a proposal, and never on their own. No area is removed.
 - Only a developer proposes, and only its developer withdraws a proposal.
 - A street or a proposal never changes its name or its area. A decision is final, and an approved name joins the list.
-- History is never rewritten, and a retired street leaves a record of who retired it.
+- History is never rewritten, and it grows whenever a proposal is made or closed, or an answer changes. A retired street leaves a record of who retired it.
+- A proposal's plans and history are saved under its own developer. A new release also checks that of the rows that were saved before it.
 
-These are proved of particular functions:
+### About particular calls
 
 - Two similar proposals in an area can't be approved one after the other with no answer from a dispatcher (src/safety.stet).
 - The check at approval never holds up a new name that has every consent it needs.
-- Two spellings count as one letter apart exactly when a letter is changed, added or dropped.
-- A proposal's plans and history can only be opened for its developer, a dispatcher or a registrar. That they're saved under the right developer, and that each query asks for the real caller, is only tested.
+- An answer is saved as it was given, for the pair that it named and no other.
+- Each query and mutation opens plans and history only if its own caller is their developer, a dispatcher or a registrar. src/main.stet lists the six that open any, and no other code can.
+- A developer's desk, table of proposals and earlier attempts list only their own proposals, and they can't open another's case file.
+
+## What's only checked at run time
+
+A new street never takes a retired one's id, and so never gets its consents. A change that tried would be refused.
 
 ## What's only tested
 
-- Soundex codes, endings, abbreviations, directions and numerals, and so which names duplicate or resemble each other.
+- The lists of endings, abbreviations and directions, and how accents, punctuation, initials and numerals are read. So that Ave A duplicates Avenue A is only tested, as is that unrelated names don't clash.
+- That valid requests are accepted, that each query shows the right clashes, and what the history says. src/histories.tests compares drawn histories with a plain model. They have two areas, two developers and two dispatchers, and they record, retire, propose, answer, comment, approve, reject, withdraw, change roles and restart.
+- That a developer can't tell who made another's proposal, or what dispatchers ruled on it. Nor is it proved that no count or refusal hints at its plans or history. src/access.tests plays scenes that differ only in such a secret, and compares the replies.
 - That the server starts on data that the first release saved (src/old_data/), and how it shows the duplicates there.
-- That one developer's replies reveal nothing of another's plans, answers or comments.
-- Two people acting at once, old screens, lost replies, crashes, the mail, and an area of 5,000 streets.
+- Several people acting at once, old screens, lost replies, crashes, the mail, and an area of 5,000 streets.
 - What the page shows. Nothing about it is proved, and reading aloud, which uses the browser's own voices, isn't tested either.
 
 A street that the registrar records as already existing needs no consent, so the registrar is trusted with the list. Soundex is rough, too. It misses some pairs that sound alike, such as Phillips and Filips.

@@ -24,7 +24,7 @@ spec fn are_spelled_alike(a: Stem, b: Stem) -> Bool {
   is_same or are_one_apart(a.written, b.written) or are_one_apart(a.spoken, b.spoken)
 }
 
-// A shared Soundex code is a clash, unless both names have a direction and the code includes one.
+// A shared Soundex code is a clash if it includes no direction, or if one of the names has none.
 pub proof fn same_sound_clashes(a: Name, b: Name, ours: Stem, theirs: Stem) {
   require a.stems.has(ours) and b.stems.has(theirs) and share_code(ours, theirs)
 
@@ -32,7 +32,7 @@ pub proof fn same_sound_clashes(a: Name, b: Name, ours: Stem, theirs: Stem) {
   claim if ours.direction is :absent and not a.has_direction { resembles(a, b) }
 }
 
-// So is a spelling that's the same or one letter off, unless that sets half a direction beside
+// A spelling that's the same or one letter off is a clash, unless that sets half a direction beside
 // another direction.
 pub proof fn close_spelling_clashes(a: Name, b: Name, ours: Stem, theirs: Stem) {
   require a.stems.has(ours) and b.stems.has(theirs) and are_spelled_alike(ours, theirs)
