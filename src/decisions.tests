@@ -38,6 +38,24 @@ test "a name passes only once each of its clashes has consent" {
   })
 }
 
+test "a look-alike needs consent, even if some of its letters could be an abbreviation" {
+  play(() => {
+    pairs: [(Str, Str)] = [
+      ("George Bush Lane", "George W Bush Road"),
+      ("Johnny Smith Lane", "John E Smith Road"),
+      ("Ava Maria Lane", "Ave Maria Lane"),
+      ("JB Hunt Road", "JR Hunt Road"),
+      ("WEB Du Bois Lane", "W. E. B. Du Bois Ave"),
+    ]
+    town = Town(pairs.map(pair => Text(pair.0)))
+    for (street, name) in pairs {
+      id = town.propose(name)
+      expect town.approve(id) fails e
+        and e.message == "{name} resembles {street}, and no dispatcher has consented to that yet."
+    }
+  })
+}
+
 test "a name needs the same consent however its direction is written" {
   play(() => {
     town = Town(["Main Street"])
