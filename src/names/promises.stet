@@ -3,8 +3,10 @@
 import /share/letters { are_one_apart }
 import /share/sign_text { plain_form }
 import ./likeness { explain, is_duplicate, resembles }
-import ./reading { Name, Stem, is_name_proper, split_words }
+import ./numbers
+import ./reading { Name, Stem, is_core, is_name_proper, split_words }
 import ./soundex
+import ./vocabulary
 
 // It makes no difference which of two names is the street, and which is the proposal.
 pub proof fn order_is_ignored(a: Name, b: Name) {
@@ -95,3 +97,36 @@ expect proper_stem(Marked { text: "NW King Jr. Pkwy Ext", start: 2, end: 4 })?.s
   == "kingjunior"
 
 expect proper_stem(Marked { text: "The 5th", start: 1, end: 2 })?.spoken == "fifth"
+
+// The same rule, by the letters as they were typed. It holds whatever else the name's own words
+// might stand for, as the W in George W Bush Road might for West.
+pub fn no_reading_hides_the_letters(a: Marked, b: Marked) -> Bool {
+  claim result
+
+  ours = core_words(a) else return true
+  theirs = core_words(b) else return true
+  (our_letters, their_letters) = (ours.join(""), theirs.join(""))
+  are_alike = our_letters == their_letters
+    or are_one_apart(our_letters, their_letters)
+    or code_aloud(ours) == code_aloud(theirs)
+  resembles(Name(a.text), Name(b.text)) or not are_alike
+}
+
+fn core_words(name: Marked) -> List<Text>? {
+  words = split_words(plain_form(name.text))
+  if not is_core(words, name.start, name.end) { return none }
+  words[name.start..name.end]
+}
+
+// A number or an abbreviation is said in full, and a single letter is just a letter.
+fn code_aloud(words: [Text]) -> Text {
+  titled = words.map(word => Text(vocabulary.title(word) else word))
+  in_full = titled.map(word => vocabulary.in_full(word))
+  soundex.code(in_full.map(word => numbers.spell_out(word)).join(""))
+}
+
+expect core_words(Marked { text: "N George W. Bush Pkwy", start: 1, end: 4 })?.join(" ")
+  == "george w bush"
+
+expect core_words(Marked { text: "St John Road", start: 0, end: 2 })?.join(" ") == "st john"
+expect code_aloud(["st", "john"]) == "S532" and code_aloud(["jo", "e", "9"]) == "J550"

@@ -38,6 +38,20 @@ pub fn is_name_proper(words: [Text], start: Int, end: Int) -> Bool {
     and every at in end..words.size { vocabulary.ending(words[at]) is not none }
 }
 
+// The same, but any words may come between a first that isn't a direction or The, and a last that
+// isn't a direction or an ending. Ave Maria Lane and George W Bush Road each have a core.
+pub fn is_core(words: [Text], start: Int, end: Int) -> Bool {
+  0 <= start < end <= words.size
+    and every at in 0..start { is_lead_word(words[at]) }
+    and not is_lead_word(words[start])
+    and not is_tail_word(words[end - 1])
+    and every at in end..words.size { vocabulary.ending(words[at]) is not none }
+}
+
+fn is_tail_word(word: Text) -> Bool {
+  vocabulary.ending(word) is not none or vocabulary.direction(word) is not none
+}
+
 spec fn has_name_proper(stems: [Stem], words: [Text]) -> Bool {
   every start in 0..words.size {
     every end in 0..=words.size {

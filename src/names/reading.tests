@@ -72,6 +72,35 @@ test "any two initials make the same name, with their dots or without" {
   }
 }
 
+test "a slip of one letter is a clash, whatever the words might stand for" (
+  middle: NameSeed,
+  letter: u8,
+) {
+  name = "Jo {as_drawn(middle)} Lee"
+  slip = "{Char('a' + letter % 26)}"
+  for at in 0..name.size {
+    if name[at] == ' ' { continue }
+    (before, after) = (name[..at], name[at + 1..])
+    for other in [before + slip + after, before + after, before + slip + name[at..]] {
+      expect clash("{name} Road", "{other} Lane")
+    }
+  }
+}
+
+test "any three initials make the same name, with their spaces or without" {
+  letters: [Str] = ["N", "S", "E", "W", "B", "T"]
+  lead = each("", "North ", "S ")
+  for first in letters {
+    for second in letters {
+      for third in letters {
+        spaced = "{lead}{first}. {second}. {third}. Du Bois Road"
+        expect clash(spaced, "{first}{second}{third} Du Bois Lane")
+        expect clash(spaced, "{first}{second}{third} Du Boys Lane")
+      }
+    }
+  }
+}
+
 // The proofs take the vocabulary's word for what an ending is, so this list is kept apart from it.
 const endings = """
   alley avenue bend boulevard bypass causeway circle close commons court cove crescent crossing
