@@ -37,10 +37,10 @@ A visitor who hasn't signed in sees nothing.
 - A name has up to 60 Latin letters, digits, spaces and the marks `- . ' &`.
 - Case, spacing, punctuation, accents, abbreviations and numerals don't make a name different: `N. 5th St` duplicates `North Fifth Street`.
 - A number over 999 is compared by its digits, since people say it in several ways. An abbreviation that's run into another word isn't known, so StJohn Road duplicates St John Road, but doesn't clash with Saint John Road.
-- Spaced initials that begin a name are read as directions if they can be. So W. E. B. Du Bois Ave duplicates WEB Du Bois Avenue, but doesn't clash with WEB Du Bois Lane, as W.E.B. Du Bois Ave does.
+- Spaced initials that begin a name are read as directions if they can be, and are also spelled as initials. So W. E. B. Du Bois Ave clashes with WEB Du Bois Lane. If only an ending follows, as in N A Street, they're a direction and a letter.
 - Duplicates are refused within a dispatch area. The same name in another area is pointed out, and doesn't stop a proposal.
 - Oak Lane isn't a duplicate of Oak Road. It's a clash, so it needs consent.
-- Letters that happen to spell an abbreviation also count as they're written, so JR Smith Road duplicates J.R. Smith Road.
+- Letters that happen to spell an abbreviation also count as they're written, so JR Smith Road duplicates J.R. Smith Road, and Ave Maria Lane resembles Ava Maria Lane. So does a middle initial, and George W Bush Road resembles George Bush Lane.
 - Two names resemble each other if, without their endings, they're the same, one letter apart (changed, added or dropped), or have the same Soundex code. src/names/vocabulary.stet lists the endings.
 - The check errs toward asking a dispatcher. It also tries a name without a direction or a leading The, and compares the spelling of whole names, so Oak Hill resembles Oak Mill.
 - A two-part direction is also tried without its first half, however it's written, so NW Gate Road resembles Westgate Lane. Sharing a half isn't a clash.

@@ -97,6 +97,18 @@ test "initials are spelled and sounded as letters" {
   expect reason("C.S. Lewis Road", "CS Louis Lane") == :same_sound
 }
 
+test "a middle initial is a letter too, and an abbreviation is also spelled as it's typed" {
+  expect reason("George W Bush Road", "George Bush Lane") == :one_letter
+  expect reason("John E Smith Road", "Johnny Smith Lane") == :same_sound
+  expect reason("Ave Maria Lane", "Ava Maria Lane") == :one_letter
+  expect reason("E. E. Cummings Way", "EE Cummings Lane") == :same_stem
+
+  // St isn't said as Street here, and a direction still doesn't count toward sound.
+  expect reason("St John Road", "Stuart Court") is none
+  expect reason("N C Fields Road", "N Nashville Lane") is none
+  expect reason("S A Street", "St Hill Road") is none
+}
+
 test "the same spelling is a clash, even if its numbers are said differently" {
   expect reason("1 2 Road", "12 Lane") == :same_stem
 }

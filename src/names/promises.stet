@@ -106,10 +106,15 @@ pub fn no_reading_hides_the_letters(a: Marked, b: Marked) -> Bool {
   ours = core_words(a) else return true
   theirs = core_words(b) else return true
   (our_letters, their_letters) = (ours.join(""), theirs.join(""))
+  (our_code, their_code) = (code_aloud(ours), code_aloud(theirs))
   are_alike = our_letters == their_letters
     or are_one_apart(our_letters, their_letters)
-    or code_aloud(ours) == code_aloud(theirs)
-  resembles(Name(a.text), Name(b.text)) or not are_alike
+    or our_code == their_code
+  (our_name, their_name) = (Name(a.text), Name(b.text))
+  (our_stem, their_stem) = (Stem.as_typed(ours), Stem.as_typed(theirs))
+  prove our_name.stems.has(our_stem) and their_name.stems.has(their_stem)
+  prove our_stem.code == our_code and their_stem.code == their_code
+  resembles(our_name, their_name) or not are_alike
 }
 
 fn core_words(name: Marked) -> List<Text>? {

@@ -11,8 +11,8 @@ pub type DirectionPart = absent | leading | lone_half
 
 // A part of a name that a caller might give for the whole, in lower case and without spaces.
 pub data Stem {
-  written: Text,  // with its abbreviations written out
-  spoken: Text,   // and its numbers too
+  written: Text,  // with its abbreviations written out, unless it's `as_typed`
+  spoken: Text,   // with its abbreviations and its numbers written out
   key: Text,      // as it's spoken, but the same for both meanings of St or Dr
   literal: Text,  // as it's spoken if the JR in JR Smith Road is just letters
   code: Text?,    // none if it includes the name's ending, which mustn't count toward its sound
@@ -60,15 +60,25 @@ spec fn has_name_proper(stems: [Stem], words: [Text]) -> Bool {
   }
 }
 
+spec fn has_core(stems: [Stem], words: [Text]) -> Bool {
+  every start in 0..words.size {
+    every end in 0..=words.size {
+      if is_core(words, start, end) { stems.has(Stem.as_typed(words[start..end])) }
+    }
+  }
+}
+
 pub fn Name.new(text: Str) -> Name {
   claim result.keys.has(sign_text.plain_form(text).replace(" ", ""))
   claim has_name_proper(result.stems, split_words(sign_text.plain_form(text)))
+  claim has_core(result.stems, split_words(sign_text.plain_form(text)))
 
   plain = sign_text.plain_form(text)
   var name = Name { keys: [], has_direction: false, stems: [] }
   written = split_words(plain)
   name.add_reading(written)
   if grouping.may_regroup(written) { name.add_reading(regrouped_words(text)) }
+  add_new(edit name.stems, typed_stems(written))
 
   // The bare letters are a key too, as typed and with abbreviations written out, so that no reading
   // of the gaps can hide a duplicate.
@@ -118,6 +128,14 @@ pub fn Stem.new(words: [Text], has_ending: Bool = false) -> Stem {
   key = said(full_words.map(word => vocabulary.either_meaning(word)))
   literal = if words == full_words { spoken } else { said(words) }
   Stem { written: full_words.join(""), spoken, key, literal, code }
+}
+
+// The W in George W Bush is said as a letter, and the Ave in Ave Maria is spelled as it stands.
+pub fn Stem.as_typed(words: [Text]) -> Stem {
+  Stem {
+    ..Stem(words.map(word => Text(vocabulary.title(word) else word))),
+    written: words.join(""),
+  }
 }
 
 fn said(words: [Text]) -> Text { words.map(word => numbers.spell_out(word)).join("") }
@@ -183,6 +201,7 @@ fn read_words(take words: List<Text>) -> List<Text> {
 // them. The first word is never an ending, so Park Lane keeps its Park.
 fn ending_bounds(words: [Text]) -> (Int, Int) {
   claim 0 <= result.0 <= result.1 <= words.size
+  claim every at in result.0..words.size { is_tail_word(words[at]) }
   claim every first in 0..words.size {
     every last in 0..=words.size {
       if is_name_proper(words, first, last) { result == (last, words.size) }
@@ -213,7 +232,7 @@ fn lead_size(words: [Text]) -> Int {
   claim 0 <= result <= words.size
   claim every start in 0..words.size {
     every end in 0..=words.size {
-      if is_name_proper(words, start, end) { result == start }
+      if is_core(words, start, end) { result == start }
     }
   }
 
@@ -221,18 +240,16 @@ fn lead_size(words: [Text]) -> Int {
   while has_lead_word(words[size..]) {
     invariant 0 <= size <= words.size
     invariant every start in 0..size {
-      every end in 0..=words.size { not is_name_proper(words, start, end) }
+      every end in 0..=words.size { not is_core(words, start, end) }
     }
 
     size += 1
   }
 
-  // Had it stopped short of the name proper, the rest would still begin with a lead word.
+  // Had it stopped short of the core, the rest would still begin with a lead word.
   prove every start in size..words.size {
     every end in 0..=words.size {
-      if is_name_proper(words, start, end) {
-        is_name_proper(words[size..], start - size, end - size)
-      }
+      if is_core(words, start, end) { is_core(words[size..], start - size, end - size) }
     }
   }
 
@@ -296,5 +313,26 @@ fn stems_by_endings(words: [Text]) -> List<Stem> {
 
   if start == end and end < words.size { stems.push(Stem(words[..end])) }
   stems.push(Stem(words, has_ending: start < end))
+  stems
+}
+
+// What was read as a direction or an abbreviation may be just letters.
+fn typed_stems(words: [Text]) -> List<Stem> {
+  claim has_core(result, words)
+
+  lead = lead_size(words)
+  end = lead + ending_bounds(words[lead..]).0
+  var stems: List<Stem> = [Stem.as_typed(words[lead..end])]
+
+  // So may the start of W. E. B. Du Bois, but not of N A Street. It's only spelled, since a
+  // direction mustn't count toward sound.
+  for start in 0..lead {
+    invariant has_core(stems, words)
+
+    joined = grouping.join_initials(words[start..end])
+    if joined.size == 1 or is_lead_word(joined[0]) { continue }
+    stems.push(Stem { ..Stem.as_typed(joined), code: none })
+  }
+
   stems
 }

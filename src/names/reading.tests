@@ -181,6 +181,12 @@ test "a direction hides none of a name's clashes" (a: ProperSeed, b: ProperSeed,
   })
 }
 
+// S. A Oak may be SA Oak, so it has that spelling's clashes as well.
+fn may_be_initials(direction: Str, name: Str) -> Bool {
+  (before, words) = (sign_text.plain_form(direction).words().list(), name.words().list())
+  before.last()?.size == 1 and words[0].size == 1 and words.size > 1 and name != "E Street"
+}
+
 test "every way to write a direction gives the same clashes" (
   a: ProperSeed,
   b: ProperSeed,
@@ -196,6 +202,10 @@ test "every way to write a direction gives the same clashes" (
         if name == "Avenue E" and way.replace(".", "").size == 1 {
           // N Avenue E may also be N Avenue East, so it has the letter's clashes as well.
           expect likeness.resembles(written, listed) or not likeness.resembles(plain, listed)
+        } else if may_be_initials(way, name) {
+          found = likeness.explain(written, listed)
+          expect found == likeness.explain(plain, listed)
+            or found?.reason is some(:same_stem | :one_letter)
         } else {
           expect likeness.explain(written, listed) == likeness.explain(plain, listed)
         }
