@@ -56,6 +56,17 @@ test "a look-alike needs consent, even if some of its letters could be an abbrev
   })
 }
 
+test "a name needs the same consent wherever its direction stands among its endings" {
+  play(() => {
+    town = Town(["Oak Road North"])
+    for name in ["Oak North Road", "Oak N Lane", "Oak Street North Extension"] {
+      expect town.approve(town.propose(name)) fails e
+        and e.message
+          == "{name} resembles Oak Road North, and no dispatcher has consented to that yet."
+    }
+  })
+}
+
 test "a name needs the same consent however its direction is written" {
   play(() => {
     town = Town(["Main Street"])
