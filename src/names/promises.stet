@@ -99,7 +99,8 @@ expect proper_stem(Marked { text: "NW King Jr. Pkwy Ext", start: 2, end: 4 })?.s
 expect proper_stem(Marked { text: "The 5th", start: 1, end: 2 })?.spoken == "fifth"
 
 // The same rule, by the letters as they were typed. It holds whatever else the name's own words
-// might stand for, as the W in George W Bush Road might for West.
+// might stand for, as the W in George W Bush Road might for West, and whatever directions and
+// endings follow them.
 pub fn no_reading_hides_the_letters(a: Marked, b: Marked) -> Bool {
   claim result
 
@@ -133,5 +134,5 @@ fn code_aloud(words: [Text]) -> Text {
 expect core_words(Marked { text: "N George W. Bush Pkwy", start: 1, end: 4 })?.join(" ")
   == "george w bush"
 
-expect core_words(Marked { text: "St John Road", start: 0, end: 2 })?.join(" ") == "st john"
+expect core_words(Marked { text: "St John Road N Ext", start: 0, end: 2 })?.join(" ") == "st john"
 expect code_aloud(["st", "john"]) == "S532" and code_aloud(["jo", "e", "9"]) == "J550"

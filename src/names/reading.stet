@@ -38,14 +38,14 @@ pub fn is_name_proper(words: [Text], start: Int, end: Int) -> Bool {
     and every at in end..words.size { vocabulary.ending(words[at]) is not none }
 }
 
-// The same, but any words may come between a first that isn't a direction or The, and a last that
-// isn't a direction or an ending. Ave Maria Lane and George W Bush Road each have a core.
+// Whether they're what's left once all the directions and The are taken from the front, and all the
+// directions and endings from the back. Any name with an ordinary word has such a core.
 pub fn is_core(words: [Text], start: Int, end: Int) -> Bool {
   0 <= start < end <= words.size
     and every at in 0..start { is_lead_word(words[at]) }
     and not is_lead_word(words[start])
     and not is_tail_word(words[end - 1])
-    and every at in end..words.size { vocabulary.ending(words[at]) is not none }
+    and every at in end..words.size { is_tail_word(words[at]) }
 }
 
 fn is_tail_word(word: Text) -> Bool {

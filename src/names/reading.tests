@@ -118,6 +118,24 @@ test "every ending is ignored, with a direction after it or without" {
   }
 }
 
+type TailSeed = List<u8> where it.size <= 5
+
+test "endings and directions are ignored after a name, in any order" (
+  ours: TailSeed,
+  theirs: TailSeed,
+) {
+  words: [Str] = ["Road", "St", "Ext", "Hill", "North", "S", "N.W.", "SE"]
+  (our_tail, their_tail) = (ours.map(n => pick(words, n)), theirs.map(n => pick(words, n)))
+  for other in ["Leigh", "Sleigh", "Lucy"] {
+    expect clash("Leigh {our_tail.join(" ")}", "{other} {their_tail.join(" ")}")
+  }
+}
+
+test "a letter before the ending may still be part of the name" {
+  expect clash("Oak E Street", "Oak F Street")
+  expect clash("Lot E Road", "Lot E2 Lane") and clash("Avenue E", "Avenue E2")
+}
+
 // ## Directions
 
 // Each line has the ways to write one direction.
