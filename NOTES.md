@@ -2,7 +2,7 @@
 
 ## Open questions
 - **Should names that differ only in their gaps always be duplicates?** They are, even where the gap changes the meaning. So Road 1.5 is refused beside Road 15, and S Park Road beside Spark Road. South Park Road can still be proposed.
-- **Should a direction in the middle of a name be ignored?** It isn't, so Oak North Road clashes with neither Oak Lane nor Oak Road North.
+- **Should a direction just before the ending be ignored?** It is, so that Oak North Road can't slip past Oak Road North or Oak Lane. The price is that Key West Road also clashes with Kay Lane, and Old North Road with Old South Road.
 - **Should North Park Road still clash with North Hill Road?** It does. Park and Hill are endings, so each may be a street called North, just as North Street Extension is. That's a match of spelling and not of sound, so it was kept.
 - **Does an objection still stand if its two names no longer clash?** No, as when the street is retired. It stays in the proposal's history, where the registrar can read it before deciding.
 

@@ -321,11 +321,15 @@ fn typed_stems(words: [Text]) -> List<Stem> {
   claim has_core(result, words)
 
   lead = lead_size(words)
-  end = lead + ending_bounds(words[lead..]).0
-  var stems: List<Stem> = [Stem.as_typed(words[lead..end])]
+  end = core_end(words, lead)
 
-  // So may the start of W. E. B. Du Bois, but not of N A Street. It's only spelled, since a
-  // direction mustn't count toward sound.
+  // The E in Oak E Street may be a direction, or the name's last letter.
+  ending_start = lead + ending_bounds(words[lead..]).0
+  var stems: List<Stem> = [Stem.as_typed(words[lead..end])]
+  if ending_start > end { stems.push(Stem.as_typed(words[lead..ending_start])) }
+
+  // W. E. B. Du Bois may begin with initials, though N A Street doesn't. They're only spelled,
+  // since a direction mustn't count toward sound.
   for start in 0..lead {
     invariant has_core(stems, words)
 
@@ -335,4 +339,17 @@ fn typed_stems(words: [Text]) -> List<Stem> {
   }
 
   stems
+}
+
+// Returns where the words stop without the endings and directions at their back, in whatever order
+// those come. The word at `start` is always kept.
+fn core_end(words: [Text], start: Int) -> Int {
+  claim every end in 0..=words.size {
+    if is_core(words, start, end) { result == end }
+  }
+
+  var end = words.size
+  while end > start + 1 and is_tail_word(words[end - 1]) { end -= 1 }
+
+  end
 }
