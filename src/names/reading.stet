@@ -73,6 +73,9 @@ pub fn Name.new(text: Str) -> Name {
   claim has_name_proper(result.stems, split_words(sign_text.plain_form(text)))
   claim has_core(result.stems, split_words(sign_text.plain_form(text)))
 
+  // Every stem is compared with every one of another name's, and anyone can type a name.
+  claim result.stems.size <= 70
+
   plain = sign_text.plain_form(text)
   var name = Name { keys: [], has_direction: false, stems: [] }
   written = split_words(plain)

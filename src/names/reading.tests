@@ -136,6 +136,12 @@ test "a letter before the ending may still be part of the name" {
   expect clash("Lot E Road", "Lot E2 Lane") and clash("Avenue E", "Avenue E2")
 }
 
+test "a name has few stems, however many directions and endings it has" (leads: u8, ends: u8) {
+  text = "NW ".repeat(Int(leads) % 12) + "N q z9" + " Rd".repeat(Int(ends) % 12)
+  expect Name(text).stems.size <= 70
+  expect clash(text, "QZ9 Lane")
+}
+
 // ## Directions
 
 // Each line has the ways to write one direction.
