@@ -43,6 +43,7 @@ A visitor who hasn't signed in sees nothing.
 - Letters that happen to spell an abbreviation also count as they're written, so JR Smith Road duplicates J.R. Smith Road, and Ave Maria Lane resembles Ava Maria Lane. So does a middle initial, and George W Bush Road resembles George Bush Lane.
 - Two names resemble each other if, without their endings, they're the same, one letter apart (changed, added or dropped), or have the same Soundex code. src/names/vocabulary.stet lists the endings.
 - The check errs toward asking a dispatcher. It also tries a name without a direction or a leading The, and compares the spelling of whole names, so Oak Hill resembles Oak Mill.
+- A name is tried with at most the last three words of its leading directions, and with up to two of its endings or all of them.
 - A two-part direction is also tried without its first half, however it's written, so NW Gate Road resembles Westgate Lane. Sharing a half isn't a clash.
 - A direction with only an ending after it is the name itself, so North Road doesn't resemble South Road, and NW Highway duplicates Northwest Highway. A single letter there is a letter, so E Street isn't East Street. N E Street is tried both as Northeast Street and as E Street.
 - Any dispatcher may answer a clash in any area. If dispatchers disagree, the objection wins, and only its author can lift it. If they've left, the name has to be proposed again.

@@ -5,6 +5,10 @@ import ./numbers
 import ./soundex
 import ./vocabulary
 
+// How many of a name's directions, and of its endings, are put back one at a time. Trying every mix
+// of more would let a name such as NW NW NW ... Rd Rd Rd stall the server.
+const max_kept = 3
+
 // How much a stem has of the direction that stands before the name proper. The West of North West
 // Park Road is a `lone_half`.
 pub type DirectionPart = absent | leading | lone_half
@@ -93,6 +97,7 @@ pub fn Name.new(text: Str) -> Name {
 fn Name.add_reading(edit self, written: [Text]) {
   claim has_name_proper(@stems, written)
   claim every stem in old @stems { @stems.has(stem) }
+  claim @stems.size <= old @stems.size + 32
 
   lead = lead_size(written)
 
@@ -110,6 +115,7 @@ fn Name.add_reading(edit self, written: [Text]) {
 fn add_new<T: Equal>(edit known: List<T>, take items: List<T>) {
   claim every item in old known { known.has(item) }
   claim every item in old items { known.has(item) }
+  claim known.size <= old known.size + old items.size
 
   for item in take items {
     if not known.has(item) { known.push(item) }
@@ -266,12 +272,15 @@ fn stems_of(words: [Text], lead: Int) -> List<Stem> {
     if is_name_proper(words, lead, end) { result.has(Stem(words[lead..end])) }
   }
 
+  claim result.size <= 16
+
   // In North West Road, both words may be the name proper.
   proper_start = if is_second_half(words, lead) { lead - 1 } else { lead }
   last_direction = words[..proper_start].find_last_where(word => word != "the")
 
   var stems = List<Stem>()
-  for start in reverse 0..=lead {
+  for start in reverse max(0, lead - max_kept)..=lead {
+    invariant stems.size <= 4 * (lead - start)
     invariant every end in 0..=words.size {
       if start < lead and is_name_proper(words, lead, end) { stems.has(Stem(words[lead..end])) }
     }
@@ -310,9 +319,11 @@ fn stems_by_endings(words: [Text]) -> List<Stem> {
     if is_name_proper(words, 0, last) { result.has(Stem(words[..last])) }
   }
 
+  claim result.size <= 4
+
   (start, end) = ending_bounds(words)
   var stems = List<Stem>()
-  for size in reverse start..end { stems.push(Stem(words[..size])) }
+  for size in reverse start..min(end, start + max_kept) { stems.push(Stem(words[..size])) }
 
   if start == end and end < words.size { stems.push(Stem(words[..end])) }
   stems.push(Stem(words, has_ending: start < end))
@@ -321,7 +332,7 @@ fn stems_by_endings(words: [Text]) -> List<Stem> {
 
 // What was read as a direction or an abbreviation may be just letters.
 fn typed_stems(words: [Text]) -> List<Stem> {
-  claim has_core(result, words)
+  claim has_core(result, words) and result.size <= 5
 
   lead = lead_size(words)
   end = core_end(words, lead)
@@ -333,8 +344,9 @@ fn typed_stems(words: [Text]) -> List<Stem> {
 
   // W. E. B. Du Bois may begin with initials, though N A Street doesn't. They're only spelled,
   // since a direction mustn't count toward sound.
-  for start in 0..lead {
-    invariant has_core(stems, words)
+  first = max(0, lead - max_kept)
+  for start in first..lead {
+    invariant has_core(stems, words) and stems.size <= 2 + start - first
 
     joined = grouping.join_initials(words[start..end])
     if joined.size == 1 or is_lead_word(joined[0]) { continue }
