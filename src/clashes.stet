@@ -8,6 +8,7 @@ import ./access
 import ./account
 import ./history
 import ./names/likeness { Likeness }
+import ./names/pairing { Directory }
 import ./names/reading { Name }
 import ./state { Answers, Event, Proposal, State }
 
@@ -34,8 +35,23 @@ data Candidate { id: Text, text: Text, name: Name }
 
 fn Candidate.new(id: Str, text: Str) -> Candidate { Candidate { id, text, name: Name(text) } }
 
-// Finds clashes for one query, and reads each area's names only once.
-pub type Finder { by_area: Map<Text, List<Candidate>> = Map() }
+// An area's streets. The directory has their names in the same order.
+data Listing { ids_and_texts: List<(Text, Text)>, directory: Directory }
+
+fn Listing.new(db: State, area_id: Str) -> Listing {
+  rows = db.streets.all().under(area_id).map(row => (row.key().1, Text(row.value().name)))
+  Listing { directory: Directory(rows.map(((_, text)) => Name(text))), ids_and_texts: rows }
+}
+
+fn Listing.resembling(self, name: Name) -> List<Candidate> {
+  @directory.resembling(name).map(at => {
+    (id, text) = @ids_and_texts[at]
+    Candidate { id, text, name: @directory.names[at] }
+  })
+}
+
+// Finds clashes for one query, and files each area's names only once.
+pub type Finder { by_area: Map<Text, Listing> = Map() }
 
 pub fn Finder.new() -> Finder { Finder {} }
 
@@ -52,12 +68,9 @@ pub fn Finder.clashes(
   }
 
   area_id = proposal.area_id
-  if not @by_area.has(area_id) {
-    @by_area[area_id] =
-      db.streets.all().under(area_id).map(row => Candidate(row.key().1, row.value().name))
-  }
-
-  among(db, user, id, proposal, @by_area.get_or_insert(area_id, []))
+  if not @by_area.has(area_id) { @by_area[area_id] = Listing(db, area_id) }
+  listing = @by_area.get(area_id) else panic("it was just added")
+  among(db, user, id, proposal, listing.resembling(Name(proposal.name)))
 }
 
 fn answered_streets(db: State, id: Str, proposal: Proposal) -> List<Candidate> {
@@ -69,18 +82,16 @@ fn answered_streets(db: State, id: Str, proposal: Proposal) -> List<Candidate> {
 }
 
 fn among(db: State, user: User, id: Str, proposal: Proposal, streets: [Candidate]) -> List<Clash> {
+  if streets.is_empty() { return [] }
+
   (name, events) = (Name(proposal.name), access.events(db, user, id))
-  found = streets.filter_map(street => {
-    evidence = likeness.explain(name, street.name)
-    if evidence is none and proposal.status is :open { return none }
-    Clash {
-      question: Question(user, id, street.id, events),
-      street: street.text,
-      is_retired: not db.streets.has((proposal.area_id, street.id)),
-      likeness: evidence,
-      ruling: db.ruling(id, street.id),
-      answers: latest_answers(db, street.id, events),
-    }
+  found = streets.map(street => Clash {
+    question: Question(user, id, street.id, events),
+    street: street.text,
+    is_retired: not db.streets.has((proposal.area_id, street.id)),
+    likeness: likeness.explain(name, street.name),
+    ruling: db.ruling(id, street.id),
+    answers: latest_answers(db, street.id, events),
   })
 
   found.sorted_by(clash => (distance(clash), clash.street[..]))

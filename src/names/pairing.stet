@@ -1,5 +1,5 @@
-// Finds the look-alikes within a whole list, without comparing every pair. This only marks the list
-// that's shown. A proposal is always compared with each street.
+// Finds look-alikes in a whole list, without comparing every pair. This is only for what's shown.
+// At approval, a proposal is still compared with each street.
 part pairing_proof
 
 import /share/letters { are_one_apart }
@@ -50,6 +50,71 @@ pub fn look_alikes(names: [Name]) -> List<List<Int>> {
   found.map(alike => alike.keys().sorted())
 }
 
+// A list of names, filed so that many others can be tried against it.
+pub type Directory {
+  pub readonly names: List<Name>,
+  by_clue: Map<Clue, List<Int>>,
+  by_code: Map<Text, List<Int>>,  // with the codes that include a direction
+}
+  claim files_clues(@by_clue, @names) and files_codes(@by_code, @names)
+
+pub fn Directory.new(take names: List<Name>) -> Directory {
+  claim result.names == old names
+
+  Directory { by_clue: holders_by_clue(names), by_code: holders_by_code(names), names }
+}
+
+// Returns the positions of the names that this one resembles.
+pub fn Directory.resembling(self, name: Name) -> List<Int> {
+  // It finds just what comparing it with each would.
+  claim every at: Int {
+    result.has(at) == (0 <= at < @names.size and likeness.resembles(name, @names[at]))
+  }
+
+  var positions = suspects(@by_clue, name)
+  if not name.has_direction { add_same_sounds(edit positions, @by_code, name) }
+
+  prove every at in 0..@names.size {
+    if likeness.resembles(name, @names[at]) { positions.has(at) }
+  } by {
+    look_alike_is_found(name, @names[at])
+  }
+
+  positions.keys().filter(at => likeness.resembles(name, @names[at]))
+}
+
+fn holders_by_code(names: [Name]) -> Map<Text, List<Int>> {
+  claim files_codes(result, names)
+
+  var holders = Map<Text, List<Int>>()
+  for at, name in names {
+    invariant files_codes(holders, names[..at])
+
+    for done, stem in name.stems {
+      invariant files_codes(holders, names[..at])
+      invariant every i in 0..done { files_code(holders, name.stems[i], at) }
+
+      if stem.code is some(code) { holders.get_or_insert(code, []).push(at) }
+    }
+  }
+
+  holders
+}
+
+fn add_same_sounds(edit positions: Set<Int>, by_code: Map<Text, List<Int>>, name: Name) {
+  claim every at in old positions { positions.has(at) }
+  claim every stem in name.stems {
+    every at: Int {
+      if stem.code is not none and files_code(by_code, stem, at) { positions.has(at) }
+    }
+  }
+
+  for stem in name.stems {
+    code = stem.code else continue
+    for at in by_code.get(code) else [] { positions.add(at) }
+  }
+}
+
 // ## Clues
 // Two names can only resemble each other if they share one of these: a key, a Soundex code, a
 // spelling, or a spelling with one letter left out.
@@ -57,11 +122,7 @@ pub fn look_alikes(names: [Name]) -> List<List<Int>> {
 type Clue = List<u8>
 
 fn holders_by_clue(names: [Name]) -> Map<Clue, List<Int>> {
-  claim every at, name in names {
-    every clue: Clue {
-      if is_filed_under(name, clue) { holds(result, clue, at) }
-    }
-  }
+  claim files_clues(result, names)
 
   var holders = Map<Clue, List<Int>>()
   for at, name in names {

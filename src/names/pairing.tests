@@ -4,6 +4,12 @@ fn check_against_every_pair(texts: [Text]) {
   expect look_alikes(names) == everyone.map(at => {
     everyone.filter(other => other != at and likeness.resembles(names[at], names[other]))
   })
+
+  directory = Directory(names)
+  for name in names {
+    expect directory.resembling(name).sorted()
+      == everyone.filter(other => likeness.resembles(name, names[other]))
+  }
 }
 
 const words: [Str] = [

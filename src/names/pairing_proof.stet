@@ -36,6 +36,25 @@ spec fn holds(holders: Map<Clue, List<Int>>, clue: Clue, at: Int) -> Bool {
   holders.get(clue) is some(positions) and positions.has(at)
 }
 
+spec fn files_clues(holders: Map<Clue, List<Int>>, names: [Name]) -> Bool {
+  every at, name in names {
+    every clue: Clue {
+      if is_filed_under(name, clue) { holds(holders, clue, at) }
+    }
+  }
+}
+
+spec fn files_codes(holders: Map<Text, List<Int>>, names: [Name]) -> Bool {
+  every at, name in names {
+    every stem in name.stems { files_code(holders, stem, at) }
+  }
+}
+
+spec fn files_code(holders: Map<Text, List<Int>>, stem: Stem, at: Int) -> Bool {
+  code = stem.code else return true
+  holders.get(code) is some(positions) and positions.has(at)
+}
+
 spec fn is_clue(clue: Clue, name: Name, with_every_code: Bool) -> Bool {
   opaque
 
@@ -85,10 +104,31 @@ proof fn look_alikes_lead(a: Name, b: Name) {
   }
 }
 
+// A name's own clues lead to each look-alike, unless it only sounds like that one's direction.
+proof fn look_alike_is_found(a: Name, b: Name) {
+  claim if likeness.resembles(a, b) { leads_to(a, b) or may_sound_like_direction(a, b) }
+
+  prove every ours in a.stems {
+    every theirs in b.stems {
+      if likeness.reason_for(ours, theirs, a.has_direction and b.has_direction) is not none {
+        leads_to(a, b) or may_sound_like_direction(a, b)
+      }
+    }
+  } by {
+    stems_lead(a, b, ours, theirs)
+  }
+}
+
+spec fn may_sound_like_direction(a: Name, b: Name) -> Bool {
+  not a.has_direction and any ours in a.stems {
+    any theirs in b.stems { ours.code is not none and ours.code == theirs.code }
+  }
+}
+
 proof fn stems_lead(a: Name, b: Name, ours: Stem, theirs: Stem) {
   require a.stems.has(ours) and b.stems.has(theirs)
   require likeness.reason_for(ours, theirs, a.has_direction and b.has_direction) is not none
-  claim leads_to(a, b) or leads_to(b, a)
+  claim leads_to(a, b) or (leads_to(b, a) and may_sound_like_direction(a, b))
 
   clue = shared_clue(ours, theirs)
   prove is_stem_clue(clue, ours, true) and is_stem_clue(clue, theirs, true)
