@@ -3,6 +3,7 @@
 import calls
 import server/backend { Tx, User }
 import server/private_rows { Private }
+import ./names/reading { Name }
 import ./roles { Role }
 import ./state { Application, Area, Event, Proposal, State }
 
@@ -52,6 +53,18 @@ pub fn proposals(db: State, user: User) -> List<(Text, Proposal)> {
 
   if is_official(user.role) { return db.proposals.all().to_list() }
   db.proposals.all_with_key(it => it.developer, user.id).to_list()
+}
+
+// Returns those of them that are for this very name in this area.
+pub fn proposals_of(db: State, user: User, area_id: Str, name: Name) -> List<(Text, Proposal)> {
+  claim every found in result { may_read_proposal(db, user, found.0) }
+
+  // A proposal is filed under each of its name's keys.
+  ids = name.keys.flat_map(key => db.proposals.all_with_key(it => it.name, (area_id, key)).keys())
+  Set.of(ids).keys().sorted().filter_map(id => {
+    saved = db.proposals.get(id) else panic("it's in the index")
+    if is_official(user.role) or saved.developer_id == user.id { (id, saved) } else { none }
+  })
 }
 
 pub fn proposal(db: State, user: User, id: Str) -> Proposal { readable(db, user.id, user.role, id) }

@@ -6,7 +6,6 @@ import ./clashes { Clash, Finder }
 import ./decisions { Docket }
 import ./history
 import ./name_check { Match }
-import ./names/likeness
 import ./names/reading { Name }
 import ./proposals { Summary }
 import ./state { Proposal, State }
@@ -57,13 +56,9 @@ export query open(user: User, db: State, id: Text) -> CaseFile {
 pub fn earlier_attempts(db: State, user: User, id: Str, proposal: Proposal) -> List<Attempt> {
   claim every attempt in result { access.may_read_proposal(db, user, attempt.id) }
 
-  name = Name(proposal.name)
   var attempts = List<Attempt>()
-  for (other_id, other) in access.proposals(db, user) {
+  for (other_id, other) in access.proposals_of(db, user, proposal.area_id, Name(proposal.name)) {
     if other_id == id { break }
-    if other.area_id != proposal.area_id or not likeness.is_duplicate(name, Name(other.name)) {
-      continue
-    }
 
     answered = db.answers.all().under(other_id).keys()
     had_objection = answered.any(((_, street_id)) => db.ruling(other_id, street_id) is :objected)

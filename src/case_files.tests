@@ -1,6 +1,7 @@
 import test_tabs { css }
 import server/scenarios { becomes_true }
 import ./account { joined }
+import ./areas
 import ./decisions
 import ./main { play }
 import ./town { Town, proposing }
@@ -62,5 +63,24 @@ test "proposing a name again doesn't hide an old objection from the officials" w
     expect town.dee.open_tab(each("/proposals/{again}", "/")).texts(css(".earlier"))
       == ["This name was proposed on Mar 1, 2027 and withdrawn. A dispatcher objected then."]
     expect bo.send(Server.case_files.open(again)).earlier.is_empty()
+  })
+}
+
+test "earlier attempts are those at the same name in the same area, each once and oldest first" {
+  play(() => {
+    town = Town([])
+    hilltop = town.registrar.send(Server.areas.add("Hilltop"))
+    _ = town.ann.send(proposing(hilltop, "US Highway 1"))
+    names: [Str] = ["U.S. Hwy 1", "US Highway 2", "US Highway One", "US Highway 1", "U S Highway 1"]
+    ids = names.map(name => {
+      id = town.propose(name)
+      town.ann.send(Server.decisions.withdraw(id))
+      id
+    })
+
+    for reader in [copy town.ann, copy town.dee] {
+      expect reader.send(Server.case_files.open(ids[3])).earlier.map(it => it.id)
+        == [ids[0], ids[2]]
+    }
   })
 }

@@ -89,6 +89,7 @@ pub data Proposal {
 
 pub data ProposalIndexes {
   developer: store.Index<Text>,
+  name: store.Index<(Text, Text)>,
   open_in: store.Index<Text>,
   open_name: store.Index<(Text, Text)>,
 }
@@ -105,10 +106,12 @@ pub ProposalIndexes is store.Indexes<Text, Proposal> {
       @open_name.has(entry) == ((old @open_name).has(entry) or is_added)
     }
 
+    name = Name(proposal.name)
     @developer.add(proposal.developer_id)
+    file_under_keys(edit @name, proposal.area_id, name)
     if proposal.status is not :open { return }
     @open_in.add(proposal.area_id)
-    file_under_keys(edit @open_name, proposal.area_id, Name(proposal.name))
+    file_under_keys(edit @open_name, proposal.area_id, name)
   }
 }
 
