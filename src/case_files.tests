@@ -52,6 +52,23 @@ test "officials can't withdraw a proposal, and nothing is added to a closed one"
   })
 }
 
+test "a developer may comment 100 times on a proposal, and officials' comments don't count" {
+  play(() => {
+    town = Town(["Elm Road"])
+    (id, other_id) = (town.propose("Elm Way"), town.propose("Oak Way"))
+    town.consent(id, "Elm Road")
+    town.dee.send(Server.history.comment(id, "Is it a through road?"))
+    for _ in 0..100 { town.ann.send(Server.history.comment(id, "Yes")) }
+
+    expect town.ann.send(Server.history.comment(id, "Yes")) fails e
+      and e.message == "You can comment up to 100 times on one proposal."
+    town.ann.send(Server.history.comment(other_id, "Hello"))
+    for _ in 0..101 { town.dee.send(Server.history.comment(id, "Thanks")) }
+
+    town.ann.send(Server.decisions.withdraw(id))
+  })
+}
+
 test "proposing a name again doesn't hide an old objection from the officials" with test_tabs {
   play(() => {
     (town, bo) = (Town(["Vine Street"]), joined("bo"))

@@ -1,7 +1,7 @@
 """Anyone can become a developer. Here one proposes the names that cost the most to compare, beside
 5,000 streets, and the officials still have to be able to work. The server stops a call that
 computes for 10 seconds, so every call here has to finish in less."""
-from served_town import made_up_names, play
+from served_town import Refused, made_up_names, play
 
 STREETS, WITHDRAWN, OPEN = 5000, 200, 300
 PLANS = {"development": "Junk", "location": "Nowhere", "meaning": ""}
@@ -23,6 +23,13 @@ def run_flood(registrar, ann, dee):
         ann.call("decisions/withdraw", id=propose(number))
 
     ids = [propose(number) for number in range(OPEN)]
+
+    # That's as many as one developer may make in a day.
+    try:
+        propose(OPEN)
+        raise SystemExit("there's no end to one developer's proposals")
+    except Refused as refusal:
+        assert "You have 500 proposals" in str(refusal), refusal
 
     cases = dee.call("desk/load")["open"]
     assert len(cases) == OPEN
