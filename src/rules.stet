@@ -87,6 +87,14 @@ pub fn proposals_are_developers(before: State, after: State, tx: Tx) -> Bool {
     )
 }
 
+// A developer who is over the limit from an earlier release can still have theirs closed.
+pub fn proposals_are_limited(before: State, after: State, tx: Tx) -> Bool {
+  after.proposals.all_changes(before.proposals, (_, was, now) => {
+    (none, some(proposal)) = (was, now) else return true
+    after.current_proposal_count(proposal.developer_id, tx.now) <= state.max_current_proposals
+  })
+}
+
 pub fn new_proposals_are_distinct(before: State, after: State) -> Bool {
   after.proposals.all_changes(before.proposals, (id, was, now) => {
     (none, some(proposal)) = (was, now) else return true

@@ -249,6 +249,15 @@ pub fn State.duplicate_of(self, area_id: Str, name: Name) -> Text? {
   "{proposal.name} has been proposed in this area, and is waiting for a decision."
 }
 
+// Anyone can become a developer, and officials' screens list every proposal. So one developer may
+// have only this many that are open or were made in the past day.
+pub const max_current_proposals = 500
+
+pub fn State.current_proposal_count(self, developer_id: Str, now: Moment) -> Int {
+  own = @proposals.all_with_key(it => it.developer, developer_id).values()
+  own.count(proposal => proposal.status is :open or proposal.proposed_at > now - 24h)
+}
+
 pub fn State.ruling(self, proposal_id: Str, street_id: Str) -> Ruling {
   // Silence is never consent, and no number of consents outweighs an objection.
   claim (result is :consented)
@@ -399,6 +408,11 @@ pub State is saved_state.Stored {
     tx.guard_rule(
       "a retired street never returns",
       rules.retired_streets_stay_retired(before, after),
+    )
+
+    tx.guard_rule(
+      "a developer's proposals are limited",
+      rules.proposals_are_limited(before, after, tx),
     )
   }
 }

@@ -268,3 +268,34 @@ test "a proposal's plans and history are its developer's" {
   expect broken_rule("dee", :dispatcher, db => db.history.put(("oaks", "2"), event)) == rule
   expect broken_rule("ann", :developer, db => add_event(edit db, "no such proposal")) == rule
 }
+
+// Ann has this many proposals, all made at one time.
+fn crowded_state(count: Int, status: Status, age: Duration) -> State {
+  var crowded = State {}
+  crowded.areas.insert("north", Area { name: "North" })
+  for at in 0..count {
+    proposal = Proposal { ..anns("Lot {at}"), status, proposed_at: Moment.epoch() - age }
+    crowded.proposals.insert("lot {at}", proposal)
+  }
+
+  crowded
+}
+
+test "a developer has at most 500 proposals that are open or were made in the past day" {
+  (count, status, age, is_allowed) = each(
+    (499, Status.open, 48h, true),
+    (500, Status.open, 48h, false),
+    (500, Status.withdrawn, 23h, false),
+    (500, Status.withdrawn, 24h, true),
+  )
+  before = crowded_state(count, status, age)
+  expect broken_from(before, "ann", :developer, db => propose(edit db, "new", "Elm Way"))
+    == if is_allowed { "" } else { "a developer's proposals are limited" }
+}
+
+test "a developer who is over that limit can still withdraw, and holds up no other" {
+  before = crowded_state(502, :open, 1h)
+  expect broken_from(before, "ann", :developer, db => set_status(edit db, "lot 0", :withdrawn))
+    == ""
+  expect before.current_proposal_count("bo", Moment.epoch()) == 0
+}
