@@ -25,7 +25,7 @@ pub fn area(db: State, id: Str) -> Area {
 
 // ## Reading proposals
 
-fn is_official(rank: Int) -> Bool { roles.with_rank(rank) is not :developer }
+pub fn is_official(rank: Int) -> Bool { roles.with_rank(rank) is not :developer }
 
 // Whether the user may know about this developer's proposals.
 pub spec fn may_read(user: User, developer_id: Str) -> Bool {
@@ -77,6 +77,11 @@ fn readable(db: State, user_id: Str, rank: Int, id: Str) -> Proposal {
 
 pub fn events(db: State, user: User, id: Str) -> List<Event> {
   db.history.all().under(id).values().filter_map(stored => copy unseal(user, stored))
+}
+
+pub fn last_event(db: State, user: User, id: Str) -> Event? {
+  latest = db.history.all().under(id).reversed().limit(1).values()
+  copy unseal(user, try latest.first())
 }
 
 pub fn application(db: State, user: User, id: Str) -> Application {

@@ -1,4 +1,5 @@
 // What has been done and said about each proposal.
+import calls
 import server/backend { Tx, User }
 import server/private_rows { Private }
 import ./access
@@ -26,7 +27,19 @@ pub fn add(edit db: State, edit tx: Tx, id: Str, proposal: Proposal, deed: Deed,
   news_mail.queue(edit tx, id, proposal, deed)
 }
 
-export mutation comment(edit db: State, edit tx: Tx, id: Text, text: Remark) {
+// Anyone can become a developer, and a history has to stay small enough for officials to open.
+const max_developer_comments = 100
+
+export mutation comment(user: User, edit db: State, edit tx: Tx, id: Text, text: Remark) {
+  claim before private_rows.read_as(owner) { access.may_read(user, owner) }
+
   proposal = access.proposal_to(db, tx, id, :comment)
+  if not access.is_official(tx.role) {
+    count = access.events(db, user, id).count(it => it.deed is :commented and it.by == tx.user_id)
+    if count >= max_developer_comments {
+      fail calls.invalid("You can comment up to {max_developer_comments} times on one proposal.")
+    }
+  }
+
   add(edit db, edit tx, id, proposal, :commented, text)
 }

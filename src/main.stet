@@ -17,6 +17,7 @@ import ./case_files
 import ./clashes
 import ./decisions
 import ./desk
+import ./history
 import ./names/promises  // so that its claims are proved
 import ./people
 import ./proposals
@@ -35,6 +36,7 @@ claim never uses access.unseal except [
   decisions.approve,
   decisions.reject,
   desk.load,
+  history.comment,
   proposals.list,
 ]
 

@@ -23,6 +23,13 @@ export mutation propose(
   _ = access.area(db, area_id)
   if db.duplicate_of(area_id, Name(name)) is some(refusal) { fail calls.invalid(refusal) }
 
+  count = db.current_proposal_count(tx.user_id, tx.now)
+  if count >= state.max_current_proposals {
+    fail calls.invalid(
+      "You have {count} proposals that are open or were made in the past day, so this one has to wait."
+    )
+  }
+
   id = tx.new_id()
   proposal = Proposal { area_id, name, developer_id: tx.user_id, proposed_at: tx.now }
   db.proposals.insert(id, proposal)
@@ -56,7 +63,7 @@ pub fn Summary.new(db: State, user: User, id: Str, proposal: Proposal, found: [C
     developer: account.name_of(db, proposal.developer_id),
     development: access.application(db, user, id).development,
     proposed_at: proposal.proposed_at,
-    updated_at: access.events(db, user, id).last()?.at else proposal.proposed_at,
+    updated_at: access.last_event(db, user, id)?.at else proposal.proposed_at,
     stage: stages.stage_of(proposal.status, found.map(clash => clash.ruling), is_duplicate),
     clash_count: found.size,
     consent_count: found.count(clash => clash.ruling is :consented),
