@@ -41,4 +41,17 @@ def run_flood(registrar, ann, dee):
     assert len(registrar.call("desk/load")["open"]) == OPEN - 1
 
 
+def run_numbered_roads(registrar, ann, dee):
+    """Every County Road has the same Soundex code, so each proposal clashes with every street."""
+    area = registrar.call("areas/add", name="County")
+    registrar.call("streets/record", area_id=area, names=[f"County Road {n}" for n in range(1000)])
+    for number in range(1000, 1000 + WITHDRAWN + OPEN):
+        ann.call("proposals/propose", area_id=area, name=f"County Road {number}", plans=PLANS)
+
+    cases = dee.call("desk/load")["open"]
+    assert [it["summary"]["clash_count"] for it in cases] == [1000] * (WITHDRAWN + OPEN)
+    assert len(dee.call("case_files/open", id=cases[0]["summary"]["id"])["clashes"]) == 1000
+
+
 play(run_flood)
+play(run_numbered_roads)

@@ -70,6 +70,7 @@ def is_listening(port):
 
 def play(scene):
     """Runs a scene on a new server, and prints how long each kind of call took at worst."""
+    slowest.clear()
     with tempfile.TemporaryDirectory() as folder, open(f"{folder}/log", "w") as output:
         port = int(os.environ["PORT"])
         settings = {"DATA": f"{folder}/data", "SMTP": "log",
