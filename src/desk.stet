@@ -21,9 +21,16 @@ spec fn Desk.is_for(self, db: State, user: User) -> Bool {
 
 const closed_shown = 6
 
+// A name may clash with every street in its area. One that has more than this is answered on its
+// own page, so that the desk stays small.
+const max_clashes_shown = 50
+
 export query load(user: User, db: State) -> Desk {
   claim before private_rows.read_as(owner) { access.may_read(user, owner) }
   claim if succeeds { result.is_for(db, user) }
+  claim if succeeds {
+    every case in result.open { case.to_answer.size <= max_clashes_shown }
+  }
 
   var desk = Desk {}, finder = Finder()
   for (id, proposal) in access.proposals(db, user) {
