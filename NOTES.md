@@ -56,6 +56,7 @@ A visitor who hasn't signed in sees nothing.
 - Two similar open proposals don't block each other. Each is shown the other's name, and nothing else about it.
 - A proposal can't be edited. Its developer corrects a detail in a comment, or withdraws it and proposes again. Comments close with the proposal.
 - A developer may have 500 proposals that are open or were made in the past day, and may comment 100 times on each. Officials' comments have no limit.
+- A name with over 50 clashes is counted on a dispatcher's desk, and answered on its own page.
 - An objection needs a reason, which the developer sees. A dispatcher can change their own answer until the proposal closes.
 - The registrar may reject any open proposal, even one that has every consent, and has to give a reason. A rejected or withdrawn name can be proposed again, and starts with no answers, but officials are shown the earlier attempt and whether a dispatcher objected.
 - A developer gets an email when a dispatcher objects and when the registrar decides. Officials get none, and work from their desk.

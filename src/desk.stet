@@ -5,11 +5,16 @@ import ./access
 import ./case_files { Attempt }
 import ./clashes { Clash, Finder }
 import ./proposals { Summary }
-import ./state { State }
+import ./state { Proposal, State }
 
 // `to_answer` and `earlier` are empty unless this user may answer the proposal's clashes, and that
 // could let it pass.
-pub data OpenCase { summary: Summary, to_answer: List<Clash> = [], earlier: List<Attempt> = [] }
+pub data OpenCase {
+  summary: Summary,
+  to_answer: List<Clash> = [],
+  earlier: List<Attempt> = [],
+  waiting_on_page: Int = 0,  // the unanswered clashes, if there are too many for `to_answer`
+}
 
 // The case that has waited longest comes first, and so does the one that closed last.
 pub data Desk { open: List<OpenCase> = [], closed: List<Summary> = [] }
@@ -34,14 +39,15 @@ export query load(user: User, db: State) -> Desk {
 
   var desk = Desk {}, finder = Finder()
   for (id, proposal) in access.proposals(db, user) {
+    invariant every case in desk.open { case.to_answer.size <= max_clashes_shown }
+
     found = finder.clashes(db, user, id, proposal)
     summary = Summary(db, user, id, proposal, found)
     needs_answers = not found.is_empty() and summary.stage is not :duplicate
     if proposal.status is not :open {
       desk.closed.push(summary)
     } else if needs_answers and access.allowed_steps(user, proposal).has(:answer) {
-      earlier = case_files.earlier_attempts(db, user, id, proposal)
-      desk.open.push(OpenCase { summary, to_answer: found, earlier })
+      desk.open.push(case_to_answer(db, user, proposal, summary, found))
     } else {
       desk.open.push(OpenCase { summary })
     }
@@ -50,4 +56,21 @@ export query load(user: User, db: State) -> Desk {
   desk.closed = desk.closed.sorted_by(summary => summary.updated_at).reversed()
   desk.closed.truncate(closed_shown)
   desk
+}
+
+fn case_to_answer(
+  db: State,
+  user: User,
+  proposal: Proposal,
+  take summary: Summary,
+  take found: List<Clash>,
+) -> OpenCase {
+  claim result.summary.id == old summary.id and result.to_answer.size <= max_clashes_shown
+
+  if found.size > max_clashes_shown {
+    return OpenCase { summary, waiting_on_page: found.count(clash => clash.ruling is :unanswered) }
+  }
+
+  earlier = case_files.earlier_attempts(db, user, summary.id, proposal)
+  OpenCase { summary, to_answer: found, earlier }
 }

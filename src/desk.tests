@@ -2,6 +2,7 @@ import test_tabs { css }
 import server/scenarios
 import ./account { joined }
 import ./areas
+import ./streets { StreetName }
 import ./main { play }
 import ./town { Town, proposing }
 
@@ -65,6 +66,24 @@ test "a dispatcher works through the unanswered clashes" with test_tabs {
     expect tab.texts(css(".ruling")) == ["Consent given", "Consent given"]
     tab.reload()
     expect tab.count(css(".clash")) == 0
+  })
+}
+
+test "a name with over 50 clashes is counted on the desk, and answered on its page" with test_tabs {
+  set_time_limit(2m)
+  play(() => {
+    town = Town(List.filled_by(50, n => StreetName("County Road {n}")) + ["Elm Way"])
+    id = town.propose("County Road 99")
+    _ = town.propose("Helm Lane")
+    expect town.dee.send(Server.desk.load()).open.map(case => case.to_answer.size) == [50, 1]
+
+    town.registrar.send(Server.streets.record(town.area_id, ["County Road 50"]))
+    town.consent(id, "County Road 7")
+    tab = town.dee.open_tab("/")
+    expect tab.is_visible("51 clashes to answer")
+    expect tab.texts(css(".clash h3")) == ["One letter from Elm Way"]
+    tab.click("Answer 50 clashes on this proposal's page")
+    expect tab.count(css(".answer-form")) == 50
   })
 }
 

@@ -11,7 +11,10 @@ pub view Queue(cases: List<OpenCase>, area_id: Text) {
   var answered_before = answered_keys(cases)
   live shown =
     without(@answered_before, cases).filter(case => standing.is_in(case.summary, area_id))
+  live long_cases =
+    cases.filter(case => case.waiting_on_page > 0 and standing.is_in(case.summary, area_id))
   live waiting = @shown.sum(case => case.to_answer.count(clash => clash.ruling is :unanswered))
+    + @long_cases.sum(case => case.waiting_on_page)
 
   <section>
     <h2>
@@ -21,7 +24,7 @@ pub view Queue(cases: List<OpenCase>, area_id: Text) {
         "{@waiting.with_noun("clash", "clashes")} to answer"
       }
     </h2>
-    for case in @shown key case.summary.id { <QueuedCase case={case}/> }
+    for case in @shown + @long_cases key case.summary.id { <QueuedCase case={case}/> }
   </section>
 }
 
@@ -51,6 +54,13 @@ view QueuedCase(case: OpenCase) {
       for attempt in case.earlier { <EarlierAttempt attempt={attempt}/> }
       for clash in case.to_answer key clash.question.street_id {
         <ClashCard name={case.summary.name} clash={clash} may_answer={true}/>
+      }
+      if case.waiting_on_page > 0 {
+        <p class="card">
+          <a href="/proposals/{case.summary.id}">
+            "Answer {case.waiting_on_page.with_noun("clash", "clashes")} on this proposal's page"
+          </a>
+        </p>
       }
     </div>
   </div>
