@@ -1,10 +1,16 @@
 # Notes
 
 ## Open questions
-- **Should names that differ only in their gaps always be duplicates?** They are, even where the gap changes the meaning. So Road 1.5 is refused beside Road 15, and S Park Road beside Spark Road. South Park Road can still be proposed.
+- **Should an objection outlast its street's entry?** It doesn't, so correcting a street can undo one. Once the registrar retires Vine Street, Pine Road can be approved over an objection, and Vine Street can then be recorded again. If it's recorded first, any other dispatcher can consent, though only its author could have lifted the objection. The objection stays in the history. The alternative is for it to stand until its author lifts it, whatever happens to the street.
+- **Should anyone be able to become a developer?** They can, and the limits below are for each account. Someone with many addresses can still bury the desks, or fill the server with comments over weeks. Disabling an account leaves its proposals, to be rejected one by one. The alternative is to invite developers, by setting `anyone_may_join` to false in share/joining.stet.
+- **Should a consent count once its dispatcher is disabled or demoted?** It does, so consents from a stolen account stand until another dispatcher objects to each. The alternative is to ask for them again.
+- **Should an unknown abbreviation, or a word that's run into another, be a clash?** Neither is, so Oak Crt can be approved beside Oak Court with no dispatcher asked. So can StJohn Road beside Saint John Road, and OakRoad beside Oak Lane. The list of abbreviations could grow. Splitting words would also take Stella for Saint Ella.
+- **Should a number over 999 be compared as it's said?** It isn't, so 1000 Road doesn't clash with One Thousand Road. The owner would have to say which ways count, such as Thirteen Hundred for 1300.
+- **Should N Park clash with North Park, or W Parkway with West Parkway?** They don't, by the owner's ruling that E Street isn't East Street. But before such endings, the letter is nearly always a direction. The alternative is to keep that ruling for Street and Avenue alone.
+- **Should every County Road clash with every other?** They do, since a Soundex code is used up before the number. A new one needs a consent for each that's listed. The alternative is to let different numbers tell them apart.
 - **Should a direction just before the ending be ignored?** It is, so that Oak North Road can't slip past Oak Road North or Oak Lane. The price is that Key West Road also clashes with Kay Lane, and Old North Road with Old South Road.
+- **Should names that differ only in their gaps always be duplicates?** They are, even where the gap changes the meaning. So Road 1.5 is refused beside Road 15, and S Park Road beside Spark Road. South Park Road can still be proposed.
 - **Should North Park Road still clash with North Hill Road?** It does. Park and Hill are endings, so each may be a street called North, just as North Street Extension is. That's a match of spelling and not of sound, so it was kept.
-- **Does an objection still stand if its two names no longer clash?** No, as when the street is retired. It stays in the proposal's history, where the registrar can read it before deciding.
 
 ## Rules that always hold
 1. A proposed name that resembles a street in its area is never approved without a dispatcher's consent to that very pair of names. Consent to one clash counts for no other.
@@ -36,11 +42,11 @@ A visitor who hasn't signed in sees nothing.
 - Whoever creates an account is a developer. A registrar invites dispatchers and other registrars, or changes someone's role.
 - A name has up to 60 Latin letters, digits, spaces and the marks `- . ' &`.
 - Case, spacing, punctuation, accents, abbreviations and numerals don't make a name different: `N. 5th St` duplicates `North Fifth Street`.
-- A number over 999 is compared by its digits, since people say it in several ways. An abbreviation that's run into another word isn't known, so StJohn Road duplicates St John Road, but doesn't clash with Saint John Road.
+- An objection stands only while its two names clash, and a consent stands whatever becomes of its dispatcher.
 - Spaced initials that begin a name are read as directions if they can be, and are also spelled as initials. So W. E. B. Du Bois Ave clashes with WEB Du Bois Lane. If only an ending follows, as in N A Street, they're a direction and a letter.
 - Duplicates are refused within a dispatch area. The same name in another area is pointed out, and doesn't stop a proposal.
 - Oak Lane isn't a duplicate of Oak Road. It's a clash, so it needs consent.
-- Letters that happen to spell an abbreviation also count as they're written, so JR Smith Road duplicates J.R. Smith Road, and Ave Maria Lane resembles Ava Maria Lane. So does a middle initial, and George W Bush Road resembles George Bush Lane.
+- Letters that could be an abbreviation or a direction also count as they're written. So JR Smith Road duplicates J.R. Smith Road, Ave Maria Lane resembles Ava Maria Lane, and George W Bush Road resembles George Bush Lane.
 - Two names resemble each other if, without their endings, they're the same, one letter apart (changed, added or dropped), or have the same Soundex code. src/names/vocabulary.stet lists the endings.
 - The check errs toward asking a dispatcher. It also tries a name without a direction or a leading The, and compares the spelling of whole names, so Oak Hill resembles Oak Mill.
 - A name is tried with at most the last three words of its leading directions, and with up to two of its endings or all of them.

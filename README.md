@@ -16,6 +16,8 @@ Only the abbreviations listed in src/names/vocabulary.stet are known. Each means
 
 Before a name, NW, N.W., N W, Northwest, North West and North-West are one direction, and the name is also tried without it. If both names have a direction there, the directions don't count toward how they sound.
 
+After a name, endings and directions are ignored in any order, so Oak North Road clashes with Oak Road North and with Oak Lane.
+
 Initials and route numbers are read both with their gaps and without, so U.S. Hwy 1 duplicates US Highway 1, and Route66 duplicates Rte 66.
 
 ## Starting it
@@ -36,11 +38,13 @@ These are in src/names/, mostly in promises.stet. A *stem* is a form in which a 
 
 - Whether two names duplicate or resemble each other is the same with the names swapped.
 - A name duplicates itself, and any other that has the same letters and digits once case, accents, punctuation and spaces are taken out.
-- Two names resemble each other if, without their leading directions and their endings, they share a Soundex code or are one letter apart. This is proved from the typed text, for a name that's any directions or The, then ordinary words, then any endings. It leaves out names such as Park Lane, St John Road and Oak Road North, which have an ending, a title or a direction somewhere else.
-- For every name, those too, two stems that have no leading direction make a clash if they share a code, are spelled the same or are one letter apart.
+- Two names resemble each other if what's left of them, without the directions and The at the front or the directions and endings at the back, has the same letters, is one letter apart or shares a Soundex code. This is proved from the typed text, for any name that has an ordinary word. It leaves out names such as Park Lane and North Road, which have only endings, directions or The.
+- They also resemble each other if they're one letter apart once abbreviations or numbers are written out. This is proved only for a name that's any directions or The, then ordinary words, then any endings.
+- For every name, two stems that have no leading direction make a clash if they share a code, are spelled the same or are one letter apart.
 - Nothing but a duplicate, a shared code or a close spelling is a clash. If both names have a leading direction, a code that includes one doesn't count.
 - A word's Soundex code follows the US National Archives' rules. Two spellings are one letter apart exactly when a letter is changed, added or dropped.
-- The shortcut that finds a list's look-alikes finds just those that trying every pair would, each once.
+- The shortcut that finds a list's look-alikes finds just those that trying every pair would, each once. The one that finds a proposal's clashes gives just the names that trying each would. That it's given the right area's streets is only tested.
+- No name has more than 70 stems.
 
 These proofs take as given the word lists, the splitting of text into plain words, and the spelling of numbers. They don't say which other stems a name has, which of those count as having a direction, or that unrelated names are told apart.
 
@@ -63,12 +67,13 @@ These are proved for every mutation, and src/state.stet also checks them at each
 - Two similar proposals in an area can't be approved one after the other with no answer from a dispatcher (src/safety.stet).
 - The check at approval never holds up a new name that has every consent it needs.
 - An answer is saved as it was given, for the pair that it named and no other.
-- Each query and mutation opens plans and history only if its own caller is their developer, a dispatcher or a registrar. src/main.stet lists the six that open any, and no other code can.
+- Each query and mutation opens plans and history only if its own caller is their developer, a dispatcher or a registrar. src/main.stet lists the seven that open any, and no other code can.
+- A desk carries at most 50 clashes for any one name.
 - A developer's desk, table of proposals and earlier attempts list only their own proposals, and they can't open another's case file.
 
 ## What's only checked at run time
 
-A new street never takes a retired one's id, and so never gets its consents. A change that tried would be refused.
+A new street never takes a retired one's id, and so never gets its consents. No developer adds a proposal once they have 500 that are open or were made in the past day. A change that tried either would be refused.
 
 ## What's only tested
 
@@ -77,6 +82,7 @@ A new street never takes a retired one's id, and so never gets its consents. A c
 - That a developer can't tell who made another's proposal, or what dispatchers ruled on it. Nor is it proved that no count or refusal hints at its plans or history. src/access.tests plays scenes that differ only in such a secret, and compares the replies.
 - That the server starts on data that the first release saved (src/old_data/), and how it shows the duplicates there.
 - Several people acting at once, old screens, lost replies, crashes, the mail, and an area of 5,000 streets.
+- The limit on a developer's comments, and that officials can still work after one developer has made all the costly proposals that they may (test/flood.py).
 - What the page shows. Nothing about it is proved, and reading aloud, which uses the browser's own voices, isn't tested either.
 
 A street that the registrar records as already existing needs no consent, so the registrar is trusted with the list. Soundex is rough, too. It misses some pairs that sound alike, such as Phillips and Filips.
