@@ -220,8 +220,18 @@ fn ending_bounds(words: [Text]) -> (Int, Int) {
   var end = words.size
   while end > 1 and vocabulary.direction(words[end - 1]) is not none { end -= 1 }
 
+  prove every first in 0..words.size {
+    every last in 0..=words.size {
+      if is_name_proper(words, first, last) { end == words.size }
+    }
+  }
+
   var start = end
-  while start > 1 and vocabulary.ending(words[start - 1]) is not none { start -= 1 }
+  while start > 1 and vocabulary.ending(words[start - 1]) is not none {
+    invariant every at in start..end { vocabulary.ending(words[at]) is not none }
+
+    start -= 1
+  }
 
   (start, end)
 }
