@@ -56,11 +56,11 @@ view QueuedCase(case: OpenCase) {
         <ClashCard name={case.summary.name} clash={clash} may_answer={true}/>
       }
       if case.waiting_on_page > 0 {
-        <p class="card">
+        <div class="card">
           <a href="/proposals/{case.summary.id}">
             "Answer {case.waiting_on_page.with_noun("clash", "clashes")} on this proposal's page"
           </a>
-        </p>
+        </div>
       }
     </div>
   </div>
