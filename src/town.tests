@@ -29,6 +29,10 @@ pub fn Town.street_id(self, name: Str) -> Text {
   listed.first_where(street => street.name == name)?.id else panic("it isn't listed")
 }
 
+pub fn Town.retire(self, name: Str) {
+  @registrar.send(Server.streets.retire(@area_id, @street_id(name), "Gone"))
+}
+
 pub fn proposing(area_id: Str, name: StreetName) -> ExportCall<Text> {
   plans = Plans { development: "Mill Quarter", location: "By the weir", meaning: "" }
   Server.proposals.propose(area_id, name, plans)
