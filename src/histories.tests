@@ -257,7 +257,7 @@ test "and on a long one, which has every kind of action and of refusal" {
   play(() => {
     expect play_history(seed, 400).keys().sorted() == [
       "answer", "approve", "closed", "comment", "forbidden", "no_clash", "no_consent", "not_found",
-      "propose", "record", "reject", "retire", "taken", "withdraw",
+      "not_objector", "propose", "record", "reject", "retire", "taken", "withdraw",
     ]
   })
 }

@@ -23,7 +23,7 @@ pub type Action =
   | withdraw(proposal: Int)
   | comment(proposal: Int)
 
-pub type Refusal = forbidden | not_found | closed | taken | no_clash | no_consent
+pub type Refusal = forbidden | not_found | closed | taken | no_clash | not_objector | no_consent
 
 pub data Street { area: Int, name: Int, is_listed: Bool = true }
 pub data Answer { street: Int, by: Int, verdict: Verdict }
@@ -51,8 +51,10 @@ pub fn Model.look_alikes(self, area: Int, name: Int) -> List<Int> {
 }
 
 pub fn Model.clashes(self, proposal: Proposal) -> List<Int> {
-  if proposal.status is :open { return @look_alikes(proposal.area, proposal.name) }
-  positions(@streets.size).filter(at => proposal.answers.any(it => it.street == at))
+  answered = positions(@streets.size).filter(at => proposal.answers.any(it => it.street == at))
+  if proposal.status is not :open { return answered }
+  @look_alikes(proposal.area, proposal.name)
+    + answered.filter(at => not @streets[at].is_listed and proposal.ruling(at) is :objected)
 }
 
 pub fn Proposal.verdicts(self, street: Int, by: Int) -> List<Verdict> {
@@ -101,6 +103,8 @@ pub fn Model.apply(edit self, person: Int, action: Action) fails Refusal {
     :answer(at, street, verdict) => {
       @check_step(person, at, @is_colleague(person, at, :dispatcher))
       if not @clashes(@proposals[at]).has(street) { fail :no_clash }
+      is_objector = @proposals[at].verdicts(street, person).last() == :object
+      if not @streets[street].is_listed and not is_objector { fail :not_objector }
       @proposals[at].answers.push(Answer { street, by: person, verdict })
       @proposals[at].actors.push(person)
     }

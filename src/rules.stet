@@ -254,6 +254,14 @@ fn may_stand(db: State, id: Str, proposal: Proposal) -> Bool {
   true
 }
 
+// This starts from the answers and not from the list, so no change to a list can hide an objection.
+pub fn approvals_are_unopposed(before: State, after: State) -> Bool {
+  after.proposals.all_changes(before.proposals, (id, _, now) => {
+    proposal = now else return true
+    proposal.status is not :approved or before.objections(id, proposal).is_empty()
+  })
+}
+
 pub fn approvals_are_listed(before: State, after: State) -> Bool {
   has_street = after.proposals.all_changes(before.proposals, (id, _, now) => {
     proposal = now else return true

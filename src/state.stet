@@ -270,6 +270,42 @@ pub fn State.ruling(self, proposal_id: Str, street_id: Str) -> Ruling {
   if answers.verdicts.any((_, verdict) => verdict is :consent) { :consented } else { :unanswered }
 }
 
+// The name of a street that's on an area's list, or once was.
+pub fn State.street_name(self, area_id: Str, street_id: Str) -> StreetName? {
+  @streets.get((area_id, street_id))?.name else @retirements.get((area_id, street_id))?.name
+}
+
+// An objection stands while the two names resemble each other, whatever has become of the street.
+pub spec fn State.objection_stands(self, id: Str, proposal: Proposal, street_id: Str) -> Bool {
+  given = @answers.row((id, street_id)) else return false
+  key = (proposal.area_id, street_id)
+  (@streets.row(key)?.name else @retirements.row(key)?.name) is some(street)
+    and likeness.resembles(Name(proposal.name), Name(street))
+    and any _, verdict in given.verdicts { verdict is :object }
+}
+
+// Returns the id and name of each street beside which an objection to this proposal stands.
+pub fn State.objections(self, id: Str, proposal: Proposal) -> List<(Text, StreetName)> {
+  claim every street_id: Text {
+    @objection_stands(id, proposal, street_id) == any found in result { found.0 == street_id }
+  }
+
+  keys = @answers.keys_in(:under(id))
+  prove every street_id: Text {
+    if @objection_stands(id, proposal, street_id) { keys.has((id, street_id)) }
+  }
+
+  keys.filter_map(key => (key.1, try @objected_street(id, proposal, key.1)))
+}
+
+fn State.objected_street(self, id: Str, proposal: Proposal, street_id: Str) -> StreetName? {
+  claim (result is not none) == @objection_stands(id, proposal, street_id)
+
+  if @ruling(id, street_id) is not :objected { return none }
+  street = try @street_name(proposal.area_id, street_id)
+  if likeness.resembles(Name(proposal.name), Name(street)) { street } else { none }
+}
+
 pub const database = saved_state.Database<State>.new()
 
 // Users sign in with an email address that they've shown is theirs. Their session is in a cookie.
@@ -372,6 +408,12 @@ pub State is saved_state.Stored {
       rules.approvals_have_consent(before, after),
     )
     proved require kept_consents
+
+    kept_objections = tx.keeps_rule(
+      "no name passes over an objection",
+      rules.approvals_are_unopposed(before, after),
+    )
+    proved require kept_objections
 
     kept_street_names =
       tx.keeps_rule("no duplicate joins a list", rules.new_streets_are_distinct(before, after))

@@ -200,6 +200,31 @@ test "no name passes without consent to each clash" {
   expect broken_rule("reg", :registrar, db => approve(edit db, [id])) == rule
 }
 
+// Dee has given this answer to Yew Lane and to Fir Lane, beside Yew Walk, which has been retired.
+// Only an earlier release could have taken Fir Lane for a clash.
+fn answered_beside_retired(verdict: Verdict) -> State {
+  var sample = sample_state()
+  for name in ["Yew Lane", "Fir Lane"] {
+    propose(edit sample, name, name)
+    answer(edit sample, name, "yew", "dee", verdict)
+  }
+
+  sample
+}
+
+test "no name passes over an objection" {
+  (consented, objected) = (answered_beside_retired(:consent), answered_beside_retired(:object))
+  expect broken_from(consented, "reg", :registrar, db => approve(edit db, ["Yew Lane"])) == ""
+  expect broken_from(objected, "reg", :registrar, db => approve(edit db, ["Fir Lane"])) == ""
+
+  rule = "no name passes over an objection"
+  expect broken_from(objected, "reg", :registrar, db => approve(edit db, ["Yew Lane"])) == rule
+  expect broken_rule("reg", :registrar, db => {
+    retire_oak(edit db, "reg")
+    approve(edit db, ["disputed"])
+  }) == rule
+}
+
 test "an approved name joins the list" {
   rule = "an approved name joins the list"
   expect broken_rule("reg", :registrar, db => set_status(edit db, "oaks", :approved)) == rule
