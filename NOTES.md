@@ -1,7 +1,6 @@
 # Notes
 
 ## Open questions
-- **Should an objection outlast its street's entry?** It doesn't, so correcting a street can undo one. Once the registrar retires Vine Street, Pine Road can be approved over an objection, and Vine Street can then be recorded again. If it's recorded first, any other dispatcher can consent, though only its author could have lifted the objection. The objection stays in the history. The alternative is for it to stand until its author lifts it, whatever happens to the street.
 - **Should anyone be able to become a developer?** They can, and the limits below are for each account. Someone with many addresses can still bury the desks, or fill the server with comments over weeks. Disabling an account leaves its proposals, to be rejected one by one. The alternative is to invite developers, by setting `anyone_may_join` to false in share/joining.stet.
 - **Should a consent count once its dispatcher is disabled or demoted?** It does, so consents from a stolen account stand until another dispatcher objects to each. The alternative is to ask for them again.
 - **Should an unknown abbreviation, or a word that's run into another, be a clash?** Neither is, so Oak Crt can be approved beside Oak Court with no dispatcher asked. So can StJohn Road beside Saint John Road, and OakRoad beside Oak Lane. The list of abbreviations could grow. Splitting words would also take Stella for Saint Ella.
@@ -14,7 +13,7 @@
 
 ## Rules that always hold
 1. A proposed name that resembles a street in its area is never approved without a dispatcher's consent to that very pair of names. Consent to one clash counts for no other.
-2. No name is approved while a dispatcher objects to one of its clashes.
+2. No name is approved while a dispatcher's objection to it stands, whatever has become of the street.
 3. A name is checked against the list as it is at the moment of approval. Of two similar proposals, the second to be approved needs consent to its clash with the first.
 4. No duplicate ever joins an area's list, whichever known abbreviations it's written with, and whoever consents.
 5. A name never changes or moves to another area once it's proposed or listed, so a consent can't come to mean something else.
@@ -42,7 +41,8 @@ A visitor who hasn't signed in sees nothing.
 - Whoever creates an account is a developer. A registrar invites dispatchers and other registrars, or changes someone's role.
 - A name has up to 60 Latin letters, digits, spaces and the marks `- . ' &`.
 - Case, spacing, punctuation, accents, abbreviations and numerals don't make a name different: `N. 5th St` duplicates `North Fifth Street`.
-- An objection stands only while its two names clash, and a consent stands whatever becomes of its dispatcher.
+- An objection stands until its author lifts it by consenting, or its two names no longer resemble each other. A consent stands whatever becomes of its dispatcher.
+- A retired street stays among an open proposal's clashes only while a dispatcher objects, and is marked as retired there and on the desks. Only those who still object can answer it, and lifting an objection isn't consent to any listed street.
 - Spaced initials that begin a name are read as directions if they can be, and are also spelled as initials. So W. E. B. Du Bois Ave clashes with WEB Du Bois Lane. If only an ending follows, as in N A Street, they're a direction and a letter.
 - Duplicates are refused within a dispatch area. The same name in another area is pointed out, and doesn't stop a proposal.
 - Oak Lane isn't a duplicate of Oak Road. It's a clash, so it needs consent.
@@ -56,7 +56,7 @@ A visitor who hasn't signed in sees nothing.
 - A street that already exists is recorded without consent. The list shows who recorded or retired each street, and which resemble each other.
 - Two saved streets that are now duplicates stay listed, marked as look-alikes, until the registrar retires one.
 - An open proposal that now duplicates a street can only be rejected or withdrawn while that street is listed. The desk shows it apart, and doesn't ask dispatchers about it. Of two open proposals that are now duplicates, only one can be approved.
-- A misspelled street is retired and recorded again. Consents that were given against the old entry don't carry over.
+- A misspelled street is retired and recorded again. Consents that were given against the old entry don't carry over, and objections to it still stand.
 - An area can be renamed, but not removed, and no two have the same name.
 - An open proposal holds its exact name in its area. Until it closes, nobody else can propose that name, and the registrar can't record it as an existing street.
 - Two similar open proposals don't block each other. Each is shown the other's name, and nothing else about it.

@@ -54,8 +54,9 @@ These are proved for every mutation, and src/state.stet also checks them at each
 
 - No street joins a list that has a duplicate of it, whether it's recorded or approved. No new proposal duplicates a street or an open proposal in its area, and no street is recorded that duplicates an open proposal there. Duplicates that an earlier release saved are kept.
 - A proposal is never approved if it duplicates a street in its area, or resembles one without consent to that very pair. That goes by the list at the moment of approval.
+- A proposal is never approved while a dispatcher objects to it beside a street that it resembles, whether that street is listed or retired.
 - Consent means that at least one dispatcher has answered, and none objects.
-- Only a dispatcher answers, in their own name, on someone else's open proposal, and only about a listed street that it clashes with.
+- Only a dispatcher answers, in their own name, on someone else's open proposal, and only about a street that it resembles. If that street is retired, only a dispatcher who still objects can answer. Nobody changes another's answer.
 - Only a registrar changes the areas, the lists or someone else's name, or decides on a proposal, and never on their own. No area is removed.
 - Only a developer proposes, and only its developer withdraws a proposal.
 - A street or a proposal never changes its name or its area. A decision is final, and an approved name joins the list.
@@ -65,7 +66,8 @@ These are proved for every mutation, and src/state.stet also checks them at each
 ### About particular calls
 
 - Two similar proposals in an area can't be approved one after the other with no answer from a dispatcher (src/safety.stet).
-- The check at approval never holds up a new name that has every consent it needs.
+- Retiring the street that a dispatcher objected about doesn't let the name be approved (src/safety.stet).
+- The check against the list never holds up a new name that has every consent it needs, and the search for objections finds just those that stand.
 - An answer is saved as it was given, for the pair that it named and no other.
 - Each query and mutation opens plans and history only if its own caller is their developer, a dispatcher or a registrar. src/main.stet lists the seven that open any, and no other code can.
 - A desk carries at most 50 clashes for any one name.

@@ -137,6 +137,7 @@ section + .board { margin-top: 2.5rem }
 }
 .tile:hover { border-color: var(--primary) }
 .tile .sign { font-size: 1.1rem }
+.retired-objection { color: var(--destructive); overflow-wrap: anywhere }
 .area { border-top: 4px solid var(--sign-green) }
 .area-filter { width: auto }
 .byline { display: grid; overflow-wrap: anywhere }

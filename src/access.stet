@@ -5,7 +5,7 @@ import server/backend { Tx, User }
 import server/private_rows { Private }
 import ./names/reading { Name }
 import ./roles { Role }
-import ./state { Application, Area, Event, Proposal, State }
+import ./state { Application, Area, Event, Proposal, State, StreetName }
 
 pub table Action | role: Role | refusal: Str {
   keep_lists     | :registrar | "Only a registrar can change the areas and their streets."
@@ -124,4 +124,15 @@ pub fn proposal_to(db: State, tx: Tx, id: Str, step: Step) -> Proposal {
   }
 
   saved
+}
+
+// Returns the street's name. Once it's retired, only a dispatcher who objects may still answer.
+pub fn street_to_answer(db: State, tx: Tx, id: Str, saved: Proposal, street_id: Str) -> StreetName {
+  is_listed = db.streets.has((saved.area_id, street_id))
+  is_objector = db.verdict_of(tx.user_id, id, street_id) == :object
+  if db.street_name(saved.area_id, street_id) is some(name) and (is_listed or is_objector) {
+    return name
+  }
+
+  fail calls.invalid("That street is no longer on this area's list.")
 }

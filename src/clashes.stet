@@ -1,6 +1,6 @@
 // A clash is a proposal and a street in its area that resemble each other. Clashes aren't saved,
 // but found afresh from the list each time, so they can't be out of date. Only the answers are
-// saved.
+// saved. A retired street stays a clash for as long as a dispatcher objects.
 import calls { Seen }
 import server/backend { Tx, User }
 import server/private_rows
@@ -70,14 +70,19 @@ pub fn Finder.clashes(
   area_id = proposal.area_id
   if not @by_area.has(area_id) { @by_area[area_id] = Listing(db, area_id) }
   listing = @by_area.get(area_id) else panic("it was just added")
-  among(db, user, id, proposal, listing.resembling(Name(proposal.name)))
+  streets = listing.resembling(Name(proposal.name)) + retired_but_objected(db, id, proposal)
+  among(db, user, id, proposal, streets)
+}
+
+fn retired_but_objected(db: State, id: Str, proposal: Proposal) -> List<Candidate> {
+  db.objections(id, proposal)
+    .filter(((street_id, _)) => not db.streets.has((proposal.area_id, street_id)))
+    .map(((street_id, street)) => Candidate(street_id, street))
 }
 
 fn answered_streets(db: State, id: Str, proposal: Proposal) -> List<Candidate> {
   db.answers.all().under(id).keys().filter_map(((_, street_id)) => {
-    key = (proposal.area_id, street_id)
-    if db.streets.get(key) is some(street) { return Candidate(street_id, street.name) }
-    Candidate(street_id, (try db.retirements.get(key)).name)
+    Candidate(street_id, try db.street_name(proposal.area_id, street_id))
   })
 }
 
@@ -146,10 +151,9 @@ export mutation answer(
 
   Question { proposal_id: id, street_id, .. } = seen.value
   proposal = access.proposal_to(db, tx, id, :answer)
-  street = db.streets.get((proposal.area_id, street_id))
-    else fail calls.invalid("That street is no longer on this area's list.")
-  if not likeness.resembles(Name(proposal.name), Name(street.name)) {
-    fail calls.invalid("{proposal.name} doesn't clash with {street.name}.")
+  street = access.street_to_answer(db, tx, id, proposal, street_id)
+  if not likeness.resembles(Name(proposal.name), Name(street)) {
+    fail calls.invalid("{proposal.name} doesn't clash with {street}.")
   }
 
   if verdict is :object and note.is_blank() {
@@ -164,5 +168,5 @@ export mutation answer(
   var answers = db.answers.get((id, street_id)) else Answers {}
   answers.verdicts[tx.user_id] = verdict
   db.answers.put((id, street_id), answers)
-  history.add(edit db, edit tx, id, proposal, :answered(street_id, street.name, verdict), note)
+  history.add(edit db, edit tx, id, proposal, :answered(street_id, street, verdict), note)
 }

@@ -24,6 +24,12 @@ export mutation approve(user: User, edit db: State, edit tx: Tx, seen: Seen<Dock
   id = seen.value.id
   proposal = access.proposal_to(db, tx, id, :decide)
   check_against_list(db, id, proposal)
+  if db.objections(id, proposal) is [(_, retired), ..] {
+    fail calls.invalid(
+      "A dispatcher objects to {proposal.name} beside {retired}, which has since been retired."
+    )
+  }
+
   check_unchanged(db, user, seen, proposal)
 
   // The street takes its proposal's id.

@@ -22,7 +22,7 @@ import ./names/promises  // so that its claims are proved
 import ./people
 import ./proposals
 import ./routes
-import ./safety  // so that its claim is proved
+import ./safety  // so that its claims are proved
 import ./state { database }
 
 // Only access.unseal can look inside a developer's private rows.

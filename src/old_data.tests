@@ -153,6 +153,28 @@ test "open proposals go by the clashes that are found today" {
   })
 }
 
+test "and so does an objection beside a street that's then retired" {
+  play_in("Uplands", town => {
+    town.retire("North Cedar Street")
+    town.approve(proposal(town, "North Oak Street").id)
+  })
+}
+
+test "an objection beside a duplicate outlasts the street, and can then be lifted" with test_tabs {
+  play_in("Riverside", town => {
+    id = proposal(town, "County Rd 12").id
+    town.object(id, "County Road 12")
+    town.retire("County Road 12")
+    expect proposal(town, "County Rd 12").stage == :objected
+
+    tab = town.dee.open_tab("/proposals/{id}")
+    expect tab.texts(css(".clash .badge")) == ["Since retired", "Objection"]
+    tab.click("Change my answer on County Road 12")
+    tab.click("Consent to County Rd 12 beside County Road 12")
+    town.approve(id)
+  })
+}
+
 test "a closed proposal keeps an answered clash that's no longer found" with test_tabs {
   play_in("Uplands", town => {
     tab = town.ann.open_tab("/proposals/{proposal(town, "North Kestrel Lane").id}")

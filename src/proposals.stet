@@ -51,10 +51,11 @@ pub data Summary {
   stage: Stage,
   clash_count: Int,
   consent_count: Int,
+  retired_objections: List<Text>,  // the retired streets that still hold it up
 }
 
 pub fn Summary.new(db: State, user: User, id: Str, proposal: Proposal, found: [Clash]) -> Summary {
-  is_duplicate = found.any(clash => clash.likeness?.reason == :duplicate)
+  is_duplicate = found.any(clash => clash.likeness?.reason == :duplicate and not clash.is_retired)
   Summary {
     id,
     name: proposal.name,
@@ -67,6 +68,9 @@ pub fn Summary.new(db: State, user: User, id: Str, proposal: Proposal, found: [C
     stage: stages.stage_of(proposal.status, found.map(clash => clash.ruling), is_duplicate),
     clash_count: found.size,
     consent_count: found.count(clash => clash.ruling is :consented),
+    retired_objections: found
+      .filter(clash => clash.is_retired and proposal.status is :open)
+      .map(clash => clash.street),
   }
 }
 

@@ -191,12 +191,15 @@ pub fn answers_are_own(before: State, after: State, tx: Tx) -> Bool {
   })
 }
 
-// So no consent can be given in advance, to a street that the dispatcher hasn't seen.
-pub fn answers_are_to_clashes(before: State, after: State) -> Bool {
+// So no consent can be given in advance, to a street that the dispatcher hasn't seen. Beside a
+// retired street, only a dispatcher who objects has anything left to answer.
+pub fn answers_are_to_clashes(before: State, after: State, tx: Tx) -> Bool {
   after.answers.all_changes(before.answers, (key, _, _) => {
     proposal = before.proposals.get(key.0) else return false
-    street = before.streets.get((proposal.area_id, key.1)) else return false
-    likeness.resembles(Name(proposal.name), Name(street.name))
+    street = before.street_name(proposal.area_id, key.1) else return false
+    is_listed = before.streets.has((proposal.area_id, key.1))
+    is_objector = before.verdict_of(tx.user_id, key.0, key.1) == :object
+    (is_listed or is_objector) and likeness.resembles(Name(proposal.name), Name(street))
   })
 }
 

@@ -1,11 +1,12 @@
-// The harm that the app is there to prevent, stated apart from the rules that prevent it. Nothing
-// calls this, but `stet prove` proves it.
+// The harms that the app is there to prevent, stated apart from the rules that prevent them.
+// Nothing calls these, but `stet prove` proves them.
 import calls { Seen }
 import server/backend { Tx, User }
 import ./decisions { Docket }
 import ./names/likeness
 import ./names/reading { Name }
 import ./state { State }
+import ./streets
 
 // Takes any two similar proposals in one area, about which no dispatcher has said anything, and
 // tries to approve one after the other. That never works.
@@ -26,5 +27,28 @@ pub fn rivals_never_both_pass(
 
   decisions.approve(user, edit db, edit tx, first, "") catch _ { return true }
   decisions.approve(user, edit db, edit tx, second, "") catch _ { return true }
+  false
+}
+
+// Takes any clash to which a dispatcher has objected, retires its street, and tries to approve the
+// name. That never works.
+pub fn retiring_undoes_no_objection(
+  user: User,
+  edit db: State,
+  edit tx: Tx,
+  seen: Seen<Docket>,
+  street_id: Text,
+  dispatcher_id: Text,
+) -> Bool fails nothing {
+  claim result
+
+  proposal = db.proposals.get(seen.value.id) else return true
+  street = db.streets.get((proposal.area_id, street_id)) else return true
+  given = db.answers.get((seen.value.id, street_id)) else return true
+  is_clash = likeness.resembles(Name(proposal.name), Name(street.name))
+  if not is_clash or given.verdicts.get(dispatcher_id) != :object { return true }
+
+  streets.retire(edit db, edit tx, proposal.area_id, street_id, "Gone") catch _ { return true }
+  decisions.approve(user, edit db, edit tx, seen, "") catch _ { return true }
   false
 }

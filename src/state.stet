@@ -270,6 +270,11 @@ pub fn State.ruling(self, proposal_id: Str, street_id: Str) -> Ruling {
   if answers.verdicts.any((_, verdict) => verdict is :consent) { :consented } else { :unanswered }
 }
 
+pub fn State.verdict_of(self, dispatcher_id: Str, proposal_id: Str, street_id: Str) -> Verdict? {
+  answers = try @answers.get((proposal_id, street_id))
+  answers.verdicts.get(dispatcher_id)
+}
+
 // The name of a street that's on an area's list, or once was.
 pub fn State.street_name(self, area_id: Str, street_id: Str) -> StreetName? {
   @streets.get((area_id, street_id))?.name else @retirements.get((area_id, street_id))?.name
@@ -437,7 +442,7 @@ pub State is saved_state.Stored {
     proved require kept_held_names
 
     kept_clashes =
-      tx.keeps_rule("an answer is to a real clash", rules.answers_are_to_clashes(before, after))
+      tx.keeps_rule("an answer is to a real clash", rules.answers_are_to_clashes(before, after, tx))
     proved require kept_clashes
 
     kept_steps = tx.keeps_rule(

@@ -263,6 +263,19 @@ test "an answer is to a real clash" {
     == "an answer is to a real clash"
 }
 
+test "beside a retired street, that's only so for a dispatcher who objects" {
+  (verdict, dispatcher, id, is_allowed) = each(
+    (Verdict.object, "dee", "Yew Lane", true),
+    (Verdict.object, "eli", "Yew Lane", false),
+    (Verdict.object, "dee", "Fir Lane", false),
+    (Verdict.consent, "dee", "Yew Lane", false),
+  )
+  (before, opposite) = (answered_beside_retired(verdict), Verdict.all[1 - Int(verdict)])
+  expect broken_from(before, dispatcher, :dispatcher, db => {
+    answer(edit db, id, "yew", dispatcher, opposite)
+  }) == if is_allowed { "" } else { "an answer is to a real clash" }
+}
+
 test "each answer and decision is in the history" {
   rule = "each answer and decision is in the history"
   rejected = Proposal { ..anns("Oaks Lane"), status: :rejected }

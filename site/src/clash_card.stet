@@ -11,12 +11,15 @@ pub view ClashCard(name: Text, clash: Clash, may_answer: Bool) {
   live headline =
     clash.likeness.map(it => Text(signs.headline(it.reason))) else "No longer clashes with"
 
+  // Beside a retired street, only a dispatcher who objects has anything left to answer.
+  live can_answer = may_answer and (not clash.is_retired or clash.question.my_verdict == :object)
+
   <article class="card stack clash">
     <div class="row">
       <h3>"{@headline} {clash.street}"</h3>
       <ListenButton proposed={name} listed={clash.street}/>
       if clash.is_retired { <span class="badge">"Since retired"</span> }
-      if clash.likeness?.reason == :duplicate {
+      if clash.likeness?.reason == :duplicate and not clash.is_retired {
         <span class="badge ruling danger end">"Exact duplicate"</span>
       } else {
         <RulingBadge ruling={clash.ruling}/>
@@ -26,9 +29,9 @@ pub view ClashCard(name: Text, clash: Clash, may_answer: Bool) {
       <Comparison proposed={name} listed={clash.street} likeness={likeness}/>
     }
     for at, answer in clash.answers key at { <AnswerLine answer={answer}/> }
-    if may_answer and (clash.question.my_verdict is none or @is_changing) {
+    if @can_answer and (clash.question.my_verdict is none or @is_changing) {
       <AnswerForm name={name} clash={clash} on.done={@is_changing = false}/>
-    } else if may_answer {
+    } else if @can_answer {
       <div>
         <button
           class="link"

@@ -91,6 +91,9 @@ view Tile(summary: Summary) {
   <a class="card tile" href="/proposals/{summary.id}" aria-label={summary.name}>
     <ProposalSign summary={summary}/>
     <p>{standing.explanation(summary)}</p>
+    for at, street in summary.retired_objections key at {
+      <small class="retired-objection">"Objection beside {street}, since retired"</small>
+    }
     <Byline summary={summary}/>
   </a>
 }
