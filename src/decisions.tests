@@ -87,6 +87,17 @@ test "a name needs the same consent however its direction is written" {
   })
 }
 
+test "a direction that's the whole name needs consent when it's written as a letter" {
+  play(() => {
+    town = Town(["North Park"])
+    id = town.propose("N Park")
+    expect town.approve(id) fails e
+      and e.message == "N Park resembles North Park, and no dispatcher has consented to that yet."
+    town.consent(id, "North Park")
+    town.approve(id)
+  })
+}
+
 test "if two registrars approve two similar proposals at once, only one gets through" {
   play(() => {
     (town, (deputy, _)) = (Town([]), invited("deputy", :registrar))

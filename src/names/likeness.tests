@@ -180,7 +180,7 @@ test "sharing only an ending, or nothing, isn't a clash" {
     ("Park Lane", "Court Lane"),
     ("4th Street", "10th Street"),
     ("Lee Road", "Lard Street"),  // These would share L630 if the ending counted.
-    ("E Street", "East Street"),
+    ("N Street", "South Street"),
   )
   expect reason(a, b) is none
 }
@@ -212,6 +212,24 @@ test "a direction with only an ending after it is the name itself" {
   expect reason("N.W. Highway", "Northwest Lane") == :same_stem
   expect reason(each("N.W. Highway", "Northwest Highway"), "North Oak Street") == :same_sound
   expect reason("Northwest Road", "Southwest Road") is none
+}
+
+test "a lone letter before the ending is tried as a direction, which makes no duplicate" {
+  (a, b) = each(
+    ("N Park", "North Park"),
+    ("W Parkway", "West Parkway"),
+    ("W Loop", "West Loop"),
+    ("W Loop", "West Lane"),
+    ("N. Ave", "North Avenue"),
+    ("E Street", "East Street"),
+    ("E Street NW", "East Street"),
+  )
+  expect reason(a, b) == :same_stem
+}
+
+test "it's tried as a letter too, however many endings follow it" {
+  expect reason(each("E Street", "E Street Extension", "E St Ext NW"), "F Road") == :one_letter
+  expect Name("E Street").code() == "E000"
 }
 
 test "the evidence is the part that was compared" {
