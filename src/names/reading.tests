@@ -245,3 +245,56 @@ test "names that sound alike with some directions clash with any" (a: ProperSeed
   reasons = ours.flat_map(name => theirs.map(other => likeness.explain(name, other)?.reason))
   if reasons.any(it => it == :same_sound) { expect reasons.all(it => it is not none) }
 }
+
+// ## Directions that are written as letters
+
+const compass: [(Str, Str)] = [("N", "North"), ("S", "South"), ("E", "East"), ("W", "West")]
+
+// In each of these, the _ is followed only by endings, and perhaps a last direction.
+const lone_places: [Str] = [
+  "_ Park", "_ Ave", "_ St", "_ Park Road", "_ St Hill Rd Ext", "_ Street NW", "_ Ave East",
+  "_ Loop S.W.", "_ Hill Road South", "The _ Park", "The _ Park Road",
+]
+
+const other_places: [Str] = [
+  "_", "_ Oak Road", "_ Avenue A", "South _ Park", "Old _ Road", "Oak Road _", "Park _",
+  "North Park _", "North Avenue _", "N Ave _",
+]
+
+// Each of those with each direction, and with words that sound or are spelled like one.
+fn neighbors() -> List<Name> {
+  near: [Str] = ["Forth", "Norwood", "Soot", "Easy", "Vest", "F", "Oak", "Northpark", "Westloop"]
+  words = compass.flat_map(pair => [pair.0, pair.1]) + near
+  places = lone_places + other_places + ["West _ Lane"]
+  places.flat_map(place => words.map(word => Name(place.replace("_", word))))
+}
+
+test "writing a direction as a letter loses no clash, wherever it stands" {
+  others = neighbors()
+  for place in lone_places + other_places {
+    for (letter, direction) in compass {
+      (short, full) = (Name(place.replace("_", letter)), Name(place.replace("_", direction)))
+      for other in others {
+        if likeness.resembles(full, other) { expect likeness.resembles(short, other) }
+      }
+    }
+  }
+}
+
+test "a lone letter is still a letter, so it clashes with any other" {
+  for place in lone_places {
+    for (letter, _) in compass { expect clash(place.replace("_", letter), "F Quay") }
+  }
+}
+
+test "before any one ending, a letter clashes with its direction and doesn't duplicate it" {
+  last = each("", "South", "NW", "S.E.")
+  for ending in endings.words() {
+    for (letter, direction) in compass {
+      name = Name("{letter} {ending} {last}")
+      for other in ["{direction} {ending} {last}", "{direction} Lane"] {
+        expect likeness.explain(name, Name(other))?.reason == :same_stem
+      }
+    }
+  }
+}
