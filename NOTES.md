@@ -5,7 +5,8 @@
 - **Should a consent count once its dispatcher is disabled or demoted?** It does, so consents from a stolen account stand until another dispatcher objects to each. The alternative is to ask for them again.
 - **Should an unknown abbreviation, or a word that's run into another, be a clash?** Neither is, so Oak Crt can be approved beside Oak Court with no dispatcher asked. So can StJohn Road beside Saint John Road, and OakRoad beside Oak Lane. The list of abbreviations could grow. Splitting words would also take Stella for Saint Ella.
 - **Should a number over 999 be compared as it's said?** It isn't, so 1000 Road doesn't clash with One Thousand Road. The owner would have to say which ways count, such as Thirteen Hundred for 1300.
-- **Should N Park clash with North Park, or W Parkway with West Parkway?** They don't, by the owner's ruling that E Street isn't East Street. But before such endings, the letter is nearly always a direction. The alternative is to keep that ruling for Street and Avenue alone.
+- **Should a letter before several endings be tried as a letter?** It is, as the owner worded the rule, so E Street Extension clashes with F Road. The price is that N Park Road also clashes with A Street and with S Hill Road, though North Park Road doesn't. The alternative is to read it only as a direction there.
+- **Should every way to write a two-part direction give the same clashes when it's the whole name?** They don't quite. N.W. Highway may be W Highway, so it clashes with West Road, and its duplicate NW Highway doesn't. N.E. Avenue East likewise has clashes that N.E. Avenue E lacks. The alternative is to give each spelling the clashes of them all.
 - **Should every County Road clash with every other?** They do, since a Soundex code is used up before the number. A new one needs a consent for each that's listed. The alternative is to let different numbers tell them apart.
 - **Should a direction just before the ending be ignored?** It is, so that Oak North Road can't slip past Oak Road North or Oak Lane. The price is that Key West Road also clashes with Kay Lane, and Old North Road with Old South Road.
 - **Should names that differ only in their gaps always be duplicates?** They are, even where the gap changes the meaning. So Road 1.5 is refused beside Road 15, and S Park Road beside Spark Road. South Park Road can still be proposed.
@@ -51,7 +52,7 @@ A visitor who hasn't signed in sees nothing.
 - The check errs toward asking a dispatcher. It also tries a name without a direction or a leading The, and compares the spelling of whole names, so Oak Hill resembles Oak Mill.
 - A name is tried with at most the last three words of its leading directions, and with up to two of its endings or all of them.
 - A two-part direction is also tried without its first half, however it's written, so NW Gate Road resembles Westgate Lane. Sharing a half isn't a clash.
-- A direction with only an ending after it is the name itself, so North Road doesn't resemble South Road, and NW Highway duplicates Northwest Highway. A single letter there is a letter, so E Street isn't East Street. N E Street is tried both as Northeast Street and as E Street.
+- A direction with only an ending after it is the name itself, so North Road doesn't resemble South Road, and NW Highway duplicates Northwest Highway. N E Street is tried both as Northeast Street and as E Street, and North Avenue E both as Avenue E and as North Avenue.
 - Any dispatcher may answer a clash in any area. If dispatchers disagree, the objection wins, and only its author can lift it. If they've left, the name has to be proposed again.
 - A street that already exists is recorded without consent. The list shows who recorded or retired each street, and which resemble each other.
 - Two saved streets that are now duplicates stay listed, marked as look-alikes, until the registrar retires one.

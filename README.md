@@ -16,6 +16,8 @@ Only the abbreviations listed in src/names/vocabulary.stet are known. Each means
 
 Before a name, NW, N.W., N W, Northwest, North West and North-West are one direction, and the name is also tried without it. If both names have a direction there, the directions don't count toward how they sound.
 
+A lone N, S, E or W that's followed only by endings, and perhaps a last direction, is tried both as the letter and as the direction. So N Park clashes with North Park, and E Street with East Street, but neither pair is a duplicate.
+
 After a name, endings and directions are ignored in any order, so Oak North Road clashes with Oak Road North and with Oak Lane.
 
 Initials and route numbers are read both with their gaps and without, so U.S. Hwy 1 duplicates US Highway 1, and Route66 duplicates Rte 66.
@@ -44,7 +46,7 @@ These are in src/names/, mostly in promises.stet. A *stem* is a form in which a 
 - Nothing but a duplicate, a shared code or a close spelling is a clash. If both names have a leading direction, a code that includes one doesn't count.
 - A word's Soundex code follows the US National Archives' rules. Two spellings are one letter apart exactly when a letter is changed, added or dropped.
 - The shortcut that finds a list's look-alikes finds just those that trying every pair would, each once. The one that finds a proposal's clashes gives just the names that trying each would. That it's given the right area's streets is only tested.
-- No name has more than 70 stems.
+- No name has more than 73 stems.
 
 These proofs take as given the word lists, the splitting of text into plain words, and the spelling of numbers. They don't say which other stems a name has, which of those count as having a direction, or that unrelated names are told apart.
 
@@ -79,7 +81,7 @@ A new street never takes a retired one's id, and so never gets its consents. No 
 
 ## What's only tested
 
-- The lists of endings, abbreviations and directions, and how accents, punctuation, initials and numerals are read. So that Ave A duplicates Avenue A is only tested, as is that unrelated names don't clash.
+- The lists of endings, abbreviations and directions, and how accents, punctuation, initials and numerals are read. So that Ave A duplicates Avenue A is only tested, as is that N Park clashes with North Park, and that unrelated names don't clash.
 - That valid requests are accepted, that each query shows the right clashes, and what the history says. src/histories.tests compares drawn histories with a plain model. They have two areas, two developers and two dispatchers, and they record, retire, propose, answer, comment, approve, reject, withdraw, change roles and restart.
 - That a developer can't tell who made another's proposal, or what dispatchers ruled on it. Nor is it proved that no count or refusal hints at its plans or history. src/access.tests plays scenes that differ only in such a secret, and compares the replies.
 - That the server starts on data that the first release saved (src/old_data/), and how it shows the duplicates there.

@@ -78,7 +78,7 @@ pub fn Name.new(text: Str) -> Name {
   claim has_core(result.stems, split_words(sign_text.plain_form(text)))
 
   // Every stem is compared with every one of another name's, and anyone can type a name.
-  claim result.stems.size <= 70
+  claim result.stems.size <= 73
 
   plain = sign_text.plain_form(text)
   var name = Name { keys: [], has_direction: false, stems: [] }
@@ -86,6 +86,7 @@ pub fn Name.new(text: Str) -> Name {
   name.add_reading(written)
   if grouping.may_regroup(written) { name.add_reading(regrouped_words(text)) }
   add_new(edit name.stems, typed_stems(written))
+  add_new(edit name.stems, lone_letter_stems(written))
 
   // The bare letters are a key too, as typed and with abbreviations written out, so that no reading
   // of the gaps can hide a duplicate.
@@ -189,7 +190,7 @@ fn read_words(take words: List<Text>) -> List<Text> {
 
   (ending_start, ending_end) = ending_bounds(words)
 
-  // The E in E Street is a name, and not a direction.
+  // The E in E Street stays a letter, or the name would duplicate East Street.
   is_one_word = (ending_start, ending_end) == (1, 2)
   for at, edit word in words {
     full = if ending_start <= at < ending_end {
@@ -364,6 +365,23 @@ fn typed_stems(words: [Text]) -> List<Stem> {
   }
 
   stems
+}
+
+// A lone N, S, E or W that has only endings after it may be the letter or the direction. E Street
+// has been read as a letter and E Park Road as a direction, so this tries each the other way. It
+// also tries North Avenue E as North Avenue East, which is a street called North.
+fn lone_letter_stems(words: [Text]) -> List<Stem> {
+  claim result.size <= 4
+
+  (start, end) = ending_bounds(words)
+  at = start - 1
+  if start == end or at > lead_size(words) or is_second_half(read_words(words), at) { return [] }
+  direction = vocabulary.direction(words[at]) else return []
+  if words[at].size > 1 and end > start + 1 { return [] }
+
+  var other_way = read_words(words[at..])
+  other_way[0] = if other_way[0] == direction { words[at] } else { Text(direction) }
+  stems_by_endings(other_way)
 }
 
 // Returns where the words stop without the endings and directions at their back, in whatever order

@@ -226,6 +226,14 @@ test "every way to write a direction gives the same clashes" (
         if name == "Avenue E" and way.replace(".", "").size == 1 {
           // N Avenue E may also be N Avenue East, so it has the letter's clashes as well.
           expect likeness.resembles(written, listed) or not likeness.resembles(plain, listed)
+        } else if name is "Park Road" | "St Hill Road" and way.replace(".", "").size == 1 {
+          // N Park Road is also tried as a street called N, so it has the letter's clashes as well.
+          found = likeness.explain(written, listed)
+          as_letter = ["", "park", "parkroad", "street", "streethill", "streethillroad"].map(
+            rest => way[..1].lower_ascii() + rest
+          )
+          expect found == likeness.explain(plain, listed)
+            or (found is some(it) and as_letter.has(it.ours.letters))
         } else if may_be_initials(way, name) {
           found = likeness.explain(written, listed)
           expect found == likeness.explain(plain, listed)
