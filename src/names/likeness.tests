@@ -135,6 +135,17 @@ test "endings, directions and a leading The are ignored" {
   expect reason(a, b) == :same_stem
 }
 
+test "Crt, Mnr and Mdws are abbreviations" {
+  (a, b) = each(("Oak Crt", "Oak Court"), ("Elm Mnr", "Elm Manor"), ("Elm Mdws", "Elm Meadows"))
+  expect reason(a, b) == :duplicate
+}
+
+test "Spur, Manor, Estates, Meadows and Hills are endings, and Hills isn't Hill" {
+  expect reason("Oak Crt", "Oak Road") == :same_stem
+  expect reason("Elm {each("Spur", "Manor", "Ests", "Meadows", "Hills")}", "Elm Road") == :same_stem
+  expect reason("Elm Hills", "Elm Hill") == :same_stem
+}
+
 test "a name is tried without its direction, however that's written" {
   (a, b) = each(
     ("N.W. Main St", "Main Street"),
