@@ -4,13 +4,13 @@ import ./likeness
 // Each line is a word and its abbreviations. This is kept apart from the vocabulary, to check that.
 const abbreviations: [Str] = [
   "alley aly", "avenue ave av", "bend bnd", "boulevard blvd", "bypass byp", "causeway cswy",
-  "circle cir", "close cl", "court ct", "cove cv", "crescent cres", "crossing xing", "drive dr",
-  "expressway expy", "extension ext", "freeway fwy", "gardens gdns", "grove grv", "heights hts",
-  "highway hwy", "hill hl", "landing lndg", "lane ln", "parkway pkwy", "place pl", "plaza plz",
-  "point pt", "ridge rdg", "road rd", "square sq", "street st str", "terrace ter terr", "trail trl",
-  "turnpike tpke", "way wy", "saint st", "doctor dr", "mount mt", "fort ft", "route rte",
-  "mountain mtn", "center ctr", "creek crk", "junior jr", "northeast ne", "northwest nw",
-  "southeast se", "southwest sw",
+  "circle cir", "close cl", "court ct crt", "cove cv", "crescent cres", "crossing xing", "drive dr",
+  "estates ests", "expressway expy", "extension ext", "freeway fwy", "gardens gdns", "grove grv",
+  "heights hts", "highway hwy", "hill hl", "hills hls", "landing lndg", "lane ln", "manor mnr",
+  "meadows mdws", "parkway pkwy", "place pl", "plaza plz", "point pt", "ridge rdg", "road rd",
+  "square sq", "street st str", "terrace ter terr", "trail trl", "turnpike tpke", "way wy",
+  "saint st", "doctor dr", "mount mt", "fort ft", "route rte", "mountain mtn", "center ctr",
+  "creek crk", "junior jr", "northeast ne", "northwest nw", "southeast se", "southwest sw",
 ]
 
 const other_words: [Str] = ["oak", "old", "park", "the", "north", "west", "a", "e", "9", "14th"]
@@ -104,9 +104,9 @@ test "any three initials make the same name, with their spaces or without" {
 // The proofs take the vocabulary's word for what an ending is, so this list is kept apart from it.
 const endings = """
   alley avenue bend boulevard bypass causeway circle close commons court cove crescent crossing
-  drive expressway extension freeway gardens green grove heights highway hill hollow landing lane
-  loop mews parade park parkway pass path pike place plaza point quay ridge rise road row run
-  square street terrace trace trail turnpike view walk way
+  drive estates expressway extension freeway gardens green grove heights highway hill hills hollow
+  landing lane loop manor meadows mews parade park parkway pass path pike place plaza point quay
+  ridge rise road row run spur square street terrace trace trail turnpike view walk way
   """
 
 test "every ending is ignored, with a direction after it or without" {
@@ -114,6 +114,19 @@ test "every ending is ignored, with a direction after it or without" {
     for direction in ["", "N", "South", "N.W."] {
       expect Name("Lee {ending} {direction}").code() == "L000"
       expect clash("Lee {ending} {direction}", "Lea Road")
+    }
+  }
+}
+
+test "so is each abbreviation of one, and no two endings make the same name" {
+  for ending in endings.words() {
+    line = abbreviations.first_where(it => it.starts_with("{ending} ")) else ending
+    for form in line.words() {
+      name = Name("Lee {form}")
+      for other in endings.words() {
+        expect likeness.explain(name, Name("Lee {other}"))?.reason
+          == if other == ending { :duplicate } else { :same_stem }
+      }
     }
   }
 }
