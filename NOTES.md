@@ -1,9 +1,9 @@
 # Notes
 
 ## Open questions
+- **Should North Meadows clash with South Meadows, or with Meadows Lane?** It doesn't. Meadows is an ending, so the street is called North, just as North Park is. The same goes for Hills, Manor, Estates and Spur, and an objection to such a pair doesn't stand. The alternative is to try the ending as the name too, which would make North Road clash with South Road unless some endings were left out.
 - **Should anyone be able to become a developer?** They can, and the limits below are for each account. Someone with many addresses can still bury the desks, or fill the server with comments over weeks. Disabling an account leaves its proposals, to be rejected one by one. The alternative is to invite developers, by setting `anyone_may_join` to false in share/joining.stet.
 - **Should a consent count once its dispatcher is disabled or demoted?** It does, so consents from a stolen account stand until another dispatcher objects to each. The alternative is to ask for them again.
-- **Should an unknown abbreviation, or a word that's run into another, be a clash?** Neither is, so Oak Crt can be approved beside Oak Court with no dispatcher asked. So can StJohn Road beside Saint John Road, and OakRoad beside Oak Lane. The list of abbreviations could grow. Splitting words would also take Stella for Saint Ella.
 - **Should a number over 999 be compared as it's said?** It isn't, so 1000 Road doesn't clash with One Thousand Road. The owner would have to say which ways count, such as Thirteen Hundred for 1300.
 - **Should a letter before several endings be tried as a letter?** It is, as the owner worded the rule, so E Street Extension clashes with F Road. The price is that N Park Road also clashes with A Street and with S Hill Road, though North Park Road doesn't. The alternative is to read it only as a direction there.
 - **Should every way to write a two-part direction give the same clashes when it's the whole name?** They don't quite. N.W. Highway may be W Highway, so it clashes with West Road, and its duplicate NW Highway doesn't. N.E. Avenue East likewise has clashes that N.E. Avenue E lacks. The alternative is to give each spelling the clashes of them all.

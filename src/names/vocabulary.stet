@@ -10,11 +10,12 @@ pub table ending(word: Str) -> Str? {
   "causeway" or "cswy"         => "causeway"
   "circle" or "cir"            => "circle"
   "close" or "cl"              => "close"
-  "court" or "ct"              => "court"
+  "court" or "ct" or "crt"     => "court"
   "cove" or "cv"               => "cove"
   "crescent" or "cres"         => "crescent"
   "crossing" or "xing"         => "crossing"
   "drive" or "dr"              => "drive"
+  "estates" or "ests"          => "estates"
   "expressway" or "expy"       => "expressway"
   "extension" or "ext"         => "extension"
   "freeway" or "fwy"           => "freeway"
@@ -23,8 +24,11 @@ pub table ending(word: Str) -> Str? {
   "heights" or "hts"           => "heights"
   "highway" or "hwy"           => "highway"
   "hill" or "hl"               => "hill"
+  "hills" or "hls"             => "hills"
   "landing" or "lndg"          => "landing"
   "lane" or "ln"               => "lane"
+  "manor" or "mnr"             => "manor"
+  "meadows" or "mdws"          => "meadows"
   "parkway" or "pkwy"          => "parkway"
   "place" or "pl"              => "place"
   "plaza" or "plz"             => "plaza"
@@ -42,7 +46,7 @@ pub table ending(word: Str) -> Str? {
 
 const unabbreviated_endings: [Str] = [
   "commons", "green", "hollow", "loop", "mews", "parade", "park", "pass", "path", "pike", "quay",
-  "rise", "row", "run", "trace", "view", "walk",
+  "rise", "row", "run", "spur", "trace", "view", "walk",
 ]
 
 pub table direction(word: Str) -> Str? {
