@@ -10,13 +10,19 @@ import ./people { invited }
 // the result, or fails as it would on the page. `post_call` returns the whole reply.
 pub fn joined(name: Str) -> TestClient {
   if not anyone_may_join { return invited(name).0 }
-  since = checkpoint()
-  _ = post_join(name, none)
-  as_user(name).with_login(post_join(name, mailed_code(name, since)))
+  joined_as(name, name)
 }
 
-fn post_join(name: Str, code: Text?) -> Reply {
-  anonymous().post_call(Server.account.join(name, "{name}@example.com", "a-password", code))
+// Joins with this person's address, under any name at all.
+pub fn joined_as(name: Str, shown_as: UserName) -> TestClient {
+  since = checkpoint()
+  _ = post_join(name, none, shown_as)
+  as_user(name).with_login(post_join(name, mailed_code(name, since), shown_as))
+}
+
+fn post_join(name: Str, code: Text?, shown_as: Text? = none) -> Reply {
+  email = "{name}@example.com"
+  anonymous().post_call(Server.account.join(shown_as else name, email, "a-password", code))
 }
 
 // Returns the code in the newest mail to them, which starts with that or with a link that ends in
