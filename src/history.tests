@@ -2,9 +2,11 @@
 import test_tabs { css }
 import server/scenarios { TestClient }
 import ./account { joined_as }
+import ./decisions
 import ./main { play }
 import ./people { id_of }
-import ./town { Town, proposing }
+import ./roles { Role }
+import ./town { Town, answering, proposing, rejecting }
 
 with scenarios
 
@@ -31,5 +33,46 @@ test "a developer who takes the registrar's name is marked, whatever their role"
       expect reader.open_tab("/proposals/{id}").texts(css(".timeline .deed"))[1..]
         == ["Town Registrar commented", "Town Registrar commented"]
     }
+  })
+}
+
+// The first makes the proposal. Their names say nothing true about them.
+const cast: [(Str, Str)] = [("bo", "dee"), ("cy", "dee"), ("flo", "Developer")]
+
+// Someone is given a role, and then does all that it lets them, short of closing the proposal.
+data Turn { person: u8, role: Role }
+type Turns = List<Turn> where it.size <= 6
+
+test "just the developer's entries are marked, whoever has which name or role" (
+  turns: Turns,
+  is_withdrawn: Bool,
+) with test_tabs {
+  set_time_limit(2m)
+  play(() => {
+    (town, clients) = (Town(["Vine Street"]), cast.map(it => joined_as(it.0, it.1)))
+    id = clients[0].send(proposing(town.area_id, "Pine Road"))
+    var expected: List<Bool> = [true]
+    for turn in turns {
+      person = Int(turn.person) % cast.size
+      (client, is_author) = (copy clients[person], person == 0)
+      town.registrar.send(Server.people.set_role(id_of(town.registrar, cast[person].0), turn.role))
+      if turn.role is :developer and not is_author { continue }
+
+      client.send(Server.history.comment(id, "Developer"))
+      expected.push(is_author)
+      if turn.role is :dispatcher and not is_author {
+        client.send(answering(client, id, "Vine Street", :object))
+        expected.push(false)
+      }
+    }
+
+    if is_withdrawn {
+      clients[0].send(Server.decisions.withdraw(id))
+    } else {
+      town.registrar.send(rejecting(town.registrar, id, "No."))
+    }
+
+    expected.push(is_withdrawn)
+    for reader in [copy clients[0], copy town.dee] { expect marks(reader, id) == expected }
   })
 }
