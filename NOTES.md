@@ -40,6 +40,7 @@ A visitor who hasn't signed in sees nothing.
 
 ## Other rules
 - Whoever creates an account is a developer. A registrar invites dispatchers and other registrars, or changes someone's role.
+- Anyone can join under any name. So a history marks each entry by the proposal's own developer "Developer", apart from their name and whatever their role is now, and marks no other.
 - A name has up to 60 Latin letters, digits, spaces and the marks `- . ' &`.
 - Case, spacing, punctuation, accents, abbreviations and numerals don't make a name different: `N. 5th St` duplicates `North Fifth Street`.
 - An objection stands until its author lifts it by consenting, or its two names no longer resemble each other. A consent stands whatever becomes of its dispatcher.

@@ -47,7 +47,7 @@ export query open(user: User, db: State, id: Text) -> CaseFile {
     rivals: if is_open { name_check.rivals(db, proposal.area_id, proposal.name) } else { [] },
     other_areas: name_check.other_areas(db, proposal.area_id, name),
     earlier: earlier_attempts(db, user, id, proposal),
-    history: history.entries(db, user, id),
+    history: history.entries(db, user, id, proposal),
     allowed: access.allowed_steps(user, proposal),
   }
 }

@@ -190,6 +190,8 @@ fn Run.check_case_file(self, person: Int, at: Int) {
   expect file.clashes.map(it => (it.question, it.ruling)).sorted_by(it => it.0.street_id[..])
     == expected.sorted_by(it => it.0.street_id[..])
   expect file.history.map(it => it.by) == proposal.actors.map(it => Text(cast[it].0))
+  expect file.history.map(it => it.is_by_developer)
+    == proposal.actors.map(it => it == proposal.developer)
   expect spellings[proposal.name].has(file.summary.name)
 }
 

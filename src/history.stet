@@ -9,14 +9,16 @@ import ./state { Event, Note, Proposal, Remark, State }
 
 pub type Deed = state.Deed
 
-pub data Entry { deed: Deed, note: Text, by: Text, at: Moment }
+// Anyone can join under any name, and roles change, so `is_by_developer` goes by the account alone.
+pub data Entry { deed: Deed, note: Text, by: Text, is_by_developer: Bool, at: Moment }
 
 // The oldest comes first.
-pub fn entries(db: State, user: User, id: Str) -> List<Entry> {
+pub fn entries(db: State, user: User, id: Str, proposal: Proposal) -> List<Entry> {
   access.events(db, user, id).map(event => Entry {
     deed: event.deed,
     note: event.note,
     by: account.name_of(db, event.by),
+    is_by_developer: event.by == proposal.developer_id,
     at: event.at,
   })
 }

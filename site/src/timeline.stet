@@ -6,6 +6,8 @@ pub view Timeline(entries: List<Entry>) {
   <ol class="timeline">
     for at, entry in entries key at {
       <li>
+        // This comes first and has its own line, so that no name can imitate it or push it aside.
+        if entry.is_by_developer { <span class="badge">"Developer"</span> }
         <p class="deed"><strong>{entry.by}</strong>" {describe(entry.deed)}"</p>
         <small class="muted"><RelativeTime at={entry.at} is_past={true}/></small>
         if not entry.note.is_blank() { <p class="note">{entry.note}</p> }
