@@ -98,6 +98,18 @@ test "a direction that's the whole name needs consent when it's written as a let
   })
 }
 
+test "Route 1-9 can be proposed beside Route 19, and needs consent" {
+  (street, name) = each(("Route 19", "Route 1-9"), ("Route 1-9", "Route 19"))
+  play(() => {
+    town = Town([street])
+    id = town.propose(name)
+    expect town.approve(id) fails e
+      and e.message == "{name} resembles {street}, and no dispatcher has consented to that yet."
+    town.consent(id, street)
+    town.approve(id)
+  })
+}
+
 test "if two registrars approve two similar proposals at once, only one gets through" {
   play(() => {
     (town, (deputy, _)) = (Town([]), invited("deputy", :registrar))

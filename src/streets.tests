@@ -70,6 +70,17 @@ test "an abbreviated duplicate is refused when it's checked, proposed or recorde
   })
 }
 
+test "Road 1.5 can be recorded beside Road 15, as a look-alike, but only once" with test_tabs {
+  play(() => {
+    town = Town(["Road 15"])
+    town.registrar.send(Server.streets.record(town.area_id, ["Road 1.5"]))
+    expect town.ann.open_tab("/streets/{town.area_id}").texts(css(".look-alikes")).sorted()
+      == ["Road 1.5", "Road 15"]
+    expect town.registrar.send(Server.streets.record(town.area_id, ["Rd 1-5"])) fails e
+      and e.message == "Road 1.5 is already a street in this area."
+  })
+}
+
 test "only a registrar records or retires a street, and a visitor can't read the list" {
   play(() => {
     town = Town(["Oak Road"])

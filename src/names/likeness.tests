@@ -92,6 +92,35 @@ test "gaps in initials or before a number hide no duplicate, and no clash" {
   expect reason("{a} Road", "{b} Lane") == :same_stem
 }
 
+test "a gap between two digits makes a different name, which clashes" {
+  (a, b) = each(
+    ("Road 1.5", "Road 15"),
+    ("Route 1-9", "Route 19"),
+    ("Rd 1'5", "Road 15"),
+    ("Road 1.25", "Road 12.5"),
+    ("Route 20-1", "Route 21"),
+    ("Road 100.5", "Road 105"),
+    ("Road 1000 2000", "Road 10002000"),
+    ("1.5 OakRd", "15 Oak Rd"),
+  )
+  expect reason(a, b) == :same_stem
+}
+
+test "it doesn't matter what makes that gap, and every other gap is still ignored" {
+  (a, b) = each(
+    ("Road 1.5", "Rd 1-5"),
+    ("Road 1.5", "Road1 - 5"),
+    ("Road 1.5", "Road 1’5"),
+    ("Road 1.5", "Road One Five"),
+    ("Route 20-1", "Rte 20 1"),
+    ("U.S. Hwy 1", "US Highway 1"),
+    ("Rte 9W", "Route 9-W"),
+    ("Route66", "Route 66"),
+    ("S Park Road", "Spark Road"),
+  )
+  expect reason(a, b) == :duplicate
+}
+
 test "initials are spelled and sounded as letters" {
   expect reason("J.E. Smith Road", "JE Smyth Lane") == :one_letter
   expect reason("C.S. Lewis Road", "CS Louis Lane") == :same_sound
