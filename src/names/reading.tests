@@ -59,6 +59,49 @@ test "a name duplicates itself, wherever its spaces and punctuation are" (
   expect likeness.is_duplicate(Name(seed.text()), Name(respaced))
 }
 
+// Each digit, and whether there's a gap before it.
+type DigitSeed = List<(u8, Bool)> where 1 <= it.size <= 5
+
+// Zeros and small digits are the likeliest to run together, as 20 1 might into 21.
+fn with_gaps(seed: DigitSeed, gap: Str) -> Text {
+  var text = "{1 + seed[0].0 % 3}"
+  for (digit, has_gap) in seed[1..] { text += "{if has_gap { gap } else { "" }}{digit % 3}" }
+
+  text
+}
+
+test "the same digits are a duplicate just when their gaps are in the same places" (
+  seed: DigitSeed,
+  other_gaps: List<Bool>,
+  marks: (u8, u8),
+) {
+  gaps: [Str] = [" ", ".", "-", "'", "’", "ʼ", "–", ". ", " - ", "''", "'."]
+  other: DigitSeed = List.filled_by(seed.size, at => (seed[at].0, other_gaps.get(at) == true))
+  is_same = with_gaps(seed, " ") == with_gaps(other, " ")
+  forms: [(Str, Str)] = [
+    ("Road _", "Rd _"), ("Route_", "Route _"), ("_ Oak Rd", "_ OakRd"),
+    ("N _th St", "North _th Street"), ("US Hwy _W", "U.S. Highway _-W"), ("S Park _", "Spark _"),
+  ]
+  for (ours, theirs) in forms {
+    a = Name(ours.replace("_", with_gaps(seed, pick(gaps, marks.0))))
+    b = Name(theirs.replace("_", with_gaps(other, pick(gaps, marks.1))))
+    expect likeness.is_duplicate(a, b) == is_same and likeness.resembles(a, b)
+  }
+}
+
+test "no two of these numbered roads are duplicates, even as they're said" {
+  parts = List.filled_by(32, n => Int(n)) + [90, 99, 100, 101, 120, 200, 900, 999, 1000, 2000]
+  whole = List.filled_by(2100, n => "{n}")
+  parted = parts.flat_map(first => parts.map(second => "{first}.{second}"))
+  var owners = Map<Text, Text>()
+  for number in whole + parted + ["100.20.1", "120.1.1", "100.21.1", "10002000"] {
+    for key in Name("Road {number}").keys {
+      expect (owners.get(key) else number) == number
+      owners[key] = number
+    }
+  }
+}
+
 test "any two initials make the same name, with their dots or without" {
   letters = List.filled_by(26, n => Char('A' + u8(n)))
   form = each("_ Oak", "Oak _ Gate", "North _ Oak")
