@@ -9,7 +9,7 @@
 - **Should every way to write a two-part direction give the same clashes when it's the whole name?** They don't quite. N.W. Highway may be W Highway, so it clashes with West Road, and its duplicate NW Highway doesn't. N.E. Avenue East likewise has clashes that N.E. Avenue E lacks. The alternative is to give each spelling the clashes of them all.
 - **Should every County Road clash with every other?** They do, since a Soundex code is used up before the number. A new one needs a consent for each that's listed. The alternative is to let different numbers tell them apart.
 - **Should a direction just before the ending be ignored?** It is, so that Oak North Road can't slip past Oak Road North or Oak Lane. The price is that Key West Road also clashes with Kay Lane, and Old North Road with Old South Road.
-- **Should names that differ only in their gaps always be duplicates?** They are, even where the gap changes the meaning. So Road 1.5 is refused beside Road 15, and S Park Road beside Spark Road. South Park Road can still be proposed.
+- **Should Road 1.05 be a different name from Road 1.5, and Route 1&9 the same as Route 1-9?** Neither is. Leading zeros are ignored, so Road 1.05 is refused beside Road 1.5. An & is read as the word "and", and not as a gap.
 - **Should North Park Road still clash with North Hill Road?** It does. Park and Hill are endings, so each may be a street called North, just as North Street Extension is. That's a match of spelling and not of sound, so it was kept.
 
 ## Rules that always hold
@@ -42,7 +42,8 @@ A visitor who hasn't signed in sees nothing.
 - Whoever creates an account is a developer. A registrar invites dispatchers and other registrars, or changes someone's role.
 - Anyone can join under any name. So a history marks each entry by the proposal's own developer "Developer", apart from their name and whatever their role is now, and marks no other.
 - A name has up to 60 Latin letters, digits, spaces and the marks `- . ' &`.
-- Case, spacing, punctuation, accents, abbreviations and numerals don't make a name different: `N. 5th St` duplicates `North Fifth Street`.
+- Case, spacing, punctuation, accents, abbreviations and numerals don't make a name different: `N. 5th St` duplicates `North Fifth Street`, and S Park Road duplicates Spark Road.
+- The exception is a gap between two digits, whether it's a space, a dot, a hyphen or an apostrophe. Road 1.5 clashes with Road 15, and duplicates Rd 1-5 and Road One Five. Route 20-1 clashes with Route 21, and so with Route Twenty-One.
 - An objection stands until its author lifts it by consenting, or its two names no longer resemble each other. A consent stands whatever becomes of its dispatcher.
 - A retired street stays among an open proposal's clashes only while a dispatcher objects, and is marked as retired there and on the desks. Only those who still object can answer it, and lifting an objection isn't consent to any listed street.
 - Spaced initials that begin a name are read as directions if they can be, and are also spelled as initials. So W. E. B. Du Bois Ave clashes with WEB Du Bois Lane. If only an ending follows, as in N A Street, they're a direction and a letter.

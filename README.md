@@ -20,7 +20,7 @@ A lone N, S, E or W that's followed only by endings, and perhaps a last directio
 
 After a name, endings and directions are ignored in any order, so Oak North Road clashes with Oak Road North and with Oak Lane.
 
-Initials and route numbers are read both with their gaps and without, so U.S. Hwy 1 duplicates US Highway 1, and Route66 duplicates Rte 66.
+Initials and route numbers are read both with their gaps and without, so U.S. Hwy 1 duplicates US Highway 1, and Route66 duplicates Rte 66. But a gap between two digits makes a different name, so Road 1.5 only clashes with Road 15.
 
 ## Starting it
 
@@ -39,11 +39,11 @@ Each proof is about calls that return, and takes Stet's store and sign-in at the
 These are in src/names/, mostly in promises.stet. A *stem* is a form in which a name is compared, such as the name without its ending.
 
 - Whether two names duplicate or resemble each other is the same with the names swapped.
-- A name duplicates itself, and any other that has the same letters and digits once case, accents, punctuation and spaces are taken out.
+- A name duplicates itself. Two names that have the same letters and digits, once case, accents, punctuation and spaces are taken out, always resemble each other. They're duplicates if neither has a gap between two digits, or if they come out the same when only those gaps are kept. That the right gaps are kept, and that they tell names apart, is only tested.
 - Two names resemble each other if what's left of them, without the directions and The at the front or the directions and endings at the back, has the same letters, is one letter apart or shares a Soundex code. This is proved from the typed text, for any name that has an ordinary word. It leaves out names such as Park Lane and North Road, which have only endings, directions or The.
 - They also resemble each other if they're one letter apart once abbreviations or numbers are written out. This is proved only for a name that's any directions or The, then ordinary words, then any endings.
 - For every name, two stems that have no leading direction make a clash if they share a code, are spelled the same or are one letter apart.
-- Nothing but a duplicate, a shared code or a close spelling is a clash. If both names have a leading direction, a code that includes one doesn't count.
+- Nothing but a duplicate, a name that would be one without its gaps between digits, a shared code or a close spelling is a clash. If both names have a leading direction, a code that includes one doesn't count.
 - A word's Soundex code follows the US National Archives' rules. Two spellings are one letter apart exactly when a letter is changed, added or dropped.
 - The shortcut that finds a list's look-alikes finds just those that trying every pair would, each once. The one that finds a proposal's clashes gives just the names that trying each would. That it's given the right area's streets is only tested.
 - No name has more than 73 stems.

@@ -27,9 +27,15 @@ pub fn is_duplicate(a: Name, b: Name) -> Bool {
   a.keys.any(key => b.keys.has(key))
 }
 
+// Whether they'd be duplicates if gaps between digits didn't count, as with Road 1.5 and Road 15.
+pub fn match_without_gaps(a: Name, b: Name) -> Bool {
+  a.gapless_keys.any(key => b.gapless_keys.has(key))
+}
+
 pub fn resembles(a: Name, b: Name) -> Bool {
   both_directed = a.has_direction and b.has_direction
   is_duplicate(a, b)
+    or match_without_gaps(a, b)
     or a.stems.any(
       ours => b.stems.any(theirs => reason_for(ours, theirs, both_directed) is not none)
     )
@@ -51,7 +57,13 @@ pub fn explain(a: Name, b: Name) -> Likeness? {
     }
   }
 
-  // A duplicate is reported whether or not any of its stems are alike.
+  // Keys that match are reported whether or not any of the stems are alike.
+  gapless = a.gapless_keys.first_where(it => b.gapless_keys.has(it))
+  if not is_duplicate(a, b) and best?.reason != :same_stem and gapless is some(shared) {
+    whole = Evidence { letters: shared, code: none }
+    return Likeness { reason: :same_stem, ours: whole, theirs: whole }
+  }
+
   letters = a.keys.first_where(it => b.keys.has(it)) else return best
   key = Evidence { letters, code: none }
   Likeness { reason: :duplicate, ours: best?.ours else key, theirs: best?.theirs else key }

@@ -100,6 +100,7 @@ test "a gap between two digits makes a different name, which clashes" {
     ("Road 1.25", "Road 12.5"),
     ("Route 20-1", "Route 21"),
     ("Road 100.5", "Road 105"),
+    ("Road 00.1", "Road 0.01"),
     ("Road 1000 2000", "Road 10002000"),
     ("1.5 OakRd", "15 Oak Rd"),
   )

@@ -1,4 +1,5 @@
 // Numbers as a caller would say them, since 5th and Fifth sound the same.
+import /share/sign_text
 
 const below_twenty: [Str] = [
   "zero", "one", "two", "three", "four", "five", "six", "seven", "eight", "nine", "ten", "eleven",
@@ -12,14 +13,39 @@ const digits = ascii_set("0123456789")
 // Spells out the number that a word begins with, without spaces, so "21st" gives "twentyfirst".
 // People say a number over 999 in several ways, so that stays as it's written.
 pub fn spell_out(word: Str) -> Text {
-  digit_count = word.bytes.skip(0, digits)
-  number = word[..digit_count].to_int() else return word
-  if not (0 <= number <= 999) { return word }
-
-  match word[digit_count..] {
+  number = leading_number(word) else return word
+  rest = word[word.bytes.skip(0, digits)..]
+  match rest {
     "st" | "nd" | "rd" | "th" => ordinal(cardinal(number))
-    else => cardinal(number) + word[digit_count..]
+    else => cardinal(number) + rest
   }
+}
+
+// Spells out the words and runs them together, but for a space between two numbers that would be
+// taken for one. So 20 1 isn't 21, though 1 5 is still One Five.
+pub fn spell_apart(words: [Text]) -> Text {
+  var spelled = ""
+  for at, word in words {
+    // Said aloud, 00 1 would be 0 01.
+    is_zeros = word.size > 1 and word.bytes.all(c => c == '0')
+    stays = is_zeros and sign_text.would_join_digits(word, words.get(at + 1) else "")
+    next = if stays { word } else { spell_out(word) }
+    are_one = at > 0 and are_said_as_one(words[at - 1], word)
+    if are_one or sign_text.would_join_digits(spelled, next) { spelled.push(' ') }
+    spelled += next
+  }
+
+  spelled
+}
+
+fn are_said_as_one(first: Str, second: Str) -> Bool {
+  (some(high), some(low)) = (leading_number(first), leading_number(second)) else return false
+  high + low <= 999 and spell_out(first) + cardinal(low) == cardinal(high + low)
+}
+
+fn leading_number(word: Str) -> Int? {
+  number = try word[..word.bytes.skip(0, digits)].to_int()
+  if 0 <= number <= 999 { number } else { none }
 }
 
 fn cardinal(number: Int) -> Text {

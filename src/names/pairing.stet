@@ -116,8 +116,8 @@ fn add_same_sounds(edit positions: Set<Int>, by_code: Map<Text, List<Int>>, name
 }
 
 // ## Clues
-// Two names can only resemble each other if they share one of these: a key, a Soundex code, a
-// spelling, or a spelling with one letter left out.
+// Two names can only resemble each other if they share one of these: a key with its gaps or
+// without, a Soundex code, a spelling, or a spelling with one letter left out.
 
 type Clue = List<u8>
 
@@ -173,6 +173,7 @@ fn clues(name: Name, with_every_code: Bool) -> Set<Clue> {
 
   var all = Set<Clue>()
   for key in name.keys { all.add(key.bytes) }
+  for key in name.gapless_keys { all.add(key.bytes) }
   for stem in name.stems { add_stem(edit all, stem, with_every_code) }
 
   all

@@ -59,6 +59,7 @@ spec fn is_clue(clue: Clue, name: Name, with_every_code: Bool) -> Bool {
   opaque
 
   (any key in name.keys { clue == key.bytes })
+    or (any key in name.gapless_keys { clue == key.bytes })
     or any stem in name.stems { is_stem_clue(clue, stem, with_every_code) }
 }
 
@@ -93,6 +94,7 @@ proof fn look_alikes_lead(a: Name, b: Name) {
   claim if likeness.resembles(a, b) { likeness.resembles(b, a) }
   claim if likeness.resembles(a, b) { leads_to(a, b) or leads_to(b, a) }
 
+  gapless_match_leads(a, b)
   prove every ours in a.stems {
     every theirs in b.stems {
       if likeness.reason_for(ours, theirs, a.has_direction and b.has_direction) is not none {
@@ -108,6 +110,7 @@ proof fn look_alikes_lead(a: Name, b: Name) {
 proof fn look_alike_is_found(a: Name, b: Name) {
   claim if likeness.resembles(a, b) { leads_to(a, b) or may_sound_like_direction(a, b) }
 
+  gapless_match_leads(a, b)
   prove every ours in a.stems {
     every theirs in b.stems {
       if likeness.reason_for(ours, theirs, a.has_direction and b.has_direction) is not none {
@@ -122,6 +125,14 @@ proof fn look_alike_is_found(a: Name, b: Name) {
 spec fn may_sound_like_direction(a: Name, b: Name) -> Bool {
   not a.has_direction and any ours in a.stems {
     any theirs in b.stems { ours.code is not none and ours.code == theirs.code }
+  }
+}
+
+proof fn gapless_match_leads(a: Name, b: Name) {
+  claim if likeness.match_without_gaps(a, b) { leads_to(a, b) }
+
+  if a.gapless_keys.first_where(key => b.gapless_keys.has(key)) is some(key) {
+    clue_leads(a, b, key.bytes)
   }
 }
 

@@ -1,7 +1,7 @@
 // What the rest of the app takes "duplicate" and "resemble" to mean, stated apart from the code
 // that decides. Nothing calls these, but `stet prove` proves them for all names.
 import /share/letters { are_one_apart }
-import /share/sign_text { plain_form }
+import /share/sign_text { close_gaps, has_digit_gap, plain_form }
 import ./likeness { explain, is_duplicate, resembles }
 import ./numbers
 import ./reading { Name, Stem, is_core, is_name_proper, split_words }
@@ -43,10 +43,10 @@ pub proof fn close_spelling_clashes(a: Name, b: Name, ours: Stem, theirs: Stem) 
   claim if ours.direction is :leading and theirs.direction is :leading { resembles(a, b) }
 }
 
-// Dispatchers who get false alarms stop reading them. So there's no other kind of clash, and two
-// names that each have a direction never clash by its sound.
+// Dispatchers who get false alarms stop reading them. So there's no other kind of clash, apart from
+// Road 1.5's with Road 15, and two names that each have a direction never clash by its sound.
 pub proof fn nothing_else_clashes(a: Name, b: Name) {
-  require resembles(a, b) and not is_duplicate(a, b)
+  require resembles(a, b) and not is_duplicate(a, b) and not likeness.match_without_gaps(a, b)
 
   claim any ours in a.stems {
     any theirs in b.stems {
@@ -60,12 +60,38 @@ pub proof fn nothing_else_clashes(a: Name, b: Name) {
 // ## From the text that was typed
 // The claims above would hold if names had no keys or stems at all, and these wouldn't.
 
-// A name duplicates itself, and any other with the same letters.
+// A name duplicates itself, and any other with the same letters and the same gaps between digits.
 pub fn same_letters_duplicate(a: Str, b: Str) -> Bool {
   claim result
 
-  if plain_form(a).replace(" ", "") != plain_form(b).replace(" ", "") { return true }
+  if close_gaps(plain_form(a), ' ') != close_gaps(plain_form(b), ' ') { return true }
   is_duplicate(Name(a), Name(b))
+}
+
+// No other gap ever tells two names apart.
+pub fn other_gaps_hide_no_duplicate(a: Str, b: Str) -> Bool {
+  claim result or has_digit_gap(plain_form(a)) or has_digit_gap(plain_form(b))
+
+  if plain_form(a).replace(" ", "") != plain_form(b).replace(" ", "") { return true }
+  proof sign_text.replacing_unspaces(plain_form(a))
+  proof sign_text.replacing_unspaces(plain_form(b))
+  is_duplicate(Name(a), Name(b))
+}
+
+// Wherever their gaps are, such names at least go to a dispatcher.
+pub fn same_letters_clash(a: Str, b: Str) -> Bool {
+  claim result
+
+  (ours, theirs) = (plain_form(a), plain_form(b))
+  if ours.replace(" ", "") != theirs.replace(" ", "") { return true }
+
+  (our_key, their_key) = (close_gaps(ours, ' '), close_gaps(theirs, ' '))
+  proof sign_text.replacing_unspaces(ours)
+  proof sign_text.replacing_unspaces(theirs)
+  proof sign_text.replacing_unspaces(our_key)
+  proof sign_text.replacing_unspaces(their_key)
+  prove our_key.replace(" ", "") == their_key.replace(" ", "")
+  resembles(Name(a), Name(b))
 }
 
 // A name, and which of its words are left without its leading directions and its endings.

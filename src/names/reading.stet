@@ -24,7 +24,12 @@ pub data Stem {
 }
 
 // Two names are exact duplicates if they have a key in common. The likeliest stem comes first.
-pub data Name { keys: List<Text>, has_direction: Bool, stems: List<Stem> }
+pub data Name {
+  keys: List<Text>,          // each has a space only where there's a gap between two digits
+  gapless_keys: List<Text>,  // without those spaces, which tell names apart but hide no clash
+  has_direction: Bool,
+  stems: List<Stem>,
+}
 
 // A word that isn't an ending, a direction, a title or The.
 fn is_ordinary(word: Text) -> Bool {
@@ -73,7 +78,8 @@ spec fn has_core(stems: [Stem], words: [Text]) -> Bool {
 }
 
 pub fn Name.new(text: Str) -> Name {
-  claim result.keys.has(sign_text.plain_form(text).replace(" ", ""))
+  claim result.keys.has(sign_text.close_gaps(sign_text.plain_form(text), ' '))
+  claim result.gapless_keys == result.keys.map(key => key.replace(" ", ""))
   claim has_name_proper(result.stems, split_words(sign_text.plain_form(text)))
   claim has_core(result.stems, split_words(sign_text.plain_form(text)))
 
@@ -81,7 +87,7 @@ pub fn Name.new(text: Str) -> Name {
   claim result.stems.size <= 73
 
   plain = sign_text.plain_form(text)
-  var name = Name { keys: [], has_direction: false, stems: [] }
+  var name = Name { keys: [], gapless_keys: [], has_direction: false, stems: [] }
   written = split_words(plain)
   name.add_reading(written)
   if grouping.may_regroup(written) { name.add_reading(regrouped_words(text)) }
@@ -89,9 +95,10 @@ pub fn Name.new(text: Str) -> Name {
   add_new(edit name.stems, lone_letter_stems(written))
 
   // The bare letters are a key too, as typed and with abbreviations written out, so that no reading
-  // of the gaps can hide a duplicate.
-  in_full = written.map(word => vocabulary.in_full(word)).join("")
-  add_new(edit name.keys, [plain.replace(" ", ""), in_full])
+  // of the gaps can hide a duplicate. Only a gap between two digits stays.
+  in_full = written.map(word => vocabulary.in_full(word)).join(" ")
+  add_new(edit name.keys, [sign_text.close_gaps(plain, ' '), sign_text.close_gaps(in_full, ' ')])
+  name.gapless_keys = name.keys.map(key => key.replace(" ", ""))
   name
 }
 
@@ -109,8 +116,9 @@ fn Name.add_reading(edit self, written: [Text]) {
   add_new(edit @stems, stems)
   if in_parts != as_whole { add_new(edit @stems, stems_of(in_parts, lead)) }
 
-  full_key = Stem(read_in_parts(written.map(word => vocabulary.either_meaning(word)))).key
-  add_new(edit @keys, [full_key, said(as_whole)])
+  in_full = read_in_parts(written.map(word => vocabulary.either_meaning(word)))
+    .map(word => vocabulary.either_meaning(vocabulary.in_full(word)))
+  add_new(edit @keys, [numbers.spell_apart(in_full), numbers.spell_apart(as_whole)])
 }
 
 fn add_new<T: Equal>(edit known: List<T>, take items: List<T>) {

@@ -56,7 +56,25 @@ test "a name duplicates itself, wherever its spaces and punctuation are" (
     respaced += letters[at..at + 1] + pick(["", "", " ", ".", ". ", "-", "'"], gaps.get(at) else 0)
   }
 
-  expect likeness.is_duplicate(Name(seed.text()), Name(respaced))
+  // Only a gap between two digits counts.
+  is_same = digit_gaps(respaced) == digit_gaps(seed.text())
+  expect likeness.explain(Name(seed.text()), Name(respaced))?.reason
+    == if is_same { :duplicate } else { :same_stem }
+}
+
+// Returns how many letters and digits come before each gap that's between two digits.
+fn digit_gaps(text: [u8]) -> List<Int> {
+  var places = List<Int>(), letters = List<u8>()
+  for at, c in text {
+    if c is ' ' | '.' | '-' | '\'' { continue }
+    if c.is_digit() and letters.last()?.is_digit() == true and not text[at - 1].is_digit() {
+      places.push(letters.size)
+    }
+
+    letters.push(c)
+  }
+
+  places
 }
 
 // Each digit, and whether there's a gap before it.
