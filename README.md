@@ -84,7 +84,7 @@ A new street never takes a retired one's id, and so never gets its consents. No 
 - The lists of endings, abbreviations and directions, and how accents, punctuation, initials and numerals are read. So that Ave A duplicates Avenue A is only tested, as is that N Park clashes with North Park, and that unrelated names don't clash.
 - That valid requests are accepted, that each query shows the right clashes, what the history says, and which of its entries are marked as the developer's. src/histories.tests compares drawn histories with a plain model. They have two areas, two developers and two dispatchers, and they record, retire, propose, answer, comment, approve, reject, withdraw, change roles and restart.
 - That a developer can't tell who made another's proposal, or what dispatchers ruled on it. Nor is it proved that no count or refusal hints at its plans or history. src/access.tests plays scenes that differ only in such a secret, and compares the replies.
-- That the server starts on data that the first release saved (src/old_data/), and how it shows the duplicates there.
+- That the server starts on data that two earlier releases saved (src/old_data/), and how it shows the duplicates, objections and histories there.
 - Several people acting at once, old screens, lost replies, crashes, the mail, and an area of 5,000 streets.
 - The limit on a developer's comments, and that officials can still work after one developer has made all the costly proposals that they may (test/flood.py).
 - What the page shows. Nothing about it is proved, and reading aloud, which uses the browser's own voices, isn't tested either.

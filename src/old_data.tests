@@ -17,7 +17,7 @@ import ./main { play_from }
 import ./proposals { Summary }
 import ./reset
 import ./streets
-import ./town { Town, approving, rejecting }
+import ./town { Town, approving, clashes_of, rejecting }
 
 with scenarios
 
@@ -32,8 +32,10 @@ fn recovered(name: Str) -> TestClient {
   signed_in(name)
 }
 
-fn play_in(area: Str, scene: fn(Town)) {
-  play_from([("data/state.0", first_journal), ("data/state.1", second_journal)], () => {
+fn play_in(area: Str, scene: fn(Town)) { play_on(first_journal, second_journal, area, scene) }
+
+fn play_on(first: [u8], second: [u8], area: Str, scene: fn(Town)) {
+  play_from([("data/state.0", first), ("data/state.1", second)], () => {
     registrar = recovered("registrar")
     area_id = registrar.send(Server.areas.list()).first_where(it => it.name == area)?.id
       else panic("there's no such area")
@@ -181,5 +183,59 @@ test "a closed proposal keeps an answered clash that's no longer found" with tes
     expect tab.texts(css(".clash h3")) == ["No longer clashes with North Cedar Street"]
     expect tab.texts(css(".ruling")) == ["Consent given"]
     expect tab.has_text(css(".answer"), "dee consented")
+  })
+}
+
+// ## A later release's data
+// That release knew fewer endings, and let a retirement undo an objection. Its one area is
+// Riverside.
+//
+//   Streets    Oak Crt, Oak Court, Ash Manor, Birch Road, Elm Lane
+//   Retired    Vine Street, Helm Way
+//   Ann's      Pine Road (her comment, and Dee's objection beside Vine Street), Ash Mnr, Birch Spur,
+//              Elm Lane (approved, after Dee's objection beside Helm Way)
+
+const later_first_journal: [u8] = embed "old_data/later/state.0"
+const later_second_journal: [u8] = embed "old_data/later/state.1"
+
+fn play_later(scene: fn(Town)) {
+  play_on(later_first_journal, later_second_journal, "Riverside", scene)
+}
+
+test "a saved objection beside a retired street stands again, but a past approval is final" {
+  play_later(town => {
+    (pine, elm) = (proposal(town, "Pine Road"), proposal(town, "Elm Lane"))
+    expect (pine.stage, pine.retired_objections) == (:objected, ["Vine Street"])
+    expect town.approve(pine.id) fails e and e.message.contains("A dispatcher objects")
+    town.consent(pine.id, "Vine Street")
+    town.approve(pine.id)
+
+    expect elm.stage == :approved and elm.retired_objections.is_empty()
+    expect town.street_names().has("Elm Lane")
+    expect town.consent(elm.id, "Helm Way") fails e
+      and e.message == "Elm Lane has already been approved."
+  })
+}
+
+test "saved entries are marked as the developer's" {
+  play_later(town => {
+    file = town.dee.send(Server.case_files.open(proposal(town, "Pine Road").id))
+    expect file.history.map(it => (it.by, it.is_by_developer))
+      == [("ann", true), ("ann", true), ("dee", false)]
+  })
+}
+
+test "saved names are read with the endings that are known today" {
+  play_later(town => {
+    listed = town.ann.send(Server.streets.register(town.area_id)).streets
+    expect listed.flat_map(it => it.look_alikes.map(other => "{it.name}: {other}")).sorted()
+      == ["Oak Court: Oak Crt", "Oak Crt: Oak Court"]
+    expect proposal(town, "Ash Mnr").stage == :duplicate
+    expect clashes_of(town.dee, proposal(town, "Birch Spur").id).map(it => it.street)
+      == ["Birch Road"]
+
+    town.retire("Oak Court")
+    expect town.propose("Oak Ct") fails e
+      and e.message == "Oak Crt is already a street in this area."
   })
 }
