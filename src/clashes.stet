@@ -70,7 +70,8 @@ pub fn Finder.clashes(
   area_id = proposal.area_id
   if not @by_area.has(area_id) { @by_area[area_id] = Listing(db, area_id) }
   listing = @by_area.get(area_id) else panic("it was just added")
-  streets = listing.resembling(Name(proposal.name)) + retired_but_objected(db, id, proposal)
+  var streets = listing.resembling(Name(proposal.name))
+  streets.append(retired_but_objected(db, id, proposal))
   among(db, user, id, proposal, streets)
 }
 

@@ -59,7 +59,7 @@ pub fn explain(a: Name, b: Name) -> Likeness? {
 
   // Keys that match are reported whether or not any of the stems are alike.
   gapless = a.gapless_keys.first_where(it => b.gapless_keys.has(it))
-  if not is_duplicate(a, b) and best?.reason != :same_stem and gapless is some(shared) {
+  if gapless is some(shared) and best?.reason != :same_stem and not is_duplicate(a, b) {
     whole = Evidence { letters: shared, code: none }
     return Likeness { reason: :same_stem, ours: whole, theirs: whole }
   }
