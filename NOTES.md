@@ -2,15 +2,9 @@
 
 ## Open questions
 - **Should North Meadows clash with South Meadows, or with Meadows Lane?** It doesn't. Meadows is an ending, so the street is called North, just as North Park is. The same goes for Hills, Manor, Estates and Spur, and an objection to such a pair doesn't stand. The alternative is to try the ending as the name too, which would make North Road clash with South Road unless some endings were left out.
-- **Should anyone be able to become a developer?** They can, and the limits below are for each account. Someone with many addresses can still bury the desks, or fill the server with comments over weeks. Disabling an account leaves its proposals, to be rejected one by one. The alternative is to invite developers, by setting `anyone_may_join` to false in share/joining.stet.
-- **Should a consent count once its dispatcher is disabled or demoted?** It does, so consents from a stolen account stand until another dispatcher objects to each. The alternative is to ask for them again.
-- **Should a number over 999 be compared as it's said?** It isn't, so 1000 Road doesn't clash with One Thousand Road. The owner would have to say which ways count, such as Thirteen Hundred for 1300.
 - **Should a letter before several endings be tried as a letter?** It is, as the owner worded the rule, so E Street Extension clashes with F Road. The price is that N Park Road also clashes with A Street and with S Hill Road, though North Park Road doesn't. The alternative is to read it only as a direction there.
 - **Should every way to write a two-part direction give the same clashes when it's the whole name?** They don't quite. N.W. Highway may be W Highway, so it clashes with West Road, and its duplicate NW Highway doesn't. N.E. Avenue East likewise has clashes that N.E. Avenue E lacks. The alternative is to give each spelling the clashes of them all.
-- **Should every County Road clash with every other?** They do, since a Soundex code is used up before the number. A new one needs a consent for each that's listed. The alternative is to let different numbers tell them apart.
-- **Should a direction just before the ending be ignored?** It is, so that Oak North Road can't slip past Oak Road North or Oak Lane. The price is that Key West Road also clashes with Kay Lane, and Old North Road with Old South Road.
 - **Should Road 1.05 be a different name from Road 1.5, and Route 1&9 the same as Route 1-9?** Neither is. Leading zeros are ignored, so Road 1.05 is refused beside Road 1.5. An & is read as the word "and", and not as a gap.
-- **Should North Park Road still clash with North Hill Road?** It does. Park and Hill are endings, so each may be a street called North, just as North Street Extension is. That's a match of spelling and not of sound, so it was kept.
 
 ## Rules that always hold
 1. A proposed name that resembles a street in its area is never approved without a dispatcher's consent to that very pair of names. Consent to one clash counts for no other.
@@ -39,8 +33,8 @@
 A visitor who hasn't signed in sees nothing.
 
 ## Other rules
-- Whoever creates an account is a developer. A registrar invites dispatchers and other registrars, or changes someone's role.
-- Anyone can join under any name. So a history marks each entry by the proposal's own developer "Developer", apart from their name and whatever their role is now, and marks no other.
+- Anyone may create an account, and is then a developer. A registrar invites dispatchers and other registrars, or changes someone's role.
+- People choose their own names. So a history marks each entry by the proposal's own developer "Developer", apart from their name and whatever their role is now, and marks no other.
 - A name has up to 60 Latin letters, digits, spaces and the marks `- . ' &`.
 - Case, spacing, punctuation, accents, abbreviations and numerals don't make a name different: `N. 5th St` duplicates `North Fifth Street`, and S Park Road duplicates Spark Road.
 - The exception is a gap between two digits, whether it's a space, a dot, a hyphen or an apostrophe. Road 1.5 clashes with Road 15, and duplicates Rd 1-5 and Road One Five. Route 20-1 clashes with Route 21, and so with Route Twenty-One.
@@ -52,6 +46,8 @@ A visitor who hasn't signed in sees nothing.
 - Letters that could be an abbreviation or a direction also count as they're written. So JR Smith Road duplicates J.R. Smith Road, Ave Maria Lane resembles Ava Maria Lane, and George W Bush Road resembles George Bush Lane.
 - Two names resemble each other if, without their endings, they're the same, one letter apart (changed, added or dropped), or have the same Soundex code. src/names/vocabulary.stet lists the endings.
 - The check errs toward asking a dispatcher. It also tries a name without a direction or a leading The, and compares the spelling of whole names, so Oak Hill resembles Oak Mill.
+- Every County Road clashes with every other, since a Soundex code is used up before the number. North Park Road clashes with North Hill Road, since each may be a street called North.
+- A direction just before the ending is ignored, so Key West Road clashes with Kay Lane.
 - A name is tried with at most the last three words of its leading directions, and with up to two of its endings or all of them.
 - A two-part direction is also tried without its first half, however it's written, so NW Gate Road resembles Westgate Lane. Sharing a half isn't a clash.
 - A direction with only an ending after it is the name itself, so North Road doesn't resemble South Road, and NW Highway duplicates Northwest Highway. N E Street is tried both as Northeast Street and as E Street, and North Avenue E both as Avenue E and as North Avenue.
@@ -64,7 +60,7 @@ A visitor who hasn't signed in sees nothing.
 - An open proposal holds its exact name in its area. Until it closes, nobody else can propose that name, and the registrar can't record it as an existing street.
 - Two similar open proposals don't block each other. Each is shown the other's name, and nothing else about it.
 - A proposal can't be edited. Its developer corrects a detail in a comment, or withdraws it and proposes again. Comments close with the proposal.
-- A developer may have 500 proposals that are open or were made in the past day, and may comment 100 times on each. Officials' comments have no limit.
+- A developer may have 500 proposals that are open or were made in the past day, and may comment 100 times on each. Those limits are for each account. Officials' comments have no limit.
 - A name with over 50 clashes is counted on a dispatcher's desk, and answered on its own page.
 - An objection needs a reason, which the developer sees. A dispatcher can change their own answer until the proposal closes.
 - The registrar may reject any open proposal, even one that has every consent, and has to give a reason. A rejected or withdrawn name can be proposed again, and starts with no answers, but officials are shown the earlier attempt and whether a dispatcher objected.
