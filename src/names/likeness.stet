@@ -58,15 +58,15 @@ pub fn explain(a: Name, b: Name) -> Likeness? {
   }
 
   // Keys that match are reported whether or not any of the stems are alike.
-  gapless = a.gapless_keys.first_where(it => b.gapless_keys.has(it))
-  if gapless is some(shared) and best?.reason != :same_stem and not is_duplicate(a, b) {
-    whole = Evidence { letters: shared, code: none }
-    return Likeness { reason: :same_stem, ours: whole, theirs: whole }
+  if a.keys.first_where(it => b.keys.has(it)) is some(letters) {
+    key = Evidence { letters, code: none }
+    return Likeness { reason: :duplicate, ours: best?.ours else key, theirs: best?.theirs else key }
   }
 
-  letters = a.keys.first_where(it => b.keys.has(it)) else return best
-  key = Evidence { letters, code: none }
-  Likeness { reason: :duplicate, ours: best?.ours else key, theirs: best?.theirs else key }
+  if best?.reason == :same_stem { return best }
+  gapless = a.gapless_keys.first_where(it => b.gapless_keys.has(it)) else return best
+  whole = Evidence { letters: gapless, code: none }
+  Likeness { reason: :same_stem, ours: whole, theirs: whole }
 }
 
 // `both_directed` says that each stem's name has a direction before its name proper. A direction
