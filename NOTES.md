@@ -1,10 +1,7 @@
 # Notes
 
 ## Open questions
-- **Should North Meadows clash with South Meadows, or with Meadows Lane?** It doesn't. Meadows is an ending, so the street is called North, just as North Park is. The same goes for Hills, Manor, Estates and Spur, and an objection to such a pair doesn't stand. The alternative is to try the ending as the name too, which would make North Road clash with South Road unless some endings were left out.
-- **Should a letter before several endings be tried as a letter?** It is, as the owner worded the rule, so E Street Extension clashes with F Road. The price is that N Park Road also clashes with A Street and with S Hill Road, though North Park Road doesn't. The alternative is to read it only as a direction there.
-- **Should every way to write a two-part direction give the same clashes when it's the whole name?** They don't quite. N.W. Highway may be W Highway, so it clashes with West Road, and its duplicate NW Highway doesn't. N.E. Avenue East likewise has clashes that N.E. Avenue E lacks. The alternative is to give each spelling the clashes of them all.
-- **Should Road 1.05 be a different name from Road 1.5, and Route 1&9 the same as Route 1-9?** Neither is. Leading zeros are ignored, so Road 1.05 is refused beside Road 1.5. An & is read as the word "and", and not as a gap.
+- **Does a planned street whose name has been retired count as named?** It doesn't, so a submission's page says that every street is named just when its letter is complete. Such a street can't be given another choice, so that letter stays incomplete for good. The alternative is to count each street that has ever had a name approved.
 
 ## Rules that always hold
 1. A proposed name that resembles a street in its area is never approved without a dispatcher's consent to that very pair of names. Consent to one clash counts for no other.
@@ -19,13 +16,18 @@
 10. A decision is final, and an approved name goes on its area's list at that moment.
 11. A proposal's history is never rewritten, and no street leaves a list without a record of who retired it and why.
 12. A developer never sees who made another's proposal, what it's for, or what was said about it.
-13. A name never escapes a dispatcher by the way that its direction is written.
+13. A name never escapes a dispatcher by the way that its direction is written, apart from the limit on two-part directions that README.md gives.
+14. A planned street never gets two approved names, nor a name while a better choice for it is open.
+15. A name in a submission needs every consent that it would need alone.
+16. A developer learns nothing of another's submission, except that its names are proposed.
 
 | | Developer | Dispatcher | Registrar |
 |-|-|-|-|
 | Read the street lists, and check a name | yes | yes | yes |
 | Read a proposal, and comment on it | their own | all | all |
+| Read a submission, and print its letter | their own | all | all |
 | Propose a name, or withdraw their own | yes | | |
+| Send a submission, or add a choice to their own | yes | | |
 | Consent or object to a clash | | yes | |
 | Approve or reject a name | | | yes |
 | Keep the areas, the lists and the accounts | | | yes |
@@ -38,6 +40,7 @@ A visitor who hasn't signed in sees nothing.
 - A name has up to 60 Latin letters, digits, spaces and the marks `- . ' &`.
 - Case, spacing, punctuation, accents, abbreviations and numerals don't make a name different: `N. 5th St` duplicates `North Fifth Street`, and S Park Road duplicates Spark Road.
 - The exception is a gap between two digits, whether it's a space, a dot, a hyphen or an apostrophe. Road 1.5 clashes with Road 15, and duplicates Rd 1-5 and Road One Five. Route 20-1 clashes with Route 21, and so with Route Twenty-One.
+- Leading zeros are ignored, so Road 1.05 duplicates Road 1.5. An & is the word "and" and not a gap, so Route 1&9 only clashes with Route 1-9.
 - An objection stands until its author lifts it by consenting, or its two names no longer resemble each other. A consent stands whatever becomes of its dispatcher.
 - A retired street stays among an open proposal's clashes only while a dispatcher objects, and is marked as retired there and on the desks. Only those who still object can answer it, and lifting an objection isn't consent to any listed street.
 - Spaced initials that begin a name are read as directions if they can be, and are also spelled as initials. So W. E. B. Du Bois Ave clashes with WEB Du Bois Lane. If only an ending follows, as in N A Street, they're a direction and a letter.
@@ -51,6 +54,8 @@ A visitor who hasn't signed in sees nothing.
 - A name is tried with at most the last three words of its leading directions, and with up to two of its endings or all of them.
 - A two-part direction is also tried without its first half, however it's written, so NW Gate Road resembles Westgate Lane. Sharing a half isn't a clash.
 - A direction with only an ending after it is the name itself, so North Road doesn't resemble South Road, and NW Highway duplicates Northwest Highway. N E Street is tried both as Northeast Street and as E Street, and North Avenue E both as Avenue E and as North Avenue.
+- An ending is never tried as the name after a direction, so North Meadows is clear of South Meadows and of Meadows Lane.
+- A lone N, S, E or W before two or more endings is only a direction. So N Park Road is clear of A Street, and E Street Extension clashes with E Street because that may be East Street.
 - Any dispatcher may answer a clash in any area. If dispatchers disagree, the objection wins, and only its author can lift it. If they've left, the name has to be proposed again.
 - A street that already exists is recorded without consent. The list shows who recorded or retired each street, and which resemble each other.
 - Two saved streets that are now duplicates stay listed, marked as look-alikes, until the registrar retires one.
@@ -58,7 +63,7 @@ A visitor who hasn't signed in sees nothing.
 - A misspelled street is retired and recorded again. Consents that were given against the old entry don't carry over, and objections to it still stand.
 - An area can be renamed, but not removed, and no two have the same name.
 - An open proposal holds its exact name in its area. Until it closes, nobody else can propose that name, and the registrar can't record it as an existing street.
-- Two similar open proposals don't block each other. Each is shown the other's name, and nothing else about it.
+- Two similar open proposals don't block each other. Each is shown the other's name, and nothing else about it, unless they're choices for one planned street.
 - A proposal can't be edited. Its developer corrects a detail in a comment, or withdraws it and proposes again. Comments close with the proposal.
 - A developer may have 500 proposals that are open or were made in the past day, and may comment 100 times on each. Those limits are for each account. Officials' comments have no limit.
 - A name with over 50 clashes is counted on a dispatcher's desk, and answered on its own page.
@@ -67,3 +72,18 @@ A visitor who hasn't signed in sees nothing.
 - A developer gets an email when a dispatcher objects and when the registrar decides. Officials get none, and work from their desk.
 - The registrar can paste up to 1,000 streets at a time. Duplicates and lines that aren't names are pointed out and skipped.
 - A closed proposal shows the clashes that were answered, even if those streets have since been retired, or no longer clash with it.
+
+## Submissions
+- A submission has an area, a development's name and 1 to 50 planned streets. Each of those has a location and one to three names, best first. A choice that's left blank is skipped.
+- It's accepted whole or not at all. It's refused if a name is ill-formed, or duplicates a street, an open proposal or another of its names, or if it would take its developer past 500 proposals. A refusal points out each name at fault, which is the later of two that duplicate each other, and keeps what was typed.
+- Names are checked as they're typed, also against each other. The form lists the first five look-alikes of each kind, and counts the rest.
+- Each name is a proposal. A planned street's best open name is current, and its other open names are in reserve.
+- A reserve holds its name, and can be commented on, withdrawn or rejected. It can't be answered or approved, and is on no desk. To other developers it looks like any open proposal.
+- When the current name is rejected or withdrawn, the next open one becomes current at that moment. An objection alone moves nothing on.
+- When the current name is approved, its reserves close as "Not needed". That frees their names, sends no mail and shows on no desk.
+- A name's history records when it became current, even if that was at once, and when it wasn't needed. Those entries are shown under nobody's name.
+- Until a planned street has had a name approved, its developer may add a choice, which ranks last and counts toward the 500. At most three may be open at once. Nothing else in a submission can be changed.
+- Similar names for different planned streets need consent, as any two proposals do.
+- A submission's page shows each planned street, its choices in order with their stages, and how many streets are named. It's reached from each of its proposals, and from the list of submissions. It and the form work on a phone.
+- The letter is printed without the app's menus. It gives the development, developer, area and today's date, and each planned street's location, its approved name, and who approved that and when. No other choice appears.
+- In the letter, a planned street with no approved name says "Not named", and a name that's since been retired says "Retired", even if it has been recorded again. Either one heads the letter "Incomplete".
