@@ -16,15 +16,16 @@ Only the abbreviations listed in src/names/vocabulary.stet are known. Each means
 
 Before a name, NW, N.W., N W, Northwest, North West and North-West are one direction, and the name is also tried without it. If both names have a direction there, the directions don't count toward how they sound.
 
-A lone N, S, E or W that's followed only by endings, and perhaps a last direction, is tried both as the letter and as the direction. So N Park clashes with North Park, and E Street with East Street, but neither pair is a duplicate. Before two endings the letter also stands for the direction as it does before any name, so N Park Road duplicates North Park Road.
+A lone N, S, E or W that's followed only by one ending, and perhaps a last direction, is tried both as the letter and as the direction. So N Park clashes with North Park, and E Street with East Street, but neither pair is a duplicate. Before two or more endings it's only a direction, so N Park Road duplicates North Park Road and is clear of A Street.
 
 After a name, endings and directions are ignored in any order, so Oak North Road clashes with Oak Road North and with Oak Lane.
 
 Initials and route numbers are read both with their gaps and without, so U.S. Hwy 1 duplicates US Highway 1, and Route66 duplicates Rte 66. But a gap between two digits makes a different name, so Road 1.5 only clashes with Road 15.
 
-The check has two limits:
+The check has three limits:
 - **Words that are run together aren't split.** So OakRoad doesn't clash with Oak Lane, nor StJohn Road with Saint John Road.
 - **Numbers over 999 aren't compared as they're said.** So 1000 Road doesn't clash with One Thousand Road.
+- **A two-part direction that's the whole name has slightly different clashes in each spelling.** N.W. Highway may be W Highway, so it clashes with West Road, and its duplicate NW Highway doesn't. N.E. Avenue East likewise has clashes that N.E. Avenue E lacks.
 
 ## Starting it
 

@@ -268,9 +268,22 @@ test "a lone letter before the ending is tried as a direction, which makes no du
   expect reason(a, b) == :same_stem
 }
 
-test "it's tried as a letter too, however many endings follow it" {
-  expect reason(each("E Street", "E Street Extension", "E St Ext NW"), "F Road") == :one_letter
+test "it's tried as a letter too" {
+  expect reason(each("E Street", "E St NW"), "F Road") == :one_letter
   expect Name("E Street").code() == "E000"
+}
+
+test "before two or more endings it's only a direction" {
+  (a, b, expected) = each(
+    ("N Park Road", "A Street", none),
+    ("N Park Road", "S Hill Road", none),
+    ("E Street Extension", "F Road", none),
+    ("E St Ext NW", "F Road", none),
+    ("N Park Road", "North Park Road", some(Reason.duplicate)),
+    ("E Street Extension", "E Street", some(Reason.same_stem)),
+    ("N Park", "North Park", some(Reason.same_stem)),
+  )
+  expect reason(a, b) == expected and reason(b, a) == expected
 }
 
 test "the evidence is the part that was compared" {

@@ -375,17 +375,19 @@ fn typed_stems(words: [Text]) -> List<Stem> {
   stems
 }
 
-// A lone N, S, E or W that has only endings after it may be the letter or the direction. E Street
-// has been read as a letter and E Park Road as a direction, so this tries each the other way. It
-// also tries North Avenue E as North Avenue East, which is a street called North.
+// A lone N, S, E or W that has just one ending after it may be the letter or the direction. E
+// Street has been read as a letter, so this tries it the other way. It also tries North Avenue E as
+// North Avenue East, which is a street called North. The N in N Park Road is only a direction.
 fn lone_letter_stems(words: [Text]) -> List<Stem> {
   claim result.size <= 4
 
   (start, end) = ending_bounds(words)
   at = start - 1
-  if start == end or at > lead_size(words) or is_second_half(read_words(words), at) { return [] }
+  if end != start + 1 or at > lead_size(words) or is_second_half(read_words(words), at) {
+    return []
+  }
+
   direction = vocabulary.direction(words[at]) else return []
-  if words[at].size > 1 and end > start + 1 { return [] }
 
   var other_way = read_words(words[at..])
   other_way[0] = if other_way[0] == direction { words[at] } else { Text(direction) }

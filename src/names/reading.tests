@@ -300,14 +300,6 @@ test "every way to write a direction gives the same clashes" (
         if name == "Avenue E" and way.replace(".", "").size == 1 {
           // N Avenue E may also be N Avenue East, so it has the letter's clashes as well.
           expect likeness.resembles(written, listed) or not likeness.resembles(plain, listed)
-        } else if name is "Park Road" | "St Hill Road" and way.replace(".", "").size == 1 {
-          // N Park Road is also tried as a street called N, so it has the letter's clashes as well.
-          found = likeness.explain(written, listed)
-          as_letter = ["", "park", "parkroad", "street", "streethill", "streethillroad"].map(
-            rest => way[..1].lower_ascii() + rest
-          )
-          expect found == likeness.explain(plain, listed)
-            or (found is some(it) and as_letter.has(it.ours.letters))
         } else if may_be_initials(way, name) {
           found = likeness.explain(written, listed)
           expect found == likeness.explain(plain, listed)
@@ -332,10 +324,13 @@ test "names that sound alike with some directions clash with any" (a: ProperSeed
 
 const compass: [(Str, Str)] = [("N", "North"), ("S", "South"), ("E", "East"), ("W", "West")]
 
-// In each of these, the _ is followed only by endings, and perhaps a last direction.
+// In each of these, the _ is followed only by one ending, and perhaps a last direction.
 const lone_places: [Str] = [
-  "_ Park", "_ Ave", "_ St", "_ Park Road", "_ St Hill Rd Ext", "_ Street NW", "_ Ave East",
-  "_ Loop S.W.", "_ Hill Road South", "The _ Park", "The _ Park Road",
+  "_ Park", "_ Ave", "_ St", "_ Street NW", "_ Ave East", "_ Loop S.W.", "The _ Park",
+]
+
+const before_several_endings: [Str] = [
+  "_ Park Road", "_ St Hill Rd Ext", "_ Hill Road South", "The _ Park Road",
 ]
 
 const other_places: [Str] = [
@@ -347,13 +342,13 @@ const other_places: [Str] = [
 fn neighbors() -> List<Name> {
   near: [Str] = ["Forth", "Norwood", "Soot", "Easy", "Vest", "F", "Oak", "Northpark", "Westloop"]
   words = compass.flat_map(pair => [pair.0, pair.1]) + near
-  places = lone_places + other_places + ["West _ Lane"]
+  places = lone_places + before_several_endings + other_places + ["West _ Lane"]
   places.flat_map(place => words.map(word => Name(place.replace("_", word))))
 }
 
 test "writing a direction as a letter loses no clash, wherever it stands" {
   others = neighbors()
-  for place in lone_places + other_places {
+  for place in lone_places + before_several_endings + other_places {
     for (letter, direction) in compass {
       (short, full) = (Name(place.replace("_", letter)), Name(place.replace("_", direction)))
       for other in others {
@@ -366,6 +361,19 @@ test "writing a direction as a letter loses no clash, wherever it stands" {
 test "a lone letter is still a letter, so it clashes with any other" {
   for place in lone_places {
     for (letter, _) in compass { expect clash(place.replace("_", letter), "F Quay") }
+  }
+}
+
+test "before several endings, a letter has just the clashes that its direction has" {
+  letters = List.filled_by(26, n => Name("{Char('A' + u8(n))} Street"))
+  others = neighbors() + letters
+  for place in before_several_endings {
+    for (letter, direction) in compass {
+      (short, full) = (Name(place.replace("_", letter)), Name(place.replace("_", direction)))
+      for other in others {
+        expect likeness.resembles(short, other) == likeness.resembles(full, other)
+      }
+    }
   }
 }
 
