@@ -27,6 +27,7 @@ test "each route keeps users apart" with scenarios {
     :shared("/_calls/name_check/check"),
     :shared("/_calls/streets/register"),
     :shared_input("POST /_calls/proposals/propose", "area_id"),  // The areas are the town's.
+    :shared_input("POST /_calls/submissions/submit", "area_id"),
   ])
 }
 

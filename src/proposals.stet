@@ -8,7 +8,7 @@ import ./clashes { Clash, Finder }
 import ./history
 import ./names/reading { Name }
 import ./stages { Stage }
-import ./state { Application, Proposal, State, StreetName }
+import ./state { Application, Choice, Proposal, State, StreetName }
 
 pub data Plans { development: state.Label, location: state.Label, meaning: state.Note }
 
@@ -21,17 +21,33 @@ export mutation propose(
 ) -> Text {
   access.permit(tx.role, :propose)
   _ = access.area(db, area_id)
-  if db.duplicate_of(area_id, Name(name)) is some(refusal) { fail calls.invalid(refusal) }
+  add(edit db, edit tx, area_id, name, plans, none)
+}
 
+// Refuses a developer who has no room for this many more proposals.
+pub fn check_limit(db: State, tx: Tx, wanted: Int) {
   count = db.current_proposal_count(tx.user_id, tx.now)
-  if count >= state.max_current_proposals {
-    fail calls.invalid(
-      "You have {count} proposals that are open or were made in the past day, so this one has to wait."
-    )
-  }
+  if count + wanted <= state.max_current_proposals { return }
+  these = if wanted == 1 { Text("this one has") } else { "these {wanted} have" }
+  fail calls.invalid(
+    "You have {count} proposals that are open or were made in the past day, so {these} to wait."
+  )
+}
+
+// Every proposal is made here, whether it stands alone or is a choice in a submission.
+pub fn add(
+  edit db: State,
+  edit tx: Tx,
+  area_id: Str,
+  name: StreetName,
+  plans: Plans,
+  choice: Choice?,
+) -> Text {
+  if db.duplicate_of(area_id, Name(name)) is some(refusal) { fail calls.invalid(refusal) }
+  check_limit(db, tx, 1)
 
   id = tx.new_id()
-  proposal = Proposal { area_id, name, developer_id: tx.user_id, proposed_at: tx.now }
+  proposal = Proposal { area_id, name, developer_id: tx.user_id, proposed_at: tx.now, choice }
   db.proposals.insert(id, proposal)
   Plans { development, location, meaning } = plans
   db.applications.insert(id, Private(tx.user_id, Application { development, location, meaning }))

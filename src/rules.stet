@@ -282,3 +282,19 @@ pub fn approvals_are_listed(before: State, after: State) -> Bool {
 
   has_street and has_approval
 }
+
+// ## Submissions
+
+pub fn submissions_are_developers(before: State, after: State, tx: Tx) -> Bool {
+  after.submissions.all_changes(before.submissions, (_, was, now) => {
+    was is none and has_role(tx, :developer) and now?.owner == tx.user_id
+  })
+}
+
+pub fn choices_are_submitters(before: State, after: State) -> Bool {
+  after.proposals.all_changes(before.proposals, (_, was, now) => {
+    (none, some(proposal)) = (was, now) else return true
+    choice = proposal.choice else return true
+    after.submissions.get(choice.street.submission_id)?.owner == proposal.developer_id
+  })
+}

@@ -78,6 +78,28 @@ pub data Retirement { name: StreetName, reason: Remark, by: Text, at: Moment }
 
 pub type Status = open | approved | rejected | withdrawn
 
+// The plans for a whole development. It has a location for each planned street.
+pub data Submission {
+  area_id: Text,
+  development: Label,
+  locations: List<Label>,
+  submitted_at: Moment,
+}
+
+pub data SubmissionIndexes { developer: store.Index<Text> }
+
+pub SubmissionIndexes is store.Indexes<Text, Private<Submission>> {
+  fn add_keys(edit self, _id: Text, submission: Private<Submission>) {
+    @developer.add(submission.owner)
+  }
+}
+
+// `at` is a position in the submission's locations.
+pub data PlannedStreet { submission_id: Text, at: Int }
+
+// A proposal's place in a submission. A planned street's best choice has rank 1.
+pub data Choice { street: PlannedStreet, rank: Int }
+
 // The part of a proposal that other names are checked against.
 pub data Proposal {
   area_id: Text,
@@ -85,13 +107,17 @@ pub data Proposal {
   developer_id: Text,
   proposed_at: Moment,
   status: Status = :open,
+  choice: Choice? = none,  // none if it was proposed alone
 }
+
+pub fn Proposal.is_for(self, street: PlannedStreet) -> Bool { @choice?.street == street }
 
 pub data ProposalIndexes {
   developer: store.Index<Text>,
   name: store.Index<(Text, Text)>,
   open_in: store.Index<Text>,
   open_name: store.Index<(Text, Text)>,
+  planned_street: store.Index<(Text, Int)>,
 }
 
 pub ProposalIndexes is store.Indexes<Text, Proposal> {
@@ -106,8 +132,17 @@ pub ProposalIndexes is store.Indexes<Text, Proposal> {
       @open_name.has(entry) == ((old @open_name).has(entry) or is_added)
     }
 
+    claim every entry: (Text, Int) {
+      is_added = proposal.is_for(PlannedStreet { submission_id: entry.0, at: entry.1 })
+      @planned_street.has(entry) == ((old @planned_street).has(entry) or is_added)
+    }
+
     name = Name(proposal.name)
     @developer.add(proposal.developer_id)
+    if proposal.choice?.street is some(street) {
+      @planned_street.add((street.submission_id, street.at))
+    }
+
     file_under_keys(edit @name, proposal.area_id, name)
     if proposal.status is not :open { return }
     @open_in.add(proposal.area_id)
@@ -147,6 +182,10 @@ pub type State {
   pub applications: store.Table<Text, Private<Application>> = store.Table(),
   pub history: store.Table<(Text, Text), Private<Event>> = store.Table(),  // and the event's
   pub answers: store.Table<(Text, Text), Answers> = store.Table(),         // and the street's
+
+  // By id. The owner is its developer.
+  pub submissions: store.Table<Text, Private<Submission>, store.InMemory, SubmissionIndexes> =
+    store.Table(),
 }
 
 pub State is store.Tables
@@ -256,6 +295,12 @@ pub const max_current_proposals = 500
 pub fn State.current_proposal_count(self, developer_id: Str, now: Moment) -> Int {
   own = @proposals.all_with_key(it => it.developer, developer_id).values()
   own.count(proposal => proposal.status is :open or proposal.proposed_at > now - 24h)
+}
+
+// Returns every proposal that has been made for a planned street, with its id, best first.
+pub fn State.choices_for(self, street: PlannedStreet) -> List<(Text, Proposal)> {
+  rows = @proposals.all_with_key(it => it.planned_street, (street.submission_id, street.at))
+  rows.to_list().sorted_by(((_, proposal)) => proposal.choice?.rank else 0)
 }
 
 pub fn State.ruling(self, proposal_id: Str, street_id: Str) -> Ruling {
@@ -450,6 +495,18 @@ pub State is saved_state.Stored {
       rules.steps_are_in_history(before, after),
     )
     proved require kept_steps
+
+    kept_submissions = tx.keeps_rule(
+      "only a developer submits, and a submission never changes",
+      rules.submissions_are_developers(before, after, tx),
+    )
+    proved require kept_submissions
+
+    kept_choosers = tx.keeps_rule(
+      "a choice is by its submission's developer",
+      rules.choices_are_submitters(before, after),
+    )
+    proved require kept_choosers
 
     // This is only checked, since a proof can't tell that a new id has never been used.
     tx.guard_rule(

@@ -337,3 +337,58 @@ test "a developer who is over that limit can still withdraw, and holds up no oth
     == ""
   expect before.current_proposal_count("bo", Moment.epoch()) == 0
 }
+
+// ## Submissions
+
+fn submission(owner: Str, development: Label) -> Private<Submission> {
+  locations: List<Label> = ["By the weir", "Behind the school"]
+  Private(owner, Submission {
+    area_id: "north",
+    development,
+    locations,
+    submitted_at: Moment.epoch(),
+  })
+}
+
+// Adds one of Ann's proposals for a planned street in Mill Quarter. Its id is its name.
+fn choose(edit db: State, name: StreetName, at: Int, rank: Int) {
+  choice = Choice { street: PlannedStreet { submission_id: "mill", at }, rank }
+  db.proposals.put(name, Proposal { ..anns(name), choice })
+  add_event(edit db, name)
+}
+
+// Elm Way is current for the first planned street, and Oak Way, which clashes, is in reserve.
+fn submitted_state(owner: Str = "ann") -> State {
+  var sample = sample_state()
+  sample.submissions.insert("mill", submission(owner, "Mill Quarter"))
+  choose(edit sample, "Elm Way", 0, 1)
+  choose(edit sample, "Oak Way", 0, 2)
+  sample
+}
+
+test "only a developer submits, and a submission never changes" {
+  rule = "only a developer submits, and a submission never changes"
+  (before, other) = (submitted_state(), submission("ann", "Dock Quarter"))
+  expect broken_from(before, "ann", :developer, db => db.submissions.put("dock", other)) == ""
+  expect broken_from(before, "bo", :developer, db => db.submissions.put("dock", other)) == rule
+  expect broken_from(before, "ann", :dispatcher, db => db.submissions.put("dock", other)) == rule
+  expect broken_from(before, "ann", :developer, db => db.submissions.put("mill", other)) == rule
+  expect broken_from(before, "ann", :developer, db => db.submissions.remove("mill")) == rule
+}
+
+test "a choice is by its submission's developer" {
+  (before, is_allowed) =
+    each((submitted_state(), true), (submitted_state("bo"), false), (sample_state(), false))
+  expect broken_from(before, "ann", :developer, db => choose(edit db, "Fir Way", 1, 1))
+    == if is_allowed { "" } else { "a choice is by its submission's developer" }
+}
+
+test "a choice never changes its rank or its planned street" {
+  (at, rank) = each((0, 0), (1, 2))
+  expect broken_from(
+    submitted_state(),
+    "ann",
+    :developer,
+    db => choose(edit db, "Oak Way", at, rank),
+  ) == "a proposal never changes, except to close once"
+}

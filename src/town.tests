@@ -9,6 +9,7 @@ import ./decisions
 import ./people { invited }
 import ./proposals { Plans }
 import ./streets { StreetName }
+import ./submissions { StreetEntry }
 
 // Ann is a developer and Dee is a dispatcher. The area is called Riverside.
 pub data Town { registrar: TestClient, ann: TestClient, dee: TestClient, area_id: Text }
@@ -65,3 +66,26 @@ pub fn rejecting(registrar: TestClient, id: Str, reason: Str) -> ExportCall<()> 
 }
 
 pub fn Town.approve(self, id: Str) { @registrar.send(approving(@registrar, id)) }
+
+// ## Submissions
+
+// `names` has a list for each planned street.
+pub fn submitting(area_id: Str, names: List<List<Text>>) -> ExportCall<Text> {
+  locations: [Str] = ["By the weir", "Behind the school"]
+  entries = List.filled_by(names.size, at => StreetEntry {
+    location: if at < locations.size { Text(locations[at]) } else { "Plot {at + 1}" },
+    names: names[at],
+  })
+
+  Server.submissions.submit(area_id, "Mill Quarter", entries)
+}
+
+// Has Ann submit Mill Quarter, and returns the submission's id.
+pub fn Town.submit(self, names: List<List<Text>>) -> Text { @ann.send(submitting(@area_id, names)) }
+
+// A town that lists only Vine Street, and the id of Ann's submission there.
+pub fn mill_quarter() -> (Town, Text) {
+  town = Town(["Vine Street"])
+  id = town.submit([["Pine Road", "Heron Way", "Larkspur Lane"], ["Quarry Road", "Wine Court"]])
+  (town, id)
+}
