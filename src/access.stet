@@ -107,11 +107,12 @@ table refusal(step: Step, role: Role, is_own: Bool) -> Str? {
 }
 
 // The page offers just these, so it has no button that the server would forbid.
-pub fn allowed_steps(user: User, saved: Proposal) -> List<Step> {
+pub fn allowed_steps(db: State, user: User, saved: Proposal) -> List<Step> {
   if saved.status is not :open { return [] }
-  Step.all.filter(
-    step => refusal(step, roles.with_rank(user.role), saved.developer_id == user.id) is none
-  )
+  Step.all.filter(step => {
+    refusal(step, roles.with_rank(user.role), saved.developer_id == user.id) is none
+      and not (step is :answer and db.is_in_reserve(saved))
+  })
 }
 
 // Returns the proposal if it's open, and the caller may take this step.
@@ -119,11 +120,19 @@ pub fn proposal_to(db: State, tx: Tx, id: Str, step: Step) -> Proposal {
   saved = readable(db, tx.user_id, tx.role, id)
   is_own = saved.developer_id == tx.user_id
   if refusal(step, roles.with_rank(tx.role), is_own) is some(why) { fail calls.forbidden(why) }
+  if saved.status is :not_needed { fail calls.invalid("{saved.name} is no longer needed.") }
   if saved.status is not :open {
     fail calls.invalid("{saved.name} has already been {saved.status.name}.")
   }
 
   saved
+}
+
+// A reserve can't be answered or approved.
+pub fn check_is_current(db: State, saved: Proposal) {
+  if db.is_in_reserve(saved) {
+    fail calls.invalid("{saved.name} is in reserve, since a better choice is still open.")
+  }
 }
 
 // Returns the street's name. Once it's retired, only a dispatcher who objects may still answer.

@@ -48,7 +48,7 @@ export query open(user: User, db: State, id: Text) -> CaseFile {
     other_areas: name_check.other_areas(db, proposal.area_id, name),
     earlier: earlier_attempts(db, user, id, proposal),
     history: history.entries(db, user, id, proposal),
-    allowed: access.allowed_steps(user, proposal),
+    allowed: access.allowed_steps(db, user, proposal),
   }
 }
 

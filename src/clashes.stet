@@ -152,6 +152,7 @@ export mutation answer(
 
   Question { proposal_id: id, street_id, .. } = seen.value
   proposal = access.proposal_to(db, tx, id, :answer)
+  access.check_is_current(db, proposal)
   street = access.street_to_answer(db, tx, id, proposal, street_id)
   if not likeness.resembles(Name(proposal.name), Name(street)) {
     fail calls.invalid("{proposal.name} doesn't clash with {street}.")

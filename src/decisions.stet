@@ -9,6 +9,7 @@ import ./names/likeness
 import ./names/reading { Name }
 import ./rules
 import ./state { Note, Proposal, State, Status, Street }
+import ./turns
 
 // A proposal as the registrar saw it, with the ruling on each clash by the street's id.
 pub data Docket { id: Text, rulings: List<(Text, Ruling)> }
@@ -23,6 +24,8 @@ export mutation approve(user: User, edit db: State, edit tx: Tx, seen: Seen<Dock
 
   id = seen.value.id
   proposal = access.proposal_to(db, tx, id, :decide)
+  access.check_is_current(db, proposal)
+  if proposal.choice is some(choice) { turns.check_is_unnamed(db, choice.street) }
   check_against_list(db, id, proposal)
   if db.objections(id, proposal) is [(_, retired), ..] {
     fail calls.invalid(
@@ -37,6 +40,7 @@ export mutation approve(user: User, edit db: State, edit tx: Tx, seen: Seen<Dock
   db.streets.insert((proposal.area_id, id), street)
   prove rules.is_distinct(db, (proposal.area_id, id))
   close(edit db, edit tx, id, proposal, :approved, note)
+  if proposal.choice is some(choice) { turns.release_reserves(edit db, edit tx, choice.street) }
 }
 
 export mutation reject(user: User, edit db: State, edit tx: Tx, seen: Seen<Docket>, note: Note) {
@@ -49,12 +53,12 @@ export mutation reject(user: User, edit db: State, edit tx: Tx, seen: Seen<Docke
   }
 
   check_unchanged(db, user, seen, proposal)
-  close(edit db, edit tx, id, proposal, :rejected, note)
+  drop(edit db, edit tx, id, proposal, :rejected, note)
 }
 
 export mutation withdraw(edit db: State, edit tx: Tx, id: Text) {
   proposal = access.proposal_to(db, tx, id, :withdraw)
-  close(edit db, edit tx, id, proposal, :withdrawn, "")
+  drop(edit db, edit tx, id, proposal, :withdrawn, "")
 }
 
 fn check_against_list(db: State, id: Str, proposal: Proposal) {
@@ -92,6 +96,15 @@ fn check_unchanged(db: State, user: User, seen: Seen<Docket>, proposal: Proposal
   var finder = Finder()
   id = seen.value.id
   seen.check_unchanged(Docket(id, finder.clashes(db, user, id, proposal)))
+}
+
+// Closes a name that won't be used. If it was current, the next choice takes its turn.
+fn drop(edit db: State, edit tx: Tx, id: Str, proposal: Proposal, status: Status, note: Note) {
+  was_current = not db.is_in_reserve(proposal)
+  close(edit db, edit tx, id, proposal, status, note)
+  if was_current and proposal.choice is some(choice) {
+    turns.begin_next(edit db, edit tx, choice.street)
+  }
 }
 
 fn close(edit db: State, edit tx: Tx, id: Str, proposal: Proposal, status: Status, note: Note) {

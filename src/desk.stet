@@ -41,12 +41,13 @@ export query load(user: User, db: State) -> Desk {
   for (id, proposal) in access.proposals(db, user) {
     invariant every case in desk.open { case.to_answer.size <= max_clashes_shown }
 
+    if proposal.status is :not_needed or db.is_in_reserve(proposal) { continue }
     found = finder.clashes(db, user, id, proposal)
     summary = Summary(db, user, id, proposal, found)
     needs_answers = not found.is_empty() and summary.stage is not :duplicate
     if proposal.status is not :open {
       desk.closed.push(summary)
-    } else if needs_answers and access.allowed_steps(user, proposal).has(:answer) {
+    } else if needs_answers and access.allowed_steps(db, user, proposal).has(:answer) {
       desk.open.push(case_to_answer(db, user, proposal, summary, found))
     } else {
       desk.open.push(OpenCase { summary })

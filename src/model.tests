@@ -73,6 +73,7 @@ pub fn Model.stage(self, proposal: Proposal) -> Stage {
     :approved => :approved
     :rejected => :rejected
     :withdrawn => :withdrawn
+    :not_needed => :not_needed
     :open if rulings.all(it => it is :consented) => :ready
     :open => if rulings.has(:objected) { :objected } else { :with_dispatch }
   }

@@ -52,6 +52,10 @@ pub fn add(
   Plans { development, location, meaning } = plans
   db.applications.insert(id, Private(tx.user_id, Application { development, location, meaning }))
   history.add(edit db, edit tx, id, proposal, :set_status(:open), "")
+  if choice is not none and not db.is_in_reserve(proposal) {
+    history.add(edit db, edit tx, id, proposal, :became_current, "")
+  }
+
   id
 }
 
@@ -81,7 +85,7 @@ pub fn Summary.new(db: State, user: User, id: Str, proposal: Proposal, found: [C
     development: access.application(db, user, id).development,
     proposed_at: proposal.proposed_at,
     updated_at: access.last_event(db, user, id)?.at else proposal.proposed_at,
-    stage: stages.stage_of(proposal.status, found.map(clash => clash.ruling), is_duplicate),
+    stage: stages.stage_of(proposal.status, found.map(clash => clash.ruling), is_duplicate, db.is_in_reserve(proposal)),
     clash_count: found.size,
     consent_count: found.count(clash => clash.ruling is :consented),
     retired_objections: found

@@ -298,3 +298,35 @@ pub fn choices_are_submitters(before: State, after: State) -> Bool {
     after.submissions.get(choice.street.submission_id)?.owner == proposal.developer_id
   })
 }
+
+// A better choice that closes in the same change still counts as open, so it can't be passed over.
+pub fn approvals_take_turns(before: State, after: State) -> Bool {
+  after.proposals.all_changes(before.proposals, (id, _, now) => {
+    proposal = now else return true
+    choice = proposal.choice else return true
+    if proposal.status is not :approved { return true }
+    after.choices_for(choice.street).all(((other_id, other)) => {
+      was_better = other.rank() < choice.rank and before.proposals.get(other_id)?.status == :open
+      other_id == id or (other.status is not :approved and not was_better)
+    })
+  })
+}
+
+pub fn reserves_are_unanswered(before: State, after: State) -> Bool {
+  after.answers.all_changes(before.answers, (key, _, _) => {
+    before.proposals.get(key.0) is some(proposal) and not before.is_in_reserve(proposal)
+  })
+}
+
+// Otherwise "not needed" would be a way for anyone to close any proposal.
+pub fn approvals_release_reserves(before: State, after: State) -> Bool {
+  after.proposals.all_changes(before.proposals, (_, _, now) => {
+    proposal = now else return true
+    choice = proposal.choice else return proposal.status is not :not_needed
+    match proposal.status {
+      :approved => after.open_choices_for(choice.street).is_empty()
+      :not_needed => after.approved_choice_for(choice.street) is not none
+      else => true
+    }
+  })
+}

@@ -76,7 +76,7 @@ fn file_under_keys(edit index: store.Index<(Text, Text)>, area_id: Text, name: N
 
 pub data Retirement { name: StreetName, reason: Remark, by: Text, at: Moment }
 
-pub type Status = open | approved | rejected | withdrawn
+pub type Status = open | approved | rejected | withdrawn | not_needed
 
 // The plans for a whole development. It has a location for each planned street.
 pub data Submission {
@@ -111,6 +111,7 @@ pub data Proposal {
 }
 
 pub fn Proposal.is_for(self, street: PlannedStreet) -> Bool { @choice?.street == street }
+pub fn Proposal.rank(self) -> Int { @choice?.rank else 1 }
 
 pub data ProposalIndexes {
   developer: store.Index<Text>,
@@ -165,6 +166,7 @@ pub type Deed =
   | set_status(Status)
   | answered(street_id: Text, street: Text, verdict: Verdict)
   | commented
+  | became_current
 
 pub data Event { deed: Deed, note: Note, by: Text, at: Moment }
 
@@ -300,7 +302,22 @@ pub fn State.current_proposal_count(self, developer_id: Str, now: Moment) -> Int
 // Returns every proposal that has been made for a planned street, with its id, best first.
 pub fn State.choices_for(self, street: PlannedStreet) -> List<(Text, Proposal)> {
   rows = @proposals.all_with_key(it => it.planned_street, (street.submission_id, street.at))
-  rows.to_list().sorted_by(((_, proposal)) => proposal.choice?.rank else 0)
+  rows.to_list().sorted_by(((_, proposal)) => proposal.rank())
+}
+
+pub fn State.open_choices_for(self, street: PlannedStreet) -> List<(Text, Proposal)> {
+  @choices_for(street).filter(((_, proposal)) => proposal.status is :open)
+}
+
+pub fn State.approved_choice_for(self, street: PlannedStreet) -> (Text, Proposal)? {
+  @choices_for(street).first_where(((_, proposal)) => proposal.status is :approved)
+}
+
+// Whether it's open, and so is a better choice for its planned street.
+pub fn State.is_in_reserve(self, proposal: Proposal) -> Bool {
+  choice = proposal.choice else return false
+  proposal.status is :open
+    and @open_choices_for(choice.street).any(((_, other)) => other.rank() < choice.rank)
 }
 
 pub fn State.ruling(self, proposal_id: Str, street_id: Str) -> Ruling {
@@ -507,6 +524,22 @@ pub State is saved_state.Stored {
       rules.choices_are_submitters(before, after),
     )
     proved require kept_choosers
+
+    kept_turns = tx.keeps_rule(
+      "a planned street gets one name, its best that's open",
+      rules.approvals_take_turns(before, after),
+    )
+    proved require kept_turns
+
+    kept_reserves =
+      tx.keeps_rule("a reserve isn't answered", rules.reserves_are_unanswered(before, after))
+    proved require kept_reserves
+
+    kept_releases = tx.keeps_rule(
+      "an approval frees its reserves, and nothing else does",
+      rules.approvals_release_reserves(before, after),
+    )
+    proved require kept_releases
 
     // This is only checked, since a proof can't tell that a new id has never been used.
     tx.guard_rule(

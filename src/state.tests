@@ -392,3 +392,48 @@ test "a choice never changes its rank or its planned street" {
     db => choose(edit db, "Oak Way", at, rank),
   ) == "a proposal never changes, except to close once"
 }
+
+test "a planned street gets one name, its best that's open" {
+  rule = "a planned street gets one name, its best that's open"
+  var before = submitted_state()
+  choose(edit before, "Fir Way", 0, 3)
+  set_status(edit before, "Oak Way", :withdrawn)
+  for (approved, other, status, expected) in [
+    ("Elm Way", "Fir Way", Status.not_needed, ""),
+    ("Elm Way", "Fir Way", Status.approved, rule),
+    ("Fir Way", "Elm Way", Status.open, rule),
+    ("Fir Way", "Elm Way", Status.not_needed, rule),
+  ] {
+    expect broken_from(before, "reg", :registrar, db => {
+      approve(edit db, [approved])
+      if status is :approved {
+        approve(edit db, [other])
+      } else {
+        set_status(edit db, other, status)
+      }
+    }) == expected
+  }
+
+  approve(edit before, ["Elm Way"])
+  expect broken_from(before, "reg", :registrar, db => approve(edit db, ["Fir Way"])) == rule
+}
+
+test "a reserve isn't answered" {
+  var before = submitted_state()
+  is_current = each(false, true)
+  if is_current { set_status(edit before, "Elm Way", :withdrawn) }
+  expect broken_from(
+    before,
+    "dee",
+    :dispatcher,
+    db => answer(edit db, "Oak Way", "oak", "dee", :consent),
+  ) == if is_current { "" } else { "a reserve isn't answered" }
+}
+
+test "an approval frees its reserves, and nothing else does" {
+  (before, rule) = (submitted_state(), "an approval frees its reserves, and nothing else does")
+  expect broken_from(before, "reg", :registrar, db => approve(edit db, ["Elm Way"])) == rule
+
+  id = each("Elm Way", "Oak Way", "pine")
+  expect broken_from(before, "bo", :developer, db => set_status(edit db, id, :not_needed)) == rule
+}

@@ -49,7 +49,7 @@ fn propose_for(
 ) {
   location =
     submission.locations.get(street.at) else fail calls.not_found("There's no such planned street.")
-  last_rank = db.choices_for(street).filter_map(((_, other)) => other.choice?.rank).max() else 0
+  last_rank = db.choices_for(street).map(((_, other)) => other.rank()).max() else 0
   choice = Choice { street, rank: last_rank + 1 }
   plans = Plans { development: submission.development, location, meaning: "" }
   _ = proposals.add(edit db, edit tx, submission.area_id, name, plans, choice)

@@ -89,3 +89,12 @@ pub fn mill_quarter() -> (Town, Text) {
   id = town.submit([["Pine Road", "Heron Way", "Larkspur Lane"], ["Quarry Road", "Wine Court"]])
   (town, id)
 }
+
+// The id of Ann's latest proposal of this name.
+pub fn Town.id_of(self, name: Str) -> Text {
+  proposed = @ann.send(Server.proposals.list())
+  proposed.last_where(it => it.name == name)?.id else panic("it wasn't proposed")
+}
+
+pub fn Town.withdraw(self, name: Str) { @ann.send(Server.decisions.withdraw(@id_of(name))) }
+pub fn Town.reject(self, name: Str) { @registrar.send(rejecting(@registrar, @id_of(name), "No.")) }

@@ -52,7 +52,11 @@ pub view EarlierAttempt(attempt: Attempt) {
     <span>
       "This name was "
       <a href="/proposals/{attempt.id}">"proposed on "<Day at={attempt.proposed_at}/></a>
-      if attempt.status is :open { " and is still open." } else { " and {attempt.status.name}." }
+      match attempt.status {
+        :open => " and is still open."
+        :not_needed => " and wasn't needed."
+        else => " and {attempt.status.name}."
+      }
       if attempt.had_objection {
         <strong class="danger">" A dispatcher objected then."</strong>
       }

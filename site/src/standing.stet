@@ -6,6 +6,7 @@ import ./notices { Tone, Verdict }
 import ./signs { Finish, Sign }
 
 pub table label(stage: Stage) -> Str {
+  :in_reserve => "In reserve"
   :with_dispatch => "With dispatch"
   :objected      => "Dispatch objects"
   :ready         => "Ready for a decision"
@@ -13,6 +14,7 @@ pub table label(stage: Stage) -> Str {
   :approved      => "Approved"
   :rejected      => "Rejected"
   :withdrawn     => "Withdrawn"
+  :not_needed => "Not needed"
 }
 
 table tone(stage: Stage) -> Tone {
@@ -20,11 +22,12 @@ table tone(stage: Stage) -> Tone {
   :objected or :duplicate => :danger
   :ready or :approved     => :success
   :rejected or :withdrawn => :neutral
+  :in_reserve or :not_needed => :neutral
 }
 
 table finish(stage: Stage) -> Finish {
   :approved               => :listed
-  :rejected or :withdrawn => :dropped
+  :rejected or :withdrawn or :not_needed => :dropped
   _                       => :proposed
 }
 
@@ -43,6 +46,7 @@ pub view Standing(summary: Summary) {
 pub fn explanation(summary: Summary) -> Text {
   clashes = summary.clash_count.with_noun("clash", "clashes")
   match summary.stage {
+    :in_reserve => "It holds its name, and gets its turn if the better choices are rejected or withdrawn."
     :ready if summary.clash_count == 0 => "No street in {summary.area} resembles it."
     :ready => "Dispatch has consented to every clash."
     :with_dispatch if summary.consent_count == 0 => "Dispatch has {clashes} to answer."
@@ -52,6 +56,7 @@ pub fn explanation(summary: Summary) -> Text {
     :approved => "It was added to the list for {summary.area}."
     :rejected => "The registrar rejected it. Its history says why."
     :withdrawn => "Its developer withdrew it."
+    :not_needed => "A better choice for its street was approved, so the name was freed."
   }
 }
 

@@ -1,0 +1,154 @@
+// How a planned street's choices take turns.
+import tasks
+import test_tabs { css }
+import server/scenarios { checkpoint, kill, start, wait }
+import ./account { joined }
+import ./case_files
+import ./decisions
+import ./desk
+import ./history { Deed }
+import ./main { play }
+import ./proposals
+import ./stages { Stage }
+import ./streets
+import ./town { Town, approving, mill_quarter, proposing, rejecting }
+
+with scenarios
+
+fn stages(town: Town) -> List<Stage> { town.ann.send(Server.proposals.list()).map(it => it.stage) }
+
+fn deeds(town: Town, name: Str) -> List<Deed> {
+  town.ann.send(Server.case_files.open(town.id_of(name))).history.map(entry => entry.deed)
+}
+
+test "each planned street's best name is current, and only that is on a desk" with test_tabs {
+  play(() => {
+    town = mill_quarter().0
+    expect stages(town) == [:with_dispatch, :in_reserve, :in_reserve, :ready, :in_reserve]
+    for person in [copy town.ann, copy town.dee, copy town.registrar] {
+      expect person.send(Server.desk.load()).open.map(case => case.summary.name)
+        == ["Pine Road", "Quarry Road"]
+    }
+
+    tab = town.dee.open_tab("/")
+    expect tab.is_visible("1 clash to answer")
+    expect tab.is_visible("Consent to Pine Road beside Vine Street")
+  })
+}
+
+test "a reserve can't be answered or approved" with test_tabs {
+  play(() => {
+    town = mill_quarter().0
+    (wine, heron) = (town.id_of("Wine Court"), town.id_of("Heron Way"))
+    expect town.consent(wine, "Vine Street") fails e and e.message.contains("is in reserve")
+    expect town.object(wine, "Vine Street") fails e and e.message.contains("is in reserve")
+    expect town.approve(heron) fails e and e.message.contains("is in reserve")
+
+    dees = town.dee.open_tab("/proposals/{wine}")
+    expect dees.texts(css(".verdict strong")) == ["In reserve"]
+    expect dees.texts(css(".clash h3")) == ["One letter from Vine Street"]
+    expect dees.count(css(".answer-form")) == 0
+    expect town.registrar.open_tab("/proposals/{heron}").texts(css(".decision .row")) == ["Reject"]
+  })
+}
+
+test "but it can be commented on, withdrawn or rejected, which moves nothing on" {
+  play(() => {
+    town = mill_quarter().0
+    town.dee.send(Server.history.comment(town.id_of("Larkspur Lane"), "Hard to spell."))
+    town.withdraw("Heron Way")
+    town.reject("Wine Court")
+    expect stages(town) == [:with_dispatch, :withdrawn, :in_reserve, :ready, :rejected]
+    expect deeds(town, "Pine Road") == [:set_status(:open), :became_current]
+    expect deeds(town, "Larkspur Lane") == [:set_status(:open), :commented]
+  })
+}
+
+test "a rejection moves on to the next name, and an approval frees the rest" with test_tabs {
+  play(() => {
+    (town, bo, since) = (mill_quarter().0, joined("bo"), checkpoint())
+    town.object(town.id_of("Pine Road"), "Vine Street")
+    expect stages(town)[..3] == [:objected, :in_reserve, :in_reserve]
+    town.reject("Pine Road")
+    expect stages(town)[..3] == [:rejected, :ready, :in_reserve]
+    town.approve(town.id_of("Heron Way"))
+
+    wait(1m)
+    if each(false, true) {
+      kill()
+      start([])
+      wait(1m)
+    }
+
+    expect stages(town) == [:rejected, :approved, :not_needed, :ready, :in_reserve]
+    expect since.outgoing_calls("MAIL ann@example.com").size == 3
+    expect town.dee.send(Server.desk.load()).closed.map(it => it.name) == ["Heron Way", "Pine Road"]
+
+    larkspur = town.id_of("Larkspur Lane")
+    expect town.approve(larkspur) fails e and e.message == "Larkspur Lane is no longer needed."
+    tab = town.ann.open_tab("/proposals/{larkspur}")
+    expect tab.texts(css(".verdict strong")) == ["Not needed"]
+    expect tab.texts(css(".deed"))
+      == ["ann proposed the name", "It wasn't needed, since a better choice was approved"]
+    tab.visit("/proposals/{town.id_of("Heron Way")}")
+    expect tab.texts(css(".deed")) == [
+      "ann proposed the name",
+      "It became the current choice",
+      "Town Registrar approved the name",
+    ]
+
+    again = bo.send(proposing(town.area_id, "Larkspur Lane"))
+    expect town.dee.open_tab("/proposals/{again}").has_text(css(".earlier"), "and wasn't needed.")
+  })
+}
+
+test "a name that becomes current is checked against the list as it is then" with test_tabs {
+  play(() => {
+    town = mill_quarter().0
+    town.withdraw("Heron Way")
+    town.registrar.send(Server.streets.record(town.area_id, ["Larkspar Road"]))
+    town.withdraw("Pine Road")
+    expect stages(town)[..3] == [:withdrawn, :withdrawn, :with_dispatch]
+
+    larkspur = town.id_of("Larkspur Lane")
+    expect town.approve(larkspur) fails e and e.message.contains("resembles Larkspar Road")
+
+    // Ann's withdrawal moved it on, but only the first entry is something that she did to it.
+    tab = town.dee.open_tab("/proposals/{larkspur}")
+    expect tab.texts(css(".deed")) == ["ann proposed the name", "It became the current choice"]
+    expect tab.count(css(".timeline .badge")) == 1
+
+    town.consent(larkspur, "Larkspar Road")
+    town.approve(larkspur)
+  })
+}
+
+test "consent to one choice counts for no other" {
+  play(() => {
+    town = Town(["Vine Street"])
+    _ = town.submit([["Pine Road", "Pine Court"]])
+    town.consent(town.id_of("Pine Road"), "Vine Street")
+    town.withdraw("Pine Road")
+    expect stages(town) == [:withdrawn, :with_dispatch]
+  })
+}
+
+test "however a withdrawal and two approvals race, the street gets at most one name" {
+  play(() => {
+    town = Town([])
+    _ = town.submit([["Oak Road", "Elm Way", "Fir Lane"]])
+    (oak, elm) = (town.id_of("Oak Road"), town.id_of("Elm Way"))
+    approvals = [approving(town.registrar, oak), approving(town.registrar, elm)]
+    _ = simulate(only: [], () => tasks.map_index(3, i => match i {
+      0 => town.ann.post_call(Server.decisions.withdraw(oak))
+      else => town.registrar.post_call(approvals[i - 1])
+    }))
+
+    expect (stages(town), town.street_names()) is (
+      [:approved, :not_needed, :not_needed],
+      ["Oak Road"],
+    )
+      | ([:withdrawn, :approved, :not_needed], ["Elm Way"])
+      | ([:withdrawn, :ready, :in_reserve], [])
+  })
+}
