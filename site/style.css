@@ -108,6 +108,16 @@ dialog { white-space: normal; text-align: start }
   overflow-wrap: anywhere;
 }
 
+/* A submission's planned streets */
+.plan { display: grid; gap: 1rem; grid-template-columns: repeat(auto-fill, minmax(min(21rem, 100%), 1fr)) }
+.submission hgroup, .planned { min-width: 0; overflow-wrap: anywhere }
+.planned { align-content: start }
+.choices { display: grid; gap: 0.5rem; margin: 0; padding-inline-start: 1.5rem }
+.choices li { margin: 0 }
+.choices li::marker { color: var(--muted-foreground) }
+.choices .row { align-items: baseline }
+.progress { max-width: 21rem }
+
 /* Screens */
 .workbench, .case { display: grid; gap: 1.5rem; align-items: start }
 .queued { display: grid; gap: 0.5rem 1.5rem; margin-top: 1rem }

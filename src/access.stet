@@ -5,7 +5,7 @@ import server/backend { Tx, User }
 import server/private_rows { Private }
 import ./names/reading { Name }
 import ./roles { Role }
-import ./state { Application, Area, Event, Proposal, State, StreetName }
+import ./state { Application, Area, Event, Proposal, State, StreetName, Submission }
 
 pub table Action | role: Role | refusal: Str {
   keep_lists     | :registrar | "Only a registrar can change the areas and their streets."
@@ -90,6 +90,28 @@ pub fn application(db: State, user: User, id: Str) -> Application {
 }
 
 fn no_such_proposal() -> calls.CallError { calls.not_found("There's no such proposal.") }
+
+// ## Reading submissions
+
+pub spec fn may_read_submission(db: State, user: User, id: Str) -> Bool {
+  db.submissions.row(id) is some(stored) and may_read(user, stored.owner)
+}
+
+// Returns those that the user may read, oldest first.
+pub fn submission_ids(db: State, user: User) -> List<Text> {
+  if is_official(user.role) { return db.submissions.all().keys() }
+  db.submissions.all_with_key(it => it.developer, user.id).keys()
+}
+
+// Returns its developer's id too.
+pub fn submission(db: State, user: User, id: Str) -> (Text, Submission) {
+  claim if succeeds { may_read_submission(db, user, id) }
+
+  stored = db.submissions.get(id) else fail no_such_submission()
+  (stored.owner, unseal(user, stored) else fail no_such_submission())
+}
+
+fn no_such_submission() -> calls.CallError { calls.not_found("There's no such submission.") }
 
 // ## Acting on a proposal
 

@@ -10,6 +10,7 @@ import ./proposals { Plans }
 import ./areas
 import ./streets
 import ./town { Town, answering, proposing }
+import ./submissions { StreetEntry }
 import ./name_check
 import ./case_files
 import ./decisions { Docket }
@@ -107,6 +108,7 @@ const not_for_dispatchers = """
   /_calls/* except /_calls/account/* /_calls/reset/* /_calls/session /_calls/sign_out
   /_calls/areas/list /_calls/streets/register /_calls/name_check/check /_calls/desk/load
   /_calls/proposals/list /_calls/case_files/open /_calls/history/comment /_calls/clashes/answer
+  /_calls/submission_files/*
   """
 
 // This is called for each of two users, on one server. If the test can't make an export work, it
@@ -122,6 +124,8 @@ fn set_up_users(name: Str) -> Customer {
   id = user.send(Server.proposals.propose(area_id, "Oaks Lane", plans))
   dispatcher.send(answering(dispatcher, id, "Oak Road", :object))
   dispatcher.send(answering(dispatcher, id, "Oak Road", :consent))
+  planned = StreetEntry { location: "Beside {name}'s", names: ["Heron Way", "Larkspur Lane"] }
+  _ = user.send(Server.submissions.submit(area_id, "{name} quarter", [planned]))
   Customer {
     people: [user],
     staff: [copy registrar, copy dispatcher],  // They may see every developer's proposals.

@@ -13,11 +13,15 @@ import ./state { Proposal, State }
 // An earlier proposal of the same name in the same area.
 pub data Attempt { key id: Text, proposed_at: Moment, status: state.Status, had_objection: Bool }
 
+// Where a proposal stands in its submission. The best choice for a street has rank 1.
+pub data Membership { submission_id: Text, rank: Int }
+
 pub data CaseFile {
   summary: Summary,
   docket: Docket,
   location: Text,
   meaning: Text,
+  membership: Membership?,
   clashes: List<Clash>,
   rivals: List<Match>,
   other_areas: List<Text>,
@@ -43,6 +47,10 @@ export query open(user: User, db: State, id: Text) -> CaseFile {
     docket: Docket(id, found),
     location: application.location,
     meaning: application.meaning,
+    membership: proposal.choice.map(it => Membership {
+      submission_id: it.street.submission_id,
+      rank: it.rank,
+    }),
     clashes: found,
     rivals: if is_open { name_check.rivals(db, proposal.area_id, proposal.name) } else { [] },
     other_areas: name_check.other_areas(db, proposal.area_id, name),

@@ -24,6 +24,7 @@ import ./proposals
 import ./routes
 import ./safety  // so that its claims are proved
 import ./state { database }
+import ./submission_files
 
 // Only access.unseal can look inside a developer's private rows.
 claim never uses private_rows.read_as except [access.unseal]
@@ -38,6 +39,8 @@ claim never uses access.unseal except [
   desk.load,
   history.comment,
   proposals.list,
+  submission_files.list,
+  submission_files.open,
 ]
 
 fn main() {

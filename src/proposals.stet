@@ -85,7 +85,12 @@ pub fn Summary.new(db: State, user: User, id: Str, proposal: Proposal, found: [C
     development: access.application(db, user, id).development,
     proposed_at: proposal.proposed_at,
     updated_at: access.last_event(db, user, id)?.at else proposal.proposed_at,
-    stage: stages.stage_of(proposal.status, found.map(clash => clash.ruling), is_duplicate, db.is_in_reserve(proposal)),
+    stage: stages.stage_of(
+      proposal.status,
+      found.map(clash => clash.ruling),
+      is_duplicate,
+      db.is_in_reserve(proposal),
+    ),
     clash_count: found.size,
     consent_count: found.count(clash => clash.ruling is :consented),
     retired_objections: found

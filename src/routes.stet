@@ -17,6 +17,7 @@ import ./proposals
 import ./reset
 import ./state { database }
 import ./streets
+import ./submission_files
 import ./submissions
 
 // To keep one user from filling the server, add `calls_per_tenant` (`stet doc OVERLOAD`).
@@ -41,6 +42,7 @@ pub fn add(edit router: backend.Router) {
   proposals.add_routes(edit router)
   reset.add_routes(edit router)
   streets.add_routes(edit router)
+  submission_files.add_routes(edit router)
   submissions.add_routes(edit router)
   backend.add_sign_out(edit router, database)
   router.background(() => account_mail.send_codes(database))

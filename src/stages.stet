@@ -14,9 +14,17 @@ pub type Stage =
   | not_needed
 
 // `rulings` has one item for each of the proposal's clashes.
-pub fn stage_of(status: Status, rulings: [Ruling], is_duplicate: Bool, is_in_reserve: Bool) -> Stage {
+pub fn stage_of(
+  status: Status,
+  rulings: [Ruling],
+  is_duplicate: Bool,
+  is_in_reserve: Bool,
+) -> Stage {
   claim (result is :ready)
-    == (status is :open and not is_duplicate and not is_in_reserve and every ruling in rulings { ruling is :consented })
+    == (status is :open
+      and not is_duplicate
+      and not is_in_reserve
+      and every ruling in rulings { ruling is :consented })
 
   match status {
     :open if is_in_reserve => :in_reserve

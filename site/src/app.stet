@@ -12,6 +12,8 @@ import ./people_screen
 import ./proposals_screen
 import ./register_screen
 import ./reset_screens
+import ./submission_screen
+import ./submissions_screen
 import ./welcome { Welcome }
 
 // The page's settings, which an ordinary app leaves as they are.

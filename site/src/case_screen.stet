@@ -49,6 +49,12 @@ view Facts(file: CaseFile) {
     <div><dt>"Developer"</dt><dd>{file.summary.developer}</dd></div>
     <div><dt>"Development"</dt><dd>{file.summary.development}</dd></div>
     <div><dt>"Where"</dt><dd>{file.location}</dd></div>
+    if file.membership is some(it) {
+      <div>
+        <dt>"Submission"</dt>
+        <dd><a href="/submissions/{it.submission_id}">"Choice {it.rank} for this street"</a></dd>
+      </div>
+    }
     if not file.meaning.is_blank() { <div><dt>"Why this name"</dt><dd>{file.meaning}</dd></div> }
   </dl>
 }

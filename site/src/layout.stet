@@ -38,6 +38,9 @@ pub view Shell(children: view()) in Layout {
         <a href="/proposals" aria-current={current("proposals")}>
           <Icon name={icons.files}/>"Proposals"
         </a>
+        <a href="/submissions" aria-current={current("submissions")}>
+          <Icon name={icons.land_plot}/>"Submissions"
+        </a>
         <a href="/streets" aria-current={current("streets")}><Icon name={icons.map}/>"Streets"</a>
         <a href="/check" aria-current={current("check")}>
           <Icon name={icons.search_check}/>

@@ -6,7 +6,7 @@ import ./notices { Tone, Verdict }
 import ./signs { Finish, Sign }
 
 pub table label(stage: Stage) -> Str {
-  :in_reserve => "In reserve"
+  :in_reserve    => "In reserve"
   :with_dispatch => "With dispatch"
   :objected      => "Dispatch objects"
   :ready         => "Ready for a decision"
@@ -14,21 +14,21 @@ pub table label(stage: Stage) -> Str {
   :approved      => "Approved"
   :rejected      => "Rejected"
   :withdrawn     => "Withdrawn"
-  :not_needed => "Not needed"
+  :not_needed    => "Not needed"
 }
 
 table tone(stage: Stage) -> Tone {
-  :with_dispatch          => :warning
-  :objected or :duplicate => :danger
-  :ready or :approved     => :success
-  :rejected or :withdrawn => :neutral
+  :with_dispatch             => :warning
+  :objected or :duplicate    => :danger
+  :ready or :approved        => :success
+  :rejected or :withdrawn    => :neutral
   :in_reserve or :not_needed => :neutral
 }
 
 table finish(stage: Stage) -> Finish {
-  :approved               => :listed
+  :approved                              => :listed
   :rejected or :withdrawn or :not_needed => :dropped
-  _                       => :proposed
+  _                                      => :proposed
 }
 
 pub view ProposalSign(summary: Summary) {
@@ -46,7 +46,8 @@ pub view Standing(summary: Summary) {
 pub fn explanation(summary: Summary) -> Text {
   clashes = summary.clash_count.with_noun("clash", "clashes")
   match summary.stage {
-    :in_reserve => "It holds its name, and gets its turn if the better choices are rejected or withdrawn."
+    :in_reserve =>
+      "It holds its name, and gets its turn if the better choices are rejected or withdrawn."
     :ready if summary.clash_count == 0 => "No street in {summary.area} resembles it."
     :ready => "Dispatch has consented to every clash."
     :with_dispatch if summary.consent_count == 0 => "Dispatch has {clashes} to answer."

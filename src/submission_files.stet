@@ -1,0 +1,79 @@
+// How each submission stands, for those who may read it.
+import server/backend { User }
+import server/private_rows
+import ./access
+import ./account
+import ./clashes { Finder }
+import ./proposals { Summary }
+import ./state { PlannedStreet, State, Submission }
+
+pub data Overview {
+  key id: Text,
+  development: Text,
+  developer: Text,
+  area_id: Text,
+  area: Text,
+  submitted_at: Moment,
+  street_count: Int,
+  named_count: Int,  // without those whose name has been retired
+}
+
+fn Overview.new(db: State, id: Str, developer_id: Str, submission: Submission) -> Overview {
+  claim if succeeds { result.id == id }
+
+  Overview {
+    id,
+    development: submission.development,
+    developer: account.name_of(db, developer_id),
+    area_id: submission.area_id,
+    area: access.area(db, submission.area_id).name,
+    submitted_at: submission.submitted_at,
+    street_count: submission.locations.size,
+    named_count: planned_streets(id, submission).count(street => naming(db, street) is :named),
+  }
+}
+
+fn planned_streets(id: Str, submission: Submission) -> List<PlannedStreet> {
+  List.filled_by(submission.locations.size, at => PlannedStreet { submission_id: id, at })
+}
+
+pub type Naming = not_named | named | retired
+
+fn naming(db: State, street: PlannedStreet) -> Naming {
+  (id, approved) = db.approved_choice_for(street) else return :not_named
+  if db.streets.has((approved.area_id, id)) { :named } else { :retired }
+}
+
+// The oldest comes first.
+export query list(user: User, db: State) -> List<Overview> {
+  claim before private_rows.read_as(owner) { access.may_read(user, owner) }
+  claim if succeeds {
+    every overview in result { access.may_read_submission(db, user, overview.id) }
+  }
+
+  access.submission_ids(db, user).map(id => {
+    (developer_id, submission) = access.submission(db, user, id)
+    Overview(db, id, developer_id, submission)
+  })
+}
+
+// The best choice comes first.
+pub data StreetFile { location: Text, naming: Naming, choices: List<Summary> }
+pub data SubmissionFile { overview: Overview, streets: List<StreetFile> }
+
+export query open(user: User, db: State, id: Text) -> SubmissionFile {
+  claim before private_rows.read_as(owner) { access.may_read(user, owner) }
+  claim if succeeds { access.may_read_submission(db, user, id) }
+
+  (developer_id, submission) = access.submission(db, user, id)
+  var finder = Finder()
+  streets = planned_streets(id, submission).map(street => StreetFile {
+    location: submission.locations[street.at],
+    naming: naming(db, street),
+    choices: db.choices_for(street).map(((choice_id, choice)) => {
+      Summary(db, user, choice_id, choice, finder.clashes(db, user, choice_id, choice))
+    }),
+  })
+
+  SubmissionFile { overview: Overview(db, id, developer_id, submission), streets }
+}
