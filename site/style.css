@@ -110,7 +110,7 @@ dialog { white-space: normal; text-align: start }
 
 /* A submission's planned streets */
 .plan { display: grid; gap: 1rem; grid-template-columns: repeat(auto-fill, minmax(min(21rem, 100%), 1fr)) }
-.submission hgroup, .planned { min-width: 0; overflow-wrap: anywhere }
+.submission hgroup, .planned, .location { min-width: 0; overflow-wrap: anywhere }
 .planned { align-content: start }
 .choices { display: grid; gap: 0.5rem; margin: 0; padding-inline-start: 1.5rem }
 .choices li { margin: 0 }

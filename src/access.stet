@@ -111,6 +111,20 @@ pub fn submission(db: State, user: User, id: Str) -> (Text, Submission) {
   (stored.owner, unseal(user, stored) else fail no_such_submission())
 }
 
+// Whether someone who can read this developer's submission may add choices to it.
+pub fn may_add_choices(user_id: Str, rank: Int, developer_id: Str) -> Bool {
+  not is_official(rank) and developer_id == user_id
+}
+
+pub fn submission_to_add_to(db: State, user: User, tx: Tx, id: Str) -> Submission {
+  (developer_id, found) = submission(db, user, id)
+  if not may_add_choices(tx.user_id, tx.role, developer_id) {
+    fail calls.forbidden("Only a developer can add a choice, to a submission of their own.")
+  }
+
+  found
+}
+
 fn no_such_submission() -> calls.CallError { calls.not_found("There's no such submission.") }
 
 // ## Acting on a proposal

@@ -124,8 +124,9 @@ fn set_up_users(name: Str) -> Customer {
   id = user.send(Server.proposals.propose(area_id, "Oaks Lane", plans))
   dispatcher.send(answering(dispatcher, id, "Oak Road", :object))
   dispatcher.send(answering(dispatcher, id, "Oak Road", :consent))
-  planned = StreetEntry { location: "Beside {name}'s", names: ["Heron Way", "Larkspur Lane"] }
-  _ = user.send(Server.submissions.submit(area_id, "{name} quarter", [planned]))
+  planned = StreetEntry { location: "Beside {name}'s", names: ["Heron Way"] }
+  submission_id = user.send(Server.submissions.submit(area_id, "{name} quarter", [planned]))
+  _ = user.send(Server.submissions.add_choice(submission_id, 0, "Larkspur Lane"))
   Customer {
     people: [user],
     staff: [copy registrar, copy dispatcher],  // They may see every developer's proposals.

@@ -25,6 +25,7 @@ import ./routes
 import ./safety  // so that its claims are proved
 import ./state { database }
 import ./submission_files
+import ./submissions
 
 // Only access.unseal can look inside a developer's private rows.
 claim never uses private_rows.read_as except [access.unseal]
@@ -41,6 +42,7 @@ claim never uses access.unseal except [
   proposals.list,
   submission_files.list,
   submission_files.open,
+  submissions.add_choice,
 ]
 
 fn main() {

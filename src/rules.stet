@@ -1,5 +1,6 @@
 // The tests behind `State.rules`. Each compares the State before a change with the State after it.
 import server/saved_state { Tx }
+import /share/submission_limits { max_open_choices }
 import ./names/likeness
 import ./names/reading { Name }
 import ./roles { Role }
@@ -296,6 +297,16 @@ pub fn choices_are_submitters(before: State, after: State) -> Bool {
     (none, some(proposal)) = (was, now) else return true
     choice = proposal.choice else return true
     after.submissions.get(choice.street.submission_id)?.owner == proposal.developer_id
+  })
+}
+
+pub fn new_choices_join_the_queue(before: State, after: State) -> Bool {
+  after.proposals.all_changes(before.proposals, (_, was, now) => {
+    (none, some(proposal)) = (was, now) else return true
+    choice = proposal.choice else return true
+    before.choices_for(choice.street).all(((_, other)) => other.rank() < choice.rank)
+      and after.approved_choice_for(choice.street) is none
+      and after.open_choices_for(choice.street).size <= max_open_choices
   })
 }
 

@@ -525,6 +525,12 @@ pub State is saved_state.Stored {
     )
     proved require kept_choosers
 
+    kept_ranks = tx.keeps_rule(
+      "a new choice ranks last, for an unnamed street with room",
+      rules.new_choices_join_the_queue(before, after),
+    )
+    proved require kept_ranks
+
     kept_turns = tx.keeps_rule(
       "a planned street gets one name, its best that's open",
       rules.approvals_take_turns(before, after),

@@ -393,6 +393,23 @@ test "a choice never changes its rank or its planned street" {
   ) == "a proposal never changes, except to close once"
 }
 
+test "a new choice ranks last, for an unnamed street with room" {
+  rule = "a new choice ranks last, for an unnamed street with room"
+  var before = submitted_state()
+  for (rank, expected) in [(3, ""), (2, rule), (0, rule)] {
+    expect broken_from(before, "ann", :developer, db => choose(edit db, "Fir Way", 0, rank))
+      == expected
+  }
+
+  if each(true, false) {
+    choose(edit before, "Yew Way", 0, 3)
+  } else {
+    approve(edit before, ["Elm Way"])
+  }
+
+  expect broken_from(before, "ann", :developer, db => choose(edit db, "Fir Way", 0, 4)) == rule
+}
+
 test "a planned street gets one name, its best that's open" {
   rule = "a planned street gets one name, its best that's open"
   var before = submitted_state()

@@ -1,6 +1,7 @@
 // How each submission stands, for those who may read it.
 import server/backend { User }
 import server/private_rows
+import /share/submission_limits { max_open_choices }
 import ./access
 import ./account
 import ./clashes { Finder }
@@ -58,7 +59,7 @@ export query list(user: User, db: State) -> List<Overview> {
 }
 
 // The best choice comes first.
-pub data StreetFile { location: Text, naming: Naming, choices: List<Summary> }
+pub data StreetFile { location: Text, naming: Naming, choices: List<Summary>, may_add: Bool }
 pub data SubmissionFile { overview: Overview, streets: List<StreetFile> }
 
 export query open(user: User, db: State, id: Text) -> SubmissionFile {
@@ -66,6 +67,7 @@ export query open(user: User, db: State, id: Text) -> SubmissionFile {
   claim if succeeds { access.may_read_submission(db, user, id) }
 
   (developer_id, submission) = access.submission(db, user, id)
+  may_add = access.may_add_choices(user.id, user.role, developer_id)
   var finder = Finder()
   streets = planned_streets(id, submission).map(street => StreetFile {
     location: submission.locations[street.at],
@@ -73,6 +75,9 @@ export query open(user: User, db: State, id: Text) -> SubmissionFile {
     choices: db.choices_for(street).map(((choice_id, choice)) => {
       Summary(db, user, choice_id, choice, finder.clashes(db, user, choice_id, choice))
     }),
+    may_add: may_add
+      and naming(db, street) is :not_named
+      and db.open_choices_for(street).size < max_open_choices,
   })
 
   SubmissionFile { overview: Overview(db, id, developer_id, submission), streets }

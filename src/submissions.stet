@@ -1,7 +1,7 @@
 // A submission names a whole development. Each of its planned streets has its own choices, and each
 // choice is a proposal.
 import calls
-import server/backend { Tx }
+import server/backend { Tx, User }
 import server/private_rows { Private }
 import /share/submission_limits { max_open_choices, max_streets }
 import ./access
@@ -9,6 +9,7 @@ import ./names/likeness
 import ./names/reading { Name }
 import ./proposals { Plans }
 import ./state { Choice, PlannedStreet, State, StreetName, Submission }
+import ./turns
 
 pub type Label = state.Label
 
@@ -33,10 +34,25 @@ export mutation submit(
   submission = Submission { area_id, development, locations, submitted_at: tx.now }
   db.submissions.insert(id, Private(tx.user_id, submission))
   for (at, name) in names {
-    propose_for(edit db, edit tx, PlannedStreet { submission_id: id, at }, submission, name)
+    _ = propose_for(edit db, edit tx, PlannedStreet { submission_id: id, at }, submission, name)
   }
 
   id
+}
+
+// `at` is the planned street's position. Returns the new proposal's id.
+export mutation add_choice(
+  user: User,
+  edit db: State,
+  edit tx: Tx,
+  id: Text,
+  at: Int,
+  name: StreetName,
+) -> Text {
+  claim before private_rows.read_as(owner) { access.may_read(user, owner) }
+
+  submission = access.submission_to_add_to(db, user, tx, id)
+  propose_for(edit db, edit tx, PlannedStreet { submission_id: id, at }, submission, name)
 }
 
 // Proposes the name as this planned street's last choice.
@@ -46,13 +62,18 @@ fn propose_for(
   street: PlannedStreet,
   submission: Submission,
   name: StreetName,
-) {
+) -> Text {
   location =
     submission.locations.get(street.at) else fail calls.not_found("There's no such planned street.")
+  turns.check_is_unnamed(db, street)
+  if db.open_choices_for(street).size >= max_open_choices {
+    fail calls.invalid("This planned street already has {max_open_choices} open choices.")
+  }
+
   last_rank = db.choices_for(street).map(((_, other)) => other.rank()).max() else 0
   choice = Choice { street, rank: last_rank + 1 }
   plans = Plans { development: submission.development, location, meaning: "" }
-  _ = proposals.add(edit db, edit tx, submission.area_id, name, plans, choice)
+  proposals.add(edit db, edit tx, submission.area_id, name, plans, choice)
 }
 
 // Returns each name, with the position of its planned street.

@@ -112,7 +112,9 @@ test "a submission can't take a developer past 500 proposals" {
 
     expect town.submit([["Oak Road", "Elm Way"], ["Ash Way"]]) fails e
       and e.message.starts_with("You have 498 proposals")
-    _ = town.submit([["Oak Road"], ["Ash Way"]])
+    id = town.submit([["Oak Road"], ["Ash Way"]])
+    expect town.ann.send(Server.submissions.add_choice(id, 0, "Elm Way")) fails e
+      and e.message.starts_with("You have 500 proposals")
     expect proposed_names(town).size == 500
   })
 }

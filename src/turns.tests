@@ -8,9 +8,12 @@ import ./decisions
 import ./desk
 import ./history { Deed }
 import ./main { play }
+import ./people
 import ./proposals
 import ./stages { Stage }
 import ./streets
+import ./submission_files
+import ./submissions
 import ./town { Town, approving, mill_quarter, proposing, rejecting }
 
 with scenarios
@@ -150,5 +153,99 @@ test "however a withdrawal and two approvals race, the street gets at most one n
     )
       | ([:withdrawn, :approved, :not_needed], ["Elm Way"])
       | ([:withdrawn, :ready, :in_reserve], [])
+  })
+}
+
+// ## Adding a choice
+
+fn offers(town: Town, id: Str) -> List<Bool> {
+  town.ann.send(Server.submission_files.open(id)).streets.map(street => street.may_add)
+}
+
+test "an added choice ranks last, and is current at once if no other is open" with test_tabs {
+  play(() => {
+    (town, id) = mill_quarter()
+    expect offers(town, id) == [false, true]
+    town.withdraw("Heron Way")
+    town.withdraw("Pine Road")
+    town.reject("Larkspur Lane")
+
+    tab = town.ann.open_tab("/submissions/{id}")
+    for (location, name) in [("By the weir", "Zinc Way"), ("Behind the school", "Foxglove Drive")] {
+      tab.click("Add a choice for {location}")
+      tab.type("Street name", name)
+      tab.click("Propose this name")
+    }
+
+    expect tab.texts(css(".choices .sign")) == [
+      "Pine Road", "Heron Way", "Larkspur Lane", "Zinc Way", "Quarry Road", "Wine Court",
+      "Foxglove Drive",
+    ]
+    expect stages(town)[5..] == [:ready, :in_reserve]
+    expect deeds(town, "Zinc Way") == [:set_status(:open), :became_current]
+    expect deeds(town, "Foxglove Drive") == [:set_status(:open)]
+    expect town.ann.send(Server.case_files.open(town.id_of("Zinc Way"))).location == "By the weir"
+
+    expect not tab.is_visible("Add a choice for Behind the school")
+    expect town.ann.send(Server.submissions.add_choice(id, 1, "Osprey Court")) fails e
+      and e.message == "This planned street already has 3 open choices."
+  })
+}
+
+test "none can be added once a name has been approved, even if that's retired" {
+  play(() => {
+    (town, id) = mill_quarter()
+    town.reject("Pine Road")
+    town.approve(town.id_of("Heron Way"))
+    if each(false, true) { town.retire("Heron Way") }
+    expect offers(town, id) == [false, true]
+    expect town.ann.send(Server.submissions.add_choice(id, 0, "Zinc Way")) fails e
+      and e.message == "This planned street has already been named Heron Way."
+  })
+}
+
+test "an added choice is no duplicate, and is for a street that's planned" {
+  play(() => {
+    (town, id) = mill_quarter()
+    for taken in ["Vine St", "Heron Wy", "Wine Ct"] {
+      expect town.ann.send(Server.submissions.add_choice(id, 1, taken)) fails e
+        and e.kind is :invalid
+    }
+
+    for at in [-1, 2] {
+      expect town.ann.send(Server.submissions.add_choice(id, at, "Zinc Way")) fails e
+        and e.kind is :not_found
+    }
+  })
+}
+
+test "only its developer adds a choice, and only while they're a developer" {
+  play(() => {
+    (town, id) = mill_quarter()
+    adding = Server.submissions.add_choice(id, 1, "Zinc Way")
+    expect joined("bo").send(adding) fails e and e.kind is :not_found
+
+    ann = town.registrar.send(Server.people.list()).first_where(it => it.name == "ann")
+    town.registrar.send(Server.people.set_role(ann?.id else panic("she has joined"), :dispatcher))
+    for official in [copy town.ann, copy town.dee, copy town.registrar] {
+      expect official.send(adding) fails e and e.kind is :forbidden
+      expect official.send(Server.submission_files.open(id)).streets.all(it => not it.may_add)
+    }
+  })
+}
+
+test "choices that are added while a name is approved never stay open, nor number over three" {
+  play(() => {
+    (town, id) = mill_quarter()
+    approval = approving(town.registrar, town.id_of("Quarry Road"))
+    replies = simulate(only: [], () => tasks.map_index(3, i => match i {
+      0 => town.ann.post_call(Server.submissions.add_choice(id, 1, "Zinc Way"))
+      1 => town.ann.post_call(Server.submissions.add_choice(id, 1, "Osprey Court"))
+      else => town.registrar.post_call(approval)
+    }))
+
+    added = replies[..2].count(reply => reply.status() == 200)
+    expect added <= 1
+    expect stages(town)[3..] == [Stage.approved] + List.filled(1 + added, Stage.not_needed)
   })
 }

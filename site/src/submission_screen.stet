@@ -1,5 +1,7 @@
 // One submission: each planned street, and how its choices stand.
+import icons { Icon }
 import ../../src/submission_files { StreetFile }
+import ./choice_dialog { ChoiceDialog }
 import ./layout { Day, Shell }
 import ./standing { ProposalSign, StageBadge }
 
@@ -21,11 +23,13 @@ view SubmissionScreen(id: Text) at "/submissions/{id}" in Shell {
     <progress value={@overview.named_count} max={@overview.street_count}></progress>
   </label>
   <div class="plan">
-    for at, street in @file.streets key at { <StreetCard street={street}/> }
+    for at, street in @file.streets key at { <StreetCard id={id} at={at} street={street}/> }
   </div>
 }
 
-view StreetCard(street: StreetFile) {
+view StreetCard(id: Text, at: Int, street: StreetFile) {
+  var is_adding = false
+
   <article class="card stack planned">
     <h2>{street.location}</h2>
     <ol class="choices">
@@ -41,5 +45,19 @@ view StreetCard(street: StreetFile) {
         </li>
       }
     </ol>
+    if street.may_add {
+      <div>
+        <button
+          class="ghost small"
+          aria-label="Add a choice for {street.location}"
+          on.click={@is_adding = true}
+        >
+          <Icon name={icons.plus}/>"Add a choice"
+        </button>
+      </div>
+    }
   </article>
+  if @is_adding {
+    <ChoiceDialog id={id} at={at} location={street.location} on.close={@is_adding = false}/>
+  }
 }
