@@ -9,7 +9,8 @@ import ./people { invited }
 import ./proposals { Plans }
 import ./areas
 import ./streets
-import ./town { Town, answering, proposing }
+import ./town { Town, answering, proposing, submitting }
+import ./submission_files
 import ./submissions { StreetEntry }
 import ./name_check
 import ./case_files
@@ -101,6 +102,33 @@ fn propose_three(town: Town, developer: TestClient) -> Reply {
   town.approve(developer.send(proposing(town.area_id, "Oak Road")))
   developer.send(Server.decisions.withdraw(developer.send(proposing(town.area_id, "Oak Way"))))
   developer.post_call(proposing(town.area_id, "Oak Lane"))
+}
+
+test "another developer can't tell a submission's names from ones that were proposed alone"
+    with scenarios {
+  set_time_limit(5m)
+  two_worlds.run(play, worlds => {
+    (town, bo) = (Town(["Vine Street"]), joined("bo"))
+    _ = worlds.secretly_either(
+      owner: town.ann,
+      outsiders: [bo, anonymous()],
+      () => town.ann.post_call(submitting(town.area_id, [["Pine Road", "Heron Way"]])),
+      () => {
+        _ = town.propose("Heron Way")
+        town.ann.post_call(proposing(town.area_id, "Pine Road"))
+      },
+    )
+
+    guess = Seen.of(Docket { id: town.id_of("Heron Way"), rulings: [] })
+    _ = bo.post_call(Server.decisions.approve(guess, ""))
+    _ = bo.post_call(Server.decisions.reject(guess, "No."))
+    for name in ["Heron Way", "Heron Lane"] {
+      _ = bo.send(Server.name_check.check(town.area_id, name))
+      id = bo.send(submitting(town.area_id, [[Text(name)]])) catch _ { continue }
+      _ = bo.send(Server.submission_files.open(id))
+      _ = bo.send(Server.case_files.open(bo.send(Server.proposals.list())[0].id))
+    }
+  })
 }
 
 // What a dispatcher may use is listed after `except`, so a route that's added later is refused too.

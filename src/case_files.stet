@@ -52,7 +52,11 @@ export query open(user: User, db: State, id: Text) -> CaseFile {
       rank: it.rank,
     }),
     clashes: found,
-    rivals: if is_open { name_check.rivals(db, proposal.area_id, proposal.name) } else { [] },
+    rivals: if is_open {
+      name_check.rivals(db, proposal.area_id, proposal.name, proposal.choice?.street)
+    } else {
+      []
+    },
     other_areas: name_check.other_areas(db, proposal.area_id, name),
     earlier: earlier_attempts(db, user, id, proposal),
     history: history.entries(db, user, id, proposal),

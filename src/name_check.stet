@@ -3,7 +3,7 @@ import server/backend { User }
 import ./access
 import ./names/likeness { Likeness }
 import ./names/reading { Name }
-import ./state { State, StreetName }
+import ./state { PlannedStreet, State, StreetName }
 
 pub data Match { key name: Text, likeness: Likeness }
 
@@ -20,7 +20,7 @@ export query check(_: User, db: State, area_id: Text, text: StreetName) -> Repor
   Report {
     refusal: db.duplicate_of(area_id, name),
     clashes: matches(name, db.streets.all().under(area_id).map(row => row.value().name)),
-    rivals: rivals(db, area_id, text),
+    rivals: rivals(db, area_id, text, none),
     other_areas: other_areas(db, area_id, name),
   }
 }
@@ -37,9 +37,17 @@ fn matches(name: Name, others: [StreetName]) -> List<Match> {
 
 // Only a rival's name is given out. No two open proposals in an area are written just the same, so
 // leaving out this text keeps a proposal from being its own rival.
-pub fn rivals(db: State, area_id: Str, text: Str) -> List<Match> {
-  open = db.proposals.all_with_key(it => it.open_in, area_id).map(row => row.value().name)
-  matches(Name(text), open).filter(rival => rival.name != text)
+pub fn rivals(db: State, area_id: Str, text: Str, street: PlannedStreet?) -> List<Match> {
+  matches(Name(text), waiting_names(db, area_id, street)).filter(rival => rival.name != text)
+}
+
+// The area's open proposals, without the choices for `street`, since only one of those can win.
+pub fn waiting_names(db: State, area_id: Str, street: PlannedStreet?) -> List<StreetName> {
+  db.proposals
+    .all_with_key(it => it.open_in, area_id)
+    .values()
+    .filter(proposal => street is none or proposal.choice?.street != street)
+    .map(proposal => proposal.name)
 }
 
 pub fn other_areas(db: State, area_id: Str, name: Name) -> List<Text> {

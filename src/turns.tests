@@ -249,3 +249,34 @@ test "choices that are added while a name is approved never stay open, nor numbe
     expect stages(town)[3..] == [Stage.approved] + List.filled(1 + added, Stage.not_needed)
   })
 }
+
+// ## Look-alikes
+
+test "choices for one street aren't rivals, but names for different streets are" with test_tabs {
+  play(() => {
+    town = Town([])
+    _ = town.submit([["Maple Road", "Maple Court"], ["Marple Lane"]])
+    tab = town.ann.open_tab("/proposals/{town.id_of("Maple Road")}")
+    expect tab.texts(css(".rivals .sign")) == ["Marple Lane"]
+    expect not tab.screen().contains("Maple Court")
+    marple = town.id_of("Marple Lane")
+    tab.visit("/proposals/{marple}")
+    expect tab.texts(css(".rivals .sign")) == ["Maple Court", "Maple Road"]
+    expect stages(town) == [:ready, :in_reserve, :ready]
+
+    town.approve(town.id_of("Maple Road"))
+    expect stages(town) == [:approved, :not_needed, :with_dispatch]
+    expect town.approve(marple) fails e and e.message.contains("resembles Maple Road")
+    town.consent(marple, "Maple Road")
+    town.approve(marple)
+  })
+}
+
+test "the first streets of two submissions are different streets" {
+  play(() => {
+    town = Town([])
+    _ = [town.submit([["Maple Road"]]), town.submit([["Maple Court"]]), town.propose("Maple Way")]
+    expect town.ann.send(Server.case_files.open(town.id_of("Maple Road"))).rivals.map(it => it.name)
+      == ["Maple Court", "Maple Way"]
+  })
+}
