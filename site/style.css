@@ -70,7 +70,7 @@ dialog { white-space: normal; text-align: start }
 
 /* Neither answer is the main button, since the page shouldn't lean a dispatcher either way. */
 .answer-form { display: flex; flex-flow: row wrap; align-items: start; gap: 0.5rem }
-.answer-form, .workbench { max-width: none }
+.answer-form, .workbench, .submit { max-width: none }
 .answer-form > div { flex: 1 1 16rem }
 .answer > p:first-child, .deed, .tile > * { margin: 0 }
 .answer > p + .note { margin-top: 0.25rem }
@@ -116,6 +116,7 @@ dialog { white-space: normal; text-align: start }
 .choices li { margin: 0 }
 .choices li::marker { color: var(--muted-foreground) }
 .choices .row { align-items: baseline }
+.planned h2 { margin: 0 }
 .progress { max-width: 21rem }
 
 /* Screens */

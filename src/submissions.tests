@@ -1,6 +1,7 @@
 import calls { CallError }
 import tasks
-import server/scenarios { kill, start }
+import test_tabs { BrowserTab, css }
+import server/scenarios { kill, start, wait }
 import ./account { joined }
 import ./case_files
 import ./main { play }
@@ -142,5 +143,83 @@ test "of two submissions that share a name and are sent at once, just one is sav
     expect replies.map(reply => reply.status()).sorted() == [200, 400]
     expect proposed_names(town)
       == if replies[0].status() == 200 { ["Oak Road", "Elm Way"] } else { ["Ash Way", "Elm Wy"] }
+  })
+}
+
+// ## The form
+
+fn location_field(street: Int) -> Text { css("[aria-label='Street {street}'] > div > label input") }
+
+fn name_field(street: Int, rank: Int) -> Text {
+  css("[aria-label='Street {street}'] .choice:nth-child({rank}) input")
+}
+
+// Opens Ann's form, and types these names for each street.
+pub fn filled_form(town: Town, names: List<List<Text>>) -> BrowserTab {
+  tab = town.ann.open_tab("/")
+  tab.click("Submit a development")
+  tab.type("Development", "Mill Quarter")
+  for at, choices in names {
+    if at > 0 { tab.click("Add a street") }
+    tab.type(location_field(at + 1), "Plot {at + 1}")
+    for rank, name in choices { tab.type(name_field(at + 1, rank + 1), name) }
+  }
+
+  wait(1s)
+  tab
+}
+
+test "the form submits once, whatever the network does, and opens the submission" with test_tabs {
+  play(() => {
+    town = Town([])
+    tab = filled_form(town, [["Pine Road", "", "Heron Way"], ["Elm Way"], ["Quarry Road"]])
+    tab.click("Remove street 2")
+    tab.set_network(each(:ok, :lost_request(1), :lost_reply(1), :repeat(5s)))
+    tab.click("Submit these names")
+    wait(45s)
+    expect proposed_names(town) == ["Pine Road", "Heron Way", "Quarry Road"]
+    expect tab.texts(css("h1")) == ["Mill Quarter"]
+    expect tab.texts(css(".planned h2")) == ["Plot 1", "Plot 3"]
+
+    tab.visit("/submissions/new")
+    expect tab.value("Development") == "" and tab.count(css(".planned")) == 1
+  })
+}
+
+test "a refused form marks each name at fault, and keeps everything" with test_tabs {
+  play(() => {
+    town = Town(["Vine Street"])
+    tab = filled_form(town, [["Heron Way", "Vine St"], ["Quarry Road", "", "Heron Wy"]])
+    tab.click("Submit these names")
+    expect tab.texts(css("[aria-label='Street 1'] .choice:nth-child(2) .field-error"))
+      == ["Vine Street is already a street in this area."]
+    expect tab.texts(css("[aria-label='Street 2'] .choice:nth-child(3) .field-error"))
+      == ["It duplicates Heron Way, which is also in this submission."]
+    expect tab.count(css(".field-error")) == 2 and proposed_names(town).is_empty()
+
+    if each(false, true) { tab.reload() }
+    expect tab.value("Development") == "Mill Quarter" and tab.value(location_field(2)) == "Plot 2"
+    expect [name_field(1, 1), name_field(1, 2), name_field(2, 1), name_field(2, 3)].map(
+      it => tab.value(it)
+    ) == ["Heron Way", "Vine St", "Quarry Road", "Heron Wy"]
+
+    tab.type(name_field(1, 2), "Zinc Way")
+    tab.type(name_field(2, 3), "")
+    tab.click("Submit these names")
+    expect proposed_names(town) == ["Heron Way", "Zinc Way", "Quarry Road"]
+  })
+}
+
+test "the form offers up to 50 streets, and isn't offered to an official" with test_tabs {
+  set_time_limit(2m)
+  play(() => {
+    town = Town([])
+    tab = town.ann.open_tab("/submissions/new")
+    expect not tab.is_visible("Remove street 1")
+    for _ in 1..50 { tab.click("Add a street") }
+
+    expect tab.is_disabled("Add a street") and tab.count(css(".planned")) == 50
+    expect not town.dee.open_tab("/submissions").is_visible("Submit a development")
+    expect town.dee.open_tab("/submissions/new").count(css("form")) == 0
   })
 }

@@ -14,6 +14,7 @@ import ./register_screen
 import ./reset_screens
 import ./submission_screen
 import ./submissions_screen
+import ./submit_screen
 import ./welcome { Welcome }
 
 // The page's settings, which an ordinary app leaves as they are.

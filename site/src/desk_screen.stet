@@ -29,6 +29,7 @@ view DeskScreen(edit area: Text = "") at "/" in Shell {
   <header>
     <hgroup><h1>"Your desk"</h1><p>{purpose(@me.role)}</p></hgroup>
     if @me.role is :developer {
+      <a class="button" href="/submissions/new">"Submit a development"</a>
       <a class="button primary" href="/check"><Icon name={icons.plus}/>"Propose a name"</a>
     } else if @choices.size > 1 {
       <select class="area-filter" aria-label="Area" value={edit @area}>

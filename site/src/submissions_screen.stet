@@ -1,6 +1,8 @@
 // Every submission that this person may read.
 import fields
+import icons { Icon }
 import extra/data_table { DataTable }
+import ../../src/account
 import ../../src/submission_files { Overview }
 import ./layout { Day, Shell }
 
@@ -32,6 +34,7 @@ fn columns() -> List<data_table.Column> {
 }
 
 view SubmissionsScreen() at "/submissions" in Shell {
+  live me = await Server.account.me()
   live listed = await Server.submission_files.list()
   live rows = @listed.map(overview => Row(overview))
   live table = data_table.table(@rows, row => row.id, columns(), default_sort: "-submitted_at")
@@ -39,6 +42,11 @@ view SubmissionsScreen() at "/submissions" in Shell {
   <title>"Submissions"</title>
   <header>
     <hgroup><h1>"Submissions"</h1><p>"Whole developments, with the newest first."</p></hgroup>
+    if @me.role is :developer {
+      <a class="button primary" href="/submissions/new">
+        <Icon name={icons.plus}/>"Submit a development"
+      </a>
+    }
   </header>
   <DataTable table={@table} label="Submissions" empty="There are no submissions yet.">
     view cell(row, field) {
