@@ -117,6 +117,8 @@ dialog { white-space: normal; text-align: start }
 .choices li::marker { color: var(--muted-foreground) }
 .choices .row { align-items: baseline }
 .planned h2 { margin: 0 }
+.choice-notes { display: grid; gap: 0.15rem; margin-top: 0.3rem; overflow-wrap: anywhere }
+.choice:has(.field-error) .choice-notes .danger { display: none }
 .progress { max-width: 21rem }
 
 /* Screens */

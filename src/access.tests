@@ -3,6 +3,7 @@ import server/access_test { Customer }
 import server/scenarios { Reply, TestClient, anonymous }
 import server/two_worlds
 import ./account { joined, signed_in }
+import ./choice_check
 import ./clashes { Verdict }
 import ./main { play }
 import ./people { invited }
@@ -27,6 +28,7 @@ test "each route keeps users apart" with scenarios {
     :shared("/_calls/reset/*"),
     :shared("/_calls/areas/list"),
     :shared("/_calls/name_check/check"),
+    :shared("/_calls/choice_check/check"),
     :shared("/_calls/streets/register"),
     :shared_input("POST /_calls/proposals/propose", "area_id"),  // The areas are the town's.
     :shared_input("POST /_calls/submissions/submit", "area_id"),
@@ -124,6 +126,7 @@ test "another developer can't tell a submission's names from ones that were prop
     _ = bo.post_call(Server.decisions.reject(guess, "No."))
     for name in ["Heron Way", "Heron Lane"] {
       _ = bo.send(Server.name_check.check(town.area_id, name))
+      _ = bo.send(Server.choice_check.check(town.area_id, [[Text(name)]]))
       id = bo.send(submitting(town.area_id, [[Text(name)]])) catch _ { continue }
       _ = bo.send(Server.submission_files.open(id))
       _ = bo.send(Server.case_files.open(bo.send(Server.proposals.list())[0].id))
@@ -136,7 +139,7 @@ const not_for_dispatchers = """
   /_calls/* except /_calls/account/* /_calls/reset/* /_calls/session /_calls/sign_out
   /_calls/areas/list /_calls/streets/register /_calls/name_check/check /_calls/desk/load
   /_calls/proposals/list /_calls/case_files/open /_calls/history/comment /_calls/clashes/answer
-  /_calls/submission_files/*
+  /_calls/submission_files/* /_calls/choice_check/*
   """
 
 // This is called for each of two users, on one server. If the test can't make an export work, it
@@ -152,9 +155,10 @@ fn set_up_users(name: Str) -> Customer {
   id = user.send(Server.proposals.propose(area_id, "Oaks Lane", plans))
   dispatcher.send(answering(dispatcher, id, "Oak Road", :object))
   dispatcher.send(answering(dispatcher, id, "Oak Road", :consent))
-  planned = StreetEntry { location: "Beside {name}'s", names: ["Heron Way"] }
+  planned = StreetEntry { location: "Beside {name}'s", names: ["{name} Way"] }
   submission_id = user.send(Server.submissions.submit(area_id, "{name} quarter", [planned]))
   _ = user.send(Server.submissions.add_choice(submission_id, 0, "Larkspur Lane"))
+  _ = user.send(Server.choice_check.check_added(submission_id, 0, "{name} Wy"))
   Customer {
     people: [user],
     staff: [copy registrar, copy dispatcher],  // They may see every developer's proposals.

@@ -14,6 +14,7 @@ import server/private_rows
 import server/saved_state
 import ./access
 import ./case_files
+import ./choice_check
 import ./clashes
 import ./decisions
 import ./desk
@@ -34,6 +35,7 @@ claim never uses private_rows.read_as except [access.unseal]
 // added.
 claim never uses access.unseal except [
   case_files.open,
+  choice_check.check_added,
   clashes.answer,
   decisions.approve,
   decisions.reject,

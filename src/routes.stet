@@ -5,6 +5,7 @@ import ./account
 import ./account_mail
 import ./areas
 import ./case_files
+import ./choice_check
 import ./clashes
 import ./decisions
 import ./desk
@@ -32,6 +33,7 @@ pub fn add(edit router: backend.Router) {
   account.add_routes(edit router)
   areas.add_routes(edit router)
   case_files.add_routes(edit router)
+  choice_check.add_routes(edit router)
   clashes.add_routes(edit router)
   decisions.add_routes(edit router)
   desk.add_routes(edit router)

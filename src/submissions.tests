@@ -150,7 +150,7 @@ test "of two submissions that share a name and are sent at once, just one is sav
 
 fn location_field(street: Int) -> Text { css("[aria-label='Street {street}'] > div > label input") }
 
-fn name_field(street: Int, rank: Int) -> Text {
+pub fn name_field(street: Int, rank: Int) -> Text {
   css("[aria-label='Street {street}'] .choice:nth-child({rank}) input")
 }
 

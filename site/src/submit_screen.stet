@@ -1,4 +1,5 @@
 // The form in which a developer names a whole development.
+import calls
 import drafts
 import editing { Draft }
 import icons { Icon }
@@ -6,7 +7,9 @@ import router
 import ../../share/submission_limits { max_open_choices, max_streets }
 import ../../src/account
 import ../../src/areas
+import ../../src/choice_check { Finding }
 import ../../src/submissions { Label, StreetEntry }
+import ./choice_notes { ChoiceNotes }
 import ./layout { Shell }
 
 data Row { key id: Int, location: Label, names: List<Text> }
@@ -33,6 +36,13 @@ view SubmitScreen() at "/submissions/new" in Shell {
     if @listed is [only] { new.area_id.set(only.id) }
     add_street(edit new, 0)
   })
+
+  live names = @draft.streets.map(row => row.names.map(name => Text(name.text())))
+  live latest = Server.choice_check.check(@draft.area_id.text(), @names)
+
+  // The last findings stay until the next have come, or the form would jump at each key.
+  live kept = calls.keep_previous(@latest)
+  live findings = if @latest.failure is none { @kept.value else [] } else { [] }
 
   <title>"Submit a development"</title>
   <header>
@@ -78,6 +88,7 @@ view SubmitScreen() at "/submissions/new" in Shell {
       <StreetFields
         row={edit @draft.streets[at]}
         number={at + 1}
+        findings={@findings.get(at) else []}
         may_remove={@draft.streets.size > 1}
         on.remove={_ = @draft.streets.remove(at)}
       />
@@ -105,7 +116,13 @@ fn submit(typed: Typed) -> Text {
   await Server.submissions.submit(typed.area_id, typed.development, entries)
 }
 
-view StreetFields(edit row: Draft<Row>, number: Int, may_remove: Bool, on.remove) {
+view StreetFields(
+  edit row: Draft<Row>,
+  number: Int,
+  findings: List<Finding>,
+  may_remove: Bool,
+  on.remove,
+) {
   <div class="card stack planned" role="group" aria-label="Street {number}">
     <div class="row">
       <h2>"Street {number}"</h2>
@@ -131,6 +148,7 @@ view StreetFields(edit row: Draft<Row>, number: Int, may_remove: Bool, on.remove
           <label>
             {choice_labels[rank]} <input value={edit @row.names[rank]} autocomplete="off"/>
           </label>
+          <ChoiceNotes finding={copy findings.get(rank)}/>
         </div>
       }
     </div>

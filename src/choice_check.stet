@@ -1,0 +1,98 @@
+// Checks a submission's names as they're typed, without saving anything. A form may have 150, so
+// they're checked in one query, which files the area's names only once.
+import server/backend { User }
+import server/private_rows
+import ./access
+import ./name_check
+import ./names/pairing { Directory }
+import ./names/reading { Name }
+import ./state { PlannedStreet, State, StreetName }
+import ./submissions { Sifter }
+
+// A name may resemble every street in its area, so only the first few are given.
+pub data LookAlikes { first: List<Text>, count: Int }
+
+const look_alikes_shown = 5
+
+pub data Prospects {
+  clashes: LookAlikes,
+  rivals: LookAlikes,       // open proposals, and the names typed for other planned streets
+  other_areas: List<Text>,  // those that have this very name
+}
+
+pub type Finding = blank | refused(Text) | usable(Prospects)
+
+// `typed` has a list for each planned street, and the result has the same shape.
+export query check(
+  _: User,
+  db: State,
+  area_id: Text,
+  typed: List<List<Text>>,
+) -> List<List<Finding>> {
+  if area_id.is_empty() { return [] }  // None has been chosen yet.
+  _ = access.area(db, area_id)
+  submissions.check_size(typed)
+  findings(db, area_id, typed, none)
+}
+
+// Checks a choice that's to be added for the planned street at this position.
+export query check_added(user: User, db: State, id: Text, at: Int, typed: Text) -> Finding {
+  claim before private_rows.read_as(owner) { access.may_read(user, owner) }
+
+  area_id = access.submission(db, user, id).1.area_id
+  findings(db, area_id, [[typed]], PlannedStreet { submission_id: id, at })[0][0]
+}
+
+fn findings(
+  db: State,
+  area_id: Str,
+  typed: [List<Text>],
+  street: PlannedStreet?,
+) -> List<List<Finding>> {
+  var sifter = Sifter(), found = List<List<Finding>>(), usable = List<(Int, Int, StreetName)>()
+  for at, texts in typed {
+    found.push(List.filled(texts.size, Finding.blank))
+    for rank, text in texts {
+      if text.is_blank() { continue }
+      match sifter.sift(db, area_id, text) {
+        :usable(name) => usable.push((at, rank, name))
+        :refused(why) => found[at][rank] = :refused(why)
+      }
+    }
+  }
+
+  if usable.is_empty() { return found }
+  listed = Filed(db.streets.all().under(area_id).map(row => row.value().name))
+  waiting = Filed(name_check.waiting_names(db, area_id, street))
+  own = Directory(usable.map(it => Name(it.2)))
+  for index, (at, rank, _) in usable {
+    name = own.names[index]
+    neighbors = own.resembling(name).sorted().map(other => usable[other]).filter(it => it.0 != at)
+    found[at][rank] = :usable(Prospects {
+      clashes: LookAlikes(listed.resembling(name)),
+      rivals: LookAlikes(neighbors.map(it => it.2) + waiting.resembling(name)),
+      other_areas: name_check.other_areas(db, area_id, name),
+    })
+  }
+
+  found
+}
+
+fn LookAlikes.new(names: [StreetName]) -> LookAlikes {
+  LookAlikes {
+    first: names[..min(names.size, look_alikes_shown)].map(it => Text(it)),
+    count: names.size,
+  }
+}
+
+// Names in alphabetical order, so that nothing shows in what order they were proposed.
+data Filed { texts: List<StreetName>, directory: Directory }
+
+fn Filed.new(names: [StreetName]) -> Filed {
+  texts = names.sorted()
+  Filed { directory: Directory(texts.map(text => Name(text))), texts }
+}
+
+fn Filed.resembling(self, name: Name) -> List<StreetName> {
+  @directory.resembling(name).sorted().map(at => @texts[at])
+}
