@@ -121,6 +121,31 @@ dialog { white-space: normal; text-align: start }
 .choice:has(.field-error) .choice-notes .danger { display: none }
 .progress { max-width: 21rem }
 
+/* The letter */
+.letter { max-width: 46rem; overflow-wrap: anywhere }
+.letter .facts { grid-template-columns: repeat(2, minmax(0, 1fr)) }
+.letter .incomplete {
+  width: fit-content;
+  margin: 0 0 0.75rem;
+  padding: 0.15em 0.6em;
+  border: 2px solid;
+  color: var(--destructive);
+  font-size: 1.25rem;
+  font-weight: 700;
+}
+.lines { padding: 0; list-style: none; border-bottom: 1px solid var(--border) }
+.lines li {
+  display: grid;
+  grid-template-columns: repeat(auto-fit, minmax(min(16rem, 100%), 1fr));
+  gap: 0.15rem 1rem;
+  margin: 0;
+  padding-block: 0.6rem;
+  border-top: 1px solid var(--border);
+  break-inside: avoid;
+}
+.lines p { margin: 0 }
+@media print { .letter-tools { display: none } }
+
 /* Screens */
 .workbench, .case { display: grid; gap: 1.5rem; align-items: start }
 .queued { display: grid; gap: 0.5rem 1.5rem; margin-top: 1rem }

@@ -42,6 +42,7 @@ claim never uses access.unseal except [
   desk.load,
   history.comment,
   proposals.list,
+  submission_files.letter,
   submission_files.list,
   submission_files.open,
   submissions.add_choice,

@@ -1,5 +1,5 @@
-// How each submission stands, for those who may read it.
-import server/backend { User }
+// How each submission stands, and its letter, for those who may read it.
+import server/backend { Now, User }
 import server/private_rows
 import /share/submission_limits { max_open_choices }
 import ./access
@@ -81,4 +81,34 @@ export query open(user: User, db: State, id: Text) -> SubmissionFile {
   })
 
   SubmissionFile { overview: Overview(db, id, developer_id, submission), streets }
+}
+
+pub data Approval { name: Text, by: Text, at: Moment, is_retired: Bool }
+pub data LetterLine { location: Text, approval: Approval? }
+pub data Letter { overview: Overview, written_at: Moment, lines: List<LetterLine> }
+
+export query letter(user: User, db: State, now: Now, id: Text) -> Letter {
+  claim before private_rows.read_as(owner) { access.may_read(user, owner) }
+  claim if succeeds { access.may_read_submission(db, user, id) }
+
+  (developer_id, submission) = access.submission(db, user, id)
+  lines = planned_streets(id, submission).map(street => LetterLine {
+    location: submission.locations[street.at],
+    approval: approval_for(db, user, street),
+  })
+
+  Letter { overview: Overview(db, id, developer_id, submission), written_at: now, lines }
+}
+
+// This goes by the history, since a list forgets who approved a street once that's retired.
+fn approval_for(db: State, user: User, street: PlannedStreet) -> Approval? {
+  (id, approved) = try db.approved_choice_for(street)
+  event = access.events(db, user, id).last_where(it => it.deed is :set_status(:approved))
+    else panic("each decision is in the history")
+  Approval {
+    name: approved.name,
+    by: account.name_of(db, event.by),
+    at: event.at,
+    is_retired: naming(db, street) is :retired,
+  }
 }

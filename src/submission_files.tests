@@ -2,7 +2,9 @@ import test_tabs { BrowserTab, css }
 import server/scenarios { wait }
 import ./account { joined }
 import ./main { play }
-import ./town { Town, mill_quarter, submitting }
+import ./people { invited }
+import ./streets
+import ./town { Town, approving, mill_quarter, submitting }
 
 with scenarios
 
@@ -65,6 +67,7 @@ test "another developer can neither list it nor open it" with test_tabs {
     ((town, id), bo) = (mill_quarter(), joined("bo"))
     expect bo.open_tab("/submissions").has_text(css("main"), "There are no submissions yet.")
     for guess in [copy id, "nothing"] {
+      expect bo.send(Server.submission_files.letter(guess)) fails e and e.kind is :not_found
       expect bo.send(Server.submission_files.open(guess)) fails e
         and (e.kind, e.message) == (:not_found, "There's no such submission.")
     }
@@ -72,5 +75,54 @@ test "another developer can neither list it nor open it" with test_tabs {
     bos = bo.send(submitting(town.area_id, [["Zinc Way"]]))
     expect bo.send(Server.submission_files.list()).map(it => it.id) == [copy bos]
     expect town.dee.send(Server.submission_files.list()).map(it => it.id) == [id, bos]
+  })
+}
+
+// ## The letter
+
+test "the letter has only the approved names, and says whether it's complete" with test_tabs {
+  play(() => {
+    (town, id) = mill_quarter()
+    town.reject("Pine Road")
+    wait(24h)
+    town.approve(town.id_of("Heron Way"))
+    wait(24h)
+
+    tab = town.ann.open_tab("/submissions/{id}/letter")
+    expect tab.texts(css("hgroup > *")) == ["Incomplete", "Approved street names"]
+    expect tab.texts(css(".facts dd")) == ["Mill Quarter", "ann", "Riverside", "Mar 3, 2027"]
+    by_weir: List<Text> = ["By the weir", "Heron Way", "Approved by Town Registrar on Mar 2, 2027"]
+    expect tab.texts(css(".lines p")) == by_weir + ["Behind the school", "Not named"]
+    for other in ["Pine Road", "Larkspur Lane", "Quarry Road", "Wine Court"] {
+      expect not tab.received_text().contains(other)
+    }
+
+    rex = invited("rex", :registrar).0
+    rex.send(approving(rex, town.id_of("Quarry Road")))
+    wait(5s)
+    expect not tab.is_visible("Incomplete")
+    expect tab.texts(css(".lines p"))
+      == by_weir + ["Behind the school", "Quarry Road", "Approved by rex on Mar 3, 2027"]
+
+    // Recording the name again makes another street, which isn't the one that was approved.
+    rex.send(Server.streets.retire(town.area_id, town.street_id("Heron Way"), "Gone"))
+    if each(false, true) { rex.send(Server.streets.record(town.area_id, ["Heron Way"])) }
+    wait(5s)
+    expect tab.is_visible("Incomplete")
+    expect tab.texts(css(".lines p"))[1..3] == ["Heron Way Retired", by_weir[2]]
+  })
+}
+
+test "its developer and the officials reach it from the page, and it has no menus" with test_tabs {
+  play(() => {
+    (town, id) = mill_quarter()
+    for person in [copy town.ann, copy town.dee, copy town.registrar] {
+      tab = person.open_tab("/submissions/{id}")
+      tab.click("Letter for the plat")
+      expect tab.is_visible("Print") and tab.count(css("nav")) == 0
+    }
+
+    expect joined("bo").open_tab("/submissions/{id}/letter").texts(css("h1"))
+      == ["There's no such submission."]
   })
 }

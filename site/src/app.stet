@@ -8,6 +8,7 @@ import ./areas_screen
 import ./case_screen
 import ./check_screen
 import ./desk_screen
+import ./letter_screen
 import ./people_screen
 import ./proposals_screen
 import ./register_screen

@@ -17,6 +17,9 @@ view SubmissionScreen(id: Text) at "/submissions/{id}" in Shell {
         "{@overview.area} · Submitted by {@overview.developer}, "<Day at={@overview.submitted_at}/>
       </p>
     </hgroup>
+    <a class="button" href="/submissions/{id}/letter">
+      <Icon name={icons.printer}/>"Letter for the plat"
+    </a>
   </header>
   <label class="progress">
     "{@overview.named_count} of {@overview.street_count.with_noun("street", "streets")} named"
