@@ -123,7 +123,7 @@ dialog { white-space: normal; text-align: start }
 
 /* The letter */
 .letter { max-width: 46rem; overflow-wrap: anywhere }
-.letter .facts { grid-template-columns: repeat(2, minmax(0, 1fr)) }
+.letter .facts { grid-template-columns: repeat(2, minmax(0, 1fr)); gap: 0.6rem 1rem; margin-block: 1.5rem }
 .letter .incomplete {
   width: fit-content;
   margin: 0 0 0.75rem;
@@ -186,6 +186,15 @@ section + .board { margin-top: 2.5rem }
   .board { grid-template-columns: repeat(3, minmax(0, 1fr)) }
   .queued { grid-template-columns: 16rem minmax(0, 1fr) }
   .case { grid-template-columns: minmax(0, 1fr) 21rem; gap: 2rem }
+}
+
+/* Between a phone and a laptop, the top bar has no room for everything. */
+@media (max-width: 66rem) {
+  .shell > header .wide-only { display: none }
+}
+
+@media (40rem < width < 60rem) {
+  .shell > header nav svg, .shell > header .role { display: none }
 }
 
 @media (max-width: 36rem) {

@@ -4,6 +4,7 @@ import ./account { joined }
 import ./main { play }
 import ./people { invited }
 import ./streets
+import ./submissions { Label, StreetEntry }
 import ./town { Town, approving, mill_quarter, submitting }
 
 with scenarios
@@ -124,5 +125,34 @@ test "its developer and the officials reach it from the page, and it has no menu
 
     expect joined("bo").open_tab("/submissions/{id}/letter").texts(css("h1"))
       == ["There's no such submission."]
+  })
+}
+
+// ## Small screens
+
+test "nothing runs off a phone or a tablet, and the letter prints without its buttons"
+    with test_tabs {
+  test_tabs.browser_only()
+  set_time_limit(3m)
+  play(() => {
+    town = Town([])
+    (long, name) = (Label("W".repeat(200)), "W".repeat(60))
+    id = town.ann.send(Server.submissions.submit(town.area_id, long, [
+      StreetEntry { location: long, names: [name] },
+    ]))
+    town.approve(town.id_of(name))
+    for person in [copy town.ann, copy town.registrar] {
+      tab = person.open_tab("/")
+      for path in ["", "/new", "/{id}", "/{id}/letter"] {
+        tab.visit("/submissions{path}")
+        for width in [340, 390, 640, 700, 770, 850, 970, 1070] {
+          tab.resize(width, 700)
+          expect (path, width, tab.overflows_horizontally(css("html"))) == (path, width, false)
+        }
+      }
+
+      tab.set_printing(true)
+      expect tab.is_visible("Approved street names") and not tab.is_visible("Print")
+    }
   })
 }
