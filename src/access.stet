@@ -51,8 +51,8 @@ pub fn unseal<T>(user: User, stored: Private<T>) -> read T? {
 pub fn proposals(db: State, user: User) -> List<(Text, Proposal)> {
   claim every found in result { may_read_proposal(db, user, found.0) }
 
-  if is_official(user.role) { return db.proposals.all().to_list() }
-  db.proposals.all_with_key(it => it.developer, user.id).to_list()
+  if is_official(user.role) { return db.oldest_first(db.proposals.all().to_list()) }
+  db.oldest_first(db.proposals.all_with_key(it => it.developer, user.id).to_list())
 }
 
 // Returns those of them that are for this very name in this area.
@@ -61,10 +61,12 @@ pub fn proposals_of(db: State, user: User, area_id: Str, name: Name) -> List<(Te
 
   // A proposal is filed under each of its name's keys.
   ids = name.keys.flat_map(key => db.proposals.all_with_key(it => it.name, (area_id, key)).keys())
-  Set.of(ids).keys().sorted().filter_map(id => {
+  found = Set.of(ids).keys().filter_map(id => {
     saved = db.proposals.get(id) else panic("it's in the index")
     if is_official(user.role) or saved.developer_id == user.id { (id, saved) } else { none }
   })
+
+  db.oldest_first(found)
 }
 
 pub fn proposal(db: State, user: User, id: Str) -> Proposal { readable(db, user.id, user.role, id) }

@@ -134,6 +134,19 @@ test "another developer can't tell a submission's names from ones that were prop
   })
 }
 
+// Ids that showed when they were made would group the streets, and count the choices between them.
+test "nor can they tell from the streets' ids which were submitted together" with scenarios {
+  play(() => {
+    (town, bo) = (Town([]), joined("bo"))
+    _ = town.submit([["Heron Way"], ["Quarry Road"]])
+    _ = town.propose("Zinc Way")
+    for name in ["Heron Way", "Quarry Road", "Zinc Way"] { town.approve(town.id_of(name)) }
+
+    ids = bo.send(Server.streets.register(town.area_id)).streets.map(street => street.id)
+    expect Set.of(ids.map(id => Text(id[..6]))).size == 3
+  })
+}
+
 // What a dispatcher may use is listed after `except`, so a route that's added later is refused too.
 const not_for_dispatchers = """
   /_calls/* except /_calls/account/* /_calls/reset/* /_calls/session /_calls/sign_out

@@ -17,6 +17,7 @@ import ./main { play_from }
 import ./proposals { Summary }
 import ./reset
 import ./streets
+import ./submission_files
 import ./town { Town, approving, clashes_of, rejecting }
 
 with scenarios
@@ -214,6 +215,22 @@ test "a saved objection beside a retired street stands again, but a past approva
     expect town.street_names().has("Elm Lane")
     expect town.consent(elm.id, "Helm Way") fails e
       and e.message == "Elm Lane has already been approved."
+  })
+}
+
+test "saved proposals stand alone, and come before a new submission's" {
+  play_later(town => {
+    expect town.ann.send(Server.submission_files.list()).is_empty()
+    before = town.ann.send(Server.proposals.list())
+    for it in before {
+      expect town.ann.send(Server.case_files.open(it.id)).membership is none
+    }
+
+    _ = town.submit([["Heron Way", "Quarry Road"]])
+    town.approve(town.id_of("Heron Way"))
+    after = town.ann.send(Server.proposals.list())
+    expect after[..before.size] == before
+    expect after[before.size..].map(it => it.stage) == [:approved, :not_needed]
   })
 }
 

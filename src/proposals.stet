@@ -46,7 +46,7 @@ pub fn add(
   if db.duplicate_of(area_id, Name(name)) is some(refusal) { fail calls.invalid(refusal) }
   check_limit(db, tx, 1)
 
-  id = tx.new_id()
+  id = undated_id(edit tx)
   proposal = Proposal { area_id, name, developer_id: tx.user_id, proposed_at: tx.now, choice }
   db.proposals.insert(id, proposal)
   Plans { development, location, meaning } = plans
@@ -57,6 +57,13 @@ pub fn add(
   }
 
   id
+}
+
+// An approved street takes its proposal's id, and every developer is sent that. An ordinary id
+// begins with its time, which would show which streets were submitted together.
+fn undated_id(edit tx: Tx) -> Text {
+  (first, second) = (tx.new_id(), tx.new_id())
+  first[16..] + second[16..]
 }
 
 pub data Summary {

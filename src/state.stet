@@ -290,6 +290,14 @@ pub fn State.duplicate_of(self, area_id: Str, name: Name) -> Text? {
   "{proposal.name} has been proposed in this area, and is waiting for a decision."
 }
 
+// A proposal's own id needn't show when it was made, but that of its first event does.
+pub fn State.oldest_first(self, rows: [(Text, Proposal)]) -> List<(Text, Proposal)> {
+  claim every found in result { rows.has(found) }
+
+  dated = rows.map(row => (@history.all().under(row.0).limit(1).keys().map(key => key.1), row))
+  dated.sorted_by(it => it.0[..]).map(it => it.1)
+}
+
 // Anyone can become a developer, and officials' screens list every proposal. So one developer may
 // have only this many that are open or were made in the past day.
 pub const max_current_proposals = 500
