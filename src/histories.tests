@@ -8,15 +8,18 @@ import ./areas
 import ./case_files
 import ./clashes { Question }
 import ./decisions { Docket }
+import ./desk
 import ./history
 import ./main { play }
-import ./model { Action, Model, Refusal, positions, spellings }
+import ./model { Action, Model, Refusal, Submission, positions, spellings }
 import ./name_check
 import ./people { invited }
 import ./proposals
 import ./roles { Role }
 import ./streets { StreetName }
-import ./town { proposing }
+import ./submission_files
+import ./submissions
+import ./town { proposing, submitting }
 
 with scenarios
 
@@ -35,6 +38,7 @@ type Run {
   area_ids: List<Text>,
   street_ids: List<Text> = [],
   proposal_ids: List<Text> = [],
+  submission_ids: List<Text> = [],
   outcomes: Set<Text> = Set(),
 }
 
@@ -67,22 +71,66 @@ fn Run.someone(edit self, role: Role) -> Int {
 
 // Returns who acts, and what they try.
 fn Run.draw(edit self) -> (Int, Action) {
-  (roll, area, name) = (@rng.below(24), @rng.below(2), @rng.below(spellings.size))
+  (roll, area, name) = (@rng.below(30), @rng.below(2), @rng.below(spellings.size))
   if roll < 2 or @street_ids.is_empty() { return (@someone(:registrar), :record(area, name)) }
   if roll < 8 or @proposal_ids.is_empty() { return (@someone(:developer), :propose(area, name)) }
+  if roll >= 28 or (roll >= 24 and @submission_ids.is_empty()) {
+    return (@someone(:developer), :submit(area, @draw_names(area)))
+  }
+
+  if roll >= 24 {
+    submission = @mostly([@submission_ids.size - 1], @submission_ids.size)
+    Submission { developer, size, .. } = @model.submissions[submission]
+    return (@mostly([developer], cast.size), :add_choice(submission, @rng.below(size), name))
+  }
 
   open = positions(@proposal_ids.size).filter(it => @model.proposals[it].status is :open)
-  at = @mostly(open, @proposal_ids.size)
+  clashing = open.filter(it => @model.stage(@model.proposals[it]) is :with_dispatch)
+  at = @mostly(if roll >= 17 { open + clashing + clashing } else { open }, @proposal_ids.size)
   street = @mostly(@model.clashes(@model.proposals[at]), @street_ids.size)
+
+  // An objection seldom lasts until its street is retired and it's answered again, so hurry that.
+  if roll is 9 | 19 | 20 | 22 and @objections(open) is [(objected, beside), ..] {
+    if @model.streets[beside].is_listed { return (@someone(:registrar), :retire(beside)) }
+    return (@someone(:dispatcher), :answer(objected, beside, :consent))
+  }
+
   match roll {
     8 | 9 => (@someone(:registrar), :retire(street))
     10 => (@someone(:registrar), :reject(at))
     11 => (@mostly([@model.proposals[at].developer], cast.size), :withdraw(at))
     12 => (@rng.below(cast.size), :comment(at))
     13..=16 => (@someone(:registrar), :approve(at))
-    17 | 18 => (@someone(:dispatcher), :answer(at, street, :object))
+    17 | 18 | 21 => (@someone(:dispatcher), :answer(at, street, :object))
     else => (@someone(:dispatcher), :answer(at, street, :consent))
   }
+}
+
+// Returns each of these proposals with each street beside which it has an objection.
+fn Run.objections(self, proposals: [Int]) -> List<(Int, Int)> {
+  proposals.flat_map(at => {
+    proposal = @model.proposals[at]
+    @model.clashes(proposal).filter(it => proposal.ruling(it) is :objected).map(it => (at, it))
+  })
+}
+
+// One or two planned streets, with one to three names each.
+fn Run.draw_names(edit self, area: Int) -> List<List<Int>> {
+  var free = positions(spellings.size).filter(it => @model.is_free(area, it))
+  var streets = List<List<Int>>()
+  for _ in 0..=@rng.below(2) {
+    var names = List<Int>()
+    for _ in 0..=@rng.below(3) {
+      if free.is_empty() and not names.is_empty() { break }
+      name = @mostly(free, spellings.size)
+      free.retain(it => it != name)
+      names.push(name)
+    }
+
+    streets.push(names)
+  }
+
+  streets
 }
 
 // ## Acting
@@ -103,14 +151,16 @@ fn Run.step(edit self) {
 }
 
 table kind_of(action: Action) -> Str {
-  :record(_, _)    => "record"
-  :retire(_)       => "retire"
-  :propose(_, _)   => "propose"
-  :answer(_, _, _) => "answer"
-  :approve(_)      => "approve"
-  :reject(_)       => "reject"
-  :withdraw(_)     => "withdraw"
-  :comment(_)      => "comment"
+  :record(_, _)        => "record"
+  :retire(_)           => "retire"
+  :propose(_, _)       => "propose"
+  :answer(_, _, _)     => "answer"
+  :approve(_)          => "approve"
+  :reject(_)           => "reject"
+  :withdraw(_)         => "withdraw"
+  :comment(_)          => "comment"
+  :submit(_, _)        => "submit"
+  :add_choice(_, _, _) => "add_choice"
 }
 
 fn Run.send(edit self, person: Int, action: Action) {
@@ -138,6 +188,19 @@ fn Run.send(edit self, person: Int, action: Action) {
     :reject(at) => client.send(Server.decisions.reject(@docket(at), "No."))
     :withdraw(at) => client.send(Server.decisions.withdraw(@proposal_ids[at]))
     :comment(at) => client.send(Server.history.comment(@proposal_ids[at], "Hello"))
+    :submit(area, names) => {
+      typed = names.map(choices => choices.map(name => Text(@spelled(name))))
+      id = client.send(submitting(@area_ids[area], typed))
+      @submission_ids.push(id)
+      streets = client.send(Server.submission_files.open(id)).streets
+      @proposal_ids.append(streets.flat_map(street => street.choices.map(it => it.id)))
+    }
+    :add_choice(at, planned, name) => {
+      id = client.send(
+        Server.submissions.add_choice(copy @submission_ids[at], planned, @spelled(name))
+      )
+      @proposal_ids.push(id)
+    }
   }
 }
 
@@ -175,6 +238,45 @@ fn Run.check_proposals(self, person: Int) {
   readable = positions(@proposal_ids.size).filter(at => @model.may_read(person, at))
   expect @clients[person].send(Server.proposals.list()).map(it => (it.id, it.stage))
     == readable.map(at => (copy @proposal_ids[at], @model.stage(@model.proposals[at])))
+
+  desk = @clients[person].send(Server.desk.load())
+  current = readable.filter(
+    at => @model.proposals[at].status is :open and not @model.proposals[at].is_reserve
+  )
+  expect desk.open.map(it => it.summary.id) == current.map(at => copy @proposal_ids[at])
+  expect desk.closed.all(it => it.stage is not :not_needed)
+}
+
+fn Run.check_submission(self, person: Int, at: Int) {
+  (client, id) = (@clients[person], @submission_ids[at])
+  may_read = @model.may_read_submission(person, at)
+  expect client.send(Server.submission_files.list()).any(it => it.id == id) == may_read
+  if not may_read {
+    expect client.send(Server.submission_files.open(id)) fails e and e.kind is :not_found
+    expect client.send(Server.submission_files.letter(id)) fails e and e.kind is :not_found
+    return
+  }
+
+  file = client.send(Server.submission_files.open(id))
+  letter = client.send(Server.submission_files.letter(id))
+  var named = 0
+  for planned in 0..@model.submissions[at].size {
+    expect file.streets[planned].choices.map(it => (it.id, it.stage))
+      == @model.choices((at, planned))
+        .map(it => (copy @proposal_ids[it], @model.stage(@model.proposals[it])))
+
+    approved = @model.choices((at, planned), :approved).first()
+    shown = letter.lines[planned].approval
+    expect (shown is none) == (approved is none)
+    (some(winner), some(approval)) = (approved, shown) else continue
+    street = @street_ids.find(@proposal_ids[winner]) else panic("it was approved")
+    expect spellings[@model.proposals[winner].name].has(approval.name)
+    expect approval.by == @model.proposals[winner].actors.last().map(it => Text(cast[it].0))
+    expect approval.is_retired != @model.streets[street].is_listed
+    if not approval.is_retired { named += 1 }
+  }
+
+  expect file.overview.named_count == named and letter.overview == file.overview
 }
 
 fn Run.check_case_file(self, person: Int, at: Int) {
@@ -193,6 +295,7 @@ fn Run.check_case_file(self, person: Int, at: Int) {
   expect file.history.map(it => it.is_by_developer)
     == proposal.actors.map(it => it == proposal.developer)
   expect spellings[proposal.name].has(file.summary.name)
+  expect file.rivals.size == @model.rival_count(proposal)
 }
 
 fn Run.check_name(edit self, person: Int) {
@@ -223,6 +326,11 @@ fn play_history(seed: Int, steps: Int) -> Set<Text> {
       at = run.rng.below(run.proposal_ids.size)
       run.check_case_file(reader, at)
     }
+
+    if not run.submission_ids.is_empty() {
+      at = run.rng.below(run.submission_ids.size)
+      run.check_submission(reader, at)
+    }
   }
 
   wait(1m)
@@ -250,16 +358,17 @@ fn restart() {
 
 test "the server agrees with the model on any history" (seed: u32) {
   set_time_limit(5m)
-  play(() => { _ = play_history(seed, 80) })
+  play(() => { _ = play_history(seed, 100) })
 }
 
 test "and on a long one, which has every kind of action and of refusal" {
   set_time_limit(5m)
   seed = each(1, 2, 3)
   play(() => {
-    expect play_history(seed, 400).keys().sorted() == [
-      "answer", "approve", "closed", "comment", "forbidden", "no_clash", "no_consent", "not_found",
-      "not_objector", "propose", "record", "reject", "retire", "taken", "withdraw",
+    expect play_history(seed, 500).keys().sorted() == [
+      "add_choice", "answer", "approve", "closed", "comment", "forbidden", "full", "in_reserve",
+      "named", "no_clash", "no_consent", "not_found", "not_objector", "propose", "record", "reject",
+      "retire", "submit", "taken", "withdraw",
     ]
   })
 }

@@ -7,12 +7,13 @@ import ./state { Ruling, Status, Verdict }
 pub const spellings: [[Str; 2]] = [
   ["Pine Road", "PINE RD."], ["Vine Street", "Vine St"], ["Penny Lane", "Penny Ln"],
   ["Wine Court", "Wine Ct"], ["N.W. Pine Way", "Northwest Pine Wy"], ["US Route 1", "U.S. Rte One"],
+  ["Maple Road", "Maple Rd"], ["Maple Court", "Maple Crt"],
 ]
 
 // These were worked out by hand.
-const alike: [(Int, Int)] = [(0, 1), (0, 2), (0, 3), (0, 4), (1, 3), (1, 4), (2, 4), (3, 4)]
+const alike: [(Int, Int)] = [(0, 1), (0, 2), (0, 3), (0, 4), (1, 3), (1, 4), (2, 4), (3, 4), (6, 7)]
 
-// People, areas, streets and proposals are all known by their positions too.
+// People, areas, streets, proposals and submissions are all known by their positions too.
 pub type Action =
   | record(area: Int, name: Int)
   | retire(street: Int)
@@ -22,8 +23,20 @@ pub type Action =
   | reject(proposal: Int)
   | withdraw(proposal: Int)
   | comment(proposal: Int)
+  | submit(area: Int, names: List<List<Int>>)
+  | add_choice(submission: Int, planned: Int, name: Int)
 
-pub type Refusal = forbidden | not_found | closed | taken | no_clash | not_objector | no_consent
+pub type Refusal =
+  | forbidden
+  | not_found
+  | closed
+  | taken
+  | no_clash
+  | not_objector
+  | no_consent
+  | in_reserve
+  | named
+  | full
 
 pub data Street { area: Int, name: Int, is_listed: Bool = true }
 pub data Answer { street: Int, by: Int, verdict: Verdict }
@@ -35,9 +48,18 @@ pub data Proposal {
   status: Status = :open,
   answers: List<Answer> = [],  // all that were ever given
   actors: List<Int>,           // who took each step in its history
+  plan: (Int, Int)? = none,    // its submission and planned street
+  is_reserve: Bool = false,
 }
 
-pub data Model { roles: List<Role>, streets: List<Street> = [], proposals: List<Proposal> = [] }
+pub data Submission { area: Int, developer: Int, size: Int }
+
+pub data Model {
+  roles: List<Role>,
+  streets: List<Street> = [],
+  proposals: List<Proposal> = [],
+  submissions: List<Submission> = [],
+}
 
 pub fn positions(size: Int) -> List<Int> { List.filled_by(size, at => Int(at)) }
 
@@ -74,6 +96,7 @@ pub fn Model.stage(self, proposal: Proposal) -> Stage {
     :rejected => :rejected
     :withdrawn => :withdrawn
     :not_needed => :not_needed
+    :open if proposal.is_reserve => :in_reserve
     :open if rulings.all(it => it is :consented) => :ready
     :open => if rulings.has(:objected) { :objected } else { :with_dispatch }
   }
@@ -103,6 +126,7 @@ pub fn Model.apply(edit self, person: Int, action: Action) fails Refusal {
     }
     :answer(at, street, verdict) => {
       @check_step(person, at, @is_colleague(person, at, :dispatcher))
+      if @proposals[at].is_reserve { fail :in_reserve }
       if not @clashes(@proposals[at]).has(street) { fail :no_clash }
       is_objector = @proposals[at].verdicts(street, person).last() == :object
       if not @streets[street].is_listed and not is_objector { fail :not_objector }
@@ -111,6 +135,7 @@ pub fn Model.apply(edit self, person: Int, action: Action) fails Refusal {
     }
     :approve(at) => {
       @check_step(person, at, @is_colleague(person, at, :registrar))
+      if @proposals[at].is_reserve { fail :in_reserve }
       if @stage(@proposals[at]) is not :ready { fail :no_consent }
       @streets.push(Street { area: @proposals[at].area, name: @proposals[at].name })
       @close(person, at, :approved)
@@ -127,7 +152,68 @@ pub fn Model.apply(edit self, person: Int, action: Action) fails Refusal {
       @check_step(person, at, true)
       @proposals[at].actors.push(person)
     }
+    :submit(area, names) => {
+      @check_role(person, :developer)
+      all = names.flat_map(it => it)
+      if all.any(name => not @is_free(area, name)) or Set.of(all).size < all.size { fail :taken }
+      for planned, choices in names {
+        for name in choices { @choose(person, area, (@submissions.size, planned), name) }
+      }
+
+      @submissions.push(Submission { area, developer: person, size: names.size })
+    }
+    :add_choice(at, planned, name) => {
+      Submission { area, developer, .. } = @submissions[at]
+      if not @may_read_submission(person, at) { fail :not_found }
+      if @roles[person] is not :developer or developer != person { fail :forbidden }
+      if @choices((at, planned), :approved).size > 0 { fail :named }
+      if @choices((at, planned), :open).size == 3 { fail :full }
+      if not @is_free(area, name) { fail :taken }
+      @choose(person, area, (at, planned), name)
+    }
   }
+}
+
+pub fn Model.may_read_submission(self, person: Int, submission: Int) -> Bool {
+  @roles[person] is not :developer or @submissions[submission].developer == person
+}
+
+// A planned street's proposals that have this status, or any, best first.
+pub fn Model.choices(self, plan: (Int, Int), status: Status? = none) -> List<Int> {
+  positions(@proposals.size).filter(
+    at => @proposals[at].plan == plan and (status is none or @proposals[at].status == status)
+  )
+}
+
+fn Model.choose(edit self, person: Int, area: Int, plan: (Int, Int), name: Int) {
+  @proposals.push(Proposal {
+    area,
+    name,
+    developer: person,
+    actors: [person],
+    plan,
+    is_reserve: true,
+  })
+
+  @take_turn(person, plan)
+}
+
+// If no open choice is current, the best one becomes so.
+fn Model.take_turn(edit self, person: Int, plan: (Int, Int)) {
+  open = @choices(plan, :open)
+  if open.is_empty() or open.any(at => not @proposals[at].is_reserve) { return }
+  @proposals[open[0]].is_reserve = false
+  @proposals[open[0]].actors.push(person)
+}
+
+// How many open proposals its page shows as similar.
+pub fn Model.rival_count(self, proposal: Proposal) -> Int {
+  if proposal.status is not :open { return 0 }
+  @proposals.count(other => {
+    is_alike = alike.has((proposal.name, other.name)) or alike.has((other.name, proposal.name))
+    is_sibling = other.plan is not none and other.plan == proposal.plan
+    other.status is :open and other.area == proposal.area and is_alike and not is_sibling
+  })
 }
 
 fn Model.check_role(self, person: Int, role: Role) fails Refusal {
@@ -153,6 +239,12 @@ fn Model.check_step(self, person: Int, proposal: Int, is_allowed: Bool) fails Re
 fn Model.close(edit self, person: Int, proposal: Int, status: Status) {
   @proposals[proposal].status = status
   @proposals[proposal].actors.push(person)
+  plan = @proposals[proposal].plan else return
+  if status is not :approved { return @take_turn(person, plan) }
+  for reserve in @choices(plan, :open) {
+    @proposals[reserve].status = :not_needed
+    @proposals[reserve].actors.push(person)
+  }
 }
 
 // One for each objection to their proposals, and one for each decision.
