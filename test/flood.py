@@ -53,5 +53,36 @@ def run_numbered_roads(registrar, ann, dee):
     assert len(dee.call("case_files/open", id=cases[0]["summary"]["id"])["clashes"]) == 1000
 
 
+def run_submissions(registrar, ann, dee, name):
+    """Three of the largest submissions, whose names all resemble each other."""
+    area = registrar.call("areas/add", name="Metro")
+    roads = [f"County Road {n}" for n in range(1000)]
+    registrar.call("streets/record", area_id=area, names=made_up_names(STREETS) + roads)
+    for first in range(0, 450, 150):
+        typed = [[name(n + rank) for rank in range(3)] for n in range(first, first + 150, 3)]
+        ann.call("choice_check/check", area_id=area, typed=typed)
+        streets = [{"location": "Nowhere", "names": names} for names in typed]
+        id = ann.call("submissions/submit", area_id=area, development="Junk", streets=streets)
+
+    assert len(dee.call("desk/load")["open"]) == 150
+    assert len(dee.call("submission_files/open", id=id)["streets"]) == 50
+
+
+def run_one_street(registrar, ann, dee):
+    """One planned street gets a whole day's proposals as its choices."""
+    area = registrar.call("areas/add", name="Metro")
+    street = {"location": "Nowhere", "names": [costly_name(0)]}
+    id = ann.call("submissions/submit", area_id=area, development="Junk", streets=[street])
+    for number in range(1, WITHDRAWN + OPEN):
+        choice = ann.call("submissions/add_choice", id=id, at=0, name=costly_name(number))
+        ann.call("decisions/withdraw", id=choice)
+
+    assert len(dee.call("desk/load")["open"]) == 1
+    assert len(dee.call("submission_files/open", id=id)["streets"][0]["choices"]) == WITHDRAWN + OPEN
+
+
 play(run_flood)
 play(run_numbered_roads)
+play(lambda *people: run_submissions(*people, costly_name))
+play(lambda *people: run_submissions(*people, lambda number: f"County Road {1000 + number}"))
+play(run_one_street)
