@@ -24,6 +24,17 @@ pub fn entries(db: State, user: User, id: Str, proposal: Proposal) -> List<Entry
 }
 
 pub fn add(edit db: State, edit tx: Tx, id: Str, proposal: Proposal, deed: Deed, note: Note) {
+  claim every other: Text {
+    db.history.count_in(:under(other))
+      == (old db).history.count_in(:under(other)) + (if other == id { 1 } else { 0 })
+  }
+
+  claim every key: (Text, Text) {
+    was = (old db).history.row(key)
+    db.history.row(key) == was
+      or (was is none and key.0 == id and db.history.row(key)?.owner == proposal.developer_id)
+  }
+
   event = Event { deed, note, by: tx.user_id, at: tx.now }
   db.history.insert((id, tx.new_id()), Private(proposal.developer_id, event))
   news_mail.queue(edit tx, id, proposal, deed)

@@ -7,6 +7,7 @@ import ./account
 import ./clashes { Clash, Finder }
 import ./history
 import ./names/reading { Name }
+import ./rules
 import ./stages { Stage }
 import ./state { Application, Choice, Proposal, State, StreetName }
 
@@ -34,6 +35,18 @@ pub fn check_limit(db: State, tx: Tx, wanted: Int) {
   )
 }
 
+// No proposal has changed, and each new one is open, is this developer's and has a history.
+pub spec fn only_proposes(before: State, after: State, developer_id: Str) -> Bool {
+  every id: Text {
+    growth = after.history.count_in(:under(id)) - before.history.count_in(:under(id))
+    if before.proposals.row(id) is none and after.proposals.row(id) is some(new) {
+      new.status is :open and new.developer_id == developer_id and growth > 0
+    } else {
+      after.proposals.row(id) == before.proposals.row(id) and growth >= 0
+    }
+  }
+}
+
 // Every proposal is made here, whether it stands alone or is a choice in a submission.
 pub fn add(
   edit db: State,
@@ -43,6 +56,24 @@ pub fn add(
   plans: Plans,
   choice: Choice?,
 ) -> Text {
+  claim if succeeds { only_proposes(old db, db, tx.user_id) }
+  claim if succeeds {
+    every id: Text {
+      was = (old db).proposals.row(id)
+      if was is none or (was?.status == :open and rules.is_sole_holder(old db, id)) {
+        rules.is_sole_holder(db, id)
+      }
+    }
+  }
+
+  claim if succeeds {
+    every id: Text {
+      if (old db).proposals.row(id) is none or rules.is_unlisted(old db, id) {
+        rules.is_unlisted(db, id)
+      }
+    }
+  }
+
   if db.duplicate_of(area_id, Name(name)) is some(refusal) { fail calls.invalid(refusal) }
   check_limit(db, tx, 1)
 

@@ -97,17 +97,47 @@ pub fn proposals_are_limited(before: State, after: State, tx: Tx) -> Bool {
 }
 
 pub fn new_proposals_are_distinct(before: State, after: State) -> Bool {
-  after.proposals.all_changes(before.proposals, (id, was, now) => {
-    (none, some(proposal)) = (was, now) else return true
-    after.open_proposals_of(proposal.area_id, Name(proposal.name)).all(((other, _)) => other == id)
+  after.proposals.all_changes(before.proposals, (id, was, _) => {
+    was is not none or holds_own_name(after, id)
   })
 }
 
+// No other open proposal in its area duplicates this one.
+pub spec fn is_sole_holder(db: State, id: Text) -> Bool {
+  opaque
+
+  proposal = db.proposals.row(id) else return true
+  every other: Text {
+    other == id or not db.is_proposing(other, proposal.area_id, Name(proposal.name))
+  }
+}
+
+fn holds_own_name(db: State, id: Text) -> Bool {
+  claim result == is_sole_holder(db, id)
+
+  proposal = db.proposals.get(id) else return true
+  db.open_proposals_of(proposal.area_id, Name(proposal.name)).all(((other, _)) => other == id)
+}
+
 pub fn new_proposals_are_unlisted(before: State, after: State) -> Bool {
-  after.proposals.all_changes(before.proposals, (_, was, now) => {
-    (none, some(proposal)) = (was, now) else return true
-    after.streets_called(proposal.area_id, Name(proposal.name)).is_empty()
+  after.proposals.all_changes(before.proposals, (id, was, _) => {
+    was is not none or has_no_street(after, id)
   })
+}
+
+// No street in its area duplicates this proposal.
+pub spec fn is_unlisted(db: State, id: Text) -> Bool {
+  opaque
+
+  proposal = db.proposals.row(id) else return true
+  every key: (Text, Text) { not db.is_called(key, proposal.area_id, Name(proposal.name)) }
+}
+
+fn has_no_street(db: State, id: Text) -> Bool {
+  claim result == is_unlisted(db, id)
+
+  proposal = db.proposals.get(id) else return true
+  db.streets_called(proposal.area_id, Name(proposal.name)).is_empty()
 }
 
 // Otherwise the registrar could skip the dispatchers, by saying that a proposed street exists.

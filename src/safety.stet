@@ -5,7 +5,7 @@ import server/backend { Tx, User }
 import ./decisions { Docket }
 import ./names/likeness
 import ./names/reading { Name }
-import ./state { State }
+import ./state { Proposal, State }
 import ./streets
 
 // Takes any two similar proposals in one area, about which no dispatcher has said anything, and
@@ -51,4 +51,46 @@ pub fn retiring_undoes_no_objection(
   streets.retire(edit db, edit tx, proposal.area_id, street_id, "Gone") catch _ { return true }
   decisions.approve(user, edit db, edit tx, seen, "") catch _ { return true }
   false
+}
+
+// Takes any two choices for one planned street, of which the first has been approved, and tries to
+// approve the second. That never works, whatever has become of the first one's street.
+pub fn no_street_is_named_twice(
+  user: User,
+  edit db: State,
+  edit tx: Tx,
+  first_id: Text,
+  second: Seen<Docket>,
+) -> Bool fails nothing {
+  claim result
+
+  (earlier, _) = choices_for_one_street(db, first_id, second.value.id) else return true
+  if earlier.status is not :approved { return true }
+
+  decisions.approve(user, edit db, edit tx, second, "") catch _ { return true }
+  false
+}
+
+// Takes any two choices for one planned street, of which the better is open, and tries to approve
+// the other. That never works.
+pub fn no_better_choice_is_passed_over(
+  user: User,
+  edit db: State,
+  edit tx: Tx,
+  better_id: Text,
+  seen: Seen<Docket>,
+) -> Bool fails nothing {
+  claim result
+
+  (better, worse) = choices_for_one_street(db, better_id, seen.value.id) else return true
+  (some(ahead), some(behind)) = (better.choice, worse.choice) else return true
+  if better.status is not :open or ahead.rank >= behind.rank { return true }
+
+  decisions.approve(user, edit db, edit tx, seen, "") catch _ { return true }
+  false
+}
+
+fn choices_for_one_street(db: State, first_id: Str, second_id: Str) -> (Proposal, Proposal)? {
+  (first, second) = (try db.proposals.get(first_id), try db.proposals.get(second_id))
+  if (try first.choice).street == (try second.choice).street { (first, second) } else { none }
 }

@@ -309,20 +309,58 @@ pub fn State.current_proposal_count(self, developer_id: Str, now: Moment) -> Int
 
 // Returns every proposal that has been made for a planned street, with its id, best first.
 pub fn State.choices_for(self, street: PlannedStreet) -> List<(Text, Proposal)> {
+  // The index finds each of them, and nothing else.
+  claim every id: Text {
+    if @proposals.row(id) is some(proposal) and proposal.is_for(street) {
+      result.has((id, proposal))
+    }
+  }
+
+  claim every found in result {
+    @proposals.row(found.0) == found.1 and found.1.is_for(street)
+  }
+
   rows = @proposals.all_with_key(it => it.planned_street, (street.submission_id, street.at))
   rows.to_list().sorted_by(((_, proposal)) => proposal.rank())
 }
 
+pub spec fn State.has_choice(self, street: PlannedStreet, id: Str, status: Status) -> Bool {
+  @proposals.row(id) is some(proposal) and proposal.is_for(street) and proposal.status == status
+}
+
 pub fn State.open_choices_for(self, street: PlannedStreet) -> List<(Text, Proposal)> {
+  claim every id: Text {
+    if @has_choice(street, id, :open) {
+      any found in result { found.0 == id }
+    }
+  }
+
+  claim every found in result {
+    @proposals.row(found.0) == found.1 and @has_choice(street, found.0, :open)
+  }
+
   @choices_for(street).filter(((_, proposal)) => proposal.status is :open)
 }
 
 pub fn State.approved_choice_for(self, street: PlannedStreet) -> (Text, Proposal)? {
+  claim every id: Text {
+    if @has_choice(street, id, :approved) { result is not none }
+  }
+
+  claim if result is some((id, _)) { @has_choice(street, id, :approved) }
+
   @choices_for(street).first_where(((_, proposal)) => proposal.status is :approved)
 }
 
 // Whether it's open, and so is a better choice for its planned street.
 pub fn State.is_in_reserve(self, proposal: Proposal) -> Bool {
+  claim result
+    == (proposal.status is :open and proposal.choice is some(own) and any id: Text {
+      @has_choice(own.street, id, :open)
+        and @proposals.row(id) is some(other)
+        and other.rank() < own.rank
+    })
+
   choice = proposal.choice else return false
   proposal.status is :open
     and @open_choices_for(choice.street).any(((_, other)) => other.rank() < choice.rank)
@@ -533,12 +571,6 @@ pub State is saved_state.Stored {
     )
     proved require kept_choosers
 
-    kept_ranks = tx.keeps_rule(
-      "a new choice ranks last, for an unnamed street with room",
-      rules.new_choices_join_the_queue(before, after),
-    )
-    proved require kept_ranks
-
     kept_turns = tx.keeps_rule(
       "a planned street gets one name, its best that's open",
       rules.approvals_take_turns(before, after),
@@ -564,6 +596,11 @@ pub State is saved_state.Stored {
     tx.guard_rule(
       "a developer's proposals are limited",
       rules.proposals_are_limited(before, after, tx),
+    )
+
+    tx.guard_rule(
+      "a new choice ranks last, for an unnamed street with room",
+      rules.new_choices_join_the_queue(before, after),
     )
   }
 }

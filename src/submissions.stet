@@ -8,6 +8,7 @@ import ./access
 import ./names/likeness
 import ./names/reading { Name }
 import ./proposals { Plans }
+import ./rules
 import ./state { Choice, PlannedStreet, State, StreetName, Submission }
 import ./turns
 
@@ -24,6 +25,14 @@ export mutation submit(
   development: Label,
   streets: List<StreetEntry>,
 ) -> Text {
+  claim if succeeds { proposals.only_proposes(old db, db, tx.user_id) }
+  claim if succeeds {
+    every other: Text {
+      (old db).proposals.row(other) is not none
+        or (rules.is_sole_holder(db, other) and rules.is_unlisted(db, other))
+    }
+  }
+
   access.permit(tx.role, :propose)
   _ = access.area(db, area_id)
   names = accepted_names(db, area_id, streets.map(street => street.names))
@@ -34,6 +43,12 @@ export mutation submit(
   submission = Submission { area_id, development, locations, submitted_at: tx.now }
   db.submissions.insert(id, Private(tx.user_id, submission))
   for (at, name) in names {
+    invariant proposals.only_proposes(old db, db, tx.user_id)
+    invariant every other: Text {
+      (old db).proposals.row(other) is not none
+        or (rules.is_sole_holder(db, other) and rules.is_unlisted(db, other))
+    }
+
     _ = propose_for(edit db, edit tx, PlannedStreet { submission_id: id, at }, submission, name)
   }
 
