@@ -76,6 +76,7 @@ A visitor who hasn't signed in sees nothing.
 ## Submissions
 - A submission has an area, a development's name and 1 to 50 planned streets. Each of those has a location and one to three names, best first. A choice that's left blank is skipped.
 - It's accepted whole or not at all. It's refused if a name is ill-formed, or duplicates a street, an open proposal or another of its names, or if it would take its developer past 500 proposals. A refusal points out each name at fault, which is the later of two that duplicate each other, and keeps what was typed.
+- An unsent submission stays as a draft on its developer's device, for their account alone, even after they sign out.
 - Names are checked as they're typed, also against each other. The form lists the first five look-alikes of each kind, and counts the rest.
 - Each name is a proposal. A planned street's best open name is current, and its other open names are in reserve.
 - A reserve holds its name, and can be commented on, withdrawn or rejected. It can't be answered or approved, and is on no desk. To other developers it looks like any open proposal.

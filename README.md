@@ -2,7 +2,7 @@
 
 A town's street name registry. It catches new names that look or sound like existing ones, and puts them before the emergency dispatchers.
 
-- **Developers** see a name's clashes as they type it, propose it, and follow it to a decision.
+- **Developers** see a name's clashes as they type it, propose it, and follow it to a decision. They can submit a whole development at once, with second and third choices for each street, and print the letter for its plat.
 - **Dispatchers** consent or object to each clash. They see the two spellings and Soundex codes side by side, and can have both names read aloud.
 - **The registrar** keeps each dispatch area's list of streets, appoints the dispatchers, and makes the final decision.
 
@@ -33,7 +33,7 @@ The check has three limits:
 
 Open http://127.0.0.1:8081 and sign in with those details, which make you the registrar. Add an area under Streets, paste in its streets, and invite a dispatcher under People. Developers create their own accounts. `stet run` prints the mail that it would send, and needs Node 22.15 or later.
 
-To check a change, run `stet prove --thorough` and `stet test --thorough --scripts`. The scripts use Chromium and Python 3.
+To check a change, run `stet prove --thorough` and `stet test --thorough --scripts`. The scripts use Chromium and Python 3. After a change to the layout, also run `stet test src/submission_files.tests --browser`, which tries the submissions' screens on phones and tablets.
 
 ## What's proved
 
@@ -60,13 +60,16 @@ These proofs take as given the word lists, the splitting of text into plain word
 These are proved for every mutation, and src/state.stet also checks them at each change.
 
 - No street joins a list that has a duplicate of it, whether it's recorded or approved. No new proposal duplicates a street or an open proposal in its area, and no street is recorded that duplicates an open proposal there. Duplicates that an earlier release saved are kept.
-- A proposal is never approved if it duplicates a street in its area, or resembles one without consent to that very pair. That goes by the list at the moment of approval.
+- A proposal is never approved if it duplicates a street in its area, or resembles one without consent to that very pair. That goes by the list at the moment of approval, and holds for a name in a submission as for any other.
 - A proposal is never approved while a dispatcher objects to it beside a street that it resembles, whether that street is listed or retired.
 - Consent means that at least one dispatcher has answered, and none objects.
 - Only a dispatcher answers, in their own name, on someone else's open proposal, and only about a street that it resembles. If that street is retired, only a dispatcher who still objects can answer. Nobody changes another's answer.
 - Only a registrar changes the areas, the lists or someone else's name, or decides on a proposal, and never on their own. No area is removed.
 - Only a developer proposes, and only its developer withdraws a proposal.
 - A street or a proposal never changes its name or its area. A decision is final, and an approved name joins the list.
+- A name is never approved for a planned street that has another approved name, or while a better choice for that street is open. No reserve is answered.
+- An approval leaves none of its planned street's choices open, and a name only closes as not needed if its planned street has an approved one.
+- Only a developer submits, in their own name, and only they add choices. A submission never changes, and nor does a choice's rank or planned street.
 - History is never rewritten, and it grows whenever a proposal is made or closed, or an answer changes. A retired street leaves a record of who retired it.
 - A proposal's plans and history are saved under its own developer. A new release also checks that of the rows that were saved before it.
 
@@ -74,33 +77,35 @@ These are proved for every mutation, and src/state.stet also checks them at each
 
 - Two similar proposals in an area can't be approved one after the other with no answer from a dispatcher (src/safety.stet).
 - Retiring the street that a dispatcher objected about doesn't let the name be approved (src/safety.stet).
+- Whatever else is saved, approving a name fails if its planned street has an approved name or a better open choice (src/safety.stet).
 - The check against the list never holds up a new name that has every consent it needs, and the search for objections finds just those that stand.
 - An answer is saved as it was given, for the pair that it named and no other.
-- Each query and mutation opens plans and history only if its own caller is their developer, a dispatcher or a registrar. src/main.stet lists the seven that open any, and no other code can.
+- Each query and mutation opens plans, history and submissions only if its own caller is their developer, a dispatcher or a registrar. src/main.stet lists the twelve that open any, and no other code can.
 - A desk carries at most 50 clashes for any one name.
-- A developer's desk, table of proposals and earlier attempts list only their own proposals, and they can't open another's case file.
+- A developer's desk, table of proposals and earlier attempts list only their own proposals, and they can't open another's case file. Nor can they list or open another's submission, or get its letter.
 
 ## What's only checked at run time
 
-A new street never takes a retired one's id, and so never gets its consents. No developer adds a proposal once they have 500 that are open or were made in the past day. A change that tried either would be refused.
+A new street never takes a retired one's id, and so never gets its consents. No developer adds a proposal once they have 500 that are open or were made in the past day. A new choice ranks after its planned street's earlier ones, and isn't added once that street has had a name approved or has three open. A change that broke any of these would be refused.
 
 ## What's only tested
 
 - The lists of endings, abbreviations and directions, and how accents, punctuation, initials and numerals are read. So that Ave A duplicates Avenue A is only tested, as is that N Park clashes with North Park, and that unrelated names don't clash.
-- That valid requests are accepted, that each query shows the right clashes, what the history says, and which of its entries are marked as the developer's. src/histories.tests compares drawn histories with a plain model. They have two areas, two developers and two dispatchers, and they record, retire, propose, answer, comment, approve, reject, withdraw, change roles and restart.
-- That a developer can't tell who made another's proposal, or what dispatchers ruled on it. Nor is it proved that no count or refusal hints at its plans or history. src/access.tests plays scenes that differ only in such a secret, and compares the replies.
+- That valid requests are accepted, that each query shows the right clashes, what the history says, and which of its entries are marked as the developer's. src/histories.tests compares drawn histories with a plain model. They have two areas, two developers and two dispatchers, and they record, retire, propose, submit, add choices, answer, comment, approve, reject, withdraw, change roles and restart.
+- That a submission's names are saved in the order that they were typed, which faults a refusal points out, when a history says that a name became current, that reserves are on no desk, which look-alikes a choice is shown, and what the letter says.
+- That a developer can't tell who made another's proposal, what dispatchers ruled on it, or whether it's in a submission. Nor is it proved that no count or refusal hints at its plans or history. src/access.tests plays scenes that differ only in such a secret, and compares the replies.
 - That the server starts on data that two earlier releases saved (src/old_data/), and how it shows the duplicates, objections and histories there.
-- Several people acting at once, old screens, lost replies, crashes, the mail, and an area of 5,000 streets.
+- Several people acting at once, old screens, lost replies, crashes, the mail, an area of 5,000 streets, and a submission of 150 names.
 - The limit on a developer's comments, and that officials can still work after one developer has made all the costly proposals that they may (test/flood.py).
-- What the page shows. Nothing about it is proved, and reading aloud, which uses the browser's own voices, isn't tested either.
+- What the page shows. Nothing about it is proved, and reading aloud and the print dialog, which are the browser's own, aren't tested either.
 
 A street that the registrar records as already existing needs no consent, so the registrar is trusted with the list. Soundex is rough, too. It misses some pairs that sound alike, such as Phillips and Filips.
 
 ## The code
 
-Start at src/state.stet and src/rules.stet, which have the data and its rules. src/access.stet says who may do what, and src/names/ compares names. Most other files in src/ export what the screens in site/src/ call.
+Start at src/state.stet and src/rules.stet, which have the data and its rules. src/access.stet says who may do what, src/names/ compares names, and src/turns.stet has a planned street's choices take turns. Most other files in src/ export what the screens in site/src/ call.
 
-The page uses Stet's look, data tables, dialogs, menus, toasts and icons. It leaves out diff_view, which marks changed words and lines where a clash needs single letters, and combobox, since a town's few areas fit a plain select. The desk's columns aren't tabs, so that all three stay in view.
+The page uses Stet's look, data tables, dialogs, menus, toasts, drafts and icons. It leaves out diff_view, which marks changed words and lines where a clash needs single letters, and combobox, since a town's few areas fit a plain select. The desk's columns aren't tabs, so that all three stay in view. The letter is a plain list, since a data table is either paged or draws only the rows in view. A street's three choices are labeled fields, which leaves nothing for sortable to do.
 
 ## Putting it online
 Stet's pages are experimental, and `stet doc KNOWN.pages` lists their known bugs.
