@@ -1,7 +1,7 @@
 # Notes
 
 ## Open questions
-- **Does a planned street whose name has been retired count as named?** It doesn't, so a submission's page says that every street is named just when its letter is complete. Such a street can't be given another choice, so that letter stays incomplete for good. The alternative is to count each street that has ever had a name approved.
+There are none.
 
 ## Rules that always hold
 1. A proposed name that resembles a street in its area is never approved without a dispatcher's consent to that very pair of names. Consent to one clash counts for no other.
@@ -20,6 +20,8 @@
 14. A planned street never gets two approved names, nor a name while a better choice for it is open.
 15. A name in a submission needs every consent that it would need alone.
 16. A developer learns nothing of another's submission, except that its names are proposed.
+17. "Approve ready names" approves no name that the registrar wasn't shown in its list.
+18. The page and the mail report as approved just the names that were.
 
 | | Developer | Dispatcher | Registrar |
 |-|-|-|-|
@@ -30,6 +32,7 @@
 | Send a submission, or add a choice to their own | yes | | |
 | Consent or object to a clash | | yes | |
 | Approve or reject a name | | | yes |
+| Approve a submission's ready names together | | | yes |
 | Keep the areas, the lists and the accounts | | | yes |
 
 A visitor who hasn't signed in sees nothing.
@@ -85,6 +88,15 @@ A visitor who hasn't signed in sees nothing.
 - A name's history records when it became current, even if that was at once, and when it wasn't needed. Those entries are shown under nobody's name.
 - Until a planned street has had a name approved, its developer may add a choice, which ranks last and counts toward the 500. At most three may be open at once. Nothing else in a submission can be changed.
 - Similar names for different planned streets need consent, as any two proposals do.
-- A submission's page shows each planned street, its choices in order with their stages, and how many streets are named. It's reached from each of its proposals, and from the list of submissions. It and the form work on a phone.
+- A submission's page shows each planned street, its choices in order with their stages, and how many streets are named. One whose name has been retired doesn't count. It's reached from each of its proposals, and from the list of submissions. It and the form work on a phone.
 - The letter is printed without the app's menus. It gives the development, developer, area and today's date, and each planned street's location, its approved name, and who approved that and when. No other choice appears.
 - In the letter, a planned street with no approved name says "Not named", and a name that's since been retired says "Retired", even if it has been recorded again. Either one heads the letter "Incomplete".
+
+## Approving a submission's ready names
+- A submission's page offers a registrar "Approve ready names" while at least one of its names is ready, unless the submission is their own.
+- The button opens a list of the ready names and their locations, in the order of the planned streets, with one optional note. The list stays as it was when it opened. Cancelling changes nothing. It works on a phone.
+- Confirming approves the listed names in that order. Each is an ordinary approval with that note, and is checked as things stand at that moment. A name that wasn't listed is left alone, even if it's ready by now.
+- The list shows no clashes, so a listed name that has gained one since is still approved if that has consent.
+- Two listed names may resemble each other. The first is then approved, and the second waits for consent to its clash with the first.
+- The page says how many names were approved, and names each listed one that wasn't, with the reason. The others still go through.
+- The developer gets one mail, which lists the approved names and links to the submission. It doesn't have the note. If no name was approved, there's no mail.
