@@ -10,6 +10,7 @@ import ./history
 import ./names/likeness { Likeness }
 import ./names/pairing { Directory }
 import ./names/reading { Name }
+import ./news_mail
 import ./state { Answers, Event, Proposal, State }
 
 pub type Note = state.Note
@@ -170,5 +171,7 @@ export mutation answer(
   var answers = db.answers.get((id, street_id)) else Answers {}
   answers.verdicts[tx.user_id] = verdict
   db.answers.put((id, street_id), answers)
-  history.add(edit db, edit tx, id, proposal, :answered(street_id, street, verdict), note)
+  deed = state.Deed.answered(street_id, street, verdict)
+  history.add(edit db, edit tx, id, proposal, deed, note)
+  news_mail.queue(edit tx, id, proposal, deed)
 }

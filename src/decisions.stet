@@ -7,6 +7,7 @@ import ./clashes { Clash, Finder, Ruling }
 import ./history
 import ./names/likeness
 import ./names/reading { Name }
+import ./news_mail
 import ./rules
 import ./state { Note, Proposal, State, Status, Street }
 import ./turns
@@ -23,6 +24,14 @@ export mutation approve(user: User, edit db: State, edit tx: Tx, seen: Seen<Dock
   claim before private_rows.read_as(owner) { access.may_read(user, owner) }
 
   id = seen.value.id
+  proposal = approvable(db, tx, id)
+  check_unchanged(db, user, seen, proposal)
+  grant(edit db, edit tx, id, proposal, note)
+  news_mail.queue(edit tx, id, proposal, :set_status(:approved))
+}
+
+// Returns the proposal if the caller may approve it now, and otherwise fails with the reason.
+pub fn approvable(db: State, tx: Tx, id: Str) -> Proposal {
   proposal = access.proposal_to(db, tx, id, :decide)
   access.check_is_current(db, proposal)
   if proposal.choice is some(choice) { turns.check_is_unnamed(db, choice.street) }
@@ -33,8 +42,11 @@ export mutation approve(user: User, edit db: State, edit tx: Tx, seen: Seen<Dock
     )
   }
 
-  check_unchanged(db, user, seen, proposal)
+  proposal
+}
 
+// Saves an approval. Telling the developer is left to the caller.
+pub fn grant(edit db: State, edit tx: Tx, id: Str, proposal: Proposal, note: Note) {
   // The street takes its proposal's id.
   street = Street { name: proposal.name, origin: :approved, added_by: tx.user_id, added_at: tx.now }
   db.streets.insert((proposal.area_id, id), street)
@@ -54,6 +66,7 @@ export mutation reject(user: User, edit db: State, edit tx: Tx, seen: Seen<Docke
 
   check_unchanged(db, user, seen, proposal)
   drop(edit db, edit tx, id, proposal, :rejected, note)
+  news_mail.queue(edit tx, id, proposal, :set_status(:rejected))
 }
 
 export mutation withdraw(edit db: State, edit tx: Tx, id: Text) {

@@ -4,7 +4,6 @@ import server/backend { Tx, User }
 import server/private_rows { Private }
 import ./access
 import ./account
-import ./news_mail
 import ./state { Event, Note, Proposal, Remark, State }
 
 pub type Deed = state.Deed
@@ -37,7 +36,6 @@ pub fn add(edit db: State, edit tx: Tx, id: Str, proposal: Proposal, deed: Deed,
 
   event = Event { deed, note, by: tx.user_id, at: tx.now }
   db.history.insert((id, tx.new_id()), Private(proposal.developer_id, event))
-  news_mail.queue(edit tx, id, proposal, deed)
 }
 
 // Anyone can become a developer, and a history has to stay small enough for officials to open.
