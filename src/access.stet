@@ -127,6 +127,20 @@ pub fn submission_to_add_to(db: State, user: User, tx: Tx, id: Str) -> Submissio
   found
 }
 
+// Whether they may approve this developer's names.
+pub fn may_decide(user: User, developer_id: Str) -> Bool {
+  refusal(:decide, roles.with_rank(user.role), developer_id == user.id) is none
+}
+
+// Returns the id of a submission's developer, if the caller may approve its names.
+pub fn developer_to_decide_for(db: State, tx: Tx, id: Str) -> Text {
+  developer_id = db.submissions.get(id)?.owner else fail no_such_submission()
+  is_own = developer_id == tx.user_id
+  if not is_own and not is_official(tx.role) { fail no_such_submission() }
+  if refusal(:decide, roles.with_rank(tx.role), is_own) is some(why) { fail calls.forbidden(why) }
+  developer_id
+}
+
 fn no_such_submission() -> calls.CallError { calls.not_found("There's no such submission.") }
 
 // ## Acting on a proposal

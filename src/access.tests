@@ -178,7 +178,7 @@ fn set_up_users(name: Str) -> Customer {
     staff_only: [
       "/_calls/people/*", "/_calls/areas/add", "/_calls/areas/rename", "/_calls/streets/record",
       "/_calls/streets/retire", "/_calls/pasted_lists/*", "/_calls/clashes/answer",
-      "/_calls/decisions/approve", "/_calls/decisions/reject",
+      "/_calls/decisions/approve", "/_calls/decisions/reject", "/_calls/ready_names/approve",
     ],
     refused: [(signed_out, "/_calls/account/me"), (dispatcher, not_for_dispatchers)],
     leavers: [(leaver, registrar.new_call(Server.people.set_disabled(leaver_id, true)))],

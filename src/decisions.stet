@@ -98,11 +98,13 @@ fn check_against_list(db: State, id: Str, proposal: Proposal) {
       :consented => {}
       :objected =>
         fail calls.invalid("A dispatcher objects to {proposal.name} beside {street.name}.")
-      :unanswered => fail calls.invalid(
-        "{proposal.name} resembles {street.name}, and no dispatcher has consented to that yet."
-      )
+      :unanswered => fail lacks_consent(proposal.name, street.name)
     }
   }
+}
+
+pub fn lacks_consent(name: Str, street: Str) -> calls.CallError {
+  calls.invalid("{name} resembles {street}, and no dispatcher has consented to that yet.")
 }
 
 fn check_unchanged(db: State, user: User, seen: Seen<Docket>, proposal: Proposal) {

@@ -15,6 +15,7 @@ import ./news_mail
 import ./pasted_lists
 import ./people
 import ./proposals
+import ./ready_names
 import ./reset
 import ./state { database }
 import ./streets
@@ -42,6 +43,7 @@ pub fn add(edit router: backend.Router) {
   pasted_lists.add_routes(edit router)
   people.add_routes(edit router)
   proposals.add_routes(edit router)
+  ready_names.add_routes(edit router)
   reset.add_routes(edit router)
   streets.add_routes(edit router)
   submission_files.add_routes(edit router)

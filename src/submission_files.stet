@@ -60,7 +60,13 @@ export query list(user: User, db: State) -> List<Overview> {
 
 // The best choice comes first.
 pub data StreetFile { location: Text, naming: Naming, choices: List<Summary>, may_add: Bool }
-pub data SubmissionFile { overview: Overview, streets: List<StreetFile> }
+pub data ReadyName { key id: Text, name: Text, location: Text }
+
+pub data SubmissionFile {
+  overview: Overview,
+  streets: List<StreetFile>,
+  to_approve: List<ReadyName>,  // empty unless this user may approve them
+}
 
 export query open(user: User, db: State, id: Text) -> SubmissionFile {
   claim before private_rows.read_as(owner) { access.may_read(user, owner) }
@@ -80,7 +86,13 @@ export query open(user: User, db: State, id: Text) -> SubmissionFile {
       and db.open_choices_for(street).size < max_open_choices,
   })
 
-  SubmissionFile { overview: Overview(db, id, developer_id, submission), streets }
+  to_approve = if access.may_decide(user, developer_id) { streets.filter_map(ready_name) } else { [] }
+  SubmissionFile { overview: Overview(db, id, developer_id, submission), streets, to_approve }
+}
+
+fn ready_name(street: StreetFile) -> ReadyName? {
+  ready = try street.choices.first_where(choice => choice.stage is :ready)
+  ReadyName { id: ready.id, name: ready.name, location: street.location }
 }
 
 pub data Approval { name: Text, by: Text, at: Moment, is_retired: Bool }

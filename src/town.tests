@@ -71,7 +71,7 @@ pub fn Town.approve(self, id: Str) { @registrar.send(approving(@registrar, id)) 
 
 // `names` has a list for each planned street.
 pub fn submitting(area_id: Str, names: List<List<Text>>) -> ExportCall<Text> {
-  locations: [Str] = ["By the weir", "Behind the school"]
+  locations: [Str] = ["By the weir", "Behind the school", "Along the ridge"]
   entries = List.filled_by(names.size, at => StreetEntry {
     location: if at < locations.size { Text(locations[at]) } else { "Plot {at + 1}" },
     names: names[at],
