@@ -20,6 +20,17 @@ Outbox is jobs.Queue {
   Value = News
 }
 
+// The names in one submission that were approved together.
+data Digest { developer_id: Text, submission_id: Text, names: List<Text> }
+Digest is Json { is_saved = true }
+
+data DigestOutbox {}
+
+DigestOutbox is jobs.Queue {
+  name = "digests"
+  Value = Digest
+}
+
 // The mail is queued in the change that it reports, so neither is saved without the other.
 pub fn queue(edit tx: Tx, id: Str, proposal: Proposal, deed: Deed) {
   headline: Text = match deed {
@@ -33,27 +44,43 @@ pub fn queue(edit tx: Tx, id: Str, proposal: Proposal, deed: Deed) {
   Outbox {}.add(edit tx, proposal.developer_id, news)
 }
 
-// Runs until the server stops. account_mail logs what's wrong with the settings.
-pub fn send_queued() {
-  (mailer, site_url) = account_mail.read_settings() catch _ { return }
-  Outbox {}.run_calls(database, :one_peer, job => send(mailer, site_url, job))
+pub fn queue_digest(edit tx: Tx, developer_id: Str, submission_id: Str, names: List<Text>) {
+  DigestOutbox {}.add(edit tx, developer_id, Digest { developer_id, submission_id, names })
 }
 
-fn send(mailer: Mailer, site_url: Href, job: jobs.Job<News>) {
-  developer = database.members().get(job.value.developer_id) else return
+// These two run until the server stops. account_mail logs what's wrong with the settings.
+pub fn send_queued() {
+  (mailer, site_url) = account_mail.read_settings() catch _ { return }
+  Outbox {}.run_calls(database, :one_peer, job => {
+    News { developer_id, proposal_id, headline } = job.value
+    link: Href = "{site_url}/proposals/{proposal_id}"
+    send(mailer, job.idempotency_key, developer_id, headline, "{headline}.\n\n{link}\n")
+  })
+}
+
+pub fn send_digests() {
+  (mailer, site_url) = account_mail.read_settings() catch _ { return }
+  DigestOutbox {}.run_calls(database, :one_peer, job => {
+    Digest { developer_id, submission_id, names } = job.value
+    headline = "{names.size.with_noun("street name has", "street names have")} been approved"
+    link: Href = "{site_url}/submissions/{submission_id}"
+    text = "{headline}:\n\n{names.join("\n")}\n\n{link}\n"
+    send(mailer, job.idempotency_key, developer_id, headline, text)
+  })
+}
+
+fn send(mailer: Mailer, key: Str, developer_id: Str, subject: Str, text: Str) {
+  developer = database.members().get(developer_id) else return
   if developer.disabled { return }
 
   address = smtp.Address.parse_international(developer.name)
     else fail jobs.give_up(error.other("bad address"))
-  link: Href = "{site_url}/proposals/{job.value.proposal_id}"
   message = smtp.Mail {
     sender: smtp.Mailbox { name: "Street Names", address: mailer.sender },
     to: [smtp.Mailbox { name: "", address }],
-    subject: job.value.headline,
-    text: "{job.value.headline}.\n\n{link}\n",
+    subject,
+    text,
   }
 
-  with mail.Transport = mailer.relay {
-    jobs.require_sent(mail.try_send(job.idempotency_key, message))
-  }
+  with mail.Transport = mailer.relay { jobs.require_sent(mail.try_send(key, message)) }
 }

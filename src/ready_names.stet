@@ -5,6 +5,7 @@ import ./access
 import ./decisions
 import ./names/likeness
 import ./names/reading { Name }
+import ./news_mail
 import ./state { Note, Proposal, State }
 
 pub data Skipped { name: Text, why: Text }
@@ -21,11 +22,13 @@ export mutation approve(
   listed: List<Text>,
   note: Note,
 ) -> Report {
-  _ = access.developer_to_decide_for(db, tx, id)
+  developer_id = access.developer_to_decide_for(db, tx, id)
   (passing, skipped) = sift(db, tx, listed_choices(db, id, listed))
   for (choice_id, choice) in passing { decisions.grant(edit db, edit tx, choice_id, choice, note) }
 
-  Report { approved: passing.map(((_, choice)) => Text(choice.name)), skipped }
+  approved = passing.map(((_, choice)) => Text(choice.name))
+  if not approved.is_empty() { news_mail.queue_digest(edit tx, developer_id, id, approved) }
+  Report { approved, skipped }
 }
 
 // Refuses any list that this submission's page couldn't have shown. That has at most one choice for

@@ -1,6 +1,6 @@
 import calls { ExportCall }
 import tasks
-import server/scenarios { TestClient }
+import server/scenarios { Checkpoint, TestClient, checkpoint, last_as_reply, wait }
 import ./account { joined }
 import ./case_files
 import ./main { play }
@@ -42,6 +42,40 @@ fn stages_in(town: Town, id: Str) -> List<Stage> {
 fn approvals_of(town: Town, name: Str) -> List<(Text, Text)> {
   history = town.ann.send(Server.case_files.open(town.id_of(name))).history
   history.filter(it => it.deed is :set_status(:approved)).map(it => (it.by, it.note))
+}
+
+// How many mails Ann has had, and the lines of the latest.
+fn anns_mail(since: Checkpoint) -> (Int, List<Text>) {
+  wait(30s)
+  sent = since.outgoing_calls("MAIL ann@example.com")
+  if sent.is_empty() { return (0, []) }
+  (sent.size, last_as_reply(sent).body.lines().filter(it => not it.is_blank()).map(it => Text(it)))
+}
+
+test "it leaves other proposals alone, and one that's approved alone gets its own mail" {
+  play(() => {
+    ((town, id), since) = (three_streets(), checkpoint())
+    (zinc, second) = (town.propose("Zinc Way"), town.submit([["Osprey Court"]]))
+    expect ready_for(town.registrar, id) == ["Quarry Road", "Heron Way"]
+    _ = town.registrar.send(confirming(town.registrar, id))
+    expect anns_mail(since)
+      == (
+        1,
+        [
+          "2 street names have been approved:",
+          "Quarry Road",
+          "Heron Way",
+          "https://app.example/submissions/{id}",
+        ],
+      )
+    expect town.ann.send(Server.case_files.open(zinc)).summary.stage is :ready
+    expect stages_in(town, second) == [:ready]
+
+    osprey = town.id_of("Osprey Court")
+    town.approve(osprey)
+    expect anns_mail(since)
+      == (2, ["Osprey Court has been approved.", "https://app.example/proposals/{osprey}"])
+  })
 }
 
 test "of two listed names that resemble each other, the second waits for consent" {
@@ -102,7 +136,7 @@ test "a list that the page couldn't have shown approves nothing" {
   play(() => {
     (town, id) = three_streets()
     _ = (town.propose("Zinc Way"), town.submit([["Alder Court"], ["Osprey Court"]]))
-    (quarry, before) = (town.id_of("Quarry Road"), stages_in(town, id))
+    (quarry, before, since) = (town.id_of("Quarry Road"), stages_in(town, id), checkpoint())
     others = ["Zinc Way", "Osprey Court", "Quarry Road", "Larkspur Lane"].map(it => town.id_of(it))
     lists = others.map(other => List<Text>() + [copy quarry, copy other])
     for listed in lists + [[copy quarry, "nothing"], [town.id_of("Heron Way"), copy quarry]] {
@@ -114,6 +148,7 @@ test "a list that the page couldn't have shown approves nothing" {
     expect town.registrar.send(reserve).skipped.map(it => it.why)
       == ["Larkspur Lane is in reserve, since a better choice is still open."]
     expect stages_in(town, id) == before and town.street_names() == ["Vine Street"]
+    expect anns_mail(since).0 == 0
   })
 }
 
@@ -148,5 +183,22 @@ test "however two lists and a withdrawal race, each report has just the names th
     expect town.street_names() == (reported[0] + reported[1] + ["Vine Street"]).sorted()
     expect town.street_names().has("Heron Way")
     expect stages_in(town, id)[..2] is [:approved, :not_needed] | [:withdrawn, :ready]
+  })
+}
+
+test "the approvals and their mail are saved together and once, even if the server or its disk fails" {
+  set_time_limit(5m)
+  play(() => {
+    ((town, id), since) = (three_streets(), checkpoint())
+    (registrar, call) =
+      (town.registrar.with_header("idempotency-key", "k1"), confirming(town.registrar, id))
+    _ = simulate(() => registrar.post_call(call))
+    expect registrar.send(call) == Report { approved: ["Quarry Road", "Heron Way"], skipped: [] }
+    expect stages_in(town, id) == [:approved, :not_needed, :with_dispatch, :in_reserve, :approved]
+    expect approvals_of(town, "Quarry Road").size == 1 and approvals_of(town, "Heron Way").size == 1
+
+    // A mail that's cut off by a crash may rightly be sent twice.
+    wait(20m)
+    expect anns_mail(since).1[1..3] == ["Quarry Road", "Heron Way"]
   })
 }

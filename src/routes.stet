@@ -52,6 +52,7 @@ pub fn add(edit router: backend.Router) {
   router.background(() => account_mail.send_codes(database))
   router.background(() => account_mail.send_links(database))
   router.background(() => news_mail.send_queued())
+  router.background(() => news_mail.send_digests())
 }
 
 // Says who sent each request.
