@@ -120,6 +120,8 @@ dialog { white-space: normal; text-align: start }
 .choice-notes { display: grid; gap: 0.15rem; margin-top: 0.3rem; overflow-wrap: anywhere }
 .choice:has(.field-error) .choice-notes .danger { display: none }
 .progress { max-width: 21rem }
+.ready-names, .report { overflow-wrap: anywhere }
+.ready-names .location { margin-top: 0.25rem }
 
 /* The letter */
 .letter { max-width: 46rem; overflow-wrap: anywhere }

@@ -1,6 +1,7 @@
 import calls { ExportCall }
 import tasks
-import server/scenarios { Checkpoint, TestClient, checkpoint, last_as_reply, wait }
+import test_tabs { BrowserTab, css }
+import server/scenarios { Checkpoint, TestClient, checkpoint, kill, last_as_reply, start, wait }
 import ./account { joined }
 import ./case_files
 import ./main { play }
@@ -8,6 +9,7 @@ import ./people { invited }
 import ./stages { Stage }
 import ./streets
 import ./submission_files
+import ./submissions { Label, StreetEntry }
 import ./town { Town, approving, submitting }
 
 with scenarios
@@ -200,5 +202,189 @@ test "the approvals and their mail are saved together and once, even if the serv
     // A mail that's cut off by a crash may rightly be sent twice.
     wait(20m)
     expect anns_mail(since).1[1..3] == ["Quarry Road", "Heron Way"]
+  })
+}
+
+// ## Through the page
+
+const button = "Approve ready names"
+
+fn open_list(registrar: TestClient, id: Str) -> BrowserTab {
+  tab = registrar.open_tab("/submissions/{id}")
+  tab.click(button)
+  tab
+}
+
+fn list_in(tab: BrowserTab) -> List<Text> { tab.texts(css(".ready-names .sign")) }
+
+fn report_in(tab: BrowserTab) -> List<Text> { tab.texts(css(".report strong, .report p")) }
+
+test "the registrar approves the ready names together, and later one that has become ready"
+    with test_tabs {
+  play(() => {
+    ((town, id), since) = (three_streets(), checkpoint())
+    tab = open_list(town.registrar, id)
+    expect list_in(tab) == ["Quarry Road", "Heron Way"]
+    expect tab.texts(css(".ready-names .location")) == ["By the weir", "Along the ridge"]
+    tab.type("Note to the developer", "Not yet")
+    tab.click("Cancel")
+    expect list_in(tab) == [] and report_in(tab) == []
+    expect stages_in(town, id) == [:ready, :in_reserve, :with_dispatch, :in_reserve, :ready]
+
+    tab.click(button)
+    expect tab.value("Note to the developer") == ""
+    tab.type("Note to the developer", "Agreed in January")
+    tab.click("Approve 2 names")
+    expect report_in(tab) == ["2 names were approved", "Quarry Road, Heron Way"]
+    expect tab.texts(css(".progress")) == ["2 of 3 streets named"]
+    expect not tab.is_visible(button) and list_in(tab) == []
+    link: Text = "https://app.example/submissions/{id}"
+    expect anns_mail(since)
+      == (1, ["2 street names have been approved:", "Quarry Road", "Heron Way", link])
+
+    if each(false, true) {
+      kill()
+      start([])
+    }
+
+    expect stages_in(town, id) == [:approved, :not_needed, :with_dispatch, :in_reserve, :approved]
+    expect town.street_names() == ["Heron Way", "Quarry Road", "Vine Street"]
+    for name in ["Quarry Road", "Heron Way"] {
+      expect approvals_of(town, name) == [("Town Registrar", "Agreed in January")]
+    }
+
+    town.consent(town.id_of("Pine Road"), "Vine Street")
+    wait(1m)
+    tab.click(button)
+    expect list_in(tab) == ["Pine Road"]
+    tab.click("Approve 1 name")
+    expect report_in(tab) == ["1 name was approved", "Pine Road"]
+    expect approvals_of(town, "Pine Road") == [("Town Registrar", "")]
+    expect anns_mail(since) == (2, ["1 street name has been approved:", "Pine Road", link])
+
+    tab.click("Letter for the plat")
+    by: Text = "Approved by Town Registrar on Mar 1, 2027"
+    expect not tab.is_visible("Incomplete")
+    expect tab.texts(css(".lines p")) == [
+      "By the weir", "Quarry Road", by,
+      "Behind the school", "Pine Road", by,
+      "Along the ridge", "Heron Way", by,
+    ]
+  })
+}
+
+test "an open list stays as it was, so a name that's ready only by now is left alone"
+    with test_tabs {
+  play(() => {
+    ((town, id), since) = (three_streets(), checkpoint())
+    tab = open_list(town.registrar, id)
+    town.withdraw("Quarry Road")
+    town.consent(town.id_of("Pine Road"), "Vine Street")
+    wait(each(0s, 1m))
+    expect list_in(tab) == ["Quarry Road", "Heron Way"]
+
+    tab.click("Approve 2 names")
+    expect report_in(tab) == [
+      "1 name was approved",
+      "Heron Way",
+      "Quarry Road wasn't approved in this step",
+      "Quarry Road has already been withdrawn.",
+    ]
+    expect anns_mail(since)
+      == (
+        1,
+        ["1 street name has been approved:", "Heron Way", "https://app.example/submissions/{id}"],
+      )
+    expect stages_in(town, id) == [:withdrawn, :ready, :ready, :in_reserve, :approved]
+    tab.click(button)
+    expect list_in(tab) == ["Larkspur Lane", "Pine Road"]
+  })
+}
+
+test "the second of two registrars is told that the names had been approved already"
+    with test_tabs {
+  play(() => {
+    ((town, id), (rex, _), since) = (three_streets(), invited("rex", :registrar), checkpoint())
+    (first, second) = (open_list(town.registrar, id), open_list(rex, id))
+    first.click("Approve 2 names")
+    wait(each(0s, 1m))
+    second.click("Approve 2 names")
+    expect report_in(second) == [
+      "No name was approved",
+      "Nothing has changed.",
+      "Quarry Road wasn't approved in this step",
+      "Quarry Road has already been approved.",
+      "Heron Way wasn't approved in this step",
+      "Heron Way has already been approved.",
+    ]
+    for name in ["Quarry Road", "Heron Way"] {
+      expect approvals_of(town, name) == [("Town Registrar", "")]
+    }
+
+    expect anns_mail(since).0 == 1
+  })
+}
+
+test "nobody but a registrar has the button, or can send its request" with test_tabs {
+  play(() => {
+    ((town, id), bo, since) = (three_streets(), joined("bo"), checkpoint())
+    call = each(confirming(town.registrar, id), Server.ready_names.approve(id, [], ""))
+    for person in [copy town.ann, copy town.dee] {
+      tab = person.open_tab("/submissions/{id}")
+      expect tab.is_visible("Letter for the plat") and not tab.is_visible(button)
+      expect person.send(call) fails e and e.kind is :forbidden
+    }
+
+    for guess in [call, Server.ready_names.approve("nothing", [], "")] {
+      expect bo.send(guess) fails e
+        and (e.kind, e.message) == (:not_found, "There's no such submission.")
+    }
+
+    expect stages_in(town, id) == [:ready, :in_reserve, :with_dispatch, :in_reserve, :ready]
+    expect town.street_names() == ["Vine Street"] and anns_mail(since).0 == 0
+  })
+}
+
+test "the page reports the approvals even if their reply is lost, or the list is closed too late"
+    with test_tabs {
+  play(() => {
+    ((town, id), since) = (three_streets(), checkpoint())
+    tab = open_list(town.registrar, id)
+    tab.set_network(each(:lost_reply(1), :late_request(5s)))
+    tab.click("Approve 2 names")
+    if each(false, true) { tab.press("escape") }
+    wait(1m)
+    expect report_in(tab) == ["2 names were approved", "Quarry Road, Heron Way"]
+    expect anns_mail(since).0 == 1
+  })
+}
+
+test "a note that's too long approves nothing, and the list stays open" with test_tabs {
+  play(() => {
+    (town, id) = three_streets()
+    tab = open_list(town.registrar, id)
+    tab.type("Note to the developer", "x".repeat(1_001))
+    tab.click("Approve 2 names")
+    expect tab.has_text(css("dialog"), "Keep it to 1,000 characters.")
+    expect ready_for(town.registrar, id) == ["Quarry Road", "Heron Way"]
+  })
+}
+
+test "the button, the longest list and its report fit a phone" with test_tabs {
+  test_tabs.browser_only()
+  set_time_limit(3m)
+  play(() => {
+    (town, long) = (Town([]), Label("W".repeat(200)))
+    planned =
+      List.filled_by(50, at => StreetEntry { location: long, names: ["W".repeat(58) + "{at}"] })
+    id = town.ann.send(Server.submissions.submit(town.area_id, long, planned))
+    tab = town.registrar.open_tab("/submissions/{id}")
+    tab.resize(each(340, 390, 770), 700)
+    expect not tab.overflows_horizontally(css("html"))
+    tab.click(button)
+    expect list_in(tab).size == 50 and not tab.overflows_horizontally(css("dialog[open]"))
+    tab.click("Approve 50 names")
+    expect report_in(tab)[0] == "1 name was approved" and report_in(tab).size == 100
+    expect not tab.overflows_horizontally(css("html"))
   })
 }

@@ -86,7 +86,12 @@ export query open(user: User, db: State, id: Text) -> SubmissionFile {
       and db.open_choices_for(street).size < max_open_choices,
   })
 
-  to_approve = if access.may_decide(user, developer_id) { streets.filter_map(ready_name) } else { [] }
+  to_approve = if access.may_decide(user, developer_id) {
+    streets.filter_map(ready_name)
+  } else {
+    []
+  }
+
   SubmissionFile { overview: Overview(db, id, developer_id, submission), streets, to_approve }
 }
 

@@ -1,13 +1,19 @@
 // One submission: each planned street, and how its choices stand.
 import icons { Icon }
-import ../../src/submission_files { StreetFile }
+import ../../src/ready_names { Report }
+import ../../src/submission_files { ReadyName, StreetFile }
 import ./choice_dialog { ChoiceDialog }
 import ./layout { Day, Shell }
+import ./ready_dialog { ReadyDialog, ReportNotice }
 import ./standing { ProposalSign, StageBadge }
 
 view SubmissionScreen(id: Text) at "/submissions/{id}" in Shell {
   live file = await Server.submission_files.open(id)
   live overview = @file.overview
+
+  // This is a copy, so that no name joins the list or leaves it while the registrar is reading.
+  var listed: List<ReadyName>? = none
+  var report: Report? = none
 
   <title>{@overview.development}</title>
   <header class="submission">
@@ -17,10 +23,18 @@ view SubmissionScreen(id: Text) at "/submissions/{id}" in Shell {
         "{@overview.area} · Submitted by {@overview.developer}, "<Day at={@overview.submitted_at}/>
       </p>
     </hgroup>
-    <a class="button" href="/submissions/{id}/letter">
-      <Icon name={icons.printer}/>"Letter for the plat"
-    </a>
+    <div class="row">
+      <a class="button" href="/submissions/{id}/letter">
+        <Icon name={icons.printer}/>"Letter for the plat"
+      </a>
+      if not @file.to_approve.is_empty() {
+        <button class="primary" on.click={@listed = @file.to_approve}>
+          <Icon name={icons.stamp}/>"Approve ready names"
+        </button>
+      }
+    </div>
   </header>
+  if @report is some(report) { <ReportNotice report={report}/> }
   <label class="progress">
     "{@overview.named_count} of {@overview.street_count.with_noun("street", "streets")} named"
     <progress value={@overview.named_count} max={@overview.street_count}></progress>
@@ -28,6 +42,16 @@ view SubmissionScreen(id: Text) at "/submissions/{id}" in Shell {
   <div class="plan">
     for at, street in @file.streets key at { <StreetCard id={id} at={at} street={street}/> }
   </div>
+  if @listed is some(listed) {
+    <ReadyDialog
+      listed={listed}
+      on.confirm={
+        @report = await Server.ready_names.approve(id, listed.map(it => it.id), value)
+        @listed = none
+      }
+      on.close={@listed = none}
+    />
+  }
 }
 
 view StreetCard(id: Text, at: Int, street: StreetFile) {
