@@ -15,6 +15,7 @@ import ./model { Action, Model, Refusal, Submission, positions, spellings }
 import ./name_check
 import ./people { invited }
 import ./proposals
+import ./ready_names
 import ./roles { Role }
 import ./streets { StreetName }
 import ./submission_files
@@ -39,6 +40,7 @@ type Run {
   street_ids: List<Text> = [],
   proposal_ids: List<Text> = [],
   submission_ids: List<Text> = [],
+  open_list: (Int, List<Int>)? = none,  // a submission, and the names that were ready then
   outcomes: Set<Text> = Set(),
 }
 
@@ -71,6 +73,7 @@ fn Run.someone(edit self, role: Role) -> Int {
 
 // Returns who acts, and what they try.
 fn Run.draw(edit self) -> (Int, Action) {
+  if @draw_confirmation() is some(action) { return (@someone(:registrar), action) }
   (roll, area, name) = (@rng.below(30), @rng.below(2), @rng.below(spellings.size))
   if roll < 2 or @street_ids.is_empty() { return (@someone(:registrar), :record(area, name)) }
   if roll < 8 or @proposal_ids.is_empty() { return (@someone(:developer), :propose(area, name)) }
@@ -79,6 +82,13 @@ fn Run.draw(edit self) -> (Int, Action) {
   }
 
   if roll >= 24 {
+    // A planned street seldom has three open choices for long, so aim at one that does.
+    plans = @model.proposals.filter_map(it => it.plan)
+    if roll == 24
+        and plans.first_where(it => @model.choices(it, :open).size == 3) is some((at, full)) {
+      return (@model.submissions[at].developer, :add_choice(at, full, name))
+    }
+
     submission = @mostly([@submission_ids.size - 1], @submission_ids.size)
     Submission { developer, size, .. } = @model.submissions[submission]
     return (@mostly([developer], cast.size), :add_choice(submission, @rng.below(size), name))
@@ -104,6 +114,19 @@ fn Run.draw(edit self) -> (Int, Action) {
     17 | 18 | 21 => (@someone(:dispatcher), :answer(at, street, :object))
     else => (@someone(:dispatcher), :answer(at, street, :consent))
   }
+}
+
+// A list of ready names stays open for a few steps, so that it's often out of date.
+fn Run.draw_confirmation(edit self) -> Action? {
+  if @open_list is none {
+    waiting = positions(@submission_ids.size).filter(at => not @model.ready_names(at).is_empty())
+    at = try waiting.last()
+    @open_list = (at, @model.ready_names(at))
+  }
+
+  if @rng.below(8) > 0 { return none }
+  (submission, listed) = try @open_list.take()
+  :approve_ready(submission, listed)
 }
 
 // Returns each of these proposals with each street beside which it has an objection.
@@ -140,10 +163,10 @@ fn Run.step(edit self) {
   var next = copy @model, refusal: Refusal? = none
   next.apply(person, action) catch why { refusal = why }
   match refusal {
-    none => @send(person, action)
-    some(:forbidden) => expect @send(person, action) fails e and e.kind is :forbidden
-    some(:not_found) => expect @send(person, action) fails e and e.kind is :not_found
-    else => expect @send(person, action) fails e and e.kind is :invalid and e.code is none
+    none => @send(person, action, next)
+    some(:forbidden) => expect @send(person, action, next) fails e and e.kind is :forbidden
+    some(:not_found) => expect @send(person, action, next) fails e and e.kind is :not_found
+    else => expect @send(person, action, next) fails e and e.kind is :invalid and e.code is none
   }
 
   @model = next
@@ -161,9 +184,11 @@ table kind_of(action: Action) -> Str {
   :comment(_)          => "comment"
   :submit(_, _)        => "submit"
   :add_choice(_, _, _) => "add_choice"
+  :approve_ready(_, _) => "approve_ready"
 }
 
-fn Run.send(edit self, person: Int, action: Action) {
+// `next` is the model as it will be after this action.
+fn Run.send(edit self, person: Int, action: Action, next: Model) {
   client = copy @clients[person]
   match action {
     :record(area, name) => {
@@ -201,7 +226,24 @@ fn Run.send(edit self, person: Int, action: Action) {
       )
       @proposal_ids.push(id)
     }
+    :approve_ready(at, listed) => {
+      ids = listed.map(it => copy @proposal_ids[it])
+      report = client.send(Server.ready_names.approve(@submission_ids[at], ids, ""))
+      passed = listed.filter(it => {
+        @model.proposals[it].status is :open and next.proposals[it].status is :approved
+      })
+
+      expect report.approved == passed.map(it => @name_of(it))
+      expect report.skipped.map(it => it.name)
+        == listed.filter(it => not passed.has(it)).map(it => @name_of(it))
+      if passed.size < listed.size { @outcomes.add("skipped") }
+      @street_ids.append(passed.map(it => copy @proposal_ids[it]))
+    }
   }
+}
+
+fn Run.name_of(self, at: Int) -> Text {
+  @clients[0].send(Server.case_files.open(@proposal_ids[at])).summary.name
 }
 
 fn Run.spelled(edit self, name: Int) -> StreetName { spellings[name][@rng.below(2)] }
@@ -259,6 +301,9 @@ fn Run.check_submission(self, person: Int, at: Int) {
 
   file = client.send(Server.submission_files.open(id))
   letter = client.send(Server.submission_files.letter(id))
+  to_approve = if @model.may_approve_ready(person, at) { @model.ready_names(at) } else { [] }
+  expect file.to_approve.map(it => it.id) == to_approve.map(it => copy @proposal_ids[it])
+
   var named = 0
   for planned in 0..@model.submissions[at].size {
     expect file.streets[planned].choices.map(it => (it.id, it.stage))
@@ -366,9 +411,9 @@ test "and on a long one, which has every kind of action and of refusal" {
   seed = each(1, 2, 3)
   play(() => {
     expect play_history(seed, 500).keys().sorted() == [
-      "add_choice", "answer", "approve", "closed", "comment", "forbidden", "full", "in_reserve",
-      "named", "no_clash", "no_consent", "not_found", "not_objector", "propose", "record", "reject",
-      "retire", "submit", "taken", "withdraw",
+      "add_choice", "answer", "approve", "approve_ready", "closed", "comment", "forbidden", "full",
+      "in_reserve", "named", "no_clash", "no_consent", "not_found", "not_objector", "propose",
+      "record", "reject", "retire", "skipped", "submit", "taken", "withdraw",
     ]
   })
 }

@@ -25,6 +25,7 @@ pub type Action =
   | comment(proposal: Int)
   | submit(area: Int, names: List<List<Int>>)
   | add_choice(submission: Int, planned: Int, name: Int)
+  | approve_ready(submission: Int, listed: List<Int>)
 
 pub type Refusal =
   | forbidden
@@ -50,9 +51,10 @@ pub data Proposal {
   actors: List<Int>,           // who took each step in its history
   plan: (Int, Int)? = none,    // its submission and planned street
   is_reserve: Bool = false,
+  is_in_digest: Bool = false,  // whether it was approved from a list of ready names
 }
 
-pub data Submission { area: Int, developer: Int, size: Int }
+pub data Submission { area: Int, developer: Int, size: Int, digests: Int = 0 }
 
 pub data Model {
   roles: List<Role>,
@@ -171,7 +173,30 @@ pub fn Model.apply(edit self, person: Int, action: Action) fails Refusal {
       if not @is_free(area, name) { fail :taken }
       @choose(person, area, (at, planned), name)
     }
+    :approve_ready(at, listed) => {
+      if not @may_read_submission(person, at) { fail :not_found }
+      if not @may_approve_ready(person, at) { fail :forbidden }
+      var is_mailed = false
+      for proposal in listed {
+        @apply(person, :approve(proposal)) catch _ { continue }
+        @proposals[proposal].is_in_digest = true
+        is_mailed = true
+      }
+
+      if is_mailed { @submissions[at].digests += 1 }
+    }
   }
+}
+
+pub fn Model.may_approve_ready(self, person: Int, submission: Int) -> Bool {
+  @roles[person] is :registrar and @submissions[submission].developer != person
+}
+
+// In the order of the planned streets.
+pub fn Model.ready_names(self, submission: Int) -> List<Int> {
+  positions(@submissions[submission].size)
+    .flat_map(planned => @choices((submission, planned)))
+    .filter(at => @stage(@proposals[at]) is :ready)
 }
 
 pub fn Model.may_read_submission(self, person: Int, submission: Int) -> Bool {
@@ -247,9 +272,11 @@ fn Model.close(edit self, person: Int, proposal: Int, status: Status) {
   }
 }
 
-// One for each objection to their proposals, and one for each decision.
+// One for each objection to their proposals, and one for each decision, except that names which were
+// approved together share one.
 pub fn Model.mail_count(self, person: Int) -> Int {
   own = @proposals.filter(it => it.developer == person)
   own.sum(it => it.answers.count(answer => answer.verdict is :object))
-    + own.count(it => it.status is :approved | :rejected)
+    + own.count(it => it.status is :approved | :rejected and not it.is_in_digest)
+    + @submissions.filter(it => it.developer == person).sum(it => it.digests)
 }
