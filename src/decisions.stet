@@ -3,6 +3,7 @@ import calls { Seen }
 import server/backend { Tx, User }
 import server/private_rows
 import ./access
+import ./area_list { AreaList }
 import ./clashes { Clash, Finder, Ruling }
 import ./history
 import ./names/likeness
@@ -24,25 +25,23 @@ export mutation approve(user: User, edit db: State, edit tx: Tx, seen: Seen<Dock
   claim before private_rows.read_as(owner) { access.may_read(user, owner) }
 
   id = seen.value.id
-  proposal = approvable(db, tx, id)
+  proposal = access.proposal_to(db, tx, id, :decide)
+  check_is_ready(db, AreaList(db, proposal.area_id), id, proposal)
   check_unchanged(db, user, seen, proposal)
   grant(edit db, edit tx, id, proposal, note)
   news_mail.queue(edit tx, id, proposal, :set_status(:approved))
 }
 
-// Returns the proposal if the caller may approve it now, and otherwise fails with the reason.
-pub fn approvable(db: State, tx: Tx, id: Str) -> Proposal {
-  proposal = access.proposal_to(db, tx, id, :decide)
+// Fails with the reason if this open proposal can't be approved now.
+pub fn check_is_ready(db: State, list: AreaList, id: Str, proposal: Proposal) {
   access.check_is_current(db, proposal)
   if proposal.choice is some(choice) { turns.check_is_unnamed(db, choice.street) }
-  check_against_list(db, id, proposal)
+  check_against_list(db, list, id, proposal)
   if db.objections(id, proposal) is [(_, retired), ..] {
     fail calls.invalid(
       "A dispatcher objects to {proposal.name} beside {retired}, which has since been retired."
     )
   }
-
-  proposal
 }
 
 // Saves an approval. Telling the developer is left to the caller.
@@ -74,7 +73,8 @@ export mutation withdraw(edit db: State, edit tx: Tx, id: Text) {
   drop(edit db, edit tx, id, proposal, :withdrawn, "")
 }
 
-fn check_against_list(db: State, id: Str, proposal: Proposal) {
+fn check_against_list(db: State, list: AreaList, id: Str, proposal: Proposal) {
+  require list.area_id == proposal.area_id
   claim if succeeds { rules.is_cleared(db, id, proposal) }
 
   // It doesn't hold up a name that's cleared, unless that's on the list already.
@@ -83,22 +83,21 @@ fn check_against_list(db: State, id: Str, proposal: Proposal) {
   }
 
   name = Name(proposal.name)
-  keys = db.streets.keys_in(:under(proposal.area_id))
-  for done, key in keys {
-    invariant every i in 0..done { rules.is_cleared_beside(db, id, proposal, keys[i]) }
-
-    street = db.streets.get(key) else continue
-    listed = Name(street.name)
-    if likeness.is_duplicate(name, listed) {
-      fail calls.invalid("{street.name} is already a street in this area.")
+  for done, street in list.streets {
+    invariant every i in 0..done {
+      rules.is_cleared_beside(db, id, proposal, (list.area_id, list.streets[i].id))
     }
 
-    if not likeness.resembles(name, listed) { continue }
-    match db.ruling(id, key.1) {
+    if likeness.is_duplicate(name, street.name) {
+      fail calls.invalid("{street.text} is already a street in this area.")
+    }
+
+    if not likeness.resembles(name, street.name) { continue }
+    match db.ruling(id, street.id) {
       :consented => {}
       :objected =>
-        fail calls.invalid("A dispatcher objects to {proposal.name} beside {street.name}.")
-      :unanswered => fail lacks_consent(proposal.name, street.name)
+        fail calls.invalid("A dispatcher objects to {proposal.name} beside {street.text}.")
+      :unanswered => fail lacks_consent(proposal.name, street.text)
     }
   }
 }

@@ -272,8 +272,8 @@ fn Model.close(edit self, person: Int, proposal: Int, status: Status) {
   }
 }
 
-// One for each objection to their proposals, and one for each decision, except that names which were
-// approved together share one.
+// One for each objection to their proposals, and one for each decision, except that names which
+// were approved together share one.
 pub fn Model.mail_count(self, person: Int) -> Int {
   own = @proposals.filter(it => it.developer == person)
   own.sum(it => it.answers.count(answer => answer.verdict is :object))

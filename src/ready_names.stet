@@ -2,6 +2,7 @@
 import calls
 import server/backend { Tx }
 import ./access
+import ./area_list { AreaList }
 import ./decisions
 import ./names/likeness
 import ./names/reading { Name }
@@ -49,9 +50,11 @@ fn listed_choices(db: State, id: Str, listed: [Text]) -> List<(Text, Proposal)> 
 
 // Parts the choices that can be approved, one after the other, from those that can't.
 fn sift(db: State, tx: Tx, choices: [(Text, Proposal)]) -> (List<(Text, Proposal)>, List<Skipped>) {
+  [(_, first), ..] = choices else return ([], [])
+  list = AreaList(db, first.area_id)
   var passing = List<(Text, Proposal)>(), skipped = List<Skipped>()
   for (id, choice) in choices {
-    match obstacle(db, tx, id, passing) {
+    match obstacle(db, tx, list, id, passing) {
       none => passing.push((id, choice))
       some(why) => skipped.push(Skipped { name: choice.name, why })
     }
@@ -61,8 +64,9 @@ fn sift(db: State, tx: Tx, choices: [(Text, Proposal)]) -> (List<(Text, Proposal
 }
 
 // Says why this name couldn't be approved once the earlier ones had been.
-fn obstacle(db: State, tx: Tx, id: Str, earlier: [(Text, Proposal)]) -> Text? {
-  proposal = decisions.approvable(db, tx, id) catch refusal { return refusal.message }
+fn obstacle(db: State, tx: Tx, list: AreaList, id: Str, earlier: [(Text, Proposal)]) -> Text? {
+  proposal = access.proposal_to(db, tx, id, :decide) catch refusal { return refusal.message }
+  decisions.check_is_ready(db, list, id, proposal) catch refusal { return refusal.message }
 
   // An earlier name isn't a street yet, so no dispatcher can have consented to a clash with it.
   name = Name(proposal.name)

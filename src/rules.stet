@@ -1,6 +1,7 @@
 // The tests behind `State.rules`. Each compares the State before a change with the State after it.
 import server/saved_state { Tx }
 import /share/submission_limits { max_open_choices }
+import ./area_list { AreaList }
 import ./names/likeness
 import ./names/reading { Name }
 import ./roles { Role }
@@ -243,13 +244,27 @@ pub fn decisions_are_registrars(before: State, after: State, tx: Tx) -> Bool {
   })
 }
 
-// This goes by the list as it is after the change, so it would also stop one change from approving
+// This goes by the list as it is after the change, so it also stops one change from approving
 // two similar names together.
 pub fn approvals_have_consent(before: State, after: State) -> Bool {
+  list = AreaList(after, area_of_approvals(before, after) else "")
   after.proposals.all_changes(before.proposals, (id, _, now) => {
     proposal = now else return true
-    proposal.status is not :approved or may_stand(after, id, proposal)
+    if proposal.status is not :approved { return true }
+    if proposal.area_id == list.area_id { return may_stand(after, list, id, proposal) }
+    may_stand(after, AreaList(after, proposal.area_id), id, proposal)
   })
+}
+
+// An area in which this change approves names. That only decides which list is read in advance.
+fn area_of_approvals(before: State, after: State) -> Text? {
+  var area_id: Text? = none
+  _ = after.proposals.all_changes(before.proposals, (_, _, now) => {
+    if now?.status == :approved { area_id = now?.area_id }
+    true
+  })
+
+  area_id
 }
 
 // The brief's rule: among the area's other streets there's no duplicate, and each look-alike has
@@ -268,19 +283,18 @@ pub spec fn is_cleared_beside(db: State, id: Str, proposal: Proposal, key: (Text
   key.1 == id or (is_new and (has_consent or not likeness.resembles(name, listed)))
 }
 
-fn may_stand(db: State, id: Str, proposal: Proposal) -> Bool {
+fn may_stand(db: State, list: AreaList, id: Str, proposal: Proposal) -> Bool {
   claim result == is_cleared(db, id, proposal)
 
   name = Name(proposal.name)
-  keys = db.streets.keys_in(:under(proposal.area_id))
-  for done, key in keys {
-    invariant every i in 0..done { is_cleared_beside(db, id, proposal, keys[i]) }
+  for done, street in list.streets {
+    invariant every i in 0..done {
+      is_cleared_beside(db, id, proposal, (list.area_id, list.streets[i].id))
+    }
 
-    street = db.streets.get(key) else continue
-    (street_id, listed) = (key.1, Name(street.name))
-    if street_id == id { continue }
-    if likeness.is_duplicate(name, listed) { return false }
-    if likeness.resembles(name, listed) and db.ruling(id, street_id) is not :consented {
+    if street.id == id { continue }
+    if likeness.is_duplicate(name, street.name) { return false }
+    if likeness.resembles(name, street.name) and db.ruling(id, street.id) is not :consented {
       return false
     }
   }

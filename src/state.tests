@@ -186,7 +186,7 @@ test "only a registrar decides, on another's proposal" {
 fn approve(edit db: State, ids: [Str]) {
   for id in ids {
     proposal = db.proposals.get(id) else panic("it's in the sample")
-    db.streets.put(("north", id), Street { ..recorded(proposal.name), origin: :approved })
+    db.streets.put((proposal.area_id, id), Street { ..recorded(proposal.name), origin: :approved })
     set_status(edit db, id, :approved)
   }
 }
@@ -198,6 +198,17 @@ test "no name passes without consent to each clash" {
 
   id = each("unanswered", "disputed", "duplicate")
   expect broken_rule("reg", :registrar, db => approve(edit db, [id])) == rule
+}
+
+test "if one change approves names in two areas, each goes by its own area's list" {
+  var sample = sample_state()
+  (south, name) = (each("a", "z"), each("Oak Way", "Elm Way"))
+  sample.streets.insert(("south", "elm"), recorded("Elm Road"))
+  sample.proposals.insert(south, Proposal { ..anns(name), area_id: "south" })
+  north = each("oaks", "unanswered")
+  broken = broken_from(sample, "reg", :registrar, db => approve(edit db, [north, south]))
+  is_cleared = name == "Oak Way" and north == "oaks"
+  expect broken == if is_cleared { "" } else { "no name passes without consent to each clash" }
 }
 
 // Dee has given this answer to Yew Lane and to Fir Lane, beside Yew Walk, which has been retired.

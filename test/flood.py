@@ -81,8 +81,24 @@ def run_one_street(registrar, ann, dee):
     assert len(dee.call("submission_files/open", id=id)["streets"][0]["choices"]) == WITHDRAWN + OPEN
 
 
+def run_ready_names(registrar, ann, dee):
+    """Three of the largest submissions, with costly names that are all ready and all unlike."""
+    area = registrar.call("areas/add", name="Metro")
+    registrar.call("streets/record", area_id=area, names=made_up_names(STREETS))
+    words = [f"{a}{b}o{c}{b}{c}{a}" for a in "aeiouy" for b in "bdlmr" for c in "bdlmr"]
+    for first in range(0, 150, 50):
+        names = [f"NW NW N N {word} J R Rd Rd Rd Rd" for word in words[first:first + 50]]
+        streets = [{"location": "x" * 200, "names": [it, f"{it} 2", f"{it} 3"]} for it in names]
+        id = ann.call("submissions/submit", area_id=area, development="Junk", streets=streets)
+        listed = [it["id"] for it in registrar.call("submission_files/open", id=id)["to_approve"]]
+        report = registrar.call("ready_names/approve", id=id, listed=listed, note="x" * 1000)
+        assert report == {"approved": names, "skipped": []}, report
+        assert ann.call("submission_files/letter", id=id)["overview"]["named_count"] == 50
+
+
 play(run_flood)
 play(run_numbered_roads)
 play(lambda *people: run_submissions(*people, costly_name))
 play(lambda *people: run_submissions(*people, lambda number: f"County Road {1000 + number}"))
 play(run_one_street)
+play(run_ready_names)

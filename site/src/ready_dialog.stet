@@ -43,12 +43,17 @@ pub view ReportNotice(report: Report) {
     if report.approved.is_empty() {
       <Verdict tone={:neutral} title="No name was approved">"Nothing has changed."</Verdict>
     } else {
-      <Verdict tone={:success} title="{report.approved.size.with_noun("name was", "names were")} approved">
+      <Verdict
+        tone={:success}
+        title="{report.approved.size.with_noun("name was", "names were")} approved"
+      >
         {report.approved.join(", ")}
       </Verdict>
     }
     for skipped in report.skipped key skipped.name {
-      <Verdict tone={:warning} title="{skipped.name} wasn't approved in this step">{skipped.why}</Verdict>
+      <Verdict tone={:warning} title="{skipped.name} wasn't approved in this step">
+        {skipped.why}
+      </Verdict>
     }
   </div>
 }
