@@ -6,7 +6,23 @@ import ./state { State }
 pub data ReadStreet { id: Text, text: Text, name: Name }
 pub data AreaList { area_id: Text, streets: List<ReadStreet> }
 
+// It has each street that its area lists, and no other.
+pub spec fn AreaList.is_of(self, db: State) -> Bool {
+  opaque
+
+  every street in @streets {
+    db.streets.row((@area_id, street.id)) is some(saved) and street.name == Name(saved.name)
+  }
+    and every id: Text {
+      if db.streets.row((@area_id, id)) is not none {
+        any street in @streets { street.id == id }
+      }
+    }
+}
+
 pub fn AreaList.new(db: State, area_id: Str) -> AreaList {
+  claim result.area_id == area_id and result.is_of(db)
+
   streets = db.streets.keys_in(:under(area_id)).map(key => {
     street = db.streets.get(key) else panic("its key was just found")
     ReadStreet { id: key.1, text: street.name, name: Name(street.name) }

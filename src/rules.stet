@@ -248,6 +248,8 @@ pub fn decisions_are_registrars(before: State, after: State, tx: Tx) -> Bool {
 // two similar names together.
 pub fn approvals_have_consent(before: State, after: State) -> Bool {
   list = AreaList(after, area_of_approvals(before, after) else "")
+  prove list.is_of(after)  // so `may_stand` means just what `is_cleared` says
+
   after.proposals.all_changes(before.proposals, (id, _, now) => {
     proposal = now else return true
     if proposal.status is not :approved { return true }
@@ -284,12 +286,15 @@ pub spec fn is_cleared_beside(db: State, id: Str, proposal: Proposal, key: (Text
 }
 
 fn may_stand(db: State, list: AreaList, id: Str, proposal: Proposal) -> Bool {
-  claim result == is_cleared(db, id, proposal)
+  proved require list.area_id == proposal.area_id
+  claim if list.is_of(db) { result == is_cleared(db, id, proposal) }
 
+  proof unfold list.is_of(db)
   name = Name(proposal.name)
   for done, street in list.streets {
     invariant every i in 0..done {
-      is_cleared_beside(db, id, proposal, (list.area_id, list.streets[i].id))
+      key = (list.area_id, list.streets[i].id)
+      if list.is_of(db) { is_cleared_beside(db, id, proposal, key) }
     }
 
     if street.id == id { continue }

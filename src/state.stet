@@ -339,6 +339,8 @@ pub fn State.open_choices_for(self, street: PlannedStreet) -> List<(Text, Propos
     @proposals.row(found.0) == found.1 and @has_choice(street, found.0, :open)
   }
 
+  claim result.is_empty() == every id: Text { not @has_choice(street, id, :open) }
+
   @choices_for(street).filter(((_, proposal)) => proposal.status is :open)
 }
 
@@ -402,6 +404,9 @@ pub fn State.objections(self, id: Str, proposal: Proposal) -> List<(Text, Street
   claim every street_id: Text {
     @objection_stands(id, proposal, street_id) == any found in result { found.0 == street_id }
   }
+
+  claim result.is_empty()
+    == every street_id: Text { not @objection_stands(id, proposal, street_id) }
 
   keys = @answers.keys_in(:under(id))
   prove every street_id: Text {

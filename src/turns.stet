@@ -42,7 +42,7 @@ pub fn release_reserves(edit db: State, edit tx: Tx, street: PlannedStreet) {
 
 // If it should be, the proposal has closed as not needed, and its history says so. Else it's as it
 // was.
-spec fn is_released_if(before: State, after: State, id: Text, should_be: Bool) -> Bool {
+pub spec fn is_released_if(before: State, after: State, id: Text, should_be: Bool) -> Bool {
   growth = after.history.count_in(:under(id)) - before.history.count_in(:under(id))
   if not should_be {
     return after.proposals.row(id) == before.proposals.row(id) and growth >= 0
@@ -53,7 +53,7 @@ spec fn is_released_if(before: State, after: State, id: Text, should_be: Bool) -
     and growth > 0
 }
 
-spec fn only_adds_own_events(before: State, after: State) -> Bool {
+pub spec fn only_adds_own_events(before: State, after: State) -> Bool {
   every key: (Text, Text) {
     after.history.row(key) == before.history.row(key)
       or (before.history.row(key) is none
