@@ -4,7 +4,7 @@ A town's street name registry. It catches new names that look or sound like exis
 
 - **Developers** see a name's clashes as they type it, propose it, and follow it to a decision. They can submit a whole development at once, with second and third choices for each street, and print the letter for its plat.
 - **Dispatchers** consent or object to each clash. They see the two spellings and Soundex codes side by side, and can have both names read aloud.
-- **The registrar** keeps each dispatch area's list of streets, appoints the dispatchers, and makes the final decision.
+- **The registrar** keeps each dispatch area's list of streets, appoints the dispatchers, and makes the final decision. They can approve all of a submission's ready names in one step.
 
 NOTES.md has the rules, and the choices that were made where SPEC.md is silent.
 
@@ -33,7 +33,7 @@ The check has three limits:
 
 Open http://127.0.0.1:8081 and sign in with those details, which make you the registrar. Add an area under Streets, paste in its streets, and invite a dispatcher under People. Developers create their own accounts. `stet run` prints the mail that it would send, and needs Node 22.15 or later.
 
-To check a change, run `stet prove --thorough` and `stet test --thorough --scripts`. The scripts use Chromium and Python 3. After a change to the layout, also run `stet test src/submission_files.tests --browser`, which tries the submissions' screens on phones and tablets.
+To check a change, run `stet prove --thorough` and `stet test --thorough --scripts`. The scripts use Chromium and Python 3. After a change to the layout, also run `stet test src/submission_files.tests src/ready_names.tests --browser --only phone`, which tries the submissions' screens on phones and tablets.
 
 ## What's proved
 
@@ -78,6 +78,8 @@ These are proved for every mutation, and src/state.stet also checks them at each
 - Two similar proposals in an area can't be approved one after the other with no answer from a dispatcher (src/safety.stet).
 - Retiring the street that a dispatcher objected about doesn't let the name be approved (src/safety.stet).
 - Whatever else is saved, approving a name fails if its planned street has an approved name or a better open choice (src/safety.stet).
+- "Approve ready names" approves no name that isn't in the list that the page sent, and never two that resemble each other. That the page sends just the names that it showed is only tested.
+- Its reply reports as approved just the names that it approved. It queues one mail with those names for the submission's developer, or none if there are none, and no mail for any single name. How the page and the mail word that is only tested.
 - The check against the list never holds up a new name that has every consent it needs, and the search for objections finds just those that stand.
 - An answer is saved as it was given, for the pair that it named and no other.
 - Each query and mutation opens plans, history and submissions only if its own caller is their developer, a dispatcher or a registrar. src/main.stet lists the twelve that open any, and no other code can.
@@ -91,11 +93,12 @@ A new street never takes a retired one's id, and so never gets its consents. No 
 ## What's only tested
 
 - The lists of endings, abbreviations and directions, and how accents, punctuation, initials and numerals are read. So that Ave A duplicates Avenue A is only tested, as is that N Park clashes with North Park, and that unrelated names don't clash.
-- That valid requests are accepted, that each query shows the right clashes, what the history says, and which of its entries are marked as the developer's. src/histories.tests compares drawn histories with a plain model. They have two areas, two developers and two dispatchers, and they record, retire, propose, submit, add choices, answer, comment, approve, reject, withdraw, change roles and restart.
+- That valid requests are accepted, that each query shows the right clashes, what the history says, and which of its entries are marked as the developer's. src/histories.tests compares drawn histories with a plain model. They have two areas, two developers and two dispatchers, and they record, retire, propose, submit, add choices, answer, comment, approve names alone and from a list, reject, withdraw, change roles and restart.
 - That a submission's names are saved in the order that they were typed, which faults a refusal points out, when a history says that a name became current, that reserves are on no desk, which look-alikes a choice is shown, and what the letter says.
+- Which names "Approve ready names" lists, that it approves every listed name that it can, in order and with the note, and the reasons that it gives for the rest.
 - That a developer can't tell who made another's proposal, what dispatchers ruled on it, or whether it's in a submission. Nor is it proved that no count or refusal hints at its plans or history. src/access.tests plays scenes that differ only in such a secret, and compares the replies.
 - That the server starts on data that two earlier releases saved (src/old_data/), and how it shows the duplicates, objections and histories there.
-- Several people acting at once, old screens, lost replies, crashes, the mail, an area of 5,000 streets, and a submission of 150 names.
+- Several people acting at once, old screens, lost replies, crashes, the mail, an area of 5,000 streets, a submission of 150 names, and 50 approvals in one step.
 - The limit on a developer's comments, and that officials can still work after one developer has made all the costly proposals that they may (test/flood.py).
 - What the page shows. Nothing about it is proved, and reading aloud and the print dialog, which are the browser's own, aren't tested either.
 
@@ -103,9 +106,9 @@ A street that the registrar records as already existing needs no consent, so the
 
 ## The code
 
-Start at src/state.stet and src/rules.stet, which have the data and its rules. src/access.stet says who may do what, src/names/ compares names, and src/turns.stet has a planned street's choices take turns. Most other files in src/ export what the screens in site/src/ call.
+Start at src/state.stet and src/rules.stet, which have the data and its rules. src/access.stet says who may do what, src/names/ compares names, and src/turns.stet has a planned street's choices take turns. An approval is checked and saved in src/decisions.stet, whether it's made alone or by src/ready_names.stet. Most other files in src/ export what the screens in site/src/ call.
 
-The page uses Stet's look, data tables, dialogs, menus, toasts, drafts and icons. It leaves out diff_view, which marks changed words and lines where a clash needs single letters, and combobox, since a town's few areas fit a plain select. The desk's columns aren't tabs, so that all three stay in view. The letter is a plain list, since a data table is either paged or draws only the rows in view. A street's three choices are labeled fields, which leaves nothing for sortable to do.
+The page uses Stet's look, data tables, dialogs, menus, toasts, drafts and icons. It leaves out diff_view, which marks changed words and lines where a clash needs single letters, and combobox, since a town's few areas fit a plain select. The desk's columns aren't tabs, so that all three stay in view. The letter and the ready names are plain lists, since a data table is either paged or draws only the rows in view. A street's three choices are labeled fields, which leaves nothing for sortable to do.
 
 ## Putting it online
 Stet's pages are experimental, and `stet doc KNOWN.pages` lists their known bugs.
