@@ -37,54 +37,61 @@ To check a change, run `stet prove --thorough` and `stet test --thorough --scrip
 
 ## What's proved
 
-Each proof is about calls that return, and takes Stet's store and sign-in at their word.
+The proofs are about the server, and nothing about the page is proved. They take Stet's store and sign-in at their word, and don't say that a call will finish or that a valid request is accepted.
+
+They also go by the app's own test of whether two names duplicate or resemble each other. That test is only partly proved, as the next list says, and a pair that it misses needs no consent. REVIEWS.md has some, such as W 42 St and West 42nd Street.
 
 ### About names
 
 These are in src/names/, mostly in promises.stet. A *stem* is a form in which a name is compared, such as the name without its ending.
 
 - Whether two names duplicate or resemble each other is the same with the names swapped.
-- A name duplicates itself. Two names that have the same letters and digits, once case, accents, punctuation and spaces are taken out, always resemble each other. They're duplicates if neither has a gap between two digits, or if they come out the same when only those gaps are kept. That the right gaps are kept, and that they tell names apart, is only tested.
-- Two names resemble each other if what's left of them, without the directions and The at the front or the directions and endings at the back, has the same letters, is one letter apart or shares a Soundex code. This is proved from the typed text, for any name that has an ordinary word. It leaves out names such as Park Lane and North Road, which have only endings, directions or The.
-- They also resemble each other if they're one letter apart once abbreviations or numbers are written out. This is proved only for a name that's any directions or The, then ordinary words, then any endings.
-- For every name, two stems that have no leading direction make a clash if they share a code, are spelled the same or are one letter apart.
-- Nothing but a duplicate, a name that would be one without its gaps between digits, a shared code or a close spelling is a clash. If both names have a leading direction, a code that includes one doesn't count.
+- Two names that have the same letters and digits always resemble each other. They're duplicates unless they differ in a gap between two digits, as Road 1.5 and Road 15 do.
+- Set aside the directions and The at the front of two names, and the directions and endings at the back. If what's left is the same, is one letter apart or shares a Soundex code, the names resemble each other. This leaves out names such as Park Lane and North Road, which have only endings, directions or The.
+- They also resemble each other if what's left is one letter apart once abbreviations and numbers are written out. This is proved only if it has no ending, direction, The, Mt or Ft in it, and no direction follows it.
+- Any two names resemble each other if they have stems without a leading direction that are the same, are one letter apart or share a code.
+- Nothing else is a clash: two names that resemble each other are duplicates, differ only in gaps between digits, or have stems that are spelled alike or share a code. If both begin with a direction, its sound doesn't count.
 - A word's Soundex code follows the US National Archives' rules. Two spellings are one letter apart exactly when a letter is changed, added or dropped.
-- The shortcut that finds a list's look-alikes finds just those that trying every pair would, each once. The one that finds a proposal's clashes gives just the names that trying each would. That it's given the right area's streets is only tested.
+- The quick searches for a list's look-alikes and a proposal's clashes find just what comparing every pair would. That they're given the right area's streets is only tested.
 - No name has more than 73 stems.
 
-These proofs take as given the word lists, the splitting of text into plain words, and the spelling of numbers. They don't say which other stems a name has, which of those count as having a direction, or that unrelated names are told apart.
+These proofs start from a name's plain words. How case, accents and punctuation are taken out, where its gaps are found, how numbers are spelled and what's in the word lists are only tested. So are which other stems a name has, which of them count as having a direction, and that unrelated names are told apart.
 
 ### About every change
 
-These are proved for every mutation, and src/state.stet also checks them at each change.
+These are proved for every change that the server can make, and src/state.stet also checks them as it runs.
 
 - No street joins a list that has a duplicate of it, whether it's recorded or approved. No new proposal duplicates a street or an open proposal in its area, and no street is recorded that duplicates an open proposal there. Duplicates that an earlier release saved are kept.
-- A proposal is never approved if it duplicates a street in its area, or resembles one without consent to that very pair. That goes by the list at the moment of approval, and holds for a name in a submission as for any other.
-- A proposal is never approved while a dispatcher objects to it beside a street that it resembles, whether that street is listed or retired.
+- A proposal is never approved if it resembles a street in its area without consent to that very pair. That goes by the list at the moment of approval, and holds for a name in a submission too.
 - Consent means that at least one dispatcher has answered, and none objects.
+- A proposal is never approved while a dispatcher objects to it beside a street that it resembles, whether that street is listed or retired. The objection holds up only that proposal, so a name that's withdrawn and proposed again starts without it.
 - Only a dispatcher answers, in their own name, on someone else's open proposal, and only about a street that it resembles. If that street is retired, only a dispatcher who still objects can answer. Nobody changes another's answer.
-- Only a registrar changes the areas, the lists or someone else's name, or decides on a proposal, and never on their own. No area is removed.
+- Only a registrar approves or rejects a proposal, and never one of their own.
+- Only a registrar changes the areas, their lists, or the name that another person goes by. No area is removed.
 - Only a developer proposes, and only its developer withdraws a proposal.
 - A street or a proposal never changes its name or its area. A decision is final, and an approved name joins the list.
-- A name is never approved for a planned street that has another approved name, or while a better choice for that street is open. No reserve is answered.
-- An approval leaves none of its planned street's choices open, and a name only closes as not needed if its planned street has an approved one.
+- A planned street never gets a second approved name, or one while a better choice for it is open. No dispatcher answers on a name that's in reserve.
+- An approval closes its planned street's other open choices. A name closes as "Not needed" only if its planned street has an approved name.
 - Only a developer submits, in their own name, and only they add choices. A submission never changes, and nor does a choice's rank or planned street.
 - History is never rewritten, and it grows whenever a proposal is made or closed, or an answer changes. A retired street leaves a record of who retired it.
-- A proposal's plans and history are saved under its own developer. A new release also checks that of the rows that were saved before it.
+- A proposal's plans and history are saved as its own developer's private data. A new release also checks that of what was saved before it.
+
+These go by the role that a person has at the time. That only a registrar can give someone a role is only tested.
 
 ### About particular calls
 
-- Two similar proposals in an area can't be approved one after the other with no answer from a dispatcher (src/safety.stet).
-- Retiring the street that a dispatcher objected about doesn't let the name be approved (src/safety.stet).
-- Whatever else is saved, approving a name fails if its planned street has an approved name or a better open choice (src/safety.stet).
-- "Approve ready names" approves no name that isn't in the list that the page sent, and never two that resemble each other. That the page sends just the names that it showed is only tested.
-- Its reply reports as approved just the names that it approved. It queues one mail with those names for the submission's developer, or none if there are none, and no mail for any single name. How the page and the mail word that is only tested.
-- The check against the list never holds up a new name that has every consent it needs, and the search for objections finds just those that stand.
-- An answer is saved as it was given, for the pair that it named and no other.
-- Each query and mutation opens plans, history and submissions only if its own caller is their developer, a dispatcher or a registrar. src/main.stet lists the twelve that open any, and no other code can.
-- A desk carries at most 50 clashes for any one name.
-- A developer's desk, table of proposals and earlier attempts list only their own proposals, and they can't open another's case file. Nor can they list or open another's submission, or get its letter.
+The first three are in src/safety.stet.
+
+- Two similar proposals in an area can't be approved one straight after the other with no answer from a dispatcher.
+- Retiring the street that a dispatcher objected about doesn't let that proposal be approved.
+- Whatever else is saved, approving a name fails if its planned street has an approved name or a better open choice.
+- "Approve ready names" approves only names in the list that the page sent, and never two that resemble each other. That the page sends just the names that it showed is only tested.
+- Its reply gives as approved just the names that it approved. It asks for one mail with those names to the submission's developer, or for none if there are none. That the mail is then sent to them, and what it and the page say, is only tested.
+- Comparing a name with its area's list never holds it up if it's no duplicate and has every consent that it needs. The search for objections finds just those that stand.
+- A dispatcher's consent or objection is saved as it was given, for that pair of names and no other. That their reason is saved with it is only tested.
+- A proposal's plans and history, and a submission's development and locations, are opened only for their developer, a dispatcher or a registrar. src/main.stet lists the twelve calls that open them. That no other reply gives away who proposed a name, or which names belong together, isn't proved.
+- A developer's desk, table of proposals and earlier attempts list only their own proposals. They can't open another's proposal, list or open another's submission, or get its letter.
+- A desk offers at most 50 clashes to answer for any one name.
 
 ## What's only checked at run time
 
@@ -96,9 +103,9 @@ A new street never takes a retired one's id, and so never gets its consents. No 
 - That valid requests are accepted, that each query shows the right clashes, what the history says, and which of its entries are marked as the developer's. src/histories.tests compares drawn histories with a plain model. They have two areas, two developers and two dispatchers, and they record, retire, propose, submit, add choices, answer, comment, approve names alone and from a list, reject, withdraw, change roles and restart.
 - That a submission's names are saved in the order that they were typed, which faults a refusal points out, when a history says that a name became current, that reserves are on no desk, which look-alikes a choice is shown, and what the letter says.
 - Which names "Approve ready names" lists, that it approves every listed name that it can, in order and with the note, and the reasons that it gives for the rest.
-- That a developer can't tell who made another's proposal, what dispatchers ruled on it, or whether it's in a submission. Nor is it proved that no count or refusal hints at its plans or history. src/access.tests plays scenes that differ only in such a secret, and compares the replies.
+- That a developer can't tell who made another's proposal, what dispatchers ruled on it, or whether it's in a submission. Nor is it proved that no count or refusal hints at its plans or history. src/access.tests plays scenes that differ only in such a secret, and compares the replies. Those miss a leak: streets that were approved in one step can be told to share a submission (REVIEWS.md).
 - That the server starts on data that two earlier releases saved (src/old_data/), and how it shows the duplicates, objections and histories there.
-- Several people acting at once, old screens, lost replies, crashes, the mail, an area of 5,000 streets, a submission of 150 names, and 50 approvals in one step.
+- Several people acting at once, old screens, lost replies, crashes, the mail, an area of 5,000 streets, a submission of 150 names, and 50 approvals in one step. An area's page fails once about 2,100 of its streets all resemble each other (REVIEWS.md).
 - The limit on a developer's comments, and that officials can still work after one developer has made all the costly proposals that they may (test/flood.py).
 - What the page shows. Nothing about it is proved, and reading aloud and the print dialog, which are the browser's own, aren't tested either.
 
