@@ -42,3 +42,41 @@ I saw each of these. They follow from choices or limits that README.md or NOTES.
 3. **Should more names that sound the same go to a dispatcher?** These pairs are all clear: Phillips Road and Filips Road, 1000 Road and One Thousand Road, OakRoad and Oak Lane, North Green and Green, Avenue A and A Avenue, and NW Highway and West Road, though N.W. Highway clashes with West Road.
 4. **Is North E Street the same name as North East Street?** It's refused as a duplicate, so a town that has both can't list both. E Street only clashes with East Street.
 5. **Are limits for each account enough, when anyone may join?** Beside 5,000 streets, each account that made 500 costly proposals added nearly a second to a dispatcher's desk. With 14 such accounts, it took 12 seconds to load.
+
+## 2027-01-08, second review, of e0dd972
+
+The code is the same as in the first review, so its findings stand. I looked elsewhere, with the built server and a real pointer in Chromium. I tried:
+- A dispatcher's screens while others approve, withdraw and answer, and while the server restarts, their session ends, or their role changes.
+- Mail through a stand-in SMTP relay that puts off or refuses one developer's address, and across a restart. Mail that was put off arrived once, and held up nobody else's.
+- Inviting a taken address or the same one twice, changing ADMIN_EMAIL, and 40 races in which two registrars demote each other. One was always left.
+- Pasting 1,000 lines, the downloaded list, a draft in two tabs, double clicks, and typing on a slow or dead network.
+- About 100 pairs of names as address lists write them.
+- 48,000 proposals, with which a desk loads in about 2 seconds, and a name with 2,000 clashes.
+
+### Bugs, worst first
+
+**1. A dispatcher's click can consent to a clash that they never read.**
+- Input: Riverside lists Horne Street. Ann proposes Heron Way, and Bo proposes Heron Lane, which gets its consent. A dispatcher opens Heron Way's page, and points at Consent beside Horne Street. The registrar approves Heron Lane, and half a second later the dispatcher clicks.
+- Right answer: the click consents beside Horne Street, or is stopped because the clashes have changed. SPEC.md asks for consent "to that particular clash", and site/src/queue.stet says that it keeps clashes in place so that none is consented to unread.
+- What it did: the new clash with Heron Lane took the old one's place, with its Consent button under the pointer. The click saved consent to Heron Way beside Heron Lane, the closer pair, and left Horne Street unanswered. It asked nothing first, though a toast then named the pair. Once Horne Street had consent too, Heron Way was approved.
+- It also happens on the desk, and at a phone's width. On the desk, a withdrawal does it too: with Pine Road, Oak Lane and Elm Court waiting on one clash each, Ann withdrew Pine Road, and a click meant for Oak Lane made Elm Court ready.
+
+**2. North Highway W is approved beside Highway W, and no dispatcher sees it.**
+- Input: record Highway W. Propose North Highway W, and approve it.
+- Right answer: it needs consent, as N Highway W does. Rule 13 says that a name never escapes a dispatcher by the way that its direction is written. North Highway D beside Highway D needs consent too, and so does North Avenue W beside Avenue W.
+- What it did: it found no clash, and listed both. That's so for the letters N, S, E and W and no others, and whichever name comes first. South Hwy E was approved beside Highway E, and North Road E beside Road E.
+
+**3. Road 00.5 isn't a duplicate of Road 0.5.** This is another case of the first review's bug 4, with a number under 1,000.
+- Input: record Road 0.5, and propose Road 00.5.
+- Right answer: it's refused, as Road 01.5 is beside Road 1.5. NOTES.md says that leading zeros are ignored.
+- What it did: it accepted the proposal, with an ordinary clash.
+
+### For the owner to decide
+
+I saw each of these. None breaks a rule in README.md or NOTES.md.
+
+1. **Should the app know more of the usual abbreviations?** Each of these was approved with no clash, beside the street that it abbreviates: Co Rd 5 (County Road 5), St Rd 7 (State Road 7), Oak Vw (Oak View), Oak Holw (Oak Hollow) and Elm Pky (Elm Parkway). Elm Grn, Elm Cmns, Elm Pk and Ste Anne Rd are clear of theirs too. README.md says that only the listed abbreviations are known, but SPEC.md says that an exact duplicate is always refused.
+2. **Should a pasted list say how many lines it skipped?** I pasted 300 streets, with "Martin Luther King, Jr. Blvd" and "38 1/2 Street" among them. Those two were marked only far down a preview that shows six lines at a time. The button said "Record 298 streets", and then the text was cleared. Martin Luther King Jr Blvd was later approved as a new name, with no clash. Should a comma and a slash be allowed, too?
+3. **May one person both consent to a name and approve it?** A dispatcher consented to Pine Road's clashes, was made a registrar, and approved it. Rule 8 only covers their own proposals.
+4. **Should Enter send a whole submission?** Pressing it after the first street's first choice submitted the development with that one street, and asked nothing. No street can be added afterward, so the developer has to withdraw and start again, or have two letters for one plat.
+5. **Should the first registrar be able to give their name?** Each registrar that ADMIN_EMAIL adds is called "Town Registrar", and no screen changes that. Histories and the letter go by that name, so two such registrars can't be told apart there.
