@@ -22,6 +22,7 @@ There are none.
 16. A developer learns nothing of another's submission, except that its names are proposed.
 17. "Approve ready names" approves no name that the registrar wasn't shown in its list.
 18. The page and the mail report as approved just the names that were.
+19. A dispatcher's click is never saved for a clash that has only just taken another's place.
 
 | | Developer | Dispatcher | Registrar |
 |-|-|-|-|
@@ -70,6 +71,7 @@ A visitor who hasn't signed in sees nothing.
 - A proposal can't be edited. Its developer corrects a detail in a comment, or withdraws it and proposes again. Comments close with the proposal.
 - A developer may have 500 proposals that are open or were made in the past day, and may comment 100 times on each. Those limits are for each account. Officials' comments have no limit.
 - A name with over 50 clashes is counted on a dispatcher's desk, and answered on its own page.
+- When the clashes on a dispatcher's desk or on a proposal's page change, other than by an answer that was given there, the page says so. For two seconds after the latest such change, Consent and Object save nothing there, and say why. A reason that's being typed stays with its pair.
 - An objection needs a reason, which the developer sees. A dispatcher can change their own answer until the proposal closes.
 - The registrar may reject any open proposal, even one that has every consent, and has to give a reason. A rejected or withdrawn name can be proposed again, and starts with no answers, but officials are shown the earlier attempt and whether a dispatcher objected.
 - A developer gets an email when a dispatcher objects and when the registrar decides. Officials get none, and work from their desk.

@@ -33,7 +33,7 @@ The check has three limits:
 
 Open http://127.0.0.1:8081 and sign in with those details, which make you the registrar. Add an area under Streets, paste in its streets, and invite a dispatcher under People. Developers create their own accounts. `stet run` prints the mail that it would send, and needs Node 22.15 or later.
 
-To check a change, run `stet prove --thorough` and `stet test --thorough --scripts`. The scripts use Chromium and Python 3. After a change to the layout, also run `stet test src/submission_files.tests src/ready_names.tests --browser --only phone`, which tries the submissions' screens on phones and tablets.
+To check a change, run `stet prove --thorough` and `stet test --thorough --scripts`. The scripts use Chromium and Python 3. After a change to the layout, also run `stet test src/submission_files.tests src/ready_names.tests --browser --only phone`, which tries the submissions' screens on phones and tablets, and `stet test src/changing_clashes.tests --browser`, which moves clashes under a real pointer.
 
 ## What's proved
 
@@ -107,6 +107,7 @@ A new street never takes a retired one's id, and so never gets its consents. No 
 - That the server starts on data that two earlier releases saved (src/old_data/), and how it shows the duplicates, objections and histories there.
 - Several people acting at once, old screens, lost replies, crashes, the mail, an area of 5,000 streets, a submission of 150 names, and 50 approvals in one step. An area's page fails once about 2,100 of its streets all resemble each other (REVIEWS.md).
 - The limit on a developer's comments, and that officials can still work after one developer has made all the costly proposals that they may (test/flood.py).
+- That a click isn't saved for a clash that has just taken another's place. The page sees to that, in site/src/clash_watch.stet, since the server can't tell what was on the screen.
 - What the page shows. Nothing about it is proved, and reading aloud and the print dialog, which are the browser's own, aren't tested either.
 
 A street that the registrar records as already existing needs no consent, so the registrar is trusted with the list. Soundex is rough, too. It misses some pairs that sound alike, such as Phillips and Filips.

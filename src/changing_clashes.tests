@@ -10,6 +10,7 @@ import ./people { invited }
 import ./streets
 import ./town { Town, answering, clashes_of, proposing }
 import ./proposals
+import ./decisions
 
 with scenarios, test_tabs
 
@@ -128,7 +129,7 @@ fn Scene.check_is_held(self, verdict: Verdict, change: fn()) {
   for pair in before { @tab.type("Reason for {pair}", pair) }
 
   change()
-  wait(100ms)
+  wait(500ms)
   expect is_warned(@tab)
   after = @pairs()
   for pair in after {
@@ -199,6 +200,32 @@ test "the two seconds run from the latest change" {
   })
 }
 
+test "Back holds answers only if the clashes have changed since the screen was left" {
+  (screen, is_changed) = (each(Screen.all), each(false, true))
+  play(() => {
+    (scene, pair) = (Scene(screen), "Heron Way beside Horne Street")
+    scene.tab.click("Streets")
+    if is_changed { scene.make(:approval) }
+    scene.tab.back()
+    wait(1s)
+    scene.tab.type("Reason for {pair}", pair)
+    scene.press(:consent, pair)
+    expect scene.saved_reasons().is_empty() == is_changed and is_warned(scene.tab) == is_changed
+  })
+}
+
+test "a screen that's opened afresh holds nothing" {
+  play(() => {
+    (scene, pair) = (Scene(:desk), "Heron Way beside Horne Street")
+    scene.tab.click("Streets")
+    scene.make(:approval)
+    scene.tab.click("Desk")
+    scene.tab.type("Reason for {pair}", pair)
+    scene.press(:consent, pair)
+    expect scene.saved_reasons() == [pair] and not is_warned(scene.tab)
+  })
+}
+
 test "a dispatcher's own answers hold up nothing, and nor does a change that moves no clash" {
   screen = each(Screen.all)
   play(() => {
@@ -253,6 +280,25 @@ test "nor does one that waits on the desk" {
     town.withdraw("Pine Road")
     wait(delay)
     click_in_place(tab)
+    expect ids.all(id => answers(town, id).is_empty()) and is_warned(tab)
+  })
+}
+
+test "answers are held if the desk gets shorter, and that scrolls the clashes" {
+  test_tabs.browser_only()
+  play(() => {
+    town = Town(["Oak Road", "Elm Street"])
+    ids = ["Oak Lane", "Elm Court"].map(name => town.propose(name))
+    ready = List.filled_by(8, at => town.propose("Zinc Way {at}"))
+    (tab, button) = (town.dee.open_tab("/"), "Consent to Elm Court beside Elm Street")
+    tab.resize(1280, 1500)
+    tab.scroll_by(css("h1"), 0.0, 2000.0)
+    was = tab.bounding_box(button)
+    for id in ready { town.ann.send(Server.decisions.withdraw(id)) }
+
+    wait(1s)
+    expect tab.bounding_box(button) != was
+    tab.click(button)
     expect ids.all(id => answers(town, id).is_empty()) and is_warned(tab)
   })
 }

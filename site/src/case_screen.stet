@@ -4,6 +4,7 @@ import ../../src/case_files { CaseFile }
 import ../../src/decisions
 import ../../src/proposals { Summary }
 import ./clash_card { ClashCard }
+import ./clash_watch { clash_watch }
 import ./decision_form { DecisionForm }
 import ./layout { Shell }
 import ./notices { EarlierAttempt, Elsewhere, Rivals }
@@ -14,6 +15,7 @@ view CaseScreen(id: Text) at "/proposals/{id}" in Shell {
   live file = await Server.case_files.open(id)
   live summary = @file.summary
   live may_answer = @file.allowed.has(:answer) and @summary.stage is not :duplicate
+  live watch = clash_watch(id, if @may_answer { @file.clashes } else { [] }, @file.rivals.size)
 
   <title>{@summary.name}</title>
   <header>
@@ -25,7 +27,7 @@ view CaseScreen(id: Text) at "/proposals/{id}" in Shell {
       <Standing summary={@summary}/>
       for attempt in @file.earlier { <EarlierAttempt attempt={attempt}/> }
       for clash in @file.clashes key clash.question.street_id {
-        <ClashCard name={@summary.name} clash={clash} may_answer={@may_answer}/>
+        <ClashCard name={@summary.name} clash={clash} may_answer={@may_answer} watch={@watch}/>
       }
       <Rivals rivals={@file.rivals}/>
       <Elsewhere areas={@file.other_areas}/>

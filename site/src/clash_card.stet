@@ -4,9 +4,10 @@ import icons { Icon }
 import widgets/relative_time { RelativeTime }
 import widgets/toasts
 import ../../src/clashes { Answer, Clash, Note, Ruling, Verdict }
+import ./clash_watch { clash_watch }
 import ./signs { Comparison, ListenButton }
 
-pub view ClashCard(name: Text, clash: Clash, may_answer: Bool) {
+pub view ClashCard(name: Text, clash: Clash, may_answer: Bool, watch: clash_watch) {
   var is_changing = false
   live headline =
     clash.likeness.map(it => Text(signs.headline(it.reason))) else "No longer clashes with"
@@ -30,7 +31,7 @@ pub view ClashCard(name: Text, clash: Clash, may_answer: Bool) {
     }
     for at, answer in clash.answers key at { <AnswerLine answer={answer}/> }
     if @can_answer and (clash.question.my_verdict is none or @is_changing) {
-      <AnswerForm name={name} clash={clash} on.done={@is_changing = false}/>
+      <AnswerForm name={name} clash={clash} watch={watch} on.done={@is_changing = false}/>
     } else if @can_answer {
       <div>
         <button
@@ -65,13 +66,14 @@ view AnswerLine(answer: Answer) {
 }
 
 // The reason is a textarea, so that pressing Enter in it can't give consent.
-view AnswerForm(name: Text, clash: Clash, on.done) {
+view AnswerForm(name: Text, clash: Clash, watch: clash_watch, on.done) {
   live decision = calls.deciding_on(clash.question)
   live pair = "{name} beside {clash.street}"
 
   action send(verdict: Verdict, note: Note) {
     skip if running
 
+    watch.begin_answer(clash.question)
     done = if verdict is :consent {
       "You consented to {@pair}."
     } else {

@@ -24,6 +24,7 @@ view DeskScreen(edit area: Text = "") at "/" in Shell {
   live work = await Server.desk.load()
   live open = @work.open.map(case => case.summary).filter(it => standing.is_in(it, @area))
   live closed = @work.closed.filter(it => standing.is_in(it, @area))
+  live is_empty = @work.open.is_empty() and @work.closed.is_empty()
 
   <title>"Your desk"</title>
   <header>
@@ -38,11 +39,13 @@ view DeskScreen(edit area: Text = "") at "/" in Shell {
       </select>
     }
   </header>
-  if @work.open.is_empty() and @work.closed.is_empty() {
+  if @me.role is :dispatcher {
+    <Queue cases={@work.open} area_id={@area} is_desk_empty={@is_empty}/>
+  }
+  if @is_empty {
     <EmptyDesk role={@me.role} has_areas={not @choices.is_empty()}/>
     return
   }
-  if @me.role is :dispatcher { <Queue cases={@work.open} area_id={@area}/> }
   <div class="board">
     for stage in open_stages {
       <Tray stage={stage} summaries={@open.filter(it => it.stage == stage)}/>

@@ -2,12 +2,13 @@
 import ../../src/clashes { Clash }
 import ../../src/desk { OpenCase }
 import ./clash_card { ClashCard }
+import ./clash_watch { clash_watch }
 import ./notices { EarlierAttempt }
 import ./standing { Byline }
 
 // A clash stays in its place once it's answered, until the screen is next opened. Otherwise the
 // next one would slide under the pointer, and a second click could consent to it unread.
-pub view Queue(cases: List<OpenCase>, area_id: Text) {
+pub view Queue(cases: List<OpenCase>, area_id: Text, is_desk_empty: Bool) {
   var answered_before = answered_keys(cases)
   live shown =
     without(@answered_before, cases).filter(case => standing.is_in(case.summary, area_id))
@@ -15,7 +16,10 @@ pub view Queue(cases: List<OpenCase>, area_id: Text) {
     cases.filter(case => case.waiting_on_page > 0 and standing.is_in(case.summary, area_id))
   live waiting = @shown.sum(case => case.to_answer.count(clash => clash.ruling is :unanswered))
     + @long_cases.sum(case => case.waiting_on_page)
+  live watch = clash_watch("desk {area_id}", @shown.flat_map(case => case.to_answer), cases.size)
 
+  // An empty desk still has a queue, so that the first clash to arrive is a change like any other.
+  if is_desk_empty { return }
   <section>
     <h2>
       if @waiting == 0 {
@@ -24,7 +28,9 @@ pub view Queue(cases: List<OpenCase>, area_id: Text) {
         "{@waiting.with_noun("clash", "clashes")} to answer"
       }
     </h2>
-    for case in @shown + @long_cases key case.summary.id { <QueuedCase case={case}/> }
+    for case in @shown + @long_cases key case.summary.id {
+      <QueuedCase case={case} watch={@watch}/>
+    }
   </section>
 }
 
@@ -44,7 +50,7 @@ fn without(keys: [(Text, Text)], cases: [OpenCase]) -> List<OpenCase> {
   })
 }
 
-view QueuedCase(case: OpenCase) {
+view QueuedCase(case: OpenCase, watch: clash_watch) {
   <div class="queued">
     <div>
       <a href="/proposals/{case.summary.id}"><strong>{case.summary.name}</strong></a>
@@ -53,7 +59,7 @@ view QueuedCase(case: OpenCase) {
     <div class="stack">
       for attempt in case.earlier { <EarlierAttempt attempt={attempt}/> }
       for clash in case.to_answer key clash.question.street_id {
-        <ClashCard name={case.summary.name} clash={clash} may_answer={true}/>
+        <ClashCard name={case.summary.name} clash={clash} may_answer={true} watch={watch}/>
       }
       if case.waiting_on_page > 0 {
         <div class="card">
