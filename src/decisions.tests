@@ -56,6 +56,35 @@ test "a look-alike needs consent, even if some of its letters could be an abbrev
   })
 }
 
+// Tries each pair both ways round, in an area of its own.
+fn check_need_consent(pairs: [(Str, Str)]) {
+  first = Town([])
+  for at, (street, name) in pairs + pairs.map(((a, b)) => (b, a)) {
+    town = Town { ..first, area_id: first.registrar.send(Server.areas.add("Area {at}")) }
+    town.registrar.send(Server.streets.record(town.area_id, [street]))
+    id = town.propose(name)
+    expect town.approve(id) fails e
+      and e.message == "{name} resembles {street}, and no dispatcher has consented to that yet."
+    town.consent(id, street)
+    town.approve(id)
+  }
+}
+
+test "a number needs consent beside its ordinal, and passes once it has that" {
+  play(() => {
+    check_need_consent([
+      ("West 42nd Street", "W 42 St"),
+      ("West 42nd Street", "E 42 St"),
+      ("West 42nd Street", "West Forty-Two Street"),
+      ("Fifth Avenue", "5 Avenue"),
+      ("Fifth Avenue", "5 Street"),
+      ("Second Street", "2d St"),
+      ("Twentieth Street", "20 Street"),
+      ("1200th Street", "1200 Street"),
+    ])
+  })
+}
+
 test "a name needs the same consent wherever its direction stands among its endings" {
   play(() => {
     town = Town(["Oak Road North"])

@@ -150,6 +150,26 @@ test "an abbreviation is spelled and sounded as its whole word" {
   expect reason("Ctr St", "Cutter Lane") is none
 }
 
+test "a plain number clashes with its ordinal, and doesn't duplicate it" {
+  (a, b) = each(
+    ("W 42 St", "West 42nd Street"),
+    ("E 42 St", "West 42nd Street"),
+    ("West Forty-Two Street", "West 42nd Street"),
+    ("5 Avenue", "Fifth Avenue"),
+    ("5 Street", "Fifth Avenue"),
+    ("2d St", "Second Street"),
+    ("20 Street", "Twentieth Street"),
+    ("1200 Street", "1200th Street"),
+  )
+  expect reason(a, b) == :same_stem
+}
+
+test "an ordinal isn't spelled or sounded as its plain number" {
+  expect reason("W 42nd St", "West 42nd Street") == :duplicate
+  expect reason(each("6 Avenue", "Fire Lane"), "Fifth Avenue") is none
+  expect reason("Pine Road", "Ninth Street") is none
+}
+
 test "endings, directions and a leading The are ignored" {
   (a, b) = each(
     ("Oak Road", "Oak Lane"),
