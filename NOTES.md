@@ -16,7 +16,7 @@ There are none.
 10. A decision is final, and an approved name goes on its area's list at that moment.
 11. A proposal's history is never rewritten, and no street leaves a list without a record of who retired it and why.
 12. A developer never sees who made another's proposal, what it's for, or what was said about it.
-13. A name never escapes a dispatcher by the way that its direction is written, apart from the limit on two-part directions that README.md gives.
+13. A name never escapes a dispatcher by the way that its direction is written, or by whether its number is ordinal, apart from the limits that README.md gives.
 14. A planned street never gets two approved names, nor a name while a better choice for it is open.
 15. A name in a submission needs every consent that it would need alone.
 16. A developer learns nothing of another's submission, except that its names are proposed.
@@ -44,7 +44,9 @@ A visitor who hasn't signed in sees nothing.
 - A name has up to 60 Latin letters, digits, spaces and the marks `- . ' &`.
 - Case, spacing, punctuation, accents, abbreviations and numerals don't make a name different: `N. 5th St` duplicates `North Fifth Street`, and S Park Road duplicates Spark Road.
 - The exception is a gap between two digits, whether it's a space, a dot, a hyphen or an apostrophe. Road 1.5 clashes with Road 15, and duplicates Rd 1-5 and Road One Five. Route 20-1 clashes with Route 21, and so with Route Twenty-One.
-- Leading zeros are ignored, so Road 1.05 duplicates Road 1.5. An & is the word "and" and not a gap, so Route 1&9 only clashes with Route 1-9.
+- A plain number clashes with its ordinal, and doesn't duplicate it. So 42, Forty-Two, 42nd, 42d and Forty-Second are one number, as any is in digits, or up to 999 in words. That's no new way to be one letter apart or share a code, so Fire Lane is clear of Fifth Avenue.
+- A "d" makes an ordinal only after a 2 or a 3. A suffix that stands apart, as in 2 D Street, is tried both as a suffix and as a word.
+- Leading zeros are mostly ignored, so Road 1.05 duplicates Road 1.5. They may leave only a clash, as County Road 01200 has with County Road 1200, and Road 00.5 with Road 0.5. An & is the word "and" and not a gap, so Route 1&9 only clashes with Route 1-9.
 - An objection stands until its author lifts it by consenting, or its two names no longer resemble each other. A consent stands whatever becomes of its dispatcher.
 - A retired street stays among an open proposal's clashes only while a dispatcher objects, and is marked as retired there and on the desks. Only those who still object can answer it, and lifting an objection isn't consent to any listed street.
 - Spaced initials that begin a name are read as directions if they can be, and are also spelled as initials. So W. E. B. Du Bois Ave clashes with WEB Du Bois Lane. If only an ending follows, as in N A Street, they're a direction and a letter.

@@ -22,9 +22,12 @@ After a name, endings and directions are ignored in any order, so Oak North Road
 
 Initials and route numbers are read both with their gaps and without, so U.S. Hwy 1 duplicates US Highway 1, and Route66 duplicates Rte 66. But a gap between two digits makes a different name, so Road 1.5 only clashes with Road 15.
 
-The check has three limits:
+A plain number clashes with its ordinal, so W 42 St needs consent beside West 42nd Street, and 2d St beside Second Street.
+
+The check has these limits:
 - **Words that are run together aren't split.** So OakRoad doesn't clash with Oak Lane, nor StJohn Road with Saint John Road.
 - **Numbers over 999 aren't compared as they're said.** So 1000 Road doesn't clash with One Thousand Road.
+- **A leading zero may leave only a clash.** So County Road 01200 isn't a duplicate of County Road 1200, nor Road 00.5 of Road 0.5.
 - **A two-part direction that's the whole name has slightly different clashes in each spelling.** N.W. Highway may be W Highway, so it clashes with West Road, and its duplicate NW Highway doesn't. N.E. Avenue East likewise has clashes that N.E. Avenue E lacks.
 
 ## Starting it
@@ -39,7 +42,7 @@ To check a change, run `stet prove --thorough` and `stet test --thorough --scrip
 
 The proofs are about the server, and nothing about the page is proved. They take Stet's store and sign-in at their word, and don't say that a call will finish or that a valid request is accepted.
 
-They also go by the app's own test of whether two names duplicate or resemble each other. That test is only partly proved, as the next list says, and a pair that it misses needs no consent. REVIEWS.md has some, such as W 42 St and West 42nd Street.
+They also go by the app's own test of whether two names duplicate or resemble each other. That test is only partly proved, as the next list says, and a pair that it misses needs no consent. The limits above give some.
 
 ### About names
 
@@ -50,12 +53,12 @@ These are in src/names/, mostly in promises.stet. A *stem* is a form in which a 
 - Set aside the directions and The at the front of two names, and the directions and endings at the back. If what's left is the same, is one letter apart or shares a Soundex code, the names resemble each other. This leaves out names such as Park Lane and North Road, which have only endings, directions or The.
 - They also resemble each other if what's left is one letter apart once abbreviations and numbers are written out. This is proved only if it has no ending, direction, The, Mt or Ft in it, and no direction follows it.
 - Any two names resemble each other if they have stems without a leading direction that are the same, are one letter apart or share a code.
-- Nothing else is a clash: two names that resemble each other are duplicates, differ only in gaps between digits, or have stems that are spelled alike or share a code. If both begin with a direction, its sound doesn't count.
+- Nothing else is a clash: two names that resemble each other are duplicates, differ only in gaps between digits, or have stems that are spelled alike, are the same once their numbers are made plain, or share a code. If both begin with a direction, its sound doesn't count.
 - A word's Soundex code follows the US National Archives' rules. Two spellings are one letter apart exactly when a letter is changed, added or dropped.
 - The quick searches for a list's look-alikes and a proposal's clashes find just what comparing every pair would. That they're given the right area's streets is only tested.
 - No name has more than 73 stems.
 
-These proofs start from a name's plain words. How case, accents and punctuation are taken out, where its gaps are found, how numbers are spelled and what's in the word lists are only tested. So are which other stems a name has, which of them count as having a direction, and that unrelated names are told apart.
+These proofs start from a name's plain words. How case, accents and punctuation are taken out, where its gaps are found, how numbers are spelled and made plain, and what's in the word lists are only tested. So are which other stems a name has, which of them count as having a direction, and that unrelated names are told apart.
 
 ### About every change
 
@@ -99,7 +102,7 @@ A new street never takes a retired one's id, and so never gets its consents. No 
 
 ## What's only tested
 
-- The lists of endings, abbreviations and directions, and how accents, punctuation, initials and numerals are read. So that Ave A duplicates Avenue A is only tested, as is that N Park clashes with North Park, and that unrelated names don't clash.
+- The lists of endings, abbreviations and directions, and how accents, punctuation, initials and numerals are read. So that Ave A duplicates Avenue A is only tested, as is that N Park clashes with North Park and 5 Avenue with Fifth Avenue, and that unrelated names don't clash.
 - That valid requests are accepted, that each query shows the right clashes, what the history says, and which of its entries are marked as the developer's. src/histories.tests compares drawn histories with a plain model. They have two areas, two developers and two dispatchers, and they record, retire, propose, submit, add choices, answer, comment, approve names alone and from a list, reject, withdraw, change roles and restart.
 - That a submission's names are saved in the order that they were typed, which faults a refusal points out, when a history says that a name became current, that reserves are on no desk, which look-alikes a choice is shown, and what the letter says.
 - Which names "Approve ready names" lists, that it approves every listed name that it can, in order and with the note, and the reasons that it gives for the rest.

@@ -78,6 +78,7 @@ pub fn reason_for(a: Stem, b: Stem, both_directed: Bool) -> Reason? {
 
   if a.written == b.written or a.spoken == b.spoken { return :same_stem }
   if a.key == b.key or a.literal == b.literal { return :same_stem }
+  if a.plain_keys.any(key => b.plain_keys.has(key)) { return :same_stem }
   if are_one_apart(a.written, b.written) or are_one_apart(a.spoken, b.spoken) { return :one_letter }
   if both_directed and parts != [:absent, :absent] { return none }
   if a.code is not none and a.code == b.code { :same_sound } else { none }

@@ -9,16 +9,60 @@ const below_twenty: [Str] = [
 const tens: [Str] = ["twenty", "thirty", "forty", "fifty", "sixty", "seventy", "eighty", "ninety"]
 
 const digits = ascii_set("0123456789")
+const zeros = ascii_set("0")
+const ordinal_suffixes: [Str] = ["st", "nd", "rd", "th"]
 
 // Spells out the number that a word begins with, without spaces, so "21st" gives "twentyfirst".
 // People say a number over 999 in several ways, so that stays as it's written.
 pub fn spell_out(word: Str) -> Text {
   number = leading_number(word) else return word
   rest = word[word.bytes.skip(0, digits)..]
-  match rest {
-    "st" | "nd" | "rd" | "th" => ordinal(cardinal(number))
-    else => cardinal(number) + rest
+  if ordinal_suffixes.has(rest) { ordinal(cardinal(number)) } else { cardinal(number) + rest }
+}
+
+// Returns the words with each number made plain, so that 42, 42d and Forty Second read the same, or
+// no reading if they have no number. A suffix that stands apart may be a word, as in 2 D Street, so
+// that gives two readings.
+pub fn plain_readings(words: [Text]) -> List<List<Text>> {
+  if words.all(word => plain_number(word) is none) { return [] }
+
+  var (apart, joined) = (List<Text>(), List<Text>())
+  for at, word in words {
+    plain = plain_number(word) else word
+    apart.push(plain)
+    if at == 0 or not makes_ordinal(words[at - 1], word) { joined.push(plain) }
   }
+
+  if joined == apart { [apart] } else { [apart, joined] }
+}
+
+// A number that's spelled out is in capitals, or First Ida would be read as Oneida.
+fn plain_number(word: Str) -> Text? {
+  size = word.bytes.skip(0, digits)
+  if size == 0 { return plain_by_spelling.get(word) }
+
+  (number, rest) = (word[..size], word[size..])
+  plain = leading_number(number).map(it => cardinal(it).upper_ascii())
+    else number[number.bytes.skip(0, zeros)..]
+  if makes_ordinal(number, rest) { plain } else { plain + rest }
+}
+
+// Signs also write 2nd and 23rd as 2d and 23d.
+fn makes_ordinal(number: Str, suffix: Str) -> Bool {
+  is_short = suffix == "d" and (number.ends_with("2") or number.ends_with("3"))
+  (is_short or ordinal_suffixes.has(suffix)) and number.bytes.all(c => c.is_digit())
+}
+
+const plain_by_spelling: Map<Text, Text> = file_spellings()
+
+fn file_spellings() -> Map<Text, Text> {
+  var filed = Map<Text, Text>()
+  for spelled in List.filled_by(1000, number => cardinal(number)) + ["hundred"] {
+    filed[spelled] = spelled.upper_ascii()
+    filed[ordinal(spelled)] = spelled.upper_ascii()
+  }
+
+  filed
 }
 
 // Spells out the words and runs them together, but for a space between two numbers that would be

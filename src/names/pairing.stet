@@ -186,6 +186,7 @@ fn add_stem(edit all: Set<Clue>, stem: Stem, with_every_code: Bool) {
 
   all.add(stem.key.bytes)
   all.add(stem.literal.bytes)
+  for key in stem.plain_keys { all.add(key.bytes) }
   if stem.code is some(code) and (with_every_code or stem.direction is :absent) {
     all.add(code.bytes)
   }

@@ -14,7 +14,8 @@ fn check_against_every_pair(texts: [Text]) {
 
 const words: [Str] = [
   "Northgate", "Easton", "Oak", "Oaks", "Soak", "Pine", "Vine", "Penny", "1st", "Fist", "14th",
-  "15th", "A", "B", "Ave A", "Avenue A", "St A", "Street A", "JR Oak", "J.R. Oak", "1.5", "15",
+  "15th", "A", "B", "Ave A", "Avenue A", "St A", "Street A", "JR Oak", "J.R. Oak", "1.5", "15", "5",
+  "Fifth", "2 d", "Second",
 ]
 
 test "it finds just what comparing every pair would" {

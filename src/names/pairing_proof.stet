@@ -70,6 +70,7 @@ spec fn is_stem_clue(clue: Clue, stem: Stem, with_every_code: Bool) -> Bool {
   is_code
     or clue == stem.key.bytes
     or clue == stem.literal.bytes
+    or (any key in stem.plain_keys { clue == key.bytes })
     or is_spelling(clue, stem.written)
     or is_spelling(clue, stem.spoken)
 }
@@ -154,6 +155,7 @@ proof fn stems_lead(a: Name, b: Name, ours: Stem, theirs: Stem) {
 spec fn shared_clue(a: Stem, b: Stem) -> Clue {
   if a.key == b.key { return a.key.bytes }
   if a.literal == b.literal { return a.literal.bytes }
+  if a.plain_keys.first_where(key => b.plain_keys.has(key)) is some(key) { return key.bytes }
   shared_spelling(a.written, b.written)
     else shared_spelling(a.spoken, b.spoken)
     else (a.code else "").bytes

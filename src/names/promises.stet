@@ -23,7 +23,11 @@ spec fn share_code(a: Stem, b: Stem) -> Bool { a.code is some(code) and b.code =
 spec fn are_spelled_alike(a: Stem, b: Stem) -> Bool {
   is_same =
     a.written == b.written or a.spoken == b.spoken or a.key == b.key or a.literal == b.literal
-  is_same or are_one_apart(a.written, b.written) or are_one_apart(a.spoken, b.spoken)
+  is_same_number = any key in a.plain_keys { b.plain_keys.has(key) }
+  is_same
+    or is_same_number
+    or are_one_apart(a.written, b.written)
+    or are_one_apart(a.spoken, b.spoken)
 }
 
 // A shared Soundex code is a clash if it includes no direction, or if one of the names has none.

@@ -16,10 +16,11 @@ pub type DirectionPart = absent | leading | lone_half
 // A part of a name that a caller might give for the whole, in lower case and without spaces.
 pub data Stem {
   written: Text,  // with its abbreviations written out, unless it's `as_typed`
-  spoken: Text,   // with its abbreviations and its numbers written out
-  key: Text,      // as it's spoken, but the same for both meanings of St or Dr
+  spoken: Text,  // with its abbreviations and its numbers written out
+  key: Text,  // as it's spoken, but the same for both meanings of St or Dr
   literal: Text,  // as it's spoken if the JR in JR Smith Road is just letters
-  code: Text?,    // none if it includes the name's ending, which mustn't count toward its sound
+  plain_keys: List<Text>,  // its key with no number ordinal, if it has a number
+  code: Text?,  // none if it includes the name's ending, which mustn't count toward its sound
   direction: DirectionPart = :absent,
 }
 
@@ -145,7 +146,7 @@ pub fn Stem.new(words: [Text], has_ending: Bool = false) -> Stem {
   code: Text? = if has_ending { none } else { soundex.code(spoken) }
   key = said(full_words.map(word => vocabulary.either_meaning(word)))
   literal = if words == full_words { spoken } else { said(words) }
-  Stem { written: full_words.join(""), spoken, key, literal, code }
+  Stem { written: full_words.join(""), spoken, key, literal, plain_keys: plain_keys(words), code }
 }
 
 // The W in George W Bush is said as a letter, and the Ave in Ave Maria is spelled as it stands.
@@ -153,7 +154,16 @@ pub fn Stem.as_typed(words: [Text]) -> Stem {
   Stem {
     ..Stem(words.map(word => Text(vocabulary.title(word) else word))),
     written: words.join(""),
+    plain_keys: plain_keys(words),
   }
+}
+
+fn plain_keys(words: [Text]) -> List<Text> {
+  numbers.plain_readings(words).map(reading => {
+    reading
+      .map(word => vocabulary.either_meaning(vocabulary.in_full(vocabulary.title(word) else word)))
+      .join("")
+  })
 }
 
 fn said(words: [Text]) -> Text { words.map(word => numbers.spell_out(word)).join("") }
