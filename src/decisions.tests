@@ -85,6 +85,16 @@ test "a number needs consent beside its ordinal, and passes once it has that" {
   })
 }
 
+test "a lettered road needs consent beside the same road with a direction" {
+  play(() => {
+    check_need_consent([
+      ("Highway W", "North Highway W"), ("Highway W", "N Highway W"), ("Highway W", "NW Highway W"),
+      ("Highway W", "Northwest Highway W"), ("Highway E", "South Hwy E"),
+      ("Highway N", "West Highway N"), ("Highway S", "East Highway S"), ("Road E", "North Road E"),
+    ])
+  })
+}
+
 test "a name needs the same consent wherever its direction stands among its endings" {
   play(() => {
     town = Town(["Oak Road North"])
