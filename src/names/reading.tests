@@ -388,3 +388,43 @@ test "before any one ending, a letter clashes with its direction and doesn't dup
     }
   }
 }
+
+// ## Lettered roads
+
+test "a lettered road clashes with itself after any direction, whatever its letter and ending" {
+  set_time_limit(2m)
+  letter = each("N", "S", "E", "W", "D")
+  ways = directions.flat_map(line => line.split(',').list().map(way => Text(way)))
+  for ending in endings.words() {
+    forms =
+      (abbreviations.first_where(it => it.starts_with("{ending} ")) else ending).words().list()
+    road = Name("{ending} {letter}")
+    for at, way in ways {
+      expect likeness.resembles(Name("{way} {forms[at % forms.size]} {letter}"), road)
+    }
+  }
+}
+
+test "and a direction hides none of its clashes with other roads" {
+  roads: [Str] = ["Highway W", "Hwy E", "Highway D", "Road N", "Rd S", "St E", "Avenue E South"]
+  others = (roads + ["Highway 9", "Reed Lane", "Street of Dreams"]).map(it => Name(it))
+  for road in roads {
+    for way in directions.flat_map(line => line.split(',').list().map(way => Text(way))) {
+      (bare, directed) = (Name(road), Name("{way} {road}"))
+      expect others.all(it => likeness.resembles(directed, it) or not likeness.resembles(bare, it))
+      expect clash("{way} {road}", "South {road}")
+    }
+  }
+}
+
+test "with no letter after it, an ending still isn't the name" {
+  after = each("", "East", "NW", "N.W.")
+  for ending in endings.words() {
+    expect not clash("North {ending} {after}", "South {ending} {after}")
+  }
+}
+
+test "a letter after the ending makes no duplicate of one before it" {
+  expect not likeness.is_duplicate(Name("E Street N"), Name("East Street N"))
+  expect Name("North Street E").code() == "N630"
+}
