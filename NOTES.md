@@ -59,8 +59,10 @@ A visitor who hasn't signed in sees nothing.
 - A direction just before the ending is ignored, so Key West Road clashes with Kay Lane.
 - A name is tried with at most the last three words of its leading directions, and with up to two of its endings or all of them.
 - A two-part direction is also tried without its first half, however it's written, so NW Gate Road resembles Westgate Lane. Sharing a half isn't a clash.
-- A direction with only an ending after it is the name itself, so North Road doesn't resemble South Road, and NW Highway duplicates Northwest Highway. N E Street is tried both as Northeast Street and as E Street, and North Avenue E both as Avenue E and as North Avenue.
-- An ending is never tried as the name after a direction, so North Meadows is clear of South Meadows and of Meadows Lane.
+- A direction with only an ending after it is the name itself, so North Road doesn't resemble South Road, and NW Highway duplicates Northwest Highway. N E Street is tried both as Northeast Street and as E Street.
+- A road that's lettered N, S, E or W is also tried without a direction before it, whatever its ending. So North Highway W is tried both as Highway W and as North Highway, and clashes with Highway D and South Highway E too. North Highway West clashes with Highway W, and is clear of South Highway West.
+- A letter after an ending is also read as a direction, so Avenue N duplicates Avenue North.
+- Unless a letter follows it, an ending is never tried as the name after a direction, so North Meadows is clear of South Meadows and of Meadows Lane.
 - A lone N, S, E or W before two or more endings is only a direction. So N Park Road is clear of A Street, and E Street Extension clashes with E Street because that may be East Street.
 - Any dispatcher may answer a clash in any area. If dispatchers disagree, the objection wins, and only its author can lift it. If they've left, the name has to be proposed again.
 - A street that already exists is recorded without consent. The list shows who recorded or retired each street, and which resemble each other.

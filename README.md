@@ -18,6 +18,8 @@ Before a name, NW, N.W., N W, Northwest, North West and North-West are one direc
 
 A lone N, S, E or W that's followed only by one ending, and perhaps a last direction, is tried both as the letter and as the direction. So N Park clashes with North Park, and E Street with East Street, but neither pair is a duplicate. Before two or more endings it's only a direction, so N Park Road duplicates North Park Road and is clear of A Street.
 
+A road that's lettered N, S, E or W is tried without a direction before it, as any other is, so North Highway W clashes with Highway W.
+
 After a name, endings and directions are ignored in any order, so Oak North Road clashes with Oak Road North and with Oak Lane.
 
 Initials and route numbers are read both with their gaps and without, so U.S. Hwy 1 duplicates US Highway 1, and Route66 duplicates Rte 66. But a gap between two digits makes a different name, so Road 1.5 only clashes with Road 15.
@@ -28,6 +30,7 @@ The check has these limits:
 - **Words that are run together aren't split.** So OakRoad doesn't clash with Oak Lane, nor StJohn Road with Saint John Road.
 - **Numbers over 999 aren't compared as they're said.** So 1000 Road doesn't clash with One Thousand Road.
 - **A leading zero may leave only a clash.** So County Road 01200 isn't a duplicate of County Road 1200, nor Road 00.5 of Road 0.5.
+- **A road's letter isn't told from a last direction.** So Avenue N duplicates Avenue North.
 - **A two-part direction that's the whole name has slightly different clashes in each spelling.** N.W. Highway may be W Highway, so it clashes with West Road, and its duplicate NW Highway doesn't. N.E. Avenue East likewise has clashes that N.E. Avenue E lacks.
 
 ## Starting it

@@ -94,6 +94,7 @@ pub fn Name.new(text: Str) -> Name {
   if grouping.may_regroup(written) { name.add_reading(regrouped_words(text)) }
   add_new(edit name.stems, typed_stems(written))
   add_new(edit name.stems, lone_letter_stems(written))
+  add_new(edit name.stems, lettered_road_stems(written))
 
   // The bare letters are a key too, as typed and with abbreviations written out, so that no reading
   // of the gaps can hide a duplicate. Only a gap between two digits stays.
@@ -389,7 +390,7 @@ fn typed_stems(words: [Text]) -> List<Stem> {
 // Street has been read as a letter, so this tries it the other way. It also tries North Avenue E as
 // North Avenue East, which is a street called North. The N in N Park Road is only a direction.
 fn lone_letter_stems(words: [Text]) -> List<Stem> {
-  claim result.size <= 4
+  claim result.size <= 2
 
   (start, end) = ending_bounds(words)
   at = start - 1
@@ -401,7 +402,25 @@ fn lone_letter_stems(words: [Text]) -> List<Stem> {
 
   var other_way = read_words(words[at..])
   other_way[0] = if other_way[0] == direction { words[at] } else { Text(direction) }
-  stems_by_endings(other_way)
+  [Stem(other_way[..1]), Stem(other_way, has_ending: true)]
+}
+
+// North Highway W has been read as North Highway West, a street called North. This tries it as
+// Highway W. The N of a last N.W. is only half a direction.
+fn lettered_road_stems(words: [Text]) -> List<Stem> {
+  claim result.size <= 2
+
+  rest = words[lead_size(words)..]
+  [first, _, letter, ..] = rest else return []
+  road = read_words(rest[1..])
+  is_half = rest.get(3)?.size == 1 and is_second_half(road, 2)
+  if vocabulary.direction(first) is none or is_half { return [] }
+  if letter.size == 1 { return [Stem(road[..1]), Stem(road)] }
+
+  // North Highway West duplicates North Highway W, so it's spelled against Highway W as well. As
+  // with half a direction, that doesn't make it resemble South Highway West.
+  if vocabulary.halves(road[1]) is not none { return [] }
+  [Stem { ..Stem(road), code: none, direction: :lone_half }]
 }
 
 // Returns where the words stop without the endings and directions at their back, in whatever order

@@ -417,6 +417,14 @@ test "and a direction hides none of its clashes with other roads" {
   }
 }
 
+test "nor does writing its letter out as a direction hide the bare road" {
+  for (letter, direction) in compass {
+    for ending in endings.words() {
+      expect clash("North {ending} {direction}", "{ending} {letter}")
+    }
+  }
+}
+
 test "with no letter after it, an ending still isn't the name" {
   after = each("", "East", "NW", "N.W.")
   for ending in endings.words() {
