@@ -1,8 +1,10 @@
 """An area of 5,000 streets has to open within ten seconds, however alike they are."""
-import time
-from served_town import play
+import itertools, time
+from served_town import made_up_names, play
 
 DIRECTIONS = ["NW", "NE", "SW", "SE"]
+ENDINGS = """Alley Avenue Bend Circle Close Court Cove Drive Green Grove Hill Lane Loop Mews Park Path
+Place Ridge Road Row Street Way""".split()
 
 
 def ordinal(number):
@@ -55,5 +57,38 @@ def run_grid(registrar, ann, dee):
     assert len(streets) == 3980 and all(it["look_alike_count"] >= 19 for it in streets)
 
 
+def first_5000(*parts):
+    return [" ".join(words) for words in itertools.islice(itertools.product(*parts), 5000)]
+
+
+def run_each_likeness(registrar, ann, dee):
+    """Each way for names to be alike, and the names that take the most room and time to compare."""
+    tails = first_5000(ENDINGS, ENDINGS, ENDINGS)
+    lists = {
+        "One stem": [f"NW NW N N Oak {tail}" for tail in tails],
+        "One letter": [f"{word} {tail}" for tail in tails[:1250] for word in ["Pine", "Vine", "Wine", "Line"]],
+        "One number": [f"{word} {tail}" for tail in tails[:2500] for word in ["5", "Fifth"]],
+        "Long": [f"Doctor Martin Luther King Junior Memorial Route {n} Spur" for n in range(5000)],
+        "Many stems": ["NW " * 7 + "N " * 3 + f"q z{n} " + "Rd " * 8 + "Rd" for n in range(5000)],
+    }
+    for title, names in lists.items():
+        check_all_alike(open_list(ann, record(registrar, title, names)), names)
+
+
+def run_near_misses(registrar, ann, dee):
+    """These share most of their letters, or half a direction, and few of them clash."""
+    words = [name.split()[-2] for name in made_up_names(20000) if "Hill" not in name]
+    lists = {
+        "One tail": [f"{word} Martin Luther King Junior Memorial Parkway" for word in words],
+        "One half": first_5000(["NW", "SW"], ENDINGS, ENDINGS, ENDINGS[:6]),
+    }
+    for title, names in lists.items():
+        names = list(dict.fromkeys(names))[:5000]
+        streets = open_list(ann, record(registrar, title, names))
+        assert len(streets) == 5000 and all(it["look_alike_count"] < 1000 for it in streets)
+
+
 play(run_county_roads)
 play(run_grid)
+play(run_each_likeness)
+play(run_near_misses)
