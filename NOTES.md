@@ -66,6 +66,7 @@ A visitor who hasn't signed in sees nothing.
 - A lone N, S, E or W before two or more endings is only a direction. So N Park Road is clear of A Street, and E Street Extension clashes with E Street because that may be East Street.
 - Any dispatcher may answer a clash in any area. If dispatchers disagree, the objection wins, and only its author can lift it. If they've left, the name has to be proposed again.
 - A street that already exists is recorded without consent. The list shows who recorded or retired each street, and which resemble each other.
+- The list names a street's first three look-alikes, and counts the rest. An area of 5,000 streets opens within ten seconds, however alike they are.
 - Two saved streets that are now duplicates stay listed, marked as look-alikes, until the registrar retires one.
 - An open proposal that now duplicates a street can only be rejected or withdrawn while that street is listed. The desk shows it apart, and doesn't ask dispatchers about it. Of two open proposals that are now duplicates, only one can be approved.
 - A misspelled street is retired and recorded again. Consents that were given against the old entry don't carry over, and objections to it still stand.

@@ -3,7 +3,7 @@ import calls
 import server/backend { Tx, User }
 import ./access
 import ./account
-import ./names/pairing
+import ./names/look_alikes
 import ./names/reading { Name }
 import ./rules
 import ./state { Retirement, State, Street }
@@ -44,11 +44,11 @@ export query register(_: User, db: State, area_id: Text) -> Register {
 fn listed_streets(db: State, area_id: Str) -> List<ListedStreet> {
   rows = db.streets.all().under(area_id).map(row => (row.key().1, row.value()))
   names = rows.map(((_, street)) => Name(street.name))
-  look_alikes = pairing.look_alikes(names)
+  found = look_alikes.find(names)
 
   var listed = List<ListedStreet>()
   for at, (id, street) in rows {
-    alike = look_alikes[at]
+    alike = found[at].list()
     listed.push(ListedStreet {
       id,
       name: street.name,

@@ -1,54 +1,10 @@
-// Finds look-alikes in a whole list, without comparing every pair. This is only for what's shown.
-// At approval, a proposal is still compared with each street.
+// Finds a name's look-alikes in a list, without comparing it with each. This is only for what's
+// shown. At approval, a proposal is still compared with each street.
 part pairing_proof
 
 import /share/letters { are_one_apart }
 import ./likeness
 import ./reading { Name, Stem }
-
-// Returns, for each name, the positions of the others that it resembles, in order.
-pub fn look_alikes(names: [Name]) -> List<List<Int>> {
-  // It finds just what comparing every pair would.
-  claim result.size == names.size
-  claim every at, alike in result {
-    every other: Int { alike.has(other) == are_alike(names, at, other) }
-  }
-
-  claim every alike in result {
-    every i in 1..alike.size { alike[i - 1] < alike[i] }
-  }
-
-  holders = holders_by_clue(names)
-  var found = List.filled(names.size, Set<Int>())
-  for at, name in names {
-    invariant found.size == names.size and has_only_alike(found, names)
-    invariant every i in 0..at {
-      every j in 0..names.size { is_marked_if_led(found, names, i, j) }
-    }
-
-    others = suspects(holders, name)
-    for other in others {
-      invariant found.size == names.size and has_only_alike(found, names)
-      invariant every i in 0..at {
-        every j in 0..names.size { is_marked_if_led(found, names, i, j) }
-      }
-
-      invariant every j in 0..names.size { _rest.has(j) or is_marked_if_led(found, names, at, j) }
-
-      if other != at and not found[at].has(other) and likeness.resembles(name, names[other]) {
-        found[at].add(other)
-        found[other].add(at)
-      }
-    }
-  }
-
-  proof every_pair_is_tried(names)
-  prove every i in 0..names.size {
-    every j: Int { found[i].has(j) == are_alike(names, i, j) }
-  }
-
-  found.map(alike => alike.keys().sorted())
-}
 
 // A list of names, filed so that many others can be tried against it.
 pub type Directory {

@@ -2,26 +2,6 @@
 // that the other is filed under.
 part of pairing
 
-spec fn are_alike(names: [Name], i: Int, j: Int) -> Bool {
-  opaque
-
-  0 <= i < names.size and 0 <= j < names.size and i != j and likeness.resembles(names[i], names[j])
-}
-
-spec fn has_only_alike(found: [Set<Int>], names: [Name]) -> Bool {
-  every i, alike in found {
-    every j in alike {
-      are_alike(names, i, j) and 0 <= j < found.size and found[j].has(i)
-    }
-  }
-}
-
-spec fn is_marked_if_led(found: [Set<Int>], names: [Name], i: Int, j: Int) -> Bool {
-  require 0 <= i < names.size and 0 <= j < names.size and found.size == names.size
-
-  if are_alike(names, i, j) and leads_to(names[i], names[j]) { found[i].has(j) } else { true }
-}
-
 spec fn is_filed_under(name: Name, clue: Clue) -> Bool {
   is_clue(clue, name, not name.has_direction)
 }
@@ -77,34 +57,6 @@ spec fn is_stem_clue(clue: Clue, stem: Stem, with_every_code: Bool) -> Bool {
 
 spec fn is_spelling(clue: Clue, word: [u8]) -> Bool {
   clue == word or any at in 0..word.size { clue == word[..at] + word[at + 1..] }
-}
-
-proof fn every_pair_is_tried(names: [Name]) {
-  claim every i in 0..names.size {
-    every j in 0..names.size {
-      if are_alike(names, i, j) {
-        are_alike(names, j, i) and (leads_to(names[i], names[j]) or leads_to(names[j], names[i]))
-      }
-    }
-  } by {
-    look_alikes_lead(names[i], names[j])
-  }
-}
-
-proof fn look_alikes_lead(a: Name, b: Name) {
-  claim if likeness.resembles(a, b) { likeness.resembles(b, a) }
-  claim if likeness.resembles(a, b) { leads_to(a, b) or leads_to(b, a) }
-
-  gapless_match_leads(a, b)
-  prove every ours in a.stems {
-    every theirs in b.stems {
-      if likeness.reason_for(ours, theirs, a.has_direction and b.has_direction) is not none {
-        leads_to(a, b) or leads_to(b, a)
-      }
-    }
-  } by {
-    stems_lead(a, b, ours, theirs)
-  }
 }
 
 // A name's own clues lead to each look-alike, unless it only sounds like that one's direction.

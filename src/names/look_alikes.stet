@@ -1,0 +1,240 @@
+// Finds all the look-alikes in a list. Thousands of streets may all resemble each other, so this
+// never takes them a pair at a time. It gathers the names that share a clue, and marks them all at
+// once, with a bit for each pair.
+part look_alikes_proof
+
+import bitset { BitSet }
+import /share/letters { are_one_apart }
+import ./likeness
+import ./reading { DirectionPart, Name, Stem }
+
+// The parts of a name that are compared, each with the same part of another.
+type Field = keys | gapless_keys | stem_key | literal | plain_keys | code | written | spoken
+
+// How a name's direction bears on one of its clues.
+data Bearing { part: DirectionPart, has_direction: Bool }
+
+// Some letters from the name that's at this position in the list.
+data Clue { letters: [u8], at: Size, bearing: Bearing }
+
+// Returns, for each name, the positions of the others that it resembles.
+pub fn find(names: [Name]) -> List<BitSet> {
+  // It finds just what comparing every pair would.
+  claim result.size == names.size
+  claim every at, alike in result {
+    every other: Int { alike.has(other) == are_alike(names, at, other) }
+  }
+
+  var found = List.filled(names.size, BitSet())
+  for done, field in Field.all {
+    invariant found.size == names.size
+    invariant every i in 0..names.size {
+      every j: Int {
+        i == j
+          or found[i].has(j) == any earlier in Field.all[..done] { match_in(names, earlier, i, j) }
+      }
+    }
+
+    mark_by(edit found, names, field)
+  }
+
+  proof fields_decide(names)
+  for at, edit alike in found { alike.remove(at) }
+
+  found
+}
+
+fn mark_by(edit found: List<BitSet>, names: [Name], field: Field) {
+  claim found.size == old found.size
+  claim every i in 0..found.size {
+    every j: Int {
+      i == j or found[i].has(j) == ((old found)[i].has(j) or match_in(names, field, i, j))
+    }
+  }
+
+  all = clues(names, field)
+  proof clues_decide(names, field, all)
+  if field is :written | :spoken {
+    mark_close(edit found, all, field, 0)
+  } else {
+    mark_equal(edit found, all, field)
+  }
+}
+
+fn clues(names: [Name], field: Field) -> List<Clue> {
+  claim every clue: Clue { result.has(clue) == is_clue(names, field, clue) }
+
+  var all = List<Clue>()
+  for at, name in names {
+    invariant every clue: Clue {
+      all.has(clue) == (clue.at < at and is_clue(names, field, clue))
+    }
+
+    all.append(parts_of(name, field).map(((letters, part)) => {
+      Clue { letters, at, bearing: Bearing { part, has_direction: name.has_direction } }
+    }))
+  }
+
+  all
+}
+
+fn parts_of(name: Name, field: Field) -> List<([u8], DirectionPart)> {
+  claim every it: ([u8], DirectionPart) { result.has(it) == is_part(name, field, it.0, it.1) }
+
+  var parts = List<([u8], DirectionPart)>()
+  if field is :keys | :gapless_keys {
+    for key in if field is :keys { name.keys[..] } else { name.gapless_keys[..] } {
+      parts.push((key.bytes, :absent))
+    }
+
+    return parts
+  }
+
+  for stem in name.stems {
+    match field {
+      :keys | :gapless_keys => {}
+      :stem_key => parts.push((stem.key.bytes, stem.direction))
+      :literal => parts.push((stem.literal.bytes, stem.direction))
+      :plain_keys => for key in stem.plain_keys { parts.push((key.bytes, stem.direction)) }
+      :code => if stem.code is some(code) { parts.push((code.bytes, stem.direction)) }
+      :written => parts.push((stem.written.bytes, stem.direction))
+      :spoken => parts.push((stem.spoken.bytes, stem.direction))
+    }
+  }
+
+  parts
+}
+
+// Marks the names whose clues are the same or one letter apart, from the letter at `start` on. Two
+// such clues either share that letter and go on alike, or match once it's dropped from one or both.
+// allow(may-not-terminate): each call starts a letter further on, and a name has few.
+fn mark_close(edit found: List<BitSet>, take all: List<Clue>, field: Field, start: Size) {
+  claim found.size == old found.size
+  claim every i in 0..found.size {
+    every j: Int {
+      i == j or found[i].has(j) == ((old found)[i].has(j) or has_close(old all, field, start, i, j))
+    }
+  }
+
+  if all.size < 2 { return }
+
+  mark_if_parting(edit found, all, field, start)
+  spec (marked, whole) = (found, all)
+  groups = by_letter(all, start)
+  proof groups_decide(whole, groups, field, start)
+  spec listed = groups
+  for done, group in take groups {
+    invariant found.size == marked.size
+    invariant every i in 0..found.size {
+      every j: Int {
+        is_new = any at in 0..done { has_close(listed[at], field, start + 1, i, j) }
+        i == j or found[i].has(j) == (marked[i].has(j) or is_new)
+      }
+    }
+
+    mark_close(edit found, group, field, start + 1)
+  }
+}
+
+// Most of the time all the clues share the letter, and then there's nothing to do for it.
+fn mark_if_parting(edit found: List<BitSet>, all: [Clue], field: Field, start: Size) {
+  claim found.size == old found.size
+  claim every i in 0..found.size {
+    every j: Int {
+      was = (old found)[i].has(j)
+      i == j
+        or if found[i].has(j) {
+          was or has_close(all, field, start, i, j)
+        } else {
+          not was and not has_parting(all, field, start, i, j)
+        }
+    }
+  }
+
+  first = all[0].letters.get(start)
+  if first is not none and all.all(clue => clue.letters.get(start) == first) { return }
+
+  tails = all.map(clue => clue.from(start)) + all.map(clue => clue.from(start + 1))
+  proof tails_decide(all, tails, field, start)
+  mark_equal(edit found, tails, field)
+}
+
+fn Clue.from(self, start: Int) -> Clue { Clue { ..self, letters: tail(@letters, start) } }
+
+fn tail(word: [u8], start: Int) -> [u8] {
+  if 0 <= start <= word.size { word[start..] } else { [] }
+}
+
+// Leaves out the clues that end before `start`.
+fn by_letter(take all: List<Clue>, start: Size) -> List<List<Clue>> {
+  claim are_groups(result, old all, start)
+
+  all.filter(clue => start < clue.letters.size).group_by(clue => clue.letters.get(start)).values()
+}
+
+fn mark_equal(edit found: List<BitSet>, all: [Clue], field: Field) {
+  claim found.size == old found.size
+  claim every i in 0..found.size {
+    every j: Int {
+      i == j or found[i].has(j) == ((old found)[i].has(j) or has_equal(all, field, i, j))
+    }
+  }
+
+  groups = all.group_by(clue => clue.letters)
+  for _, same in groups {
+    invariant found.size == old found.size
+    invariant every i in 0..found.size {
+      every j: Int {
+        is_new = any letters, group in groups {
+          not _rest.has(letters) and has_link(group, field, i, j)
+        }
+
+        i == j or found[i].has(j) == ((old found)[i].has(j) or is_new)
+      }
+    }
+
+    mark_all(edit found, same, field)
+  }
+}
+
+fn mark_all(edit found: List<BitSet>, same: [Clue], field: Field) {
+  claim found.size == old found.size
+  claim every i in 0..found.size {
+    every j: Int {
+      i == j or found[i].has(j) == ((old found)[i].has(j) or has_link(same, field, i, j))
+    }
+  }
+
+  if same.size < 2 { return }
+
+  var alike = Map<Bearing, BitSet>()
+  for done, clue in same {
+    invariant found.size == old found.size
+    invariant every bearing, positions in alike {
+      every j: Int { positions.has(j) == is_partner(same, field, bearing, j) }
+    }
+
+    invariant every i in 0..found.size {
+      every j: Int {
+        is_new = any x in same[..done] { x.at == i and is_partner(same, field, x.bearing, j) }
+        found[i].has(j) == ((old found)[i].has(j) or is_new)
+      }
+    }
+
+    if not alike.has(clue.bearing) { alike[clue.bearing] = partners(same, field, clue.bearing) }
+    found[clue.at].add_all(alike[clue.bearing])
+  }
+}
+
+fn partners(same: [Clue], field: Field, bearing: Bearing) -> BitSet {
+  claim every j: Int { result.has(j) == is_partner(same, field, bearing, j) }
+
+  BitSet.of(same.filter(other => counts(field, bearing, other.bearing)).map(other => other.at))
+}
+
+// Whether a shared clue makes a clash, as `likeness.reason_for` has it.
+fn counts(field: Field, a: Bearing, b: Bearing) -> Bool {
+  parts = [a.part, b.part]
+  if parts.has(:lone_half) and not parts.has(:absent) { return false }
+  field is not :code or parts == [:absent, :absent] or not (a.has_direction and b.has_direction)
+}
