@@ -1,6 +1,7 @@
-import calls { Seen }
+import calls { ExportCall, Seen }
+import test_tabs { css }
 import server/access_test { Customer }
-import server/scenarios { Reply, TestClient, anonymous }
+import server/scenarios { Reply, TestClient, anonymous, wait }
 import server/two_worlds
 import ./account { joined, signed_in }
 import ./choice_check
@@ -8,6 +9,7 @@ import ./clashes { Verdict }
 import ./main { play }
 import ./people { invited }
 import ./proposals { Plans }
+import ./ready_names { Report }
 import ./areas
 import ./streets
 import ./town { Town, answering, proposing, submitting }
@@ -145,6 +147,28 @@ test "nor can they tell from the streets' ids which were submitted together" wit
     ids = bo.send(Server.streets.register(town.area_id)).streets.map(street => street.id)
     expect Set.of(ids.map(id => Text(id[..6]))).size == 3
   })
+}
+
+test "nor from the times at which they were listed, of which they're sent just the day"
+    with scenarios, test_tabs {
+  play(() => {
+    (town, bo) = (Town([]), joined("bo"))
+    for names in [["Quarry Road", "Heron Way"], ["Osprey Court", "Alder Close"]] {
+      id = town.submit(names.map(name => [Text(name)]))
+      _ = town.registrar.send(approving_ready(town, id))
+      wait(1m)
+    }
+
+    town.approve(town.propose("Zinc Way"))
+    reply = bo.post_call(Server.streets.register(town.area_id))
+    expect reply.contains("Zinc Way") and not reply.contains("2027-03-01T")
+    expect bo.open_tab("/streets/{town.area_id}").count(css("td", text: "Mar 1, 2027")) == 5
+  })
+}
+
+fn approving_ready(town: Town, id: Str) -> ExportCall<Report> {
+  listed = town.registrar.send(Server.submission_files.open(id)).to_approve.map(it => it.id)
+  Server.ready_names.approve(id, listed, "")
 }
 
 // What a dispatcher may use is listed after `except`, so a route that's added later is refused too.
