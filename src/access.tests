@@ -12,7 +12,7 @@ import ./proposals { Plans }
 import ./ready_names { Report }
 import ./areas
 import ./streets
-import ./town { Town, answering, proposing, submitting }
+import ./town { Town, answering, approving, proposing, submitting }
 import ./submission_files
 import ./submissions { StreetEntry }
 import ./name_check
@@ -163,6 +163,37 @@ test "nor from the times at which they were listed, of which they're sent just t
     reply = bo.post_call(Server.streets.register(town.area_id))
     expect reply.contains("Zinc Way") and not reply.contains("2027-03-01T")
     expect bo.open_tab("/streets/{town.area_id}").count(css("td", text: "Mar 1, 2027")) == 5
+  })
+}
+
+// The streets and their day are the same in both worlds, and nothing else about their approval is.
+test "nor from anything else about which were approved together, in what order, or by whom"
+    with scenarios {
+  set_time_limit(5m)
+  two_worlds.run(play, worlds => {
+    (town, bo, (rex, _)) = (Town([]), joined("bo"), invited("rex", :registrar))
+    first = town.submit([["Quarry Road"], ["Heron Way"]])
+    second = town.submit([["Osprey Court"], ["Alder Close"]])
+    _ = worlds.secretly_either(
+      owner: town.registrar,
+      outsiders: [bo, anonymous()],
+      () => {
+        _ = rex.send(approving_ready(town, first))
+        wait(1h)
+        town.registrar.post_call(approving_ready(town, second))
+      },
+      () => {
+        for name in ["Alder Close", "Heron Way", "Osprey Court"] {
+          town.approve(town.id_of(name))
+          wait(1m)
+        }
+
+        town.registrar.post_call(approving(town.registrar, town.id_of("Quarry Road")))
+      },
+    )
+
+    _ = bo.send(Server.streets.register(town.area_id))
+    _ = bo.send(Server.case_files.open(bo.send(proposing(town.area_id, "Heron Lane"))))
   })
 }
 
