@@ -19,7 +19,7 @@ There are none.
 13. A name never escapes a dispatcher by the way that its direction is written, or by whether its number is ordinal, apart from the limits that README.md gives.
 14. A planned street never gets two approved names, nor a name while a better choice for it is open.
 15. A name in a submission needs every consent that it would need alone.
-16. A developer learns nothing of another's submission, except that its names are proposed.
+16. A developer learns nothing of another's submission, except that its names are proposed. Nothing that they're sent groups its streets more closely than the day that the list shows.
 17. "Approve ready names" approves no name that the registrar wasn't shown in its list.
 18. The page and the mail report as approved just the names that were.
 19. A dispatcher's click is never saved for a clash that has only just taken another's place.
@@ -67,6 +67,7 @@ A visitor who hasn't signed in sees nothing.
 - Any dispatcher may answer a clash in any area. If dispatchers disagree, the objection wins, and only its author can lift it. If they've left, the name has to be proposed again.
 - A street that already exists is recorded without consent. The list shows who recorded or retired each street, and which resemble each other.
 - The list names a street's first three look-alikes, and counts the rest. An area of 5,000 streets opens within ten seconds, however alike they are.
+- Officials also see who approved a street. A developer is sent only the day on which it was approved, and that's the day in UTC. Every other day is the reader's own.
 - Two saved streets that are now duplicates stay listed, marked as look-alikes, until the registrar retires one.
 - An open proposal that now duplicates a street can only be rejected or withdrawn while that street is listed. The desk shows it apart, and doesn't ask dispatchers about it. Of two open proposals that are now duplicates, only one can be approved.
 - A misspelled street is retired and recorded again. Consents that were given against the old entry don't carry over, and objections to it still stand.

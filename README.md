@@ -109,13 +109,15 @@ A new street never takes a retired one's id, and so never gets its consents. No 
 - That valid requests are accepted, that each query shows the right clashes, what the history says, and which of its entries are marked as the developer's. src/histories.tests compares drawn histories with a plain model. They have two areas, two developers and two dispatchers, and they record, retire, propose, submit, add choices, answer, comment, approve names alone and from a list, reject, withdraw, change roles and restart.
 - That a submission's names are saved in the order that they were typed, which faults a refusal points out, when a history says that a name became current, that reserves are on no desk, which look-alikes a choice is shown, and what the letter says.
 - Which names "Approve ready names" lists, that it approves every listed name that it can, in order and with the note, and the reasons that it gives for the rest.
-- That a developer can't tell who made another's proposal, what dispatchers ruled on it, or whether it's in a submission. Nor is it proved that no count or refusal hints at its plans or history. src/access.tests plays scenes that differ only in such a secret, and compares the replies. Those miss a leak: streets that were approved in one step can be told to share a submission (REVIEWS.md).
+- That a developer can't tell who made another's proposal, what dispatchers ruled on it, or whether it's in a submission. Nor is it proved that no count or refusal hints at its plans or history. src/access.tests plays scenes that differ only in such a secret, and compares the replies. One secret is which names were approved together, and when, and by whom.
 - That the server starts on data that two earlier releases saved (src/old_data/), and how it shows the duplicates, objections and histories there.
 - Several people acting at once, old screens, lost replies, crashes, the mail, an area of 5,000 streets, a submission of 150 names, and 50 approvals in one step.
 - That a list of 5,000 streets is sent within ten seconds, however alike they are (test/alike_streets.py), and which three look-alikes it names.
 - The limit on a developer's comments, and that officials can still work after one developer has made all the costly proposals that they may (test/flood.py).
 - That a click isn't saved for a clash that has just taken another's place. The page sees to that, in site/src/clash_watch.stet, since the server can't tell what was on the screen.
 - What the page shows. Nothing about it is proved, and reading aloud and the print dialog, which are the browser's own, aren't tested either.
+
+A developer is sent only the day on which a street was approved. But one who watches the list as names arrive may still guess which came from one submission, as they may if few were approved that day.
 
 A street that the registrar records as already existing needs no consent, so the registrar is trusted with the list. Soundex is rough, too. It misses some pairs that sound alike, such as Phillips and Filips.
 

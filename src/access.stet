@@ -5,7 +5,7 @@ import server/backend { Tx, User }
 import server/private_rows { Private }
 import ./names/reading { Name }
 import ./roles { Role }
-import ./state { Application, Area, Event, Proposal, State, StreetName, Submission }
+import ./state { Application, Area, Event, Proposal, State, Street, StreetName, Submission }
 
 pub table Action | role: Role | refusal: Str {
   keep_lists     | :registrar | "Only a registrar can change the areas and their streets."
@@ -21,6 +21,12 @@ pub fn permit(rank: Int, action: Action) {
 // Everyone who is signed in may read the areas.
 pub fn area(db: State, id: Str) -> Area {
   db.areas.get(id) else fail calls.not_found("There's no such dispatch area.")
+}
+
+// Whether the user may know who listed this street, and at what time of day. Streets that were
+// approved together share both, which would show that they came from one submission.
+pub fn may_trace(user: User, street: Street) -> Bool {
+  street.origin is :recorded or is_official(user.role)
 }
 
 // ## Reading proposals

@@ -192,6 +192,9 @@ test "nor from anything else about which were approved together, in what order, 
       },
     )
 
+    guess = Seen.of(Docket { id: town.street_id("Heron Way"), rulings: [] })
+    _ = bo.post_call(Server.decisions.approve(guess, ""))
+    _ = bo.post_call(Server.decisions.reject(guess, "No."))
     _ = bo.send(Server.streets.register(town.area_id))
     _ = bo.send(Server.case_files.open(bo.send(proposing(town.area_id, "Heron Lane"))))
   })

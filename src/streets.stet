@@ -1,5 +1,6 @@
 // Each area's list of streets, which the registrar keeps.
 import calls
+import time
 import server/backend { Tx, User }
 import ./access
 import ./account
@@ -17,8 +18,9 @@ pub data ListedStreet {
   name: Text,
   code: Text,
   origin: Origin,
-  added_by: Text,
-  added_at: Moment,
+  added_on: time.Date,  // in UTC, since a caller who chose the zone could work out the hour
+  added_by: Text?,      // this and the next are none unless the user may trace the street
+  added_at: Moment?,
   look_alikes: List<Text>,  // the first few
   look_alike_count: Int,
 }
@@ -33,15 +35,15 @@ pub data Register {
 
 const look_alikes_shown = 3
 
-export query register(_: User, db: State, area_id: Text) -> Register {
+export query register(user: User, db: State, area_id: Text) -> Register {
   Register {
     area: access.area(db, area_id).name,
-    streets: listed_streets(db, area_id),
+    streets: listed_streets(db, user, area_id),
     retired: retired_streets(db, area_id),
   }
 }
 
-fn listed_streets(db: State, area_id: Str) -> List<ListedStreet> {
+fn listed_streets(db: State, user: User, area_id: Str) -> List<ListedStreet> {
   rows = db.streets.all().under(area_id).map(row => (row.key().1, row.value()))
   names = rows.map(((_, street)) => Name(street.name))
   found = look_alikes.find(names)
@@ -49,13 +51,15 @@ fn listed_streets(db: State, area_id: Str) -> List<ListedStreet> {
   var listed = List<ListedStreet>()
   for at, (id, street) in rows {
     alike = found[at].list()
+    may_trace = access.may_trace(user, street)
     listed.push(ListedStreet {
       id,
       name: street.name,
       code: names[at].code(),
       origin: street.origin,
-      added_by: account.name_of(db, street.added_by),
-      added_at: street.added_at,
+      added_on: time.date(street.added_at),
+      added_by: if may_trace { account.name_of(db, street.added_by) } else { none },
+      added_at: if may_trace { street.added_at } else { none },
       look_alikes: alike[..min(alike.size, look_alikes_shown)].map(other => rows[other].1.name),
       look_alike_count: alike.size,
     })

@@ -1,5 +1,5 @@
 import csv
-import test_tabs { css }
+import test_tabs { css, open_blank_tab }
 import server/scenarios { anonymous }
 import ./main { play }
 import ./town { Town }
@@ -126,5 +126,22 @@ test "the list tells an approved street from a recorded one" with test_tabs {
     town.approve(town.propose("Elm Way"))
     expect town.dee.open_tab("/streets/{town.area_id}").texts(css(".source"))
       == ["Approved by Town Registrar", "Recorded by Town Registrar"]
+    expect town.ann.open_tab("/streets/{town.area_id}").texts(css(".source"))
+      == ["Approved", "Recorded by Town Registrar"]
+  })
+}
+
+test "a street that's approved in the morning shows that day, east or west of UTC" with test_tabs {
+  (zone, reader) = (each("America/New_York", "Asia/Tokyo"), each("ann", "dee"))
+  play(() => {
+    town = Town([])
+    town.approve(town.propose("Elm Way"))
+    tab = open_blank_tab()
+    tab.set_time_zone(zone)
+    tab.visit("/streets/{town.area_id}")
+    tab.type("Email", "{reader}@example.com")
+    tab.type("Password", "a-password")
+    tab.click("Sign in")
+    expect tab.is_visible("Mar 1, 2027")
   })
 }

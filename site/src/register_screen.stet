@@ -3,6 +3,8 @@ import browser
 import csv
 import fields
 import icons { Icon }
+import locale
+import time
 import extra/data_table { DataTable }
 import ../../src/account
 import ../../src/streets { ListedStreet, RetiredStreet }
@@ -69,8 +71,9 @@ data Row {
   code: Text,
   resembles: Text,
   source: Text,
-  by: Text,
+  by: Text?,
   added: Moment,
+  is_timed: Bool,  // false if only the day is known, which `added` then begins in UTC
 }
 
 Row is fields.Fields
@@ -85,7 +88,8 @@ fn Row.new(street: ListedStreet) -> Row {
       + (if unnamed > 0 { " and {unnamed} more" } else { "" }),
     source: if street.origin is :approved { "Approved" } else { "Recorded" },
     by: street.added_by,
-    added: street.added_at,
+    added: street.added_at else street.added_on.start_of_day(),
+    is_timed: street.added_at is not none,
   }
 }
 
@@ -113,9 +117,14 @@ view StreetTable(area_id: Text, listed: List<ListedStreet>, may_retire: Bool) {
           <span class="look-alikes warning">{row.resembles}</span>
         }
         "source" => <span class="source">
-          {row.source} <span class="muted">" by {row.by}"</span>
+          {row.source}
+          if row.by is some(by) { <span class="muted">" by {by}"</span> }
         </span>
-        "added" => <Day at={row.added}/>
+        "added" => if row.is_timed {
+          <Day at={row.added}/>
+        } else {
+          "{locale.date(time.date(row.added))}"
+        }
         "actions" => <RetireButton area_id={area_id} id={row.id} name={row.name}/>
         else => "{@table.cell_text(row, field)}"
       }
