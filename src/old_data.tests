@@ -256,3 +256,41 @@ test "saved names are read with the endings that are known today" {
       and e.message == "Oak Crt is already a street in this area."
   })
 }
+
+// ## Data from before plain numbers and lettered roads clashed
+// Its one area is Riverside.
+//
+//   Streets    West 42nd Street, Highway W, W 42 St
+//   Ann's      W 42 St (approved with no consent), North Highway W (open, and ready then)
+
+const ordinals_first_journal: [u8] = embed "old_data/ordinals/state.0"
+const ordinals_second_journal: [u8] = embed "old_data/ordinals/state.1"
+
+fn play_ordinals(scene: fn(Town)) {
+  play_on(ordinals_first_journal, ordinals_second_journal, "Riverside", scene)
+}
+
+test "streets that now resemble each other stay listed, and their approval stands as it was" {
+  play_ordinals(town => {
+    listed = town.ann.send(Server.streets.register(town.area_id)).streets
+    expect listed.map(it => "{it.name}: {it.look_alikes.join(", ")}").sorted()
+      == ["Highway W: ", "W 42 St: West 42nd Street", "West 42nd Street: W 42 St"]
+
+    file = town.ann.send(Server.case_files.open(proposal(town, "W 42 St").id))
+    expect file.summary.stage == :approved and file.clashes.is_empty()
+    expect file.history.map(it => (it.deed, it.by, it.note)) == [
+      (:set_status(:open), "ann", ""),
+      (:set_status(:approved), "Town Registrar", "No clashes."),
+    ]
+  })
+}
+
+test "an open proposal that has gained a clash needs consent to it" {
+  play_ordinals(town => {
+    open = proposal(town, "North Highway W")
+    expect open.stage == :with_dispatch
+    expect town.approve(open.id) fails e and e.message.contains("resembles Highway W")
+    town.consent(open.id, "Highway W")
+    town.approve(open.id)
+  })
+}
