@@ -1,7 +1,8 @@
 # Notes
 
 ## Open questions
-There are none.
+- Should the town have a time zone? A developer is sent only the day of an approval, and the server knows no zone but UTC. So for a name that's approved on an American evening, a developer's list shows the next day, while an official's shows their own.
+- May a developer see which registrar approved another's street? For now they don't, since in a town with two registrars that groups streets more closely than their day.
 
 ## Rules that always hold
 1. A proposed name that resembles a street in its area is never approved without a dispatcher's consent to that very pair of names. Consent to one clash counts for no other.
@@ -53,7 +54,7 @@ A visitor who hasn't signed in sees nothing.
 - Duplicates are refused within a dispatch area. The same name in another area is pointed out, and doesn't stop a proposal.
 - Oak Lane isn't a duplicate of Oak Road. It's a clash, so it needs consent.
 - Letters that could be an abbreviation or a direction also count as they're written. So JR Smith Road duplicates J.R. Smith Road, Ave Maria Lane resembles Ava Maria Lane, and George W Bush Road resembles George Bush Lane.
-- Two names resemble each other if, without their endings, they're the same, one letter apart (changed, added or dropped), or have the same Soundex code. src/names/vocabulary.stet lists the endings.
+- Two names resemble each other if, without their endings, they're the same, one letter apart (changed, added or dropped), or have the same Soundex code. src/names/vocabulary.stet lists the endings. One that's split in two isn't known, so Oak By-Pass is clear of Oak Road.
 - The check errs toward asking a dispatcher. It also tries a name without a direction or a leading The, and compares the spelling of whole names, so Oak Hill resembles Oak Mill.
 - Every County Road clashes with every other, since a Soundex code is used up before the number. North Park Road clashes with North Hill Road, since each may be a street called North.
 - A direction just before the ending is ignored, so Key West Road clashes with Kay Lane.

@@ -28,6 +28,7 @@ A plain number clashes with its ordinal, so W 42 St needs consent beside West 42
 
 The check has these limits:
 - **Words that are run together aren't split.** So OakRoad doesn't clash with Oak Lane, nor StJohn Road with Saint John Road.
+- **An ending that's split in two isn't known.** So Oak By-Pass is clear of Oak Road.
 - **Numbers over 999 aren't compared as they're said.** So 1000 Road doesn't clash with One Thousand Road.
 - **A leading zero may leave only a clash.** So County Road 01200 isn't a duplicate of County Road 1200, nor Road 00.5 of Road 0.5.
 - **A road's letter isn't told from a last direction.** So Avenue N duplicates Avenue North.

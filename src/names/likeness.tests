@@ -306,6 +306,13 @@ test "before two or more endings it's only a direction" {
   expect reason(a, b) == expected and reason(b, a) == expected
 }
 
+test "the limits that README.md gives on leading zeros, split endings and lettered roads" {
+  (a, b) = each(("County Road 01200", "County Road 1200"), ("Road 00.5", "Road 0.5"))
+  expect reason(a, b) is some(found) and found is not :duplicate
+  expect reason("Oak By-Pass", "Oak Road") is none
+  expect reason("Avenue N", "Avenue North") == :duplicate
+}
+
 test "the evidence is the part that was compared" {
   found = explain(Name("North Stuart Ct"), Name("Stewart Street")) else panic("they clash")
   expect found.ours == Evidence { letters: "stuart", code: "S363" }
