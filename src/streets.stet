@@ -1,4 +1,5 @@
 // Each area's list of streets, which the registrar keeps.
+import bitset { BitSet }
 import calls
 import time
 import server/backend { Tx, User }
@@ -50,7 +51,6 @@ fn listed_streets(db: State, user: User, area_id: Str) -> List<ListedStreet> {
 
   var listed = List<ListedStreet>()
   for at, (id, street) in rows {
-    alike = found[at].list()
     may_trace = access.may_trace(user, street)
     listed.push(ListedStreet {
       id,
@@ -60,12 +60,22 @@ fn listed_streets(db: State, user: User, area_id: Str) -> List<ListedStreet> {
       added_on: time.date(street.added_at),
       added_by: if may_trace { account.name_of(db, street.added_by) } else { none },
       added_at: if may_trace { street.added_at } else { none },
-      look_alikes: alike[..min(alike.size, look_alikes_shown)].map(other => rows[other].1.name),
-      look_alike_count: alike.size,
+      look_alikes: first_few(found[at]).map(other => rows[other].1.name),
+      look_alike_count: found[at].count(),
     })
   }
 
   listed
+}
+
+fn first_few(positions: BitSet) -> List<Size> {
+  var first = List<Size>()
+  for at in positions.iter() {
+    if first.size == look_alikes_shown { break }
+    first.push(at)
+  }
+
+  first
 }
 
 fn retired_streets(db: State, area_id: Str) -> List<RetiredStreet> {
