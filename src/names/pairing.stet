@@ -128,8 +128,8 @@ fn clues(name: Name, with_every_code: Bool) -> Set<Clue> {
   }
 
   var all = Set<Clue>()
-  for key in name.keys { all.add(key.bytes) }
-  for key in name.gapless_keys { all.add(key.bytes) }
+  add_keys(edit all, name.keys)
+  add_keys(edit all, name.gapless_keys)
   for stem in name.stems { add_stem(edit all, stem, with_every_code) }
 
   all
@@ -140,15 +140,22 @@ fn add_stem(edit all: Set<Clue>, stem: Stem, with_every_code: Bool) {
     if (old all).has(clue) or is_stem_clue(clue, stem, with_every_code) { all.has(clue) }
   }
 
+  add_keys(edit all, stem.plain_keys)
   all.add(stem.key.bytes)
   all.add(stem.literal.bytes)
-  for key in stem.plain_keys { all.add(key.bytes) }
   if stem.code is some(code) and (with_every_code or stem.direction is :absent) {
     all.add(code.bytes)
   }
 
   add_spellings(edit all, stem.written)
   if stem.spoken != stem.written { add_spellings(edit all, stem.spoken) }
+}
+
+fn add_keys(edit all: Set<Clue>, keys: [Text]) {
+  claim every clue in old all { all.has(clue) }
+  claim every key in keys { all.has(key.bytes) }
+
+  for key in keys { all.add(key.bytes) }
 }
 
 fn add_spellings(edit all: Set<Clue>, word: [u8]) {
