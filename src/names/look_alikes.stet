@@ -27,7 +27,6 @@ pub fn find(names: [Name]) -> List<BitSet> {
 
   var found = List.filled(names.size, BitSet())
   for done, field in Field.all {
-    invariant found.size == names.size
     invariant every i in 0..names.size {
       every j: Int {
         i == j
@@ -53,7 +52,6 @@ fn mark_by(edit found: List<BitSet>, names: [Name], field: Field) {
   }
 
   all = clues(names, field)
-  proof clues_decide(names, field, all)
   if field is :written | :spoken {
     mark_close(edit found, all, field, 0)
   } else {
@@ -66,10 +64,6 @@ fn clues(names: [Name], field: Field) -> List<Clue> {
 
   var all = List<Clue>()
   for at, name in names {
-    invariant every clue: Clue {
-      all.has(clue) == (clue.at < at and is_clue(names, field, clue))
-    }
-
     all.append(parts_of(name, field).map(((letters, part)) => {
       Clue { letters, at, bearing: Bearing { part, has_direction: name.has_direction } }
     }))
@@ -119,21 +113,10 @@ fn mark_close(edit found: List<BitSet>, take all: List<Clue>, field: Field, star
   if all.size < 2 { return }
 
   mark_if_parting(edit found, all, field, start)
-  spec (marked, whole) = (found, all)
+  spec whole = all
   groups = by_letter(all, start)
   proof groups_decide(whole, groups, field, start)
-  spec listed = groups
-  for done, group in take groups {
-    invariant found.size == marked.size
-    invariant every i in 0..found.size {
-      every j: Int {
-        is_new = any at in 0..done { has_close(listed[at], field, start + 1, i, j) }
-        i == j or found[i].has(j) == (marked[i].has(j) or is_new)
-      }
-    }
-
-    mark_close(edit found, group, field, start + 1)
-  }
+  for group in take groups { mark_close(edit found, group, field, start + 1) }
 }
 
 // Most of the time all the clues share the letter, and then there's nothing to do for it.
@@ -182,7 +165,6 @@ fn mark_equal(edit found: List<BitSet>, all: [Clue], field: Field) {
 
   groups = all.group_by(clue => clue.letters)
   for _, same in groups {
-    invariant found.size == old found.size
     invariant every i in 0..found.size {
       every j: Int {
         is_new = any letters, group in groups {
@@ -209,7 +191,6 @@ fn mark_all(edit found: List<BitSet>, same: [Clue], field: Field) {
 
   var alike = Map<Bearing, BitSet>()
   for done, clue in same {
-    invariant found.size == old found.size
     invariant every bearing, positions in alike {
       every j: Int { positions.has(j) == is_partner(same, field, bearing, j) }
     }

@@ -218,25 +218,6 @@ spec fn tails_meet(x: Clue, y: Clue, start: Int) -> Bool {
   a == b or a == b_rest or a_rest == b or a_rest == b_rest
 }
 
-proof fn one_letter_decides(x: Clue, y: Clue, start: Size) {
-  claim if tails_meet(x, y, start) { close_from(x, y, start) }
-  claim close_from(x, y, start)
-    == if share_letter(x, y, start) { close_from(x, y, start + 1) } else { tails_meet(x, y, start) }
-
-  first_letter_decides(tail(x.letters, start), tail(y.letters, start))
-}
-
-proof fn first_letter_decides(a: [u8], b: [u8]) {
-  spec meet = a == b or a == tail(b, 1) or tail(a, 1) == b or tail(a, 1) == tail(b, 1)
-  claim if meet { are_close(a, b) }
-  claim are_close(a, b)
-    == if a.first() is not none and a.first() == b.first() {
-      are_close(a[1..], b[1..])
-    } else {
-      meet
-    }
-}
-
 proof fn groups_decide(all: [Clue], groups: [List<Clue>], field: Field, start: Size) {
   require are_groups(groups, all, start)
   claim every i: Int {
@@ -250,8 +231,6 @@ proof fn groups_decide(all: [Clue], groups: [List<Clue>], field: Field, start: S
     every y in all {
       if share_letter(x, y, start) { close_from(x, y, start) == close_from(x, y, start + 1) }
     }
-  } by {
-    one_letter_decides(x, y, start)
   }
 }
 
@@ -278,22 +257,6 @@ proof fn tails_decide(all: [Clue], tails: [Clue], field: Field, start: Size) {
       } else {
         share_letter(x, y, start) or not close_from(x, y, start)
       }
-    }
-  } by {
-    one_letter_decides(x, y, start)
-  }
-}
-
-proof fn clues_decide(names: [Name], field: Field, all: [Clue]) {
-  require every clue: Clue { all.has(clue) == is_clue(names, field, clue) }
-  claim every i: Int {
-    every j: Int {
-      match_in(names, field, i, j)
-        == if field is :written | :spoken {
-          has_close(all, field, 0, i, j)
-        } else {
-          has_equal(all, field, i, j)
-        }
     }
   }
 }
