@@ -59,7 +59,7 @@ These are in src/names/, mostly in promises.stet. A *stem* is a form in which a 
 - Any two names resemble each other if they have stems without a leading direction that are the same, are one letter apart or share a code.
 - Nothing else is a clash: two names that resemble each other are duplicates, differ only in gaps between digits, or have stems that are spelled alike, are the same once their numbers are made plain, or share a code. If both begin with a direction, its sound doesn't count.
 - A word's Soundex code follows the US National Archives' rules. Two spellings are one letter apart exactly when a letter is changed, added or dropped.
-- The quick searches for a list's look-alikes and a proposal's clashes find just what comparing every pair would. That they're given the right area's streets is only tested.
+- The quick searches for a list's look-alikes and a proposal's clashes find just what comparing every pair would. That they're given the right area's streets is only tested, and so are naming and counting what they find.
 - No name has more than 73 stems.
 
 These proofs start from a name's plain words. How case, accents and punctuation are taken out, where its gaps are found, how numbers are spelled and made plain, and what's in the word lists are only tested. So are which other stems a name has, which of them count as having a direction, and that unrelated names are told apart.
@@ -111,9 +111,9 @@ A new street never takes a retired one's id, and so never gets its consents. No 
 - That a submission's names are saved in the order that they were typed, which faults a refusal points out, when a history says that a name became current, that reserves are on no desk, which look-alikes a choice is shown, and what the letter says.
 - Which names "Approve ready names" lists, that it approves every listed name that it can, in order and with the note, and the reasons that it gives for the rest.
 - That a developer can't tell who made another's proposal, what dispatchers ruled on it, or whether it's in a submission. Nor is it proved that no count or refusal hints at its plans or history. src/access.tests plays scenes that differ only in such a secret, and compares the replies. One secret is which names were approved together, and when, and by whom.
-- That the server starts on data that two earlier releases saved (src/old_data/), and how it shows the duplicates, objections and histories there.
+- That the server starts on data that three earlier releases saved (src/old_data/), and how it shows the duplicates, objections and histories there.
 - Several people acting at once, old screens, lost replies, crashes, the mail, an area of 5,000 streets, a submission of 150 names, and 50 approvals in one step.
-- That a list of 5,000 streets is sent within ten seconds, however alike they are (test/alike_streets.py), and which three look-alikes it names.
+- That a list of 5,000 streets is sent within ten seconds, however alike they are (test/alike_streets.py).
 - The limit on a developer's comments, and that officials can still work after one developer has made all the costly proposals that they may (test/flood.py).
 - That a click isn't saved for a clash that has just taken another's place. The page sees to that, in site/src/clash_watch.stet, since the server can't tell what was on the screen.
 - What the page shows. Nothing about it is proved, and reading aloud and the print dialog, which are the browser's own, aren't tested either.
@@ -124,7 +124,7 @@ A street that the registrar records as already existing needs no consent, so the
 
 ## The code
 
-Start at src/state.stet and src/rules.stet, which have the data and its rules. src/access.stet says who may do what, src/names/ compares names, and src/turns.stet has a planned street's choices take turns. An approval is checked and saved in src/decisions.stet, whether it's made alone or by src/ready_names.stet. Most other files in src/ export what the screens in site/src/ call.
+Start at src/state.stet and src/rules.stet, which have the data and its rules. src/access.stet says who may do what, src/names/ compares names (a whole list at once in look_alikes.stet), and src/turns.stet has a planned street's choices take turns. An approval is checked and saved in src/decisions.stet, whether it's made alone or by src/ready_names.stet. Most other files in src/ export what the screens in site/src/ call.
 
 The page uses Stet's look, data tables, dialogs, menus, toasts, drafts and icons. It leaves out diff_view, which marks changed words and lines where a clash needs single letters, and combobox, since a town's few areas fit a plain select. The desk's columns aren't tabs, so that all three stay in view. The letter and the ready names are plain lists, since a data table is either paged or draws only the rows in view. A street's three choices are labeled fields, which leaves nothing for sortable to do.
 
