@@ -4,13 +4,17 @@ A town's street name registry. It catches new names that look or sound like exis
 
 - **Developers** see a name's clashes as they type it, propose it, and follow it to a decision. They can submit a whole development at once, with second and third choices for each street, and print the letter for its plat.
 - **Dispatchers** consent or object to each clash. They see the two spellings and Soundex codes side by side, and can have both names read aloud.
-- **The registrar** keeps each dispatch area's list of streets, appoints the dispatchers, and makes the final decision. They can approve all of a submission's ready names in one step.
+- **The registrar** keeps each dispatch area's list of streets, invites dispatchers and other registrars or changes someone's role, and makes the final decision. They can approve all of a submission's ready names in one step.
 
 NOTES.md has the rules, and the choices that were made where SPEC.md is silent.
 
 ## How names are read
 
-Only the abbreviations listed in src/names/vocabulary.stet are known. Each means the same at the start, in the middle or at the end of a name, so Ave A duplicates Avenue A. Any other is read as an ordinary word.
+Two names are *duplicates* if they differ only in case, spacing, punctuation, accents, abbreviations or numerals. So N. 5th St duplicates North Fifth Street, and S Park Road duplicates Spark Road. A duplicate of a street in the same area is always refused.
+
+Two names *resemble* each other, or *clash*, if without their endings they're the same, are one letter apart (changed, added or dropped), or have the same Soundex code. So Oak Lane clashes with Oak Road, and needs a dispatcher's consent.
+
+Only the endings and abbreviations that src/names/vocabulary.stet lists are known. An abbreviation means the same at the start, in the middle or at the end of a name, so Ave A duplicates Avenue A. Any other is read as an ordinary word.
 
 **St matches both Street and Saint, and Dr both Drive and Doctor,** wherever they stand. So names that differ only in those words are duplicates. (For a Soundex code or a one-letter difference, they're said as Street and Drive among a name's endings, and as Saint and Doctor elsewhere.)
 
@@ -20,11 +24,11 @@ A lone N, S, E or W that's followed only by one ending, and perhaps a last direc
 
 A road that's lettered N, S, E or W is tried without a direction before it, as any other is, so North Highway W clashes with Highway W.
 
-After a name, endings and directions are ignored in any order, so Oak North Road clashes with Oak Road North and with Oak Lane.
+After a name, endings and directions are ignored in any order, so Oak North Road clashes with Oak Road North and with Oak Lane, and Key West Road with Kay Lane.
 
 Initials and route numbers are read both with their gaps and without, so U.S. Hwy 1 duplicates US Highway 1, and Route66 duplicates Rte 66. But a gap between two digits makes a different name, so Road 1.5 only clashes with Road 15.
 
-A plain number clashes with its ordinal, so W 42 St needs consent beside West 42nd Street, and 2d St beside Second Street.
+A number clashes with its ordinal, and doesn't duplicate it. So W 42 St needs consent beside West 42nd Street, and 2d St beside Second Street. Leading zeros are mostly ignored, so Road 1.05 duplicates Road 1.5.
 
 The check has these limits:
 - **Words that are run together aren't split.** So OakRoad doesn't clash with Oak Lane, nor StJohn Road with Saint John Road.
@@ -38,7 +42,7 @@ The check has these limits:
 
     ADMIN_EMAIL=you@example.com ADMIN_PASSWORD=a-long-password stet run --watch
 
-Open http://127.0.0.1:8081 and sign in with those details, which make you the registrar. Add an area under Streets, paste in its streets, and invite a dispatcher under People. Developers create their own accounts. `stet run` prints the mail that it would send, and needs Node 22.15 or later.
+Open http://127.0.0.1:8081 and sign in with those details, which make you the registrar. Add an area under Streets, paste in its streets, and invite a dispatcher under People. Anyone may create an account, and is then a developer. `stet run` prints the mail that it would send, and needs Node 22.15 or later.
 
 To check a change, run `stet prove --thorough` and `stet test --thorough --scripts`. The scripts use Chromium and Python 3. After a change to the layout, also run `stet test src/submission_files.tests src/ready_names.tests --browser --only phone`, which tries the submissions' screens on phones and tablets, and `stet test src/changing_clashes.tests --browser`, which moves clashes under a real pointer.
 
@@ -118,7 +122,7 @@ A new street never takes a retired one's id, and so never gets its consents. No 
 - That a click isn't saved for a clash that has just taken another's place. The page sees to that, in site/src/clash_watch.stet, since the server can't tell what was on the screen.
 - What the page shows. Nothing about it is proved, and reading aloud and the print dialog, which are the browser's own, aren't tested either.
 
-A developer is sent only the day on which a street was approved. But one who watches the list as names arrive may still guess which came from one submission, as they may if few were approved that day.
+A developer is sent only the day on which a street was approved, and not who approved it. That day is in UTC, so an approval on an American evening shows them the next day. Every other day is the reader's own. A developer who watches the list as names arrive may still guess which came from one submission, as they may if few were approved that day.
 
 A street that the registrar records as already existing needs no consent, so the registrar is trusted with the list. Soundex is rough, too. It misses some pairs that sound alike, such as Phillips and Filips.
 
