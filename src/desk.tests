@@ -2,6 +2,7 @@ import test_tabs { css }
 import server/scenarios
 import ./account { joined }
 import ./areas
+import ./decisions
 import ./streets { StreetName }
 import ./main { play }
 import ./town { Town, proposing }
@@ -93,5 +94,19 @@ test "a developer's desk has only their own proposals" with test_tabs {
     expect tab.texts(css(".count")) == ["2", "2", "1"]
     expect tab.count(css(".clash")) == 0
     expect joined("cy").open_tab("/").is_visible("You haven't proposed a name yet.")
+  })
+}
+
+test "a desk shows the six proposals that closed last, and the table has all" with test_tabs {
+  play(() => {
+    (town, bo) = (Town([]), joined("bo"))
+    lots = List.filled_by(7, n => StreetName("Lot {n + 1}"))
+    ids = lots.map(lot => bo.send(proposing(town.area_id, lot)))
+    for id in ids.reversed() { bo.send(Server.decisions.withdraw(id)) }
+
+    tab = bo.open_tab("/")
+    expect tab.texts(css(".closed .sign")) == ["Lot 1", "Lot 2", "Lot 3", "Lot 4", "Lot 5", "Lot 6"]
+    tab.click("Proposals")
+    expect tab.texts(css(".row-link")).sorted() == lots.map(lot => Text(lot))
   })
 }

@@ -2,6 +2,7 @@ import test_tabs { BrowserTab, css }
 import server/scenarios { wait }
 import ./account { joined }
 import ./main { play }
+import ./submissions { filled_form }
 import ./town { Town }
 import ./areas
 
@@ -62,5 +63,25 @@ test "there's nothing to check against until there's an area" with test_tabs {
   play(() => {
     tab = joined("ann").open_tab("/check")
     expect tab.is_visible("The registrar hasn't set up any dispatch areas yet.")
+  })
+}
+
+test "each screen has its own order for a name's look-alikes" with test_tabs {
+  play(() => {
+    town = Town(["Vine Street", "Pine Court", "Penny Lane"])
+    check = town.dee.open_tab("/check")
+    try_name(check, "Pine Road")
+    expect check.texts(css(".clash .sign-listed")) == ["Pine Court", "Vine Street", "Penny Lane"]
+    expect filled_form(town, [["Pine Road"]]).texts(css(".choice-notes small"))
+      == ["It needs a dispatcher's consent beside Penny Lane, Pine Court, Vine Street."]
+
+    list = town.registrar.open_tab("/streets/{town.area_id}")
+    list.click("Record streets")
+    list.type("Streets, one on each line", "Pine Road")
+    wait(1s)
+    expect list.texts(css(".preview small")) == ["It resembles Vine Street."]
+    list.click("Record 1 street")
+    expect list.texts(css("td.name"))[2] == "Pine Road"
+    expect list.texts(css(".look-alikes"))[2] == "Vine Street, Pine Court, Penny Lane"
   })
 }

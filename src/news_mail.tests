@@ -1,6 +1,7 @@
 import server/scenarios { Checkpoint, checkpoint, last_as_reply, wait }
 import ./main { play }
-import ./town { Town, rejecting }
+import ./people { invited }
+import ./town { Town, proposing, rejecting }
 
 fn latest_mail(since: Checkpoint) -> List<Text> {
   wait(30s)
@@ -23,5 +24,17 @@ test "a developer is mailed about an objection or a decision, but not a consent"
     town.registrar.send(rejecting(town.registrar, elm, "Too many trees."))
     expect latest_mail(since)[0] == "Elm Way has been rejected."
     expect since.outgoing_calls("MAIL ann@example.com").size == 3
+  })
+}
+
+test "a disabled developer's name can still be approved, but they get no mail" with scenarios {
+  play(() => {
+    (town, (bo, bo_id)) = (Town([]), invited("bo"))
+    (id, since) = (bo.send(proposing(town.area_id, "Osprey Court")), checkpoint())
+    town.registrar.send(Server.people.set_disabled(bo_id, true))
+    town.approve(id)
+    wait(1m)
+    expect town.street_names() == ["Osprey Court"]
+    expect since.outgoing_calls("MAIL bo@example.com").is_empty()
   })
 }

@@ -44,3 +44,26 @@ test "a line that abbreviates an earlier one is a repeat" {
       == [:clear, :skipped("It repeats an earlier line."), :resembles("Avenue A")]
   })
 }
+
+test "a reserve holds its name against a paste, and a skipped line is no look-alike" {
+  play(() => {
+    town = Town([])
+    _ = town.submit([["Quarry Road", "Heron Way"]])
+    previewing = Server.pasted_lists.preview(town.area_id, "Heron Wy\nHeron Lane\nHeron Ln")
+    expect town.registrar.send(previewing).map(line => line.outcome) == [
+      :skipped("Heron Way has been proposed in this area, and is waiting for a decision."),
+      :clear,
+      :skipped("It repeats an earlier line."),
+    ]
+  })
+}
+
+test "blank lines don't count toward the 1,000" {
+  set_time_limit(2m)
+  play(() => {
+    (town, lots) = (Town([]), List.filled_by(1_000, n => "Lot {n + 1}"))
+    lines = town.registrar.send(Server.pasted_lists.preview(town.area_id, lots.join("\n\n")))
+    expect lines.map(line => line.name) == lots
+    expect lines.all(line => line.outcome is not :skipped(_))
+  })
+}

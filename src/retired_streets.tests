@@ -2,6 +2,7 @@
 import tasks
 import test_tabs { css }
 import server/scenarios { kill, start }
+import ./account { joined }
 import ./case_files
 import ./main { play }
 import ./people { invited }
@@ -155,5 +156,18 @@ test "the proposal's page marks it too, and only its author can answer there" wi
     tab.click("Change my answer on Vine Street")
     tab.click("Consent to Pine Road beside Vine Street")
     expect tab.count(css(".clash")) == 0 and tab.is_visible("Ready for a decision")
+  })
+}
+
+test "a retired street frees its name, and the latest to be retired is shown first" with test_tabs {
+  play(() => {
+    town = Town(["Oak Road", "Elm Road", "Zinc Way"])
+    for name in ["Elm Road", "Zinc Way", "Oak Road"] { town.retire(name) }
+
+    town.approve(town.propose("Oak Rd"))
+    tab = joined("bo").open_tab("/streets/{town.area_id}")
+    expect tab.texts(css("td.name")) == ["Oak Rd"]
+    expect tab.texts(css(".retired li > div"))
+      == ["Oak Road Gone", "Zinc Way Gone", "Elm Road Gone"]
   })
 }

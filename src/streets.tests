@@ -1,6 +1,7 @@
 import csv
-import test_tabs { css, open_blank_tab }
-import server/scenarios { anonymous }
+import test_tabs { BrowserTab, css, open_blank_tab }
+import server/scenarios { anonymous, wait }
+import ./account { sign_in_by_form }
 import ./main { play }
 import ./town { Town }
 import ./areas
@@ -131,17 +132,32 @@ test "the list tells an approved street from a recorded one" with test_tabs {
   })
 }
 
+fn streets_in_zone(town: Town, reader: Str, zone: Str) -> BrowserTab {
+  tab = open_blank_tab()
+  tab.set_time_zone(zone)
+  tab.visit("/streets/{town.area_id}")
+  sign_in_by_form(tab, reader, "a-password")
+  tab
+}
+
 test "a street that's approved in the morning shows that day, east or west of UTC" with test_tabs {
   (zone, reader) = (each("America/New_York", "Asia/Tokyo"), each("ann", "dee"))
   play(() => {
     town = Town([])
     town.approve(town.propose("Elm Way"))
-    tab = open_blank_tab()
-    tab.set_time_zone(zone)
-    tab.visit("/streets/{town.area_id}")
-    tab.type("Email", "{reader}@example.com")
-    tab.type("Password", "a-password")
-    tab.click("Sign in")
-    expect tab.is_visible("Mar 1, 2027")
+    expect streets_in_zone(town, reader, zone).is_visible("Mar 1, 2027")
+  })
+}
+
+test "one that's approved on an American evening shows a developer the next day" with test_tabs {
+  (reader, source, day) =
+    each(("ann", "Approved", "Mar 2, 2027"), ("dee", "Approved by Town Registrar", "Mar 1, 2027"))
+  play(() => {
+    town = Town([])
+    id = town.propose("Elm Way")
+    wait(17h)  // It's now just after 02:00 UTC on 2 March.
+    town.approve(id)
+    tab = streets_in_zone(town, reader, "America/New_York")
+    expect tab.texts(css(".source")) == [source] and tab.is_visible(day)
   })
 }

@@ -306,6 +306,20 @@ test "before two or more endings it's only a direction" {
   expect reason(a, b) == expected and reason(b, a) == expected
 }
 
+test "a road that's lettered like a direction is tried both as the road and as its direction" {
+  road = each("Avenue", "Highway")
+  expect reason("North {road} E", "North Road") == :same_stem
+  expect reason("North {road} D", "North Road") is none
+  expect reason("North {road} E", "{road} F") == :one_letter
+  expect reason("North {road} N.W.", "{road} W") is none
+}
+
+test "a lettered avenue goes by its road first, and any other by its direction" {
+  expect Name("North Avenue E").code() == "A150" and Name("North Highway E").code() == "N630"
+  expect reason("North Avenue E", "N Avenue E") == :duplicate
+  expect reason("North Highway E", "N Highway E") == :same_stem
+}
+
 test "the limits that README.md gives on leading zeros, split endings and lettered roads" {
   (a, b) = each(("County Road 01200", "County Road 1200"), ("Road 00.5", "Road 0.5"))
   expect reason(a, b) is some(found) and found is not :duplicate
