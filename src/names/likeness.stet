@@ -1,6 +1,7 @@
 // Whether two street names could be mistaken for each other, and why.
 import /share/letters { are_one_apart }
-import ./reading { Name, Stem }
+import ./reading { Name }
+import ./stemming { Stem }
 
 // The strongest reason comes first.
 pub type Reason = duplicate | same_stem | one_letter | same_sound

@@ -6,7 +6,8 @@ part look_alikes_proof
 import bitset { BitSet }
 import /share/letters { are_one_apart }
 import ./likeness
-import ./reading { DirectionPart, Name, Stem }
+import ./reading { Name }
+import ./stemming { DirectionPart, Stem }
 
 // The parts of a name that are compared, each with the same part of another.
 type Field = keys | gapless_keys | stem_key | literal | plain_keys | code | written | spoken

@@ -4,7 +4,8 @@ part pairing_proof
 
 import /share/letters { are_one_apart }
 import ./likeness
-import ./reading { Name, Stem }
+import ./reading { Name }
+import ./stemming { Stem }
 
 // A list of names, filed so that many others can be tried against it.
 pub type Directory {

@@ -3,9 +3,11 @@
 import /share/letters { are_one_apart }
 import /share/sign_text { close_gaps, has_digit_gap, plain_form }
 import ./likeness { explain, is_duplicate, resembles }
+import ./name_parts { is_core, is_name_proper, split_words }
 import ./numbers
-import ./reading { Name, Stem, is_core, is_name_proper, split_words }
+import ./reading { Name }
 import ./soundex
+import ./stemming { Stem }
 import ./vocabulary
 
 // It makes no difference which of two names is the street, and which is the proposal.
