@@ -61,12 +61,12 @@ These are in src/names/, mostly in promises.stet. A *stem* is a form in which a 
 - Set aside the directions and The at the front of two names, and the directions and endings at the back. If what's left is the same, is one letter apart or shares a Soundex code, the names resemble each other. This leaves out names such as Park Lane and North Road, which have only endings, directions or The.
 - They also resemble each other if what's left is one letter apart once abbreviations and numbers are written out. This is proved only if it has no ending, direction, The, Mt or Ft in it, and no direction follows it.
 - Any two names resemble each other if they have stems without a leading direction that are the same, are one letter apart or share a code.
-- Nothing else is a clash: two names that resemble each other are duplicates, differ only in gaps between digits, or have stems that are spelled alike, are the same once their numbers are made plain, or share a code. If both begin with a direction, its sound doesn't count.
+- Nothing else is a clash: two names that resemble each other are duplicates, differ only in gaps between digits, or have stems that are spelled alike, are the same once their ordinals are made cardinal, or share a code. If both begin with a direction, its sound doesn't count.
 - A word's Soundex code follows the US National Archives' rules. Two spellings are one letter apart exactly when a letter is changed, added or dropped.
 - The quick searches for a list's look-alikes and a proposal's clashes find just what comparing every pair would. That they're given the right area's streets is only tested, and so are naming and counting what they find.
 - No name has more than 73 stems.
 
-These proofs start from a name's plain words. How case, accents and punctuation are taken out, where its gaps are found, how numbers are spelled and made plain, and what's in the word lists are only tested. So are which other stems a name has, which of them count as having a direction, and that unrelated names are told apart.
+These proofs start from a name's plain words. How case, accents and punctuation are taken out, where its gaps are found, how numbers are spelled and matched with their ordinals, and what's in the word lists are only tested. So are which other stems a name has, which of them count as having a direction, and that unrelated names are told apart.
 
 ### About every change
 

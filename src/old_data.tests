@@ -257,7 +257,7 @@ test "saved names are read with the endings that are known today" {
   })
 }
 
-// ## Data from before plain numbers and lettered roads clashed
+// ## Data from before ordinals and lettered roads clashed
 // Its one area is Riverside.
 //
 //   Streets    West 42nd Street, Highway W, W 42 St

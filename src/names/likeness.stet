@@ -73,13 +73,14 @@ pub fn explain(a: Name, b: Name) -> Likeness? {
 // `both_directed` says that each stem's name has a direction before its name proper. A direction
 // takes up most of a Soundex code, so then it doesn't count toward sound.
 pub fn reason_for(a: Stem, b: Stem, both_directed: Bool) -> Reason? {
-  // Half of a direction isn't compared with another direction, or NW would resemble SW.
+  // A leftover direction isn't compared with another direction, or NW would resemble SW, and North
+  // Highway West would resemble South Highway West.
   parts = [a.direction, b.direction]
-  if parts.has(:lone_half) and not parts.has(:absent) { return none }
+  if parts.has(:leftover) and not parts.has(:absent) { return none }
 
   if a.written == b.written or a.spoken == b.spoken { return :same_stem }
-  if a.key == b.key or a.literal == b.literal { return :same_stem }
-  if a.plain_keys.any(key => b.plain_keys.has(key)) { return :same_stem }
+  if a.either_meaning == b.either_meaning or a.literal == b.literal { return :same_stem }
+  if a.cardinal_forms.any(form => b.cardinal_forms.has(form)) { return :same_stem }
   if are_one_apart(a.written, b.written) or are_one_apart(a.spoken, b.spoken) { return :one_letter }
   if both_directed and parts != [:absent, :absent] { return none }
   if a.code is not none and a.code == b.code { :same_sound } else { none }

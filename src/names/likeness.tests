@@ -150,7 +150,7 @@ test "an abbreviation is spelled and sounded as its whole word" {
   expect reason("Ctr St", "Cutter Lane") is none
 }
 
-test "a plain number clashes with its ordinal, and doesn't duplicate it" {
+test "a number clashes with its ordinal, and doesn't duplicate it" {
   (a, b) = each(
     ("W 42 St", "West 42nd Street"),
     ("E 42 St", "West 42nd Street"),
@@ -164,7 +164,7 @@ test "a plain number clashes with its ordinal, and doesn't duplicate it" {
   expect reason(a, b) == :same_stem
 }
 
-test "an ordinal isn't spelled or sounded as its plain number" {
+test "an ordinal isn't spelled or sounded as its cardinal" {
   expect reason("W 42nd St", "West 42nd Street") == :duplicate
   expect reason(each("6 Avenue", "Fire Lane"), "Fifth Avenue") is none
   expect reason("Pine Road", "Ninth Street") is none
@@ -350,7 +350,7 @@ test "any word clashes with itself and its one-letter slips, whatever the ending
   expect reason(name, "{head}{tail} Court") == :one_letter
 }
 
-test "plain names clash just when the brief says so" (a: List<u8>, b: List<u8>) {
+test "ordinary names clash just when the brief says so" (a: List<u8>, b: List<u8>) {
   (ours, theirs) = ("q" + word_from(a), "q" + word_from(b))
   is_alike = soundex.code(ours) == soundex.code(theirs) or are_one_apart(ours, theirs)
   expect (reason("{ours} Boulevard", "{theirs} Terrace") is not none) == is_alike

@@ -10,7 +10,15 @@ import ./reading { Name }
 import ./stemming { DirectionPart, Stem }
 
 // The parts of a name that are compared, each with the same part of another.
-type Field = keys | gapless_keys | stem_key | literal | plain_keys | code | written | spoken
+type Field =
+  | keys
+  | gapless_keys
+  | either_meaning
+  | literal
+  | cardinal_forms
+  | code
+  | written
+  | spoken
 
 // How a name's direction bears on one of its clues.
 data Bearing { part: DirectionPart, has_direction: Bool }
@@ -88,9 +96,11 @@ fn parts_of(name: Name, field: Field) -> List<([u8], DirectionPart)> {
   for stem in name.stems {
     match field {
       :keys | :gapless_keys => {}
-      :stem_key => parts.push((stem.key.bytes, stem.direction))
+      :either_meaning => parts.push((stem.either_meaning.bytes, stem.direction))
       :literal => parts.push((stem.literal.bytes, stem.direction))
-      :plain_keys => for key in stem.plain_keys { parts.push((key.bytes, stem.direction)) }
+      :cardinal_forms => for form in stem.cardinal_forms {
+        parts.push((form.bytes, stem.direction))
+      }
       :code => if stem.code is some(code) { parts.push((code.bytes, stem.direction)) }
       :written => parts.push((stem.written.bytes, stem.direction))
       :spoken => parts.push((stem.spoken.bytes, stem.direction))
@@ -217,6 +227,6 @@ fn partners(same: [Clue], field: Field, bearing: Bearing) -> BitSet {
 // Whether a shared clue makes a clash, as `likeness.reason_for` has it.
 fn counts(field: Field, a: Bearing, b: Bearing) -> Bool {
   parts = [a.part, b.part]
-  if parts.has(:lone_half) and not parts.has(:absent) { return false }
+  if parts.has(:leftover) and not parts.has(:absent) { return false }
   field is not :code or parts == [:absent, :absent] or not (a.has_direction and b.has_direction)
 }

@@ -29,9 +29,9 @@ spec fn is_part(name: Name, field: Field, letters: [u8], part: DirectionPart) ->
 spec fn is_stem_part(stem: Stem, field: Field, letters: [u8]) -> Bool {
   match field {
     :keys | :gapless_keys => false
-    :stem_key => letters == stem.key.bytes
+    :either_meaning => letters == stem.either_meaning.bytes
     :literal => letters == stem.literal.bytes
-    :plain_keys => any key in stem.plain_keys { letters == key.bytes }
+    :cardinal_forms => any form in stem.cardinal_forms { letters == form.bytes }
     :code => stem.code is some(code) and letters == code.bytes
     :written => letters == stem.written.bytes
     :spoken => letters == stem.spoken.bytes
@@ -107,10 +107,13 @@ proof fn stems_match(names: [Name], i: Size, j: Size, a: Stem, b: Stem) {
 }
 
 spec fn matching_parts(a: Stem, b: Stem) -> (Field, [u8], [u8]) {
-  if a.key == b.key { return (:stem_key, a.key.bytes, b.key.bytes) }
+  if a.either_meaning == b.either_meaning {
+    return (:either_meaning, a.either_meaning.bytes, b.either_meaning.bytes)
+  }
+
   if a.literal == b.literal { return (:literal, a.literal.bytes, b.literal.bytes) }
-  if a.plain_keys.first_where(key => b.plain_keys.has(key)) is some(key) {
-    return (:plain_keys, key.bytes, key.bytes)
+  if a.cardinal_forms.first_where(form => b.cardinal_forms.has(form)) is some(form) {
+    return (:cardinal_forms, form.bytes, form.bytes)
   }
 
   if are_close(a.written, b.written) { return (:written, a.written.bytes, b.written.bytes) }

@@ -20,31 +20,31 @@ pub fn spell_out(word: Str) -> Text {
   if ordinal_suffixes.has(rest) { ordinal(cardinal(number)) } else { cardinal(number) + rest }
 }
 
-// Returns the words with each number made plain, so that 42, 42d and Forty Second read the same, or
-// no reading if they have no number. A suffix that stands apart may be a word, as in 2 D Street, so
-// that gives two readings.
-pub fn plain_readings(words: [Text]) -> List<List<Text>> {
-  if words.all(word => plain_number(word) is none) { return [] }
+// Returns the words with each number as a cardinal, so that 42, 42d and Forty Second are the same,
+// or nothing if they have no number. A suffix that stands apart may be a word, as in 2 D Street, so
+// that gives two lists.
+pub fn without_ordinals(words: [Text]) -> List<List<Text>> {
+  if words.all(word => as_cardinal(word) is none) { return [] }
 
   var (apart, joined) = (List<Text>(), List<Text>())
   for at, word in words {
-    plain = plain_number(word) else word
-    apart.push(plain)
-    if at == 0 or not makes_ordinal(words[at - 1], word) { joined.push(plain) }
+    form = as_cardinal(word) else word
+    apart.push(form)
+    if at == 0 or not makes_ordinal(words[at - 1], word) { joined.push(form) }
   }
 
   if joined == apart { [apart] } else { [apart, joined] }
 }
 
 // A number that's spelled out is in capitals, or First Ida would be read as Oneida.
-fn plain_number(word: Str) -> Text? {
+fn as_cardinal(word: Str) -> Text? {
   size = word.bytes.skip(0, digits)
-  if size == 0 { return plain_by_spelling.get(word) }
+  if size == 0 { return cardinal_by_spelling.get(word) }
 
   (number, rest) = (word[..size], word[size..])
-  plain = leading_number(number).map(it => cardinal(it).upper_ascii())
+  form = leading_number(number).map(it => cardinal(it).upper_ascii())
     else number[number.bytes.skip(0, zeros)..]
-  if makes_ordinal(number, rest) { plain } else { plain + rest }
+  if makes_ordinal(number, rest) { form } else { form + rest }
 }
 
 // Signs also write 2nd and 23rd as 2d and 23d.
@@ -53,7 +53,7 @@ fn makes_ordinal(number: Str, suffix: Str) -> Bool {
   (is_short or ordinal_suffixes.has(suffix)) and number.bytes.all(c => c.is_digit())
 }
 
-const plain_by_spelling: Map<Text, Text> = file_spellings()
+const cardinal_by_spelling: Map<Text, Text> = file_spellings()
 
 fn file_spellings() -> Map<Text, Text> {
   var filed = Map<Text, Text>()

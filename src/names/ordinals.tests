@@ -1,4 +1,4 @@
-// These try every number, and check that it makes no difference whether it's plain or ordinal.
+// These try every number, and check that it makes no difference whether it's cardinal or ordinal.
 import /share/letters { are_one_apart }
 import ./likeness { is_duplicate, resembles }
 import ./reading { Name }
@@ -16,7 +16,7 @@ const number_words: [(Str, Str)] = [
   ("ninety", "ninetieth"),
 ]
 
-// Returns a number under 1,000 in words, plain and ordinal.
+// Returns a number under 1,000 in words, cardinal and ordinal.
 fn in_words(n: Int) -> (Text, Text) {
   if n < 20 { return number_words[n] }
   if n < 100 and n % 10 == 0 { return number_words[18 + n / 10] }
@@ -40,17 +40,17 @@ fn suffixes(digits: Str) -> List<Text> {
   }
 }
 
-// Returns the ways to write a number plainly, and the ways to write its ordinal.
+// Returns the ways to write a number as a cardinal, and the ways to write its ordinal.
 fn spellings(digits: Str) -> (List<Text>, List<Text>) {
-  var plain: List<Text> = [digits]
+  var cardinal: List<Text> = [digits]
   var ordinal = suffixes(digits).flat_map(suffix => ["{digits}{suffix}", "{digits}-{suffix}"])
   if digits.to_int() is some(n) and n <= 999 {
-    (plain_words, ordinal_words) = in_words(n)
-    plain.extend([plain_words, plain_words.replace(" ", "")])
+    (cardinal_words, ordinal_words) = in_words(n)
+    cardinal.extend([cardinal_words, cardinal_words.replace(" ", "")])
     ordinal.extend([ordinal_words, ordinal_words.replace(" ", "")])
   }
 
-  (plain, ordinal)
+  (cardinal, ordinal)
 }
 
 // In each pair, the names are the same without their endings and directions.
@@ -64,9 +64,9 @@ const places: [(Str, Str)] = [
 ]
 
 fn check_is_one_number(digits: Str, place: (Str, Str)) {
-  (plain, ordinal) = spellings(digits)
-  theirs = (plain + ordinal).map(it => Name(place.1.replace("_", it)))
-  for spelling in plain + ordinal {
+  (cardinal, ordinal) = spellings(digits)
+  theirs = (cardinal + ordinal).map(it => Name(place.1.replace("_", it)))
+  for spelling in cardinal + ordinal {
     ours = Name(place.0.replace("_", spelling))
     expect theirs.all(other => resembles(ours, other))
   }
@@ -89,12 +89,12 @@ test "and so does any longer number in digits" (start: u32, rest: u64, place: u8
   }
 }
 
-test "each number in a name may be plain or ordinal" {
+test "each number in a name may be cardinal or ordinal" {
   names = ["1 & 2", "1st & 2", "One and 2d", "First & Second"].map(it => Name("{it} Road"))
   expect names.all(a => names.all(b => resembles(a, b)))
 }
 
-test "a plain number never duplicates its ordinal, and 2d doesn't duplicate 2nd" {
+test "a cardinal never duplicates its ordinal, and 2d doesn't duplicate 2nd" {
   for n in 0..=1100 {
     ordinals = spellings("{n}").1.map(it => Name("{it} Street"))
     expect not ordinals.any(it => is_duplicate(Name("{n} Street"), it))
@@ -110,8 +110,8 @@ test "any other number or word clashes only if it's one letter off, or shares a 
   near: [Str] = ["pine", "fire", "fine", "tent", "tree", "oneida", "firstida", "sex", "fort"]
   var words = near.map(it => Word { written: it, spoken: it })
   for n in 0..=60 {
-    (plain, ordinal) = (in_words(n).0.replace(" ", ""), in_words(n).1.replace(" ", ""))
-    words.push(Word { written: "{n}", spoken: plain, number: n })
+    (cardinal, ordinal) = (in_words(n).0.replace(" ", ""), in_words(n).1.replace(" ", ""))
+    words.push(Word { written: "{n}", spoken: cardinal, number: n })
     words.push(Word { written: "{n}{suffixes("{n}")[0]}", spoken: ordinal, number: n })
     words.push(Word { written: ordinal, spoken: ordinal, number: n })
   }

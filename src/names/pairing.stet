@@ -129,8 +129,8 @@ fn clues(name: Name, with_every_code: Bool) -> Set<Clue> {
   }
 
   var all = Set<Clue>()
-  add_keys(edit all, name.keys)
-  add_keys(edit all, name.gapless_keys)
+  add_texts(edit all, name.keys)
+  add_texts(edit all, name.gapless_keys)
   for stem in name.stems { add_stem(edit all, stem, with_every_code) }
 
   all
@@ -141,8 +141,8 @@ fn add_stem(edit all: Set<Clue>, stem: Stem, with_every_code: Bool) {
     if (old all).has(clue) or is_stem_clue(clue, stem, with_every_code) { all.has(clue) }
   }
 
-  add_keys(edit all, stem.plain_keys)
-  all.add(stem.key.bytes)
+  add_texts(edit all, stem.cardinal_forms)
+  all.add(stem.either_meaning.bytes)
   all.add(stem.literal.bytes)
   if stem.code is some(code) and (with_every_code or stem.direction is :absent) {
     all.add(code.bytes)
@@ -152,11 +152,11 @@ fn add_stem(edit all: Set<Clue>, stem: Stem, with_every_code: Bool) {
   if stem.spoken != stem.written { add_spellings(edit all, stem.spoken) }
 }
 
-fn add_keys(edit all: Set<Clue>, keys: [Text]) {
+fn add_texts(edit all: Set<Clue>, texts: [Text]) {
   claim every clue in old all { all.has(clue) }
-  claim every key in keys { all.has(key.bytes) }
+  claim every text in texts { all.has(text.bytes) }
 
-  for key in keys { all.add(key.bytes) }
+  for text in texts { all.add(text.bytes) }
 }
 
 fn add_spellings(edit all: Set<Clue>, word: [u8]) {

@@ -48,9 +48,9 @@ spec fn is_stem_clue(clue: Clue, stem: Stem, with_every_code: Bool) -> Bool {
     and clue == code.bytes
     and (with_every_code or stem.direction is :absent)
   is_code
-    or clue == stem.key.bytes
+    or clue == stem.either_meaning.bytes
     or clue == stem.literal.bytes
-    or (any key in stem.plain_keys { clue == key.bytes })
+    or (any form in stem.cardinal_forms { clue == form.bytes })
     or is_spelling(clue, stem.written)
     or is_spelling(clue, stem.spoken)
 }
@@ -105,9 +105,12 @@ proof fn stems_lead(a: Name, b: Name, ours: Stem, theirs: Stem) {
 }
 
 spec fn shared_clue(a: Stem, b: Stem) -> Clue {
-  if a.key == b.key { return a.key.bytes }
+  if a.either_meaning == b.either_meaning { return a.either_meaning.bytes }
   if a.literal == b.literal { return a.literal.bytes }
-  if a.plain_keys.first_where(key => b.plain_keys.has(key)) is some(key) { return key.bytes }
+  if a.cardinal_forms.first_where(form => b.cardinal_forms.has(form)) is some(form) {
+    return form.bytes
+  }
+
   shared_spelling(a.written, b.written)
     else shared_spelling(a.spoken, b.spoken)
     else (a.code else "").bytes

@@ -23,9 +23,11 @@ pub proof fn duplicates_resemble(a: Name, b: Name) {
 spec fn share_code(a: Stem, b: Stem) -> Bool { a.code is some(code) and b.code == code }
 
 spec fn are_spelled_alike(a: Stem, b: Stem) -> Bool {
-  is_same =
-    a.written == b.written or a.spoken == b.spoken or a.key == b.key or a.literal == b.literal
-  is_same_number = any key in a.plain_keys { b.plain_keys.has(key) }
+  is_same = a.written == b.written
+    or a.spoken == b.spoken
+    or a.either_meaning == b.either_meaning
+    or a.literal == b.literal
+  is_same_number = any form in a.cardinal_forms { b.cardinal_forms.has(form) }
   is_same
     or is_same_number
     or are_one_apart(a.written, b.written)
@@ -40,8 +42,8 @@ pub proof fn same_sound_clashes(a: Name, b: Name, ours: Stem, theirs: Stem) {
   claim if ours.direction is :absent and not a.has_direction { resembles(a, b) }
 }
 
-// A spelling that's the same or one letter off is a clash, unless that sets half a direction beside
-// another direction.
+// A spelling that's the same or one letter off is a clash, unless that sets a leftover direction
+// beside another direction.
 pub proof fn close_spelling_clashes(a: Name, b: Name, ours: Stem, theirs: Stem) {
   require a.stems.has(ours) and b.stems.has(theirs) and are_spelled_alike(ours, theirs)
 

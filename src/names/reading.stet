@@ -6,7 +6,8 @@ import ./numbers
 import ./stemming { Stem }
 import ./vocabulary
 
-// Two names are exact duplicates if they have a key in common. The likeliest stem comes first.
+// A *key* spells the whole name, and two names are exact duplicates if they have one in common. The
+// likeliest stem comes first.
 pub data Name {
   keys: List<Text>,          // each has a space only where there's a gap between two digits
   gapless_keys: List<Text>,  // without those spaces, which tell names apart but hide no clash

@@ -126,9 +126,9 @@ test "any two initials make the same name, with their dots or without" {
   for first in letters {
     for second in letters {
       dotted = Name(form.replace("_", "{first}.{second}.") + " Road")
-      plain = form.replace("_", "{first}{second}")
-      expect likeness.explain(dotted, Name("{plain} Rd"))?.reason == :duplicate
-      expect likeness.explain(dotted, Name("{plain} Lane"))?.reason == :same_stem
+      undotted = form.replace("_", "{first}{second}")
+      expect likeness.explain(dotted, Name("{undotted} Rd"))?.reason == :duplicate
+      expect likeness.explain(dotted, Name("{undotted} Lane"))?.reason == :same_stem
     }
   }
 }
@@ -292,20 +292,20 @@ test "every way to write a direction gives the same clashes" (
 ) {
   ways = pick(directions, direction).split(',').list().map(way => Text(way))
   for_pairs(a, b, (name, other) => {
-    plain = Name("{ways[0]} {name}")
+    usual = Name("{ways[0]} {name}")
     for way in ways {
       written = Name("{way} {name}")
-      expect likeness.is_duplicate(written, plain)
+      expect likeness.is_duplicate(written, usual)
       for listed in [Name(other), Name("South {other}")] {
         if name == "Avenue E" and way.replace(".", "").size == 1 {
           // N Avenue E may also be N Avenue East, so it has the letter's clashes as well.
-          expect likeness.resembles(written, listed) or not likeness.resembles(plain, listed)
+          expect likeness.resembles(written, listed) or not likeness.resembles(usual, listed)
         } else if may_be_initials(way, name) {
           found = likeness.explain(written, listed)
-          expect found == likeness.explain(plain, listed)
+          expect found == likeness.explain(usual, listed)
             or found?.reason is some(:same_stem | :one_letter)
         } else {
-          expect likeness.explain(written, listed) == likeness.explain(plain, listed)
+          expect likeness.explain(written, listed) == likeness.explain(usual, listed)
         }
       }
     }

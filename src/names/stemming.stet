@@ -9,17 +9,18 @@ import ./vocabulary
 // of more would let a name such as NW NW NW ... Rd Rd Rd stall the server.
 const max_kept = 3
 
-// How much a stem has of the direction that stands before the name proper. The West of North West
-// Park Road is a `lone_half`.
-pub type DirectionPart = absent | leading | lone_half
+// The part that a direction plays in a stem. A `leading` one stands before the name proper. A
+// `leftover` only tells the street apart once the direction before it is dropped, as West does in
+// North West Park Road and in North Highway West.
+pub type DirectionPart = absent | leading | leftover
 
 // A part of a name that a caller might give for the whole, in lower case and without spaces.
 pub data Stem {
   written: Text,  // with its abbreviations written out, unless it's `as_typed`
   spoken: Text,  // with its abbreviations and its numbers written out
-  key: Text,  // as it's spoken, but the same for both meanings of St or Dr
+  either_meaning: Text,  // as it's spoken, but the same for both meanings of St or Dr
   literal: Text,  // as it's spoken if the JR in JR Smith Road is just letters
-  plain_keys: List<Text>,  // its key with no number ordinal, if it has a number
+  cardinal_forms: List<Text>,  // `either_meaning` with 5th as 5, if it has a number
   code: Text?,  // none if it includes the name's ending, which mustn't count toward its sound
   direction: DirectionPart = :absent,
 }
@@ -49,9 +50,16 @@ pub fn Stem.new(words: [Text], has_ending: Bool = false) -> Stem {
   full_words = words.map(word => vocabulary.in_full(word))
   spoken = said(full_words)
   code: Text? = if has_ending { none } else { soundex.code(spoken) }
-  key = said(full_words.map(word => vocabulary.either_meaning(word)))
+  either_meaning = said(full_words.map(word => vocabulary.either_meaning(word)))
   literal = if words == full_words { spoken } else { said(words) }
-  Stem { written: full_words.join(""), spoken, key, literal, plain_keys: plain_keys(words), code }
+  Stem {
+    written: full_words.join(""),
+    spoken,
+    either_meaning,
+    literal,
+    cardinal_forms: cardinal_forms(words),
+    code,
+  }
 }
 
 // The W in George W Bush is said as a letter, and the Ave in Ave Maria is spelled as it stands.
@@ -59,13 +67,13 @@ pub fn Stem.as_typed(words: [Text]) -> Stem {
   Stem {
     ..Stem(words.map(word => Text(vocabulary.title(word) else word))),
     written: words.join(""),
-    plain_keys: plain_keys(words),
+    cardinal_forms: cardinal_forms(words),
   }
 }
 
-fn plain_keys(words: [Text]) -> List<Text> {
-  numbers.plain_readings(words).map(reading => {
-    reading
+fn cardinal_forms(words: [Text]) -> List<Text> {
+  numbers.without_ordinals(words).map(form => {
+    form
       .map(word => vocabulary.either_meaning(vocabulary.in_full(vocabulary.title(word) else word)))
       .join("")
   })
@@ -102,8 +110,8 @@ pub fn stems_of(words: [Text], lead: Int) -> List<Stem> {
 
     if last_direction is some(last) and start <= last {
       for edit stem in found {
-        is_lone_half = is_second_half(words, start) and stem.written == words[start]
-        stem.direction = if is_lone_half { :lone_half } else { :leading }
+        is_leftover = is_second_half(words, start) and stem.written == words[start]
+        stem.direction = if is_leftover { :leftover } else { :leading }
       }
     }
 
@@ -193,8 +201,7 @@ pub fn lettered_road_stems(words: [Text]) -> List<Stem> {
   if vocabulary.direction(first) is none or is_half { return [] }
   if letter.size == 1 { return [Stem(road[..1]), Stem(road)] }
 
-  // North Highway West duplicates North Highway W, so it's spelled against Highway W as well. As
-  // with half a direction, that doesn't make it resemble South Highway West.
+  // North Highway West duplicates North Highway W, so it's spelled against Highway W as well.
   if vocabulary.halves(road[1]) is not none { return [] }
-  [Stem { ..Stem(road), code: none, direction: :lone_half }]
+  [Stem { ..Stem(road), code: none, direction: :leftover }]
 }
