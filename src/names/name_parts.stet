@@ -4,12 +4,47 @@ import /share/sign_text
 import ./grouping
 import ./vocabulary
 
+// A name's words, in lower case and without punctuation.
+pub type NameParts {
+  pub readonly written: List<Text>,
+  pub readonly lead: Int,  // how many of them come before the name proper
+
+  // The words with their endings, titles and directions written out. These two seldom differ, but
+  // N E Street is Northeast Street as a whole, and North E Street piece by piece.
+  pub readonly as_whole: List<Text>,
+  pub readonly in_pieces: List<Text>,
+}
+  claim 0 <= @lead <= @written.size and is_lead(@written, @lead)
+  claim keeps_name_proper(@written, @as_whole)
+
+pub fn NameParts.new(take written: List<Text>) -> NameParts {
+  claim result.written == old written
+
+  NameParts {
+    lead: lead_size(written),
+    as_whole: write_out(written),
+    in_pieces: write_out_in_pieces(written),
+    written,
+  }
+}
+
+// ## Kinds of word
+
 // A word that isn't an ending, a direction, a title or The.
 fn is_ordinary(word: Text) -> Bool {
   vocabulary.ending(word) is none and not is_lead_word(word) and vocabulary.title(word) is none
 }
 
 pub fn is_lead_word(word: Text) -> Bool { word == "the" or vocabulary.direction(word) is not none }
+
+fn is_tail_word(word: Text) -> Bool {
+  vocabulary.ending(word) is not none or vocabulary.direction(word) is not none
+}
+
+// Whether the word at `at` ends a two-part direction, as the West of North West does.
+pub fn is_second_half(words: [Text], at: Int) -> Bool {
+  at > 0 and vocabulary.halves(words[at - 1] + words[at]) is not none
+}
 
 // Whether the words from `start` to `end` are ordinary, with only directions or The before them,
 // and only endings after.
@@ -30,9 +65,7 @@ pub fn is_core(words: [Text], start: Int, end: Int) -> Bool {
     and every at in end..words.size { is_tail_word(words[at]) }
 }
 
-fn is_tail_word(word: Text) -> Bool {
-  vocabulary.ending(word) is not none or vocabulary.direction(word) is not none
-}
+// ## Splitting a name into words
 
 // Before the name proper, NW and Northwest become two words, as N.W. and North-West already are.
 pub fn split_words(plain: Str) -> List<Text> {
@@ -54,41 +87,52 @@ pub fn regrouped_words(text: Str) -> List<Text> {
   words[..lead] + grouping.join_initials(words[lead..])
 }
 
-// Reads the name proper as it would be read with nothing before it.
-pub fn read_in_parts(written: [Text]) -> List<Text> {
-  lead = lead_size(written)
-  written[..lead].map(word => Text(vocabulary.direction(word) else word))
-    + read_words(written[lead..])
+// ## Where the parts meet
+
+pub spec fn is_lead(words: [Text], size: Int) -> Bool {
+  every start in 0..words.size {
+    every end in 0..=words.size {
+      if is_core(words, start, end) { size == start }
+    }
+  }
 }
 
-// Writes out a name's endings, titles and directions.
-pub fn read_words(take words: List<Text>) -> List<Text> {
-  claim result.size == old words.size
-  claim every start in 0..result.size {
-    every end in 0..=result.size {
-      if is_name_proper(old words, start, end) {
-        is_name_proper(result, start, end) and result[start..end] == (old words)[start..end]
-      }
+// Returns how many words come before the name proper.
+fn lead_size(words: [Text]) -> Int {
+  claim 0 <= result <= words.size and is_lead(words, result)
+
+  var size = 0
+  while has_lead_word(words[size..]) {
+    invariant 0 <= size <= words.size
+    invariant every start in 0..size {
+      every end in 0..=words.size { not is_core(words, start, end) }
+    }
+
+    size += 1
+  }
+
+  // Had it stopped short of the core, the rest would still begin with a lead word.
+  prove every start in size..words.size {
+    every end in 0..=words.size {
+      if is_core(words, start, end) { is_core(words[size..], start - size, end - size) }
     }
   }
 
-  (ending_start, ending_end) = ending_bounds(words)
+  size
+}
 
-  // The E in E Street stays a letter, or the name would duplicate East Street.
-  is_one_word = (ending_start, ending_end) == (1, 2)
-  for at, edit word in words {
-    full = if ending_start <= at < ending_end {
-      vocabulary.ending(word)
-    } else if at == 0 and is_one_word {
-      vocabulary.title(word)
-    } else {
-      vocabulary.title(word) else vocabulary.direction(word)
-    }
+// Whether a caller might leave out the first word, as in The Willows or North Main Street. In North
+// Road or North Road East, that would leave no name.
+fn has_lead_word(words: [Text]) -> Bool {
+  [first, _, ..] = words else return false
+  if vocabulary.direction(first) is none { return first == "the" }
+  ending_bounds(words) != (1, 2) or is_lettered_avenue(words[1..])
+}
 
-    if full is some(replacement) { word = Text(replacement) }
-  }
-
-  words
+// North Highway E is a street called North, and only a later reading tries it as Highway E. But
+// North Avenue E is Avenue E from the start. So it has that one's code, and N Ave E duplicates it.
+fn is_lettered_avenue(words: [Text]) -> Bool {
+  words is [road, letter] and letter.size == 1 and vocabulary.ending(road) == "avenue"
 }
 
 // Returns where a name's endings start and stop. Oak Hill Road has two, and a direction may follow
@@ -121,49 +165,6 @@ pub fn ending_bounds(words: [Text]) -> (Int, Int) {
   (start, end)
 }
 
-// Whether a caller might leave out the first word, as in The Willows or North Main Street. North
-// Road would have nothing left but its ending, though North Avenue E would have Avenue E.
-fn has_lead_word(words: [Text]) -> Bool {
-  [first, second, ..] = words else return false
-  if vocabulary.direction(first) is none { return first == "the" }
-  is_lettered =
-    words is [_, _, letter] and letter.size == 1 and vocabulary.ending(second) == "avenue"
-  is_lettered or ending_bounds(words) != (1, 2)
-}
-
-// Returns how many words come before the name proper.
-pub fn lead_size(words: [Text]) -> Int {
-  claim 0 <= result <= words.size
-  claim every start in 0..words.size {
-    every end in 0..=words.size {
-      if is_core(words, start, end) { result == start }
-    }
-  }
-
-  var size = 0
-  while has_lead_word(words[size..]) {
-    invariant 0 <= size <= words.size
-    invariant every start in 0..size {
-      every end in 0..=words.size { not is_core(words, start, end) }
-    }
-
-    size += 1
-  }
-
-  // Had it stopped short of the core, the rest would still begin with a lead word.
-  prove every start in size..words.size {
-    every end in 0..=words.size {
-      if is_core(words, start, end) { is_core(words[size..], start - size, end - size) }
-    }
-  }
-
-  size
-}
-
-pub fn is_second_half(words: [Text], at: Int) -> Bool {
-  at > 0 and vocabulary.halves(words[at - 1] + words[at]) is not none
-}
-
 // Returns where the words stop without the endings and directions at their back, in whatever order
 // those come. The word at `start` is always kept.
 pub fn core_end(words: [Text], start: Int) -> Int {
@@ -175,4 +176,46 @@ pub fn core_end(words: [Text], start: Int) -> Int {
   while end > start + 1 and is_tail_word(words[end - 1]) { end -= 1 }
 
   end
+}
+
+// ## Writing words out
+
+pub spec fn keeps_name_proper(before: [Text], after: [Text]) -> Bool {
+  after.size == before.size and every start in 0..before.size {
+    every end in 0..=before.size {
+      if is_name_proper(before, start, end) {
+        is_name_proper(after, start, end) and after[start..end] == before[start..end]
+      }
+    }
+  }
+}
+
+// Writes out a name's endings, titles and directions.
+pub fn write_out(take words: List<Text>) -> List<Text> {
+  claim keeps_name_proper(old words, result)
+
+  (ending_start, ending_end) = ending_bounds(words)
+
+  // The E in E Street stays a letter, or the name would duplicate East Street.
+  is_one_word = (ending_start, ending_end) == (1, 2)
+  for at, edit word in words {
+    full = if ending_start <= at < ending_end {
+      vocabulary.ending(word)
+    } else if at == 0 and is_one_word {
+      vocabulary.title(word)
+    } else {
+      vocabulary.title(word) else vocabulary.direction(word)
+    }
+
+    if full is some(replacement) { word = Text(replacement) }
+  }
+
+  words
+}
+
+// Writes out the name proper as it would be with nothing before it.
+pub fn write_out_in_pieces(written: [Text]) -> List<Text> {
+  lead = lead_size(written)
+  written[..lead].map(word => Text(vocabulary.direction(word) else word))
+    + write_out(written[lead..])
 }

@@ -1,9 +1,10 @@
-// Reads a street's name into the forms in which it's compared.
-import /share/sign_text
+// Reads a street's name into the forms in which it's compared: keys, which show whether it's a
+// duplicate, and stems, which show whether it clashes.
+import /share/sign_text { close_gaps, plain_form }
 import ./grouping
-import ./name_parts
+import ./name_parts { NameParts, split_words }
 import ./numbers
-import ./stemming { Stem }
+import ./stemming { Stem, has_core, has_name_proper }
 import ./vocabulary
 
 // A *key* spells the whole name, and two names are exact duplicates if they have one in common. The
@@ -15,49 +16,95 @@ pub data Name {
   stems: List<Stem>,
 }
 
-pub fn Name.new(text: Str) -> Name {
-  claim result.keys.has(sign_text.close_gaps(sign_text.plain_form(text), ' '))
-  claim result.gapless_keys == result.keys.map(key => key.replace(" ", ""))
-  claim stemming.has_name_proper(result.stems, name_parts.split_words(sign_text.plain_form(text)))
-  claim stemming.has_core(result.stems, name_parts.split_words(sign_text.plain_form(text)))
+// Every name is given each of these readings, in this order. stemming.stet says how each comes to
+// at most this many stems.
+table Reading   | max_stems: Size {
+  usual         | 32  // N Oak Rd as Oak, Oak Road, North Oak and North Oak Road
+  regrouped     | 32  // the same again, with U.S. Route66 as US Route 66
+  as_typed      | 5   // George W Bush with its W as a letter, and not as West
+  lone_letter   | 2   // E Street as East Street
+  lettered_road | 2   // North Highway W as Highway W
+}
 
-  // Every stem is compared with every one of another name's, and anyone can type a name.
+pub fn Name.new(text: Str) -> Name {
+  claim result.keys.has(close_gaps(plain_form(text), ' '))
+  claim result.gapless_keys == result.keys.map(key => key.replace(" ", ""))
+  claim has_name_proper(result.stems, split_words(plain_form(text)))
+  claim has_core(result.stems, split_words(plain_form(text)))
+
+  // Every stem is compared with every one of another name's, and anyone can type a name. The limit
+  // is the sum of the readings' `max_stems`.
   claim result.stems.size <= 73
 
-  plain = sign_text.plain_form(text)
-  var name = Name { keys: [], gapless_keys: [], has_direction: false, stems: [] }
-  written = name_parts.split_words(plain)
-  name.add_reading(written)
-  if grouping.may_regroup(written) { name.add_reading(name_parts.regrouped_words(text)) }
-  add_new(edit name.stems, stemming.typed_stems(written))
-  add_new(edit name.stems, stemming.lone_letter_stems(written))
-  add_new(edit name.stems, stemming.lettered_road_stems(written))
+  plain = plain_form(text)
+  typed = NameParts(split_words(plain))
+  regrouped: NameParts? = if grouping.may_regroup(typed.written) {
+    NameParts(name_parts.regrouped_words(text))
+  } else {
+    none
+  }
+
+  keys = all_keys(plain, typed, regrouped)
+  Name {
+    gapless_keys: keys.map(key => key.replace(" ", "")),
+    keys,
+    has_direction: stemming.has_direction(typed)
+      or (regrouped is some(other) and stemming.has_direction(other)),
+    stems: all_stems(typed, regrouped),
+  }
+}
+
+// The Soundex code that's shown for the name.
+pub fn Name.code(self) -> Text { @stems.first()?.code else "" }
+
+// `regrouped` is none if the name has nothing to regroup.
+fn all_stems(typed: NameParts, regrouped: NameParts?) -> List<Stem> {
+  claim has_name_proper(result, typed.written) and has_core(result, typed.written)
+  claim result.size <= Reading.all.sum(reading => reading.max_stems)
+
+  var stems = List<Stem>()
+  for done, reading in Reading.all {
+    invariant stems.size <= Reading.all[..done].sum(it => it.max_stems)
+    invariant if Reading.all[..done].has(:usual) { has_name_proper(stems, typed.written) }
+    invariant if Reading.all[..done].has(:as_typed) { has_core(stems, typed.written) }
+
+    add_new(edit stems, stems_for(reading, typed, regrouped))
+  }
+
+  stems
+}
+
+fn stems_for(reading: Reading, typed: NameParts, regrouped: NameParts?) -> List<Stem> {
+  claim result.size <= reading.max_stems
+
+  match reading {
+    :usual => stemming.usual_stems(typed)
+    :regrouped => stemming.usual_stems(regrouped else return [])
+    :as_typed => stemming.typed_stems(typed)
+    :lone_letter => stemming.lone_letter_stems(typed)
+    :lettered_road => stemming.lettered_road_stems(typed)
+  }
+}
+
+fn all_keys(plain: Str, typed: NameParts, regrouped: NameParts?) -> List<Text> {
+  var keys = List<Text>()
+  add_new(edit keys, spoken_keys(typed))
+  if regrouped is some(other) { add_new(edit keys, spoken_keys(other)) }
 
   // The bare letters are a key too, as typed and with abbreviations written out, so that no reading
   // of the gaps can hide a duplicate. Only a gap between two digits stays.
-  in_full = written.map(word => vocabulary.in_full(word)).join(" ")
-  add_new(edit name.keys, [sign_text.close_gaps(plain, ' '), sign_text.close_gaps(in_full, ' ')])
-  name.gapless_keys = name.keys.map(key => key.replace(" ", ""))
-  name
+  in_full = typed.written.map(word => vocabulary.in_full(word)).join(" ")
+  add_new(edit keys, [close_gaps(plain, ' '), close_gaps(in_full, ' ')])
+  keys
 }
 
-fn Name.add_reading(edit self, written: [Text]) {
-  claim stemming.has_name_proper(@stems, written)
-  claim every stem in old @stems { @stems.has(stem) }
-  claim @stems.size <= old @stems.size + 32
-
-  lead = name_parts.lead_size(written)
-
-  // These seldom differ, but N E Street may be Northeast Street or North E Street.
-  (as_whole, in_parts) = (name_parts.read_words(written), name_parts.read_in_parts(written))
-  stems = stemming.stems_of(as_whole, lead)
-  if stems.any(stem => stem.direction is not :absent) { @has_direction = true }
-  add_new(edit @stems, stems)
-  if in_parts != as_whole { add_new(edit @stems, stemming.stems_of(in_parts, lead)) }
-
-  in_full = name_parts.read_in_parts(written.map(word => vocabulary.either_meaning(word)))
-    .map(word => vocabulary.either_meaning(vocabulary.in_full(word)))
-  add_new(edit @keys, [numbers.spell_apart(in_full), numbers.spell_apart(as_whole)])
+// Both have the name's numbers spelled out. The first is also the same whichever abbreviations it
+// has, and for both meanings of St or Dr.
+fn spoken_keys(name: NameParts) -> List<Text> {
+  in_full = name_parts.write_out_in_pieces(
+    name.written.map(word => vocabulary.either_meaning(word))
+  ).map(word => vocabulary.either_meaning(vocabulary.in_full(word)))
+  [numbers.spell_apart(in_full), numbers.spell_apart(name.as_whole)]
 }
 
 fn add_new<T: Equal>(edit known: List<T>, take items: List<T>) {
@@ -69,6 +116,3 @@ fn add_new<T: Equal>(edit known: List<T>, take items: List<T>) {
     if not known.has(item) { known.push(item) }
   }
 }
-
-// The Soundex code that's shown for the name.
-pub fn Name.code(self) -> Text { @stems.first()?.code else "" }

@@ -1,6 +1,6 @@
 // Builds a name's stems from its parts, for each of the readings in reading.stet.
 import ./grouping
-import ./name_parts { ending_bounds, is_core, is_name_proper, is_second_half }
+import ./name_parts { NameParts, ending_bounds, is_core, is_name_proper, is_second_half }
 import ./numbers
 import ./soundex
 import ./vocabulary
@@ -81,19 +81,40 @@ fn cardinal_forms(words: [Text]) -> List<Text> {
 
 fn said(words: [Text]) -> Text { words.map(word => numbers.spell_out(word)).join("") }
 
+// ## The usual reading
+
+// There's a stem for each of 4 ways to keep the lead, with each of 4 ways to keep the endings. A
+// name that's written out differently in pieces has as many again.
+pub fn usual_stems(name: NameParts) -> List<Stem> {
+  claim has_name_proper(result, name.written) and result.size <= 32
+
+  var stems = stems_by_lead(name.as_whole, name.lead)
+  if name.in_pieces != name.as_whole { stems.append(stems_by_lead(name.in_pieces, name.lead)) }
+  stems
+}
+
+// Whether a direction before the name proper gets into any stem of the name as a whole.
+pub fn has_direction(name: NameParts) -> Bool {
+  last_direction(name.as_whole, name.lead) is some(at) and at >= name.lead - max_kept
+}
+
+// Returns where the last direction before the name proper is.
+fn last_direction(words: [Text], lead: Int) -> Size? {
+  // In North West Road, both words may be the name proper.
+  proper_start = if is_second_half(words, lead) { lead - 1 } else { lead }
+  words[..proper_start].find_last_where(word => word != "the")
+}
+
 // Begins with the name proper, and puts the `lead` words before it back one at a time. So North
 // West Gate Road gives Gate, West Gate and North West Gate.
-pub fn stems_of(words: [Text], lead: Int) -> List<Stem> {
+fn stems_by_lead(words: [Text], lead: Int) -> List<Stem> {
   claim every end in 0..=words.size {
     if is_name_proper(words, lead, end) { result.has(Stem(words[lead..end])) }
   }
 
   claim result.size <= 16
 
-  // In North West Road, both words may be the name proper.
-  proper_start = if is_second_half(words, lead) { lead - 1 } else { lead }
-  last_direction = words[..proper_start].find_last_where(word => word != "the")
-
+  direction_at = last_direction(words, lead)
   var stems = List<Stem>()
   for start in reverse max(0, lead - max_kept)..=lead {
     invariant stems.size <= 4 * (lead - start)
@@ -108,7 +129,7 @@ pub fn stems_of(words: [Text], lead: Int) -> List<Stem> {
       prove is_name_proper(words[start..], 0, end - start)
     }
 
-    if last_direction is some(last) and start <= last {
+    if direction_at is some(last) and start <= last {
       for edit stem in found {
         is_leftover = is_second_half(words, start) and stem.written == words[start]
         stem.direction = if is_leftover { :leftover } else { :leading }
@@ -142,11 +163,14 @@ fn stems_by_endings(words: [Text]) -> List<Stem> {
   stems
 }
 
-// What was read as a direction or an abbreviation may be just letters.
-pub fn typed_stems(words: [Text]) -> List<Stem> {
-  claim has_core(result, words) and result.size <= 5
+// ## The other readings
 
-  lead = name_parts.lead_size(words)
+// What was read as a direction or an abbreviation may be just letters. This gives up to two stems
+// without the lead, and one for each word of it that's put back.
+pub fn typed_stems(name: NameParts) -> List<Stem> {
+  claim has_core(result, name.written) and result.size <= 5
+
+  (words, lead) = (name.written[..], name.lead)
   end = name_parts.core_end(words, lead)
 
   // The E in Oak E Street may be a direction, or the name's last letter.
@@ -171,32 +195,29 @@ pub fn typed_stems(words: [Text]) -> List<Stem> {
 // A lone N, S, E or W that has just one ending after it may be the letter or the direction. E
 // Street has been read as a letter, so this tries it the other way. It also tries North Avenue E as
 // North Avenue East, which is a street called North. The N in N Park Road is only a direction.
-pub fn lone_letter_stems(words: [Text]) -> List<Stem> {
+pub fn lone_letter_stems(name: NameParts) -> List<Stem> {
   claim result.size <= 2
 
+  words = name.written[..]
   (start, end) = ending_bounds(words)
   at = start - 1
-  if end != start + 1
-      or at > name_parts.lead_size(words)
-      or is_second_half(name_parts.read_words(words), at) {
-    return []
-  }
+  if end != start + 1 or at > name.lead or is_second_half(name.as_whole, at) { return [] }
 
   direction = vocabulary.direction(words[at]) else return []
 
-  var other_way = name_parts.read_words(words[at..])
+  var other_way = name_parts.write_out(words[at..])
   other_way[0] = if other_way[0] == direction { words[at] } else { Text(direction) }
   [Stem(other_way[..1]), Stem(other_way, has_ending: true)]
 }
 
 // North Highway W has been read as North Highway West, a street called North. This tries it as
 // Highway W. The N of a last N.W. is only half a direction.
-pub fn lettered_road_stems(words: [Text]) -> List<Stem> {
+pub fn lettered_road_stems(name: NameParts) -> List<Stem> {
   claim result.size <= 2
 
-  rest = words[name_parts.lead_size(words)..]
+  rest = name.written[name.lead..]
   [first, _, letter, ..] = rest else return []
-  road = name_parts.read_words(rest[1..])
+  road = name_parts.write_out(rest[1..])
   is_half = rest.get(3)?.size == 1 and is_second_half(road, 2)
   if vocabulary.direction(first) is none or is_half { return [] }
   if letter.size == 1 { return [Stem(road[..1]), Stem(road)] }
