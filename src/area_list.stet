@@ -3,7 +3,7 @@
 import ./names/reading { Name }
 import ./state { State }
 
-pub data ReadStreet { id: Text, text: Text, name: Name }
+pub data ReadStreet { id: Text, name: Name }
 pub data AreaList { area_id: Text, streets: List<ReadStreet> }
 
 // It has each street that its area lists, and no other.
@@ -25,8 +25,13 @@ pub fn AreaList.new(db: State, area_id: Str) -> AreaList {
 
   streets = db.streets.keys_in(:under(area_id)).map(key => {
     street = db.streets.get(key) else panic("its key was just found")
-    ReadStreet { id: key.1, text: street.name, name: Name(street.name) }
+    ReadStreet { id: key.1, name: Name(street.name) }
   })
 
   AreaList { area_id, streets }
+}
+
+// Just the names, in the list's order.
+pub fn names(db: State, area_id: Str) -> List<Name> {
+  db.streets.all().under(area_id).map(row => Name(row.value().name))
 }

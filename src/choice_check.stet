@@ -62,15 +62,17 @@ fn findings(
   }
 
   if usable.is_empty() { return found }
-  listed = Filed(db.streets.all().under(area_id).map(row => row.value().name))
-  waiting = Filed(name_check.waiting_names(db, area_id, street))
+  listed = alphabetical(db.streets.all().under(area_id).map(row => row.value().name))
+  waiting = alphabetical(name_check.waiting_names(db, area_id, street))
   own = Directory(usable.map(it => Name(it.2)))
   for index, (at, rank, _) in usable {
     name = own.names[index]
-    neighbors = own.resembling(name).sorted().map(other => usable[other]).filter(it => it.0 != at)
+    neighbors = own.resembling(name).sorted().filter(other => usable[other].0 != at)
     found[at][rank] = :usable(Prospects {
-      clashes: LookAlikes(listed.resembling(name)),
-      rivals: LookAlikes(neighbors.map(it => it.2) + waiting.resembling(name)),
+      clashes: LookAlikes(texts_resembling(name, listed)),
+      rivals: LookAlikes(
+        neighbors.map(other => own.names[other].text) + texts_resembling(name, waiting)
+      ),
       other_areas: name_check.other_areas(db, area_id, name),
     })
   }
@@ -78,21 +80,15 @@ fn findings(
   found
 }
 
-fn LookAlikes.new(names: [StreetName]) -> LookAlikes {
-  LookAlikes {
-    first: names[..min(names.size, look_alikes_shown)].map(it => Text(it)),
-    count: names.size,
-  }
+fn LookAlikes.new(texts: [Text]) -> LookAlikes {
+  LookAlikes { first: texts[..min(texts.size, look_alikes_shown)], count: texts.size }
 }
 
-// Names in alphabetical order, so that nothing shows in what order they were proposed.
-data Filed { texts: List<StreetName>, directory: Directory }
-
-fn Filed.new(names: [StreetName]) -> Filed {
-  texts = names.sorted()
-  Filed { directory: Directory(texts.map(text => Name(text))), texts }
+// Files names in alphabetical order, so that nothing shows in what order they were proposed.
+fn alphabetical(texts: [StreetName]) -> Directory {
+  Directory(texts.sorted().map(text => Name(text)))
 }
 
-fn Filed.resembling(self, name: Name) -> List<StreetName> {
-  @directory.resembling(name).sorted().map(at => @texts[at])
+fn texts_resembling(name: Name, directory: Directory) -> List<Text> {
+  directory.resembling(name).sorted().map(at => directory.names[at].text)
 }

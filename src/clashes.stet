@@ -6,6 +6,7 @@ import server/backend { Tx, User }
 import server/private_rows
 import ./access
 import ./account
+import ./area_list { ReadStreet }
 import ./history
 import ./names/likeness { Likeness }
 import ./names/pairing { Directory }
@@ -32,23 +33,18 @@ pub data Clash {
   answers: List<Answer>,  // each dispatcher's latest
 }
 
-data Candidate { id: Text, text: Text, name: Name }
-
-fn Candidate.new(id: Str, text: Str) -> Candidate { Candidate { id, text, name: Name(text) } }
-
 // An area's streets. The directory has their names in the same order.
-data Listing { ids_and_texts: List<(Text, Text)>, directory: Directory }
+data Listing { ids: List<Text>, directory: Directory }
 
 fn Listing.new(db: State, area_id: Str) -> Listing {
-  rows = db.streets.all().under(area_id).map(row => (row.key().1, Text(row.value().name)))
-  Listing { directory: Directory(rows.map(((_, text)) => Name(text))), ids_and_texts: rows }
+  Listing {
+    ids: db.streets.all().under(area_id).map(row => row.key().1),
+    directory: Directory(area_list.names(db, area_id)),
+  }
 }
 
-fn Listing.resembling(self, name: Name) -> List<Candidate> {
-  @directory.resembling(name).map(at => {
-    (id, text) = @ids_and_texts[at]
-    Candidate { id, text, name: @directory.names[at] }
-  })
+fn Listing.resembling(self, name: Name) -> List<ReadStreet> {
+  @directory.resembling(name).map(at => ReadStreet { id: @ids[at], name: @directory.names[at] })
 }
 
 // Finds clashes for one query, and files each area's names only once.
@@ -76,25 +72,25 @@ pub fn Finder.clashes(
   among(db, user, id, proposal, streets)
 }
 
-fn retired_but_objected(db: State, id: Str, proposal: Proposal) -> List<Candidate> {
+fn retired_but_objected(db: State, id: Str, proposal: Proposal) -> List<ReadStreet> {
   db.objections(id, proposal)
     .filter(((street_id, _)) => not db.streets.has((proposal.area_id, street_id)))
-    .map(((street_id, street)) => Candidate(street_id, street))
+    .map(((street_id, street)) => ReadStreet { id: street_id, name: Name(street) })
 }
 
-fn answered_streets(db: State, id: Str, proposal: Proposal) -> List<Candidate> {
+fn answered_streets(db: State, id: Str, proposal: Proposal) -> List<ReadStreet> {
   db.answers.all().under(id).keys().filter_map(((_, street_id)) => {
-    Candidate(street_id, try db.street_name(proposal.area_id, street_id))
+    ReadStreet { id: street_id, name: Name(try db.street_name(proposal.area_id, street_id)) }
   })
 }
 
-fn among(db: State, user: User, id: Str, proposal: Proposal, streets: [Candidate]) -> List<Clash> {
+fn among(db: State, user: User, id: Str, proposal: Proposal, streets: [ReadStreet]) -> List<Clash> {
   if streets.is_empty() { return [] }
 
   (name, events) = (Name(proposal.name), access.events(db, user, id))
   found = streets.map(street => Clash {
     question: Question(user, id, street.id, events),
-    street: street.text,
+    street: street.name.text,
     is_retired: not db.streets.has((proposal.area_id, street.id)),
     likeness: likeness.explain(name, street.name),
     ruling: db.ruling(id, street.id),

@@ -136,15 +136,15 @@ fn check_against_list(db: State, list: AreaList, id: Str, proposal: Proposal) {
     }
 
     if likeness.is_duplicate(name, street.name) {
-      fail calls.invalid("{street.text} is already a street in this area.")
+      fail calls.invalid("{street.name.text} is already a street in this area.")
     }
 
     if not likeness.resembles(name, street.name) { continue }
     match db.ruling(id, street.id) {
       :consented => {}
       :objected =>
-        fail calls.invalid("A dispatcher objects to {proposal.name} beside {street.text}.")
-      :unanswered => fail lacks_consent(proposal.name, street.text)
+        fail calls.invalid("A dispatcher objects to {proposal.name} beside {street.name.text}.")
+      :unanswered => fail lacks_consent(proposal.name, street.name.text)
     }
   }
 }

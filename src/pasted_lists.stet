@@ -1,6 +1,7 @@
 // Tells the registrar what would become of each line of a pasted list, before anything is saved.
 import server/backend { User }
 import ./access
+import ./area_list
 import ./names/likeness
 import ./names/reading { Name }
 import ./state { State, StreetName }
@@ -24,33 +25,29 @@ export query preview(user: User, db: State, area_id: Text, text: Text) -> List<L
     ]
   }
 
-  var known = db.streets.all().under(area_id).map(row => Known(row.value().name))
+  var known = area_list.names(db, area_id)
   var lines = List<Line>()
   for name in typed {
     outcome = outcome_for(db, area_id, name, known)
-    if outcome is not :skipped(_) { known.push(Known(name)) }
+    if outcome is not :skipped(_) { known.push(Name(name)) }
     lines.push(Line { name, outcome })
   }
 
   lines
 }
 
-// A street that's on the list, or earlier in the pasted text.
-data Known { text: Text, name: Name }
-
-fn Known.new(text: Str) -> Known { Known { text, name: Name(text) } }
-
-fn outcome_for(db: State, area_id: Str, text: Str, known: [Known]) -> Outcome {
+// `known` has the streets that are on the list, or earlier in the pasted text.
+fn outcome_for(db: State, area_id: Str, text: Str, known: [Name]) -> Outcome {
   if StreetName.of(text) is none {
     return :skipped("Use up to 60 Latin letters, digits and spaces.")
   }
 
   name = Name(text)
   if db.duplicate_of(area_id, name) is some(refusal) { return :skipped(refusal) }
-  if known.any(other => likeness.is_duplicate(name, other.name)) {
+  if known.any(other => likeness.is_duplicate(name, other)) {
     return :skipped("It repeats an earlier line.")
   }
 
-  look_alike = known.first_where(other => likeness.resembles(name, other.name)) else return :clear
+  look_alike = known.first_where(other => likeness.resembles(name, other)) else return :clear
   :resembles(look_alike.text)
 }

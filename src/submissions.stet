@@ -127,7 +127,7 @@ pub fn check_size(typed: [List<Text>]) {
 pub type Sifted = usable(StreetName) | refused(Text)
 
 // Goes through a submission's names in order, and remembers those that could be used.
-pub type Sifter { earlier: List<(Text, Name)> = [] }
+pub type Sifter { earlier: List<Name> = [] }
 
 pub fn Sifter.new() -> Sifter { Sifter {} }
 
@@ -136,10 +136,10 @@ pub fn Sifter.sift(edit self, db: State, area_id: Str, typed: Str) -> Sifted {
     else return :refused("Use up to 60 Latin letters, digits and spaces.")
   name = Name(text)
   if db.duplicate_of(area_id, name) is some(refusal) { return :refused(refusal) }
-  if @earlier.first_where(((_, other)) => likeness.is_duplicate(name, other)) is some((twin, _)) {
-    return :refused("It duplicates {twin}, which is also in this submission.")
+  if @earlier.first_where(other => likeness.is_duplicate(name, other)) is some(twin) {
+    return :refused("It duplicates {twin.text}, which is also in this submission.")
   }
 
-  @earlier.push((text, name))
+  @earlier.push(name)
   :usable(text)
 }

@@ -10,6 +10,7 @@ import ./vocabulary
 // A *key* spells the whole name, and two names are exact duplicates if they have one in common. The
 // likeliest stem comes first.
 pub data Name {
+  text: Text,  // as it was typed
   keys: List<Text>,          // each has a space only where there's a gap between two digits
   gapless_keys: List<Text>,  // without those spaces, which tell names apart but hide no clash
   has_direction: Bool,
@@ -27,6 +28,7 @@ table Reading   | max_stems: Size {
 }
 
 pub fn Name.new(text: Str) -> Name {
+  claim result.text == text
   claim result.keys.has(close_gaps(plain_form(text), ' '))
   claim result.gapless_keys == result.keys.map(key => key.replace(" ", ""))
   claim has_name_proper(result.stems, split_words(plain_form(text)))
@@ -46,6 +48,7 @@ pub fn Name.new(text: Str) -> Name {
 
   keys = all_keys(plain, typed, regrouped)
   Name {
+    text,
     gapless_keys: keys.map(key => key.replace(" ", "")),
     keys,
     has_direction: stemming.has_direction(typed)
