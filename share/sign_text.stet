@@ -4,6 +4,9 @@ import unicode
 
 pub const max_length = 60
 
+// What to tell someone whose name isn't well formed.
+pub const advice = "Use up to {max_length} Latin letters, digits and spaces."
+
 // Letters from other alphabets and invisible characters are refused, since they could make a
 // duplicate look different to the checks and the same to a reader.
 pub fn is_well_formed(name: Str) -> Bool {

@@ -6,8 +6,9 @@ import ./access
 import ./name_check
 import ./names/pairing { Directory }
 import ./names/reading { Name }
+import ./sifting { Sifter }
 import ./state { PlannedStreet, State, StreetName }
-import ./submissions { Sifter }
+import ./submissions
 
 // A name may resemble every street in its area, so only the first few are given.
 pub data LookAlikes { first: List<Text>, count: Int }
@@ -49,7 +50,8 @@ fn findings(
   typed: [List<Text>],
   street: PlannedStreet?,
 ) -> List<List<Finding>> {
-  var sifter = Sifter(), found = List<List<Finding>>(), usable = List<(Int, Int, StreetName)>()
+  var sifter = Sifter(:submission)
+  var found = List<List<Finding>>(), usable = List<(Int, Int, StreetName)>()
   for at, texts in typed {
     found.push(List.filled(texts.size, Finding.blank))
     for rank, text in texts {

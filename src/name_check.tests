@@ -40,6 +40,7 @@ test "a name is checked against the chosen area alone" with test_tabs {
 
     try_name(tab, "Oak?")
     expect tab.has_text(css(".verdict"), "That can't go on a sign")
+    expect tab.has_text(css(".verdict"), "Use up to 60 Latin letters, digits and spaces.")
   })
 }
 

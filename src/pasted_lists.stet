@@ -4,7 +4,8 @@ import ./access
 import ./area_list
 import ./names/likeness
 import ./names/reading { Name }
-import ./state { State, StreetName }
+import ./sifting { Sifter }
+import ./state { State }
 
 pub type Outcome = clear | resembles(Text) | skipped(Text)
 pub data Line { name: Text, outcome: Outcome }
@@ -25,29 +26,24 @@ export query preview(user: User, db: State, area_id: Text, text: Text) -> List<L
     ]
   }
 
+  // These are the streets on the list, and then the lines so far that would join it.
   var known = area_list.names(db, area_id)
-  var lines = List<Line>()
-  for name in typed {
-    outcome = outcome_for(db, area_id, name, known)
-    if outcome is not :skipped(_) { known.push(Name(name)) }
-    lines.push(Line { name, outcome })
+  var sifter = Sifter(:pasted_list), lines = List<Line>()
+  for line in typed {
+    match sifter.sift(db, area_id, line) {
+      :refused(why) => lines.push(Line { name: line, outcome: :skipped(why) })
+      :usable(_) => {
+        name = Name(line)
+        lines.push(Line { name: line, outcome: outcome_beside(known, name) })
+        known.push(name)
+      }
+    }
   }
 
   lines
 }
 
-// `known` has the streets that are on the list, or earlier in the pasted text.
-fn outcome_for(db: State, area_id: Str, text: Str, known: [Name]) -> Outcome {
-  if StreetName.of(text) is none {
-    return :skipped("Use up to 60 Latin letters, digits and spaces.")
-  }
-
-  name = Name(text)
-  if db.duplicate_of(area_id, name) is some(refusal) { return :skipped(refusal) }
-  if known.any(other => likeness.is_duplicate(name, other)) {
-    return :skipped("It repeats an earlier line.")
-  }
-
+fn outcome_beside(known: [Name], name: Name) -> Outcome {
   look_alike = known.first_where(other => likeness.resembles(name, other)) else return :clear
   :resembles(look_alike.text)
 }

@@ -5,10 +5,9 @@ import server/backend { Tx, User }
 import server/private_rows { Private }
 import /share/submission_limits { max_open_choices, max_streets }
 import ./access
-import ./names/likeness
-import ./names/reading { Name }
 import ./proposals { Plans }
 import ./rules
+import ./sifting { Sifter }
 import ./state { Choice, PlannedStreet, State, StreetName, Submission }
 import ./turns
 
@@ -95,7 +94,8 @@ fn propose_for(
 fn accepted_names(db: State, area_id: Str, typed: [List<Text>]) -> List<(Int, StreetName)> {
   check_size(typed)
 
-  var accepted = List<(Int, StreetName)>(), faults = List<calls.CallError>(), sifter = Sifter()
+  var accepted = List<(Int, StreetName)>(), faults = List<calls.CallError>()
+  var sifter = Sifter(:submission)
   for at, texts in typed {
     if texts.all(text => text.is_blank()) {
       faults.push(calls.invalid("Give this street a name.", field: "streets[{at}].names[0]"))
@@ -122,24 +122,4 @@ pub fn check_size(typed: [List<Text>]) {
   if typed.any(texts => texts.size > max_open_choices) {
     fail calls.invalid("A planned street has up to {max_open_choices} names.")
   }
-}
-
-pub type Sifted = usable(StreetName) | refused(Text)
-
-// Goes through a submission's names in order, and remembers those that could be used.
-pub type Sifter { earlier: List<Name> = [] }
-
-pub fn Sifter.new() -> Sifter { Sifter {} }
-
-pub fn Sifter.sift(edit self, db: State, area_id: Str, typed: Str) -> Sifted {
-  text = StreetName.of(typed.trim())
-    else return :refused("Use up to 60 Latin letters, digits and spaces.")
-  name = Name(text)
-  if db.duplicate_of(area_id, name) is some(refusal) { return :refused(refusal) }
-  if @earlier.first_where(other => likeness.is_duplicate(name, other)) is some(twin) {
-    return :refused("It duplicates {twin.text}, which is also in this submission.")
-  }
-
-  @earlier.push(name)
-  :usable(text)
 }

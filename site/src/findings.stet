@@ -1,4 +1,5 @@
 // What the check finds for a name that's being typed.
+import ../../share/sign_text
 import ../../src/name_check { Report }
 import ../../src/streets { StreetName }
 import ./notices { Elsewhere, Rivals, Verdict }
@@ -16,7 +17,7 @@ pub view Findings(area_id: Text, text: Text) {
     <LiveReport area_id={area_id} name={name}/>
   } else {
     <Verdict tone={:danger} title="That can't go on a sign">
-      "Use up to 60 Latin letters, digits and spaces."
+      {sign_text.advice}
     </Verdict>
   }
 }
