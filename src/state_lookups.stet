@@ -16,71 +16,45 @@ pub spec fn State.is_proposing(self, id: Str, area_id: Str, name: Name) -> Bool 
     and likeness.share_key(name, Name(proposal.name))
 }
 
-// In this list and the next, a row comes once for each of the name's keys that it has.
+// This and the next find every duplicate in the area, and nothing else. A row comes once for each
+// of the name's keys that it has. They can't share their loop, since a proof only learns what an
+// index holds in the function that walks it.
 pub fn State.streets_called(self, area_id: Str, name: Name) -> List<((Text, Text), Street)> {
-  // The index finds every duplicate in the area, and nothing else.
-  claim every key: (Text, Text) {
-    if @is_called(key, area_id, name) {
-      any found in result { found.0 == key }
-    }
-  }
-
-  claim every found in result { @is_called(found.0, area_id, name) }
+  claim every key: (Text, Text) { has_row(result, key) == @is_called(key, area_id, name) }
 
   var rows = List<((Text, Text), Street)>()
-  for name_key in name.keys { rows.append(@streets_filed_under(area_id, name_key)) }
-
-  rows
-}
-
-spec fn State.has_name_key(self, key: (Text, Text), area_id: Str, name_key: Text) -> Bool {
-  @streets.row(key) is some(street) and key.0 == area_id and Name(street.name).keys.has(name_key)
-}
-
-fn State.streets_filed_under(self, area_id: Str, name_key: Text) -> List<((Text, Text), Street)> {
-  claim every key: (Text, Text) {
-    if @has_name_key(key, area_id, name_key) {
-      any found in result { found.0 == key }
+  for done, name_key in name.keys {
+    invariant every key: (Text, Text) {
+      has_row(rows, key) == @is_called(key, area_id, with_first_keys(name, done))
     }
+
+    rows.append(@streets.all_with_key(it => it.name, (area_id, name_key)).to_list())
   }
 
-  claim every found in result { @has_name_key(found.0, area_id, name_key) }
-
-  @streets.all_with_key(it => it.name, (area_id, name_key)).to_list()
+  rows
 }
 
 pub fn State.open_proposals_of(self, area_id: Str, name: Name) -> List<(Text, Proposal)> {
-  claim every id: Text {
-    if @is_proposing(id, area_id, name) {
-      any found in result { found.0 == id }
-    }
-  }
-
-  claim every found in result { @is_proposing(found.0, area_id, name) }
+  claim every id: Text { has_row(result, id) == @is_proposing(id, area_id, name) }
 
   var rows = List<(Text, Proposal)>()
-  for name_key in name.keys { rows.append(@proposals_filed_under(area_id, name_key)) }
+  for done, name_key in name.keys {
+    invariant every id: Text {
+      has_row(rows, id) == @is_proposing(id, area_id, with_first_keys(name, done))
+    }
+
+    rows.append(@proposals.all_with_key(it => it.open_name, (area_id, name_key)).to_list())
+  }
 
   rows
 }
 
-spec fn State.holds_name_key(self, id: Str, area_id: Str, name_key: Text) -> Bool {
-  proposal = @proposals.row(id) else return false
-  proposal.status is :open
-    and proposal.area_id == area_id
-    and Name(proposal.name).keys.has(name_key)
+pub spec fn has_row<K: Equal, V>(rows: [(K, V)], key: K) -> Bool {
+  any found in rows { found.0 == key }
 }
 
-fn State.proposals_filed_under(self, area_id: Str, name_key: Text) -> List<(Text, Proposal)> {
-  claim every id: Text {
-    if @holds_name_key(id, area_id, name_key) {
-      any found in result { found.0 == id }
-    }
-  }
-
-  claim every found in result { @holds_name_key(found.0, area_id, name_key) }
-
-  @proposals.all_with_key(it => it.open_name, (area_id, name_key)).to_list()
+spec fn with_first_keys(name: Name, count: Int) -> Name {
+  Name { ..name, keys: name.keys[..count] }
 }
 
 // If this exact name is taken in the area, returns a sentence that says so.

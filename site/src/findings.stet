@@ -16,9 +16,7 @@ pub view Findings(area_id: Text, text: Text) {
   } else if StreetName.of(text) is some(name) {
     <LiveReport area_id={area_id} name={name}/>
   } else {
-    <Verdict tone={:danger} title="That can't go on a sign">
-      {sign_text.advice}
-    </Verdict>
+    <Verdict tone={:danger} title="That can't go on a sign">{sign_text.advice}</Verdict>
   }
 }
 

@@ -10,7 +10,7 @@ import ./vocabulary
 // A *key* spells the whole name, and two names are exact duplicates if they have one in common. The
 // likeliest stem comes first.
 pub data Name {
-  text: Text,  // as it was typed
+  text: Text,                // as it was typed
   keys: List<Text>,          // each has a space only where there's a gap between two digits
   gapless_keys: List<Text>,  // without those spaces, which tell names apart but hide no clash
   has_direction: Bool,
