@@ -1,4 +1,5 @@
-// The tests behind `State.rules`. Each compares the State before a change with the State after it.
+// The tests behind `State.rules`, in the same order as its list in state_rules.stet. Each compares
+// the State before a change with the State after it.
 import server/saved_state { Tx }
 import /share/submission_limits { max_open_choices }
 import ./area_list { AreaList }
@@ -9,68 +10,10 @@ import ./state { Answers, Proposal, State }
 
 fn has_role(tx: Tx, role: Role) -> Bool { roles.with_rank(tx.role) == role }
 
+// ## People
+
 pub fn names_are_own(before: State, after: State, tx: Tx) -> Bool {
   has_role(tx, :registrar) or after.names.all_changes(before.names, (id, _, _) => id == tx.user_id)
-}
-
-// ## The lists
-
-pub fn lists_are_registrars(before: State, after: State, tx: Tx) -> Bool {
-  is_registrar = has_role(tx, :registrar)
-  after.areas.all_changes(before.areas, (_, _, _) => is_registrar)
-    and after.streets.all_changes(before.streets, (_, _, _) => is_registrar)
-    and after.retirements.all_changes(before.retirements, (_, _, _) => is_registrar)
-}
-
-pub fn areas_stay(before: State, after: State) -> Bool {
-  after.areas.all_changes(before.areas, (_, _, now) => now is not none)
-}
-
-pub fn streets_are_fixed(before: State, after: State) -> Bool {
-  after.streets.all_changes(before.streets, (_, was, now) => was is none or now is none)
-}
-
-pub fn new_streets_are_distinct(before: State, after: State) -> Bool {
-  after.streets.all_changes(
-    before.streets,
-    (key, was, _) => was is not none or has_own_name(after, key),
-  )
-}
-
-// No other street in its area duplicates this one.
-pub spec fn is_distinct(db: State, key: (Text, Text)) -> Bool {
-  opaque
-
-  street = db.streets.row(key) else return true
-  every other: (Text, Text) {
-    other == key or not db.is_called(other, key.0, Name(street.name))
-  }
-}
-
-fn has_own_name(db: State, key: (Text, Text)) -> Bool {
-  claim result == is_distinct(db, key)
-
-  street = db.streets.get(key) else return true
-  db.streets_called(key.0, Name(street.name)).all(((other, _)) => other == key)
-}
-
-pub fn retirements_are_recorded(before: State, after: State, tx: Tx) -> Bool {
-  is_recorded = after.streets.all_changes(before.streets, (key, was, now) => {
-    if now is not none { return true }
-    after.retirements.get(key) is some(record)
-      and record.name == was?.name
-      and record.by == tx.user_id
-  })
-
-  is_recorded and after.retirements.all_old_rows(before.retirements, _ => false)
-}
-
-// Answers are saved by a street's id, so a street that took a retired one's would get its consents.
-pub fn retired_streets_stay_retired(before: State, after: State) -> Bool {
-  after.streets.all_changes(
-    before.streets,
-    (key, _, now) => now is none or not after.retirements.has(key),
-  )
 }
 
 // ## Proposals
@@ -141,28 +84,6 @@ fn has_no_street(db: State, id: Text) -> Bool {
   db.streets_called(proposal.area_id, Name(proposal.name)).is_empty()
 }
 
-// Otherwise the registrar could skip the dispatchers, by saying that a proposed street exists.
-pub fn recorded_streets_are_unproposed(before: State, after: State) -> Bool {
-  after.streets.all_changes(before.streets, (key, was, now) => {
-    was is not none or now?.origin != :recorded or has_no_proposal(after, key)
-  })
-}
-
-// No open proposal in its area duplicates this street.
-pub spec fn is_unproposed(db: State, key: (Text, Text)) -> Bool {
-  opaque
-
-  street = db.streets.row(key) else return true
-  every id: Text { not db.is_proposing(id, key.0, Name(street.name)) }
-}
-
-fn has_no_proposal(db: State, key: (Text, Text)) -> Bool {
-  claim result == is_unproposed(db, key)
-
-  street = db.streets.get(key) else return true
-  db.open_proposals_of(key.0, Name(street.name)).is_empty()
-}
-
 pub fn proposals_only_close(before: State, after: State) -> Bool {
   only_closes = after.proposals.all_changes(before.proposals, (_, was, now) => {
     was is none or (now is some(next) and was == Proposal { ..next, status: :open })
@@ -175,35 +96,6 @@ pub fn withdrawals_are_own(before: State, after: State, tx: Tx) -> Bool {
   after.proposals.all_changes(before.proposals, (_, _, now) => {
     now?.status != :withdrawn or now?.developer_id == tx.user_id
   })
-}
-
-pub fn history_only_grows(before: State, after: State) -> Bool {
-  after.history.all_old_rows(before.history, _ => false)
-}
-
-pub fn steps_are_in_history(before: State, after: State) -> Bool {
-  after.proposals.all_changes(before.proposals, (id, _, _) => has_new_event(before, after, id))
-    and after.answers.all_changes(
-      before.answers,
-      (key, _, _) => has_new_event(before, after, key.0),
-    )
-}
-
-fn has_new_event(before: State, after: State, id: Text) -> Bool {
-  after.history.count_under(id) > before.history.count_under(id)
-}
-
-// A private row can be opened for its owner, so this is what keeps it from other developers.
-pub fn private_rows_are_developers(before: State, after: State) -> Bool {
-  has_own_plans = after.applications.all_changes(before.applications, (id, _, now) => {
-    now is none or now?.owner == after.proposals.get(id)?.developer_id
-  })
-
-  has_own_history = after.history.all_changes(before.history, (key, _, now) => {
-    now is none or now?.owner == after.proposals.get(key.0)?.developer_id
-  })
-
-  has_own_plans and has_own_history
 }
 
 // ## Dispatchers' answers
@@ -331,6 +223,119 @@ pub fn approvals_are_listed(before: State, after: State) -> Bool {
   })
 
   has_street and has_approval
+}
+
+// ## The lists
+
+pub fn lists_are_registrars(before: State, after: State, tx: Tx) -> Bool {
+  is_registrar = has_role(tx, :registrar)
+  after.areas.all_changes(before.areas, (_, _, _) => is_registrar)
+    and after.streets.all_changes(before.streets, (_, _, _) => is_registrar)
+    and after.retirements.all_changes(before.retirements, (_, _, _) => is_registrar)
+}
+
+pub fn areas_stay(before: State, after: State) -> Bool {
+  after.areas.all_changes(before.areas, (_, _, now) => now is not none)
+}
+
+pub fn streets_are_fixed(before: State, after: State) -> Bool {
+  after.streets.all_changes(before.streets, (_, was, now) => was is none or now is none)
+}
+
+pub fn new_streets_are_distinct(before: State, after: State) -> Bool {
+  after.streets.all_changes(
+    before.streets,
+    (key, was, _) => was is not none or has_own_name(after, key),
+  )
+}
+
+// No other street in its area duplicates this one.
+pub spec fn is_distinct(db: State, key: (Text, Text)) -> Bool {
+  opaque
+
+  street = db.streets.row(key) else return true
+  every other: (Text, Text) {
+    other == key or not db.is_called(other, key.0, Name(street.name))
+  }
+}
+
+fn has_own_name(db: State, key: (Text, Text)) -> Bool {
+  claim result == is_distinct(db, key)
+
+  street = db.streets.get(key) else return true
+  db.streets_called(key.0, Name(street.name)).all(((other, _)) => other == key)
+}
+
+// Otherwise the registrar could skip the dispatchers, by saying that a proposed street exists.
+pub fn recorded_streets_are_unproposed(before: State, after: State) -> Bool {
+  after.streets.all_changes(before.streets, (key, was, now) => {
+    was is not none or now?.origin != :recorded or has_no_proposal(after, key)
+  })
+}
+
+// No open proposal in its area duplicates this street.
+pub spec fn is_unproposed(db: State, key: (Text, Text)) -> Bool {
+  opaque
+
+  street = db.streets.row(key) else return true
+  every id: Text { not db.is_proposing(id, key.0, Name(street.name)) }
+}
+
+fn has_no_proposal(db: State, key: (Text, Text)) -> Bool {
+  claim result == is_unproposed(db, key)
+
+  street = db.streets.get(key) else return true
+  db.open_proposals_of(key.0, Name(street.name)).is_empty()
+}
+
+pub fn retirements_are_recorded(before: State, after: State, tx: Tx) -> Bool {
+  is_recorded = after.streets.all_changes(before.streets, (key, was, now) => {
+    if now is not none { return true }
+    after.retirements.get(key) is some(record)
+      and record.name == was?.name
+      and record.by == tx.user_id
+  })
+
+  is_recorded and after.retirements.all_old_rows(before.retirements, _ => false)
+}
+
+// Answers are saved by a street's id, so a street that took a retired one's would get its consents.
+pub fn retired_streets_stay_retired(before: State, after: State) -> Bool {
+  after.streets.all_changes(
+    before.streets,
+    (key, _, now) => now is none or not after.retirements.has(key),
+  )
+}
+
+// ## History
+
+pub fn history_only_grows(before: State, after: State) -> Bool {
+  after.history.all_old_rows(before.history, _ => false)
+}
+
+pub fn steps_are_in_history(before: State, after: State) -> Bool {
+  after.proposals.all_changes(before.proposals, (id, _, _) => has_new_event(before, after, id))
+    and after.answers.all_changes(
+      before.answers,
+      (key, _, _) => has_new_event(before, after, key.0),
+    )
+}
+
+fn has_new_event(before: State, after: State, id: Text) -> Bool {
+  after.history.count_under(id) > before.history.count_under(id)
+}
+
+// A private row can be opened for its owner, so this is what keeps it from other developers.
+pub fn private_rows_are_developers(before: State, after: State) -> Bool {
+  has_own_plans = after.applications.all_changes(before.applications, (id, _, now) => {
+    now is none or now?.owner == after.proposals.get(id)?.developer_id
+  })
+
+  has_own_history = after.history.all_changes(before.history, (key, _, now) => {
+    now is none or now?.owner == after.proposals.get(key.0)?.developer_id
+  })
+
+  has_own_plans and has_own_history
 }
 
 // ## Submissions

@@ -16,29 +16,18 @@ pub State is saved_state.Stored {
   }
 
   // This runs after every change, whichever mutation, job or sign-up made it. If a rule is broken,
-  // nothing is saved. Each `proved require` has `stet prove` show that no mutation breaks it.
+  // nothing is saved. Each `proved require` has `stet prove` show that no mutation breaks it. A
+  // `guard_rule` is only checked. The subjects follow a name from its proposal to the list.
   fn rules(before: State, after: State, edit tx: saved_state.Tx) {
+    // ## People
+
     kept_names = tx.keeps_rule(
       "only a registrar can set someone else's name",
       rules.names_are_own(before, after, tx),
     )
     proved require kept_names
 
-    kept_lists = tx.keeps_rule(
-      "only a registrar keeps the lists",
-      rules.lists_are_registrars(before, after, tx),
-    )
-    proved require kept_lists
-
-    kept_streets =
-      tx.keeps_rule("a listed street never changes", rules.streets_are_fixed(before, after))
-    proved require kept_streets
-
-    kept_records = tx.keeps_rule(
-      "a retired street leaves a lasting record",
-      rules.retirements_are_recorded(before, after, tx),
-    )
-    proved require kept_records
+    // ## Proposals
 
     kept_proposers = tx.keeps_rule(
       "only a developer proposes, in their own name",
@@ -46,11 +35,20 @@ pub State is saved_state.Stored {
     )
     proved require kept_proposers
 
+    tx.guard_rule(
+      "a developer's proposals are limited",
+      rules.proposals_are_limited(before, after, tx),
+    )
+
     kept_proposed_names = tx.keeps_rule(
       "an open proposal holds its name",
       rules.new_proposals_are_distinct(before, after),
     )
     proved require kept_proposed_names
+
+    kept_listed_names =
+      tx.keeps_rule("no listed name is proposed", rules.new_proposals_are_unlisted(before, after))
+    proved require kept_listed_names
 
     kept_proposals = tx.keeps_rule(
       "a proposal never changes, except to close once",
@@ -64,9 +62,7 @@ pub State is saved_state.Stored {
     )
     proved require kept_withdrawals
 
-    kept_history =
-      tx.keeps_rule("history is never rewritten", rules.history_only_grows(before, after))
-    proved require kept_history
+    // ## Dispatchers' answers
 
     kept_dispatchers = tx.keeps_rule(
       "only a dispatcher answers, on another's open proposal",
@@ -79,6 +75,12 @@ pub State is saved_state.Stored {
       rules.answers_are_own(before, after, tx),
     )
     proved require kept_answers
+
+    kept_clashes =
+      tx.keeps_rule("an answer is to a real clash", rules.answers_are_to_clashes(before, after, tx))
+    proved require kept_clashes
+
+    // ## Decisions
 
     kept_deciders = tx.keeps_rule(
       "only a registrar decides, on another's proposal",
@@ -98,20 +100,28 @@ pub State is saved_state.Stored {
     )
     proved require kept_objections
 
-    kept_street_names =
-      tx.keeps_rule("no duplicate joins a list", rules.new_streets_are_distinct(before, after))
-    proved require kept_street_names
-
     kept_listings =
       tx.keeps_rule("an approved name joins the list", rules.approvals_are_listed(before, after))
     proved require kept_listings
 
+    // ## The lists
+
+    kept_lists = tx.keeps_rule(
+      "only a registrar keeps the lists",
+      rules.lists_are_registrars(before, after, tx),
+    )
+    proved require kept_lists
+
     kept_areas = tx.keeps_rule("an area is never removed", rules.areas_stay(before, after))
     proved require kept_areas
 
-    kept_listed_names =
-      tx.keeps_rule("no listed name is proposed", rules.new_proposals_are_unlisted(before, after))
-    proved require kept_listed_names
+    kept_streets =
+      tx.keeps_rule("a listed street never changes", rules.streets_are_fixed(before, after))
+    proved require kept_streets
+
+    kept_street_names =
+      tx.keeps_rule("no duplicate joins a list", rules.new_streets_are_distinct(before, after))
+    proved require kept_street_names
 
     kept_held_names = tx.keeps_rule(
       "no proposed name is recorded",
@@ -119,15 +129,31 @@ pub State is saved_state.Stored {
     )
     proved require kept_held_names
 
-    kept_clashes =
-      tx.keeps_rule("an answer is to a real clash", rules.answers_are_to_clashes(before, after, tx))
-    proved require kept_clashes
+    kept_records = tx.keeps_rule(
+      "a retired street leaves a lasting record",
+      rules.retirements_are_recorded(before, after, tx),
+    )
+    proved require kept_records
+
+    // This is only checked, since a proof can't tell that a new id has never been used.
+    tx.guard_rule(
+      "a retired street never returns",
+      rules.retired_streets_stay_retired(before, after),
+    )
+
+    // ## History
+
+    kept_history =
+      tx.keeps_rule("history is never rewritten", rules.history_only_grows(before, after))
+    proved require kept_history
 
     kept_steps = tx.keeps_rule(
       "each answer and decision is in the history",
       rules.steps_are_in_history(before, after),
     )
     proved require kept_steps
+
+    // ## Submissions
 
     kept_submissions = tx.keeps_rule(
       "only a developer submits, and a submission never changes",
@@ -140,6 +166,11 @@ pub State is saved_state.Stored {
       rules.choices_are_submitters(before, after),
     )
     proved require kept_choosers
+
+    tx.guard_rule(
+      "a new choice ranks last, for an unnamed street with room",
+      rules.new_choices_join_the_queue(before, after),
+    )
 
     kept_turns = tx.keeps_rule(
       "a planned street gets one name, its best that's open",
@@ -156,21 +187,5 @@ pub State is saved_state.Stored {
       rules.approvals_release_reserves(before, after),
     )
     proved require kept_releases
-
-    // This is only checked, since a proof can't tell that a new id has never been used.
-    tx.guard_rule(
-      "a retired street never returns",
-      rules.retired_streets_stay_retired(before, after),
-    )
-
-    tx.guard_rule(
-      "a developer's proposals are limited",
-      rules.proposals_are_limited(before, after, tx),
-    )
-
-    tx.guard_rule(
-      "a new choice ranks last, for an unnamed street with room",
-      rules.new_choices_join_the_queue(before, after),
-    )
   }
 }
