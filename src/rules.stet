@@ -139,26 +139,27 @@ pub fn decisions_are_registrars(before: State, after: State, tx: Tx) -> Bool {
 // This goes by the list as it is after the change, so it also stops one change from approving
 // two similar names together.
 pub fn approvals_have_consent(before: State, after: State) -> Bool {
-  list = AreaList(after, area_of_approvals(before, after) else "")
+  after.proposals.all_new_values(
+    before.proposals,
+    proposal => approved_in(proposal),
+    area => area is not some(area_id) or approvals_may_stand_in(before, after, area_id),
+  )
+}
+
+// Returns the proposal's area if it's approved.
+fn approved_in(proposal: Proposal) -> Text? {
+  if proposal.status is :approved { proposal.area_id } else { none }
+}
+
+// This reads the area's list once, however many names the change approves there.
+fn approvals_may_stand_in(before: State, after: State, area_id: Text) -> Bool {
+  list = AreaList(after, area_id)
   prove list.is_of(after)  // so `may_stand` means just what `is_cleared` says
 
   after.proposals.all_changes(before.proposals, (id, _, now) => {
     proposal = now else return true
-    if proposal.status is not :approved { return true }
-    if proposal.area_id == list.area_id { return may_stand(after, list, id, proposal) }
-    may_stand(after, AreaList(after, proposal.area_id), id, proposal)
+    approved_in(proposal) != area_id or may_stand(after, list, id, proposal)
   })
-}
-
-// An area in which this change approves names. That only decides which list is read in advance.
-fn area_of_approvals(before: State, after: State) -> Text? {
-  var area_id: Text? = none
-  _ = after.proposals.all_changes(before.proposals, (_, _, now) => {
-    if now?.status == :approved { area_id = now?.area_id }
-    true
-  })
-
-  area_id
 }
 
 // The brief's rule: among the area's other streets there's no duplicate, and each look-alike has
