@@ -21,6 +21,8 @@ pub spec fn State.is_proposing(self, id: Str, area_id: Str, name: Name) -> Bool 
 // index holds in the function that walks it.
 pub fn State.streets_called(self, area_id: Str, name: Name) -> List<((Text, Text), Street)> {
   claim every key: (Text, Text) { has_row(result, key) == @is_called(key, area_id, name) }
+  claim every found in result { @is_called(found.0, area_id, name) }
+  claim result.is_empty() == every key: (Text, Text) { not @is_called(key, area_id, name) }
 
   var rows = List<((Text, Text), Street)>()
   for done, name_key in name.keys {
@@ -36,6 +38,8 @@ pub fn State.streets_called(self, area_id: Str, name: Name) -> List<((Text, Text
 
 pub fn State.open_proposals_of(self, area_id: Str, name: Name) -> List<(Text, Proposal)> {
   claim every id: Text { has_row(result, id) == @is_proposing(id, area_id, name) }
+  claim every found in result { @is_proposing(found.0, area_id, name) }
+  claim result.is_empty() == every id: Text { not @is_proposing(id, area_id, name) }
 
   var rows = List<(Text, Proposal)>()
   for done, name_key in name.keys {
