@@ -4,7 +4,7 @@ import server/backend { User }
 import server/private_rows
 import ./access
 import ./name_check
-import ./names/pairing { Directory }
+import ./names/directory { Directory }
 import ./names/reading { Name }
 import ./sifting { Sifter }
 import ./state { PlannedStreet, State, StreetName }
@@ -91,6 +91,6 @@ fn alphabetical(texts: [StreetName]) -> Directory {
   Directory(texts.sorted().map(text => Name(text)))
 }
 
-fn texts_resembling(name: Name, directory: Directory) -> List<Text> {
-  directory.resembling(name).sorted().map(at => directory.names[at].text)
+fn texts_resembling(name: Name, filed: Directory) -> List<Text> {
+  filed.resembling(name).sorted().map(at => filed.names[at].text)
 }

@@ -9,7 +9,7 @@ import ./account
 import ./area_list { ReadStreet }
 import ./history
 import ./names/likeness { Likeness }
-import ./names/pairing { Directory }
+import ./names/directory { Directory }
 import ./names/reading { Name }
 import ./news_mail
 import ./state { Answers, Event, Proposal, State }

@@ -1,6 +1,7 @@
-// Finds all the look-alikes in a list. Thousands of streets may all resemble each other, so this
-// never takes them a pair at a time. It gathers the names that share a clue, and marks them all at
-// once, with a bit for each pair.
+// Compares a whole list with itself, for the Streets page. To try one name against a list, see
+// directory.stet. Thousands of streets may all resemble each other, so this never takes them a pair
+// at a time. It gathers the names that share an excerpt, and marks them all at once, with a bit for
+// each pair.
 part look_alikes_proof
 
 import bitset { BitSet }
@@ -20,11 +21,11 @@ type Field =
   | written
   | spoken
 
-// How a name's direction bears on one of its clues.
+// How a name's direction bears on one of its excerpts.
 data Bearing { part: DirectionPart, has_direction: Bool }
 
 // Some letters from the name that's at this position in the list.
-data Clue { letters: [u8], at: Size, bearing: Bearing }
+data Excerpt { letters: [u8], at: Size, bearing: Bearing }
 
 // Returns, for each name, the positions of the others that it resembles.
 pub fn find(names: [Name]) -> List<BitSet> {
@@ -60,7 +61,7 @@ fn mark_by(edit found: List<BitSet>, names: [Name], field: Field) {
     }
   }
 
-  all = clues(names, field)
+  all = excerpts(names, field)
   if field is :written | :spoken {
     mark_close(edit found, all, field, 0)
   } else {
@@ -68,13 +69,13 @@ fn mark_by(edit found: List<BitSet>, names: [Name], field: Field) {
   }
 }
 
-fn clues(names: [Name], field: Field) -> List<Clue> {
-  claim every clue: Clue { result.has(clue) == is_clue(names, field, clue) }
+fn excerpts(names: [Name], field: Field) -> List<Excerpt> {
+  claim every excerpt: Excerpt { result.has(excerpt) == is_excerpt(names, field, excerpt) }
 
-  var all = List<Clue>()
+  var all = List<Excerpt>()
   for at, name in names {
     all.append(parts_of(name, field).map(((letters, part)) => {
-      Clue { letters, at, bearing: Bearing { part, has_direction: name.has_direction } }
+      Excerpt { letters, at, bearing: Bearing { part, has_direction: name.has_direction } }
     }))
   }
 
@@ -110,10 +111,11 @@ fn parts_of(name: Name, field: Field) -> List<([u8], DirectionPart)> {
   parts
 }
 
-// Marks the names whose clues are the same or one letter apart, from the letter at `start` on. Two
-// such clues either share that letter and go on alike, or match once it's dropped from one or both.
+// Marks the names whose excerpts are the same or one letter apart, from the letter at `start` on.
+// Two such excerpts either share that letter and go on alike, or match once it's dropped from one
+// or both.
 // allow(may-not-terminate): each call starts a letter further on, and a name has few.
-fn mark_close(edit found: List<BitSet>, take all: List<Clue>, field: Field, start: Size) {
+fn mark_close(edit found: List<BitSet>, take all: List<Excerpt>, field: Field, start: Size) {
   claim found.size == old found.size
   claim every i in 0..found.size {
     every j: Int {
@@ -130,8 +132,8 @@ fn mark_close(edit found: List<BitSet>, take all: List<Clue>, field: Field, star
   for group in take groups { mark_close(edit found, group, field, start + 1) }
 }
 
-// Most of the time all the clues share the letter, and then there's nothing to do for it.
-fn mark_if_parting(edit found: List<BitSet>, all: [Clue], field: Field, start: Size) {
+// Most of the time all the excerpts share the letter, and then there's nothing to do for it.
+fn mark_if_parting(edit found: List<BitSet>, all: [Excerpt], field: Field, start: Size) {
   claim found.size == old found.size
   claim every i in 0..found.size {
     every j: Int {
@@ -146,27 +148,30 @@ fn mark_if_parting(edit found: List<BitSet>, all: [Clue], field: Field, start: S
   }
 
   first = all[0].letters.get(start)
-  if first is not none and all.all(clue => clue.letters.get(start) == first) { return }
+  if first is not none and all.all(excerpt => excerpt.letters.get(start) == first) { return }
 
-  tails = all.map(clue => clue.from(start)) + all.map(clue => clue.from(start + 1))
+  tails = all.map(excerpt => excerpt.from(start)) + all.map(excerpt => excerpt.from(start + 1))
   proof tails_decide(all, tails, field, start)
   mark_equal(edit found, tails, field)
 }
 
-fn Clue.from(self, start: Int) -> Clue { Clue { ..self, letters: tail(@letters, start) } }
+fn Excerpt.from(self, start: Int) -> Excerpt { Excerpt { ..self, letters: tail(@letters, start) } }
 
 fn tail(word: [u8], start: Int) -> [u8] {
   if 0 <= start <= word.size { word[start..] } else { [] }
 }
 
-// Leaves out the clues that end before `start`.
-fn by_letter(take all: List<Clue>, start: Size) -> List<List<Clue>> {
+// Leaves out the excerpts that end before `start`.
+fn by_letter(take all: List<Excerpt>, start: Size) -> List<List<Excerpt>> {
   claim are_groups(result, old all, start)
 
-  all.filter(clue => start < clue.letters.size).group_by(clue => clue.letters.get(start)).values()
+  all
+    .filter(excerpt => start < excerpt.letters.size)
+    .group_by(excerpt => excerpt.letters.get(start))
+    .values()
 }
 
-fn mark_equal(edit found: List<BitSet>, all: [Clue], field: Field) {
+fn mark_equal(edit found: List<BitSet>, all: [Excerpt], field: Field) {
   claim found.size == old found.size
   claim every i in 0..found.size {
     every j: Int {
@@ -174,7 +179,7 @@ fn mark_equal(edit found: List<BitSet>, all: [Clue], field: Field) {
     }
   }
 
-  groups = all.group_by(clue => clue.letters)
+  groups = all.group_by(excerpt => excerpt.letters)
   for _, same in groups {
     invariant every i in 0..found.size {
       every j: Int {
@@ -190,7 +195,7 @@ fn mark_equal(edit found: List<BitSet>, all: [Clue], field: Field) {
   }
 }
 
-fn mark_all(edit found: List<BitSet>, same: [Clue], field: Field) {
+fn mark_all(edit found: List<BitSet>, same: [Excerpt], field: Field) {
   claim found.size == old found.size
   claim every i in 0..found.size {
     every j: Int {
@@ -201,7 +206,7 @@ fn mark_all(edit found: List<BitSet>, same: [Clue], field: Field) {
   if same.size < 2 { return }
 
   var alike = Map<Bearing, BitSet>()
-  for done, clue in same {
+  for done, excerpt in same {
     invariant every bearing, positions in alike {
       every j: Int { positions.has(j) == is_partner(same, field, bearing, j) }
     }
@@ -213,18 +218,21 @@ fn mark_all(edit found: List<BitSet>, same: [Clue], field: Field) {
       }
     }
 
-    if not alike.has(clue.bearing) { alike[clue.bearing] = partners(same, field, clue.bearing) }
-    found[clue.at].add_all(alike[clue.bearing])
+    if not alike.has(excerpt.bearing) {
+      alike[excerpt.bearing] = partners(same, field, excerpt.bearing)
+    }
+
+    found[excerpt.at].add_all(alike[excerpt.bearing])
   }
 }
 
-fn partners(same: [Clue], field: Field, bearing: Bearing) -> BitSet {
+fn partners(same: [Excerpt], field: Field, bearing: Bearing) -> BitSet {
   claim every j: Int { result.has(j) == is_partner(same, field, bearing, j) }
 
   BitSet.of(same.filter(other => counts(field, bearing, other.bearing)).map(other => other.at))
 }
 
-// Whether a shared clue makes a clash, as `likeness.reason_for` has it.
+// Whether a shared excerpt makes a clash, as `likeness.reason_for` has it.
 fn counts(field: Field, a: Bearing, b: Bearing) -> Bool {
   parts = [a.part, b.part]
   if parts.has(:leftover) and not parts.has(:absent) { return false }

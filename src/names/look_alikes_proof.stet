@@ -1,5 +1,5 @@
 // Why look_alikes.stet finds just the pairs that resemble each other. Two names do so just when
-// they match in some field, and the clues from that field show whether they do.
+// they match in some field, and the excerpts from that field show whether they do.
 part of look_alikes
 
 spec fn are_alike(names: [Name], i: Int, j: Int) -> Bool {
@@ -38,25 +38,25 @@ spec fn is_stem_part(stem: Stem, field: Field, letters: [u8]) -> Bool {
   }
 }
 
-spec fn is_clue(names: [Name], field: Field, clue: Clue) -> Bool {
+spec fn is_excerpt(names: [Name], field: Field, excerpt: Excerpt) -> Bool {
   opaque
 
-  clue.at < names.size
-    and clue.bearing.has_direction == names[clue.at].has_direction
-    and is_part(names[clue.at], field, clue.letters, clue.bearing.part)
+  excerpt.at < names.size
+    and excerpt.bearing.has_direction == names[excerpt.at].has_direction
+    and is_part(names[excerpt.at], field, excerpt.letters, excerpt.bearing.part)
 }
 
-spec fn are_matching(x: Clue, y: Clue, field: Field) -> Bool {
+spec fn are_matching(x: Excerpt, y: Excerpt, field: Field) -> Bool {
   if field is :written | :spoken { are_close(x.letters, y.letters) } else { x.letters == y.letters }
 }
 
 spec fn match_in(names: [Name], field: Field, i: Int, j: Int) -> Bool {
   opaque
 
-  any x: Clue {
-    any y: Clue {
-      is_clue(names, field, x)
-        and is_clue(names, field, y)
+  any x: Excerpt {
+    any y: Excerpt {
+      is_excerpt(names, field, x)
+        and is_excerpt(names, field, y)
         and is_link(x, y, field, i, j)
         and are_matching(x, y, field)
     }
@@ -131,37 +131,37 @@ proof fn parts_match(
 ) {
   require i < names.size and j < names.size
 
-  spec x = Clue {
+  spec x = Excerpt {
     letters: ours.0,
     at: i,
     bearing: Bearing { part: ours.1, has_direction: names[i].has_direction },
   }
 
-  spec y = Clue {
+  spec y = Excerpt {
     letters: theirs.0,
     at: j,
     bearing: Bearing { part: theirs.1, has_direction: names[j].has_direction },
   }
 
-  require is_clue(names, field, x) and is_clue(names, field, y)
+  require is_excerpt(names, field, x) and is_excerpt(names, field, y)
   require counts(field, x.bearing, y.bearing) and are_matching(x, y, field)
 
   claim Field.all.has(field) and match_in(names, field, i, j)
 }
 
-// ## Clues
+// ## Excerpts
 
-spec fn is_link(x: Clue, y: Clue, field: Field, i: Int, j: Int) -> Bool {
+spec fn is_link(x: Excerpt, y: Excerpt, field: Field, i: Int, j: Int) -> Bool {
   x.at == i and y.at == j and counts(field, x.bearing, y.bearing)
 }
 
-spec fn has_link(all: [Clue], field: Field, i: Int, j: Int) -> Bool {
+spec fn has_link(all: [Excerpt], field: Field, i: Int, j: Int) -> Bool {
   any x in all {
     any y in all { is_link(x, y, field, i, j) }
   }
 }
 
-spec fn has_equal(all: [Clue], field: Field, i: Int, j: Int) -> Bool {
+spec fn has_equal(all: [Excerpt], field: Field, i: Int, j: Int) -> Bool {
   opaque
 
   any x in all {
@@ -169,19 +169,19 @@ spec fn has_equal(all: [Clue], field: Field, i: Int, j: Int) -> Bool {
   }
 }
 
-spec fn is_partner(same: [Clue], field: Field, bearing: Bearing, j: Int) -> Bool {
+spec fn is_partner(same: [Excerpt], field: Field, bearing: Bearing, j: Int) -> Bool {
   any y in same { y.at == j and counts(field, bearing, y.bearing) }
 }
 
-spec fn close_from(x: Clue, y: Clue, start: Int) -> Bool {
+spec fn close_from(x: Excerpt, y: Excerpt, start: Int) -> Bool {
   are_close(tail(x.letters, start), tail(y.letters, start))
 }
 
-spec fn share_letter(x: Clue, y: Clue, start: Int) -> Bool {
+spec fn share_letter(x: Excerpt, y: Excerpt, start: Int) -> Bool {
   x.letters.get(start) is not none and x.letters.get(start) == y.letters.get(start)
 }
 
-spec fn has_close(all: [Clue], field: Field, start: Int, i: Int, j: Int) -> Bool {
+spec fn has_close(all: [Excerpt], field: Field, start: Int, i: Int, j: Int) -> Bool {
   opaque
 
   any x in all {
@@ -189,8 +189,8 @@ spec fn has_close(all: [Clue], field: Field, start: Int, i: Int, j: Int) -> Bool
   }
 }
 
-// The close clues that part at this letter, or end there.
-spec fn has_parting(all: [Clue], field: Field, start: Int, i: Int, j: Int) -> Bool {
+// The close excerpts that part at this letter, or end there.
+spec fn has_parting(all: [Excerpt], field: Field, start: Int, i: Int, j: Int) -> Bool {
   opaque
 
   any x in all {
@@ -200,7 +200,7 @@ spec fn has_parting(all: [Clue], field: Field, start: Int, i: Int, j: Int) -> Bo
   }
 }
 
-spec fn are_groups(groups: [List<Clue>], all: [Clue], start: Int) -> Bool {
+spec fn are_groups(groups: [List<Excerpt>], all: [Excerpt], start: Int) -> Bool {
   (every group in groups {
     every x in group {
       all.has(x) and every y in group { share_letter(x, y, start) }
@@ -215,13 +215,13 @@ spec fn are_groups(groups: [List<Clue>], all: [Clue], start: Int) -> Bool {
     }
 }
 
-spec fn tails_meet(x: Clue, y: Clue, start: Int) -> Bool {
+spec fn tails_meet(x: Excerpt, y: Excerpt, start: Int) -> Bool {
   (a, b) = (tail(x.letters, start), tail(y.letters, start))
   (a_rest, b_rest) = (tail(x.letters, start + 1), tail(y.letters, start + 1))
   a == b or a == b_rest or a_rest == b or a_rest == b_rest
 }
 
-proof fn groups_decide(all: [Clue], groups: [List<Clue>], field: Field, start: Size) {
+proof fn groups_decide(all: [Excerpt], groups: [List<Excerpt>], field: Field, start: Size) {
   require are_groups(groups, all, start)
   claim every i: Int {
     every j: Int {
@@ -237,7 +237,7 @@ proof fn groups_decide(all: [Clue], groups: [List<Clue>], field: Field, start: S
   }
 }
 
-proof fn tails_decide(all: [Clue], tails: [Clue], field: Field, start: Size) {
+proof fn tails_decide(all: [Excerpt], tails: [Excerpt], field: Field, start: Size) {
   require every it in tails {
     any x in all { it == x.from(start) or it == x.from(start + 1) }
   }

@@ -1,6 +1,6 @@
-// Why pairing.stet misses no pair. Of two names that resemble each other, at least one has a clue
-// that the other is filed under.
-part of pairing
+// Why a directory misses none of a name's look-alikes. Each is filed under one of the name's clues,
+// or else under a code that the name shares with its direction.
+part of directory
 
 spec fn is_filed_under(name: Name, clue: Clue) -> Bool {
   is_clue(clue, name, not name.has_direction)
@@ -92,16 +92,11 @@ proof fn gapless_match_leads(a: Name, b: Name) {
 proof fn stems_lead(a: Name, b: Name, ours: Stem, theirs: Stem) {
   require a.stems.has(ours) and b.stems.has(theirs)
   require likeness.reason_for(ours, theirs, a.has_direction and b.has_direction) is not none
-  claim leads_to(a, b) or (leads_to(b, a) and may_sound_like_direction(a, b))
+  claim leads_to(a, b) or may_sound_like_direction(a, b)
 
   clue = shared_clue(ours, theirs)
   prove is_stem_clue(clue, ours, true) and is_stem_clue(clue, theirs, true)
-  if is_stem_clue(clue, theirs, not b.has_direction) {
-    clue_leads(a, b, clue)
-  } else {
-    prove is_stem_clue(clue, ours, not a.has_direction)
-    clue_leads(b, a, clue)
-  }
+  if is_stem_clue(clue, theirs, not b.has_direction) { clue_leads(a, b, clue) }
 }
 
 spec fn shared_clue(a: Stem, b: Stem) -> Clue {

@@ -1,6 +1,7 @@
-// Finds a name's look-alikes in a list, without comparing it with each. This is only for what's
-// shown. At approval, a proposal is still compared with each street.
-part pairing_proof
+// Tries one name at a time against a list, without comparing it with each. To compare a whole list
+// with itself, see look_alikes.stet. Both are only for what's shown. At approval, a proposal is
+// still compared with each street.
+part directory_proof
 
 import /share/letters { are_one_apart }
 import ./likeness
