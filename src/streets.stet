@@ -1,11 +1,13 @@
 // Each area's list of streets, which the registrar keeps.
+part streets_proof
+
 import bitset { BitSet }
 import calls
 import time
 import server/backend { Tx, User }
 import ./access
 import ./account
-import ./names/look_alikes
+import ./names/look_alikes { are_alike }
 import ./names/reading { Name }
 import ./rules
 import ./state { Retirement, State, Street }
@@ -37,6 +39,8 @@ pub data Register {
 const look_alikes_shown = 3
 
 export query register(user: User, db: State, area_id: Text) -> Register {
+  claim if succeeds { names_first_look_alikes(result.streets) }
+
   Register {
     area: access.area(db, area_id).name,
     streets: listed_streets(db, user, area_id),
@@ -45,12 +49,19 @@ export query register(user: User, db: State, area_id: Text) -> Register {
 }
 
 fn listed_streets(db: State, user: User, area_id: Str) -> List<ListedStreet> {
+  claim names_first_look_alikes(result)
+
   rows = db.streets.all().under(area_id).map(row => (row.key().1, row.value()))
   names = rows.map(((_, street)) => Name(street.name))
   found = look_alikes.find(names)
 
   var listed = List<ListedStreet>()
   for at, (id, street) in rows {
+    invariant listed.size == at
+    invariant every i in 0..at {
+      listed[i].name == names[i].text and are_first_look_alikes(listed[i].look_alikes, names, i)
+    }
+
     may_trace = access.may_trace(user, street)
     listed.push(ListedStreet {
       id,
@@ -60,19 +71,42 @@ fn listed_streets(db: State, user: User, area_id: Str) -> List<ListedStreet> {
       added_on: time.date(street.added_at),
       added_by: if may_trace { account.name_of(db, street.added_by) } else { none },
       added_at: if may_trace { street.added_at } else { none },
-      look_alikes: first_few(found[at]).map(other => rows[other].1.name),
+      look_alikes: first_look_alikes(names, at, found[at]),
       look_alike_count: found[at].count(),
     })
   }
 
+  prove listed.map(street => Name(street.name)) == names
   listed
 }
 
+// `alike` has the positions of the names that resemble the one at `at`.
+fn first_look_alikes(names: [Name], at: Int, alike: BitSet) -> List<Text> {
+  proved require every other: Int { alike.has(other) == are_alike(names, at, other) }
+  claim are_first_look_alikes(result, names, at)
+
+  positions = first_few(alike)
+  prove are_first_three(positions, names, at)
+  positions.map(other => names[other].text)
+}
+
 fn first_few(positions: BitSet) -> List<Size> {
-  var first = List<Size>()
-  for at in positions.iter() {
-    if first.size == look_alikes_shown { break }
-    first.push(at)
+  claim result.size <= look_alikes_shown and is_ascending(result)
+  claim every at in result { positions.has(at) }
+  claim every at: Size {
+    if positions.has(at) and not result.has(at) {
+      result.size == look_alikes_shown and every shown in result { shown < at }
+    }
+  }
+
+  var first = List<Size>(), start: Int = 0
+  while first.size < look_alikes_shown {
+    invariant first.size <= look_alikes_shown and is_ascending(first)
+    invariant every at: Size { first.has(at) == (positions.has(at) and at < start) }
+
+    next = positions.first_from(start) else break
+    first.push(next)
+    start = Int(next) + 1
   }
 
   first

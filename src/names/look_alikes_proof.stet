@@ -2,7 +2,7 @@
 // they match in some field, and the excerpts from that field show whether they do.
 part of look_alikes
 
-spec fn are_alike(names: [Name], i: Int, j: Int) -> Bool {
+pub spec fn are_alike(names: [Name], i: Int, j: Int) -> Bool {
   opaque
 
   0 <= i < names.size and 0 <= j < names.size and i != j and likeness.resembles(names[i], names[j])
