@@ -1,11 +1,5 @@
-// Scenes that begin from the files in old_data/. The first release saved those, when it read names
+// Scenes that begin from the towns in old_data/. Earlier releases saved those, when they read names
 // differently, so they hold rows that today's server would refuse.
-//
-//   Area       Streets                           Ann's proposals, and Dee's answers
-//   Riverside  Avenue A, Ave A, County Road 12   County Rd 12 (consent)
-//   Hilltop    Route 66, Main Street             Highway 9, Hwy 9, Rte 66, N.W. Main St
-//   Uplands    North Cedar Street                North Oak Street (objection),
-//                                                North Kestrel Lane (consent, and approved)
 import tasks
 import test_tabs { css }
 import server/scenarios { TestClient, anonymous, checkpoint }
@@ -22,9 +16,6 @@ import ./town { Town, approving, clashes_of, rejecting }
 
 with scenarios
 
-const first_journal: [u8] = embed "old_data/state.0"
-const second_journal: [u8] = embed "old_data/state.1"
-
 // A scene doesn't hash passwords as the built server does, so each person has to reset theirs.
 fn recovered(name: Str) -> TestClient {
   since = checkpoint()
@@ -33,9 +24,8 @@ fn recovered(name: Str) -> TestClient {
   signed_in(name)
 }
 
-fn play_in(area: Str, scene: fn(Town)) { play_on(first_journal, second_journal, area, scene) }
-
-fn play_on(first: [u8], second: [u8], area: Str, scene: fn(Town)) {
+// `first` and `second` are the town's two journals.
+fn play_saved(first: [u8], second: [u8], area: Str, scene: fn(Town)) {
   play_from([("data/state.0", first), ("data/state.1", second)], () => {
     registrar = recovered("registrar")
     area_id = registrar.send(Server.areas.list()).first_where(it => it.name == area)?.id
@@ -49,8 +39,23 @@ fn proposal(town: Town, name: Str) -> Summary {
     else panic("it wasn't proposed")
 }
 
+// ## The first release's town
+//
+//   Area       Streets                           Ann's proposals, and Dee's answers
+//   Riverside  Avenue A, Ave A, County Road 12   County Rd 12 (consent)
+//   Hilltop    Route 66, Main Street             Highway 9, Hwy 9, Rte 66, N.W. Main St
+//   Uplands    North Cedar Street                North Oak Street (objection),
+//                                                North Kestrel Lane (consent, and approved)
+
+const first_release_0: [u8] = embed "old_data/first_release/state.0"
+const first_release_1: [u8] = embed "old_data/first_release/state.1"
+
+fn play_first_release(area: Str, scene: fn(Town)) {
+  play_saved(first_release_0, first_release_1, area, scene)
+}
+
 test "the server starts on old data, and loses nothing" {
-  play_in("Riverside", town => {
+  play_first_release("Riverside", town => {
     expect town.street_names() == ["Ave A", "Avenue A", "County Road 12"]
     expect town.ann.send(Server.proposals.list()).map(it => it.name) == [
       "County Rd 12", "Highway 9", "Hwy 9", "Rte 66", "N.W. Main St", "North Oak Street",
@@ -60,7 +65,7 @@ test "the server starts on old data, and loses nothing" {
 }
 
 test "two streets that are now duplicates are marked, until the registrar retires one" {
-  play_in("Riverside", town => {
+  play_first_release("Riverside", town => {
     listing = Server.streets.register(town.area_id)
     expect town.ann.send(listing).streets.map(it => "{it.name}: {it.look_alikes.join(", ")}")
       == ["Avenue A: Ave A", "Ave A: Avenue A", "County Road 12: "]
@@ -78,7 +83,7 @@ test "two streets that are now duplicates are marked, until the registrar retire
 }
 
 test "a proposal that's now a duplicate can be rejected or withdrawn, but not approved" {
-  play_in("Riverside", town => {
+  play_first_release("Riverside", town => {
     id = proposal(town, "County Rd 12").id
     expect town.approve(id) fails e
       and e.message == "County Road 12 is already a street in this area."
@@ -94,7 +99,7 @@ test "a proposal that's now a duplicate can be rejected or withdrawn, but not ap
 }
 
 test "if two proposals that are now duplicates are approved at once, only one gets through" {
-  play_in("Hilltop", town => {
+  play_first_release("Hilltop", town => {
     sent = ["Highway 9", "Hwy 9"].map(name => approving(town.registrar, proposal(town, name).id))
     replies = simulate(only: [], () => tasks.map_index(2, i => town.registrar.post_call(sent[i])))
     expect replies.count(reply => reply.status() == 200) == 1
@@ -104,7 +109,7 @@ test "if two proposals that are now duplicates are approved at once, only one ge
 }
 
 test "a duplicate isn't shown as ready, until its street is retired" with test_tabs {
-  play_in("Riverside", town => {
+  play_first_release("Riverside", town => {
     tab = town.registrar.open_tab("/")
     expect tab.texts(css(".duplicates .sign")) == ["County Rd 12", "Rte 66"]
     expect not tab.texts(css(".tray .sign")).has("County Rd 12")
@@ -123,7 +128,7 @@ test "a duplicate isn't shown as ready, until its street is retired" with test_t
 }
 
 test "a dispatcher isn't asked to consent to a duplicate" with test_tabs {
-  play_in("Hilltop", town => {
+  play_first_release("Hilltop", town => {
     tab = town.dee.open_tab("/")
     expect not tab.texts(css(".queued a")).has("Rte 66")
     tab.click("Rte 66")
@@ -133,7 +138,7 @@ test "a dispatcher isn't asked to consent to a duplicate" with test_tabs {
 }
 
 test "two open proposals that are now duplicates are each told of the other" with test_tabs {
-  play_in("Hilltop", town => {
+  play_first_release("Hilltop", town => {
     tab = town.registrar.open_tab("/proposals/{proposal(town, "Highway 9").id}")
     expect tab.texts(css(".rivals .sign")) == ["Hwy 9"]
     expect tab.has_text(css(".rivals"), "Hwy 9 is the same name as this one")
@@ -145,7 +150,7 @@ test "two open proposals that are now duplicates are each told of the other" wit
 }
 
 test "open proposals go by the clashes that are found today" {
-  play_in("Hilltop", town => {
+  play_first_release("Hilltop", town => {
     expect town.approve(proposal(town, "N.W. Main St").id) fails e
       and e.message.contains("resembles Main Street")
 
@@ -157,14 +162,14 @@ test "open proposals go by the clashes that are found today" {
 }
 
 test "and so does an objection beside a street that's then retired" {
-  play_in("Uplands", town => {
+  play_first_release("Uplands", town => {
     town.retire("North Cedar Street")
     town.approve(proposal(town, "North Oak Street").id)
   })
 }
 
 test "an objection beside a duplicate outlasts the street, and can then be lifted" with test_tabs {
-  play_in("Riverside", town => {
+  play_first_release("Riverside", town => {
     id = proposal(town, "County Rd 12").id
     town.object(id, "County Road 12")
     town.retire("County Road 12")
@@ -179,7 +184,7 @@ test "an objection beside a duplicate outlasts the street, and can then be lifte
 }
 
 test "a closed proposal keeps an answered clash that's no longer found" with test_tabs {
-  play_in("Uplands", town => {
+  play_first_release("Uplands", town => {
     tab = town.ann.open_tab("/proposals/{proposal(town, "North Kestrel Lane").id}")
     expect tab.texts(css(".clash h3")) == ["No longer clashes with North Cedar Street"]
     expect tab.texts(css(".ruling")) == ["Consent given"]
@@ -187,24 +192,23 @@ test "a closed proposal keeps an answered clash that's no longer found" with tes
   })
 }
 
-// ## A later release's data
-// That release knew fewer endings, and let a retirement undo an objection. Its one area is
-// Riverside.
+// ## A town from a release that knew fewer endings
+// That release also let a retirement undo an objection. The town's one area is Riverside.
 //
 //   Streets    Oak Crt, Oak Court, Ash Manor, Birch Road, Elm Lane
 //   Retired    Vine Street, Helm Way
 //   Ann's      Pine Road (her comment, and Dee's objection beside Vine Street), Ash Mnr, Birch Spur,
 //              Elm Lane (approved, after Dee's objection beside Helm Way)
 
-const later_first_journal: [u8] = embed "old_data/later/state.0"
-const later_second_journal: [u8] = embed "old_data/later/state.1"
+const fewer_endings_0: [u8] = embed "old_data/fewer_endings/state.0"
+const fewer_endings_1: [u8] = embed "old_data/fewer_endings/state.1"
 
-fn play_later(scene: fn(Town)) {
-  play_on(later_first_journal, later_second_journal, "Riverside", scene)
+fn play_fewer_endings(scene: fn(Town)) {
+  play_saved(fewer_endings_0, fewer_endings_1, "Riverside", scene)
 }
 
 test "a saved objection beside a retired street stands again, but a past approval is final" {
-  play_later(town => {
+  play_fewer_endings(town => {
     (pine, elm) = (proposal(town, "Pine Road"), proposal(town, "Elm Lane"))
     expect (pine.stage, pine.retired_objections) == (:objected, ["Vine Street"])
     expect town.approve(pine.id) fails e and e.message.contains("A dispatcher objects")
@@ -219,7 +223,7 @@ test "a saved objection beside a retired street stands again, but a past approva
 }
 
 test "saved proposals stand alone, and come before a new submission's" {
-  play_later(town => {
+  play_fewer_endings(town => {
     expect town.ann.send(Server.submission_files.list()).is_empty()
     before = town.ann.send(Server.proposals.list())
     for it in before {
@@ -235,7 +239,7 @@ test "saved proposals stand alone, and come before a new submission's" {
 }
 
 test "saved entries are marked as the developer's" {
-  play_later(town => {
+  play_fewer_endings(town => {
     file = town.dee.send(Server.case_files.open(proposal(town, "Pine Road").id))
     expect file.history.map(it => (it.by, it.is_by_developer))
       == [("ann", true), ("ann", true), ("dee", false)]
@@ -243,7 +247,7 @@ test "saved entries are marked as the developer's" {
 }
 
 test "saved names are read with the endings that are known today" {
-  play_later(town => {
+  play_fewer_endings(town => {
     listed = town.ann.send(Server.streets.register(town.area_id)).streets
     expect listed.flat_map(it => it.look_alikes.map(other => "{it.name}: {other}")).sorted()
       == ["Oak Court: Oak Crt", "Oak Crt: Oak Court"]
@@ -257,21 +261,21 @@ test "saved names are read with the endings that are known today" {
   })
 }
 
-// ## Data from before ordinals and lettered roads clashed
+// ## A town from before ordinals and lettered roads clashed
 // Its one area is Riverside.
 //
 //   Streets    West 42nd Street, Highway W, W 42 St
 //   Ann's      W 42 St (approved with no consent), North Highway W (open, and ready then)
 
-const ordinals_first_journal: [u8] = embed "old_data/ordinals/state.0"
-const ordinals_second_journal: [u8] = embed "old_data/ordinals/state.1"
+const before_ordinals_0: [u8] = embed "old_data/before_ordinals/state.0"
+const before_ordinals_1: [u8] = embed "old_data/before_ordinals/state.1"
 
-fn play_ordinals(scene: fn(Town)) {
-  play_on(ordinals_first_journal, ordinals_second_journal, "Riverside", scene)
+fn play_before_ordinals(scene: fn(Town)) {
+  play_saved(before_ordinals_0, before_ordinals_1, "Riverside", scene)
 }
 
 test "streets that now resemble each other stay listed, and their approval stands as it was" {
-  play_ordinals(town => {
+  play_before_ordinals(town => {
     listed = town.ann.send(Server.streets.register(town.area_id)).streets
     expect listed.map(it => "{it.name}: {it.look_alikes.join(", ")}").sorted()
       == ["Highway W: ", "W 42 St: West 42nd Street", "West 42nd Street: W 42 St"]
@@ -286,7 +290,7 @@ test "streets that now resemble each other stay listed, and their approval stand
 }
 
 test "an open proposal that has gained a clash needs consent to it" {
-  play_ordinals(town => {
+  play_before_ordinals(town => {
     open = proposal(town, "North Highway W")
     expect open.stage == :with_dispatch
     expect town.approve(open.id) fails e and e.message.contains("resembles Highway W")
