@@ -38,6 +38,26 @@ test "a name passes only once each of its clashes has consent" {
   })
 }
 
+// Proposes the name, which has to clash with just this street, and takes it through to approval.
+fn check_needs_consent(town: Town, street: Str, name: Str) {
+  id = town.propose(name)
+  expect clashes_of(town.ann, id).map(clash => clash.street) == [street]
+  expect town.approve(id) fails e
+    and e.message == "{name} resembles {street}, and no dispatcher has consented to that yet."
+  town.consent(id, street)
+  town.approve(id)
+}
+
+// Tries each pair both ways round, in an area of its own.
+fn check_pairs_need_consent(pairs: [(Str, Str)]) {
+  first = Town([])
+  for at, (street, name) in pairs + pairs.map(((a, b)) => (b, a)) {
+    town = Town { ..first, area_id: first.registrar.send(Server.areas.add("Area {at}")) }
+    town.registrar.send(Server.streets.record(town.area_id, [street]))
+    check_needs_consent(town, street, name)
+  }
+}
+
 test "a look-alike needs consent, even if some of its letters could be an abbreviation" {
   play(() => {
     pairs: [(Str, Str)] = [
@@ -48,31 +68,13 @@ test "a look-alike needs consent, even if some of its letters could be an abbrev
       ("WEB Du Bois Lane", "W. E. B. Du Bois Ave"),
     ]
     town = Town(pairs.map(pair => Text(pair.0)))
-    for (street, name) in pairs {
-      id = town.propose(name)
-      expect town.approve(id) fails e
-        and e.message == "{name} resembles {street}, and no dispatcher has consented to that yet."
-    }
+    for (street, name) in pairs { check_needs_consent(town, street, name) }
   })
-}
-
-// Tries each pair both ways round, in an area of its own.
-fn check_need_consent(pairs: [(Str, Str)]) {
-  first = Town([])
-  for at, (street, name) in pairs + pairs.map(((a, b)) => (b, a)) {
-    town = Town { ..first, area_id: first.registrar.send(Server.areas.add("Area {at}")) }
-    town.registrar.send(Server.streets.record(town.area_id, [street]))
-    id = town.propose(name)
-    expect town.approve(id) fails e
-      and e.message == "{name} resembles {street}, and no dispatcher has consented to that yet."
-    town.consent(id, street)
-    town.approve(id)
-  }
 }
 
 test "a number needs consent beside its ordinal, and passes once it has that" {
   play(() => {
-    check_need_consent([
+    check_pairs_need_consent([
       ("West 42nd Street", "W 42 St"),
       ("West 42nd Street", "E 42 St"),
       ("West 42nd Street", "West Forty-Two Street"),
@@ -87,7 +89,7 @@ test "a number needs consent beside its ordinal, and passes once it has that" {
 
 test "a lettered road needs consent beside the same road with a direction" {
   play(() => {
-    check_need_consent([
+    check_pairs_need_consent([
       ("Highway W", "North Highway W"), ("Highway W", "N Highway W"), ("Highway W", "NW Highway W"),
       ("Highway W", "Northwest Highway W"), ("Highway E", "South Hwy E"),
       ("Highway N", "West Highway N"), ("Highway S", "East Highway S"), ("Road E", "North Road E"),
@@ -97,12 +99,11 @@ test "a lettered road needs consent beside the same road with a direction" {
 
 test "a name needs the same consent wherever its direction stands among its endings" {
   play(() => {
-    town = Town(["Oak Road North"])
-    for name in ["Oak North Road", "Oak N Lane", "Oak Street North Extension"] {
-      expect town.approve(town.propose(name)) fails e
-        and e.message
-          == "{name} resembles Oak Road North, and no dispatcher has consented to that yet."
-    }
+    check_pairs_need_consent([
+      ("Oak Road North", "Oak North Road"),
+      ("Oak Road North", "Oak N Lane"),
+      ("Oak Road North", "Oak Street North Extension"),
+    ])
   })
 }
 
@@ -116,37 +117,18 @@ test "a name needs the same consent however its direction is written" {
       "North West Main Street",
       "North-West Main Street",
     ] {
-      id = town.propose(name)
-      expect clashes_of(town.ann, id).map(clash => clash.street) == ["Main Street"]
-      expect town.approve(id) fails e and e.message.contains("no dispatcher has consented")
-      town.consent(id, "Main Street")
-      town.approve(id)
-      town.registrar.send(Server.streets.retire(town.area_id, id, "To try the next"))
+      check_needs_consent(town, "Main Street", name)
+      town.retire(name)
     }
   })
 }
 
 test "a direction that's the whole name needs consent when it's written as a letter" {
-  play(() => {
-    town = Town(["North Park"])
-    id = town.propose("N Park")
-    expect town.approve(id) fails e
-      and e.message == "N Park resembles North Park, and no dispatcher has consented to that yet."
-    town.consent(id, "North Park")
-    town.approve(id)
-  })
+  play(() => check_pairs_need_consent([("North Park", "N Park")]))
 }
 
 test "Route 1-9 can be proposed beside Route 19, and needs consent" {
-  (street, name) = each(("Route 19", "Route 1-9"), ("Route 1-9", "Route 19"))
-  play(() => {
-    town = Town([street])
-    id = town.propose(name)
-    expect town.approve(id) fails e
-      and e.message == "{name} resembles {street}, and no dispatcher has consented to that yet."
-    town.consent(id, street)
-    town.approve(id)
-  })
+  play(() => check_pairs_need_consent([("Route 19", "Route 1-9")]))
 }
 
 test "if two registrars approve two similar proposals at once, only one gets through" {
