@@ -1,4 +1,4 @@
-import calls { ExportCall, Seen }
+import calls { Seen }
 import test_tabs { css }
 import server/access_test { Customer }
 import server/scenarios { Reply, TestClient, anonymous, wait }
@@ -9,10 +9,10 @@ import ./clashes { Verdict }
 import ./main { play }
 import ./people { invited }
 import ./proposals { Plans }
-import ./ready_names { Report }
+import ./ready_names
 import ./areas
 import ./streets
-import ./town { Town, answering, approving, proposing, submitting }
+import ./town { Town, answering, approving, approving_ready, proposing, submitting }
 import ./submission_files
 import ./submissions { StreetEntry }
 import ./name_check
@@ -155,7 +155,7 @@ test "nor from the times at which they were listed, of which they're sent just t
     (town, bo) = (Town([]), joined("bo"))
     for names in [["Quarry Road", "Heron Way"], ["Osprey Court", "Alder Close"]] {
       id = town.submit(names.map(name => [Text(name)]))
-      _ = town.registrar.send(approving_ready(town, id))
+      _ = town.registrar.send(approving_ready(town.registrar, id))
       wait(1m)
     }
 
@@ -178,9 +178,9 @@ test "nor from anything else about which were approved together, in what order, 
       owner: town.registrar,
       outsiders: [bo, anonymous()],
       () => {
-        _ = rex.send(approving_ready(town, first))
+        _ = rex.send(approving_ready(town.registrar, first))
         wait(1h)
-        town.registrar.post_call(approving_ready(town, second))
+        town.registrar.post_call(approving_ready(town.registrar, second))
       },
       () => {
         for name in ["Alder Close", "Heron Way", "Osprey Court"] {
@@ -198,11 +198,6 @@ test "nor from anything else about which were approved together, in what order, 
     _ = bo.send(Server.streets.register(town.area_id))
     _ = bo.send(Server.case_files.open(bo.send(proposing(town.area_id, "Heron Lane"))))
   })
-}
-
-fn approving_ready(town: Town, id: Str) -> ExportCall<Report> {
-  listed = town.registrar.send(Server.submission_files.open(id)).to_approve.map(it => it.id)
-  Server.ready_names.approve(id, listed, "")
 }
 
 // What a dispatcher may use is listed after `except`, so a route that's added later is refused too.

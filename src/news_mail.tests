@@ -1,28 +1,22 @@
-import server/scenarios { Checkpoint, checkpoint, last_as_reply, wait }
+import server/scenarios { checkpoint, wait }
 import ./main { play }
 import ./people { invited }
-import ./town { Town, proposing, rejecting }
-
-fn latest_mail(since: Checkpoint) -> List<Text> {
-  wait(30s)
-  body = last_as_reply(since.outgoing_calls("MAIL ann@example.com")).body
-  body.lines().filter(line => not line.is_blank()).map(line => Text(line))
-}
+import ./town { Town, anns_mail, proposing, rejecting }
 
 test "a developer is mailed about an objection or a decision, but not a consent" with scenarios {
   play(() => {
     town = Town(["Vine Street"])
     (pine, elm, since) = (town.propose("Pine Road"), town.propose("Elm Way"), checkpoint())
     town.object(pine, "Vine Street")
-    expect latest_mail(since)
+    expect anns_mail(since).1
       == ["A dispatcher objects to Pine Road.", "https://app.example/proposals/{pine}"]
 
     town.consent(pine, "Vine Street")
     town.approve(pine)
-    expect latest_mail(since)[0] == "Pine Road has been approved."
+    expect anns_mail(since).1[0] == "Pine Road has been approved."
 
     town.registrar.send(rejecting(town.registrar, elm, "Too many trees."))
-    expect latest_mail(since)[0] == "Elm Way has been rejected."
+    expect anns_mail(since).1[0] == "Elm Way has been rejected."
     expect since.outgoing_calls("MAIL ann@example.com").size == 3
   })
 }

@@ -8,7 +8,7 @@ import ./areas
 import ./case_files
 import ./decisions
 import ./main { play_from }
-import ./proposals { Summary }
+import ./proposals
 import ./reset
 import ./streets
 import ./submission_files
@@ -32,11 +32,6 @@ fn play_saved(first: [u8], second: [u8], area: Str, scene: fn(Town)) {
       else panic("there's no such area")
     scene(Town { registrar, ann: recovered("ann"), dee: recovered("dee"), area_id })
   })
-}
-
-fn proposal(town: Town, name: Str) -> Summary {
-  town.ann.send(Server.proposals.list()).first_where(it => it.name == name)
-    else panic("it wasn't proposed")
 }
 
 // ## The first release's town
@@ -84,23 +79,23 @@ test "two streets that are now duplicates are marked, until the registrar retire
 
 test "a proposal that's now a duplicate can be rejected or withdrawn, but not approved" {
   play_first_release("Riverside", town => {
-    id = proposal(town, "County Rd 12").id
+    id = town.id_of("County Rd 12")
     expect town.approve(id) fails e
       and e.message == "County Road 12 is already a street in this area."
 
     if each(true, false) {
       town.registrar.send(rejecting(town.registrar, id, "It's taken."))
-      expect proposal(town, "County Rd 12").stage == :rejected
+      expect town.proposal("County Rd 12").stage == :rejected
     } else {
       town.ann.send(Server.decisions.withdraw(id))
-      expect proposal(town, "County Rd 12").stage == :withdrawn
+      expect town.proposal("County Rd 12").stage == :withdrawn
     }
   })
 }
 
 test "if two proposals that are now duplicates are approved at once, only one gets through" {
   play_first_release("Hilltop", town => {
-    sent = ["Highway 9", "Hwy 9"].map(name => approving(town.registrar, proposal(town, name).id))
+    sent = ["Highway 9", "Hwy 9"].map(name => approving(town.registrar, town.proposal(name).id))
     replies = simulate(only: [], () => tasks.map_index(2, i => town.registrar.post_call(sent[i])))
     expect replies.count(reply => reply.status() == 200) == 1
     expect replies.count(reply => reply.contains("is already a street in this area.")) == 1
@@ -123,7 +118,7 @@ test "a duplicate isn't shown as ready, until its street is retired" with test_t
 
     street_id = town.street_id("County Road 12")
     town.registrar.send(Server.streets.retire(town.area_id, street_id, "Gone"))
-    expect proposal(town, "County Rd 12").stage == :ready
+    expect town.proposal("County Rd 12").stage == :ready
   })
 }
 
@@ -139,11 +134,11 @@ test "a dispatcher isn't asked to consent to a duplicate" with test_tabs {
 
 test "two open proposals that are now duplicates are each told of the other" with test_tabs {
   play_first_release("Hilltop", town => {
-    tab = town.registrar.open_tab("/proposals/{proposal(town, "Highway 9").id}")
+    tab = town.registrar.open_tab("/proposals/{town.id_of("Highway 9")}")
     expect tab.texts(css(".rivals .sign")) == ["Hwy 9"]
     expect tab.has_text(css(".rivals"), "Hwy 9 is the same name as this one")
 
-    tab.visit("/proposals/{proposal(town, "Hwy 9").id}")
+    tab.visit("/proposals/{town.id_of("Hwy 9")}")
     expect tab.texts(css(".rivals .sign")) == ["Highway 9"]
     expect tab.has_text(css(".earlier"), "and is still open.")
   })
@@ -151,11 +146,11 @@ test "two open proposals that are now duplicates are each told of the other" wit
 
 test "open proposals go by the clashes that are found today" {
   play_first_release("Hilltop", town => {
-    expect town.approve(proposal(town, "N.W. Main St").id) fails e
+    expect town.approve(town.id_of("N.W. Main St")) fails e
       and e.message.contains("resembles Main Street")
 
     // The objection was to a pair that no longer clashes, and the registrar can still read it.
-    file = town.registrar.send(Server.case_files.open(proposal(town, "North Oak Street").id))
+    file = town.registrar.send(Server.case_files.open(town.id_of("North Oak Street")))
     expect file.summary.stage == :ready
     expect file.history.any(entry => entry.note == "They sound the same on a radio.")
   })
@@ -164,16 +159,16 @@ test "open proposals go by the clashes that are found today" {
 test "and so does an objection beside a street that's then retired" {
   play_first_release("Uplands", town => {
     town.retire("North Cedar Street")
-    town.approve(proposal(town, "North Oak Street").id)
+    town.approve(town.id_of("North Oak Street"))
   })
 }
 
 test "an objection beside a duplicate outlasts the street, and can then be lifted" with test_tabs {
   play_first_release("Riverside", town => {
-    id = proposal(town, "County Rd 12").id
+    id = town.id_of("County Rd 12")
     town.object(id, "County Road 12")
     town.retire("County Road 12")
-    expect proposal(town, "County Rd 12").stage == :objected
+    expect town.proposal("County Rd 12").stage == :objected
 
     tab = town.dee.open_tab("/proposals/{id}")
     expect tab.texts(css(".clash .badge")) == ["Since retired", "Objection"]
@@ -185,7 +180,7 @@ test "an objection beside a duplicate outlasts the street, and can then be lifte
 
 test "a closed proposal keeps an answered clash that's no longer found" with test_tabs {
   play_first_release("Uplands", town => {
-    tab = town.ann.open_tab("/proposals/{proposal(town, "North Kestrel Lane").id}")
+    tab = town.ann.open_tab("/proposals/{town.id_of("North Kestrel Lane")}")
     expect tab.texts(css(".clash h3")) == ["No longer clashes with North Cedar Street"]
     expect tab.texts(css(".ruling")) == ["Consent given"]
     expect tab.has_text(css(".answer"), "dee consented")
@@ -209,7 +204,7 @@ fn play_fewer_endings(scene: fn(Town)) {
 
 test "a saved objection beside a retired street stands again, but a past approval is final" {
   play_fewer_endings(town => {
-    (pine, elm) = (proposal(town, "Pine Road"), proposal(town, "Elm Lane"))
+    (pine, elm) = (town.proposal("Pine Road"), town.proposal("Elm Lane"))
     expect (pine.stage, pine.retired_objections) == (:objected, ["Vine Street"])
     expect town.approve(pine.id) fails e and e.message.contains("A dispatcher objects")
     town.consent(pine.id, "Vine Street")
@@ -240,7 +235,7 @@ test "saved proposals stand alone, and come before a new submission's" {
 
 test "saved entries are marked as the developer's" {
   play_fewer_endings(town => {
-    file = town.dee.send(Server.case_files.open(proposal(town, "Pine Road").id))
+    file = town.dee.send(Server.case_files.open(town.id_of("Pine Road")))
     expect file.history.map(it => (it.by, it.is_by_developer))
       == [("ann", true), ("ann", true), ("dee", false)]
   })
@@ -251,9 +246,8 @@ test "saved names are read with the endings that are known today" {
     listed = town.ann.send(Server.streets.register(town.area_id)).streets
     expect listed.flat_map(it => it.look_alikes.map(other => "{it.name}: {other}")).sorted()
       == ["Oak Court: Oak Crt", "Oak Crt: Oak Court"]
-    expect proposal(town, "Ash Mnr").stage == :duplicate
-    expect clashes_of(town.dee, proposal(town, "Birch Spur").id).map(it => it.street)
-      == ["Birch Road"]
+    expect town.proposal("Ash Mnr").stage == :duplicate
+    expect clashes_of(town.dee, town.id_of("Birch Spur")).map(it => it.street) == ["Birch Road"]
 
     town.retire("Oak Court")
     expect town.propose("Oak Ct") fails e
@@ -280,7 +274,7 @@ test "streets that now resemble each other stay listed, and their approval stand
     expect listed.map(it => "{it.name}: {it.look_alikes.join(", ")}").sorted()
       == ["Highway W: ", "W 42 St: West 42nd Street", "West 42nd Street: W 42 St"]
 
-    file = town.ann.send(Server.case_files.open(proposal(town, "W 42 St").id))
+    file = town.ann.send(Server.case_files.open(town.id_of("W 42 St")))
     expect file.summary.stage == :approved and file.clashes.is_empty()
     expect file.history.map(it => (it.deed, it.by, it.note)) == [
       (:set_status(:open), "ann", ""),
@@ -291,7 +285,7 @@ test "streets that now resemble each other stay listed, and their approval stand
 
 test "an open proposal that has gained a clash needs consent to it" {
   play_before_ordinals(town => {
-    open = proposal(town, "North Highway W")
+    open = town.proposal("North Highway W")
     expect open.stage == :with_dispatch
     expect town.approve(open.id) fails e and e.message.contains("resembles Highway W")
     town.consent(open.id, "Highway W")

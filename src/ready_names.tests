@@ -1,20 +1,18 @@
-import calls { ExportCall }
 import tasks
 import test_tabs { BrowserTab, css }
-import server/scenarios { Checkpoint, TestClient, checkpoint, kill, last_as_reply, start, wait }
+import server/scenarios { TestClient, checkpoint, kill, start, wait }
 import ./account { joined }
 import ./case_files
 import ./main { play }
 import ./people { invited }
-import ./stages { Stage }
 import ./streets
 import ./submission_files
 import ./submissions { Label, StreetEntry }
-import ./town { Town, approving, submitting }
+import ./town { Town, anns_mail, approving, approving_ready, submitting }
 
 with scenarios
 
-// The ticket's cases start here. Quarry Road and Heron Way are ready, and Pine Road has a clash.
+// Quarry Road and Heron Way are ready, and Pine Road has a clash.
 fn three_streets() -> (Town, Text) {
   town = Town(["Vine Street"])
   id = town.submit([
@@ -29,29 +27,10 @@ fn ready_for(reader: TestClient, id: Str) -> List<Text> {
   reader.send(Server.submission_files.open(id)).to_approve.map(it => it.name)
 }
 
-// Returns the call that this registrar's page would make, if they opened the list now.
-fn confirming(registrar: TestClient, id: Str) -> ExportCall<Report> {
-  listed = registrar.send(Server.submission_files.open(id)).to_approve
-  Server.ready_names.approve(id, listed.map(it => it.id), "")
-}
-
-fn stages_in(town: Town, id: Str) -> List<Stage> {
-  planned = town.registrar.send(Server.submission_files.open(id)).streets
-  planned.flat_map(street => street.choices.map(it => it.stage))
-}
-
 // Who approved the name, and their note, for each approval in its history.
 fn approvals_of(town: Town, name: Str) -> List<(Text, Text)> {
   history = town.ann.send(Server.case_files.open(town.id_of(name))).history
   history.filter(it => it.deed is :set_status(:approved)).map(it => (it.by, it.note))
-}
-
-// How many mails Ann has had, and the lines of the latest.
-fn anns_mail(since: Checkpoint) -> (Int, List<Text>) {
-  wait(30s)
-  sent = since.outgoing_calls("MAIL ann@example.com")
-  if sent.is_empty() { return (0, []) }
-  (sent.size, last_as_reply(sent).body.lines().filter(it => not it.is_blank()).map(it => Text(it)))
 }
 
 test "it leaves other proposals alone, and one that's approved alone gets its own mail" {
@@ -59,7 +38,7 @@ test "it leaves other proposals alone, and one that's approved alone gets its ow
     ((town, id), since) = (three_streets(), checkpoint())
     (zinc, second) = (town.propose("Zinc Way"), town.submit([["Osprey Court"]]))
     expect ready_for(town.registrar, id) == ["Quarry Road", "Heron Way"]
-    _ = town.registrar.send(confirming(town.registrar, id))
+    _ = town.registrar.send(approving_ready(town.registrar, id))
     expect anns_mail(since)
       == (
         1,
@@ -70,8 +49,8 @@ test "it leaves other proposals alone, and one that's approved alone gets its ow
           "https://app.example/submissions/{id}",
         ],
       )
-    expect town.ann.send(Server.case_files.open(zinc)).summary.stage is :ready
-    expect stages_in(town, second) == [:ready]
+    expect town.stage(zinc) is :ready
+    expect town.stages_in(second) == [:ready]
 
     osprey = town.id_of("Osprey Court")
     town.approve(osprey)
@@ -85,22 +64,22 @@ test "of two listed names that resemble each other, the second waits for consent
     town = Town([])
     id = town.submit([["Pine Road"], ["Vine Street", "Larkspur Lane"], ["Heron Way"]])
     why = "Vine Street resembles Pine Road, and no dispatcher has consented to that yet."
-    expect town.registrar.send(confirming(town.registrar, id)) == Report {
+    expect town.registrar.send(approving_ready(town.registrar, id)) == Report {
       approved: ["Pine Road", "Heron Way"],
       skipped: [Skipped { name: "Vine Street", why }],
     }
 
-    expect stages_in(town, id) == [:approved, :with_dispatch, :in_reserve, :approved]
+    expect town.stages_in(id) == [:approved, :with_dispatch, :in_reserve, :approved]
 
     town.consent(town.id_of("Vine Street"), "Pine Road")
-    expect town.registrar.send(confirming(town.registrar, id)).approved == ["Vine Street"]
+    expect town.registrar.send(approving_ready(town.registrar, id)).approved == ["Vine Street"]
   })
 }
 
 test "but it doesn't wait for a look-alike that wasn't approved" {
   play(() => {
     town = Town([])
-    call = confirming(town.registrar, town.submit([["Pine Road"], ["Vine Street"]]))
+    call = approving_ready(town.registrar, town.submit([["Pine Road"], ["Vine Street"]]))
     town.reject("Pine Road")
     expect town.registrar.send(call) == Report {
       approved: ["Vine Street"],
@@ -115,7 +94,7 @@ test "each listed name is checked against the streets and the answers as they ar
     id = town.submit([["Pine Road"], ["Oaks Lane"], ["Quarry Road"], ["Heron Way"]])
     town.consent(town.id_of("Pine Road"), "Vine Street")
     town.consent(town.id_of("Oaks Lane"), "Oak Road")
-    call = confirming(town.registrar, id)
+    call = approving_ready(town.registrar, id)
 
     town.object(town.id_of("Pine Road"), "Vine Street")
     town.object(town.id_of("Oaks Lane"), "Oak Road")
@@ -130,7 +109,7 @@ test "each listed name is checked against the streets and the answers as they ar
       "A dispatcher objects to Oaks Lane beside Oak Road, which has since been retired.",
       "Quarry Road resembles Quarry Lane, and no dispatcher has consented to that yet.",
     ]
-    expect stages_in(town, id) == [:objected, :objected, :with_dispatch, :approved]
+    expect town.stages_in(id) == [:objected, :objected, :with_dispatch, :approved]
   })
 }
 
@@ -138,7 +117,7 @@ test "a list that the page couldn't have shown approves nothing" {
   play(() => {
     (town, id) = three_streets()
     _ = (town.propose("Zinc Way"), town.submit([["Alder Court"], ["Osprey Court"]]))
-    (quarry, before, since) = (town.id_of("Quarry Road"), stages_in(town, id), checkpoint())
+    (quarry, before, since) = (town.id_of("Quarry Road"), town.stages_in(id), checkpoint())
     others = ["Zinc Way", "Osprey Court", "Quarry Road", "Larkspur Lane"].map(it => town.id_of(it))
     lists = others.map(other => List<Text>() + [copy quarry, copy other])
     for listed in lists + [[copy quarry, "nothing"], [town.id_of("Heron Way"), copy quarry]] {
@@ -149,7 +128,7 @@ test "a list that the page couldn't have shown approves nothing" {
     reserve = Server.ready_names.approve(id, [town.id_of("Larkspur Lane")], "")
     expect town.registrar.send(reserve).skipped.map(it => it.why)
       == ["Larkspur Lane is in reserve, since a better choice is still open."]
-    expect stages_in(town, id) == before and town.street_names() == ["Vine Street"]
+    expect town.stages_in(id) == before and town.street_names() == ["Vine Street"]
     expect anns_mail(since).0 == 0
   })
 }
@@ -160,15 +139,15 @@ test "a registrar can't approve a submission that they sent as a developer" {
     id = bo.send(submitting(town.area_id, [["Heron Way"]]))
     town.registrar.send(Server.people.set_role(bo_id, :registrar))
     expect ready_for(bo, id) == [] and ready_for(town.registrar, id) == ["Heron Way"]
-    expect bo.send(confirming(town.registrar, id)) fails e and e.kind is :forbidden
-    expect stages_in(town, id) == [:ready]
+    expect bo.send(approving_ready(town.registrar, id)) fails e and e.kind is :forbidden
+    expect town.stages_in(id) == [:ready]
   })
 }
 
 test "however two lists and a withdrawal race, each report has just the names that it approved" {
   play(() => {
     ((town, id), (rex, _)) = (three_streets(), invited("rex", :registrar))
-    (registrars, call) = ([copy town.registrar, copy rex], confirming(rex, id))
+    (registrars, call) = ([copy town.registrar, copy rex], approving_ready(rex, id))
     withdrawal = Server.decisions.withdraw(town.id_of("Quarry Road"))
     reported = simulate(only: [], () => tasks.map_index(3, i => {
       if i < 2 { return registrars[i].send(call).approved }
@@ -184,7 +163,7 @@ test "however two lists and a withdrawal race, each report has just the names th
 
     expect town.street_names() == (reported[0] + reported[1] + ["Vine Street"]).sorted()
     expect town.street_names().has("Heron Way")
-    expect stages_in(town, id)[..2] is [:approved, :not_needed] | [:withdrawn, :ready]
+    expect town.stages_in(id)[..2] is [:approved, :not_needed] | [:withdrawn, :ready]
   })
 }
 
@@ -193,10 +172,10 @@ test "the approvals and their mail are saved together and once, even if the serv
   play(() => {
     ((town, id), since) = (three_streets(), checkpoint())
     (registrar, call) =
-      (town.registrar.with_header("idempotency-key", "k1"), confirming(town.registrar, id))
+      (town.registrar.with_header("idempotency-key", "k1"), approving_ready(town.registrar, id))
     _ = simulate(() => registrar.post_call(call))
     expect registrar.send(call) == Report { approved: ["Quarry Road", "Heron Way"], skipped: [] }
-    expect stages_in(town, id) == [:approved, :not_needed, :with_dispatch, :in_reserve, :approved]
+    expect town.stages_in(id) == [:approved, :not_needed, :with_dispatch, :in_reserve, :approved]
     expect approvals_of(town, "Quarry Road").size == 1 and approvals_of(town, "Heron Way").size == 1
 
     // A mail that's cut off by a crash may rightly be sent twice.
@@ -229,7 +208,7 @@ test "the registrar approves the ready names together, and later one that has be
     tab.type("Note to the developer", "Not yet")
     tab.click("Cancel")
     expect list_in(tab) == [] and report_in(tab) == []
-    expect stages_in(town, id) == [:ready, :in_reserve, :with_dispatch, :in_reserve, :ready]
+    expect town.stages_in(id) == [:ready, :in_reserve, :with_dispatch, :in_reserve, :ready]
 
     tab.click(button)
     expect tab.value("Note to the developer") == ""
@@ -247,7 +226,7 @@ test "the registrar approves the ready names together, and later one that has be
       start([])
     }
 
-    expect stages_in(town, id) == [:approved, :not_needed, :with_dispatch, :in_reserve, :approved]
+    expect town.stages_in(id) == [:approved, :not_needed, :with_dispatch, :in_reserve, :approved]
     expect town.street_names() == ["Heron Way", "Quarry Road", "Vine Street"]
     for name in ["Quarry Road", "Heron Way"] {
       expect approvals_of(town, name) == [("Town Registrar", "Agreed in January")]
@@ -295,7 +274,7 @@ test "an open list stays as it was, so a name that's ready only by now is left a
         1,
         ["1 street name has been approved:", "Heron Way", "https://app.example/submissions/{id}"],
       )
-    expect stages_in(town, id) == [:withdrawn, :ready, :ready, :in_reserve, :approved]
+    expect town.stages_in(id) == [:withdrawn, :ready, :ready, :in_reserve, :approved]
     tab.click(button)
     expect list_in(tab) == ["Larkspur Lane", "Pine Road"]
   })
@@ -328,7 +307,7 @@ test "the second of two registrars is told that the names had been approved alre
 test "nobody but a registrar has the button, or can send its request" with test_tabs {
   play(() => {
     ((town, id), bo, since) = (three_streets(), joined("bo"), checkpoint())
-    call = each(confirming(town.registrar, id), Server.ready_names.approve(id, [], ""))
+    call = each(approving_ready(town.registrar, id), Server.ready_names.approve(id, [], ""))
     for person in [copy town.ann, copy town.dee] {
       tab = person.open_tab("/submissions/{id}")
       expect tab.is_visible("Letter for the plat") and not tab.is_visible(button)
@@ -340,7 +319,7 @@ test "nobody but a registrar has the button, or can send its request" with test_
         and (e.kind, e.message) == (:not_found, "There's no such submission.")
     }
 
-    expect stages_in(town, id) == [:ready, :in_reserve, :with_dispatch, :in_reserve, :ready]
+    expect town.stages_in(id) == [:ready, :in_reserve, :with_dispatch, :in_reserve, :ready]
     expect town.street_names() == ["Vine Street"] and anns_mail(since).0 == 0
   })
 }

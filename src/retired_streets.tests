@@ -6,7 +6,6 @@ import ./account { joined }
 import ./case_files
 import ./main { play }
 import ./people { invited }
-import ./stages { Stage }
 import ./state { Verdict }
 import ./streets
 import ./town { Town, answering, approving, clashes_of }
@@ -24,8 +23,6 @@ fn object_and_retire(town: Town) -> Text {
   id
 }
 
-fn stage(town: Town, id: Str) -> Stage { town.ann.send(Server.case_files.open(id)).summary.stage }
-
 test "an objection outlasts its street and a restart, until its author lifts it" {
   play(() => {
     (town, (eli, _)) = (Town(["Vine Street"]), invited("eli", :dispatcher))
@@ -36,7 +33,7 @@ test "an objection outlasts its street and a restart, until its author lifts it"
     }
 
     expect town.approve(id) fails e and e.message == refusal
-    expect stage(town, id) == :objected
+    expect town.stage(id) == :objected
     expect clashes_of(town.ann, id).map(it => (it.street, it.is_retired, it.ruling))
       == [("Vine Street", true, :objected)]
     for verdict in Verdict.all {
@@ -72,7 +69,7 @@ test "lifting it isn't consent to the street that was recorded again" {
     id = object_and_retire(town)
     town.registrar.send(Server.streets.record(town.area_id, ["Vine St"]))
     town.consent(id, "Vine Street")
-    expect stage(town, id) == :with_dispatch
+    expect town.stage(id) == :with_dispatch
     expect town.approve(id) fails e
       and e.message == "Pine Road resembles Vine St, and no dispatcher has consented to that yet."
   })
@@ -120,7 +117,7 @@ test "if an objection, a retirement and an approval arrive at once, a saved obje
 
     has_objected = replies[0].status() == 200
     expect replies[1].status() == 200
-    expect (stage(town, id) == :objected) == has_objected
+    expect (town.stage(id) == :objected) == has_objected
     expect not (has_objected and replies[2].status() == 200)
   })
 }

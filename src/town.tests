@@ -1,14 +1,17 @@
 // The town that most scenes begin from.
 import calls { ExportCall, Seen }
-import server/scenarios { TestClient }
+import server/scenarios { Checkpoint, TestClient, last_as_reply, wait }
 import ./account { joined, signed_in }
 import ./areas
 import ./case_files
 import ./clashes { Clash, Verdict }
 import ./decisions
 import ./people { invited }
-import ./proposals { Plans }
+import ./proposals { Plans, Summary }
+import ./ready_names { Report }
+import ./stages { Stage }
 import ./streets { StreetName }
+import ./submission_files
 import ./submissions { StreetEntry }
 
 // Ann is a developer and Dee is a dispatcher. The area is called Riverside.
@@ -67,6 +70,14 @@ pub fn rejecting(registrar: TestClient, id: Str, reason: Str) -> ExportCall<()> 
 
 pub fn Town.approve(self, id: Str) { @registrar.send(approving(@registrar, id)) }
 
+// How many mails Ann has had, and the lines of the latest.
+pub fn anns_mail(since: Checkpoint) -> (Int, List<Text>) {
+  wait(30s)
+  sent = since.outgoing_calls("MAIL ann@example.com")
+  if sent.is_empty() { return (0, []) }
+  (sent.size, last_as_reply(sent).body.lines().filter(it => not it.is_blank()).map(it => Text(it)))
+}
+
 // ## Submissions
 
 // `names` has a list for each planned street.
@@ -90,10 +101,30 @@ pub fn mill_quarter() -> (Town, Text) {
   (town, id)
 }
 
-// The id of Ann's latest proposal of this name.
-pub fn Town.id_of(self, name: Str) -> Text {
+// Returns the call that this registrar's page would make, if they opened the ready names now.
+pub fn approving_ready(registrar: TestClient, id: Str) -> ExportCall<Report> {
+  listed = registrar.send(Server.submission_files.open(id)).to_approve
+  Server.ready_names.approve(id, listed.map(it => it.id), "")
+}
+
+// ## Ann's proposals
+
+// Her latest proposal of this name, as her table of proposals has it.
+pub fn Town.proposal(self, name: Str) -> Summary {
   proposed = @ann.send(Server.proposals.list())
-  proposed.last_where(it => it.name == name)?.id else panic("it wasn't proposed")
+  proposed.last_where(it => it.name == name) else panic("it wasn't proposed")
+}
+
+pub fn Town.id_of(self, name: Str) -> Text { @proposal(name).id }
+
+// These three give stages as a proposal's own page, her table and a submission's page have them.
+pub fn Town.stage(self, id: Str) -> Stage { @ann.send(Server.case_files.open(id)).summary.stage }
+
+pub fn Town.stages(self) -> List<Stage> { @ann.send(Server.proposals.list()).map(it => it.stage) }
+
+pub fn Town.stages_in(self, submission_id: Str) -> List<Stage> {
+  planned = @registrar.send(Server.submission_files.open(submission_id)).streets
+  planned.flat_map(street => street.choices.map(it => it.stage))
 }
 
 pub fn Town.withdraw(self, name: Str) { @ann.send(Server.decisions.withdraw(@id_of(name))) }

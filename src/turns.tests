@@ -18,8 +18,6 @@ import ./town { Town, approving, mill_quarter, proposing, rejecting }
 
 with scenarios
 
-fn stages(town: Town) -> List<Stage> { town.ann.send(Server.proposals.list()).map(it => it.stage) }
-
 fn deeds(town: Town, name: Str) -> List<Deed> {
   town.ann.send(Server.case_files.open(town.id_of(name))).history.map(entry => entry.deed)
 }
@@ -27,7 +25,7 @@ fn deeds(town: Town, name: Str) -> List<Deed> {
 test "each planned street's best name is current, and only that is on a desk" with test_tabs {
   play(() => {
     town = mill_quarter().0
-    expect stages(town) == [:with_dispatch, :in_reserve, :in_reserve, :ready, :in_reserve]
+    expect town.stages() == [:with_dispatch, :in_reserve, :in_reserve, :ready, :in_reserve]
     for person in [copy town.ann, copy town.dee, copy town.registrar] {
       expect person.send(Server.desk.load()).open.map(case => case.summary.name)
         == ["Pine Road", "Quarry Road"]
@@ -61,7 +59,7 @@ test "but it can be commented on, withdrawn or rejected, which moves nothing on"
     town.dee.send(Server.history.comment(town.id_of("Larkspur Lane"), "Hard to spell."))
     town.withdraw("Heron Way")
     town.reject("Wine Court")
-    expect stages(town) == [:with_dispatch, :withdrawn, :in_reserve, :ready, :rejected]
+    expect town.stages() == [:with_dispatch, :withdrawn, :in_reserve, :ready, :rejected]
     expect deeds(town, "Pine Road") == [:set_status(:open), :became_current]
     expect deeds(town, "Larkspur Lane") == [:set_status(:open), :commented]
   })
@@ -71,9 +69,9 @@ test "a rejection moves on to the next name, and an approval frees the rest" wit
   play(() => {
     (town, bo, since) = (mill_quarter().0, joined("bo"), checkpoint())
     town.object(town.id_of("Pine Road"), "Vine Street")
-    expect stages(town)[..3] == [:objected, :in_reserve, :in_reserve]
+    expect town.stages()[..3] == [:objected, :in_reserve, :in_reserve]
     town.reject("Pine Road")
-    expect stages(town)[..3] == [:rejected, :ready, :in_reserve]
+    expect town.stages()[..3] == [:rejected, :ready, :in_reserve]
     town.approve(town.id_of("Heron Way"))
 
     wait(1m)
@@ -83,7 +81,7 @@ test "a rejection moves on to the next name, and an approval frees the rest" wit
       wait(1m)
     }
 
-    expect stages(town) == [:rejected, :approved, :not_needed, :ready, :in_reserve]
+    expect town.stages() == [:rejected, :approved, :not_needed, :ready, :in_reserve]
     expect since.outgoing_calls("MAIL ann@example.com").size == 3
     expect town.dee.send(Server.desk.load()).closed.map(it => it.name) == ["Heron Way", "Pine Road"]
 
@@ -111,7 +109,7 @@ test "a name that becomes current is checked against the list as it is then" wit
     town.withdraw("Heron Way")
     town.registrar.send(Server.streets.record(town.area_id, ["Larkspar Road"]))
     town.withdraw("Pine Road")
-    expect stages(town)[..3] == [:withdrawn, :withdrawn, :with_dispatch]
+    expect town.stages()[..3] == [:withdrawn, :withdrawn, :with_dispatch]
 
     larkspur = town.id_of("Larkspur Lane")
     expect town.approve(larkspur) fails e and e.message.contains("resembles Larkspar Road")
@@ -132,7 +130,7 @@ test "consent to one choice counts for no other" {
     _ = town.submit([["Pine Road", "Pine Court"]])
     town.consent(town.id_of("Pine Road"), "Vine Street")
     town.withdraw("Pine Road")
-    expect stages(town) == [:withdrawn, :with_dispatch]
+    expect town.stages() == [:withdrawn, :with_dispatch]
   })
 }
 
@@ -147,7 +145,7 @@ test "however a withdrawal and two approvals race, the street gets at most one n
       else => town.registrar.post_call(approvals[i - 1])
     }))
 
-    expect (stages(town), town.street_names()) is (
+    expect (town.stages(), town.street_names()) is (
       [:approved, :not_needed, :not_needed],
       ["Oak Road"],
     )
@@ -181,7 +179,7 @@ test "an added choice ranks last, and is current at once if no other is open" wi
       "Pine Road", "Heron Way", "Larkspur Lane", "Zinc Way", "Quarry Road", "Wine Court",
       "Foxglove Drive",
     ]
-    expect stages(town)[5..] == [:ready, :in_reserve]
+    expect town.stages()[5..] == [:ready, :in_reserve]
     expect deeds(town, "Zinc Way") == [:set_status(:open), :became_current]
     expect deeds(town, "Foxglove Drive") == [:set_status(:open)]
     expect town.ann.send(Server.case_files.open(town.id_of("Zinc Way"))).location == "By the weir"
@@ -246,7 +244,7 @@ test "choices that are added while a name is approved never stay open, nor numbe
 
     added = replies[..2].count(reply => reply.status() == 200)
     expect added <= 1
-    expect stages(town)[3..] == [Stage.approved] + List.filled(1 + added, Stage.not_needed)
+    expect town.stages()[3..] == [Stage.approved] + List.filled(1 + added, Stage.not_needed)
   })
 }
 
@@ -262,10 +260,10 @@ test "choices for one street aren't rivals, but names for different streets are"
     marple = town.id_of("Marple Lane")
     tab.visit("/proposals/{marple}")
     expect tab.texts(css(".rivals .sign")) == ["Maple Court", "Maple Road"]
-    expect stages(town) == [:ready, :in_reserve, :ready]
+    expect town.stages() == [:ready, :in_reserve, :ready]
 
     town.approve(town.id_of("Maple Road"))
-    expect stages(town) == [:approved, :not_needed, :with_dispatch]
+    expect town.stages() == [:approved, :not_needed, :with_dispatch]
     expect town.approve(marple) fails e and e.message.contains("resembles Maple Road")
     town.consent(marple, "Maple Road")
     town.approve(marple)
