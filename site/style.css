@@ -64,8 +64,8 @@ dialog { white-space: normal; text-align: start }
 .letters mark { padding: 0; border-radius: 2px }
 .soundex { font-size: 0.85rem; white-space: nowrap }
 
-.verdict, .aside { display: flex; align-items: start; gap: 0.65rem }
-.verdict > svg, .aside > svg { flex: none; margin-top: 0.2em }
+.notice, .aside { display: flex; align-items: start; gap: 0.65rem }
+.notice > svg, .aside > svg { flex: none; margin-top: 0.2em }
 .aside { color: var(--muted-foreground) }
 
 /* Neither answer is the main button, since the page shouldn't lean a dispatcher either way. */

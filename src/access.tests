@@ -9,7 +9,6 @@ import ./clashes { Verdict }
 import ./main { play }
 import ./people { invited }
 import ./proposals { Plans }
-import ./ready_names
 import ./areas
 import ./streets
 import ./town { Town, answering, approving, approving_ready, proposing, submitting }

@@ -17,7 +17,7 @@ test "a name's clashes are listed closest first, each with its evidence" with te
   play(() => {
     tab = Town(["Penny Lane", "Elm Road", "Vine Street", "Pine Court"]).dee.open_tab("/check")
     try_name(tab, "Pine Road")
-    expect tab.has_text(css(".verdict"), "It resembles 3 streets")
+    expect tab.has_text(css(".notice"), "It resembles 3 streets")
     expect tab.texts(css(".clash h3"))
       == ["Same name as Pine Court", "One letter from Vine Street", "Sounds like Penny Lane"]
     expect tab.texts(css(".clash code")) == ["P500", "P500", "P500", "V500", "P500", "P500"]
@@ -32,15 +32,15 @@ test "a name is checked against the chosen area alone" with test_tabs {
     tab = town.ann.open_tab("/check")
     tab.type("Dispatch area", "Riverside")
     try_name(tab, "Oak Rd.")
-    expect tab.has_text(css(".verdict"), "Oak Road is already a street in this area.")
+    expect tab.has_text(css(".notice"), "Oak Road is already a street in this area.")
 
     tab.type("Dispatch area", "Uplands")
-    expect tab.has_text(css(".verdict"), "No street in this area resembles it")
+    expect tab.has_text(css(".notice"), "No street in this area resembles it")
     expect tab.has_text(css(".elsewhere"), "Riverside")
 
     try_name(tab, "Oak?")
-    expect tab.has_text(css(".verdict"), "That can't go on a sign")
-    expect tab.has_text(css(".verdict"), "Use up to 60 Latin letters, digits and spaces.")
+    expect tab.has_text(css(".notice"), "That can't go on a sign")
+    expect tab.has_text(css(".notice"), "Use up to 60 Latin letters, digits and spaces.")
   })
 }
 
@@ -51,7 +51,7 @@ test "streets that share only a direction aren't shown as clashes or look-alikes
     tab = town.ann.open_tab("/check")
     for name in ["North Kestrel Lane", "N.W. Kestrel Lane"] {
       try_name(tab, name)
-      expect tab.has_text(css(".verdict"), "No street in this area resembles it")
+      expect tab.has_text(css(".notice"), "No street in this area resembles it")
     }
 
     town.approve(town.propose("North Kestrel Lane"))

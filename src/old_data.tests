@@ -110,7 +110,7 @@ test "a duplicate isn't shown as ready, until its street is retired" with test_t
     expect not tab.texts(css(".tray .sign")).has("County Rd 12")
 
     tab.click("County Rd 12")
-    expect tab.texts(css(".verdict p"))
+    expect tab.texts(css(".notice p"))
       == ["Riverside already has this name, so it can only be rejected or withdrawn."]
     expect tab.texts(css(".clash h3")) == ["Duplicate of County Road 12"]
     expect tab.texts(css(".ruling")) == ["Exact duplicate"]

@@ -9,7 +9,6 @@ import ./desk
 import ./history { Deed }
 import ./main { play }
 import ./people
-import ./proposals
 import ./stages { Stage }
 import ./streets
 import ./submission_files
@@ -46,7 +45,7 @@ test "a reserve can't be answered or approved" with test_tabs {
     expect town.approve(heron) fails e and e.message.contains("is in reserve")
 
     dees = town.dee.open_tab("/proposals/{wine}")
-    expect dees.texts(css(".verdict strong")) == ["In reserve"]
+    expect dees.texts(css(".notice strong")) == ["In reserve"]
     expect dees.texts(css(".clash h3")) == ["One letter from Vine Street"]
     expect dees.count(css(".answer-form")) == 0
     expect town.registrar.open_tab("/proposals/{heron}").texts(css(".decision .row")) == ["Reject"]
@@ -88,7 +87,7 @@ test "a rejection moves on to the next name, and an approval frees the rest" wit
     larkspur = town.id_of("Larkspur Lane")
     expect town.approve(larkspur) fails e and e.message == "Larkspur Lane is no longer needed."
     tab = town.ann.open_tab("/proposals/{larkspur}")
-    expect tab.texts(css(".verdict strong")) == ["Not needed"]
+    expect tab.texts(css(".notice strong")) == ["Not needed"]
     expect tab.texts(css(".deed"))
       == ["ann proposed the name", "It wasn't needed, since a better choice was approved"]
     tab.visit("/proposals/{town.id_of("Heron Way")}")

@@ -15,7 +15,10 @@ view CaseScreen(id: Text) at "/proposals/{id}" in Shell {
   live file = await Server.case_files.open(id)
   live summary = @file.summary
   live may_answer = @file.allowed.has(:answer) and @summary.stage is not :duplicate
-  live watch = clash_watch(id, if @may_answer { @file.clashes } else { [] }, @file.rivals.size)
+
+  // The rivals are listed below the clashes.
+  live watch =
+    clash_watch(id, if @may_answer { @file.clashes } else { [] }, count_below: @file.rivals.size)
 
   <title>{@summary.name}</title>
   <header>

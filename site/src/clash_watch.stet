@@ -14,13 +14,15 @@ const warning_time = 6s
 var drawn: (Text, List<Clash>) = ("", [])
 
 // `clashes` has all that the screen offers for answers, from the top down. `place` changes when the
-// dispatcher chooses something else to look at.
-pub helper clash_watch(place: Text, clashes: List<Clash>, names_below: Int) {
+// dispatcher chooses something else to look at. `count_below` counts whatever the screen lists
+// under the clashes. Its value is never read, but when it changes the page may get shorter and
+// scroll, which moves the clashes too.
+pub helper clash_watch(place: Text, clashes: List<Clash>, count_below: Int) {
   var is_new = router.arrival is not :back_forward
   var answered = List<Question>()
 
   task notice_changes {
-    restart on place, clashes, names_below
+    restart on place, clashes, count_below
 
     (old_place, before) = replace(edit @drawn, (place, clashes))
     if replace(edit @is_new, false) or place != old_place { return }

@@ -2,7 +2,7 @@
 import ../../share/sign_text
 import ../../src/name_check { Report }
 import ../../src/streets { StreetName }
-import ./notices { Elsewhere, Rivals, Verdict }
+import ./notices { Elsewhere, Notice, Rivals }
 import ./signs { Comparison, ListenButton, Sign }
 
 pub view Findings(area_id: Text, text: Text) {
@@ -16,7 +16,7 @@ pub view Findings(area_id: Text, text: Text) {
   } else if StreetName.of(text) is some(name) {
     <LiveReport area_id={area_id} name={name}/>
   } else {
-    <Verdict tone={:danger} title="That can't go on a sign">{sign_text.advice}</Verdict>
+    <Notice tone={:danger} title="That can't go on a sign">{sign_text.advice}</Notice>
   }
 }
 
@@ -32,22 +32,22 @@ view LiveReport(area_id: Text, name: StreetName) {
 
 view ReportDetails(name: Str, report: Report) {
   if report.refusal is some(refusal) {
-    <Verdict tone={:danger} title="That name is taken">
+    <Notice tone={:danger} title="That name is taken">
       "{refusal} An exact duplicate is always refused."
-    </Verdict>
+    </Notice>
     return
   }
   if report.clashes.is_empty() {
-    <Verdict tone={:success} title="No street in this area resembles it">
+    <Notice tone={:success} title="No street in this area resembles it">
       "As things stand, it would go straight to the registrar."
-    </Verdict>
+    </Notice>
   } else {
-    <Verdict
+    <Notice
       tone={:warning}
       title="It resembles {report.clashes.size.with_noun("street", "streets")}"
     >
       "It can only pass if a dispatcher consents to each clash."
-    </Verdict>
+    </Notice>
   }
   for clash in report.clashes {
     <article class="card stack clash">

@@ -7,8 +7,8 @@ import ./signs { Sign }
 
 pub type Tone = success | warning | danger | neutral
 
-pub view Verdict(tone: Tone, title: Str, children: view()) {
-  <div class="alert verdict {tone.name}" role="status">
+pub view Notice(tone: Tone, title: Str, children: view()) {
+  <div class="alert notice {tone.name}" role="status">
     match tone {
       :success => <Icon name={icons.circle_check}/>
       :warning => <Icon name={icons.triangle_alert}/>

@@ -16,7 +16,10 @@ pub view Queue(cases: List<OpenCase>, area_id: Text, is_desk_empty: Bool) {
     cases.filter(case => case.waiting_on_page > 0 and standing.is_in(case.summary, area_id))
   live waiting = @shown.sum(case => case.to_answer.count(clash => clash.ruling is :unanswered))
     + @long_cases.sum(case => case.waiting_on_page)
-  live watch = clash_watch("desk {area_id}", @shown.flat_map(case => case.to_answer), cases.size)
+
+  // The desk's tiles for the open cases are below the queue.
+  live watch =
+    clash_watch("desk {area_id}", @shown.flat_map(case => case.to_answer), count_below: cases.size)
 
   // An empty desk still has a queue, so that the first clash to arrive is a change like any other.
   if is_desk_empty { return }

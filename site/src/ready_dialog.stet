@@ -3,7 +3,7 @@ import widgets/dialog
 import ../../src/clashes { Note }
 import ../../src/ready_names { Report }
 import ../../src/submission_files { ReadyName }
-import ./notices { Verdict }
+import ./notices { Notice }
 import ./signs { Sign }
 
 pub view ReadyDialog(listed: List<ReadyName>, on.confirm: Note, on.close) {
@@ -41,19 +41,19 @@ pub view ReadyDialog(listed: List<ReadyName>, on.confirm: Note, on.close) {
 pub view ReportNotice(report: Report) {
   <div class="stack report">
     if report.approved.is_empty() {
-      <Verdict tone={:neutral} title="No name was approved">"Nothing has changed."</Verdict>
+      <Notice tone={:neutral} title="No name was approved">"Nothing has changed."</Notice>
     } else {
-      <Verdict
+      <Notice
         tone={:success}
         title="{report.approved.size.with_noun("name was", "names were")} approved"
       >
         {report.approved.join(", ")}
-      </Verdict>
+      </Notice>
     }
     for skipped in report.skipped key skipped.name {
-      <Verdict tone={:warning} title="{skipped.name} wasn't approved in this step">
+      <Notice tone={:warning} title="{skipped.name} wasn't approved in this step">
         {skipped.why}
-      </Verdict>
+      </Notice>
     }
   </div>
 }

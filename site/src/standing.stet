@@ -2,7 +2,7 @@
 import widgets/relative_time { RelativeTime }
 import ../../src/proposals { Summary }
 import ../../src/stages { Stage }
-import ./notices { Tone, Verdict }
+import ./notices { Notice, Tone }
 import ./signs { Finish, Sign }
 
 pub table label(stage: Stage) -> Str {
@@ -40,7 +40,7 @@ pub view StageBadge(stage: Stage) {
 }
 
 pub view Standing(summary: Summary) {
-  <Verdict tone={tone(summary.stage)} title={label(summary.stage)}>{explanation(summary)}</Verdict>
+  <Notice tone={tone(summary.stage)} title={label(summary.stage)}>{explanation(summary)}</Notice>
 }
 
 pub fn explanation(summary: Summary) -> Text {
