@@ -1,5 +1,6 @@
 // What the check finds for one of a submission's names, in a few lines under its field.
 import ../../src/choice_check { Finding, LookAlikes }
+import ./name_lists
 
 pub view ChoiceNotes(finding: Finding?) {
   <div class="choice-notes" aria-live="polite">
@@ -29,7 +30,4 @@ pub view ChoiceNotes(finding: Finding?) {
   </div>
 }
 
-fn listing(names: LookAlikes) -> Text {
-  more = names.count - names.first.size
-  names.first.join(", ") + (if more > 0 { " and {more} more" } else { "" })
-}
+fn listing(names: LookAlikes) -> Text { name_lists.with_rest_counted(names.first, names.count) }

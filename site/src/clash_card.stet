@@ -5,29 +5,22 @@ import widgets/relative_time { RelativeTime }
 import widgets/toasts
 import ../../src/clashes { Answer, Clash, Note, Ruling, Verdict }
 import ./clash_watch { clash_watch }
-import ./signs { Comparison, ListenButton }
+import ./signs { PairCard }
 
 pub view ClashCard(name: Text, clash: Clash, may_answer: Bool, watch: clash_watch) {
   var is_changing = false
-  live headline =
-    clash.likeness.map(it => Text(signs.headline(it.reason))) else "No longer clashes with"
 
   // Beside a retired street, only a dispatcher who objects has anything left to answer.
   live can_answer = may_answer and (not clash.is_retired or clash.question.my_verdict == :object)
 
-  <article class="card stack clash">
-    <div class="row">
-      <h3>"{@headline} {clash.street}"</h3>
-      <ListenButton proposed={name} listed={clash.street}/>
+  <PairCard proposed={name} listed={clash.street} likeness={clash.likeness}>
+    view badges() {
       if clash.is_retired { <span class="badge">"Since retired"</span> }
       if clash.likeness?.reason == :duplicate and not clash.is_retired {
         <span class="badge ruling danger end">"Exact duplicate"</span>
       } else {
         <RulingBadge ruling={clash.ruling}/>
       }
-    </div>
-    if clash.likeness is some(likeness) {
-      <Comparison proposed={name} listed={clash.street} likeness={likeness}/>
     }
     for at, answer in clash.answers key at { <AnswerLine answer={answer}/> }
     if @can_answer and (clash.question.my_verdict is none or @is_changing) {
@@ -43,7 +36,7 @@ pub view ClashCard(name: Text, clash: Clash, may_answer: Bool, watch: clash_watc
         </button>
       </div>
     }
-  </article>
+  </PairCard>
 }
 
 view RulingBadge(ruling: Ruling) {

@@ -3,7 +3,7 @@ import ../../share/sign_text
 import ../../src/name_check { Report }
 import ../../src/streets { StreetName }
 import ./notices { Elsewhere, Notice, Rivals }
-import ./signs { Comparison, ListenButton, Sign }
+import ./signs { PairCard, Sign }
 
 pub view Findings(area_id: Text, text: Text) {
   <div class="roadside">
@@ -50,13 +50,7 @@ view ReportDetails(name: Str, report: Report) {
     </Notice>
   }
   for clash in report.clashes {
-    <article class="card stack clash">
-      <div class="row">
-        <h3>"{signs.headline(clash.likeness.reason)} {clash.name}"</h3>
-        <ListenButton proposed={name} listed={clash.name}/>
-      </div>
-      <Comparison proposed={name} listed={clash.name} likeness={clash.likeness}/>
-    </article>
+    <PairCard proposed={name} listed={clash.name} likeness={clash.likeness}/>
   }
   <Rivals rivals={report.rivals}/>
   <Elsewhere areas={report.other_areas}/>

@@ -9,6 +9,7 @@ import extra/data_table { DataTable }
 import ../../src/account
 import ../../src/streets { ListedStreet, RetiredStreet }
 import ./layout { Day, Shell }
+import ./name_lists
 import ./record_dialog { RecordDialog }
 import ./register_dialogs { RenameAreaDialog, RetireButton }
 
@@ -79,13 +80,11 @@ data Row {
 Row is fields.Fields
 
 fn Row.new(street: ListedStreet) -> Row {
-  unnamed = street.look_alike_count - street.look_alikes.size
   Row {
     id: street.id,
     name: street.name,
     code: street.code,
-    resembles: street.look_alikes.join(", ")
-      + (if unnamed > 0 { " and {unnamed} more" } else { "" }),
+    resembles: name_lists.with_rest_counted(street.look_alikes, street.look_alike_count),
     source: if street.origin is :approved { "Approved" } else { "Recorded" },
     by: street.added_by,
     added: street.added_at else street.added_on.start_of_day(),

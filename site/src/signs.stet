@@ -9,14 +9,38 @@ pub type Finish = listed | proposed | dropped
 
 pub view Sign(name: Str, finish: Finish) { <span class="sign sign-{finish.name}">{name}</span> }
 
-pub table headline(reason: Reason) -> Str {
+table headline(reason: Reason) -> Str {
   :duplicate  => "Duplicate of"
   :same_stem  => "Same name as"
   :one_letter => "One letter from"
   :same_sound => "Sounds like"
 }
 
-pub view Comparison(proposed: Str, listed: Str, likeness: Likeness) {
+// A card that says how two names are alike. `likeness` is none if only an earlier release found
+// that they were. The badges go beside the heading, and the children at the bottom.
+pub view PairCard(
+  proposed: Text,
+  listed: Text,
+  likeness: Likeness?,
+  badges: view() = view() {},
+  children: view() = view() {},
+) {
+  live heading = likeness.map(it => Text(headline(it.reason))) else "No longer clashes with"
+
+  <article class="card stack clash">
+    <div class="row">
+      <h3>"{@heading} {listed}"</h3>
+      <ListenButton proposed={proposed} listed={listed}/>
+      badges()
+    </div>
+    if likeness is some(found) {
+      <Comparison proposed={proposed} listed={listed} likeness={found}/>
+    }
+    children()
+  </article>
+}
+
+view Comparison(proposed: Str, listed: Str, likeness: Likeness) {
   <div class="comparison">
     <Sign name={proposed} finish={:proposed}/>
     <Spelling evidence={likeness.ours} other={likeness.theirs}/>
@@ -26,7 +50,7 @@ pub view Comparison(proposed: Str, listed: Str, likeness: Likeness) {
 }
 
 // Soundex is rough, so this lets someone judge by ear.
-pub view ListenButton(proposed: Text, listed: Text) {
+view ListenButton(proposed: Text, listed: Text) {
   <button
     type="button"
     class="ghost small"
