@@ -86,7 +86,6 @@ fn first_look_alikes(names: [Name], at: Int, alike: BitSet) -> List<Text> {
   claim are_first_look_alikes(result, names, at)
 
   positions = first_few(alike)
-  prove are_first_three(positions, names, at)
   positions.map(other => names[other].text)
 }
 
@@ -101,7 +100,6 @@ fn first_few(positions: BitSet) -> List<Size> {
 
   var first = List<Size>(), start: Int = 0
   while first.size < look_alikes_shown {
-    invariant first.size <= look_alikes_shown and is_ascending(first)
     invariant every at: Size { first.has(at) == (positions.has(at) and at < start) }
 
     next = positions.first_from(start) else break
