@@ -49,7 +49,7 @@ These add to "How names are read" in README.md.
 - An area can be renamed, but not removed, and no two have the same name.
 - The same name in another area is pointed out, and doesn't stop a proposal.
 - The registrar can paste up to 1,000 streets at a time. Duplicates and lines that aren't names are pointed out and skipped.
-- The list shows who recorded or retired each street, and officials also see who approved one. It names a street's first three look-alikes, and counts the rest.
+- The list shows who recorded or retired each street, and officials also see who approved one. It names a street's first three look-alikes, and counts the rest. Its page opens within ten seconds for 5,000 streets, however alike they are.
 - Two saved streets that are now duplicates are marked as look-alikes, until the registrar retires one.
 - A misspelled street is retired and recorded again. Consents that were given against the old entry don't carry over.
 
